@@ -1,0 +1,15 @@
+# Notes
+
+## Open questions about the spec
+- **How much of a pulse is modeled?** It takes time and energy as a rectangular pulse does, but tips the magnets all at once, at its middle (the hard-pulse model). So it tips off-resonance magnets as far as any others, and can't select a slice or suppress fat.
+- **May events be listed out of time order?** No. If they were sorted, a search could move a refocusing pulse ahead of its excitation, and suggest a different experiment from the one described.
+- **What is contrast?** The difference between two tissues' signal magnitudes at one readout, which is the last unless the caller chooses another. Noise isn't modeled.
+- **What is a steady state?** The state that endless repetition would lead to. A tissue has reached it when all of its magnets are within the caller's tolerance of it. A small change from one repetition to the next isn't enough.
+
+## Rules that must always hold
+1. Each of my tissues gets exactly one value for each readout, in order.
+2. Each value matches a plain simulation within tolerance, whichever tissues are simulated beside it.
+3. A sequence with overlapping events is rejected, even if they're in different repetitions. One whose events follow each other is accepted.
+4. Suggested timings never exceed my limit on scan length or on total pulse energy.
+5. Suggested timings are ones that I allowed, and no others that I allowed give more contrast within my limits.
+6. A steady state is noted at the first repetition that reaches it, and never while the tissue is still drifting toward it.

@@ -1,0 +1,3 @@
+# mri
+
+A Stet package that simulates many tissues through an MRI pulse sequence, and finds the timings that best tell two of them apart.
