@@ -1,0 +1,144 @@
+// Pulse sequences. Events and sequences are checked as they're made, so every one that exists can
+// be played.
+
+import ./numbers { is_in_range }
+
+// How far a field of 1 µT turns a proton's magnet in 1 ms.
+const degrees_per_microtesla_ms = 360.0 * 0.042577478518
+
+// Why an event or a sequence was rejected. `overlap` and `out_of_order` hold the index of an event
+// that clashes with the one listed before it.
+pub type SequenceError =
+  | negative_start
+  | duration_not_positive
+  | too_long
+  | bad_angle
+  | overlap(Size)
+  | out_of_order(Size)
+
+pub SequenceError is Shown {
+  fn text(self) -> Text {
+    match self {
+      :negative_start => "an event starts before time 0"
+      :duration_not_positive => "an event has to last at least a microsecond"
+      :too_long => "an event ends later than a Duration can express"
+      :bad_angle => "a pulse's flip and phase have to be numbers within 1e100 of 0"
+      :overlap(index) => "event {index} overlaps the one before it"
+      :out_of_order(index) => "event {index} is earlier than the one listed before it"
+    }
+  }
+}
+
+pub data Pulse { flip_degrees: F64, phase_degrees: F64 }
+
+pub type Action = pulse(Pulse) | wait | spoiler | readout
+
+// Takes up the time from `start` until just before `end`, so another event may start at `end`.
+pub type Event {
+  pub readonly start: Duration,
+  pub readonly end: Duration,
+  pub readonly action: Action,
+}
+  claim 0s <= @start < @end
+
+// A radio pulse, which tips the magnets at its middle. At phase 0, a flip of 90° takes z to y.
+pub fn Event.pulse(
+  at: Duration,
+  duration: Duration,
+  flip_degrees: F64,
+  phase_degrees: F64 = 0.0,
+) -> Event fails SequenceError {
+  if not is_in_range(flip_degrees) or not is_in_range(phase_degrees) { fail :bad_angle }
+  timed(at, duration, :pulse(Pulse { flip_degrees, phase_degrees }))
+}
+
+// Time that's kept free. Magnets relax in any gap, so this is only needed to reserve the time, or
+// to make a sequence longer.
+pub fn Event.wait(at: Duration, duration: Duration) -> Event fails SequenceError {
+  timed(at, duration, :wait)
+}
+
+// An ideal spoiler gradient, which wipes out x and y and leaves z.
+pub fn Event.spoiler(at: Duration, duration: Duration) -> Event fails SequenceError {
+  timed(at, duration, :spoiler)
+}
+
+// Takes one value from each tissue, at its middle.
+pub fn Event.readout(at: Duration, duration: Duration) -> Event fails SequenceError {
+  timed(at, duration, :readout)
+}
+
+fn timed(start: Duration, duration: Duration, take action: Action) -> Event fails SequenceError {
+  claim succeeds
+    == (start >= 0s and duration > 0s and start.micros() + duration.micros() <= 1 << 60)
+  claim if succeeds {
+    result.start == start and result.end.micros() == start.micros() + duration.micros()
+  }
+
+  if start < 0s { fail :negative_start }
+
+  // An instant pulse would take infinite energy, and two instant events could share a moment.
+  if duration <= 0s { fail :duration_not_positive }
+
+  // Adding the Durations themselves would clamp a sum that's too large.
+  end = Duration.checked_from_micros(start.micros() + duration.micros()) else fail :too_long
+  Event { start, end, action }
+}
+
+// Whether there's a moment that both events take up.
+pub fn Event.overlaps(self, other: Event) -> Bool { @start < other.end and other.start < @end }
+
+fn Event.readout_count(self) -> Int {
+  match @action {
+    :readout => 1
+    :pulse(_) | :wait | :spoiler => 0
+  }
+}
+
+fn Event.energy(self) -> F64 {
+  match @action {
+    :pulse(pulse) => {
+      area = pulse.flip_degrees / degrees_per_microtesla_ms
+      area * area / ((@end - @start).float_seconds() * 1000.0)
+    }
+    :wait | :spoiler | :readout => 0.0
+  }
+}
+
+pub type Sequence {
+  pub readonly events: List<Event>,
+  // From time 0 to the end of the last event.
+  pub readonly length: Duration,
+  pub readonly readout_count: Int,
+  // The square of the pulses' field, integrated over time, in µT²·ms.
+  pub readonly energy: F64,
+}
+  claim follow_each_other(@events)
+  claim @length == if @events.is_empty() { 0s } else { @events[@events.size - 1].end }
+  claim @readout_count == @events.sum(event => event.readout_count())
+
+// Each event is over by the time that any later one in the list starts.
+pub spec fn follow_each_other(events: [Event]) -> Bool {
+  every later in 0..events.size {
+    every earlier in 0..later { events[earlier].end <= events[later].start }
+  }
+}
+
+// Makes a sequence of events that are listed in time order. They aren't sorted here, since a search
+// could then swap two of them and suggest a different experiment.
+pub fn Sequence.new(take events: List<Event>) -> Sequence fails SequenceError {
+  claim succeeds == follow_each_other(old events)
+  claim if succeeds { identical(result.events, old events) }
+
+  for index in 1..events.size {
+    invariant follow_each_other(events[..min(index, events.size)])
+
+    if events[index].overlaps(events[index - 1]) { fail :overlap(index) }
+    if events[index].start < events[index - 1].start { fail :out_of_order(index) }
+  }
+
+  length = events.last()?.end else 0s
+  readout_count = events.sum(event => event.readout_count())
+  energy = events.sum(event => event.energy())
+  Sequence { events, length, readout_count, energy }
+}

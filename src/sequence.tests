@@ -1,0 +1,51 @@
+test "a sequence knows its length and its readouts" {
+  sequence = Sequence([
+    Event.pulse(at: 1ms, duration: 1ms, flip_degrees: 90.0),
+    Event.readout(5ms, 2ms),
+    Event.readout(7ms, 2ms),
+    Event.spoiler(9ms, 1ms),
+    Event.wait(10ms, 30ms),
+  ])
+
+  expect sequence.length == 40ms and sequence.readout_count == 2
+}
+
+test "an empty sequence takes no time or energy" {
+  sequence = Sequence([])
+  expect sequence.length == 0s and sequence.readout_count == 0 and sequence.energy == 0.0
+}
+
+test "energy grows with the square of the flip, and falls as a pulse gets longer" {
+  // A 90° pulse of 1 ms is known to need 5.8716 µT.
+  base = 5.8716 * 5.8716
+  expect Sequence([Event.pulse(0s, 1ms, 90.0)]).energy.is_near(base, 0.001)
+  expect Sequence([Event.pulse(0s, 1ms, -180.0)]).energy.is_near(4.0 * base, 0.004)
+  both = Sequence([Event.pulse(0s, 2ms, 90.0), Event.pulse(5ms, 1ms, 90.0, 45.0)])
+  expect both.energy.is_near(1.5 * base, 0.002)
+}
+
+test "two events are rejected as overlapping exactly when they share a microsecond" {
+  (a, a_size, b, b_size) = (each(0..4), each(1..4), each(0..4), each(1..4))
+  events: List<Event> = [Event.wait(a * 1us, a_size * 1us), Event.readout(b * 1us, b_size * 1us)]
+  if List.filled_by(8, t => t).any(t => a <= t < a + a_size and b <= t < b + b_size) {
+    expect Sequence(events) fails :overlap(1)
+  } else if b < a {
+    expect Sequence(events) fails :out_of_order(1)
+  } else {
+    expect Sequence(events).length == (b + b_size) * 1us
+  }
+}
+
+test "an event with a bad time is rejected" {
+  expect Event.readout(-1us, 1ms) fails :negative_start
+  expect Event.wait(0s, each(0s, -1ms)) fails :duration_not_positive
+  expect Event.spoiler((1 << 60) * 1us, 1us) fails :too_long
+}
+
+test "a pulse with a bad angle is rejected" {
+  bad = each(F64.nan(), F64.infinity(), -1.0e101)
+  expect Event.pulse(0s, 1ms, bad) fails :bad_angle
+  expect Event.pulse(0s, 1ms, 90.0, bad) fails :bad_angle
+}
+
+expect "{SequenceError.overlap(2)}" == "event 2 overlaps the one before it"
