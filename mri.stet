@@ -8,5 +8,6 @@ import ./src/sequence as sequences
 pub type Event = sequences.Event
 pub type Action = sequences.Action
 pub type Pulse = sequences.Pulse
+pub type Repeat = sequences.Repeat
 pub type Sequence = sequences.Sequence
 pub type SequenceError = sequences.SequenceError

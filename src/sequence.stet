@@ -13,6 +13,8 @@ pub type SequenceError =
   | duration_not_positive
   | too_long
   | bad_angle
+  | count_not_positive
+  | repetitions_overlap
   | overlap(Size)
   | out_of_order(Size)
 
@@ -23,6 +25,8 @@ pub SequenceError is Shown {
       :duration_not_positive => "an event has to last at least a microsecond"
       :too_long => "an event ends later than a Duration can express"
       :bad_angle => "a pulse's flip and phase have to be numbers within 1e100 of 0"
+      :count_not_positive => "a repeat has to run at least once"
+      :repetitions_overlap => "a repeat's events run past the end of its period"
       :overlap(index) => "event {index} overlaps the one before it"
       :out_of_order(index) => "event {index} is earlier than the one listed before it"
     }
@@ -31,7 +35,9 @@ pub SequenceError is Shown {
 
 pub data Pulse { flip_degrees: F64, phase_degrees: F64 }
 
-pub type Action = pulse(Pulse) | wait | spoiler | readout
+pub data Repeat { count: Int, period: Duration, body: Sequence }
+
+pub type Action = pulse(Pulse) | wait | spoiler | readout | repeat(Repeat)
 
 // Takes up the time from `start` until just before `end`, so another event may start at `end`.
 pub type Event {
@@ -40,6 +46,11 @@ pub type Event {
   pub readonly action: Action,
 }
   claim 0s <= @start < @end
+  claim if @action is :repeat(repeat) {
+    repeat.count > 0
+      and repeat.body.length <= repeat.period
+      and @end.micros() == @start.micros() + repeat.count * repeat.period.micros()
+  }
 
 // A radio pulse, which tips the magnets at its middle. At phase 0, a flip of 90° takes z to y.
 pub fn Event.pulse(
@@ -68,9 +79,46 @@ pub fn Event.readout(at: Duration, duration: Duration) -> Event fails SequenceEr
   timed(at, duration, :readout)
 }
 
-fn timed(start: Duration, duration: Duration, take action: Action) -> Event fails SequenceError {
+// Plays `events` once in each of `count` periods, and takes up all of that time. Their times are
+// measured from the start of the period, and they may be repeats themselves.
+pub fn Event.repeat(at: Duration, count: Int, period: Duration, take events: List<Event>) -> Event
+    fails SequenceError {
   claim succeeds
-    == (start >= 0s and duration > 0s and start.micros() + duration.micros() <= 1 << 60)
+    == (count > 0
+      and fits_in_time(at, count * period.micros())
+      and follow_each_other(old events)
+      and (old events).all(event => event.end <= period))
+  claim if succeeds {
+    result.start == at
+      and result.action is :repeat(made)
+      and made.count == count
+      and made.period == period
+      and identical(made.body.events, old events)
+  }
+
+  if count <= 0 { fail :count_not_positive }
+  if period <= 0s { fail :duration_not_positive }
+  body = Sequence(events)
+  if body.length > period { fail :repetitions_overlap }
+
+  micros = period.micros().checked_mul(count) else fail :too_long
+  duration = Duration.checked_from_micros(micros) else fail :too_long
+  timed(at, duration, :repeat(Repeat { count, period, body }))
+}
+
+// An event starts at 0 or later, lasts a while, and ends within the range of a Duration.
+pub spec fn fits_in_time(start: Duration, micros: Int) -> Bool {
+  start >= 0s and micros > 0 and start.micros() + micros <= 1 << 60
+}
+
+fn timed(start: Duration, duration: Duration, take action: Action) -> Event fails SequenceError {
+  proved require if action is :repeat(repeat) {
+    repeat.count > 0
+      and repeat.body.length <= repeat.period
+      and duration.micros() == repeat.count * repeat.period.micros()
+  }
+
+  claim succeeds == fits_in_time(start, duration.micros())
   claim if succeeds {
     result.start == start and result.end.micros() == start.micros() + duration.micros()
   }
@@ -88,9 +136,21 @@ fn timed(start: Duration, duration: Duration, take action: Action) -> Event fail
 // Whether there's a moment that both events take up.
 pub fn Event.overlaps(self, other: Event) -> Bool { @start < other.end and other.start < @end }
 
+// The readouts that are played, found by going down through every repeat.
+pub spec fn readouts_in(event: Event) -> Int {
+  match event.action {
+    :readout => 1
+    :repeat(repeat) => repeat.count * repeat.body.events.sum(inner => readouts_in(inner))
+    else => 0
+  }
+}
+
 fn Event.readout_count(self) -> Int {
+  claim result == readouts_in(self)
+
   match @action {
     :readout => 1
+    :repeat(repeat) => repeat.count * repeat.body.readout_count
     :pulse(_) | :wait | :spoiler => 0
   }
 }
@@ -101,6 +161,7 @@ fn Event.energy(self) -> F64 {
       area = pulse.flip_degrees / degrees_per_microtesla_ms
       area * area / ((@end - @start).float_seconds() * 1000.0)
     }
+    :repeat(repeat) => F64(repeat.count) * repeat.body.energy
     :wait | :spoiler | :readout => 0.0
   }
 }
@@ -115,7 +176,7 @@ pub type Sequence {
 }
   claim follow_each_other(@events)
   claim @length == if @events.is_empty() { 0s } else { @events[@events.size - 1].end }
-  claim @readout_count == @events.sum(event => event.readout_count())
+  claim @readout_count == @events.sum(event => readouts_in(event))
 
 // Each event is over by the time that any later one in the list starts.
 pub spec fn follow_each_other(events: [Event]) -> Bool {

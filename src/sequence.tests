@@ -49,3 +49,27 @@ test "a pulse with a bad angle is rejected" {
 }
 
 expect "{SequenceError.overlap(2)}" == "event 2 overlaps the one before it"
+
+test "a repeat counts its time, readouts and energy once for each repetition" {
+  pulse = Event.pulse(0s, 1ms, 180.0)
+  echoes = Event.repeat(at: 5ms, count: 8, period: 10ms, events: [pulse, Event.readout(5ms, 1ms)])
+  sequence = Sequence([Event.repeat(1s, 3, 2s, [echoes])])
+  expect sequence.length == 7s and sequence.readout_count == 24
+  expect sequence.energy.is_near(24.0 * Sequence([pulse]).energy, 1.0e-9)
+}
+
+test "events may not overlap inside a repeat, across its repetitions, or beside it" {
+  readout = Event.readout(1ms, 2ms)
+  expect Event.repeat(0s, 2, 9ms, [readout, Event.spoiler(2ms, 2ms)]) fails :overlap(1)
+  expect Event.repeat(0s, 2, 2999us, [readout]) fails :repetitions_overlap
+
+  twice = Event.repeat(0s, 2, 3ms, [readout])
+  expect Sequence([twice, Event.spoiler(5999us, 1ms)]) fails :overlap(1)
+  expect Sequence([twice, Event.spoiler(6ms, 1ms)]).length == 7ms
+}
+
+test "a repeat with a bad count or period is rejected" {
+  expect Event.repeat(0s, each(0, -1), 1ms, []) fails :count_not_positive
+  expect Event.repeat(0s, 2, each(0s, -1ms), []) fails :duration_not_positive
+  expect Event.repeat(0s, each(1 << 51, Int.max_value()), 1ms, []) fails :too_long
+}
