@@ -3,7 +3,9 @@
 
 pub module
 
+import ./src/field as fields
 import ./src/sequence as sequences
+import ./src/tissue
 
 pub type Event = sequences.Event
 pub type Action = sequences.Action
@@ -11,3 +13,10 @@ pub type Pulse = sequences.Pulse
 pub type Repeat = sequences.Repeat
 pub type Sequence = sequences.Sequence
 pub type SequenceError = sequences.SequenceError
+
+pub type Tissue = tissue.Tissue
+pub type TissueError = tissue.TissueError
+
+pub type Field = fields.Field
+pub type Spot = fields.Spot
+pub type FieldError = fields.FieldError
