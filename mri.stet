@@ -4,6 +4,7 @@
 pub module
 
 import ./src/field as fields
+import ./src/scan
 import ./src/sequence as sequences
 import ./src/tissue
 
@@ -20,3 +21,15 @@ pub type TissueError = tissue.TissueError
 pub type Field = fields.Field
 pub type Spot = fields.Spot
 pub type FieldError = fields.FieldError
+
+pub type Scan = scan.Scan
+pub type Signal = scan.Signal
+
+// Plays a sequence to each tissue, starting from rest. The result takes 16 bytes for each tissue at
+// each readout.
+pub fn simulate(sequence: Sequence, tissues: [Tissue], field: Field = Field.ideal()) -> Scan {
+  claim result.tissue_count == tissues.size
+  claim every index in 0..tissues.size { result.curve(index).size == sequence.readout_count }
+
+  scan.simulate(sequence, tissues, field)
+}

@@ -1,0 +1,138 @@
+// The vector code. Each lane carries one magnet's x, y and z through every step of a plan.
+
+import math { tau }
+import ./plan { Plan, Tip }
+
+// A row is several vectors wide, so that the processor has other work while a step waits for the
+// one before it.
+pub const lanes = 32
+
+// How many readouts are kept before they're added to the curves. They fit in the fastest cache.
+pub const batch_size = 32
+
+pub type Row = [F64; lanes]
+
+pub const zeros: Row = [0.0; lanes]
+const ones: Row = [1.0; lanes]
+
+// What sets each lane's magnet apart. The rates are 1/T1 and 1/T2, per second.
+pub data Magnets {
+  recovery_rate: Row = ones,
+  decay_rate: Row = ones,
+  frequency_hz: Row = zeros,
+  pulse_scale: Row = ones,
+}
+
+// Each lane's magnet, in units of its size at rest.
+pub data State { x: Row = zeros, y: Row = zeros, z: Row = ones }
+
+// What each lane gave at one readout.
+pub data Sample { x: Row = zeros, y: Row = zeros }
+
+// Over a gap, x and y turn and fade by `cos` and `sin`, and z regains `recovery` of what it lacks.
+data GapFactors { cos: Row = zeros, sin: Row = zeros, recovery: Row = zeros }
+
+data FlipFactors { cos: Row = zeros, sin: Row = zeros }
+
+// Plays a plan for one row of magnets after another.
+pub type Player {
+  gaps: List<GapFactors>,
+  flips: List<FlipFactors>,
+  // For each loop, the repetitions that have been started since it was entered.
+  repetitions: List<Int>,
+  state: State = State {},
+  position: Size = 0,
+}
+
+pub fn Player.new(plan: Plan) -> Player {
+  Player {
+    gaps: List.filled(plan.gaps.size, GapFactors {}),
+    flips: List.filled(plan.flips.size, FlipFactors {}),
+    repetitions: List.filled(plan.loops.size, 0),
+  }
+}
+
+// Puts new magnets in the lanes, at rest and at the start of the plan.
+pub simd fn Player.load(edit self, plan: Plan, magnets: Magnets) {
+  for index, seconds in plan.gaps {
+    edit gap = @gaps[index]
+    for k in 0..lanes {
+      (sin, cos) = sin_cos_of_turns(magnets.frequency_hz[k] * seconds)
+      decay = (-seconds * magnets.decay_rate[k]).exp()
+      gap.cos[k] = decay * cos
+      gap.sin[k] = decay * sin
+      gap.recovery[k] = 1.0 - (-seconds * magnets.recovery_rate[k]).exp()
+    }
+  }
+
+  for index, turns in plan.flips {
+    edit flip = @flips[index]
+    for k in 0..lanes {
+      (flip.sin[k], flip.cos[k]) = sin_cos_of_turns(turns * magnets.pulse_scale[k])
+    }
+  }
+
+  @state = State {}
+  @position = 0
+}
+
+inline fn sin_cos_of_turns(turns: F64) -> (F64, F64) {
+  angle = tau * (turns - turns.round_half_even())
+  (angle.sin(), angle.cos())
+}
+
+// Plays on until the step at `end`, or until `batch` is full. Returns the number of samples taken,
+// which is 0 only once there are no more.
+pub simd fn Player.play(edit self, plan: Plan, end: Size, edit batch: [Sample]) -> Size {
+  var state = @state, position = @position, taken: Size = 0
+  while position < end {
+    step = plan.steps[position]
+    position += 1
+    match step {
+      :evolve(gap) => state.evolve(@gaps[gap])
+      :tip(tip) => state.tip(tip, @flips[tip.flip])
+      :spoil => (state.x, state.y) = (zeros, zeros)
+      :sample => {
+        batch[taken] = Sample { x: state.x, y: state.y }
+        taken += 1
+        if taken == batch.size { break }
+      }
+      :loop_head(index) => if @repetitions[index] < plan.loops[index].count {
+        @repetitions[index] += 1
+      } else {
+        @repetitions[index] = 0
+        position = plan.loops[index].tail + 1
+      }
+      :loop_tail(index) => position = plan.loops[index].head
+    }
+  }
+
+  @state = state
+  @position = position
+  taken
+}
+
+// Adding this and taking it away again rounds off whatever is far smaller. Otherwise a fading x or
+// y would end up as a subnormal float and stay there, and those are many times slower to work with.
+const subnormal_guard = 1.0e-100
+
+inline fn State.evolve(edit self, gap: GapFactors) {
+  for k in 0..lanes {
+    (x, y) = (@x[k], @y[k])
+    @x[k] = x.mul_add(gap.cos[k], y.mul_add(gap.sin[k], subnormal_guard)) - subnormal_guard
+    @y[k] = y.mul_add(gap.cos[k], (-x).mul_add(gap.sin[k], subnormal_guard)) - subnormal_guard
+    @z[k] = (1.0 - @z[k]).mul_add(gap.recovery[k], @z[k])
+  }
+}
+
+// Turns each magnet about the pulse's axis, which mixes z with the part of x and y across that
+// axis.
+inline fn State.tip(edit self, tip: Tip, flip: FlipFactors) {
+  for k in 0..lanes {
+    across = @y[k].mul_add(tip.phase_cos, @x[k] * -tip.phase_sin)
+    change = across.mul_add(flip.cos[k], @z[k].mul_add(flip.sin[k], -across))
+    @z[k] = (-across).mul_add(flip.sin[k], @z[k] * flip.cos[k])
+    @x[k] = change.mul_add(-tip.phase_sin, @x[k])
+    @y[k] = change.mul_add(tip.phase_cos, @y[k])
+  }
+}

@@ -1,0 +1,121 @@
+// Shares the tissues' magnets out among lanes and cores, and adds their samples up into curves.
+
+import parallel
+import ./field { Field }
+import ./kernel { Magnets, Player, Row, Sample, batch_size, lanes, zeros }
+import ./plan { Plan }
+import ./sequence { Sequence }
+import ./tissue { Tissue }
+
+// What the scanner hears from one tissue at one readout: the weighted mean of its magnets' x and y,
+// times its density.
+pub data Signal { x: F64 = 0.0, y: F64 = 0.0 }
+
+pub fn Signal.magnitude(self) -> F64 { @x.hypot(@y) }
+
+// The angle from x toward y, from -180 to 180.
+pub fn Signal.phase_degrees(self) -> F64 { @y.atan2(@x).to_degrees() }
+
+// The result of a simulation. Tissues are named by their indexes in the list that was simulated.
+pub type Scan {
+  pub readonly tissue_count: Size,
+  pub readonly readout_count: Size,
+  // The tissues' curves, one after another.
+  signals: List<Signal>,
+}
+  claim @signals.size == @tissue_count * @readout_count
+
+// A tissue's signal at each readout, in time order.
+pub fn Scan.curve(self, tissue: Int) -> [Signal] {
+  require 0 <= tissue < @tissue_count
+  claim result.size == @readout_count
+
+  @signals.chunk(tissue, @readout_count)
+}
+
+// A job is whole tissues, so that no two cores add to one curve. With this many magnets or more, it
+// leaves at most a fifth of its lanes empty.
+const magnets_per_job = 4 * lanes
+
+pub fn simulate(sequence: Sequence, tissues: [Tissue], field: Field) -> Scan {
+  claim result.tissue_count == tissues.size and result.readout_count == sequence.readout_count
+
+  plan = Plan(sequence)
+  readout_count = Size(sequence.readout_count)
+  per_job = magnets_per_job.ceil_div(field.spots.size)
+  var signals = List.filled(tissues.size * readout_count, Signal {})
+  parallel.each_index(tissues.size.ceil_div(per_job), job => {
+    edit curves = signals.chunk_up_to(job, per_job * readout_count)
+    run_job(plan, tissues.chunk_up_to(job, per_job), field, edit curves)
+  })
+
+  Scan { tissue_count: tissues.size, readout_count, signals }
+}
+
+// The job's magnets are numbered tissue by tissue, and fill the lanes in that order. So a row may
+// hold several tissues, and a tissue may take several rows.
+fn run_job(plan: Plan, tissues: [Tissue], field: Field, edit curves: [Signal]) {
+  spot_count = field.spots.size
+  magnet_count = tissues.size * spot_count
+  readout_count = curves.size / tissues.size
+  var player = Player(plan), batch = List.filled(min(batch_size, readout_count), Sample {})
+  for first in 0..magnet_count by lanes {
+    pack = Pack(tissues, field, first)
+    player.load(plan, pack.magnets)
+
+    var done = 0
+    loop {
+      taken = player.play(plan, plan.steps.size, edit batch)
+      if taken == 0 { break }
+      for span in pack.spans {
+        edit curve = curves.chunk(span.tissue, readout_count)
+        add_samples(batch[..taken], pack.weights, span, edit curve[done..done + taken])
+      }
+
+      done += taken
+    }
+
+    if done != readout_count { panic("the plan skipped some of the sequence's readouts") }
+  }
+}
+
+// The lanes `start..end` hold magnets of this tissue.
+data Span { tissue: Size, start: Size, end: Size } where start < end <= lanes
+
+// A row of magnets, with how much each adds to its tissue's signal.
+type Pack { magnets: Magnets = Magnets {}, weights: Row = zeros, spans: List<Span> = [] }
+
+// Fills the lanes with the magnets from number `first` on.
+fn Pack.new(tissues: [Tissue], field: Field, first: Size) -> Pack {
+  var pack = Pack {}, start: Size = 0
+  var index = first / field.spots.size, first_spot = first % field.spots.size
+  while start < lanes and index < tissues.size {
+    tissue = tissues[index]
+    spots = field.spots[first_spot..].first_items(lanes - start)
+    for k, spot in spots {
+      pack.magnets.recovery_rate[start + k] = 1.0 / tissue.t1.float_seconds()
+      pack.magnets.decay_rate[start + k] = 1.0 / tissue.t2.float_seconds()
+      pack.magnets.frequency_hz[start + k] = tissue.shift_hz + spot.offset_hz
+      pack.magnets.pulse_scale[start + k] = spot.pulse_scale
+      pack.weights[start + k] = tissue.density * spot.weight
+    }
+
+    pack.spans.push(Span { tissue: index, start, end: start + spots.size })
+    start += spots.size
+    index += 1
+    first_spot = 0
+  }
+
+  pack
+}
+
+fn add_samples(samples: [Sample], weights: Row, span: Span, edit signals: [Signal]) {
+  require signals.size == samples.size
+
+  for at, sample in samples {
+    for k in span.start..span.end {
+      signals[at].x += sample.x[k] * weights[k]
+      signals[at].y += sample.y[k] * weights[k]
+    }
+  }
+}
