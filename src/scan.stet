@@ -43,9 +43,11 @@ pub fn simulate(sequence: Sequence, tissues: [Tissue], field: Field) -> Scan {
   plan = Plan(sequence)
   readout_count = Size(sequence.readout_count)
   per_job = magnets_per_job.ceil_div(field.spots.size)
+  job_count = tissues.size.ceil_div(per_job)
+  bounds = List.filled_by(job_count + 1, job => min(job * per_job, tissues.size) * readout_count)
+
   var signals = List.filled(tissues.size * readout_count, Signal {})
-  parallel.each_index(tissues.size.ceil_div(per_job), job => {
-    edit curves = signals.chunk_up_to(job, per_job * readout_count)
+  parallel.parts(edit signals, bounds, (job, edit curves) => {
     run_job(plan, tissues.chunk_up_to(job, per_job), field, edit curves)
   })
 

@@ -1,0 +1,81 @@
+// Compares the package's curves with the plain simulation's.
+
+import mri { Event, Field, Sequence, Spot, Tissue }
+import random
+import ./made_up
+import ./plain
+
+// The tolerance that README.md gives, as a share of a tissue's density.
+const tolerance = 1.0e-9
+
+fn expect_plain_curves(sequence: Sequence, tissues: [Tissue], spots: [Spot]) {
+  scan = mri.simulate(sequence, tissues, Field(spots))
+  expect scan.tissue_count == tissues.size
+  for index, tissue in tissues {
+    expected = plain.curve(sequence, tissue, spots)
+    expect scan.curve(index).size == expected.size
+    for at, signal in scan.curve(index) {
+      error = (signal.x - expected[at].x).hypot(signal.y - expected[at].y)
+      expect error <= tolerance * tissue.density
+    }
+  }
+}
+
+fn pulse_train(count: Int) -> Sequence {
+  events = [Event.pulse(0s, 11us, 25.0, 40.0), Event.readout(20us, 10us)]
+  Sequence([Event.repeat(0s, count, 50us, events)])
+}
+
+test "random sequences match the plain simulation" (seed: u64) {
+  var rng = random.new(seed)
+  tissues = List.filled_by(1 + rng.below(7), _ => made_up.tissue(edit rng))
+  spots = List.filled_by(1 + rng.below(7), _ => made_up.spot(edit rng))
+  expect_plain_curves(made_up.sequence(edit rng), tissues, spots)
+}
+
+test "tissues and spots match however they fall across rows and jobs" {
+  var rng = random.new(1)
+  (tissue_count, spot_count) = each(
+    (0, 1),
+    (1, 1),
+    (31, 1),
+    (33, 1),
+    (257, 1),
+    (44, 3),
+    (9, 16),
+    (6, 31),
+    (5, 32),
+    (5, 33),
+    (2, 129),
+  )
+  tissues = List.filled_by(tissue_count, _ => made_up.tissue(edit rng))
+  spots = List.filled_by(spot_count, _ => made_up.spot(edit rng))
+  expect_plain_curves(pulse_train(each(1, 31, 32, 33, 64, 70)), tissues, spots)
+}
+
+test "a sequence with no readouts gives each tissue an empty curve" {
+  events: List<Event> = if each(false, true) { [Event.pulse(0s, 1ms, 90.0)] } else { [] }
+  expect_plain_curves(Sequence(events), List.filled(200, Tissue(1s, 1s)), [Spot {}])
+}
+
+test "rounding stays within tolerance over a million repetitions of a slow tissue" {
+  set_time_limit(120s)
+  expect_plain_curves(pulse_train(1_000_000), [Tissue(100s, 50s, shift_hz: 10_000.3)], [Spot {}])
+}
+
+test "the most extreme inputs still give finite signals" {
+  longest = (1 << 58) * 1us
+  time = each(1us, longest)
+  sequence =
+    Sequence([Event.pulse(0s, 1us, each(1.0e100, 1.0e-98), -1.0e100), Event.readout(time, time)])
+  tissue = Tissue(each(1us, longest), each(1us, longest), 1.0e100, 1.0e100)
+  field = Field([Spot { offset_hz: 1.0e100, pulse_scale: 1.0e100, weight: 1.0e100 }, Spot {}])
+  expect mri.simulate(sequence, [tissue], field).curve(0)[0].magnitude() <= 1.0e100
+  expect sequence.energy.is_finite()
+}
+
+test "a faded signal doesn't linger as a slow subnormal number" {
+  listen = Event.repeat(1ms, 4000, 1ms, [Event.readout(0s, 1ms)])
+  scan = mri.simulate(Sequence([Event.pulse(0s, 1ms, 90.0), listen]), [Tissue(1s, 4ms)])
+  expect scan.curve(0).all(signal => signal.y == 0.0 or signal.y.abs() >= F64.smallest_normal())
+}

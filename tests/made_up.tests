@@ -1,0 +1,59 @@
+// Random inputs for tests.
+
+import mri { Event, Sequence, Spot, Tissue }
+import random { Rng }
+
+// From 1 µs to about 8 s, with every order of magnitude as likely as the others.
+fn duration(edit rng: Rng) -> Duration { (1 + rng.below(1 << rng.below(24))) * 1us }
+
+pub fn tissue(edit rng: Rng) -> Tissue {
+  Tissue(
+    100 * duration(edit rng),
+    100 * duration(edit rng),
+    rng.float(),
+    1000.0 * rng.float() - 500.0,
+  )
+}
+
+pub fn spot(edit rng: Rng) -> Spot {
+  Spot {
+    offset_hz: 400.0 * rng.float() - 200.0,
+    pulse_scale: 0.5 + rng.float(),
+    weight: 0.01 + rng.float(),
+  }
+}
+
+// Has repeats up to three deep, some of them empty, and many events that touch.
+pub fn sequence(edit rng: Rng) -> Sequence { Sequence(events(edit rng, 3)) }
+
+fn events(edit rng: Rng, depth: Int) -> List<Event> {
+  var made = List<Event>(), now = 0s
+  for _ in 0..rng.below(9) {
+    event = event_at(edit rng, now + pause(edit rng), depth)
+    now = event.end
+    made.push(event)
+  }
+
+  made
+}
+
+fn pause(edit rng: Rng) -> Duration {
+  if rng.below(2) == 0 { 0s } else { duration(edit rng) }
+}
+
+fn event_at(edit rng: Rng, at: Duration, depth: Int) -> Event {
+  match rng.below(10) {
+    0..=2 => Event.pulse(at, duration(edit rng), angle(edit rng), angle(edit rng))
+    3 => Event.wait(at, duration(edit rng))
+    4 => Event.spoiler(at, duration(edit rng))
+    5..=6 if depth > 0 => {
+      body = events(edit rng, depth - 1)
+      period = (body.last()?.end else 1us) + pause(edit rng)
+      Event.repeat(at, 1 + rng.below(5), period, body)
+    }
+    else => Event.readout(at, duration(edit rng))
+  }
+}
+
+// Multiples of 15°, so that some pulses share an angle.
+fn angle(edit rng: Rng) -> F64 { 15.0 * F64(rng.below(61) - 30) }

@@ -1,0 +1,87 @@
+// The plain simulation: one magnet at a time, through every repetition of every event. It reads the
+// package's inputs, and shares none of its arithmetic.
+
+import math { tau }
+import mri { Event, Pulse, Repeat, Sequence, Signal, Spot, Tissue }
+
+pub data Magnet {
+  tissue: Tissue,
+  spot: Spot,
+  x: F64 = 0.0,
+  y: F64 = 0.0,
+  z: F64 = 1.0,
+  heard: List<Signal> = [],
+}
+
+fn Magnet.relax(edit self, seconds: F64) {
+  angle = -tau * (@tissue.shift_hz + @spot.offset_hz) * seconds
+  e1 = (-seconds / @tissue.t1.float_seconds()).exp()
+  e2 = (-seconds / @tissue.t2.float_seconds()).exp()
+  (sin, cos) = (angle.sin(), angle.cos())
+  (@x, @y) = (e2 * (@x * cos - @y * sin), e2 * (@x * sin + @y * cos))
+  @z = 1.0 + (@z - 1.0) * e1
+}
+
+// Rodrigues' formula, for a clockwise turn about the axis (u, v, 0).
+fn Magnet.rotate(edit self, pulse: Pulse) {
+  angle = -(pulse.flip_degrees * @spot.pulse_scale).to_radians()
+  (sin, cos) = (angle.sin(), angle.cos())
+  (u, v) = (pulse.phase_degrees.to_radians().cos(), pulse.phase_degrees.to_radians().sin())
+  along = (u * @x + v * @y) * (1.0 - cos)
+  (@x, @y, @z) = (
+    @x * cos + v * @z * sin + u * along,
+    @y * cos - u * @z * sin + v * along,
+    @z * cos + (u * @y - v * @x) * sin,
+  )
+}
+
+fn Magnet.play_event(edit self, event: Event) {
+  if event.action is :repeat(repeat) {
+    for _ in 0..repeat.count { @play_period(repeat) }
+    return
+  }
+
+  half = (event.end - event.start).float_seconds() / 2.0
+  @relax(half)
+  match event.action {
+    :pulse(pulse) => @rotate(pulse)
+    :spoiler => (@x, @y) = (0.0, 0.0)
+    :readout => @heard.push(Signal { x: @x, y: @y })
+    :wait | :repeat(_) => {}
+  }
+
+  @relax(half)
+}
+
+fn Magnet.play_period(edit self, repeat: Repeat) {
+  end = @play(repeat.body)
+  @relax((repeat.period - end).float_seconds())
+}
+
+// Returns the time at which the last event ended.
+fn Magnet.play(edit self, sequence: Sequence) -> Duration {
+  var now = 0s
+  for event in sequence.events {
+    @relax((event.start - now).float_seconds())
+    @play_event(event)
+    now = event.end
+  }
+
+  now
+}
+
+pub fn curve(sequence: Sequence, tissue: Tissue, spots: [Spot]) -> List<Signal> {
+  var signals = List<Signal>()
+  total_weight = spots.sum(spot => spot.weight)
+  for spot in spots {
+    var magnet = Magnet { tissue, spot }
+    _ = magnet.play(sequence)
+    signals.grow_to(magnet.heard.size, Signal {})
+    for at, heard in magnet.heard {
+      signals[at].x += heard.x * tissue.density * spot.weight / total_weight
+      signals[at].y += heard.y * tissue.density * spot.weight / total_weight
+    }
+  }
+
+  signals
+}
