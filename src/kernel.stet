@@ -1,7 +1,7 @@
 // The vector code. Each lane carries one magnet's x, y and z through every step of a plan.
 
-import math { tau }
 import ./plan { Plan, Tip }
+import ./turns { sin_cos }
 
 // A row is several vectors wide, so that the processor has other work while a step waits for the
 // one before it.
@@ -15,13 +15,11 @@ pub type Row = [F64; lanes]
 pub const zeros: Row = [0.0; lanes]
 const ones: Row = [1.0; lanes]
 
-// What sets each lane's magnet apart. The rates are 1/T1 and 1/T2, per second.
-pub data Magnets {
-  recovery_rate: Row = ones,
-  decay_rate: Row = ones,
-  frequency_hz: Row = zeros,
-  pulse_scale: Row = ones,
-}
+// 1/T1 and 1/T2, per second.
+pub data Rates { recovery: Row = ones, decay: Row = ones }
+
+// What sets each lane's magnet apart.
+pub data Magnets { rates: Rates = Rates {}, frequency_hz: Row = zeros, pulse_scale: Row = ones }
 
 // Each lane's magnet, in units of its size at rest.
 pub data State { x: Row = zeros, y: Row = zeros, z: Row = ones }
@@ -37,7 +35,12 @@ data FlipFactors { cos: Row = zeros, sin: Row = zeros }
 // Plays a plan for one row of magnets after another.
 pub type Player {
   gaps: List<GapFactors>,
+  // For each gap, the share of x and y that's left after it.
+  decays: List<Row>,
   flips: List<FlipFactors>,
+  // What those were last worked out for.
+  rates: Rates? = none,
+  pulse_scale: Row? = none,
   // For each loop, the repetitions that have been started since it was entered.
   repetitions: List<Int>,
   state: State = State {},
@@ -47,38 +50,51 @@ pub type Player {
 pub fn Player.new(plan: Plan) -> Player {
   Player {
     gaps: List.filled(plan.gaps.size, GapFactors {}),
+    decays: List.filled(plan.gaps.size, zeros),
     flips: List.filled(plan.flips.size, FlipFactors {}),
     repetitions: List.filled(plan.loops.size, 0),
   }
 }
 
-// Puts new magnets in the lanes, at rest and at the start of the plan.
-pub simd fn Player.load(edit self, plan: Plan, magnets: Magnets) {
-  for index, seconds in plan.gaps {
-    edit gap = @gaps[index]
-    for k in 0..lanes {
-      (sin, cos) = sin_cos_of_turns(magnets.frequency_hz[k] * seconds)
-      decay = (-seconds * magnets.decay_rate[k]).exp()
-      gap.cos[k] = decay * cos
-      gap.sin[k] = decay * sin
-      gap.recovery[k] = 1.0 - (-seconds * magnets.recovery_rate[k]).exp()
-    }
-  }
-
-  for index, turns in plan.flips {
-    edit flip = @flips[index]
-    for k in 0..lanes {
-      (flip.sin[k], flip.cos[k]) = sin_cos_of_turns(turns * magnets.pulse_scale[k])
-    }
-  }
-
+// Puts new magnets in the lanes, at rest and at the start of the plan. Rows that follow each other
+// often share their tissues or their pulse scales, and then those factors are kept.
+pub fn Player.load(edit self, plan: Plan, magnets: Magnets) {
+  if @rates != magnets.rates { @set_rates(plan, magnets.rates) }
+  if @pulse_scale != magnets.pulse_scale { @set_pulse_scale(plan, magnets.pulse_scale) }
+  @set_frequency(plan, magnets.frequency_hz)
   @state = State {}
   @position = 0
 }
 
-inline fn sin_cos_of_turns(turns: F64) -> (F64, F64) {
-  angle = tau * (turns - turns.round_half_even())
-  (angle.sin(), angle.cos())
+simd fn Player.set_rates(edit self, plan: Plan, rates: Rates) {
+  @rates = rates
+  for index, seconds in plan.gaps {
+    edit gap = @gaps[index]
+    edit decay = @decays[index]
+    for k in 0..lanes { decay[k] = (-seconds * rates.decay[k]).exp() }
+    for k in 0..lanes { gap.recovery[k] = 1.0 - (-seconds * rates.recovery[k]).exp() }
+  }
+}
+
+simd fn Player.set_pulse_scale(edit self, plan: Plan, scale: Row) {
+  @pulse_scale = scale
+  for index, turns in plan.flips {
+    edit flip = @flips[index]
+    for k in 0..lanes { (flip.sin[k], flip.cos[k]) = sin_cos(turns * scale[k]) }
+  }
+}
+
+// The factors include the decay, so this has to follow `set_rates`.
+simd fn Player.set_frequency(edit self, plan: Plan, frequency_hz: Row) {
+  for index, seconds in plan.gaps {
+    edit gap = @gaps[index]
+    decay = @decays[index]
+    for k in 0..lanes {
+      (sin, cos) = sin_cos(frequency_hz[k] * seconds)
+      gap.cos[k] = decay[k] * cos
+      gap.sin[k] = decay[k] * sin
+    }
+  }
 }
 
 // Plays on until the step at `end`, or until `batch` is full. Returns the number of samples taken,

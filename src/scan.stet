@@ -95,8 +95,8 @@ fn Pack.new(tissues: [Tissue], field: Field, first: Size) -> Pack {
     tissue = tissues[index]
     spots = field.spots[first_spot..].first_items(lanes - start)
     for k, spot in spots {
-      pack.magnets.recovery_rate[start + k] = 1.0 / tissue.t1.float_seconds()
-      pack.magnets.decay_rate[start + k] = 1.0 / tissue.t2.float_seconds()
+      pack.magnets.rates.recovery[start + k] = 1.0 / tissue.t1.float_seconds()
+      pack.magnets.rates.decay[start + k] = 1.0 / tissue.t2.float_seconds()
       pack.magnets.frequency_hz[start + k] = tissue.shift_hz + spot.offset_hz
       pack.magnets.pulse_scale[start + k] = spot.pulse_scale
       pack.weights[start + k] = tissue.density * spot.weight
