@@ -87,12 +87,13 @@ simd fn Player.set_pulse_scale(edit self, plan: Plan, scale: Row) {
 // The factors include the decay, so this has to follow `set_rates`.
 simd fn Player.set_frequency(edit self, plan: Plan, frequency_hz: Row) {
   for index, seconds in plan.gaps {
+    var sin = zeros, cos = zeros
+    for k in 0..lanes { (sin[k], cos[k]) = sin_cos(frequency_hz[k] * seconds) }
+
     edit gap = @gaps[index]
     decay = @decays[index]
     for k in 0..lanes {
-      (sin, cos) = sin_cos(frequency_hz[k] * seconds)
-      gap.cos[k] = decay[k] * cos
-      gap.sin[k] = decay[k] * sin
+      (gap.sin[k], gap.cos[k]) = (decay[k] * sin[k], decay[k] * cos[k])
     }
   }
 }
@@ -100,16 +101,21 @@ simd fn Player.set_frequency(edit self, plan: Plan, frequency_hz: Row) {
 // Plays on until the step at `end`, or until `batch` is full. Returns the number of samples taken,
 // which is 0 only once there are no more.
 pub simd fn Player.play(edit self, plan: Plan, end: Size, edit batch: [Sample]) -> Size {
-  var state = @state, position = @position, taken: Size = 0
+  // These only stay in registers if they're separate rows that are always used a lane at a time.
+  var x = [0.0; lanes], y = [0.0; lanes], z = [0.0; lanes]
+  for k in 0..lanes { (x[k], y[k], z[k]) = (@state.x[k], @state.y[k], @state.z[k]) }
+
+  var position = @position, taken: Size = 0
   while position < end {
     step = plan.steps[position]
     position += 1
     match step {
-      :evolve(gap) => state.evolve(@gaps[gap])
-      :tip(tip) => state.tip(tip, @flips[tip.flip])
-      :spoil => (state.x, state.y) = (zeros, zeros)
+      :evolve(gap) => evolve(edit x, edit y, edit z, @gaps[gap])
+      :tip(tip) => rotate(edit x, edit y, edit z, tip, @flips[tip.flip])
+      :spoil => for k in 0..lanes { (x[k], y[k]) = (0.0, 0.0) }
       :sample => {
-        batch[taken] = Sample { x: state.x, y: state.y }
+        edit sample = batch[taken]
+        for k in 0..lanes { (sample.x[k], sample.y[k]) = (x[k], y[k]) }
         taken += 1
         if taken == batch.size { break }
       }
@@ -123,7 +129,7 @@ pub simd fn Player.play(edit self, plan: Plan, end: Size, edit batch: [Sample]) 
     }
   }
 
-  @state = state
+  for k in 0..lanes { (@state.x[k], @state.y[k], @state.z[k]) = (x[k], y[k], z[k]) }
   @position = position
   taken
 }
@@ -132,23 +138,23 @@ pub simd fn Player.play(edit self, plan: Plan, end: Size, edit batch: [Sample]) 
 // y would end up as a subnormal float and stay there, and those are many times slower to work with.
 const subnormal_guard = 1.0e-100
 
-inline fn State.evolve(edit self, gap: GapFactors) {
+inline fn evolve(edit x: Row, edit y: Row, edit z: Row, gap: GapFactors) {
   for k in 0..lanes {
-    (x, y) = (@x[k], @y[k])
-    @x[k] = x.mul_add(gap.cos[k], y.mul_add(gap.sin[k], subnormal_guard)) - subnormal_guard
-    @y[k] = y.mul_add(gap.cos[k], (-x).mul_add(gap.sin[k], subnormal_guard)) - subnormal_guard
-    @z[k] = (1.0 - @z[k]).mul_add(gap.recovery[k], @z[k])
+    (x0, y0) = (x[k], y[k])
+    x[k] = x0.mul_add(gap.cos[k], y0.mul_add(gap.sin[k], subnormal_guard)) - subnormal_guard
+    y[k] = y0.mul_add(gap.cos[k], (-x0).mul_add(gap.sin[k], subnormal_guard)) - subnormal_guard
+    z[k] = (1.0 - z[k]).mul_add(gap.recovery[k], z[k])
   }
 }
 
 // Turns each magnet about the pulse's axis, which mixes z with the part of x and y across that
 // axis.
-inline fn State.tip(edit self, tip: Tip, flip: FlipFactors) {
+inline fn rotate(edit x: Row, edit y: Row, edit z: Row, tip: Tip, flip: FlipFactors) {
   for k in 0..lanes {
-    across = @y[k].mul_add(tip.phase_cos, @x[k] * -tip.phase_sin)
-    change = across.mul_add(flip.cos[k], @z[k].mul_add(flip.sin[k], -across))
-    @z[k] = (-across).mul_add(flip.sin[k], @z[k] * flip.cos[k])
-    @x[k] = change.mul_add(-tip.phase_sin, @x[k])
-    @y[k] = change.mul_add(tip.phase_cos, @y[k])
+    across = y[k].mul_add(tip.phase_cos, x[k] * -tip.phase_sin)
+    change = across.mul_add(flip.cos[k], z[k].mul_add(flip.sin[k], -across))
+    z[k] = (-across).mul_add(flip.sin[k], z[k] * flip.cos[k])
+    x[k] = change.mul_add(-tip.phase_sin, x[k])
+    y[k] = change.mul_add(tip.phase_cos, y[k])
   }
 }

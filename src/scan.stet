@@ -111,13 +111,40 @@ fn Pack.new(tissues: [Tissue], field: Field, first: Size) -> Pack {
   pack
 }
 
-fn add_samples(samples: [Sample], weights: Row, span: Span, edit signals: [Signal]) {
+// Adding up a whole row takes about as long as adding this many lanes one at a time.
+const narrow_span = 4
+
+simd fn add_samples(samples: [Sample], weights: Row, span: Span, edit signals: [Signal]) {
   require signals.size == samples.size
 
-  for at, sample in samples {
+  if span.end - span.start <= narrow_span {
     for k in span.start..span.end {
-      signals[at].x += sample.x[k] * weights[k]
-      signals[at].y += sample.y[k] * weights[k]
+      for at, sample in samples {
+        signals[at].x += sample.x[k] * weights[k]
+        signals[at].y += sample.y[k] * weights[k]
+      }
     }
+
+    return
   }
+
+  var masked = [0.0; lanes]
+  for k in 0..lanes {
+    masked[k] = if span.start <= k < span.end { weights[k] } else { 0.0 }
+  }
+
+  for at, sample in samples {
+    signals[at].x += dot(sample.x, masked)
+    signals[at].y += dot(sample.y, masked)
+  }
+}
+
+// Folds the row in half again and again, which is an order that vectors can add in.
+inline fn dot(a: Row, b: Row) -> F64 {
+  var sixteen = [0.0; 16], eight = [0.0; 8], four = [0.0; 4], two = [0.0; 2]
+  for k in 0..16 { sixteen[k] = a[k].mul_add(b[k], a[k + 16] * b[k + 16]) }
+  for k in 0..8 { eight[k] = sixteen[k] + sixteen[k + 8] }
+  for k in 0..4 { four[k] = eight[k] + eight[k + 4] }
+  for k in 0..2 { two[k] = four[k] + four[k + 2] }
+  two[0] + two[1]
 }
