@@ -24,12 +24,18 @@ pub type FieldError = fields.FieldError
 
 pub type Scan = scan.Scan
 pub type Signal = scan.Signal
+pub type Tolerance = scan.Tolerance
 
 // Plays a sequence to each tissue, starting from rest. The result takes 16 bytes for each tissue at
 // each readout.
-pub fn simulate(sequence: Sequence, tissues: [Tissue], field: Field = Field.ideal()) -> Scan {
+pub fn simulate(
+  sequence: Sequence,
+  tissues: [Tissue],
+  field: Field = Field.ideal(),
+  steady_tolerance: Tolerance = 0.001,
+) -> Scan {
   claim result.tissue_count == tissues.size
   claim every index in 0..tissues.size { result.curve(index).size == sequence.readout_count }
 
-  scan.simulate(sequence, tissues, field)
+  scan.simulate(sequence, tissues, field, steady_tolerance)
 }

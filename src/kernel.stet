@@ -1,6 +1,6 @@
 // The vector code. Each lane carries one magnet's x, y and z through every step of a plan.
 
-import ./plan { Plan, Tip }
+import ./plan { Loop, Plan, Tip }
 import ./turns { sin_cos }
 
 // A row is several vectors wide, so that the processor has other work while a step waits for the
@@ -13,7 +13,7 @@ pub const batch_size = 32
 pub type Row = [F64; lanes]
 
 pub const zeros: Row = [0.0; lanes]
-const ones: Row = [1.0; lanes]
+pub const ones: Row = [1.0; lanes]
 
 // 1/T1 and 1/T2, per second.
 pub data Rates { recovery: Row = ones, decay: Row = ones }
@@ -32,6 +32,15 @@ data GapFactors { cos: Row = zeros, sin: Row = zeros, recovery: Row = zeros }
 
 data FlipFactors { cos: Row = zeros, sin: Row = zeros }
 
+// Follows the magnets' approach to one loop's steady state.
+pub data Watch {
+  steady: State,
+  tolerance: F64,
+  // The most repetitions that each lane has needed. It's above the loop's count if they ran out.
+  needed: [Int; lanes] = [0; lanes],
+  has_settled: Bool = false,
+}
+
 // Plays a plan for one row of magnets after another.
 pub type Player {
   gaps: List<GapFactors>,
@@ -43,6 +52,8 @@ pub type Player {
   pulse_scale: Row? = none,
   // For each loop, the repetitions that have been started since it was entered.
   repetitions: List<Int>,
+  // One for each loop, or none at all.
+  pub watches: List<Watch> = [],
   state: State = State {},
   position: Size = 0,
 }
@@ -62,6 +73,11 @@ pub fn Player.load(edit self, plan: Plan, magnets: Magnets) {
   if @rates != magnets.rates { @set_rates(plan, magnets.rates) }
   if @pulse_scale != magnets.pulse_scale { @set_pulse_scale(plan, magnets.pulse_scale) }
   @set_frequency(plan, magnets.frequency_hz)
+  @watches.clear()
+  @rewind()
+}
+
+fn Player.rewind(edit self) {
   @state = State {}
   @position = 0
 }
@@ -98,8 +114,25 @@ simd fn Player.set_frequency(edit self, plan: Plan, frequency_hz: Row) {
   }
 }
 
-// Plays on until the step at `end`, or until `batch` is full. Returns the number of samples taken,
-// which is 0 only once there are no more.
+// Returns where one repetition of a loop takes magnets that begin at `start`, and rewinds.
+pub fn Player.try_repetition(
+  edit self,
+  plan: Plan,
+  repeat: Loop,
+  start: State,
+  edit scratch: [Sample],
+) -> State {
+  @state = start
+  @position = repeat.head + 1
+  while @position < repeat.tail { _ = @play(plan, repeat.tail, edit scratch) }
+  end = @state
+  @rewind()
+  end
+}
+
+pub fn Player.has_finished(self, plan: Plan) -> Bool { @position == plan.steps.size }
+
+// Plays on until the step at `end`, or until `batch` is full. Returns the number of samples taken.
 pub simd fn Player.play(edit self, plan: Plan, end: Size, edit batch: [Sample]) -> Size {
   // These only stay in registers if they're separate rows that are always used a lane at a time.
   var x = [0.0; lanes], y = [0.0; lanes], z = [0.0; lanes]
@@ -119,11 +152,21 @@ pub simd fn Player.play(edit self, plan: Plan, end: Size, edit batch: [Sample]) 
         taken += 1
         if taken == batch.size { break }
       }
-      :loop_head(index) => if @repetitions[index] < plan.loops[index].count {
-        @repetitions[index] += 1
-      } else {
-        @repetitions[index] = 0
-        position = plan.loops[index].tail + 1
+      :loop_head(index) => {
+        done = @repetitions[index]
+
+        // A repetition never takes a magnet further from its steady state. So once they've all
+        // settled, there's nothing to see until the loop is entered again.
+        if edit @watches.get(index) is some(watch) and (done == 0 or not watch.has_settled) {
+          watch.observe(x, y, z, done)
+        }
+
+        if done < plan.loops[index].count {
+          @repetitions[index] = done + 1
+        } else {
+          @repetitions[index] = 0
+          position = plan.loops[index].tail + 1
+        }
       }
       :loop_tail(index) => position = plan.loops[index].head
     }
@@ -157,4 +200,19 @@ inline fn rotate(edit x: Row, edit y: Row, edit z: Row, tip: Tip, flip: FlipFact
     x[k] = change.mul_add(-tip.phase_sin, x[k])
     y[k] = change.mul_add(tip.phase_cos, y[k])
   }
+}
+
+// Notes which magnets are still away from their steady state after `done` repetitions.
+inline fn Watch.observe(edit self, x: Row, y: Row, z: Row, done: Int) {
+  var unsettled = 0
+  limit = @tolerance * @tolerance
+  next = done + 1
+  for k in 0..lanes {
+    (dx, dy, dz) = (x[k] - @steady.x[k], y[k] - @steady.y[k], z[k] - @steady.z[k])
+    needed = if dx.mul_add(dx, dy.mul_add(dy, dz * dz)) <= limit { 0 } else { next }
+    @needed[k] = max(@needed[k], needed)
+    unsettled |= needed
+  }
+
+  @has_settled = unsettled == 0
 }

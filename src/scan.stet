@@ -2,9 +2,10 @@
 
 import parallel
 import ./field { Field }
-import ./kernel { Magnets, Player, Row, Sample, batch_size, lanes, zeros }
+import ./kernel { Magnets, Player, Row, Sample, Watch, batch_size, lanes, zeros }
 import ./plan { Plan }
 import ./sequence { Sequence }
+import ./steady { steady_state }
 import ./tissue { Tissue }
 
 // What the scanner hears from one tissue at one readout: the weighted mean of its magnets' x and y,
@@ -20,8 +21,11 @@ pub fn Signal.phase_degrees(self) -> F64 { @y.atan2(@x).to_degrees() }
 pub type Scan {
   pub readonly tissue_count: Size,
   pub readonly readout_count: Size,
+  pub readonly repeat_count: Size,
   // The tissues' curves, one after another.
   signals: List<Signal>,
+  // For each tissue in turn, what `steady_after` gives for each repeat.
+  settling: List<Int?>,
 }
   claim @signals.size == @tissue_count * @readout_count
 
@@ -33,11 +37,31 @@ pub fn Scan.curve(self, tissue: Int) -> [Signal] {
   @signals.chunk(tissue, @readout_count)
 }
 
+// How far from its steady state a magnet may be and count as having reached it, as a share of its
+// size at rest.
+pub type Tolerance = F64 where it > 0.0
+
+// The number of repetitions after which all of a tissue's magnets are within tolerance of the
+// repeat's steady state. It's none if the repeat ends before they are.
+//
+// Repeats are numbered in the order they're written, with an outer one before those inside it. An
+// inner one runs several times, and this is for its slowest run.
+pub fn Scan.steady_after(self, tissue: Int, repeat: Int = 0) -> Int? {
+  require 0 <= tissue < @tissue_count, 0 <= repeat < @repeat_count
+
+  @settling.chunk(tissue, @repeat_count)[repeat]
+}
+
 // A job is whole tissues, so that no two cores add to one curve. With this many magnets or more, it
 // leaves at most a fifth of its lanes empty.
 const magnets_per_job = 4 * lanes
 
-pub fn simulate(sequence: Sequence, tissues: [Tissue], field: Field) -> Scan {
+pub fn simulate(
+  sequence: Sequence,
+  tissues: [Tissue],
+  field: Field,
+  steady_tolerance: Tolerance,
+) -> Scan {
   claim result.tissue_count == tissues.size and result.readout_count == sequence.readout_count
 
   plan = Plan(sequence)
@@ -47,28 +71,48 @@ pub fn simulate(sequence: Sequence, tissues: [Tissue], field: Field) -> Scan {
   bounds = List.filled_by(job_count + 1, job => min(job * per_job, tissues.size) * readout_count)
 
   var signals = List.filled(tissues.size * readout_count, Signal {})
-  parallel.parts(edit signals, bounds, (job, edit curves) => {
-    run_job(plan, tissues.chunk_up_to(job, per_job), field, edit curves)
+  needed = parallel
+    .map_parts(edit signals, bounds, (job, edit curves) => {
+      run_job(plan, tissues.chunk_up_to(job, per_job), field, steady_tolerance, edit curves)
+    })
+    .flatten()
+
+  repeat_count = plan.loops.size
+  settling = List.filled_by(needed.size, at => {
+    if needed[at] <= plan.loops[at % repeat_count].count { some(needed[at]) } else { none }
   })
 
-  Scan { tissue_count: tissues.size, readout_count, signals }
+  Scan { tissue_count: tissues.size, readout_count, repeat_count, signals, settling }
 }
 
 // The job's magnets are numbered tissue by tissue, and fill the lanes in that order. So a row may
 // hold several tissues, and a tissue may take several rows.
-fn run_job(plan: Plan, tissues: [Tissue], field: Field, edit curves: [Signal]) {
-  spot_count = field.spots.size
-  magnet_count = tissues.size * spot_count
+//
+// Returns the repetitions that each tissue needs to settle in each loop. With no tolerance, steady
+// states aren't looked for, and the list is empty.
+fn run_job(
+  plan: Plan,
+  tissues: [Tissue],
+  field: Field,
+  steady_tolerance: Tolerance?,
+  edit curves: [Signal],
+) -> List<Int> {
   readout_count = curves.size / tissues.size
+  watched = if steady_tolerance is none { 0 } else { plan.loops.size }
+  var needed = List.filled(tissues.size * watched, 0)
   var player = Player(plan), batch = List.filled(min(batch_size, readout_count), Sample {})
-  for first in 0..magnet_count by lanes {
+  for first in 0..tissues.size * field.spots.size by lanes {
     pack = Pack(tissues, field, first)
     player.load(plan, pack.magnets)
+    if steady_tolerance is some(tolerance) {
+      player.watches = plan.loops.map(repeat => {
+        Watch { steady: steady_state(edit player, plan, repeat, edit batch), tolerance }
+      })
+    }
 
     var done = 0
-    loop {
+    while not player.has_finished(plan) {
       taken = player.play(plan, plan.steps.size, edit batch)
-      if taken == 0 { break }
       for span in pack.spans {
         edit curve = curves.chunk(span.tissue, readout_count)
         add_samples(batch[..taken], pack.weights, span, edit curve[done..done + taken])
@@ -78,6 +122,18 @@ fn run_job(plan: Plan, tissues: [Tissue], field: Field, edit curves: [Signal]) {
     }
 
     if done != readout_count { panic("the plan skipped some of the sequence's readouts") }
+    for span in pack.spans {
+      note_slowest(player.watches, span, edit needed.chunk(span.tissue, watched))
+    }
+  }
+
+  needed
+}
+
+// A tissue needs as many repetitions as its slowest magnet.
+fn note_slowest(watches: [Watch], span: Span, edit needed: [Int]) {
+  for index, watch in watches {
+    for k in span.start..span.end { needed[index] = max(needed[index], watch.needed[k]) }
   }
 }
 

@@ -23,8 +23,8 @@ pub fn spot(edit rng: Rng) -> Spot {
   }
 }
 
-// Has repeats up to three deep, some of them empty, and many events that touch.
-pub fn sequence(edit rng: Rng) -> Sequence { Sequence(events(edit rng, 3)) }
+// Has repeats up to `depth` deep, some of them empty, and many events that touch.
+pub fn sequence(edit rng: Rng, depth: Int = 3) -> Sequence { Sequence(events(edit rng, depth)) }
 
 fn events(edit rng: Rng, depth: Int) -> List<Event> {
   var made = List<Event>(), now = 0s

@@ -70,6 +70,37 @@ fn Magnet.play(edit self, sequence: Sequence) -> Duration {
   now
 }
 
+// Finds the steady state by repeating for 30 times as long as the slower relaxation takes.
+fn Magnet.settled(self, repeat: Repeat) -> Magnet {
+  var magnet = Magnet { tissue: @tissue, spot: @spot }
+  for _ in 0..=30 * max(@tissue.t1, @tissue.t2) / repeat.period { magnet.play_period(repeat) }
+  magnet
+}
+
+// The repetitions after which every magnet stays near its steady state, when `before` is followed
+// at once by `repeat`.
+pub fn steady_after(
+  before: Sequence,
+  repeat: Repeat,
+  tissue: Tissue,
+  spots: [Spot],
+  tolerance: F64,
+) -> Int? {
+  var needed = 0
+  for spot in spots {
+    var magnet = Magnet { tissue, spot }
+    _ = magnet.play(before)
+    goal = magnet.settled(repeat)
+    for done in 0..=repeat.count {
+      distance = (magnet.x - goal.x).hypot(magnet.y - goal.y).hypot(magnet.z - goal.z)
+      if distance > tolerance { needed = max(needed, done + 1) }
+      magnet.play_period(repeat)
+    }
+  }
+
+  if needed <= repeat.count { needed } else { none }
+}
+
 pub fn curve(sequence: Sequence, tissue: Tissue, spots: [Spot]) -> List<Signal> {
   var signals = List<Signal>()
   total_weight = spots.sum(spot => spot.weight)

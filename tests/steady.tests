@@ -1,0 +1,101 @@
+import mri { Event, Field, Sequence, Tissue }
+import random
+import ./made_up
+import ./plain
+
+fn spoiled(at: Duration, count: Int, period: Duration, flip: F64) -> Event {
+  Event.repeat(at, count, period, [
+    Event.pulse(0s, 2us, flip),
+    Event.readout(2us, 2us),
+    Event.spoiler(4us, 2us),
+  ])
+}
+
+// With spoiling, z's distance from Ernst's value shrinks by the same factor in each repetition.
+fn ernst_repetitions(
+  period: Duration,
+  flip: F64,
+  t1: Duration,
+  tolerance: F64,
+  from_z: F64 = 1.0,
+) -> Int {
+  e1 = (-period.float_seconds() / t1.float_seconds()).exp()
+  factor = e1 * flip.to_radians().cos()
+  distance = (from_z - (1.0 - e1) / (1.0 - factor)).abs()
+  ((tolerance / distance).ln() / factor.ln()).ceil().to_int() else panic("it's a small number")
+}
+
+test "each tissue settles when Ernst's formula says" {
+  tolerance = each(0.01, 1.0e-6)
+  tissues = List.filled_by(150, index => Tissue(200ms + index * 20ms, 50ms))
+  scan =
+    mri.simulate(Sequence([spoiled(0s, 200, 20ms, 30.0)]), tissues, steady_tolerance: tolerance)
+  for index, tissue in tissues {
+    expect scan.steady_after(index) == ernst_repetitions(20ms, 30.0, tissue.t1, tolerance)
+  }
+}
+
+test "a repeat that ends one repetition too soon hasn't settled" {
+  needed = ernst_repetitions(20ms, 30.0, 1s, 0.001)
+  tissues = [Tissue(1s, 50ms)]
+  expect mri.simulate(Sequence([spoiled(0s, needed, 20ms, 30.0)]), tissues).steady_after(0)
+    == needed
+  expect mri.simulate(Sequence([spoiled(0s, needed - 1, 20ms, 30.0)]), tissues).steady_after(0)
+    is none
+}
+
+test "a slow drift isn't mistaken for a steady state" {
+  // Each repetition changes z by far less than the tolerance, but z has most of its way still to
+  // go.
+  scan = mri.simulate(Sequence([spoiled(0s, 500, 100us, 1.0)]), [Tissue(4s, 2s)])
+  expect scan.steady_after(0) is none
+}
+
+test "a magnet that's flipped back and forth and barely relaxes never settles" {
+  forever = (1 << 60) * 1us
+  flips = Event.repeat(0s, 10, 1us, [Event.pulse(0s, 1us, 180.0)])
+  expect mri.simulate(Sequence([flips]), [Tissue(forever, forever)]).steady_after(0) is none
+}
+
+test "a tissue that's left at rest is steady from the start" {
+  scan = mri.simulate(Sequence([Event.repeat(0s, 3, 1ms, [])]), [Tissue(1s, 50ms)])
+  expect scan.steady_after(0) == 0
+}
+
+test "each repeat has its own note, and an inner one's is for its slowest run" {
+  // The inner repeat's first run starts inverted, and its later ones start from rest.
+  outer = Event.repeat(2us, 3, 60s, [spoiled(0s, 100, 20ms, 30.0)])
+  sequence = Sequence([Event.pulse(0s, 2us, 180.0), outer, spoiled(outer.end, 2, 20ms, 30.0)])
+  scan = mri.simulate(sequence, [Tissue(1s, 50ms), Tissue(2s, 50ms)])
+  expect scan.repeat_count == 3
+  for index, t1 in [1s, 2s] {
+    expect scan.steady_after(index, 0) == 1
+    expect scan.steady_after(index, 1) == ernst_repetitions(20ms, 30.0, t1, 0.001, from_z: -1.0)
+    expect scan.steady_after(index, 2) is none
+  }
+}
+
+test "an inner repeat is watched again after a run in which it settled" {
+  inner = spoiled(0s, 100, 20ms, 30.0)
+  outer = Event.repeat(0s, 2, 60s, [inner, Event.pulse(60s - 2us, 2us, 180.0)])
+  scan = mri.simulate(Sequence([outer]), [Tissue(1s, 50ms)])
+  expect scan.steady_after(0, 1) == ernst_repetitions(20ms, 30.0, 1s, 0.001, from_z: -1.0)
+}
+
+test "random repeats settle when the plain simulation says" (seed: u64) {
+  var rng = random.new(seed)
+  (before, body) = (made_up.sequence(edit rng, 0), made_up.sequence(edit rng, 1))
+  event = Event.repeat(before.length, 1 + rng.below(30), body.length + 10us, body.events)
+  :repeat(repeat) = event.action else panic("it was made as a repeat")
+
+  // These relax within a few periods, so that some settle in time and some don't.
+  tissues = List.filled_by(1 + rng.below(6), _ => {
+    Tissue(repeat.period * (1 + rng.below(8)) / 2, repeat.period * (1 + rng.below(8)) / 2)
+  })
+
+  spots = List.filled_by(1 + rng.below(12), _ => made_up.spot(edit rng))
+  scan = mri.simulate(Sequence(before.events + [event]), tissues, Field(spots))
+  for index, tissue in tissues {
+    expect scan.steady_after(index) == plain.steady_after(before, repeat, tissue, spots, 0.001)
+  }
+}
