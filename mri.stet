@@ -5,7 +5,9 @@ pub module
 
 import ./src/field as fields
 import ./src/scan
+import ./src/search as searching
 import ./src/sequence as sequences
+import ./src/timings
 import ./src/tissue
 
 pub type Event = sequences.Event
@@ -38,4 +40,37 @@ pub fn simulate(
   claim every index in 0..tissues.size { result.curve(index).size == sequence.readout_count }
 
   scan.simulate(sequence, tissues, field, steady_tolerance)
+}
+
+pub type Goal = searching.Goal
+pub type Readout = searching.Readout
+pub type Limits = searching.Limits
+pub type Suggestion = searching.Suggestion
+pub type Tally = searching.Tally
+pub type SearchError = searching.SearchError
+
+// Finds the timings that give the goal's tissues the most contrast within the limits. `allowed` has
+// a list of choices for each timing, and `build` is called with every combination of them. Those
+// that it can't make a sequence from, as when events would overlap, are counted and passed over.
+pub fn search(
+  build: pure fn([Duration]) -> Sequence fails SequenceError,
+  allowed: [List<Duration>],
+  goal: Goal,
+  limits: Limits,
+) -> Suggestion fails SearchError | SequenceError {
+  claim if succeeds {
+    result.sequence.length <= limits.length and result.sequence.energy <= limits.energy
+  }
+
+  claim if succeeds { timings.are_allowed(result.timings, allowed) }
+  claim if succeeds { identical(result.sequence, build(result.timings)) }
+
+  searching.search(build, allowed, goal, limits)
+}
+
+// The times from `first` up to `last`, `step` apart, as choices for a search.
+pub fn steps(first: Duration, last: Duration, step: Duration) -> List<Duration> {
+  require step > 0s
+
+  timings.steps(first, last, step)
 }

@@ -85,6 +85,16 @@ pub fn simulate(
   Scan { tissue_count: tissues.size, readout_count, repeat_count, signals, settling }
 }
 
+// Returns the tissues' curves, one after another. It uses one core and skips the steady states, for
+// a caller that runs many small simulations side by side.
+pub fn signals_only(sequence: Sequence, tissues: [Tissue], field: Field) -> List<Signal> {
+  require tissues.size > 0
+
+  var signals = List.filled(tissues.size * sequence.readout_count, Signal {})
+  _ = run_job(Plan(sequence), tissues, field, none, edit signals)
+  signals
+}
+
 // The job's magnets are numbered tissue by tissue, and fill the lanes in that order. So a row may
 // hold several tissues, and a tissue may take several rows.
 //
