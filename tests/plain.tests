@@ -116,3 +116,20 @@ pub fn curve(sequence: Sequence, tissue: Tissue, spots: [Spot]) -> List<Signal> 
 
   signals
 }
+
+// Integrates the square of each pulse's field, one repetition at a time, in µT²·ms.
+pub fn energy(sequence: Sequence) -> F64 {
+  radians_per_tesla_second = 2.6752218744e8
+  var total = 0.0
+  for event in sequence.events {
+    if event.action is :pulse(pulse) {
+      seconds = (event.end - event.start).float_seconds()
+      tesla = pulse.flip_degrees.to_radians() / (radians_per_tesla_second * seconds)
+      total += tesla * tesla * seconds * 1.0e15
+    } else if event.action is :repeat(repeat) {
+      for _ in 0..repeat.count { total += energy(repeat.body) }
+    }
+  }
+
+  total
+}

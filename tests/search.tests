@@ -1,4 +1,7 @@
-import mri { Event, Goal, Limits, SearchError, Sequence, SequenceError, Tally, Tissue }
+import mri { Event, Field, Goal, Limits, SearchError, Sequence, SequenceError, Tally, Tissue }
+import random
+import ./made_up
+import ./plain
 
 const generous = Limits { length: 1h, energy: F64.infinity() }
 
@@ -114,4 +117,64 @@ test "a mistake in the request is reported" {
     goal,
     generous,
   ) fails SequenceError.bad_angle
+}
+
+// The timings are the pulse's duration, the readout's start and the period.
+fn gradient_echo(timings: [Duration]) -> Sequence {
+  events = [Event.pulse(0s, timings[0], 40.0), Event.readout(timings[1], 2ms)]
+  Sequence([Event.repeat(0s, 4, timings[2], events)])
+}
+
+test "no allowed timings within the limits beat the suggestion" (seed: u64) {
+  var rng = random.new(seed)
+  allowed = [5000, 40_000, 100_000].map(
+    most => List.filled_by(1 + rng.below(10), _ => (1 + rng.below(most)) * 1us)
+  )
+  limits = Limits { length: rng.below(600) * 1ms, energy: 40.0 * rng.float() }
+  spots = List.filled_by(1 + rng.below(3), _ => made_up.spot(edit rng))
+  goal = Goal {
+    first: made_up.tissue(edit rng),
+    second: made_up.tissue(edit rng),
+    field: Field(spots),
+  }
+
+  contrasts = plain_contrasts(allowed, goal, spots, limits)
+  if contrasts.is_empty() {
+    expect mri.search(gradient_echo, allowed, goal, limits) fails SearchError.nothing_fits(_)
+    return
+  }
+
+  best = mri.search(gradient_echo, allowed, goal, limits)
+  expect best.tally.compared == contrasts.size
+  expect contrasts.any(
+    ((timings, contrast)) => timings == best.timings and contrast.is_near(best.contrast, 1.0e-9)
+  )
+  expect contrasts.all(((_, contrast)) => contrast <= best.contrast + 1.0e-9)
+}
+
+// Lists the timings of `gradient_echo` that are valid and within the limits, with their contrasts.
+fn plain_contrasts(
+  allowed: [List<Duration>],
+  goal: Goal,
+  spots: [mri.Spot],
+  limits: Limits,
+) -> List<(List<Duration>, F64)> {
+  var found = List<(List<Duration>, F64)>()
+  for pulse in allowed[0] {
+    for echo in allowed[1] {
+      for period in allowed[2] {
+        if pulse > echo or echo + 2ms > period or 4 * period > limits.length { continue }
+        sequence = gradient_echo([pulse, echo, period])
+        if plain.energy(sequence) > limits.energy { continue }
+
+        first = plain.curve(sequence, goal.first, spots)[3]
+        second = plain.curve(sequence, goal.second, spots)[3]
+        found.push(
+          ([pulse, echo, period], (first.x.hypot(first.y) - second.x.hypot(second.y)).abs())
+        )
+      }
+    }
+  }
+
+  found
 }
