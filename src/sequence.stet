@@ -59,6 +59,12 @@ pub fn Event.pulse(
   flip_degrees: F64,
   phase_degrees: F64 = 0.0,
 ) -> Event fails SequenceError {
+  claim succeeds
+    == (fits_in_time(at, duration.micros())
+      and is_in_range(flip_degrees)
+      and is_in_range(phase_degrees))
+  claim if succeeds { result.spans(at, duration) }
+
   if not is_in_range(flip_degrees) or not is_in_range(phase_degrees) { fail :bad_angle }
   timed(at, duration, :pulse(Pulse { flip_degrees, phase_degrees }))
 }
@@ -66,16 +72,25 @@ pub fn Event.pulse(
 // Time that's kept free. Magnets relax in any gap, so this is only needed to reserve the time, or
 // to make a sequence longer.
 pub fn Event.wait(at: Duration, duration: Duration) -> Event fails SequenceError {
+  claim succeeds == fits_in_time(at, duration.micros())
+  claim if succeeds { result.spans(at, duration) }
+
   timed(at, duration, :wait)
 }
 
 // An ideal spoiler gradient, which wipes out x and y and leaves z.
 pub fn Event.spoiler(at: Duration, duration: Duration) -> Event fails SequenceError {
+  claim succeeds == fits_in_time(at, duration.micros())
+  claim if succeeds { result.spans(at, duration) }
+
   timed(at, duration, :spoiler)
 }
 
 // Takes one value from each tissue, at its middle.
 pub fn Event.readout(at: Duration, duration: Duration) -> Event fails SequenceError {
+  claim succeeds == fits_in_time(at, duration.micros())
+  claim if succeeds { result.spans(at, duration) }
+
   timed(at, duration, :readout)
 }
 
@@ -111,6 +126,10 @@ pub spec fn fits_in_time(start: Duration, micros: Int) -> Bool {
   start >= 0s and micros > 0 and start.micros() + micros <= 1 << 60
 }
 
+pub spec fn Event.spans(self, start: Duration, duration: Duration) -> Bool {
+  @start == start and @end.micros() == start.micros() + duration.micros()
+}
+
 fn timed(start: Duration, duration: Duration, take action: Action) -> Event fails SequenceError {
   proved require if action is :repeat(repeat) {
     repeat.count > 0
@@ -119,9 +138,7 @@ fn timed(start: Duration, duration: Duration, take action: Action) -> Event fail
   }
 
   claim succeeds == fits_in_time(start, duration.micros())
-  claim if succeeds {
-    result.start == start and result.end.micros() == start.micros() + duration.micros()
-  }
+  claim if succeeds { result.spans(start, duration) }
 
   if start < 0s { fail :negative_start }
 
