@@ -1,6 +1,6 @@
 // Times the package on loads of several shapes.
 
-import mri { Event, Field, Sequence, Tissue }
+import mri { Event, Field, Goal, Limits, Readout, Sequence, Tissue }
 
 fn tissues(count: Size) -> List<Tissue> {
   List.filled_by(count, index => Tissue(300ms + (index / 100) * 3ms, 20ms + (index % 100) * 2ms))
@@ -44,7 +44,34 @@ fn time_simulation(name: Str, sequence: Sequence, tissue_count: Size, spot_count
   )
 }
 
+// The timings are the readout's start and the repetition time.
+fn gradient_echo(timings: [Duration]) -> Sequence {
+  events = [
+    Event.pulse(0s, 1ms, 30.0),
+    Event.readout(timings[0], 1ms),
+    Event.spoiler(timings[0] + 1ms, 1ms),
+  ]
+  Sequence([Event.repeat(0s, 128, timings[1], events)])
+}
+
+fn time_search(spot_count: Size, readout: Readout) {
+  allowed = [mri.steps(1ms, 10_990us, 10us), mri.steps(20ms, 1019ms, 1ms)]
+  field = Field.spread(20.0, spot_count)
+  goal = Goal { first: Tissue(600ms, 80ms), second: Tissue(950ms, 100ms), field, readout }
+  start = Clock.monotonic()
+  best = mri.search(gradient_echo, allowed, goal, Limits { length: 1h, energy: 1000.0 })
+  elapsed = Clock.monotonic() - start
+  Console.print(
+    "search, {best.tally.compared} timings x {spot_count} spots, {readout} readout: "
+      + "{elapsed.ms()} ms (best {best.timings})"
+  )
+}
+
 fn main() {
+  time_search(1, :last)
+  time_search(16, :last)
+  time_search(16, :strongest)
+
   for (tissue_count, spot_count) in [
     (50_000, 1),
     (20_000, 5),
