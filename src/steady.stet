@@ -4,7 +4,6 @@
 // too. Playing it from four known states reveals A and b, and the steady state solves (I - A)·m =
 // b.
 
-import arrays
 import ./kernel { Player, Sample, State, lanes, ones, zeros }
 import ./plan { Loop, Plan }
 
@@ -15,7 +14,7 @@ pub fn steady_state(
   repeat: Loop,
   edit scratch: [Sample],
 ) -> State {
-  ends = arrays.map(probes, start => player.try_repetition(plan, repeat, start, edit scratch))
+  ends = probes.map(start => player.try_repetition(plan, repeat, start, edit scratch))
   solve(ends)
 }
 
@@ -29,7 +28,9 @@ const probes = [
 
 // Uses Cramer's rule. Relaxation keeps the determinant from being 0, unless it's so slow that it
 // rounds to nothing. The result then isn't finite, and no magnet counts as close to it.
-simd fn solve(ends: [State; 4]) -> State {
+simd fn solve(ends: [State]) -> State {
+  require ends.size == probes.size
+
   var steady = State {}
   for k in 0..lanes {
     b = lane(ends[0], k)
