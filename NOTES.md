@@ -13,3 +13,13 @@
 4. Suggested timings never exceed my limit on scan length or on total pulse energy.
 5. Suggested timings are ones that I allowed, and no others that I allowed give more contrast within my limits.
 6. A steady state is noted at the first repetition that reaches it, and never while the tissue is still drifting toward it.
+
+## Other rules that a user would notice
+- Every event lasts at least 1 µs, and a repeat runs at least once.
+- A repeat takes up all of its periods, so another event can't be slipped into a gap inside it, and the idle end of its last period counts toward the scan's length.
+- Magnets start at rest, along z. A positive offset turns them clockwise, so the signal's phase falls.
+- Tissues are made up, so T2 may be longer than T1.
+- A float that describes a pulse, a tissue or a spot is refused beyond ±1e100, so that no result is infinite or NaN.
+- An inner repeat runs several times, and its steady-state note is for the slowest run.
+- If timings tie on contrast, the shorter scan wins, then the one with less energy, and then the first listed.
+- A search fails at once if its builder makes a pulse with a bad angle, where it passes over any other invalid sequence.

@@ -1,3 +1,96 @@
 # mri
 
-A Stet package that simulates many tissues through an MRI pulse sequence, and finds the timings that best tell two of them apart.
+A Stet package that simulates many tissues through an MRI pulse sequence. It returns their signal curves, notes when repetitions reach a steady state, and searches the timings that you allow for the strongest contrast between two tissues.
+
+Add it to a program with `stet add PATH/TO/THIS/FOLDER lab/mri`.
+
+```stet
+import lab/mri { Event, Field, Goal, Limits, Sequence, Tissue }
+
+fn spin_echo(timings: [Duration]) -> Sequence {
+  (echo, period) = (timings[0], timings[1])
+  events = [
+    Event.pulse(at: 0s, duration: 2ms, flip_degrees: 90.0),
+    Event.pulse(at: echo / 2, duration: 2ms, flip_degrees: 180.0, phase_degrees: 90.0),
+    Event.readout(at: echo, duration: 2ms),
+    Event.spoiler(at: echo + 2ms, duration: 2ms),
+  ]
+  Sequence([Event.repeat(at: 0s, count: 64, period: period, events: events)])
+}
+
+fn main() {
+  white = Tissue(t1: 600ms, t2: 80ms, density: 0.7)
+  gray = Tissue(t1: 950ms, t2: 100ms, density: 0.8)
+  field = Field.spread(width_hz: 40.0, count: 16, pulse_scale: 0.95)
+
+  scan = mri.simulate(spin_echo([20ms, 500ms]), [white, gray], field)
+  Console.print("white ends at {scan.curve(0)[63].magnitude().to_fixed(3)}")
+  if scan.steady_after(0) is some(count) { Console.print("steady after {count} repetitions") }
+
+  allowed = [mri.steps(2ms, 150ms, 2ms), mri.steps(100ms, 6s, 50ms)]
+  goal = Goal { first: white, second: gray, field }
+  best = mri.search(spin_echo, allowed, goal, Limits { length: 4m, energy: 6000.0 })
+  Console.print("best timings {best.timings}, contrast {best.contrast.to_fixed(3)}")
+}
+```
+
+It prints:
+
+```text
+white ends at 0.289
+steady after 3 repetitions
+best timings [44ms, 3.75s], contrast 0.100
+```
+
+For a longer demo, run `stet build demo/main.stet -o tmp/demo && tmp/demo`.
+
+## What you describe
+
+| | |
+|-|-|
+| `Event.pulse` | Tips every magnet at its middle. At phase 0, 90° takes z to y. |
+| `Event.readout` | Takes one value from each tissue at its middle. |
+| `Event.wait` | Reserves time. Magnets relax and turn through every event and every gap. |
+| `Event.spoiler` | Wipes out x and y. |
+| `Event.repeat` | Plays its events once in each period, timed from that period's start. Repeats can nest. |
+| `Sequence(events)` | Events in time order, which may touch but not overlap. It has a `length`, a `readout_count` and an `energy`. |
+| `Tissue(t1, t2, density, shift_hz)` | Relaxation times, signal strength and chemical shift. |
+| `Field(spots)` | Each `Spot` has a frequency offset, a pulse scale and a weight, and holds one magnet of each tissue. `Field.ideal()` and `Field.spread` make common ones. |
+
+Times are whole microseconds. Energy is in µT²·ms, as for rectangular pulses on protons: 90° in 1 ms takes 34.5. Bad input fails with a `SequenceError`, `TissueError`, `FieldError` or `SearchError`.
+
+## What you get
+
+- **`scan.curve(tissue)`** has a `Signal` for each readout, with `x`, `y`, `magnitude()` and `phase_degrees()`. Tissues are numbered as you listed them.
+- **`scan.steady_after(tissue, repeat)`** is the number of repetitions after which all of the tissue's magnets are within `steady_tolerance` (0.001 by default) of where endless repetition would leave them. It's none if the repeat ends first. Repeats are numbered from 0 in the order they start, outer before inner.
+- **`mri.search`** tries every combination of the allowed timings. It passes over those that make no valid sequence or break a limit, counts them in `best.tally`, and fails with `nothing_fits` if that leaves none. Contrast is the difference between the two magnitudes at the goal's `readout`, which is `:last` by default, or `:strongest` or `:index(n)`.
+
+It doesn't model shaped or selective pulses, imaging gradients, diffusion or noise.
+
+## Speed
+
+Each vector lane carries one magnet's x, y and z through every event, 32 magnets at a time, in 64-bit floats. A simulation shares its tissues among the cores, and a search its timings. These times are from bench/main.stet, on four cores with AVX-512. With AVX2 alone, simulations took up to 1.8 times as long.
+
+| 1,000 pulses and readouts | All alike | Each with its own flip and timing |
+|-|-:|-:|
+| 50,000 tissues, 1 spot | 0.23 s | 0.12 s |
+| 10,000 tissues, 64 spots | 0.18 s | 0.63 s |
+| 1,000 tissues, 1,001 spots | 0.24 s | 0.53 s |
+| 1 tissue, a million spots (one core) | 0.83 s | 1.7 s |
+
+Searching a million timings, with 128 repetitions and 16 spots, takes 1.7 s. A result takes 16 bytes for each tissue at each readout, and each core needs 1 KB for each distinct gap between events and 0.5 KB for each distinct flip.
+
+## What's proved, and what's tested
+
+Proved, for calls that return:
+- A list of events is accepted exactly when each is over before the next starts. In an accepted sequence, with all its repeats written out, no two events ever play at once, and none plays past its `length` (proved.stet).
+- Each tissue's curve has exactly as many values as the sequence has readouts, counting every repetition.
+- A suggestion's timings are among those allowed, its sequence is the one that they build, and that sequence's `length` and `energy` are within the limits. The proof covers the builders in demo/ and bench/. To cover your own, put a claim on your call, as the demo does.
+
+Checked on every call: the vector code takes one sample for each place in a curve, no more and no fewer.
+
+Only tested:
+- Values are within 1e-9 of a plain simulation's, as a share of the tissue's density. That's tried on random nested sequences, and on a million repetitions at 10 kHz off resonance. Rounding can add up to more in runs far beyond that. They also match textbook formulas.
+- Steady states agree with Ernst's formula and with the plain simulation.
+- A sequence's `energy` is the total of its pulses'.
+- The search finds timings whenever some fit, and no others that fit give more contrast.
