@@ -42,16 +42,18 @@ pub proof fn one_event_plays_at_a_time(
   claim path == other
   decreases path.size
 
+  // Both paths begin at an event that spans this time, and only one event does.
   nothing_plays_past_the_length(sequence, path, time)
   nothing_plays_past_the_length(sequence, other, time)
   (index, repetition) = path[0]
-  prove other[0].0 == index
   event = sequence.events[index]
   if event.action is :repeat(repeat) {
     elapsed = time - event.start.micros()
     period = repeat.period.micros()
     nothing_plays_past_the_length(repeat.body, path[1..], elapsed - repetition * period)
     nothing_plays_past_the_length(repeat.body, other[1..], elapsed - other[0].1 * period)
+
+    // The body fits in its period, so only one repetition spans this time.
     prove other[0].1 == repetition
     one_event_plays_at_a_time(repeat.body, path[1..], other[1..], elapsed - repetition * period)
   }

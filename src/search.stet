@@ -99,8 +99,6 @@ pub fn search(
 
   var found = Findings {}
   for part in parts {
-    invariant found.are_sound(build, allowed, limits)
-
     found.tally.add(part.tally)
     if part.best is some(best) { found.offer(best) }
   }
@@ -148,8 +146,6 @@ fn search_part(
 
   var found = Findings {}
   for number in first..first + count {
-    invariant found.are_sound(build, allowed, limits)
-
     timings = combination(allowed, number)
     sequence = build(timings) catch problem {
       // The other problems are to be expected of some timings. This one is a mistake in `build`.

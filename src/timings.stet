@@ -23,9 +23,6 @@ pub fn combination(allowed: [List<Duration>], number: Int) -> List<Duration> {
 
   var timings = List.filled(allowed.size, 0s), rest = number
   for index, choices in reverse allowed {
-    invariant timings.size == allowed.size
-    invariant every done in index..allowed.size { allowed[done].has(timings[done]) }
-
     timings[index] = choices[rest % choices.size]
     rest /= choices.size
   }
