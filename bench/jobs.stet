@@ -1,0 +1,105 @@
+// Times three jobs that an imaging engineer might run, from describing the input to reading the
+// answer. The arguments are a job's name and, if it's to be repeated, the number of rounds.
+
+import mri { Event, Field, Goal, Limits, Scan, Sequence, Spot, Tissue }
+
+const white_matter = Tissue(t1: 600ms, t2: 80ms, density: 0.7)
+const gray_matter = Tissue(t1: 950ms, t2: 100ms, density: 0.8)
+
+// Offsets across 100 Hz, by pulse scales from 0.8 to 1.2.
+fn grid(offsets: Size, scales: Size) -> Field {
+  Field(List.filled_by(offsets * scales, index => {
+    offset_hz = 100.0 * ((F64(index / scales) + 0.5) / F64(offsets) - 0.5)
+    Spot { offset_hz, pulse_scale: 0.8 + 0.4 * F64(index % scales) / F64(scales - 1) }
+  }))
+}
+
+fn mean_magnitude(scan: Scan) -> Text {
+  var total = 0.0
+  for tissue in 0..scan.tissue_count {
+    for signal in scan.curve(tissue) { total += signal.magnitude() }
+  }
+
+  (total / F64(scan.tissue_count * scan.readout_count)).to_fixed(11)
+}
+
+fn fingerprint() -> Sequence {
+  var events: List<Event> = [Event.pulse(0s, 2ms, 180.0)], now = 20ms
+  for index in 0..1000 {
+    flip = 35.0 + 30.0 * (F64(index) / 40.0).sin()
+    period = 10ms + (index * 37 % 4001) * 1us
+    events.push(Event.pulse(now, 1ms, flip, 180.0 * F64(index % 2)))
+    events.push(Event.readout(now + period / 2, 1ms))
+    now += period
+  }
+
+  Sequence(events)
+}
+
+fn dictionary() -> Text {
+  tissues = List.filled_by(20_000, index => {
+    Tissue(300ms + 3s * (index / 100) / 199, 20ms + 300ms * (index % 100) / 99)
+  })
+
+  "mean signal {mean_magnitude(mri.simulate(fingerprint(), tissues, grid(40, 5)))}"
+}
+
+// The timings are the inversion time, the echo spacing and the repetition time.
+fn fast_spin_echo(timings: [Duration], repetitions: Int, echoes: Int) -> Sequence {
+  (inversion, spacing, period) = (timings[0], timings[1], timings[2])
+  train = inversion + spacing / 2
+  Sequence([
+    Event.repeat(0s, repetitions, period, [
+      Event.pulse(0s, 2ms, 180.0),
+      Event.spoiler(2ms, 2ms),
+      Event.pulse(inversion, 2ms, 90.0),
+      Event.repeat(train, echoes, spacing, [
+        Event.pulse(0s, 2ms, 160.0, 90.0),
+        Event.readout(spacing / 2, 2ms),
+      ]),
+      Event.spoiler(train + echoes * spacing, 2ms),
+    ]),
+  ])
+}
+
+fn echoes() -> Text {
+  sequence = fast_spin_echo([400ms, 10ms, 3s], 128, 32)
+  scan = mri.simulate(sequence, [white_matter, gray_matter], grid(2000, 250))
+  notes = List.filled_by(4, at => scan.steady_after(at / 2, at % 2).map(n => "{n}") else "never")
+  "mean signal {mean_magnitude(scan)}, steady after {notes.join(" ")}"
+}
+
+fn search(field: Field) -> Text {
+  allowed = [mri.steps(20ms, 3s, 20ms), mri.steps(6ms, 25ms, 500us), mri.steps(1s, 10s, 50ms)]
+  goal = Goal { first: white_matter, second: gray_matter, field, readout: :index(15 * 16 + 7) }
+  limits = Limits { length: 150s, energy: 20_000.0 }
+  best = mri.search(timings => fast_spin_echo(timings, 16, 16), allowed, goal, limits)
+  "{best.timings} give {best.contrast.to_fixed(10)}, {best.tally}"
+}
+
+type Job = dictionary | echoes | search_ideal | search_spots
+
+fn Job.run(self) -> Text {
+  match self {
+    :dictionary => dictionary()
+    :echoes => echoes()
+    :search_ideal => search(Field.ideal())
+    :search_spots => search(grid(15, 3))
+  }
+}
+
+fn main() -> u8 {
+  args = Env.args()
+  job = Job.from_name(args.first() else "") else {
+    Log.line("name one of {Job.all}")
+    return 2
+  }
+
+  rounds = args.get(1)?.to_int() else 1
+  start = Clock.monotonic()
+  var answer = ""
+  for _ in 0..rounds { answer = job.run() }
+  Console.print(answer)
+  Log.line("{job}: {(Clock.monotonic() - start) / rounds} a round")
+  0
+}
