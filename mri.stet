@@ -7,6 +7,7 @@ import ./src/field as fields
 import ./src/scan
 import ./src/search as searching
 import ./src/sequence as sequences
+import ./src/signal
 import ./src/timings
 import ./src/tissue
 
@@ -25,7 +26,7 @@ pub type Spot = fields.Spot
 pub type FieldError = fields.FieldError
 
 pub type Scan = scan.Scan
-pub type Signal = scan.Signal
+pub type Signal = signal.Signal
 pub type Tolerance = scan.Tolerance
 
 // Plays a sequence to each tissue, starting from rest. The result takes 16 bytes for each tissue at

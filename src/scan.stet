@@ -5,17 +5,9 @@ import ./field { Field }
 import ./kernel { Magnets, Player, Row, Sample, Watch, batch_size, lanes, zeros }
 import ./plan { Plan }
 import ./sequence { Sequence }
+import ./signal { Signal }
 import ./steady { steady_state }
 import ./tissue { Tissue }
-
-// What the scanner hears from one tissue at one readout: the weighted mean of its magnets' x and y,
-// times its density.
-pub data Signal { x: F64 = 0.0, y: F64 = 0.0 }
-
-pub fn Signal.magnitude(self) -> F64 { @x.hypot(@y) }
-
-// The angle from x toward y, from -180 to 180.
-pub fn Signal.phase_degrees(self) -> F64 { @y.atan2(@x).to_degrees() }
 
 // The result of a simulation. Tissues are named by their indexes in the list that was simulated.
 pub type Scan {

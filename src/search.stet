@@ -2,8 +2,9 @@
 
 import parallel
 import ./field { Field }
-import ./scan { Signal, signals_only }
+import ./scan { signals_only }
 import ./sequence { Sequence, SequenceError }
+import ./signal { Signal }
 import ./timings { are_allowed, combination, count_combinations }
 import ./tissue { Tissue }
 

@@ -1,0 +1,24 @@
+// The values that curves are made of.
+
+// What the scanner hears from one tissue at one readout: the weighted mean of its magnets' x and y,
+// times its density.
+pub data Signal { x: F64 = 0.0, y: F64 = 0.0 }
+
+pub inline fn Signal.magnitude(self) -> F64 {
+  // `hypot` is several times slower, and is only needed where a square overflows or loses digits.
+  square = @x * @x + @y * @y
+  if 1.0e-280 <= square <= F64.max_value() { square.sqrt() } else { @x.hypot(@y) }
+}
+
+// The angle from x toward y, from -180 to 180.
+pub fn Signal.phase_degrees(self) -> F64 { @y.atan2(@x).to_degrees() }
+
+test "a magnitude is right at every scale" {
+  for exponent in -1074..=1020 {
+    unit = 1.0.ldexp(exponent)
+    expect Signal { x: -3.0 * unit, y: 4.0 * unit }.magnitude() == 5.0 * unit
+  }
+}
+
+expect Signal {}.magnitude() == 0.0
+expect Signal { x: F64.nan(), y: F64.infinity() }.magnitude() == F64.infinity()
