@@ -30,7 +30,7 @@ pub FieldError is Shown {
 // to 1.
 pub type Field { pub readonly spots: List<Spot> } where spots.size > 0
 
-pub fn Field.new(spots: [Spot]) -> Field fails FieldError {
+pub fn Field.new(take spots: List<Spot>) -> Field fails FieldError {
   if spots.is_empty() { fail :no_spots }
   for index, spot in spots {
     if not is_in_range(spot.offset_hz) { fail :bad_offset(index) }
@@ -39,7 +39,8 @@ pub fn Field.new(spots: [Spot]) -> Field fails FieldError {
   }
 
   total = spots.sum(spot => spot.weight)
-  Field { spots: spots.map(spot => Spot { ..spot, weight: spot.weight / total }) }
+  for edit spot in spots { spot.weight /= total }
+  Field { spots }
 }
 
 // One spot, with no imperfection.

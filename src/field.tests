@@ -15,3 +15,10 @@ test "a bad spot is named" {
   expect Field([Spot { pulse_scale: F64.infinity() }]) fails :bad_pulse_scale(0)
   expect Field([Spot { weight: each(0.0, -1.0, F64.nan()) }]) fails :bad_weight(0)
 }
+
+test "spots can be a list, a slice or an array, and the caller's are left alone" {
+  array = [Spot { weight: 3.0 }, Spot {}]
+  list = array.list()
+  expect Field(array).spots == Field(list).spots and Field(list[..1]).spots == [Spot {}]
+  expect array[0].weight == 3.0 and list[0].weight == 3.0
+}
