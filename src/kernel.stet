@@ -1,31 +1,17 @@
 // The vector code. Each lane carries one magnet's x, y and z through every step of a plan.
 
 import ./plan { Loop, Plan, Tip }
+import ./rows { Row, Sample, State, lanes, ones, zeros }
 import ./turns { sin_cos }
-
-// A row is several vectors wide, so that the processor has other work while a step waits for the
-// one before it.
-pub const lanes = 32
 
 // How many readouts are kept before they're added to the curves. They fit in the fastest cache.
 pub const batch_size = 32
-
-pub type Row = [F64; lanes]
-
-pub const zeros: Row = [0.0; lanes]
-pub const ones: Row = [1.0; lanes]
 
 // 1/T1 and 1/T2, per second.
 pub data Rates { recovery: Row = ones, decay: Row = ones }
 
 // What sets each lane's magnet apart.
 pub data Magnets { rates: Rates = Rates {}, frequency_hz: Row = zeros, pulse_scale: Row = ones }
-
-// Each lane's magnet, in units of its size at rest.
-pub data State { x: Row = zeros, y: Row = zeros, z: Row = ones }
-
-// What each lane gave at one readout.
-pub data Sample { x: Row = zeros, y: Row = zeros }
 
 // Over a gap, x and y turn and fade by `cos` and `sin`, and z regains `recovery` of what it lacks.
 data GapFactors { cos: Row = zeros, sin: Row = zeros, recovery: Row = zeros }

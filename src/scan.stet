@@ -2,8 +2,9 @@
 
 import parallel
 import ./field { Field }
-import ./kernel { Magnets, Player, Row, Sample, Watch, batch_size, lanes, zeros }
+import ./kernel { Magnets, Player, Watch, batch_size }
 import ./plan { Plan }
+import ./rows { Row, Sample, lanes, zeros }
 import ./sequence { Sequence }
 import ./signal { Signal }
 import ./steady { steady_state }
