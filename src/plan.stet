@@ -1,93 +1,190 @@
-// Turns a sequence into a flat list of steps for the kernel. Repeats stay as loops, and equal gaps
-// and flips share an index, so that a magnet's exponentials and sines are worked out once for each.
+// Turns a sequence into steps for the kernel. Repeats stay as loops, and equal gaps and flips share
+// an index, so that a magnet's exponentials and sines are worked out once for each.
+//
+// Every pulse is played about the x axis, which takes half the arithmetic. To make that right, the
+// gap before a pulse also turns the axes to the pulse's phase. They're turned back for each
+// readout, and at the start and end of each repetition.
 
-import math { tau }
 import ./sequence { Pulse, Repeat, Sequence }
-
-pub data Tip { flip: Size, phase_cos: F64, phase_sin: F64 }
-
-// The numbers are indexes into a Plan's `gaps`, `flips` and `loops`.
-pub type Step = evolve(Size) | tip(Tip) | spoil | sample | loop_head(Size) | loop_tail(Size)
-
-// `head` and `tail` are the positions of the steps on either side of the loop's body.
-pub data Loop { count: Int, head: Size, tail: Size }
-
-pub data Plan {
-  steps: List<Step> = [],
-  // In seconds.
-  gaps: List<F64> = [],
-  // In whole turns.
-  flips: List<F64> = [],
-  // One for each repeat, with an outer one before those inside it.
-  loops: List<Loop> = [],
-}
-
-pub fn Plan.new(sequence: Sequence) -> Plan {
-  var planner = Planner {}
-  _ = planner.add_events(sequence)
-  take planner.plan
-}
 
 // Events act at their middles, so times are counted in ticks of half a microsecond.
 const ticks_per_second = 2.0e6
 
 fn ticks(time: Duration) -> Int { 2 * time.micros() }
 
-type Planner {
-  plan: Plan = Plan {},
-  gap_by_ticks: Map<Int, Size> = Map(),
-  flip_by_bits: Map<u64, Size> = Map(),
+// A time with no pulse in it. The axes move on by `turns`, and a spoiler may play.
+pub data Gap { ticks: Int = 0, turns: F64 = 0.0, is_spoiled: Bool = false }
+
+pub fn Gap.seconds(self) -> F64 { F64(@ticks) / ticks_per_second }
+
+fn Gap.then(self, next: Gap) -> Gap {
+  Gap {
+    ticks: @ticks + next.ticks,
+    turns: @turns + next.turns,
+    is_spoiled: @is_spoiled or next.is_spoiled,
+  }
 }
 
-// Returns the tick that the new steps bring the magnets to.
-fn Planner.add_events(edit self, sequence: Sequence) -> Int {
-  var now = 0
+// A gap, then perhaps a pulse, and then perhaps a readout. A readout looks ahead through its delay
+// without moving the magnets, so the next step's gap starts at this step's pulse.
+//
+// The numbers are indexes into a Plan's `gaps`, `flips` and `delays`.
+pub data Step { gap: Size, flip: Size? = none, delay: Size? = none }
+
+// A run's samples fit in the fastest cache.
+pub const max_run_readouts = 32
+
+// Steps that the kernel plays in one go.
+pub data Run { steps: List<Step> = [], readouts: Size = 0 }
+
+// A loop is named by its index in the Plan's `loops`.
+pub type Part = run(Run) | repeat(Size)
+
+pub data Loop {
+  count: Int,
+  // How many times the loops around this one start it.
+  starts: Int,
+  body: List<Part> = [],
+  // In one repetition.
+  readouts: Int,
+  unrolled: Unrolled? = none,
+}
+
+// Several repetitions of a short body, as one run.
+pub data Unrolled { count: Int, run: Run } where count > 0
+
+pub data Plan {
+  parts: List<Part>,
+  gaps: List<Gap>,
+  delays: List<Gap>,
+  // In whole turns.
+  flips: List<F64>,
+  // One for each repeat, with an outer one before those inside it.
+  loops: List<Loop>,
+}
+
+pub fn Plan.new(sequence: Sequence) -> Plan {
+  var planner = Planner {}
+  body = planner.lay_out(sequence, starts: 1)
+  Plan {
+    parts: body.into_parts(),
+    gaps: planner.gaps.items,
+    delays: planner.delays.items,
+    flips: planner.flips,
+    loops: planner.loops,
+  }
+}
+
+type GapTable { items: List<Gap> = [], indexes: Map<(Int, u64, Bool), Size> = Map() }
+
+fn GapTable.index_of(edit self, gap: Gap) -> Size {
+  // A spoiler leaves nothing to turn.
+  turns = if gap.is_spoiled { 0.0 } else { gap.turns - gap.turns.floor() }
+  index = @indexes.get_or_insert((gap.ticks, turns.bits(), gap.is_spoiled), @items.size)
+  if index == @items.size { @items.push(Gap { ..gap, turns }) }
+  index
+}
+
+// The parts of a sequence or of one repetition, as far as they've been planned.
+type Body {
+  parts: List<Part> = [],
+  run: Run = Run {},
+  // Where the last step left the magnets and the axes, in ticks and in whole turns.
+  now: Int = 0,
+  phase: F64 = 0.0,
+  // Whether a spoiler has played since then.
+  is_spoiled: Bool = false,
+}
+
+fn Body.gap_to(self, time: Int, phase: F64) -> Gap {
+  Gap { ticks: time - @now, turns: phase - @phase, is_spoiled: @is_spoiled }
+}
+
+fn Body.step_to(edit self, edit gaps: GapTable, time: Int, phase: F64 = 0.0, flip: Size? = none) {
+  @run.steps.push(Step { gap: gaps.index_of(@gap_to(time, phase)), flip })
+  (@now, @phase, @is_spoiled) = (time, phase, false)
+}
+
+fn Body.end_run(edit self) {
+  if not @run.steps.is_empty() { @parts.push(:run(replace(edit @run, Run {}))) }
+}
+
+fn Body.into_parts(take self) -> List<Part> {
+  @end_run()
+  take @parts
+}
+
+type Planner {
+  gaps: GapTable = GapTable {},
+  delays: GapTable = GapTable {},
+  flips: List<F64> = [],
+  flip_indexes: Map<u64, Size> = Map(),
+  loops: List<Loop> = [],
+}
+
+// `starts` is the number of times that these events are played.
+fn Planner.lay_out(edit self, sequence: Sequence, starts: Int) -> Body {
+  var body = Body {}
   for event in sequence.events {
-    step: Step = match event.action {
-      :pulse(pulse) => :tip(@tip_for(pulse))
-      :spoiler => :spoil
-      :readout => :sample
-      :wait => continue
+    middle = (ticks(event.start) + ticks(event.end)) / 2
+    match event.action {
+      :pulse(pulse) => @add_pulse(edit body, middle, pulse)
+      :readout => @add_readout(edit body, middle)
+      :spoiler => body.is_spoiled = true
+      :wait => {}
       :repeat(repeat) => {
-        @add_gap(ticks(event.start) - now)
-        @add_loop(repeat)
-        now = ticks(event.end)
-        continue
+        if body.now < ticks(event.start) { body.step_to(edit @gaps, ticks(event.start)) }
+        body.end_run()
+        body.parts.push(:repeat(@add_loop(repeat, starts)))
+        body.now = ticks(event.end)
       }
     }
-
-    middle = (ticks(event.start) + ticks(event.end)) / 2
-    @add_gap(middle - now)
-    @plan.steps.push(step)
-    now = middle
   }
 
-  now
+  body
 }
 
-fn Planner.add_loop(edit self, repeat: Repeat) {
-  index = @plan.loops.size
-  head = @plan.steps.size
-  @plan.loops.push(Loop { count: repeat.count, head, tail: head })
-  @plan.steps.push(:loop_head(index))
-
-  now = @add_events(repeat.body)
-  @add_gap(ticks(repeat.period) - now)
-
-  @plan.loops[index].tail = @plan.steps.size
-  @plan.steps.push(:loop_tail(index))
+fn Planner.add_pulse(edit self, edit body: Body, time: Int, pulse: Pulse) {
+  flip = @flip_indexes.get_or_insert(pulse.flip_degrees.bits(), @flips.size)
+  if flip == @flips.size { @flips.push(pulse.flip_degrees / 360.0) }
+  body.step_to(edit @gaps, time, pulse.phase_degrees.floor_mod(360.0) / 360.0, flip)
 }
 
-fn Planner.add_gap(edit self, gap_ticks: Int) {
-  if gap_ticks == 0 { return }
-  gap = @gap_by_ticks.get_or_insert(gap_ticks, @plan.gaps.size)
-  if gap == @plan.gaps.size { @plan.gaps.push(F64(gap_ticks) / ticks_per_second) }
-  @plan.steps.push(:evolve(gap))
+fn Planner.add_readout(edit self, edit body: Body, time: Int) {
+  has_room = body.run.steps.last() is some(step) and step.delay is none
+  if not has_room { body.step_to(edit @gaps, time) }
+
+  body.run.steps[body.run.steps.size - 1].delay = @delays.index_of(body.gap_to(time, 0.0))
+  body.run.readouts += 1
+  if body.run.readouts == max_run_readouts { body.end_run() }
 }
 
-fn Planner.tip_for(edit self, pulse: Pulse) -> Tip {
-  flip = @flip_by_bits.get_or_insert(pulse.flip_degrees.bits(), @plan.flips.size)
-  if flip == @plan.flips.size { @plan.flips.push(pulse.flip_degrees / 360.0) }
-  phase = tau * pulse.phase_degrees.floor_mod(360.0) / 360.0
-  Tip { flip, phase_cos: phase.cos(), phase_sin: phase.sin() }
+// Returns the loop's index.
+fn Planner.add_loop(edit self, repeat: Repeat, starts: Int) -> Size {
+  index = @loops.size
+  @loops.push(Loop { count: repeat.count, starts, readouts: repeat.body.readout_count })
+
+  var body = @lay_out(repeat.body, starts * repeat.count)
+  if body.now < ticks(repeat.period) { body.step_to(edit @gaps, ticks(repeat.period)) }
+  if body.parts.is_empty() { @loops[index].unrolled = @unroll(body.run, repeat.count) }
+  @loops[index].body = body.into_parts()
+  index
+}
+
+// The run's last step is only a gap, up to the end of the period. Where another repetition follows,
+// that joins the first step's gap.
+fn Planner.unroll(edit self, once: Run, total: Int) -> Unrolled? {
+  last = once.steps.size - 1
+  most = max_run_readouts / max(last, 1)
+  if last == 0 or min(most, total) < 2 { return none }
+
+  // This leaves the fewest repetitions to be played singly.
+  count = total / total.ceil_div(most)
+  (ending, opening) = (@gaps.items[once.steps[last].gap], @gaps.items[once.steps[0].gap])
+  joined = @gaps.index_of(ending.then(opening))
+
+  var steps = once.steps[..last].repeat(count)
+  for repetition in 1..count { steps[repetition * last].gap = joined }
+  steps.push(once.steps[last])
+  Unrolled { count, run: Run { steps, readouts: count * once.readouts } }
 }

@@ -1,30 +1,76 @@
-// Finds the steady state of a repeat without running it to the end.
+// Counts the repetitions that a loop takes to reach its steady state.
+//
+// A repetition never takes a magnet further from that state. So once a tissue is known to need some
+// number of repetitions, its other magnets and later runs only have to be looked at from there on.
 
-import ./effect { no_effect }
-import ./kernel { Player }
-import ./plan { Loop, Plan }
-import ./rows { Sample, State, lanes }
+import ./effect { Effect, apply, apply_times }
+import ./layout { Width }
+import ./rows { State, lanes }
 
-// Returns the steady state of each of the player's magnets. `scratch` takes the unwanted samples.
-pub fn steady_state(
-  edit player: Player,
-  plan: Plan,
-  repeat: Loop,
-  edit scratch: [Sample],
-) -> State {
-  var ends = no_effect
-  for edit state in ends {
-    state = player.try_repetition(plan, repeat, state, edit scratch)
+// Follows a group of tissues through one loop.
+pub type Watch {
+  count: Int,
+  tolerance: F64,
+  width: Width,
+  // The most repetitions that each tissue has needed. It's above `count` if they ran out.
+  needed: [Int; lanes] = [0; lanes],
+}
+
+pub fn Watch.new(count: Int, tolerance: F64, width: Width) -> Watch {
+  Watch { count, tolerance, width }
+}
+
+pub fn Watch.steady_after(self, tissue: Size) -> Int? {
+  if @needed[tissue] <= @count { @needed[tissue] } else { none }
+}
+
+// Takes account of a row of magnets that enter the loop at `start`.
+pub fn Watch.note(edit self, start: State, repetition: Effect, steady: State) {
+  var done = @needed[..@width].min() else 0
+  if done > @count { return }
+
+  var now = [start]
+  apply_times(repetition, done, edit now)
+  var away = lanes_away(now[0], steady, @tolerance)
+  if away == 0 { return }
+
+  var end = copy now
+  apply_times(repetition, @count - done, edit end)
+  never_settle = lanes_away(end[0], steady, @tolerance)
+  @raise(never_settle, @count + 1)
+  away &= ~never_settle
+
+  while away != 0 {
+    apply(repetition, edit now)
+    done += 1
+    still_away = if done < @count { lanes_away(now[0], steady, @tolerance) } else { 0 }
+    @raise(away & ~still_away, done)
+    away &= still_away
+  }
+}
+
+// Notes that the magnets in these lanes need this many repetitions.
+fn Watch.raise(edit self, mask: u32, repetitions: Int) {
+  var left = mask
+  while left != 0 {
+    tissue = left.trailing_zeros() % @width
+    @needed[tissue] = max(@needed[tissue], repetitions)
+    left &= left - 1
+  }
+}
+
+// Has a bit for each lane whose magnet isn't within `tolerance` of `steady`.
+pub simd fn lanes_away(state: State, steady: State, tolerance: F64) -> u32 {
+  var squares = [0.0; lanes]
+  for k in 0..lanes {
+    (x, y, z) = (state.x[k] - steady.x[k], state.y[k] - steady.y[k], state.z[k] - steady.z[k])
+    squares[k] = x.mul_add(x, y.mul_add(y, z * z))
   }
 
-  origin = ends[0]
-  for edit column in ends[1..] {
-    for k in 0..lanes {
-      column.x[k] -= origin.x[k]
-      column.y[k] -= origin.y[k]
-      column.z[k] -= origin.z[k]
-    }
+  var near: u32 = 0
+  for k in 0..lanes {
+    near |= if squares[k] <= tolerance * tolerance { u32(1) << k } else { 0 }
   }
 
-  effect.steady_state(ends)
+  ~near
 }

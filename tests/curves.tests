@@ -33,6 +33,13 @@ test "random sequences match the plain simulation" (seed: u64) {
   expect_plain_curves(made_up.sequence(edit rng), tissues, spots)
 }
 
+test "long repeats match the plain simulation" (seed: u64) {
+  var rng = random.new(seed)
+  tissues = List.filled_by(1 + rng.below(4), _ => made_up.brisk_tissue(edit rng))
+  spots = List.filled_by(1 + rng.below(12), _ => made_up.spot(edit rng))
+  expect_plain_curves(made_up.brisk_sequence(edit rng), tissues, spots)
+}
+
 test "tissues and spots match however they fall across rows and jobs" {
   var rng = random.new(1)
   (tissue_count, spot_count) = each(
@@ -47,6 +54,10 @@ test "tissues and spots match however they fall across rows and jobs" {
     (5, 32),
     (5, 33),
     (2, 129),
+    (8, 4),
+    (16, 2),
+    (32, 17),
+    (1, 545),
   )
   tissues = List.filled_by(tissue_count, _ => made_up.tissue(edit rng))
   spots = List.filled_by(spot_count, _ => made_up.spot(edit rng))

@@ -57,3 +57,33 @@ fn event_at(edit rng: Rng, at: Duration, depth: Int) -> Event {
 
 // Multiples of 15°, so that some pulses share an angle.
 fn angle(edit rng: Rng) -> F64 { 15.0 * F64(rng.below(61) - 30) }
+
+// A tissue that relaxes within a few of a brisk sequence's events.
+pub fn brisk_tissue(edit rng: Rng) -> Tissue {
+  Tissue(5 * moment(edit rng), 3 * moment(edit rng), rng.float(), 200.0 * rng.float() - 100.0)
+}
+
+// Its events are all of about the same length, and its repeats are often long enough to settle.
+pub fn brisk_sequence(edit rng: Rng, depth: Int = 2) -> Sequence {
+  var made = List<Event>(), now = 0s
+  for _ in 0..1 + rng.below(5) {
+    at = now + rng.below(2) * moment(edit rng)
+    event = match rng.below(8) {
+      0..=1 if depth > 0 => {
+        body = brisk_sequence(edit rng, depth - 1)
+        period = body.length + rng.below(2) * moment(edit rng)
+        Event.repeat(at, 1 + rng.below(if depth > 1 { 6 } else { 80 }), period, body.events)
+      }
+      2..=4 => Event.pulse(at, moment(edit rng), angle(edit rng), angle(edit rng))
+      5 => Event.spoiler(at, moment(edit rng))
+      else => Event.readout(at, moment(edit rng))
+    }
+
+    now = event.end
+    made.push(event)
+  }
+
+  Sequence(made)
+}
+
+fn moment(edit rng: Rng) -> Duration { (500 + rng.below(2000)) * 1us }

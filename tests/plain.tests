@@ -101,6 +101,62 @@ pub fn steady_after(
   if needed <= repeat.count { needed } else { none }
 }
 
+// The same for every repeat of a sequence, in the order that they're numbered.
+pub fn steady_notes(
+  sequence: Sequence,
+  tissue: Tissue,
+  spots: [Spot],
+  tolerance: F64,
+) -> List<Int?> {
+  var needed = List.filled(repeats_in(sequence).size, 0)
+  for spot in spots {
+    var magnet = Magnet { tissue, spot }
+    goals = repeats_in(sequence).map(repeat => magnet.settled(repeat))
+    _ = magnet.watch(sequence, goals, tolerance, edit needed)
+  }
+
+  counts = repeats_in(sequence).map(repeat => repeat.count)
+  List.filled_by(needed.size, at => if needed[at] <= counts[at] { some(needed[at]) } else { none })
+}
+
+fn repeats_in(sequence: Sequence) -> List<Repeat> {
+  sequence.events.flat_map(event => {
+    if event.action is :repeat(repeat) { [repeat] + repeats_in(repeat.body) } else { [] }
+  })
+}
+
+// Like `play`, with a goal and a count of the repetitions needed for each of the sequence's
+// repeats.
+fn Magnet.watch(
+  edit self,
+  sequence: Sequence,
+  goals: [Magnet],
+  tolerance: F64,
+  edit needed: [Int],
+) -> Duration {
+  var now = 0s, at = 0
+  for event in sequence.events {
+    @relax((event.start - now).float_seconds())
+    now = event.end
+    :repeat(repeat) = event.action else {
+      @play_event(event)
+      continue
+    }
+
+    for done in 0..=repeat.count {
+      distance = (@x - goals[at].x).hypot(@y - goals[at].y).hypot(@z - goals[at].z)
+      if distance > tolerance { needed[at] = max(needed[at], done + 1) }
+      if done == repeat.count { break }
+      end = @watch(repeat.body, goals[at + 1..], tolerance, edit needed[at + 1..])
+      @relax((repeat.period - end).float_seconds())
+    }
+
+    at += 1 + repeats_in(repeat.body).size
+  }
+
+  now
+}
+
 pub fn curve(sequence: Sequence, tissue: Tissue, spots: [Spot]) -> List<Signal> {
   var signals = List<Signal>()
   total_weight = spots.sum(spot => spot.weight)

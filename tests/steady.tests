@@ -99,3 +99,16 @@ test "random repeats settle when the plain simulation says" (seed: u64) {
     expect scan.steady_after(index) == plain.steady_after(before, repeat, tissue, spots, 0.001)
   }
 }
+
+test "nested repeats settle when the plain simulation says" (seed: u64) {
+  var rng = random.new(seed)
+  sequence = made_up.brisk_sequence(edit rng)
+  tissues = List.filled_by(1 + rng.below(4), _ => made_up.brisk_tissue(edit rng))
+  spots = List.filled_by(1 + rng.below(12), _ => made_up.spot(edit rng))
+  tolerance = [0.1, 0.001, 1.0e-7][rng.below(3)]
+  scan = mri.simulate(sequence, tissues, Field(spots), tolerance)
+  for index, tissue in tissues {
+    expect List.filled_by(scan.repeat_count, repeat => scan.steady_after(index, repeat))
+      == plain.steady_notes(sequence, tissue, spots, tolerance)
+  }
+}

@@ -1,0 +1,95 @@
+// What each of a plan's gaps, delays and flips multiplies the magnets in a row by.
+
+import ./plan { Gap, Plan }
+import ./rows { Row, flush, lanes, zeros }
+import ./turns { sin_cos }
+
+// 1/T1 and 1/T2, per second.
+pub data Rates { recovery: Row = zeros, decay: Row = zeros }
+
+// Over a gap, x and y shrink to `decay` of their size, and z becomes `kept` · z + `regained`.
+pub data Relaxation { decay: Row = zeros, kept: Row = zeros, regained: Row = zeros }
+
+// The factors that depend only on the lanes' tissues.
+pub data TissueFactors { gaps: List<Relaxation>, delays: List<Row> }
+
+pub simd fn TissueFactors.new(plan: Plan, rates: Rates) -> TissueFactors {
+  var gaps = List.filled(plan.gaps.size, Relaxation {})
+  for index, edit gap in gaps {
+    if not plan.gaps[index].is_spoiled { gap.decay = fade(plan.gaps[index], rates.decay) }
+    kept = fade(plan.gaps[index], rates.recovery)
+    for k in 0..lanes { (gap.kept[k], gap.regained[k]) = (kept[k], 1.0 - kept[k]) }
+  }
+
+  var delays = List.filled(plan.delays.size, zeros)
+  for index, delay in plan.delays {
+    if not delay.is_spoiled { delays[index] = fade(delay, rates.decay) }
+  }
+
+  TissueFactors { gaps, delays }
+}
+
+inline fn fade(gap: Gap, rate: Row) -> Row {
+  seconds = gap.seconds()
+  var left = [0.0; lanes]
+  for k in 0..lanes { left[k] = flush((-seconds * rate[k]).exp()) }
+  left
+}
+
+// What sets each lane's magnet apart from others of its tissue.
+pub data Magnets { frequency_hz: Row = zeros, pulse_scale: Row = zeros, weight: Row = zeros }
+
+// A turn by some angle, which may also shrink what's turned.
+pub data Turn { cos: Row = zeros, sin: Row = zeros }
+
+// The factors that depend on the lanes' spots too. The delays include the spots' weights.
+pub type SpotFactors {
+  pub readonly gaps: List<Turn>,
+  pub readonly delays: List<Turn>,
+  pub readonly flips: List<Turn>,
+  // What the flips were last worked out for.
+  pulse_scale: Row? = none,
+}
+
+pub fn SpotFactors.new(plan: Plan) -> SpotFactors {
+  SpotFactors {
+    gaps: List.filled(plan.gaps.size, Turn {}),
+    delays: List.filled(plan.delays.size, Turn {}),
+    flips: List.filled(plan.flips.size, Turn {}),
+  }
+}
+
+pub simd fn SpotFactors.set(edit self, plan: Plan, tissues: TissueFactors, magnets: Magnets) {
+  for index, gap in plan.gaps {
+    @gaps[index].set(gap, magnets.frequency_hz, tissues.gaps[index].decay)
+  }
+
+  for index, delay in plan.delays {
+    var size = [0.0; lanes]
+    decay = tissues.delays[index]
+    for k in 0..lanes { size[k] = decay[k] * magnets.weight[k] }
+    @delays[index].set(delay, magnets.frequency_hz, size)
+  }
+
+  if @pulse_scale == magnets.pulse_scale { return }
+  @pulse_scale = magnets.pulse_scale
+  for index, turns in plan.flips {
+    edit flip = @flips[index]
+    for k in 0..lanes {
+      (flip.sin[k], flip.cos[k]) = sin_cos(turns * magnets.pulse_scale[k])
+    }
+  }
+}
+
+inline fn Turn.set(edit self, gap: Gap, frequency_hz: Row, size: Row) {
+  // A spoiled gap's turn stays at 0, as it was made.
+  if gap.is_spoiled { return }
+
+  seconds = gap.seconds()
+  for k in 0..lanes {
+    // Whole turns are dropped first, so that a great many of them don't drown the axes' turn.
+    turns = frequency_hz[k] * seconds
+    (sin, cos) = sin_cos(turns - turns.round_half_even() + gap.turns)
+    (@sin[k], @cos[k]) = (size[k] * sin, size[k] * cos)
+  }
+}

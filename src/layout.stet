@@ -1,0 +1,81 @@
+// Which magnet each lane holds. A row has a group of tissues side by side, at one spot after
+// another. The next row has the same tissues in the same lanes, at the spots that follow, so rows
+// can be added up lane by lane.
+
+import ./factors { Magnets, Rates }
+import ./field { Spot }
+import ./rows { Row, lanes, zeros }
+import ./tissue { Tissue }
+
+// The number of tissues that a row has room for.
+pub type Width = Int where it is 1 | 2 | 4 | 8 | 16 | 32
+
+const widths: [Width; 6] = [1, 2, 4, 8, 16, 32]
+
+// Chooses the width that takes the fewest rows. A narrower one wins if it's close, since it leaves
+// fewer sums to write out, and more groups to share among the cores.
+pub fn best_width(tissue_count: Size, spot_count: Size) -> Width {
+  widths.min_by(width => {
+    rows = F64(tissue_count.ceil_div(width)) * F64(spot_count.ceil_div(lanes / width))
+    rows * (1.0 + F64(width) / 128.0)
+  }) else panic("there are widths")
+}
+
+// Spare lanes copy the last tissue or spot, so that they settle no later than the real ones.
+pub type Group {
+  pub readonly width: Width,
+  pub readonly tissue_count: Size,
+  pub readonly rates: Rates = Rates {},
+  pub readonly density: Row = zeros,
+  shift_hz: Row = zeros,
+} where 0 < tissue_count <= width
+
+pub fn Group.new(tissues: [Tissue], width: Width) -> Group {
+  var group = Group { width, tissue_count: tissues.size }
+  for index in 0..width {
+    tissue = tissues[min(index, tissues.size - 1)]
+    (recovery, decay) = (1.0 / tissue.t1.float_seconds(), 1.0 / tissue.t2.float_seconds())
+    for k in index..lanes by width {
+      (group.rates.recovery[k], group.rates.decay[k]) = (recovery, decay)
+      (group.density[k], group.shift_hz[k]) = (tissue.density, tissue.shift_hz)
+    }
+  }
+
+  group
+}
+
+pub fn Group.spots_per_row(self) -> Size { lanes / @width }
+
+pub fn Group.magnets(self, spots: [Spot]) -> Magnets {
+  require 0 < spots.size <= @spots_per_row()
+
+  var magnets = Magnets {}
+  shift = @width.trailing_zeros()
+  for k in 0..lanes {
+    index = k >> shift
+    spot = spots[min(index, spots.size - 1)]
+    magnets.frequency_hz[k] = @shift_hz[k] + spot.offset_hz
+    magnets.pulse_scale[k] = spot.pulse_scale
+    magnets.weight[k] = if index < spots.size { spot.weight } else { 0.0 }
+  }
+
+  magnets
+}
+
+// Leaves each tissue's total in the first `width` lanes. Folding the row in half again and again is
+// an order that vectors can add in.
+pub inline fn add_up(edit row: Row, width: Width) {
+  if width <= 16 { fold<16>(edit row) }
+  if width <= 8 { fold<8>(edit row) }
+  if width <= 4 { fold<4>(edit row) }
+  if width <= 2 { fold<2>(edit row) }
+  if width <= 1 { row[0] += row[1] }
+}
+
+inline fn fold<half>(edit row: Row) {
+  var sums = [0.0; half]
+  for k in 0..half { sums[k] = row[k] + row[k + half] }
+  for k in 0..half { row[k] = sums[k] }
+}
+
+expect best_width(50_000, 1) == 32 and best_width(2, 500_000) == 1 and best_width(2, 45) == 2

@@ -1,0 +1,146 @@
+// Plays a plan to a group of tissues. A block of rows goes through the plan together, so that their
+// samples are added up as vectors, and are written to the curves only once for the whole block.
+
+import ./effect { steady_state }
+import ./factors { TissueFactors }
+import ./field { Spot }
+import ./kernel
+import ./layout { Group, add_up }
+import ./plan { Part, Plan, Run, max_run_readouts }
+import ./response { Response }
+import ./rows { Sample, State, flush }
+import ./signal { Signal }
+import ./steady { Watch }
+
+// A row of magnets on its way through the plan, with its steady state in each loop.
+type Track { response: Response, steady: List<State>, state: State = State {} }
+
+type Player {
+  plan: read Plan,
+  group: read Group,
+  tissues: TissueFactors,
+  block: List<Track> = [],
+  // They're all 0 between runs.
+  samples: List<Sample>,
+  // One for each loop, or none at all.
+  watches: List<Watch>,
+}
+
+// Adds what's heard from these spots to the group's curves, which lie one after another. Returns a
+// watch for each loop. With no tolerance, steady states aren't noted, and the list is empty.
+pub fn play(
+  plan: Plan,
+  group: Group,
+  spots: [Spot],
+  steady_tolerance: F64?,
+  edit curves: [Signal],
+) -> List<Watch> {
+  readout_count = curves.size / group.tissue_count
+  var player = Player {
+    plan,
+    group,
+    tissues: TissueFactors(plan, group.rates),
+    samples: List.filled(min(max_run_readouts, readout_count), Sample {}),
+    watches: plan.loops.filter_map(
+      repeat => Watch(repeat.count, try steady_tolerance, group.width)
+    ),
+  }
+
+  for block in spots.chunks(rows_per_block(plan) * group.spots_per_row()) {
+    player.load(block)
+    end = player.play_parts(plan.parts, edit curves, 0)
+    if end != readout_count { panic("the plan skipped some of the sequence's readouts") }
+  }
+
+  take player.watches
+}
+
+// A block's factors should fit in a core's second cache. More than 16 rows gain nothing.
+fn rows_per_block(plan: Plan) -> Size {
+  row_bytes = 512 * (plan.gaps.size + plan.delays.size + plan.flips.size + 8 * plan.loops.size + 2)
+  (256 * 1024 / row_bytes).clamp(1, 16)
+}
+
+// Fills the block with magnets at rest at these spots.
+fn Player.load(edit self, spots: [Spot]) {
+  per_row = @group.spots_per_row()
+  row_count = spots.size.ceil_div(per_row)
+  @block.truncate(row_count)
+  while @block.size < row_count {
+    @block.push(Track {
+      response: Response(@plan),
+      steady: List.filled(@plan.loops.size, State {}),
+    })
+  }
+
+  for row, edit track in @block {
+    track.response.set(@plan, @tissues, @group.magnets(spots.chunk_up_to(row, per_row)))
+    for index, effect in track.response.repetitions { track.steady[index] = steady_state(effect) }
+    track.state = State {}
+  }
+}
+
+// This and the next two add to the curves from readout `start` on, and return where they ended.
+fn Player.play_parts(edit self, parts: [Part], edit curves: [Signal], start: Size) -> Size {
+  var at = start
+  for part in parts {
+    at = match part {
+      :run(run) => @play_run(run, edit curves, at)
+      :repeat(index) => @play_loop(index, edit curves, at)
+    }
+  }
+
+  at
+}
+
+fn Player.play_loop(edit self, index: Size, edit curves: [Signal], start: Size) -> Size {
+  if edit @watches.get(index) is some(watch) {
+    for track in @block {
+      watch.note(track.state, track.response.repetitions[index], track.steady[index])
+    }
+  }
+
+  repeat = @plan.loops[index]
+  var at = start, left = repeat.count
+  while left > 0 {
+    if repeat.unrolled is some(several) and several.count <= left {
+      at = @play_run(several.run, edit curves, at)
+      left -= several.count
+    } else {
+      at = @play_parts(repeat.body, edit curves, at)
+      left -= 1
+    }
+  }
+
+  at
+}
+
+fn Player.play_run(edit self, run: Run, edit curves: [Signal], start: Size) -> Size {
+  edit samples = @samples[..run.readouts]
+  for edit track in @block {
+    kernel.play(run.steps, @tissues, track.response.spots, edit track.state, edit samples)
+  }
+
+  move_samples(edit samples, @group, edit curves, start)
+  start + run.readouts
+}
+
+// Adds each tissue's lanes to its curve from readout `start` on, and clears the samples.
+simd fn move_samples(edit samples: [Sample], group: Group, edit curves: [Signal], start: Size) {
+  for edit sample in samples {
+    add_up(edit sample.x, group.width)
+    add_up(edit sample.y, group.width)
+  }
+
+  readout_count = curves.size / group.tissue_count
+  for k in 0..group.tissue_count {
+    edit signals = curves.chunk(k, readout_count)[start..start + samples.size]
+    density = group.density[k]
+    for at, sample in samples {
+      signals[at].x += density * flush(sample.x[k])
+      signals[at].y += density * flush(sample.y[k])
+    }
+  }
+
+  samples.fill(Sample {})
+}

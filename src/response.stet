@@ -1,0 +1,37 @@
+// All that's known about how a row of magnets responds to a plan, before the plan is played.
+
+import ./effect { Effect, apply_times, no_effect }
+import ./factors { Magnets, SpotFactors, TissueFactors }
+import ./kernel
+import ./plan { Part, Plan }
+import ./rows { State }
+
+pub type Response {
+  pub readonly spots: SpotFactors,
+  // The effect of one repetition of each loop.
+  pub readonly repetitions: List<Effect>,
+}
+
+// Makes room for one row's response after another.
+pub fn Response.new(plan: Plan) -> Response {
+  Response { spots: SpotFactors(plan), repetitions: List.filled(plan.loops.size, no_effect) }
+}
+
+pub fn Response.set(edit self, plan: Plan, tissues: TissueFactors, magnets: Magnets) {
+  @spots.set(plan, tissues, magnets)
+
+  // An outer loop's effect is made from those of the loops inside it.
+  for index, repeat in reverse plan.loops {
+    var effect = no_effect
+    for part in repeat.body { @carry(plan, tissues, part, edit effect) }
+    @repetitions[index] = effect
+  }
+}
+
+// Takes an effect's states through a part of the plan, with no readouts.
+pub fn Response.carry(self, plan: Plan, tissues: TissueFactors, part: Part, edit states: [State]) {
+  match part {
+    :run(run) => kernel.carry(run.steps, tissues, @spots, edit states)
+    :repeat(index) => apply_times(@repetitions[index], plan.loops[index].count, edit states)
+  }
+}
