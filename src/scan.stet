@@ -1,12 +1,13 @@
-// Shares a simulation's tissues out among the cores.
+// Shares a simulation's tissues and spots out among the cores.
 
 import parallel
-import ./field { Field }
+import ./field { Field, Spot }
 import ./layout { Group, best_width }
 import ./plan { Plan }
 import ./player
 import ./sequence { Sequence }
 import ./signal { Signal }
+import ./steady { Watch }
 import ./tissue { Tissue }
 
 // The result of a simulation. Tissues are named by their indexes in the list that was simulated.
@@ -55,15 +56,16 @@ pub fn simulate(
   plan = Plan(sequence)
   readout_count = Size(sequence.readout_count)
   width = best_width(tissues.size, field.spots.size)
-  bounds = List.filled_by(tissues.size.ceil_div(width) + 1, index => {
-    min(index * width, tissues.size) * readout_count
-  })
+  group_count = tissues.size.ceil_div(width)
+  bounds =
+    List.filled_by(group_count + 1, index => { min(index * width, tissues.size) * readout_count })
 
   var signals = List.filled(tissues.size * readout_count, Signal {})
   settling = parallel
     .map_parts(edit signals, bounds, (index, edit curves) => {
       group = Group(tissues.chunk_up_to(index, width), width)
-      watches = player.play(plan, group, field.spots, steady_tolerance, edit curves)
+      shares = share_out(field.spots, group, group_count, curves.size)
+      watches = play_shares(plan, group, shares, steady_tolerance, edit curves)
       List.filled_by(group.tissue_count * watches.size, at => {
         watches[at % watches.size].steady_after(at / watches.size)
       })
@@ -72,6 +74,52 @@ pub fn simulate(
 
   repeat_count = plan.loops.size
   Scan { tissue_count: tissues.size, readout_count, repeat_count, signals, settling }
+}
+
+// Enough to keep many cores busy. It's fixed, so that sums round alike on every machine.
+const wanted_jobs = 32
+
+// Fewer aren't worth setting up a player for.
+const min_rows_per_share = 16
+
+// Each share after a group's first needs curves of its own. These take 16 MB between them.
+const max_spare_signals = 1 << 20
+
+// Divides a group's spots among several jobs, if there are too few groups to fill the cores.
+fn share_out(spots: [Spot], group: Group, group_count: Size, signal_count: Size) -> List<[Spot]> {
+  most = min(
+    wanted_jobs.ceil_div(group_count),
+    1 + max_spare_signals / group_count / max(signal_count, 1),
+  )
+  rows = spots.size.ceil_div(group.spots_per_row())
+  spots.chunks(max(rows.ceil_div(most), min_rows_per_share) * group.spots_per_row()).list()
+}
+
+// Plays the two halves of the list side by side, and then adds the second's results to the first's.
+fn play_shares(
+  plan: Plan,
+  group: Group,
+  shares: [[Spot]],
+  steady_tolerance: Tolerance,
+  edit curves: [Signal],
+) -> List<Watch> {
+  if shares is [spots] {
+    return player.play(plan, group, spots, steady_tolerance, edit curves)
+  }
+
+  half = shares.size / 2
+  var spare = List.filled(curves.size, Signal {})
+  (first, second) = parallel.both_complete(
+    () => play_shares(plan, group, shares[..half], steady_tolerance, edit curves),
+    () => play_shares(plan, group, shares[half..], steady_tolerance, edit spare),
+  )
+
+  for at, signal in spare {
+    curves[at].x += signal.x
+    curves[at].y += signal.y
+  }
+
+  List.filled_by(first.size, index => first[index].joined(second[index]))
 }
 
 // Returns two tissues' curves, one after the other. It uses one core and skips the steady states,

@@ -24,6 +24,12 @@ pub fn Watch.steady_after(self, tissue: Size) -> Int? {
   if @needed[tissue] <= @count { @needed[tissue] } else { none }
 }
 
+// Combines what was seen of the same tissues at different spots.
+pub fn Watch.joined(take self, other: Watch) -> Watch {
+  for tissue in 0..@width { @needed[tissue] = max(@needed[tissue], other.needed[tissue]) }
+  self
+}
+
 // Takes account of a row of magnets that enter the loop at `start`.
 pub fn Watch.note(edit self, start: State, repetition: Effect, steady: State) {
   var done = @needed[..@width].min() else 0

@@ -58,6 +58,7 @@ test "tissues and spots match however they fall across rows and jobs" {
     (16, 2),
     (32, 17),
     (1, 545),
+    (2, 1100),
   )
   tissues = List.filled_by(tissue_count, _ => made_up.tissue(edit rng))
   spots = List.filled_by(spot_count, _ => made_up.spot(edit rng))

@@ -1,4 +1,4 @@
-import mri { Event, Field, Sequence, Tissue }
+import mri { Event, Field, Sequence, Spot, Tissue }
 import random
 import ./made_up
 import ./plain
@@ -111,4 +111,11 @@ test "nested repeats settle when the plain simulation says" (seed: u64) {
     expect List.filled_by(scan.repeat_count, repeat => scan.steady_after(index, repeat))
       == plain.steady_notes(sequence, tissue, spots, tolerance)
   }
+}
+
+test "a tissue waits for its slowest spot, wherever that is among thousands" {
+  var spots = List.filled(3000, Spot {})
+  spots[each(0, 31, 512, 1700, 2999)].pulse_scale = 0.5
+  scan = mri.simulate(Sequence([spoiled(0s, 200, 20ms, 60.0)]), [Tissue(1s, 50ms)], Field(spots))
+  expect scan.steady_after(0) == ernst_repetitions(20ms, 30.0, 1s, 0.001)
 }
