@@ -9,8 +9,12 @@ import ./layout { Group, add_up }
 import ./plan { Part, Plan, Run, max_run_readouts }
 import ./response { Response }
 import ./rows { Sample, State, flush }
-import ./signal { Signal }
-import ./steady { Watch }
+import ./signal { Signal, add_signals }
+import ./steady { Watch, lanes_away }
+
+// The most that any value may change by because magnets which were very near their steady state
+// were taken to be at it, as a share of its tissue's density.
+const max_settling_error = 1.0e-10
 
 // A row of magnets on its way through the plan, with its steady state in each loop.
 type Track { response: Response, steady: List<State>, state: State = State {} }
@@ -24,6 +28,7 @@ type Player {
   samples: List<Sample>,
   // One for each loop, or none at all.
   watches: List<Watch>,
+  settling_error: F64,
 }
 
 // Adds what's heard from these spots to the group's curves, which lie one after another. Returns a
@@ -44,6 +49,8 @@ pub fn play(
     watches: plan.loops.filter_map(
       repeat => Watch(repeat.count, try steady_tolerance, group.width)
     ),
+    // It mustn't sway the notes either, however fine their tolerance.
+    settling_error: min(max_settling_error, 1.0e-7 * (steady_tolerance else 1.0)),
   }
 
   for block in spots.chunks(rows_per_block(plan) * group.spots_per_row()) {
@@ -80,7 +87,7 @@ fn Player.load(edit self, spots: [Spot]) {
   }
 }
 
-// This and the next two add to the curves from readout `start` on, and return where they ended.
+// This and the next three add to the curves from readout `start` on, and return where they ended.
 fn Player.play_parts(edit self, parts: [Part], edit curves: [Signal], start: Size) -> Size {
   var at = start
   for part in parts {
@@ -103,6 +110,7 @@ fn Player.play_loop(edit self, index: Size, edit curves: [Signal], start: Size) 
   repeat = @plan.loops[index]
   var at = start, left = repeat.count
   while left > 0 {
+    if left > 1 and @has_settled(index) { return @play_settled(index, left, edit curves, at) }
     if repeat.unrolled is some(several) and several.count <= left {
       at = @play_run(several.run, edit curves, at)
       left -= several.count
@@ -113,6 +121,38 @@ fn Player.play_loop(edit self, index: Size, edit curves: [Signal], start: Size) 
   }
 
   at
+}
+
+// No event makes an error larger, so each time that a loop is started may add its share.
+fn Player.has_settled(self, index: Size) -> Bool {
+  share = @settling_error / (F64(@plan.loops.size) * F64(@plan.loops[index].starts))
+  @block.all(track => lanes_away(track.state, track.steady[index], share) == 0)
+}
+
+// From a loop's steady state every repetition is the same, so one is played for all `count`.
+fn Player.play_settled(
+  edit self,
+  index: Size,
+  count: Int,
+  edit curves: [Signal],
+  start: Size,
+) -> Size {
+  for edit track in @block { track.state = track.steady[index] }
+
+  repeat = @plan.loops[index]
+  var once = List.filled(@group.tissue_count * repeat.readouts, Signal {})
+  heard = @play_parts(repeat.body, edit once, 0)
+  if heard == 0 { return start }
+
+  end = start + count * heard
+  for tissue in 0..@group.tissue_count {
+    edit curve = curves.chunk(tissue, curves.size / @group.tissue_count)
+    for at in start..end by heard {
+      add_signals(edit curve[at..at + heard], once.chunk(tissue, heard))
+    }
+  }
+
+  end
 }
 
 fn Player.play_run(edit self, run: Run, edit curves: [Signal], start: Size) -> Size {

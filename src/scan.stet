@@ -6,7 +6,7 @@ import ./layout { Group, best_width }
 import ./plan { Plan }
 import ./player
 import ./sequence { Sequence }
-import ./signal { Signal }
+import ./signal { Signal, add_signals }
 import ./steady { Watch }
 import ./tissue { Tissue }
 
@@ -114,11 +114,7 @@ fn play_shares(
     () => play_shares(plan, group, shares[half..], steady_tolerance, edit spare),
   )
 
-  for at, signal in spare {
-    curves[at].x += signal.x
-    curves[at].y += signal.y
-  }
-
+  add_signals(edit curves, spare)
   List.filled_by(first.size, index => first[index].joined(second[index]))
 }
 

@@ -13,6 +13,15 @@ pub inline fn Signal.magnitude(self) -> F64 {
 // The angle from x toward y, from -180 to 180.
 pub fn Signal.phase_degrees(self) -> F64 { @y.atan2(@x).to_degrees() }
 
+pub simd fn add_signals(edit totals: [Signal], more: [Signal]) {
+  require totals.size == more.size
+
+  for at, signal in more {
+    totals[at].x += signal.x
+    totals[at].y += signal.y
+  }
+}
+
 test "a magnitude is right at every scale" {
   for exponent in -1074..=1020 {
     unit = 1.0.ldexp(exponent)

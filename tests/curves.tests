@@ -65,6 +65,24 @@ test "tissues and spots match however they fall across rows and jobs" {
   expect_plain_curves(pulse_train(each(1, 31, 32, 33, 64, 70)), tissues, spots)
 }
 
+test "repeats that settle long before they end match the plain simulation" {
+  var rng = random.new(2)
+  inner = Event.repeat(1ms, 700, 50us, pulse_train(1).events)
+  outer = Event.repeat(0s, 5, 40ms, [Event.pulse(0s, 1ms, 170.0), inner, Event.readout(36ms, 2us)])
+  sequence = Sequence([outer, Event.pulse(200ms, 2us, 90.0), Event.readout(201ms, 2us)])
+
+  // The last tissue is too slow to settle, and may share a row with the others.
+  tissues = [Tissue(300us, 200us), Tissue(900us, 100us, 0.5), Tissue(50us, 1ms), Tissue(1s, 1s)]
+  spots = List.filled_by(each(1, 20), _ => made_up.spot(edit rng))
+  expect_plain_curves(sequence, tissues[..each(3, 4)], spots)
+}
+
+test "tiny flips add up, though each leaves the magnet very near a pause's steady state" {
+  pause = Event.repeat(1us, 2, 1us, [])
+  nudges = Event.repeat(0s, 5000, 3us, [Event.pulse(0s, 1us, 1.0e-9), pause])
+  expect_plain_curves(Sequence([nudges, Event.readout(15ms, 1us)]), [Tissue(1s, 1s)], [Spot {}])
+}
+
 test "a sequence with no readouts gives each tissue an empty curve" {
   events: List<Event> = if each(false, true) { [Event.pulse(0s, 1ms, 90.0)] } else { [] }
   expect_plain_curves(Sequence(events), List.filled(200, Tissue(1s, 1s)), [Spot {}])
