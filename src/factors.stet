@@ -2,7 +2,7 @@
 
 import ./plan { Gap, Plan }
 import ./rows { Row, flush, lanes, zeros }
-import ./turns { sin_cos }
+import ./turns { Turn, add_turns, sin_cos }
 
 // 1/T1 and 1/T2, per second.
 pub data Rates { recovery: Row = zeros, decay: Row = zeros }
@@ -29,7 +29,7 @@ pub simd fn TissueFactors.new(plan: Plan, rates: Rates) -> TissueFactors {
   TissueFactors { gaps, delays }
 }
 
-inline fn fade(gap: Gap, rate: Row) -> Row {
+pub inline fn fade(gap: Gap, rate: Row) -> Row {
   seconds = gap.seconds()
   var left = [0.0; lanes]
   for k in 0..lanes { left[k] = flush((-seconds * rate[k]).exp()) }
@@ -38,9 +38,6 @@ inline fn fade(gap: Gap, rate: Row) -> Row {
 
 // What sets each lane's magnet apart from others of its tissue.
 pub data Magnets { frequency_hz: Row = zeros, pulse_scale: Row = zeros, weight: Row = zeros }
-
-// A turn by some angle, which may also shrink what's turned.
-pub data Turn { cos: Row = zeros, sin: Row = zeros }
 
 // The factors that depend on the lanes' spots too. The delays include the spots' weights.
 pub type SpotFactors {
@@ -61,14 +58,14 @@ pub fn SpotFactors.new(plan: Plan) -> SpotFactors {
 
 pub simd fn SpotFactors.set(edit self, plan: Plan, tissues: TissueFactors, magnets: Magnets) {
   for index, gap in plan.gaps {
-    @gaps[index].set(gap, magnets.frequency_hz, tissues.gaps[index].decay)
+    set_turn(edit @gaps[index], gap, magnets.frequency_hz, tissues.gaps[index].decay)
   }
 
   for index, delay in plan.delays {
     var size = [0.0; lanes]
     decay = tissues.delays[index]
     for k in 0..lanes { size[k] = decay[k] * magnets.weight[k] }
-    @delays[index].set(delay, magnets.frequency_hz, size)
+    set_turn(edit @delays[index], delay, magnets.frequency_hz, size)
   }
 
   if @pulse_scale == magnets.pulse_scale { return }
@@ -81,15 +78,13 @@ pub simd fn SpotFactors.set(edit self, plan: Plan, tissues: TissueFactors, magne
   }
 }
 
-inline fn Turn.set(edit self, gap: Gap, frequency_hz: Row, size: Row) {
+inline fn set_turn(edit turn: Turn, gap: Gap, frequency_hz: Row, size: Row) {
   // A spoiled gap's turn stays at 0, as it was made.
   if gap.is_spoiled { return }
 
   seconds = gap.seconds()
   for k in 0..lanes {
-    // Whole turns are dropped first, so that a great many of them don't drown the axes' turn.
-    turns = frequency_hz[k] * seconds
-    (sin, cos) = sin_cos(turns - turns.round_half_even() + gap.turns)
-    (@sin[k], @cos[k]) = (size[k] * sin, size[k] * cos)
+    (sin, cos) = sin_cos(add_turns(frequency_hz[k] * seconds, gap.turns))
+    (turn.sin[k], turn.cos[k]) = (size[k] * sin, size[k] * cos)
   }
 }

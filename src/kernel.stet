@@ -1,8 +1,9 @@
 // The vector code. Each lane carries one magnet's x, y and z through every step of a run.
 
-import ./factors { Relaxation, SpotFactors, TissueFactors, Turn }
+import ./factors { Relaxation, SpotFactors, TissueFactors }
 import ./plan { Step }
 import ./rows { Row, Sample, State, flush, lanes }
+import ./turns { Turn }
 
 // Plays the steps, and adds what each readout hears to the next of `samples`.
 pub simd fn play(

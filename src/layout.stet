@@ -4,7 +4,8 @@
 
 import ./factors { Magnets, Rates }
 import ./field { Spot }
-import ./rows { Row, lanes, zeros }
+import ./rows { Row, Sample, flush, lanes, zeros }
+import ./signal { Signal }
 import ./tissue { Tissue }
 
 // The number of tissues that a row has room for.
@@ -26,7 +27,7 @@ pub type Group {
   pub readonly width: Width,
   pub readonly tissue_count: Size,
   pub readonly rates: Rates = Rates {},
-  pub readonly density: Row = zeros,
+  density: Row = zeros,
   shift_hz: Row = zeros,
 } where 0 < tissue_count <= width
 
@@ -62,9 +63,29 @@ pub fn Group.magnets(self, spots: [Spot]) -> Magnets {
   magnets
 }
 
+// Adds each tissue's lanes to its curve from readout `start` on, and clears the samples.
+pub simd fn Group.move_samples(self, edit samples: [Sample], edit curves: [Signal], start: Size) {
+  for edit sample in samples {
+    add_up(edit sample.x, @width)
+    add_up(edit sample.y, @width)
+  }
+
+  readout_count = curves.size / @tissue_count
+  for k in 0..@tissue_count {
+    edit signals = curves.chunk(k, readout_count)[start..start + samples.size]
+    density = @density[k]
+    for at, sample in samples {
+      signals[at].x += density * flush(sample.x[k])
+      signals[at].y += density * flush(sample.y[k])
+    }
+  }
+
+  samples.fill(Sample {})
+}
+
 // Leaves each tissue's total in the first `width` lanes. Folding the row in half again and again is
 // an order that vectors can add in.
-pub inline fn add_up(edit row: Row, width: Width) {
+inline fn add_up(edit row: Row, width: Width) {
   if width <= 16 { fold<16>(edit row) }
   if width <= 8 { fold<8>(edit row) }
   if width <= 4 { fold<4>(edit row) }

@@ -5,10 +5,10 @@ import ./effect { steady_state }
 import ./factors { TissueFactors }
 import ./field { Spot }
 import ./kernel
-import ./layout { Group, add_up }
+import ./layout { Group }
 import ./plan { Part, Plan, Run, max_run_readouts }
 import ./response { Response }
-import ./rows { Sample, State, flush }
+import ./rows { Sample, State }
 import ./signal { Signal, add_signals }
 import ./steady { Watch, lanes_away }
 
@@ -161,26 +161,6 @@ fn Player.play_run(edit self, run: Run, edit curves: [Signal], start: Size) -> S
     kernel.play(run.steps, @tissues, track.response.spots, edit track.state, edit samples)
   }
 
-  move_samples(edit samples, @group, edit curves, start)
+  @group.move_samples(edit samples, edit curves, start)
   start + run.readouts
-}
-
-// Adds each tissue's lanes to its curve from readout `start` on, and clears the samples.
-simd fn move_samples(edit samples: [Sample], group: Group, edit curves: [Signal], start: Size) {
-  for edit sample in samples {
-    add_up(edit sample.x, group.width)
-    add_up(edit sample.y, group.width)
-  }
-
-  readout_count = curves.size / group.tissue_count
-  for k in 0..group.tissue_count {
-    edit signals = curves.chunk(k, readout_count)[start..start + samples.size]
-    density = group.density[k]
-    for at, sample in samples {
-      signals[at].x += density * flush(sample.x[k])
-      signals[at].y += density * flush(sample.y[k])
-    }
-  }
-
-  samples.fill(Sample {})
 }

@@ -1,6 +1,7 @@
 // Shares a simulation's tissues and spots out among the cores.
 
 import parallel
+import ./dictionary
 import ./field { Field, Spot }
 import ./layout { Group, best_width }
 import ./plan { Plan }
@@ -55,25 +56,41 @@ pub fn simulate(
 
   plan = Plan(sequence)
   readout_count = Size(sequence.readout_count)
-  width = best_width(tissues.size, field.spots.size)
-  group_count = tissues.size.ceil_div(width)
-  bounds =
-    List.filled_by(group_count + 1, index => { min(index * width, tissues.size) * readout_count })
-
-  var signals = List.filled(tissues.size * readout_count, Signal {})
-  settling = parallel
-    .map_parts(edit signals, bounds, (index, edit curves) => {
-      group = Group(tissues.chunk_up_to(index, width), width)
-      shares = share_out(field.spots, group, group_count, curves.size)
-      watches = play_shares(plan, group, shares, steady_tolerance, edit curves)
-      List.filled_by(group.tissue_count * watches.size, at => {
-        watches[at % watches.size].steady_after(at / watches.size)
-      })
-    })
-    .flatten()
+  var signals = List.filled(tissues.size * readout_count, Signal {}), settling = List<Int?>()
+  if dictionary.suits(plan, tissues) {
+    dictionary.play(plan, tissues, field.spots, edit signals)
+  } else {
+    settling = play_groups(plan, tissues, field.spots, steady_tolerance, edit signals)
+  }
 
   repeat_count = plan.loops.size
   Scan { tissue_count: tissues.size, readout_count, repeat_count, signals, settling }
+}
+
+// Fills in the tissues' curves, and returns a Scan's `settling`.
+fn play_groups(
+  plan: Plan,
+  tissues: [Tissue],
+  spots: [Spot],
+  steady_tolerance: Tolerance,
+  edit signals: [Signal],
+) -> List<Int?> {
+  if tissues.is_empty() { return [] }
+
+  width = best_width(tissues.size, spots.size)
+  group_count = tissues.size.ceil_div(width)
+  readout_count = signals.size / tissues.size
+  bounds = List.filled_by(group_count + 1, at => min(at * width, tissues.size) * readout_count)
+  notes = parallel.map_parts(edit signals, bounds, (index, edit curves) => {
+    group = Group(tissues.chunk_up_to(index, width), width)
+    shares = share_out(spots, group, group_count, curves.size)
+    watches = play_shares(plan, group, shares, steady_tolerance, edit curves)
+    List.filled_by(group.tissue_count * watches.size, at => {
+      watches[at % watches.size].steady_after(at / watches.size)
+    })
+  })
+
+  notes.flatten()
 }
 
 // Enough to keep many cores busy. It's fixed, so that sums round alike on every machine.

@@ -2,6 +2,13 @@
 // and with no branch, which makes this several times as fast as calling `sin` and `cos`.
 
 import math { tau }
+import ./rows { Row, zeros }
+
+// A turn by some angle in each lane, which may also shrink what's turned.
+pub data Turn { cos: Row = zeros, sin: Row = zeros }
+
+// Drops the whole turns from `many` first, so that they don't drown the other angle.
+pub inline fn add_turns(many: F64, few: F64) -> F64 { many - many.round_half_even() + few }
 
 // Within a quarter turn of 0, the first term that's left out is below 2e-17.
 const terms = 11

@@ -5,19 +5,11 @@ import random
 import ./made_up
 import ./plain
 
-// The tolerance that README.md gives, as a share of a tissue's density.
-const tolerance = 1.0e-9
-
 fn expect_plain_curves(sequence: Sequence, tissues: [Tissue], spots: [Spot]) {
   scan = mri.simulate(sequence, tissues, Field(spots))
   expect scan.tissue_count == tissues.size
   for index, tissue in tissues {
-    expected = plain.curve(sequence, tissue, spots)
-    expect scan.curve(index).size == expected.size
-    for at, signal in scan.curve(index) {
-      error = (signal.x - expected[at].x).hypot(signal.y - expected[at].y)
-      expect error <= tolerance * tissue.density
-    }
+    plain.expect_match(scan.curve(index), plain.curve(sequence, tissue, spots), tissue.density)
   }
 }
 

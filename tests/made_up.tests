@@ -24,11 +24,13 @@ pub fn spot(edit rng: Rng) -> Spot {
 }
 
 // Has repeats up to `depth` deep, some of them empty, and many events that touch.
-pub fn sequence(edit rng: Rng, depth: Int = 3) -> Sequence { Sequence(events(edit rng, depth)) }
+pub fn sequence(edit rng: Rng, depth: Int = 3, most_events: Int = 8) -> Sequence {
+  Sequence(events(edit rng, depth, most_events))
+}
 
-fn events(edit rng: Rng, depth: Int) -> List<Event> {
+fn events(edit rng: Rng, depth: Int, most: Int = 8) -> List<Event> {
   var made = List<Event>(), now = 0s
-  for _ in 0..rng.below(9) {
+  for _ in 0..rng.below(most + 1) {
     event = event_at(edit rng, now + pause(edit rng), depth)
     now = event.end
     made.push(event)

@@ -173,6 +173,17 @@ pub fn curve(sequence: Sequence, tissue: Tissue, spots: [Spot]) -> List<Signal> 
   signals
 }
 
+// The tolerance that README.md gives, as a share of a tissue's density.
+const tolerance_of_values = 1.0e-9
+
+pub fn expect_match(signals: [Signal], expected: [Signal], density: F64) {
+  expect signals.size == expected.size
+  for at, signal in signals {
+    error = (signal.x - expected[at].x).hypot(signal.y - expected[at].y)
+    expect error <= tolerance_of_values * density
+  }
+}
+
 // Integrates the square of each pulse's field, one repetition at a time, in µT²·ms.
 pub fn energy(sequence: Sequence) -> F64 {
   radians_per_tesla_second = 2.6752218744e8

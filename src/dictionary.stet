@@ -1,0 +1,195 @@
+// Plays a sequence whose steps mostly differ to many tissues, as for a fingerprinting dictionary.
+// The player would spend its time on sines and exponentials that it used once. Here a row has 32
+// tissues at one spot, so a spot's sines serve every tissue, and a tissue's exponentials every
+// spot.
+
+import parallel
+import ./factors { Rates, fade }
+import ./field { Spot }
+import ./layout { Group }
+import ./plan { Plan, Step }
+import ./rows { Row, Sample, State, flush, lanes, ones, zeros }
+import ./shears { Pair, Shear, Stretch, max_stretch }
+import ./signal { Signal }
+import ./tissue { Tissue }
+
+// Fewer don't repay the work on each spot, or keep the cores busy.
+const min_tissues = 4 * lanes
+
+// The rows of a job take turns at each stretch, which is then fetched from memory only once. Their
+// magnets at this many spots fit beside it in a core's second cache.
+const max_rows_per_job = 4
+const max_spots_at_once = 256
+
+pub fn suits(plan: Plan, tissues: [Tissue]) -> Bool {
+  plan.loops.is_empty()
+    and tissues.size >= min_tissues
+    and tissues.all(tissue => tissue.shift_hz == tissues[0].shift_hz)
+    and 4 * (plan.gaps.size + plan.delays.size + plan.flips.size) > all_steps(plan).size
+}
+
+fn all_steps(plan: Plan) -> List<Step> {
+  plan.parts.flat_map(part => {
+    :run(run) = part else panic("a dictionary's plan has no loops")
+    run.steps
+  })
+}
+
+// Adds what's heard from these spots to the tissues' curves, which lie one after another. The plan
+// and the tissues have to be ones that it `suits`.
+pub fn play(plan: Plan, tissues: [Tissue], spots: [Spot], edit curves: [Signal]) {
+  if curves.is_empty() { return }
+
+  steps = all_steps(plan)
+  shortest_t2 = tissues.min_by(tissue => tissue.t2)?.t2 else panic("there are tissues")
+  shifted = spots.map(spot => Spot { ..spot, offset_hz: tissues[0].shift_hz + spot.offset_hz })
+  readout_count = curves.size / tissues.size
+  per_job = lanes * (tissues.size / (32 * lanes)).clamp(1, max_rows_per_job)
+
+  for some_spots in shifted.chunks(max_spots_at_once) {
+    stretches = parallel.map(steps.chunks(max_stretch).list(), some_steps => {
+      shears.stretches(plan, some_steps, some_spots, 1.0 / shortest_t2.float_seconds())
+    })
+
+    curves.parallel_chunks(per_job * readout_count, (start, edit job_curves) => {
+      job_tissues = tissues[start / readout_count..].first_items(per_job)
+      play_job(plan, stretches, job_tissues, some_spots.size, edit job_curves)
+    })
+  }
+}
+
+fn play_job(
+  plan: Plan,
+  stretches: [List<Stretch>],
+  tissues: [Tissue],
+  spot_count: Size,
+  edit curves: [Signal],
+) {
+  groups = tissues.chunks(lanes).map(row => Group(row, lanes))
+  signals_per_group = lanes * (curves.size / tissues.size)
+  var states = List.filled(groups.size * spot_count, State {})
+  var fading = Fading {}, samples = List.filled(max_stretch, Sample {}), done: Size = 0
+  for list in stretches {
+    for stretch in list {
+      readouts = stretch.steps.count(step => step.delay is not none)
+      for index, group in groups {
+        fading.set(plan, stretch.steps, group.rates)
+        play_stretch(stretch, fading, edit states.chunk(index, spot_count), edit samples)
+        fading.keep_readouts(stretch.steps, edit samples)
+        group.move_samples(
+          edit samples[..readouts],
+          edit curves.chunk_up_to(index, signals_per_group),
+          done,
+        )
+      }
+
+      done += readouts
+    }
+  }
+}
+
+// How a row of tissues relaxes over a stretch. After the first gap, the kernel doesn't shrink x and
+// y. It makes z grow instead, which keeps the three in proportion.
+type Fading {
+  first_decay: Row = ones,
+  later_decay: Row = ones,
+  steps: List<StepFading> = List.filled(max_stretch, StepFading {}),
+}
+
+// The gap makes z into `kept` · z + `regained`, and the readout's sample has to be multiplied by
+// `heard`.
+data StepFading { kept: Row = zeros, regained: Row = zeros, heard: Row = zeros }
+
+simd fn Fading.set(edit self, plan: Plan, steps: [Step], rates: Rates) {
+  @first_decay = fade(plan.gaps[steps[0].gap], rates.decay)
+  if plan.gaps[steps[0].gap].is_spoiled { @first_decay = zeros }
+
+  var total = [1.0; lanes]
+  for at, step in steps {
+    edit fading = @steps[at]
+    decay = if at == 0 { ones } else { fade(plan.gaps[step.gap], rates.decay) }
+    kept = fade(plan.gaps[step.gap], rates.recovery)
+    for k in 0..lanes {
+      growth = 1.0 / (total[k] * decay[k])
+      fading.kept[k] = kept[k] * (total[k] * growth)
+      fading.regained[k] = (1.0 - kept[k]) * growth
+      total[k] *= decay[k]
+    }
+
+    delay = plan.delays[step.delay else continue]
+    left = if delay.is_spoiled { zeros } else { fade(delay, rates.decay) }
+    for k in 0..lanes { fading.heard[k] = total[k] * left[k] }
+  }
+
+  @later_decay = total
+}
+
+// Scales the samples of the steps that have readouts, moves them to the front, and clears the rest.
+simd fn Fading.keep_readouts(self, steps: [Step], edit samples: [Sample]) {
+  var kept: Size = 0
+  for at, step in steps {
+    if step.delay is none { continue }
+
+    var x = [0.0; lanes], y = [0.0; lanes]
+    (sample, heard) = (samples[at], @steps[at].heard)
+    for k in 0..lanes {
+      (x[k], y[k]) = (sample.x[k] * heard[k], sample.y[k] * heard[k])
+    }
+
+    edit front = samples[kept]
+    for k in 0..lanes { (front.x[k], front.y[k]) = (x[k], y[k]) }
+    kept += 1
+  }
+
+  samples[kept..steps.size].fill(Sample {})
+}
+
+// Each lane carries one magnet through every step, and adds to that step's sample. `states` has a
+// row for each spot.
+simd fn play_stretch(
+  stretch: Stretch,
+  fading: Fading,
+  edit states: [State],
+  edit samples: [Sample],
+) {
+  size = stretch.steps.size
+  edit sums = samples[..size]
+  relaxations = fading.steps[..size]
+  for spot, edit state in states {
+    var x = [0.0; lanes], y = [0.0; lanes], z = [0.0; lanes]
+    for k in 0..lanes {
+      decay = fading.first_decay[k]
+      (x[k], y[k], z[k]) = (decay * state.x[k], decay * state.y[k], state.z[k])
+    }
+
+    for at, shear in stretch.shears[spot * size..][..size] {
+      take_step(edit x, edit y, edit z, shear, relaxations[at])
+      listen(x, y, shear.heard_x, edit sums[at].x)
+      listen(x, y, shear.heard_y, edit sums[at].y)
+    }
+
+    scale = stretch.scales[spot]
+    for k in 0..lanes {
+      decay = fading.later_decay[k]
+      state.x[k] = flush(x[k] * scale.x * decay)
+      state.y[k] = flush(y[k] * scale.y * decay)
+      state.z[k] = flush(z[k] * decay)
+    }
+  }
+}
+
+inline fn take_step(edit x: Row, edit y: Row, edit z: Row, shear: Shear, fading: StepFading) {
+  for k in 0..lanes {
+    y0 = x[k].mul_add(shear.y_from_x, y[k])
+    z0 = z[k].mul_add(fading.kept[k], fading.regained[k])
+    x[k] = y[k].mul_add(shear.x_from_y, x[k])
+    y[k] = z0.mul_add(shear.y_from_z, y0)
+    z[k] = z0.mul_add(shear.z_from_z, y0 * shear.z_from_y)
+  }
+}
+
+inline fn listen(x: Row, y: Row, heard: Pair, edit sum: Row) {
+  for k in 0..lanes {
+    sum[k] = y[k].mul_add(heard.y, x[k].mul_add(heard.x, sum[k]))
+  }
+}

@@ -1,0 +1,72 @@
+// Many tissues with one shift, in a sequence with no repeats, are played by their own kernel.
+
+import mri { Event, Field, Sequence, Spot, Tissue }
+import random { Rng }
+import ./made_up
+import ./plain
+
+// Compares every tissue's curve. They're copies of a few kinds, which keeps the plain side quick.
+fn expect_plain_dictionary(sequence: Sequence, kinds: [Tissue], spots: [Spot], count: Size = 131) {
+  scan = mri.simulate(sequence, List.filled_by(count, at => kinds[at % kinds.size]), Field(spots))
+  for first, tissue in kinds {
+    expected = plain.curve(sequence, tissue, spots)
+    for index in first..count by kinds.size {
+      plain.expect_match(scan.curve(index), expected, tissue.density)
+    }
+  }
+}
+
+// Pulses of alternating phase, each with its own flip and repetition time, and one readout.
+fn fingerprint(edit rng: Rng, count: Int) -> Sequence {
+  var events: List<Event> = [Event.pulse(0s, 2ms, 180.0)], now = 20ms
+  for index in 0..count {
+    period = 10ms + rng.below(4000) * 1us
+    events.push(Event.pulse(now, 1ms, 5.0 + 60.0 * rng.float(), 180.0 * F64(index % 2)))
+    events.push(Event.readout(now + period / 2, 1ms))
+    now += period
+  }
+
+  Sequence(events)
+}
+
+const brain = [Tissue(300ms, 20ms), Tissue(950ms, 100ms, 0.8), Tissue(3300ms, 320ms, 0.5)]
+
+test "random sequences match the plain simulation" (seed: u64) {
+  var rng = random.new(seed)
+  shift_hz = made_up.tissue(edit rng).shift_hz
+  kinds = List.filled_by(3, _ => {
+    tissue = made_up.tissue(edit rng)
+    Tissue(tissue.t1, tissue.t2, tissue.density, shift_hz)
+  })
+
+  spots = List.filled_by(1 + rng.below(4), _ => made_up.spot(edit rng))
+  expect_plain_dictionary(made_up.sequence(edit rng, depth: 0, most_events: 90), kinds, spots)
+}
+
+test "a fingerprint matches however its tissues, spots and steps are divided" {
+  var rng = random.new(1)
+  (tissues, spot_count, pulses) = each((128, 3, 1000), (4100, 1, 33), (129, 257, 3), (160, 2, 0))
+  spots = List.filled_by(spot_count, _ => made_up.spot(edit rng))
+  expect_plain_dictionary(fingerprint(edit rng, pulses), brain, spots, tissues)
+}
+
+test "quarter turns, whose cosines are 0, match at any T2" {
+  var events = List<Event>(), now = 0s
+  for index in 0..70 {
+    events.push(Event.pulse(now, 2us, 90.0))
+    events.push(Event.readout(now + 2us, 2us))
+    now += (2 * index + 1) * 1ms
+  }
+
+  kinds = [Tissue(1s, each(1us, 300us, 3ms, 1h)), Tissue(1us, 1h), Tissue(1h, 1s)]
+  expect_plain_dictionary(Sequence(events), kinds, [Spot { offset_hz: 250.0 }, Spot {}])
+}
+
+test "the most extreme inputs still give finite signals" {
+  var rng = random.new(1)
+  longest = (1 << 58) * 1us
+  tissue = Tissue(each(1us, longest), each(1us, 2ms, longest), 1.0e100, each(0.0, 1.0e100))
+  field = Field([Spot { offset_hz: 1.0e100, pulse_scale: 1.0e100, weight: 1.0e100 }, Spot {}])
+  scan = mri.simulate(fingerprint(edit rng, 40), List.filled(128, tissue), field)
+  expect scan.curve(127).all(signal => signal.magnitude() <= 1.0e100)
+}
