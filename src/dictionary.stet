@@ -7,6 +7,7 @@ import parallel
 import ./factors { Rates, fade }
 import ./field { Spot }
 import ./layout { Group }
+import ./mirror { Site, pair_up }
 import ./plan { Plan, Step }
 import ./rows { Row, Sample, State, flush, lanes, ones, zeros }
 import ./shears { Pair, Shear, Stretch, max_stretch }
@@ -37,7 +38,7 @@ fn all_steps(plan: Plan) -> List<Step> {
 
 // Adds what's heard from these spots to the tissues' curves, which lie one after another. The plan
 // and the tissues have to be ones that it `suits`.
-pub fn play(plan: Plan, tissues: [Tissue], spots: [Spot], edit curves: [Signal]) {
+pub fn play(plan: Plan, length: Duration, tissues: [Tissue], spots: [Spot], edit curves: [Signal]) {
   if curves.is_empty() { return }
 
   steps = all_steps(plan)
@@ -46,14 +47,15 @@ pub fn play(plan: Plan, tissues: [Tissue], spots: [Spot], edit curves: [Signal])
   readout_count = curves.size / tissues.size
   per_job = lanes * (tissues.size / (32 * lanes)).clamp(1, max_rows_per_job)
 
-  for some_spots in shifted.chunks(max_spots_at_once) {
+  for sites in pair_up(plan, length, shifted).chunks(max_spots_at_once) {
+    some_spots = sites.map(site => site.spot)
     stretches = parallel.map(steps.chunks(max_stretch).list(), some_steps => {
       shears.stretches(plan, some_steps, some_spots, 1.0 / shortest_t2.float_seconds())
     })
 
     curves.parallel_chunks(per_job * readout_count, (start, edit job_curves) => {
       job_tissues = tissues[start / readout_count..].first_items(per_job)
-      play_job(plan, stretches, job_tissues, some_spots.size, edit job_curves)
+      play_job(plan, stretches, job_tissues, sites, edit job_curves)
     })
   }
 }
@@ -62,19 +64,19 @@ fn play_job(
   plan: Plan,
   stretches: [List<Stretch>],
   tissues: [Tissue],
-  spot_count: Size,
+  sites: [Site],
   edit curves: [Signal],
 ) {
   groups = tissues.chunks(lanes).map(row => Group(row, lanes))
   signals_per_group = lanes * (curves.size / tissues.size)
-  var states = List.filled(groups.size * spot_count, State {})
+  var states = List.filled(groups.size * sites.size, State {})
   var fading = Fading {}, samples = List.filled(max_stretch, Sample {}), done: Size = 0
   for list in stretches {
     for stretch in list {
       readouts = stretch.steps.count(step => step.delay is not none)
       for index, group in groups {
         fading.set(plan, stretch.steps, group.rates)
-        play_stretch(stretch, fading, edit states.chunk(index, spot_count), edit samples)
+        play_stretch(stretch, fading, sites, edit states.chunk(index, sites.size), edit samples)
         fading.keep_readouts(stretch.steps, edit samples)
         group.move_samples(
           edit samples[..readouts],
@@ -149,6 +151,7 @@ simd fn Fading.keep_readouts(self, steps: [Step], edit samples: [Sample]) {
 simd fn play_stretch(
   stretch: Stretch,
   fading: Fading,
+  sites: [Site],
   edit states: [State],
   edit samples: [Sample],
 ) {
@@ -162,10 +165,18 @@ simd fn play_stretch(
       (x[k], y[k], z[k]) = (decay * state.x[k], decay * state.y[k], state.z[k])
     }
 
-    for at, shear in stretch.shears[spot * size..][..size] {
-      take_step(edit x, edit y, edit z, shear, relaxations[at])
-      listen(x, y, shear.heard_x, edit sums[at].x)
-      listen(x, y, shear.heard_y, edit sums[at].y)
+    course = stretch.shears[spot * size..][..size]
+    if sites[spot].is_paired {
+      for at, shear in course {
+        take_step(edit x, edit y, edit z, shear, relaxations[at])
+        listen(x, y, shear.heard_y, edit sums[at].y)
+      }
+    } else {
+      for at, shear in course {
+        take_step(edit x, edit y, edit z, shear, relaxations[at])
+        listen(x, y, shear.heard_x, edit sums[at].x)
+        listen(x, y, shear.heard_y, edit sums[at].y)
+      }
     }
 
     scale = stretch.scales[spot]

@@ -58,7 +58,7 @@ pub fn simulate(
   readout_count = Size(sequence.readout_count)
   var signals = List.filled(tissues.size * readout_count, Signal {}), settling = List<Int?>()
   if dictionary.suits(plan, tissues) {
-    dictionary.play(plan, tissues, field.spots, edit signals)
+    dictionary.play(plan, sequence.length, tissues, field.spots, edit signals)
   } else {
     settling = play_groups(plan, tissues, field.spots, steady_tolerance, edit signals)
   }

@@ -50,6 +50,15 @@ test "a fingerprint matches however its tissues, spots and steps are divided" {
   expect_plain_dictionary(fingerprint(edit rng, pulses), brain, spots, tissues)
 }
 
+test "a field with mirror images in it matches, whether or not they can be paired" {
+  var rng = random.new(1), spots = Field.spread(100.0, 7, pulse_scale: 0.9).spots
+  if each(false, true) { spots += [spots[0], made_up.spot(edit rng)] }
+
+  ending = [Event.pulse(1s, 1ms, 70.0, each(0.0, 90.0)), Event.readout(1003ms, 1ms)]
+  sequence = Sequence(fingerprint(edit rng, 60).events + ending)
+  expect_plain_dictionary(sequence, [Tissue(1s, 300ms, shift_hz: each(0.0, 100.0 / 7.0))], spots)
+}
+
 test "quarter turns, whose cosines are 0, match at any T2" {
   var events = List<Event>(), now = 0s
   for index in 0..70 {
