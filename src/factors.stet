@@ -1,7 +1,8 @@
 // What each of a plan's gaps, delays and flips multiplies the magnets in a row by.
 
+import ./decay { share_left }
 import ./plan { Gap, Plan }
-import ./rows { Row, flush, lanes, zeros }
+import ./rows { Row, lanes, zeros }
 import ./turns { Turn, add_turns, sin_cos }
 
 // 1/T1 and 1/T2, per second.
@@ -32,7 +33,7 @@ pub simd fn TissueFactors.new(plan: Plan, rates: Rates) -> TissueFactors {
 pub inline fn fade(gap: Gap, rate: Row) -> Row {
   seconds = gap.seconds()
   var left = [0.0; lanes]
-  for k in 0..lanes { left[k] = flush((-seconds * rate[k]).exp()) }
+  for k in 0..lanes { left[k] = share_left(seconds * rate[k]) }
   left
 }
 
