@@ -60,7 +60,7 @@ pub fn play(plan: Plan, length: Duration, tissues: [Tissue], spots: [Spot], edit
   }
 }
 
-fn play_job(
+simd fn play_job(
   plan: Plan,
   stretches: [List<Stretch>],
   tissues: [Tissue],
@@ -68,7 +68,7 @@ fn play_job(
   edit curves: [Signal],
 ) {
   groups = tissues.chunks(lanes).map(row => Group(row, lanes))
-  signals_per_group = lanes * (curves.size / tissues.size)
+  readout_count = curves.size / tissues.size
   var states = List.filled(groups.size * sites.size, State {})
   var fading = Fading {}, samples = List.filled(max_stretch, Sample {}), done: Size = 0
   for list in stretches {
@@ -76,18 +76,27 @@ fn play_job(
       readouts = stretch.steps.count(step => step.delay is not none)
       for index, group in groups {
         fading.set(plan, stretch.steps, group.rates)
-        play_stretch(stretch, fading, sites, edit states.chunk(index, sites.size), edit samples)
+        edit group_curves = curves.chunk_up_to(index, lanes * readout_count)
+        for spot, edit state in states.chunk(index, sites.size) {
+          // Each curve is fetched while a spot plays, so that it's at hand for the samples.
+          if spot < group.tissue_count {
+            fetch(group_curves[spot * readout_count + done..][..readouts])
+          }
+
+          play_stretch(stretch, spot, sites[spot].is_paired, fading, edit state, edit samples)
+        }
+
         fading.keep_readouts(stretch.steps, edit samples)
-        group.move_samples(
-          edit samples[..readouts],
-          edit curves.chunk_up_to(index, signals_per_group),
-          done,
-        )
+        group.move_samples(edit samples[..readouts], edit group_curves, done)
       }
 
       done += readouts
     }
   }
+}
+
+inline fn fetch(signals: [Signal]) {
+  for at in 0..signals.size by 4 { signals.prefetch(at) }
 }
 
 // How a row of tissues relaxes over a stretch. After the first gap, the kernel doesn't shrink x and
@@ -146,46 +155,44 @@ simd fn Fading.keep_readouts(self, steps: [Step], edit samples: [Sample]) {
   samples[kept..steps.size].fill(Sample {})
 }
 
-// Each lane carries one magnet through every step, and adds to that step's sample. `states` has a
-// row for each spot.
-simd fn play_stretch(
+// Each lane carries one magnet through every step, and adds to that step's sample.
+inline fn play_stretch(
   stretch: Stretch,
+  spot: Size,
+  is_paired: Bool,
   fading: Fading,
-  sites: [Site],
-  edit states: [State],
+  edit state: State,
   edit samples: [Sample],
 ) {
   size = stretch.steps.size
+  (course, relaxations) = (stretch.shears[spot * size..][..size], fading.steps[..size])
   edit sums = samples[..size]
-  relaxations = fading.steps[..size]
-  for spot, edit state in states {
-    var x = [0.0; lanes], y = [0.0; lanes], z = [0.0; lanes]
-    for k in 0..lanes {
-      decay = fading.first_decay[k]
-      (x[k], y[k], z[k]) = (decay * state.x[k], decay * state.y[k], state.z[k])
-    }
 
-    course = stretch.shears[spot * size..][..size]
-    if sites[spot].is_paired {
-      for at, shear in course {
-        take_step(edit x, edit y, edit z, shear, relaxations[at])
-        listen(x, y, shear.heard_y, edit sums[at].y)
-      }
-    } else {
-      for at, shear in course {
-        take_step(edit x, edit y, edit z, shear, relaxations[at])
-        listen(x, y, shear.heard_x, edit sums[at].x)
-        listen(x, y, shear.heard_y, edit sums[at].y)
-      }
-    }
+  var x = [0.0; lanes], y = [0.0; lanes], z = [0.0; lanes]
+  for k in 0..lanes {
+    decay = fading.first_decay[k]
+    (x[k], y[k], z[k]) = (decay * state.x[k], decay * state.y[k], state.z[k])
+  }
 
-    scale = stretch.scales[spot]
-    for k in 0..lanes {
-      decay = fading.later_decay[k]
-      state.x[k] = flush(x[k] * scale.x * decay)
-      state.y[k] = flush(y[k] * scale.y * decay)
-      state.z[k] = flush(z[k] * decay)
+  if is_paired {
+    for at, shear in course {
+      take_step(edit x, edit y, edit z, shear, relaxations[at])
+      listen(x, y, shear.heard_y, edit sums[at].y)
     }
+  } else {
+    for at, shear in course {
+      take_step(edit x, edit y, edit z, shear, relaxations[at])
+      listen(x, y, shear.heard_x, edit sums[at].x)
+      listen(x, y, shear.heard_y, edit sums[at].y)
+    }
+  }
+
+  scale = stretch.scales[spot]
+  for k in 0..lanes {
+    decay = fading.later_decay[k]
+    state.x[k] = flush(x[k] * scale.x * decay)
+    state.y[k] = flush(y[k] * scale.y * decay)
+    state.z[k] = flush(z[k] * decay)
   }
 }
 
@@ -194,8 +201,8 @@ inline fn take_step(edit x: Row, edit y: Row, edit z: Row, shear: Shear, fading:
     y0 = x[k].mul_add(shear.y_from_x, y[k])
     z0 = z[k].mul_add(fading.kept[k], fading.regained[k])
     x[k] = y[k].mul_add(shear.x_from_y, x[k])
-    y[k] = z0.mul_add(shear.y_from_z, y0)
     z[k] = z0.mul_add(shear.z_from_z, y0 * shear.z_from_y)
+    y[k] = z0.mul_add(shear.y_from_z, y0)
   }
 }
 
