@@ -50,8 +50,9 @@ pub data Loop {
   unrolled: Unrolled? = none,
 }
 
-// Several repetitions of a short body, as one run.
-pub data Unrolled { count: Int, run: Run } where count > 0
+// `count` repetitions of a short body, with the gaps between them joined. Any number of them can be
+// played from the start, and then `ending` takes the magnets to the end of the period.
+pub data Unrolled { count: Int, steps: List<Step>, ending: Step } where count > 0
 
 pub data Plan {
   parts: List<Part>,
@@ -175,16 +176,13 @@ fn Planner.add_loop(edit self, repeat: Repeat, starts: Int) -> Size {
 // that joins the first step's gap.
 fn Planner.unroll(edit self, once: Run, total: Int) -> Unrolled? {
   last = once.steps.size - 1
-  most = max_run_readouts / max(last, 1)
-  if last == 0 or min(most, total) < 2 { return none }
+  count = min(max_run_readouts / max(last, 1), total)
+  if last == 0 or count < 2 { return none }
 
-  // This leaves the fewest repetitions to be played singly.
-  count = total / total.ceil_div(most)
   (ending, opening) = (@gaps.items[once.steps[last].gap], @gaps.items[once.steps[0].gap])
   joined = @gaps.index_of(ending.then(opening))
 
   var steps = once.steps[..last].repeat(count)
   for repetition in 1..count { steps[repetition * last].gap = joined }
-  steps.push(once.steps[last])
-  Unrolled { count, run: Run { steps, readouts: count * once.readouts } }
+  Unrolled { count, steps, ending: once.steps[last] }
 }

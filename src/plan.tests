@@ -41,6 +41,6 @@ test "a short body is unrolled, with one gap from each repetition's pulse to the
   plan = Plan(Sequence([Event.repeat(0s, 3, 5ms, [Event.pulse(0s, 2ms, 90.0)])]))
   unrolled = plan.loops[0].unrolled else panic("it's short")
   expect unrolled.count == 3
-  expect unrolled.run.steps.map(step => plan.gaps[step.gap].seconds())
+  expect (unrolled.steps + [unrolled.ending]).map(step => plan.gaps[step.gap].seconds())
     == [0.001, 0.005, 0.005, 0.004]
 }

@@ -6,7 +6,7 @@ import ./factors { TissueFactors }
 import ./field { Spot }
 import ./kernel
 import ./layout { Group }
-import ./plan { Part, Plan, Run, max_run_readouts }
+import ./plan { Part, Plan, Step, max_run_readouts }
 import ./response { Response }
 import ./rows { Sample, State }
 import ./signal { Signal, add_signals }
@@ -32,7 +32,10 @@ type Player {
 }
 
 // Adds what's heard from these spots to the group's curves, which lie one after another. Returns a
-// watch for each loop. With no tolerance, steady states aren't noted, and the list is empty.
+// watch for each loop.
+//
+// With no tolerance, steady states are neither noted nor used, and the list is empty. Each value
+// then depends only on the events before it, to the last bit, which a search needs to see ties.
 pub fn play(
   plan: Plan,
   group: Group,
@@ -74,16 +77,16 @@ fn Player.load(edit self, spots: [Spot]) {
   row_count = spots.size.ceil_div(per_row)
   @block.truncate(row_count)
   while @block.size < row_count {
-    @block.push(Track {
-      response: Response(@plan),
-      steady: List.filled(@plan.loops.size, State {}),
-    })
+    @block.push(Track { response: Response(@plan), steady: List.filled(@watches.size, State {}) })
   }
 
   for row, edit track in @block {
-    track.response.set(@plan, @tissues, @group.magnets(spots.chunk_up_to(row, per_row)))
-    for index, effect in track.response.repetitions { track.steady[index] = steady_state(effect) }
+    track.response.spots.set(@plan, @tissues, @group.magnets(spots.chunk_up_to(row, per_row)))
     track.state = State {}
+    if @watches.is_empty() { continue }
+
+    track.response.find_repetitions(@plan, @tissues)
+    for index, effect in track.response.repetitions { track.steady[index] = steady_state(effect) }
   }
 }
 
@@ -92,7 +95,7 @@ fn Player.play_parts(edit self, parts: [Part], edit curves: [Signal], start: Siz
   var at = start
   for part in parts {
     at = match part {
-      :run(run) => @play_run(run, edit curves, at)
+      :run(run) => @play_run(run.steps, run.readouts, edit curves, at)
       :repeat(index) => @play_loop(index, edit curves, at)
     }
   }
@@ -110,10 +113,16 @@ fn Player.play_loop(edit self, index: Size, edit curves: [Signal], start: Size) 
   repeat = @plan.loops[index]
   var at = start, left = repeat.count
   while left > 0 {
-    if left > 1 and @has_settled(index) { return @play_settled(index, left, edit curves, at) }
-    if repeat.unrolled is some(several) and several.count <= left {
-      at = @play_run(several.run, edit curves, at)
-      left -= several.count
+    if left > 1 and not @watches.is_empty() and @has_settled(index) {
+      return @play_settled(index, left, edit curves, at)
+    }
+
+    if repeat.unrolled is some(unrolled) {
+      count = min(left, unrolled.count)
+      steps = unrolled.steps[..count * (unrolled.steps.size / unrolled.count)]
+      at = @play_run(steps, count * repeat.readouts, edit curves, at)
+      at = @play_run([unrolled.ending], 0, edit curves, at)
+      left -= count
     } else {
       at = @play_parts(repeat.body, edit curves, at)
       left -= 1
@@ -155,12 +164,18 @@ fn Player.play_settled(
   end
 }
 
-fn Player.play_run(edit self, run: Run, edit curves: [Signal], start: Size) -> Size {
-  edit samples = @samples[..run.readouts]
+fn Player.play_run(
+  edit self,
+  steps: [Step],
+  readouts: Size,
+  edit curves: [Signal],
+  start: Size,
+) -> Size {
+  edit samples = @samples[..readouts]
   for edit track in @block {
-    kernel.play(run.steps, @tissues, track.response.spots, edit track.state, edit samples)
+    kernel.play(steps, @tissues, track.response.spots, edit track.state, edit samples)
   }
 
-  @group.move_samples(edit samples, edit curves, start)
-  start + run.readouts
+  if readouts > 0 { @group.move_samples(edit samples, edit curves, start) }
+  start + readouts
 }

@@ -7,18 +7,19 @@ import ./plan { Part, Plan }
 import ./rows { State }
 
 pub type Response {
-  pub readonly spots: SpotFactors,
-  // The effect of one repetition of each loop.
+  pub spots: SpotFactors,
+  // The effect of one repetition of each loop, once `find_repetitions` has been called.
   pub readonly repetitions: List<Effect>,
 }
 
 // Makes room for one row's response after another.
 pub fn Response.new(plan: Plan) -> Response {
-  Response { spots: SpotFactors(plan), repetitions: List.filled(plan.loops.size, no_effect) }
+  Response { spots: SpotFactors(plan), repetitions: [] }
 }
 
-pub fn Response.set(edit self, plan: Plan, tissues: TissueFactors, magnets: Magnets) {
-  @spots.set(plan, tissues, magnets)
+// This has to follow each change to `spots`.
+pub fn Response.find_repetitions(edit self, plan: Plan, tissues: TissueFactors) {
+  @repetitions.grow_to(plan.loops.size, no_effect)
 
   // An outer loop's effect is made from those of the loops inside it.
   for index, repeat in reverse plan.loops {

@@ -52,6 +52,27 @@ test "a tie goes to the shorter scan, then to less energy, and then to the first
   expect best.timings == [10ms, 3ms, 8s] and best.contrast == 0.0
 }
 
+test "timings that differ only after the readout tie exactly" {
+  // The longer periods start the magnets all but at their steady state.
+  goal = Goal { first: Tissue(100ms, 50ms), second: Tissue(110ms, 60ms, 0.1), readout: :index(0) }
+  swapped = Goal { ..goal, first: Tissue(100ms, 50ms, 1.0), second: Tissue(130ms, 60ms, 0.9) }
+  periods = mri.steps(1s, 5s, 50ms).reversed()
+  expect mri.search(gradient_echo, [[1ms], [9ms], periods], each(goal, swapped), generous).timings
+    == [1ms, 9ms, 1s]
+}
+
+test "repetitions after the readout don't sway a tie" {
+  events = [Event.pulse(0s, 1ms, 40.0), Event.readout(2ms, 1ms)]
+  goal = Goal { ..t2_goal(), field: Field.spread(70.0, 3), readout: :index(each(20, 33, 39)) }
+  best = mri.search(
+    timings => Sequence([Event.repeat(0s, timings[0] / 7ms, 7ms, events)]),
+    [mri.steps(280ms, 700ms, 7ms)],
+    goal,
+    generous,
+  )
+  expect best.timings == [280ms]
+}
+
 // Has a readout at each multiple of the timing, up to 200 ms.
 fn echoes(timings: [Duration]) -> Sequence {
   listen = Event.repeat(timings[0], 200ms / timings[0], timings[0], [Event.readout(0s, 1ms)])
