@@ -4,6 +4,7 @@
 pub module
 
 import ./src/field as fields
+import ./src/goal as goals
 import ./src/scan
 import ./src/search as searching
 import ./src/sequence as sequences
@@ -43,8 +44,8 @@ pub fn simulate(
   scan.simulate(sequence, tissues, field, steady_tolerance)
 }
 
-pub type Goal = searching.Goal
-pub type Readout = searching.Readout
+pub type Goal = goals.Goal
+pub type Readout = goals.Readout
 pub type Limits = searching.Limits
 pub type Suggestion = searching.Suggestion
 pub type Tally = searching.Tally

@@ -56,6 +56,18 @@ pub simd fn carry(steps: [Step], tissues: TissueFactors, spots: SpotFactors, edi
   }
 }
 
+// The same, but the last step has a readout, and x and y become what that hears.
+pub simd fn carry_to(
+  steps: [Step],
+  tissues: TissueFactors,
+  spots: SpotFactors,
+  edit states: [State],
+) {
+  carry(steps, tissues, spots, edit states)
+  delay = steps[steps.size - 1].delay else panic("the last step has a readout")
+  for edit state in states { turn(edit state.x, edit state.y, spots.delays[delay]) }
+}
+
 // A fading magnet stops at about this size, well short of the slow subnormal floats. Adding it
 // takes no time, unlike a `flush`, which rounds it away at the end.
 const floor = 1.0e-130

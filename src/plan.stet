@@ -37,6 +37,17 @@ pub const max_run_readouts = 32
 // Steps that the kernel plays in one go.
 pub data Run { steps: List<Step> = [], readouts: Size = 0 }
 
+// The steps up to and including the one that takes this readout.
+pub fn Run.steps_up_to(self, readout: Int) -> [Step] {
+  var taken = 0
+  for at, step in @steps {
+    if step.delay is not none { taken += 1 }
+    if taken > readout { return @steps[..at + 1] }
+  }
+
+  panic("the run has the readout")
+}
+
 // A loop is named by its index in the Plan's `loops`.
 pub type Part = run(Run) | repeat(Size)
 
@@ -73,6 +84,13 @@ pub fn Plan.new(sequence: Sequence) -> Plan {
     delays: planner.delays.items,
     flips: planner.flips,
     loops: planner.loops,
+  }
+}
+
+pub fn Plan.readouts_in(self, part: Part) -> Int {
+  match part {
+    :run(run) => run.readouts
+    :repeat(index) => @loops[index].count * @loops[index].readouts
   }
 }
 

@@ -36,3 +36,36 @@ pub fn Response.carry(self, plan: Plan, tissues: TissueFactors, part: Part, edit
     :repeat(index) => apply_times(@repetitions[index], plan.loops[index].count, edit states)
   }
 }
+
+// Takes an effect's states through the parts, as far as the readout that has this index. Their x
+// and y are then what it adds to the signal, apart from the tissue's density.
+pub fn Response.carry_to(
+  self,
+  plan: Plan,
+  tissues: TissueFactors,
+  parts: [Part],
+  readout: Int,
+  edit states: [State],
+) {
+  var ahead = readout
+  for part in parts {
+    if ahead >= plan.readouts_in(part) {
+      @carry(plan, tissues, part, edit states)
+      ahead -= plan.readouts_in(part)
+      continue
+    }
+
+    match part {
+      :run(run) => kernel.carry_to(run.steps_up_to(ahead), tissues, @spots, edit states)
+      :repeat(index) => {
+        repeat = plan.loops[index]
+        apply_times(@repetitions[index], ahead / repeat.readouts, edit states)
+        @carry_to(plan, tissues, repeat.body, ahead % repeat.readouts, edit states)
+      }
+    }
+
+    return
+  }
+
+  panic("the parts have the readout")
+}

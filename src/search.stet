@@ -1,26 +1,14 @@
-// Tries every combination of the allowed timings, and keeps the one with the most contrast.
+// Tries every combination of the allowed timings, and keeps the one with the most contrast. Each
+// is built and screened, and those that might win are played in full.
 
 import parallel
-import ./field { Field }
-import ./scan { signals_only }
+import ./goal { Goal }
+import ./screen { Screen }
 import ./sequence { Sequence, SequenceError }
-import ./signal { Signal }
 import ./timings { are_allowed, combination, count_combinations }
-import ./tissue { Tissue }
 
 // The most that a suggested sequence may take. Energy is in µT²·ms, and may be infinity.
 pub data Limits { length: Duration, energy: F64 }
-
-// The readout at which contrast is measured. `strongest` is whichever has the most.
-pub type Readout = last | strongest | index(Size)
-
-// Two tissues to tell apart. Their contrast is the difference between their signals' magnitudes.
-pub data Goal {
-  first: Tissue,
-  second: Tissue,
-  field: Field = Field.ideal(),
-  readout: Readout = :last,
-}
 
 // What became of the combinations. Each is counted once, under the first of these that applies.
 pub data Tally {
@@ -72,7 +60,11 @@ pub spec fn Suggestion.respects(self, allowed: [List<Duration>], limits: Limits)
 }
 
 // Enough to keep many cores busy, though some parts are all rejected and take no time.
-const max_parts = 256
+const max_parts = 128
+
+// The finalists are played after this many combinations, so that they can't pile up if they all
+// tie.
+const batch_size = 16_384
 
 pub fn search(
   build: pure fn([Duration]) -> Sequence fails SequenceError,
@@ -101,14 +93,14 @@ pub fn search(
   var found = Findings {}
   for part in parts {
     found.tally.add(part.tally)
-    if part.best is some(best) { found.offer(best) }
+    if part.best is some(best) { found.offer(best, part.best_number) }
   }
 
   best = found.best else fail SearchError.nothing_fits(found.tally)
   Suggestion { ..best, tally: found.tally }
 }
 
-type Findings { best: Suggestion? = none, tally: Tally = Tally {} }
+type Findings { best: Suggestion? = none, best_number: Int = 0, tally: Tally = Tally {} }
 
 spec fn Findings.are_sound(
   self,
@@ -122,16 +114,18 @@ spec fn Findings.are_sound(
     and identical(best.sequence, built)
 }
 
-fn Findings.offer(edit self, take candidate: Suggestion) {
-  if @best is some(best) and not candidate.beats(best) { return }
-  @best = candidate
+fn Findings.offer(edit self, take candidate: Suggestion, number: Int) {
+  if @best is some(best) and not candidate.beats(best, is_earlier: number < @best_number) { return }
+  (@best, @best_number) = (candidate, number)
 }
 
-// Of two with the same contrast, the shorter is better, and then the one with less energy.
-fn Suggestion.beats(self, other: Suggestion) -> Bool {
+// Of two with the same contrast, the shorter is better, then the one with less energy, and then the
+// one whose timings are listed earlier.
+fn Suggestion.beats(self, other: Suggestion, is_earlier: Bool) -> Bool {
   if @contrast != other.contrast { return @contrast > other.contrast }
   if @sequence.length != other.sequence.length { return @sequence.length < other.sequence.length }
-  @sequence.energy < other.sequence.energy
+  if @sequence.energy != other.sequence.energy { return @sequence.energy < other.sequence.energy }
+  is_earlier
 }
 
 // Tries `count` combinations, from number `first` on.
@@ -145,46 +139,52 @@ fn search_part(
 ) -> Findings fails SequenceError {
   claim if succeeds { result.are_sound(build, allowed, limits) }
 
-  var found = Findings {}
-  for number in first..first + count {
-    timings = combination(allowed, number)
-    sequence = build(timings) catch problem {
-      // The other problems are to be expected of some timings. This one is a mistake in `build`.
-      if problem is :bad_angle { fail problem }
-      found.tally.invalid += 1
-      continue
+  var found = Findings {}, screen = Screen(goal)
+  for start in first..first + count by batch_size {
+    for number in start..start + min(batch_size, first + count - start) {
+      sequence =
+        admit(build, combination(allowed, number), goal, limits, edit found.tally) else continue
+      screen.add(number, sequence)
     }
 
-    if sequence.length > limits.length {
-      found.tally.too_long += 1
-    } else if not (sequence.energy <= limits.energy) {
-      found.tally.too_much_energy += 1
-    } else if goal.measure(sequence) is some((readout, contrast)) {
-      found.tally.compared += 1
-      found.offer(Suggestion { timings, sequence, contrast, readout })
-    } else {
-      found.tally.no_readout += 1
+    for number in screen.take_finalists() {
+      timings = combination(allowed, number)
+      var recount = Tally {}
+      sequence =
+        admit(build, timings, goal, limits, edit recount) else panic("it was admitted before")
+      (readout, contrast) = goal.measure(sequence)
+      found.offer(Suggestion { timings, sequence, contrast, readout }, number)
     }
   }
 
   found
 }
 
-// Returns the index of the goal's readout and the contrast there, if the sequence has that readout.
-fn Goal.measure(self, sequence: Sequence) -> (Size, F64)? {
-  signals = signals_only(sequence, [@first, @second], @field)
-  count = sequence.readout_count
-  index = match @readout {
-    :last => count - 1
-    :index(index) => index
-    :strongest =>
-      try List.filled_by(count, at => contrast_at(signals, at)).find_max_by(contrast => contrast)
+// Counts one combination, and returns its sequence if that's fit to be compared.
+inline fn admit(
+  build: pure fn([Duration]) -> Sequence fails SequenceError,
+  timings: [Duration],
+  goal: Goal,
+  limits: Limits,
+  edit tally: Tally,
+) -> Sequence? fails SequenceError {
+  sequence = build(timings) catch problem {
+    // The other problems are to be expected of some timings. This one is a mistake in `build`.
+    if problem is :bad_angle { fail problem }
+    tally.invalid += 1
+    return none
   }
 
-  if 0 <= index < count { (index, contrast_at(signals, index)) } else { none }
-}
+  if sequence.length > limits.length {
+    tally.too_long += 1
+  } else if not (sequence.energy <= limits.energy) {
+    tally.too_much_energy += 1
+  } else if not goal.readout.is_in(sequence) {
+    tally.no_readout += 1
+  } else {
+    tally.compared += 1
+    return sequence
+  }
 
-// `signals` has one tissue's curve and then the other's.
-fn contrast_at(signals: [Signal], readout: Int) -> F64 {
-  (signals[readout].magnitude() - signals[signals.size / 2 + readout].magnitude()).abs()
+  none
 }

@@ -1,0 +1,52 @@
+// What a search is looking for.
+
+import ./field { Field }
+import ./scan { signals_only }
+import ./sequence { Sequence }
+import ./signal { Signal }
+import ./tissue { Tissue }
+
+// The readout at which contrast is measured. `strongest` is whichever has the most.
+pub type Readout = last | strongest | index(Size)
+
+// Two tissues to tell apart. Their contrast is the difference between their signals' magnitudes.
+pub data Goal {
+  first: Tissue,
+  second: Tissue,
+  field: Field = Field.ideal(),
+  readout: Readout = :last,
+}
+
+pub fn contrast_between(a: Signal, b: Signal) -> F64 { (a.magnitude() - b.magnitude()).abs() }
+
+pub fn Readout.is_in(self, sequence: Sequence) -> Bool {
+  0 <= (@index_in(sequence) else 0) < sequence.readout_count
+}
+
+// It's none if the sequence has to be played to find out.
+pub fn Readout.index_in(self, sequence: Sequence) -> Int? {
+  match self {
+    :last => sequence.readout_count - 1
+    :index(index) => index
+    :strongest => none
+  }
+}
+
+// Plays the sequence, and returns the index of the goal's readout and the contrast there.
+pub fn Goal.measure(self, sequence: Sequence) -> (Size, F64) {
+  require @readout.is_in(sequence)
+
+  signals = signals_only(sequence, [@first, @second], @field)
+  index = @readout.index_in(sequence) else strongest(signals)
+  (index, contrast_at(signals, index))
+}
+
+fn strongest(signals: [Signal]) -> Int {
+  contrasts = List.filled_by(signals.size / 2, at => contrast_at(signals, at))
+  contrasts.find_max_by(contrast => contrast) else panic("there's a readout")
+}
+
+// `signals` has one tissue's curve and then the other's.
+fn contrast_at(signals: [Signal], readout: Int) -> F64 {
+  contrast_between(signals[readout], signals[signals.size / 2 + readout])
+}

@@ -1,0 +1,72 @@
+// A search plays only the timings that its estimates can't rule out. These tests check those
+// estimates, and compare the search with one that plays everything.
+
+import mri { Event, Field, Goal, Limits, Sequence }
+import random { Rng }
+import /src/estimate { estimate }
+import ./made_up
+import ./plain
+
+fn any_goal(edit rng: Rng) -> Goal {
+  spots = List.filled_by([1, 3, 17][rng.below(3)], _ => made_up.spot(edit rng))
+  Goal {
+    first: made_up.brisk_tissue(edit rng),
+    second: made_up.tissue(edit rng),
+    field: Field(spots),
+  }
+}
+
+fn plain_contrast(goal: Goal, sequence: Sequence, readout: Int) -> F64 {
+  first = plain.curve(sequence, goal.first, goal.field.spots)[readout]
+  second = plain.curve(sequence, goal.second, goal.field.spots)[readout]
+  (first.x.hypot(first.y) - second.x.hypot(second.y)).abs()
+}
+
+test "an estimate matches the plain simulation at any readout" (seed: u64) {
+  var rng = random.new(seed)
+  (goal, sequence) = (any_goal(edit rng), made_up.brisk_sequence(edit rng))
+  if sequence.readout_count == 0 { return }
+
+  readout = rng.below(sequence.readout_count)
+  expect estimate(goal, sequence, readout).is_near(plain_contrast(goal, sequence, readout), 1.0e-12)
+}
+
+// The timings are the inversion time, the echo spacing and the repetition time.
+fn fast_spin_echo(timings: [Duration], is_spoiled: Bool) -> Sequence {
+  (inversion, spacing, period) = (timings[0], timings[1], timings[2])
+  echo = [Event.pulse(0s, 1ms, 160.0, 90.0), Event.readout(spacing / 2, 1ms)]
+  train = Event.repeat(inversion + spacing / 2, 3, spacing, echo)
+  ending = if is_spoiled { Event.spoiler(train.end, 1ms) } else { Event.wait(train.end, 1ms) }
+  events = [Event.pulse(0s, 1ms, 180.0), Event.pulse(inversion, 1ms, 90.0), train, ending]
+  Sequence([Event.pulse(0s, 1ms, 45.0), Event.repeat(2ms, 4, period, events)])
+}
+
+test "the suggestion is the best that the plain simulation finds" (seed: u64, is_spoiled: Bool) {
+  var rng = random.new(seed)
+  readout = rng.below(12)
+  goal = Goal {
+    ..any_goal(edit rng),
+    field: Field([made_up.spot(edit rng)]),
+    readout: :index(readout),
+  }
+
+  var allowed = [mri.steps(2ms, 8ms, 3ms), mri.steps(2ms, 4ms, 2ms), mri.steps(14ms, 50ms, 3ms)]
+  rng.shuffle(edit allowed[2])
+
+  var most = 0.0
+  for inversion in allowed[0] {
+    for spacing in allowed[1] {
+      for period in allowed[2].filter(period => period < 50ms) {
+        sequence = fast_spin_echo([inversion, spacing, period], is_spoiled) catch _ { continue }
+        most = max(most, plain_contrast(goal, sequence, readout))
+      }
+    }
+  }
+
+  // Listing each choice many times gives every part of the search a good number of them.
+  allowed[0] = allowed[0].repeat(20)
+  limits = Limits { length: 200ms, energy: F64.infinity() }
+  best = mri.search(timings => fast_spin_echo(timings, is_spoiled), allowed, goal, limits)
+  expect best.contrast.is_near(most, 1.0e-12)
+  expect plain_contrast(goal, best.sequence, readout).is_near(most, 1.0e-12)
+}
