@@ -71,9 +71,9 @@ pub simd fn steady_state(effect: Effect) -> State {
   steady
 }
 
-data Vector { x: F64 = 0.0, y: F64 = 0.0, z: F64 = 0.0 }
+pub data Vector { x: F64 = 0.0, y: F64 = 0.0, z: F64 = 0.0 }
 
-inline fn lane(state: State, k: Int) -> Vector {
+pub inline fn lane(state: State, k: Int) -> Vector {
   require 0 <= k < lanes
 
   Vector { x: state.x[k], y: state.y[k], z: state.z[k] }

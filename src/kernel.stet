@@ -2,7 +2,7 @@
 
 import ./factors { Relaxation, SpotFactors, TissueFactors }
 import ./plan { Step }
-import ./rows { Row, Sample, State, flush, lanes }
+import ./rows { Row, Sample, State, floor, flush, lanes }
 import ./turns { Turn }
 
 // Plays the steps, and adds what each readout hears to the next of `samples`.
@@ -67,10 +67,6 @@ pub simd fn carry_to(
   delay = steps[steps.size - 1].delay else panic("the last step has a readout")
   for edit state in states { turn(edit state.x, edit state.y, spots.delays[delay]) }
 }
-
-// A fading magnet stops at about this size, well short of the slow subnormal floats. Adding it
-// takes no time, unlike a `flush`, which rounds it away at the end.
-const floor = 1.0e-130
 
 // Turns clockwise, from `b`'s axis toward `a`'s.
 inline fn turn(edit a: Row, edit b: Row, by: Turn) {

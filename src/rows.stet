@@ -19,4 +19,8 @@ pub data Sample { x: Row = zeros, y: Row = zeros }
 // and stay there, and those are many times slower to work with.
 pub inline fn flush(value: F64) -> F64 { value + 1.0e-100 - 1.0e-100 }
 
+// A fading magnet stops at about this size, well short of the slow subnormal floats. Adding it
+// takes no time, unlike a `flush`, which rounds it away at the end.
+pub const floor = 1.0e-130
+
 expect flush(1.0e-120) == 0.0 and flush(-1.0e-80) == -1.0e-80

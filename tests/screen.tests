@@ -4,6 +4,7 @@
 import mri { Event, Field, Goal, Limits, Sequence }
 import random { Rng }
 import /src/estimate { estimate }
+import /src/sweep { estimate_with_pauses }
 import ./made_up
 import ./plain
 
@@ -29,6 +30,29 @@ test "an estimate matches the plain simulation at any readout" (seed: u64) {
 
   readout = rng.below(sequence.readout_count)
   expect estimate(goal, sequence, readout).is_near(plain_contrast(goal, sequence, readout), 1.0e-12)
+}
+
+test "a sweep of pauses matches an estimate for each period" (seed: u64, is_spoiled: Bool) {
+  var rng = random.new(seed)
+  (goal, before) = (any_goal(edit rng), made_up.brisk_sequence(edit rng, 1))
+  var events = made_up.brisk_sequence(edit rng, 1).events
+  end = events[events.size - 1].end
+  events.push(Event.readout(end, 1ms))
+  if is_spoiled { events.push(Event.spoiler(end + 1ms, 1ms)) }
+
+  count = 1 + rng.below(1 << rng.below(8))
+  shortest = Sequence(before.events + [Event.repeat(before.length, count, end + 2ms, events)])
+  readout = before.readout_count + rng.below(shortest.readout_count - before.readout_count)
+  pauses = List.filled_by(1 + rng.below(70), _ => rng.below(9000) * 1us)
+  contrasts = estimate_with_pauses(goal, shortest, readout, pauses.map(it => it.float_seconds()))
+  expect contrasts.size == pauses.size
+  for at in [rng.below(pauses.size), pauses.size - 1] {
+    repeat = Event.repeat(before.length, count, end + 2ms + pauses[at], events)
+    expect contrasts[at].is_near(
+      estimate(goal, Sequence(before.events + [repeat]), readout),
+      1.0e-12,
+    )
+  }
 }
 
 // The timings are the inversion time, the echo spacing and the repetition time.

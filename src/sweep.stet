@@ -1,0 +1,170 @@
+// Estimates many sequences at once, if they differ only in the period of the repeat that has the
+// goal's readout, as they do in any search of repetition times. A longer period just adds a pause
+// to each repetition, so the effect of all the events is worked out once. Then each lane takes one
+// magnet through the repetitions with one of the pauses.
+
+import ./decay { share_left }
+import ./effect { Effect, Vector, apply_times, lane, no_effect, pull_on }
+import ./factors { Relaxation, TissueFactors }
+import ./goal { Goal, contrast_between }
+import ./layout { Group }
+import ./plan { Plan }
+import ./response { Response }
+import ./rows { Row, Sample, State, floor, lanes, zeros }
+import ./sequence { Sequence }
+import ./signal { Signal }
+import ./turns { sin_cos }
+
+// Returns the contrast at a readout with each pause, in seconds, added to the period of the
+// outermost repeat around that readout.
+pub fn estimate_with_pauses(
+  goal: Goal,
+  sequence: Sequence,
+  readout: Int,
+  pauses: [F64],
+) -> List<F64> {
+  (plan, group) = (Plan(sequence), Group([goal.first, goal.second], 2))
+  tissues = TissueFactors(plan, group.rates)
+
+  // For each row of pauses, there's one for each tissue.
+  var trials = List.filled_by(2 * pauses.size.ceil_div(lanes), at => {
+    Trial(
+      pauses.chunk_up_to(at / 2, lanes),
+      group.rates.recovery[at % 2],
+      group.rates.decay[at % 2],
+    )
+  })
+
+  var response = Response(plan)
+  for spots in goal.field.spots.chunks(group.spots_per_row()) {
+    magnets = group.magnets(spots)
+    response.spots.set(plan, tissues, magnets)
+    response.find_repetitions(plan, tissues)
+    Route(plan, tissues, response, readout)
+      .follow(magnets.frequency_hz[..2 * spots.size], edit trials)
+  }
+
+  List.filled_by(pauses.size, at => {
+    (first, second) = (trials[2 * (at / lanes)], trials[2 * (at / lanes) + 1])
+    contrast_between(
+      first.signal(at % lanes, goal.first.density),
+      second.signal(at % lanes, goal.second.density),
+    )
+  })
+}
+
+// One tissue with a row of pauses, and what's been heard from its magnets so far.
+data Trial { seconds: Row = zeros, pause: Relaxation = Relaxation {}, heard: Sample = Sample {} }
+
+simd fn Trial.new(pauses: [F64], recovery_rate: F64, decay_rate: F64) -> Trial {
+  var trial = Trial {}
+  trial.seconds[..pauses.size].copy_from(pauses)
+  for k in 0..lanes {
+    kept = share_left(trial.seconds[k] * recovery_rate)
+    (trial.pause.kept[k], trial.pause.regained[k]) = (kept, 1.0 - kept)
+    trial.pause.decay[k] = share_left(trial.seconds[k] * decay_rate)
+  }
+
+  trial
+}
+
+inline fn Trial.signal(self, k: Size, density: F64) -> Signal {
+  Signal { x: density * @heard.x[k], y: density * @heard.y[k] }
+}
+
+// The way that a row of magnets gets to the readout. They enter the repeat at `start`, go through
+// `count` whole repetitions, and then through the `approach`, which leaves the signal in x and y.
+data Route { start: State, repetition: read Effect, count: Int, approach: Effect }
+
+fn Route.new(plan: Plan, tissues: TissueFactors, response: Response, readout: Int) -> Route {
+  var start = [State {}], ahead = readout, at = 0
+  while ahead >= plan.readouts_in(plan.parts[at]) {
+    response.carry(plan, tissues, plan.parts[at], edit start)
+    ahead -= plan.readouts_in(plan.parts[at])
+    at += 1
+  }
+
+  :repeat(index) = plan.parts[at] else panic("the readout is in a repeat")
+  repeat = plan.loops[index]
+  var approach = no_effect
+  response.carry_to(plan, tissues, repeat.body, ahead % repeat.readouts, edit approach)
+  Route {
+    start: start[0],
+    repetition: response.repetitions[index],
+    count: ahead / repeat.readouts,
+    approach,
+  }
+}
+
+// Adds each of the row's magnets to its tissue's trials. The two tissues alternate in both lists.
+simd fn Route.follow(self, frequencies_hz: [F64], edit trials: [Trial]) {
+  keeps_only_z = @count > 0 and @repetition.all(state => state.x == zeros and state.y == zeros)
+  for at, edit trial in trials {
+    for magnet in at % 2..frequencies_hz.size by 2 {
+      if keeps_only_z {
+        @follow_z(magnet, edit trial)
+      } else {
+        @follow_magnet(magnet, frequencies_hz[magnet], edit trial)
+      }
+    }
+  }
+}
+
+simd fn Route.follow_magnet(self, magnet: Size, frequency_hz: F64, edit trial: Trial) {
+  var sin = [0.0; lanes], cos = [0.0; lanes]
+  for k in 0..lanes { (sin[k], cos[k]) = sin_cos(frequency_hz * trial.seconds[k]) }
+
+  var repetition = no_effect
+  for index, edit state in repetition {
+    (before, pause) = (lane(@repetition[index], magnet), trial.pause)
+    for k in 0..lanes {
+      state.x[k] = pause.decay[k] * (before.x * cos[k] + before.y * sin[k])
+      state.y[k] = pause.decay[k] * (before.y * cos[k] - before.x * sin[k])
+      state.z[k] = before.z.mul_add(pause.kept[k], pull_on(index) * pause.regained[k])
+    }
+  }
+
+  start = lane(@start, magnet)
+  var states = [State { x: [start.x; lanes], y: [start.y; lanes], z: [start.z; lanes] }]
+  apply_times(repetition, @count, edit states)
+  hear(states[0].x, lane(@approach[1], magnet), Vector {}, edit trial.heard)
+  hear(states[0].y, lane(@approach[2], magnet), Vector {}, edit trial.heard)
+  hear(states[0].z, lane(@approach[3], magnet), lane(@approach[0], magnet), edit trial.heard)
+}
+
+// If each repetition ends with a spoiler, all but the first just take z to `gain` · z + `offset`.
+inline fn Route.follow_z(self, magnet: Size, edit trial: Trial) {
+  start = lane(@start, magnet)
+  (b, w) = (@repetition[0].z[magnet], @repetition[3].z[magnet])
+  first = start.x * @repetition[1].z[magnet] + start.y * @repetition[2].z[magnet] + start.z * w + b
+
+  var z = [0.0; lanes], gain = [0.0; lanes], offset = [0.0; lanes]
+  for k in 0..lanes {
+    (kept, regained) = (trial.pause.kept[k], trial.pause.regained[k])
+    z[k] = kept.mul_add(first, regained)
+    (gain[k], offset[k]) = (kept.mul_add(w, floor), kept.mul_add(b, regained))
+  }
+
+  var left = @count - 1
+  while left > 0 {
+    if left % 2 == 1 {
+      for k in 0..lanes { z[k] = z[k].mul_add(gain[k], offset[k]) }
+    }
+
+    left /= 2
+    if left == 0 { break }
+    for k in 0..lanes {
+      offset[k] = offset[k].mul_add(gain[k], offset[k])
+      gain[k] = gain[k].mul_add(gain[k], floor)
+    }
+  }
+
+  hear(z, lane(@approach[3], magnet), lane(@approach[0], magnet), edit trial.heard)
+}
+
+inline fn hear(part: Row, times: Vector, plus: Vector, edit heard: Sample) {
+  for k in 0..lanes {
+    heard.x[k] += part[k].mul_add(times.x, plus.x)
+    heard.y[k] += part[k].mul_add(times.y, plus.y)
+  }
+}
