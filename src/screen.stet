@@ -2,7 +2,7 @@
 // playing them.
 
 import math { tau }
-import ./estimate { estimate }
+import ./family { Family }
 import ./goal { Goal }
 import ./sequence { Sequence }
 
@@ -16,6 +16,8 @@ pub type Screen {
   // Some combination is sure to have this much contrast.
   floor: F64 = 0.0,
   contenders: List<Contender> = [],
+  // The latest combinations, which haven't been estimated yet.
+  family: Family? = none,
 }
 
 pub fn Screen.new(goal: Goal) -> Screen {
@@ -28,7 +30,9 @@ pub fn Screen.new(goal: Goal) -> Screen {
 pub fn Screen.add(edit self, number: Int, take sequence: Sequence) {
   // With no repeat to skip over, an estimate would take as long as playing does.
   if @goal.readout.index_in(sequence) is some(readout) and has_repeat(sequence) {
-    @note(number, estimate(@goal, sequence, readout), @margin(sequence.length))
+    if edit @family is some(family) and family.try_add(number, sequence, readout) { return }
+    @estimate_family()
+    @family = Family(number, sequence, readout)
   } else {
     @contenders.push(Contender { number, ceiling: F64.infinity() })
   }
@@ -36,6 +40,12 @@ pub fn Screen.add(edit self, number: Int, take sequence: Sequence) {
 
 fn has_repeat(sequence: Sequence) -> Bool {
   sequence.events.any(event => event.action is :repeat(_))
+}
+
+fn Screen.estimate_family(edit self) {
+  family = @family.take() else return
+  margin = @margin(family.length)
+  for at, contrast in family.estimates(@goal) { @note(family.members[at].number, contrast, margin) }
 }
 
 fn Screen.note(edit self, number: Int, contrast: F64, margin: F64) {
@@ -53,5 +63,6 @@ fn Screen.margin(self, length: Duration) -> F64 {
 
 // Returns the numbers of the combinations that might win, of those added since the last call.
 pub fn Screen.take_finalists(edit self) -> List<Int> {
+  @estimate_family()
   @contenders.take().filter(it => not (it.ceiling < @floor)).map(it => it.number)
 }

@@ -162,7 +162,7 @@ pub spec fn readouts_in(event: Event) -> Int {
   }
 }
 
-fn Event.readout_count(self) -> Int {
+internal fn Event.readout_count(self) -> Int {
   claim result == readouts_in(self)
 
   match @action {

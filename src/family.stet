@@ -1,0 +1,70 @@
+// Gathers the sequences that one sweep can estimate. Up to the goal's readout they're all the same,
+// apart from the period of the repeat that it's in.
+
+import ./estimate { estimate }
+import ./goal { Goal }
+import ./sequence { Sequence }
+import ./sweep { estimate_with_pauses }
+
+pub data Member { number: Int, period: Duration }
+
+pub type Family {
+  pub readonly members: List<Member>,
+  // The longest of their sequences' lengths.
+  pub readonly length: Duration,
+  // The sequence with the shortest period, and that period.
+  sequence: Sequence,
+  period: Duration,
+  readout: Int,
+  // The index of the event that is the readout, or has it.
+  event: Size,
+}
+
+pub fn Family.new(number: Int, take sequence: Sequence, readout: Int) -> Family {
+  var event = 0, readouts = sequence.events[0].readout_count()
+  while readouts <= readout {
+    event += 1
+    readouts += sequence.events[event].readout_count()
+  }
+
+  period = if sequence.events[event].action is :repeat(repeat) { repeat.period } else { 0s }
+  Family {
+    members: [Member { number, period }],
+    length: sequence.length,
+    sequence,
+    period,
+    readout,
+    event,
+  }
+}
+
+// Returns false if the sequence doesn't belong.
+pub fn Family.try_add(edit self, number: Int, sequence: Sequence, readout: Int) -> Bool {
+  if readout != @readout { return false }
+
+  period = @period_of(sequence) else return false
+  @members.push(Member { number, period })
+  @length = max(@length, sequence.length)
+  if period < @period { (@sequence, @period) = (sequence, period) }
+  true
+}
+
+// It's none if the sequence differs in anything else that matters.
+fn Family.period_of(self, sequence: Sequence) -> Duration? {
+  (ours, theirs) = (@sequence.events[@event], try sequence.events.get(@event))
+  :repeat(repeat) = ours.action else return none
+  :repeat(other) = theirs.action else return none
+  is_alike = ours.start == theirs.start
+    and repeat.count == other.count
+    and repeat.body.events == other.body.events
+    and @sequence.events[..@event] == sequence.events[..@event]
+  if is_alike { other.period } else { none }
+}
+
+// An estimate of each member's contrast.
+pub fn Family.estimates(self, goal: Goal) -> List<F64> {
+  if @members.size == 1 { return [estimate(goal, @sequence, @readout)] }
+
+  pauses = @members.map(member => (member.period - @period).float_seconds())
+  estimate_with_pauses(goal, @sequence, @readout, pauses)
+}
