@@ -14,7 +14,7 @@ pub type Family {
   pub readonly length: Duration,
   // The sequence with the shortest period, and that period.
   sequence: Sequence,
-  period: Duration,
+  pub readonly period: Duration,
   readout: Int,
   // The index of the event that is the readout, or has it.
   event: Size,
@@ -49,8 +49,8 @@ pub fn Family.try_add(edit self, number: Int, sequence: Sequence, readout: Int) 
   true
 }
 
-// It's none if the sequence differs in anything else that matters.
-fn Family.period_of(self, sequence: Sequence) -> Duration? {
+// A sequence's period, or none if it differs from the family in anything else that matters.
+pub fn Family.period_of(self, sequence: Sequence) -> Duration? {
   (ours, theirs) = (@sequence.events[@event], try sequence.events.get(@event))
   :repeat(repeat) = ours.action else return none
   :repeat(other) = theirs.action else return none

@@ -2,10 +2,12 @@
 // is built and screened, and those that might win are played in full.
 
 import parallel
+import random
+import ./family { Family }
 import ./goal { Goal }
 import ./screen { Screen }
 import ./sequence { Sequence, SequenceError }
-import ./timings { are_allowed, combination, count_combinations }
+import ./timings { are_allowed, combination, count_combinations, walk }
 
 // The most that a suggested sequence may take. Energy is in µT²·ms, and may be infinity.
 pub data Limits { length: Duration, energy: F64 }
@@ -82,10 +84,11 @@ pub fn search(
 
   count = count_combinations(allowed) else fail SearchError.too_many_combinations
 
+  innermost = period_timing(build, allowed, goal, count) else max(allowed.size - 1, 0)
   per_part = count.ceil_div(max_parts)
   parts = parallel.filled_by(count.ceil_div(per_part), part => {
     first = part * per_part
-    search_part(build, allowed, goal, limits, first, min(per_part, count - first))
+    search_part(build, allowed, goal, limits, innermost, first, min(per_part, count - first))
   })
 
   prove every part in parts { part.are_sound(build, allowed, limits) }
@@ -128,24 +131,51 @@ fn Suggestion.beats(self, other: Suggestion, is_earlier: Bool) -> Bool {
   is_earlier
 }
 
-// Tries `count` combinations, from number `first` on.
+// Looks for a timing that sets only the period of the readout's repeat, by changing each in a few
+// combinations. The screen is far quicker if that one changes fastest, and the result is the same.
+fn period_timing(
+  build: pure fn([Duration]) -> Sequence fails SequenceError,
+  allowed: [List<Duration>],
+  goal: Goal,
+  count: Int,
+) -> Size? {
+  var rng = random.new(1)
+  for _ in 0..min(count / 256, 32) {
+    timings = combination(allowed, rng.below(count))
+    sequence = build(timings) catch _ { continue }
+    if not goal.readout.is_in(sequence) { continue }
+
+    family = Family(0, sequence, try goal.readout.index_in(sequence))
+    for index, choices in allowed {
+      var changed = copy timings
+      changed[index] = choices[rng.below(choices.size)]
+      other = build(changed) catch _ { continue }
+      if family.period_of(other) is some(period) and period != family.period { return index }
+    }
+  }
+
+  none
+}
+
+// Tries `count` combinations, from position `first` of the walk on.
 fn search_part(
   build: pure fn([Duration]) -> Sequence fails SequenceError,
   allowed: [List<Duration>],
   goal: Goal,
   limits: Limits,
+  innermost: Size,
   first: Int,
   count: Int,
 ) -> Findings fails SequenceError {
   claim if succeeds { result.are_sound(build, allowed, limits) }
 
-  var found = Findings {}, screen = Screen(goal)
+  var found = Findings {}, tally = Tally {}, screen = Screen(goal)
   for start in first..first + count by batch_size {
-    for number in start..start + min(batch_size, first + count - start) {
-      sequence =
-        admit(build, combination(allowed, number), goal, limits, edit found.tally) else continue
+    end = start + min(batch_size, first + count - start)
+    walk(allowed, innermost, start, end, (number, timings) => {
+      sequence = admit(build, timings, goal, limits, edit tally) else return
       screen.add(number, sequence)
-    }
+    })
 
     for number in screen.take_finalists() {
       timings = combination(allowed, number)
@@ -157,7 +187,7 @@ fn search_part(
     }
   }
 
-  found
+  Findings { ..found, tally }
 }
 
 // Counts one combination, and returns its sequence if that's fit to be compared.

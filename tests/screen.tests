@@ -88,9 +88,16 @@ test "the suggestion is the best that the plain simulation finds" (seed: u64, is
   }
 
   // Listing each choice many times gives every part of the search a good number of them.
-  allowed[0] = allowed[0].repeat(20)
+  allowed[0] = allowed[0].repeat(8)
   limits = Limits { length: 200ms, energy: F64.infinity() }
-  best = mri.search(timings => fast_spin_echo(timings, is_spoiled), allowed, goal, limits)
+  turn = rng.below(3)
+  allowed.rotate_right(turn)
+  best = mri.search(
+    timings => fast_spin_echo(timings[turn..] + timings[..turn], is_spoiled),
+    allowed,
+    goal,
+    limits,
+  )
   expect best.contrast.is_near(most, 1.0e-12)
   expect plain_contrast(goal, best.sequence, readout).is_near(most, 1.0e-12)
 }

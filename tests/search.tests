@@ -52,6 +52,17 @@ test "a tie goes to the shorter scan, then to less energy, and then to the first
   expect best.timings == [10ms, 3ms, 8s] and best.contrast == 0.0
 }
 
+test "the first listed wins a tie, even if the period is the first timing" {
+  twins = Goal { first: Tissue(1s, 1s), second: Tissue(1s, 1s) }
+  best = mri.search(
+    timings => gradient_echo([1ms, timings[1], timings[0]]),
+    [mri.steps(10ms, 40ms, 1ms).reversed(), mri.steps(1ms, 40ms, 1ms).reversed()],
+    twins,
+    generous,
+  )
+  expect best.timings == [10ms, 8ms] and best.tally == Tally { invalid: 527, compared: 713 }
+}
+
 test "timings that differ only after the readout tie exactly" {
   // The longer periods start the magnets all but at their steady state.
   goal = Goal { first: Tissue(100ms, 50ms), second: Tissue(110ms, 60ms, 0.1), readout: :index(0) }
