@@ -1,7 +1,7 @@
 // What a stretch of events does to a row of magnets, wherever they start. Every event takes a
 // magnet m to A·m + b for some matrix A and vector b, so a whole repetition does too.
 
-import ./rows { State, flush, lanes, ones, zeros }
+import ./rows { State, floor, lanes, ones, zeros }
 
 // These are b and the three columns of A. In any list of states here, the first is a row of magnets
 // and the others are differences between magnets, to which b isn't added. So an effect is found by
@@ -15,39 +15,75 @@ pub const no_effect: Effect = [
   State { z: ones },
 ]
 
-// How much of b is added to the state at this index of a list.
-pub inline fn pull_on(index: Int) -> F64 {
-  if index == 0 { 1.0 } else { 0.0 }
-}
+// Applies an effect `count` times over. It keeps doubling the effect, so that takes about
+// log(count) steps.
+pub simd fn apply(effect: Effect, count: Int, edit states: [State]) {
+  for first in 0..lanes by strip_lanes {
+    var power = [[[0.0; strip_lanes]; 3]; 4]
+    for index in 0..4 { power[index] = read_strip(effect[index], first) }
 
-pub simd fn apply(effect: Effect, edit states: [State]) {
-  (b, u, v, w) = (effect[0], effect[1], effect[2], effect[3])
-  for index, edit state in states {
-    pull = pull_on(index)
-    for k in 0..lanes {
-      (x, y, z) = (state.x[k], state.y[k], state.z[k])
-      state.x[k] = flush(x.mul_add(u.x[k], y.mul_add(v.x[k], z.mul_add(w.x[k], pull * b.x[k]))))
-      state.y[k] = flush(x.mul_add(u.y[k], y.mul_add(v.y[k], z.mul_add(w.y[k], pull * b.y[k]))))
-      state.z[k] = flush(x.mul_add(u.z[k], y.mul_add(v.z[k], z.mul_add(w.z[k], pull * b.z[k]))))
+    var left = count
+    while left > 0 {
+      if left % 2 == 1 {
+        write_strip(edit states[0], first, moved(read_strip(states[0], first), power, power[0]))
+        for edit state in states[1..] {
+          write_strip(edit state, first, moved(read_strip(state, first), power, no_shift))
+        }
+      }
+
+      left /= 2
+      if left == 0 { break }
+      power = [
+        moved(power[0], power, power[0]),
+        moved(power[1], power, no_shift),
+        moved(power[2], power, no_shift),
+        moved(power[3], power, no_shift),
+      ]
     }
   }
 }
 
-// Applies an effect `count` times over, in about log(count) steps.
-pub fn apply_times(effect: Effect, count: Int, edit states: [State]) {
-  if not is_worth_doubling(count, states) {
-    for _ in 0..count { apply(effect, edit states) }
-    return
+// The x, y and z of a few lanes. A whole effect of this width fits in registers.
+type Strip = [[F64; strip_lanes]; 3]
+
+const strip_lanes = 8
+
+const no_shift: Strip = [[floor; strip_lanes]; 3]
+
+inline fn read_strip(state: State, first: Size) -> Strip {
+  require first + strip_lanes <= lanes
+
+  var strip = [[0.0; strip_lanes]; 3]
+  for k in 0..strip_lanes {
+    strip[0][k] = state.x[first + k]
+    strip[1][k] = state.y[first + k]
+    strip[2][k] = state.z[first + k]
   }
 
-  if count % 2 == 1 { apply(effect, edit states) }
-  var doubled = copy effect
-  apply(effect, edit doubled)
-  apply_times(doubled, count / 2, edit states)
+  strip
 }
 
-// Doubling an effect takes as long as applying it to four states, and halves the count.
-fn is_worth_doubling(count: Int, states: [State]) -> Bool { count / 2 * states.size > 4 }
+inline fn write_strip(edit state: State, first: Size, strip: Strip) {
+  require first + strip_lanes <= lanes
+
+  for k in 0..strip_lanes { state.x[first + k] = strip[0][k] }
+  for k in 0..strip_lanes { state.y[first + k] = strip[1][k] }
+  for k in 0..strip_lanes { state.z[first + k] = strip[2][k] }
+}
+
+// A·m + `shift`.
+inline fn moved(m: Strip, effect: [Strip; 4], shift: Strip) -> Strip {
+  var sum = [[0.0; strip_lanes]; 3]
+  for axis in 0..3 {
+    for k in 0..strip_lanes {
+      from_z = m[2][k].mul_add(effect[3][axis][k], shift[axis][k])
+      from_y = m[1][k].mul_add(effect[2][axis][k], from_z)
+      sum[axis][k] = m[0][k].mul_add(effect[1][axis][k], from_y)
+    }
+  }
+
+  sum
+}
 
 // The state that the effect leaves as it is, which solves (I - A)·m = b by Cramer's rule.
 // Relaxation keeps the determinant from being 0, unless it's so slow that it rounds to nothing. The

@@ -24,20 +24,20 @@ fn expect_near(a: State, b: State) {
 test "doubling an effect gives what applying it again and again does" (seed: u64, times: u8) {
   (effect, count) = (any_effect(seed), Int(times % 24))
   var slow = no_effect, fast = no_effect
-  for _ in 0..count { apply(effect, edit slow) }
-  apply_times(effect, count, edit fast)
+  for _ in 0..count { apply(effect, 1, edit slow) }
+  apply(effect, count, edit fast)
   for index, state in slow { expect_near(state, fast[index]) }
 }
 
 test "every one of very many applications counts" {
   var nudge = no_effect, states = [State {}]
   nudge[0].x = ones
-  apply_times(nudge, 1_000_000_000_007, edit states)
+  apply(nudge, 1_000_000_000_007, edit states)
   expect states[0].x[5] == 1_000_000_000_007.0
 }
 
 test "the steady state is where endless repetition leads" (seed: u64) {
   var states = [State {}]
-  apply_times(any_effect(seed), 1 << 60, edit states)
+  apply(any_effect(seed), 1 << 60, edit states)
   expect_near(states[0], steady_state(any_effect(seed)))
 }

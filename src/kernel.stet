@@ -2,7 +2,7 @@
 
 import ./factors { Relaxation, SpotFactors, TissueFactors }
 import ./plan { Step }
-import ./rows { Row, Sample, State, floor, flush, lanes }
+import ./rows { Row, Sample, State, floor, lanes }
 import ./turns { Turn }
 
 // Plays the steps, and adds what each readout hears to the next of `samples`.
@@ -50,9 +50,7 @@ pub simd fn carry(steps: [Step], tissues: TissueFactors, spots: SpotFactors, edi
       if step.flip is some(flip) { turn(edit y, edit z, spots.flips[flip]) }
     }
 
-    for k in 0..lanes {
-      (state.x[k], state.y[k], state.z[k]) = (flush(x[k]), flush(y[k]), flush(z[k]))
-    }
+    for k in 0..lanes { (state.x[k], state.y[k], state.z[k]) = (x[k], y[k], z[k]) }
   }
 }
 

@@ -1,6 +1,6 @@
 // All that's known about how a row of magnets responds to a plan, before the plan is played.
 
-import ./effect { Effect, apply_times, no_effect }
+import ./effect { Effect, apply, no_effect }
 import ./factors { Magnets, SpotFactors, TissueFactors }
 import ./kernel
 import ./plan { Part, Plan }
@@ -33,7 +33,7 @@ pub fn Response.find_repetitions(edit self, plan: Plan, tissues: TissueFactors) 
 pub fn Response.carry(self, plan: Plan, tissues: TissueFactors, part: Part, edit states: [State]) {
   match part {
     :run(run) => kernel.carry(run.steps, tissues, @spots, edit states)
-    :repeat(index) => apply_times(@repetitions[index], plan.loops[index].count, edit states)
+    :repeat(index) => apply(@repetitions[index], plan.loops[index].count, edit states)
   }
 }
 
@@ -59,7 +59,7 @@ pub fn Response.carry_to(
       :run(run) => kernel.carry_to(run.steps_up_to(ahead), tissues, @spots, edit states)
       :repeat(index) => {
         repeat = plan.loops[index]
-        apply_times(@repetitions[index], ahead / repeat.readouts, edit states)
+        apply(@repetitions[index], ahead / repeat.readouts, edit states)
         @carry_to(plan, tissues, repeat.body, ahead % repeat.readouts, edit states)
       }
     }

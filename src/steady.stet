@@ -3,7 +3,7 @@
 // A repetition never takes a magnet further from that state. So once a tissue is known to need some
 // number of repetitions, its other magnets and later runs only have to be looked at from there on.
 
-import ./effect { Effect, apply, apply_times }
+import ./effect { Effect, apply }
 import ./layout { Width }
 import ./rows { State, lanes }
 
@@ -36,18 +36,18 @@ pub fn Watch.note(edit self, start: State, repetition: Effect, steady: State) {
   if done > @count { return }
 
   var now = [start]
-  apply_times(repetition, done, edit now)
+  apply(repetition, done, edit now)
   var away = lanes_away(now[0], steady, @tolerance)
   if away == 0 { return }
 
   var end = copy now
-  apply_times(repetition, @count - done, edit end)
+  apply(repetition, @count - done, edit end)
   never_settle = lanes_away(end[0], steady, @tolerance)
   @raise(never_settle, @count + 1)
   away &= ~never_settle
 
   while away != 0 {
-    apply(repetition, edit now)
+    apply(repetition, 1, edit now)
     done += 1
     still_away = if done < @count { lanes_away(now[0], steady, @tolerance) } else { 0 }
     @raise(away & ~still_away, done)
@@ -73,9 +73,11 @@ pub simd fn lanes_away(state: State, steady: State, tolerance: F64) -> u32 {
     squares[k] = x.mul_add(x, y.mul_add(y, z * z))
   }
 
+  // The kernel keeps fading magnets a little way off 0, which mustn't count as a distance.
+  limit = max(tolerance * tolerance, 1.0e-220)
   var near: u32 = 0
   for k in 0..lanes {
-    near |= if squares[k] <= tolerance * tolerance { u32(1) << k } else { 0 }
+    near |= if squares[k] <= limit { u32(1) << k } else { 0 }
   }
 
   ~near

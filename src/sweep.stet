@@ -4,13 +4,13 @@
 // magnet through the repetitions with one of the pauses.
 
 import ./decay { share_left }
-import ./effect { Effect, Vector, apply_times, lane, no_effect, pull_on }
+import ./effect { Effect, Vector, apply, lane, no_effect }
 import ./factors { Relaxation, TissueFactors }
 import ./goal { Goal, contrast_between }
 import ./layout { Group }
 import ./plan { Plan }
 import ./response { Response }
-import ./rows { Row, Sample, State, floor, lanes, zeros }
+import ./rows { Row, Sample, State, floor, flush, lanes, zeros }
 import ./sequence { Sequence }
 import ./signal { Signal }
 import ./turns { sin_cos }
@@ -59,10 +59,14 @@ data Trial { seconds: Row = zeros, pause: Relaxation = Relaxation {}, heard: Sam
 simd fn Trial.new(pauses: [F64], recovery_rate: F64, decay_rate: F64) -> Trial {
   var trial = Trial {}
   trial.seconds[..pauses.size].copy_from(pauses)
+
+  var kept = [0.0; lanes], decay = [0.0; lanes]
+  for k in 0..lanes { kept[k] = share_left(trial.seconds[k] * recovery_rate) }
+  for k in 0..lanes { decay[k] = share_left(trial.seconds[k] * decay_rate) }
+
+  edit pause = trial.pause
   for k in 0..lanes {
-    kept = share_left(trial.seconds[k] * recovery_rate)
-    (trial.pause.kept[k], trial.pause.regained[k]) = (kept, 1.0 - kept)
-    trial.pause.decay[k] = share_left(trial.seconds[k] * decay_rate)
+    (pause.decay[k], pause.kept[k], pause.regained[k]) = (decay[k], kept[k], 1.0 - kept[k])
   }
 
   trial
@@ -98,7 +102,7 @@ fn Route.new(plan: Plan, tissues: TissueFactors, response: Response, readout: In
 
 // Adds each of the row's magnets to its tissue's trials. The two tissues alternate in both lists.
 simd fn Route.follow(self, frequencies_hz: [F64], edit trials: [Trial]) {
-  keeps_only_z = @count > 0 and @repetition.all(state => state.x == zeros and state.y == zeros)
+  keeps_only_z = @count > 0 and @repetition.all(state => is_along_z(state))
   for at, edit trial in trials {
     for magnet in at % 2..frequencies_hz.size by 2 {
       if keeps_only_z {
@@ -108,6 +112,15 @@ simd fn Route.follow(self, frequencies_hz: [F64], edit trials: [Trial]) {
       }
     }
   }
+}
+
+inline fn is_along_z(state: State) -> Bool {
+  var tipped = 0
+  for k in 0..lanes {
+    tipped |= Int(flush(state.x[k].abs() + state.y[k].abs()) != 0.0)
+  }
+
+  tipped == 0
 }
 
 simd fn Route.follow_magnet(self, magnet: Size, frequency_hz: F64, edit trial: Trial) {
@@ -120,13 +133,13 @@ simd fn Route.follow_magnet(self, magnet: Size, frequency_hz: F64, edit trial: T
     for k in 0..lanes {
       state.x[k] = pause.decay[k] * (before.x * cos[k] + before.y * sin[k])
       state.y[k] = pause.decay[k] * (before.y * cos[k] - before.x * sin[k])
-      state.z[k] = before.z.mul_add(pause.kept[k], pull_on(index) * pause.regained[k])
+      state.z[k] = before.z.mul_add(pause.kept[k], if index == 0 { pause.regained[k] } else { 0.0 })
     }
   }
 
   start = lane(@start, magnet)
   var states = [State { x: [start.x; lanes], y: [start.y; lanes], z: [start.z; lanes] }]
-  apply_times(repetition, @count, edit states)
+  apply(repetition, @count, edit states)
   hear(states[0].x, lane(@approach[1], magnet), Vector {}, edit trial.heard)
   hear(states[0].y, lane(@approach[2], magnet), Vector {}, edit trial.heard)
   hear(states[0].z, lane(@approach[3], magnet), lane(@approach[0], magnet), edit trial.heard)

@@ -58,7 +58,8 @@ test "a magnet that's flipped back and forth and barely relaxes never settles" {
 }
 
 test "a tissue that's left at rest is steady from the start" {
-  scan = mri.simulate(Sequence([Event.repeat(0s, 3, 1ms, [])]), [Tissue(1s, 50ms)])
+  sequence = Sequence([Event.repeat(each(0s, 1s), 3, 1ms, [])])
+  scan = mri.simulate(sequence, [Tissue(1s, 50ms)], steady_tolerance: each(0.001, 1.0e-14))
   expect scan.steady_after(0) == 0
 }
 
