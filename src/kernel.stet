@@ -32,6 +32,62 @@ pub simd fn play(
   for k in 0..lanes { (state.x[k], state.y[k], state.z[k]) = (x[k], y[k], z[k]) }
 }
 
+const half = lanes / 2
+
+// Plays one step, which has a pulse and a readout, once for each of `samples`. Most repeats are
+// such a train. With half of a row at a time, all of the step's factors stay in registers.
+pub simd fn play_train(
+  step: Step,
+  tissues: TissueFactors,
+  spots: SpotFactors,
+  edit state: State,
+  edit samples: [Sample],
+) {
+  (gap, relaxation) = (spots.gaps[step.gap], tissues.gaps[step.gap])
+  flip = spots.flips[step.flip else panic("a train has pulses")]
+  delay = spots.delays[step.delay else panic("a train has readouts")]
+  for first in 0..lanes by half {
+    (gap_cos, gap_sin) = (half_of(gap.cos, first), half_of(gap.sin, first))
+    (flip_cos, flip_sin) = (half_of(flip.cos, first), half_of(flip.sin, first))
+    (delay_cos, delay_sin) = (half_of(delay.cos, first), half_of(delay.sin, first))
+    (kept, regained) = (half_of(relaxation.kept, first), half_of(relaxation.regained, first))
+    var x = half_of(state.x, first), y = half_of(state.y, first), z = half_of(state.z, first)
+    for edit sample in samples {
+      for k in 0..half {
+        (x[k], y[k]) = turned(x[k], y[k], gap_cos[k], gap_sin[k])
+        (y[k], z[k]) = turned(y[k], z[k].mul_add(kept[k], regained[k]), flip_cos[k], flip_sin[k])
+      }
+
+      var heard_x = half_of(sample.x, first), heard_y = half_of(sample.y, first)
+      for k in 0..half {
+        (heard_x[k], heard_y[k]) =
+          turned(x[k], y[k], delay_cos[k], delay_sin[k], heard_x[k], heard_y[k])
+      }
+
+      set_half(edit sample.x, first, heard_x)
+      set_half(edit sample.y, first, heard_y)
+    }
+
+    set_half(edit state.x, first, x)
+    set_half(edit state.y, first, y)
+    set_half(edit state.z, first, z)
+  }
+}
+
+inline fn half_of(row: Row, first: Size) -> [F64; half] {
+  require first + half <= lanes
+
+  var part = [0.0; half]
+  for k in 0..half { part[k] = row[first + k] }
+  part
+}
+
+inline fn set_half(edit row: Row, first: Size, part: [F64; half]) {
+  require first + half <= lanes
+
+  for k in 0..half { row[first + k] = part[k] }
+}
+
 // Takes an effect's states through the steps, with no readouts.
 pub simd fn carry(steps: [Step], tissues: TissueFactors, spots: SpotFactors, edit states: [State]) {
   for index, edit state in states {
@@ -66,13 +122,20 @@ pub simd fn carry_to(
   for edit state in states { turn(edit state.x, edit state.y, spots.delays[delay]) }
 }
 
-// Turns clockwise, from `b`'s axis toward `a`'s.
+// Turns clockwise, from `b`'s axis toward `a`'s, and adds something to each.
+inline fn turned(
+  a: F64,
+  b: F64,
+  cos: F64,
+  sin: F64,
+  to_a: F64 = floor,
+  to_b: F64 = floor,
+) -> (F64, F64) {
+  (a.mul_add(cos, b.mul_add(sin, to_a)), b.mul_add(cos, (-a).mul_add(sin, to_b)))
+}
+
 inline fn turn(edit a: Row, edit b: Row, by: Turn) {
-  for k in 0..lanes {
-    (a0, b0) = (a[k], b[k])
-    a[k] = a0.mul_add(by.cos[k], b0.mul_add(by.sin[k], floor))
-    b[k] = b0.mul_add(by.cos[k], (-a0).mul_add(by.sin[k], floor))
-  }
+  for k in 0..lanes { (a[k], b[k]) = turned(a[k], b[k], by.cos[k], by.sin[k]) }
 }
 
 inline fn recover(edit z: Row, relaxation: Relaxation) {
@@ -83,7 +146,7 @@ inline fn recover(edit z: Row, relaxation: Relaxation) {
 
 inline fn listen(x: Row, y: Row, delay: Turn, edit sample: Sample) {
   for k in 0..lanes {
-    sample.x[k] = x[k].mul_add(delay.cos[k], y[k].mul_add(delay.sin[k], sample.x[k]))
-    sample.y[k] = y[k].mul_add(delay.cos[k], (-x[k]).mul_add(delay.sin[k], sample.y[k]))
+    (sample.x[k], sample.y[k]) =
+      turned(x[k], y[k], delay.cos[k], delay.sin[k], sample.x[k], sample.y[k])
   }
 }

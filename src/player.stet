@@ -6,7 +6,7 @@ import ./factors { TissueFactors }
 import ./field { Spot }
 import ./kernel
 import ./layout { Group }
-import ./plan { Part, Plan, Step, max_run_readouts }
+import ./plan { Part, Plan, Run, Unrolled, max_run_readouts }
 import ./response { Response }
 import ./rows { Sample, State }
 import ./signal { Signal, add_signals }
@@ -90,12 +90,13 @@ fn Player.load(edit self, spots: [Spot]) {
   }
 }
 
-// This and the next three add to the curves from readout `start` on, and return where they ended.
+// This and the other methods that play add to the curves from readout `start` on, and return where
+// they ended.
 fn Player.play_parts(edit self, parts: [Part], edit curves: [Signal], start: Size) -> Size {
   var at = start
   for part in parts {
     at = match part {
-      :run(run) => @play_run(run.steps, run.readouts, edit curves, at)
+      :run(run) => @play_run(run, edit curves, at)
       :repeat(index) => @play_loop(index, edit curves, at)
     }
   }
@@ -119,9 +120,7 @@ fn Player.play_loop(edit self, index: Size, edit curves: [Signal], start: Size) 
 
     if repeat.unrolled is some(unrolled) {
       count = min(left, unrolled.count)
-      steps = unrolled.steps[..count * (unrolled.steps.size / unrolled.count)]
-      at = @play_run(steps, count * repeat.readouts, edit curves, at)
-      at = @play_run([unrolled.ending], 0, edit curves, at)
+      at = @play_unrolled(unrolled, count, repeat.readouts, edit curves, at)
       left -= count
     } else {
       at = @play_parts(repeat.body, edit curves, at)
@@ -164,18 +163,40 @@ fn Player.play_settled(
   end
 }
 
-fn Player.play_run(
+fn Player.play_run(edit self, run: Run, edit curves: [Signal], start: Size) -> Size {
+  edit samples = @samples[..run.readouts]
+  for edit track in @block {
+    kernel.play(run.steps, @tissues, track.response.spots, edit track.state, edit samples)
+  }
+
+  if run.readouts > 0 { @group.move_samples(edit samples, edit curves, start) }
+  start + run.readouts
+}
+
+// Plays `count` repetitions, which have this many `readouts` each.
+fn Player.play_unrolled(
   edit self,
-  steps: [Step],
-  readouts: Size,
+  unrolled: Unrolled,
+  count: Int,
+  readouts: Int,
   edit curves: [Signal],
   start: Size,
 ) -> Size {
-  edit samples = @samples[..readouts]
+  steps = unrolled.steps[..count * (unrolled.steps.size / unrolled.count)]
+  is_train = count > 1 and steps.size == count and readouts == 1 and steps[0].flip is not none
+  edit samples = @samples[..count * readouts]
   for edit track in @block {
-    kernel.play(steps, @tissues, track.response.spots, edit track.state, edit samples)
+    spots = track.response.spots
+    if is_train {
+      kernel.play(steps[..1], @tissues, spots, edit track.state, edit samples[..1])
+      kernel.play_train(steps[1], @tissues, spots, edit track.state, edit samples[1..])
+    } else {
+      kernel.play(steps, @tissues, spots, edit track.state, edit samples)
+    }
+
+    kernel.play([unrolled.ending], @tissues, spots, edit track.state, edit samples[..0])
   }
 
-  if readouts > 0 { @group.move_samples(edit samples, edit curves, start) }
-  start + readouts
+  @group.move_samples(edit samples, edit curves, start)
+  start + samples.size
 }
