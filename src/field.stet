@@ -32,13 +32,15 @@ pub type Field { pub readonly spots: List<Spot> } where spots.size > 0
 
 pub fn Field.new(take spots: List<Spot>) -> Field fails FieldError {
   if spots.is_empty() { fail :no_spots }
+
+  var total = 0.0
   for index, spot in spots {
     if not is_in_range(spot.offset_hz) { fail :bad_offset(index) }
     if not is_in_range(spot.pulse_scale) { fail :bad_pulse_scale(index) }
     if spot.weight <= 0.0 or not is_in_range(spot.weight) { fail :bad_weight(index) }
+    total += spot.weight
   }
 
-  total = spots.sum(spot => spot.weight)
   for edit spot in spots { spot.weight /= total }
   Field { spots }
 }

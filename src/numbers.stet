@@ -4,4 +4,4 @@
 const largest = 1.0e100
 
 // False for NaN and the infinities too.
-pub fn is_in_range(x: F64) -> Bool { -largest <= x <= largest }
+pub fn is_in_range(x: F64) -> Bool { x.abs() <= largest }

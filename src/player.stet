@@ -16,14 +16,16 @@ import ./steady { Watch, lanes_away }
 // were taken to be at it, as a share of its tissue's density.
 const max_settling_error = 1.0e-10
 
-// A row of magnets on its way through the plan, with its steady state in each loop.
-type Track { response: Response, steady: List<State>, state: State = State {} }
+// How a row of magnets responds to the plan, and its steady state in each loop.
+type Track { response: Response, steady: List<State> }
 
 type Player {
   plan: read Plan,
   group: read Group,
   tissues: TissueFactors,
   block: List<Track> = [],
+  // One for each track. In a list of their own, they line up with the cache's lines.
+  states: List<State> = [],
   // They're all 0 between runs.
   samples: List<Sample>,
   // One for each loop, or none at all.
@@ -80,9 +82,10 @@ fn Player.load(edit self, spots: [Spot]) {
     @block.push(Track { response: Response(@plan), steady: List.filled(@watches.size, State {}) })
   }
 
+  @states.clear()
+  @states.grow_to(row_count, State {})
   for row, edit track in @block {
     track.response.spots.set(@plan, @tissues, @group.magnets(spots.chunk_up_to(row, per_row)))
-    track.state = State {}
     if @watches.is_empty() { continue }
 
     track.response.find_repetitions(@plan, @tissues)
@@ -106,8 +109,8 @@ fn Player.play_parts(edit self, parts: [Part], edit curves: [Signal], start: Siz
 
 fn Player.play_loop(edit self, index: Size, edit curves: [Signal], start: Size) -> Size {
   if edit @watches.get(index) is some(watch) {
-    for track in @block {
-      watch.note(track.state, track.response.repetitions[index], track.steady[index])
+    for row, track in @block {
+      watch.note(@states[row], track.response.repetitions[index], track.steady[index])
     }
   }
 
@@ -134,7 +137,11 @@ fn Player.play_loop(edit self, index: Size, edit curves: [Signal], start: Size) 
 // No event makes an error larger, so each time that a loop is started may add its share.
 fn Player.has_settled(self, index: Size) -> Bool {
   share = @settling_error / (F64(@plan.loops.size) * F64(@plan.loops[index].starts))
-  @block.all(track => lanes_away(track.state, track.steady[index], share) == 0)
+  for row, track in @block {
+    if lanes_away(@states[row], track.steady[index], share) != 0 { return false }
+  }
+
+  true
 }
 
 // From a loop's steady state every repetition is the same, so one is played for all `count`.
@@ -145,7 +152,7 @@ fn Player.play_settled(
   edit curves: [Signal],
   start: Size,
 ) -> Size {
-  for edit track in @block { track.state = track.steady[index] }
+  for row, track in @block { @states[row] = track.steady[index] }
 
   repeat = @plan.loops[index]
   var once = List.filled(@group.tissue_count * repeat.readouts, Signal {})
@@ -165,8 +172,8 @@ fn Player.play_settled(
 
 fn Player.play_run(edit self, run: Run, edit curves: [Signal], start: Size) -> Size {
   edit samples = @samples[..run.readouts]
-  for edit track in @block {
-    kernel.play(run.steps, @tissues, track.response.spots, edit track.state, edit samples)
+  for row, track in @block {
+    kernel.play(run.steps, @tissues, track.response.spots, edit @states[row], edit samples)
   }
 
   if run.readouts > 0 { @group.move_samples(edit samples, edit curves, start) }
@@ -185,16 +192,16 @@ fn Player.play_unrolled(
   steps = unrolled.steps[..count * (unrolled.steps.size / unrolled.count)]
   is_train = count > 1 and steps.size == count and readouts == 1 and steps[0].flip is not none
   edit samples = @samples[..count * readouts]
-  for edit track in @block {
+  for row, track in @block {
     spots = track.response.spots
     if is_train {
-      kernel.play(steps[..1], @tissues, spots, edit track.state, edit samples[..1])
-      kernel.play_train(steps[1], @tissues, spots, edit track.state, edit samples[1..])
+      kernel.play(steps[..1], @tissues, spots, edit @states[row], edit samples[..1])
+      kernel.play_train(steps[1], @tissues, spots, edit @states[row], edit samples[1..])
     } else {
-      kernel.play(steps, @tissues, spots, edit track.state, edit samples)
+      kernel.play(steps, @tissues, spots, edit @states[row], edit samples)
     }
 
-    kernel.play([unrolled.ending], @tissues, spots, edit track.state, edit samples[..0])
+    kernel.play([unrolled.ending], @tissues, spots, edit @states[row], edit samples[..0])
   }
 
   @group.move_samples(edit samples, edit curves, start)
