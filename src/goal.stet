@@ -17,7 +17,9 @@ pub data Goal {
   readout: Readout = :last,
 }
 
-pub fn contrast_between(a: Signal, b: Signal) -> F64 { (a.magnitude() - b.magnitude()).abs() }
+pub inline fn contrast_between(a: Signal, b: Signal) -> F64 {
+  (a.magnitude() - b.magnitude()).abs()
+}
 
 pub fn Readout.is_in(self, sequence: Sequence) -> Bool {
   0 <= (@index_in(sequence) else 0) < sequence.readout_count

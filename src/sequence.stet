@@ -96,8 +96,12 @@ pub fn Event.readout(at: Duration, duration: Duration) -> Event fails SequenceEr
 
 // Plays `events` once in each of `count` periods, and takes up all of that time. Their times are
 // measured from the start of the period, and they may be repeats themselves.
-pub fn Event.repeat(at: Duration, count: Int, period: Duration, take events: List<Event>) -> Event
-    fails SequenceError {
+pub inline fn Event.repeat(
+  at: Duration,
+  count: Int,
+  period: Duration,
+  take events: List<Event>,
+) -> Event fails SequenceError {
   claim succeeds
     == (count > 0
       and fits_in_time(at, count * period.micros())
@@ -165,22 +169,16 @@ pub spec fn readouts_in(event: Event) -> Int {
 internal fn Event.readout_count(self) -> Int {
   claim result == readouts_in(self)
 
-  match @action {
-    :readout => 1
-    :repeat(repeat) => repeat.count * repeat.body.readout_count
-    :pulse(_) | :wait | :spoiler => 0
-  }
+  // Here and below, a `match` would be a jump through a table, which slows a search.
+  if @action is :repeat(repeat) { return repeat.count * repeat.body.readout_count }
+  Int(@action is :readout)
 }
 
 fn Event.energy(self) -> F64 {
-  match @action {
-    :pulse(pulse) => {
-      area = pulse.flip_degrees / degrees_per_microtesla_ms
-      area * area / ((@end - @start).float_seconds() * 1000.0)
-    }
-    :repeat(repeat) => F64(repeat.count) * repeat.body.energy
-    :wait | :spoiler | :readout => 0.0
-  }
+  if @action is :repeat(repeat) { return F64(repeat.count) * repeat.body.energy }
+  :pulse(pulse) = @action else return 0.0
+  area = pulse.flip_degrees / degrees_per_microtesla_ms
+  area * area / ((@end - @start).float_seconds() * 1000.0)
 }
 
 pub type Sequence {
@@ -204,7 +202,10 @@ pub spec fn follow_each_other(events: [Event]) -> Bool {
 
 // Makes a sequence of events that are listed in time order. They aren't sorted here, since a search
 // could then swap two of them and suggest a different experiment.
-pub fn Sequence.new(take events: List<Event>) -> Sequence fails SequenceError {
+//
+// This and `Event.repeat` are inline so that much of a search's builder is worked out as it's
+// compiled.
+pub inline fn Sequence.new(take events: List<Event>) -> Sequence fails SequenceError {
   claim succeeds == follow_each_other(old events)
   claim if succeeds { identical(result.events, old events) }
 
