@@ -10,7 +10,7 @@ import ./goal { Goal, contrast_between }
 import ./layout { Group }
 import ./plan { Plan }
 import ./response { Response }
-import ./rows { Row, Sample, State, floor, flush, lanes, zeros }
+import ./rows { Row, Sample, State, floor, flush, lanes, ones, zeros }
 import ./sequence { Sequence }
 import ./signal { Signal }
 import ./turns { sin_cos }
@@ -101,20 +101,19 @@ fn Route.new(plan: Plan, tissues: TissueFactors, response: Response, readout: In
 }
 
 // Adds each of the row's magnets to its tissue's trials. The two tissues alternate in both lists.
-simd fn Route.follow(self, frequencies_hz: [F64], edit trials: [Trial]) {
-  keeps_only_z = @count > 0 and @repetition.all(state => is_along_z(state))
+fn Route.follow(self, frequencies_hz: [F64], edit trials: [Trial]) {
+  if @count > 0 and @repetition.all(state => is_along_z(state)) {
+    return @follow_spoiled(frequencies_hz.size, edit trials)
+  }
+
   for at, edit trial in trials {
     for magnet in at % 2..frequencies_hz.size by 2 {
-      if keeps_only_z {
-        @follow_z(magnet, edit trial)
-      } else {
-        @follow_magnet(magnet, frequencies_hz[magnet], edit trial)
-      }
+      @follow_magnet(magnet, frequencies_hz[magnet], edit trial)
     }
   }
 }
 
-inline fn is_along_z(state: State) -> Bool {
+simd fn is_along_z(state: State) -> Bool {
   var tipped = 0
   for k in 0..lanes {
     tipped |= Int(flush(state.x[k].abs() + state.y[k].abs()) != 0.0)
@@ -140,21 +139,47 @@ simd fn Route.follow_magnet(self, magnet: Size, frequency_hz: F64, edit trial: T
   start = lane(@start, magnet)
   var states = [State { x: [start.x; lanes], y: [start.y; lanes], z: [start.z; lanes] }]
   apply(repetition, @count, edit states)
-  hear(states[0].x, lane(@approach[1], magnet), Vector {}, edit trial.heard)
-  hear(states[0].y, lane(@approach[2], magnet), Vector {}, edit trial.heard)
-  hear(states[0].z, lane(@approach[3], magnet), lane(@approach[0], magnet), edit trial.heard)
+  hear(states[0].x, lane(@approach[1], magnet), edit trial.heard.x, edit trial.heard.y)
+  hear(states[0].y, lane(@approach[2], magnet), edit trial.heard.x, edit trial.heard.y)
+  hear(states[0].z, lane(@approach[3], magnet), edit trial.heard.x, edit trial.heard.y)
+  hear(ones, lane(@approach[0], magnet), edit trial.heard.x, edit trial.heard.y)
 }
 
-// If each repetition ends with a spoiler, all but the first just take z to `gain` · z + `offset`.
-inline fn Route.follow_z(self, magnet: Size, edit trial: Trial) {
-  start = lane(@start, magnet)
-  (b, w) = (@repetition[0].z[magnet], @repetition[3].z[magnet])
-  first = start.x * @repetition[1].z[magnet] + start.y * @repetition[2].z[magnet] + start.z * w + b
+// If each repetition ends with a spoiler, only z is carried from one to the next.
+simd fn Route.follow_spoiled(self, magnet_count: Size, edit trials: [Trial]) {
+  require magnet_count <= lanes
 
+  var after_one = [@start]
+  apply(@repetition, 1, edit after_one)
+
+  // The part of each tissue's signal that doesn't depend on z.
+  var fixed = [Vector {}; 2]
+  for magnet in 0..magnet_count {
+    fixed[magnet % 2].x += @approach[0].x[magnet]
+    fixed[magnet % 2].y += @approach[0].y[magnet]
+  }
+
+  for at, edit trial in trials {
+    var x = [0.0; lanes], y = [0.0; lanes]
+    for magnet in at % 2..magnet_count by 2 {
+      z = @last_z(magnet, after_one[0].z[magnet], trial.pause)
+      hear(z, lane(@approach[3], magnet), edit x, edit y)
+    }
+
+    rest = fixed[at % 2]
+    for k in 0..lanes { trial.heard.x[k] += x[k] + rest.x }
+    for k in 0..lanes { trial.heard.y[k] += y[k] + rest.y }
+  }
+}
+
+// `first_z` is the magnet's z before the first pause. Each later repetition and its pause take z to
+// `gain` · z + `offset`, which is doubled as any other effect is.
+inline fn Route.last_z(self, magnet: Size, first_z: F64, pause: Relaxation) -> Row {
+  (b, w) = (@repetition[0].z[magnet], @repetition[3].z[magnet])
   var z = [0.0; lanes], gain = [0.0; lanes], offset = [0.0; lanes]
   for k in 0..lanes {
-    (kept, regained) = (trial.pause.kept[k], trial.pause.regained[k])
-    z[k] = kept.mul_add(first, regained)
+    (kept, regained) = (pause.kept[k], pause.regained[k])
+    z[k] = kept.mul_add(first_z, regained)
     (gain[k], offset[k]) = (kept.mul_add(w, floor), kept.mul_add(b, regained))
   }
 
@@ -172,12 +197,12 @@ inline fn Route.follow_z(self, magnet: Size, edit trial: Trial) {
     }
   }
 
-  hear(z, lane(@approach[3], magnet), lane(@approach[0], magnet), edit trial.heard)
+  z
 }
 
-inline fn hear(part: Row, times: Vector, plus: Vector, edit heard: Sample) {
+// Adds what one part of a magnet gives at the readout to a signal's x and y.
+inline fn hear(part: Row, gives: Vector, edit x: Row, edit y: Row) {
   for k in 0..lanes {
-    heard.x[k] += part[k].mul_add(times.x, plus.x)
-    heard.y[k] += part[k].mul_add(times.y, plus.y)
+    (x[k], y[k]) = (part[k].mul_add(gives.x, x[k]), part[k].mul_add(gives.y, y[k]))
   }
 }
