@@ -63,6 +63,13 @@ fn Screen.margin(self, length: Duration) -> F64 {
 
 // Returns the numbers of the combinations that might win, of those added since the last call.
 pub fn Screen.take_finalists(edit self) -> List<Int> {
+  // In a small search, each combination may have a screen to itself.
+  if @contenders.is_empty() and @family is some(family) and family.members is [only] {
+    number = only.number
+    @family = none
+    return [number]
+  }
+
   @estimate_family()
   @contenders.take().filter(it => not (it.ceiling < @floor)).map(it => it.number)
 }
