@@ -10,6 +10,7 @@ import ./layout { Group }
 import ./mirror { Site, pair_up }
 import ./plan { Plan, Step }
 import ./rows { Row, Sample, State, flush, lanes, ones, zeros }
+import ./sequence { Sequence }
 import ./shears { Pair, Shear, Stretch, max_stretch }
 import ./signal { Signal }
 import ./tissue { Tissue }
@@ -22,11 +23,17 @@ const min_tissues = 4 * lanes
 const max_rows_per_job = 4
 const max_spots_at_once = 256
 
-pub fn suits(plan: Plan, tissues: [Tissue]) -> Bool {
-  plan.loops.is_empty()
-    and tissues.size >= min_tissues
-    and tissues.all(tissue => tissue.shift_hz == tissues[0].shift_hz)
-    and 4 * (plan.gaps.size + plan.delays.size + plan.flips.size) > all_steps(plan).size
+// Returns the plan to `play`, or none if this kernel doesn't suit the simulation.
+pub fn plan_for(sequence: Sequence, tissues: [Tissue]) -> Plan? {
+  if tissues.size < min_tissues or sequence.has_repeat() { return none }
+  if tissues.any(tissue => tissue.shift_hz != tissues[0].shift_hz) { return none }
+
+  plan = Plan(sequence, folding: :all)
+  if 4 * (plan.gaps.size + plan.delays.size + plan.flips.size) > all_steps(plan).size {
+    plan
+  } else {
+    none
+  }
 }
 
 fn all_steps(plan: Plan) -> List<Step> {
@@ -36,8 +43,7 @@ fn all_steps(plan: Plan) -> List<Step> {
   })
 }
 
-// Adds what's heard from these spots to the tissues' curves, which lie one after another. The plan
-// and the tissues have to be ones that it `suits`.
+// Adds what's heard from these spots to the tissues' curves, which lie one after another.
 pub fn play(plan: Plan, length: Duration, tissues: [Tissue], spots: [Spot], edit curves: [Signal]) {
   if curves.is_empty() { return }
 

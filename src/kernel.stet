@@ -1,7 +1,7 @@
 // The vector code. Each lane carries one magnet's x, y and z through every step of a run.
 
 import ./factors { Relaxation, SpotFactors, TissueFactors }
-import ./plan { Step }
+import ./plan { Phase, Step }
 import ./rows { Row, Sample, State, floor, lanes }
 import ./turns { Turn }
 
@@ -21,7 +21,7 @@ pub simd fn play(
   for step in steps {
     turn(edit x, edit y, spots.gaps[step.gap])
     recover(edit z, tissues.gaps[step.gap])
-    if step.flip is some(flip) { turn(edit y, edit z, spots.flips[flip]) }
+    if step.flip is some(flip) { tip(edit x, edit y, edit z, spots.flips[flip], step.phase) }
     if step.delay is some(delay) {
       listen(x, y, spots.delays[delay], edit samples[taken])
       taken += 1
@@ -34,8 +34,9 @@ pub simd fn play(
 
 const half = lanes / 2
 
-// Plays one step, which has a pulse and a readout, once for each of `samples`. Most repeats are
-// such a train. With half of a row at a time, all of the step's factors stay in registers.
+// Plays one step, which has a pulse with no phase and a readout, once for each of `samples`. Most
+// repeats are such a train. With half of a row at a time, all of the step's factors stay in
+// registers.
 pub simd fn play_train(
   step: Step,
   tissues: TissueFactors,
@@ -103,7 +104,7 @@ pub simd fn carry(steps: [Step], tissues: TissueFactors, spots: SpotFactors, edi
         for k in 0..lanes { z[k] *= relaxation.kept[k] }
       }
 
-      if step.flip is some(flip) { turn(edit y, edit z, spots.flips[flip]) }
+      if step.flip is some(flip) { tip(edit x, edit y, edit z, spots.flips[flip], step.phase) }
     }
 
     for k in 0..lanes { (state.x[k], state.y[k], state.z[k]) = (x[k], y[k], z[k]) }
@@ -136,6 +137,16 @@ inline fn turned(
 
 inline fn turn(edit a: Row, edit b: Row, by: Turn) {
   for k in 0..lanes { (a[k], b[k]) = turned(a[k], b[k], by.cos[k], by.sin[k]) }
+}
+
+inline fn tip(edit x: Row, edit y: Row, edit z: Row, flip: Turn, phase: Phase?) {
+  if phase is some(axis) {
+    for k in 0..lanes { (x[k], y[k]) = turned(x[k], y[k], axis.cos, axis.sin) }
+    turn(edit y, edit z, flip)
+    for k in 0..lanes { (x[k], y[k]) = turned(x[k], y[k], axis.cos, -axis.sin) }
+  } else {
+    turn(edit y, edit z, flip)
+  }
 }
 
 inline fn recover(edit z: Row, relaxation: Relaxation) {

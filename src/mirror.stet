@@ -12,7 +12,8 @@ pub data Site { spot: Spot, is_paired: Bool = false }
 // may change a value by at most this share of its tissue's density.
 const max_error = 1.0e-11
 
-// Pairs up what spots it can. Their offsets have to include the tissues' shift.
+// Pairs up what spots it can. Their offsets have to include the tissues' shift, and the plan has to
+// fold all of its phases.
 pub fn pair_up(plan: Plan, length: Duration, take spots: List<Spot>) -> List<Site> {
   if not is_symmetric(plan) { return spots.map(spot => Site { spot }) }
 

@@ -2,7 +2,7 @@ import ./sequence { Event, Sequence }
 
 fn count_sites(other: Spot, phase: F64 = 180.0, length: Duration = 1s) -> Size {
   events = [Event.pulse(0s, 1ms, 30.0), Event.pulse(1ms, 1ms, 30.0, phase), Event.readout(2ms, 1ms)]
-  pair_up(Plan(Sequence(events)), length, [Spot { offset_hz: 10.0 }, other]).size
+  pair_up(Plan(Sequence(events), :all), length, [Spot { offset_hz: 10.0 }, other]).size
 }
 
 const image = Spot { offset_hz: -10.0 }

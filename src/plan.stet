@@ -6,6 +6,7 @@
 // readout, and at the start and end of each repetition.
 
 import ./sequence { Pulse, Repeat, Sequence }
+import ./turns { sin_cos }
 
 // Events act at their middles, so times are counted in ticks of half a microsecond.
 const ticks_per_second = 2.0e6
@@ -29,7 +30,15 @@ fn Gap.then(self, next: Gap) -> Gap {
 // without moving the magnets, so the next step's gap starts at this step's pulse.
 //
 // The numbers are indexes into a Plan's `gaps`, `flips` and `delays`.
-pub data Step { gap: Size, flip: Size? = none, delay: Size? = none }
+pub data Step { gap: Size, flip: Size? = none, delay: Size? = none, phase: Phase? = none }
+
+// A phase that isn't folded into the gaps. The kernel turns the axes to it and back for the one
+// pulse.
+pub data Phase { sin: F64, cos: F64 }
+
+// Which phases are folded into the gaps. Each new one adds a gap and a delay, so if every pulse has
+// its own, as in RF spoiling, a row's factors soon outgrow the cache.
+pub type Folding = quarter_turns | all
 
 // A run's samples fit in the fastest cache.
 pub const max_run_readouts = 32
@@ -75,8 +84,8 @@ pub data Plan {
   loops: List<Loop>,
 }
 
-pub fn Plan.new(sequence: Sequence) -> Plan {
-  var planner = Planner {}
+pub fn Plan.new(sequence: Sequence, folding: Folding = :quarter_turns) -> Plan {
+  var planner = Planner { folding }
   body = planner.lay_out(sequence, starts: 1)
   Plan {
     parts: body.into_parts(),
@@ -134,6 +143,7 @@ fn Body.into_parts(take self) -> List<Part> {
 }
 
 type Planner {
+  folding: Folding,
   gaps: GapTable = GapTable {},
   delays: GapTable = GapTable {},
   flips: List<F64> = [],
@@ -166,7 +176,15 @@ fn Planner.lay_out(edit self, sequence: Sequence, starts: Int) -> Body {
 fn Planner.add_pulse(edit self, edit body: Body, time: Int, pulse: Pulse) {
   flip = @flip_indexes.get_or_insert(pulse.flip_degrees.bits(), @flips.size)
   if flip == @flips.size { @flips.push(pulse.flip_degrees / 360.0) }
-  body.step_to(edit @gaps, time, pulse.phase_degrees.floor_mod(360.0) / 360.0, flip)
+
+  turns = pulse.phase_degrees.floor_mod(360.0) / 360.0
+  if @folding is :all or (4.0 * turns).floor() == 4.0 * turns {
+    body.step_to(edit @gaps, time, turns, flip)
+  } else {
+    body.step_to(edit @gaps, time, 0.0, flip)
+    (sin, cos) = sin_cos(turns)
+    body.run.steps[body.run.steps.size - 1].phase = Phase { sin, cos }
+  }
 }
 
 fn Planner.add_readout(edit self, edit body: Body, time: Int) {

@@ -15,15 +15,23 @@ test "gaps run from one pulse's middle to the next one's, straight through waits
   expect plan.delays.map(delay => delay.seconds()) == [0.002]
 }
 
-test "equal gaps and flips are listed once, and a gap turns the axes to the next pulse's phase" {
-  plan = Plan(Sequence([
+fn three_pulses(last_phase: F64) -> Sequence {
+  Sequence([
     Event.pulse(1ms, 2ms, 90.0),
     Event.pulse(3ms, 2ms, 180.0),
-    Event.pulse(5ms, 2ms, 90.0, phase_degrees: 45.0),
-  ]))
+    Event.pulse(5ms, 2ms, 90.0, last_phase),
+  ])
+}
 
-  expect plan.gaps == [Gap { ticks: 4000 }, Gap { ticks: 4000, turns: 0.125 }]
-  expect plan.flips == [0.25, 0.5]
+test "equal gaps and flips are listed once" {
+  plan = Plan(three_pulses(45.0))
+  expect plan.gaps == [Gap { ticks: 4000 }] and plan.flips == [0.25, 0.5]
+}
+
+test "a gap turns the axes to the next pulse's phase, if that's folded" {
+  expect Plan(three_pulses(-90.0)).gaps == [Gap { ticks: 4000 }, Gap { ticks: 4000, turns: 0.75 }]
+  expect Plan(three_pulses(45.0), :all).gaps
+    == [Gap { ticks: 4000 }, Gap { ticks: 4000, turns: 0.125 }]
 }
 
 test "repeats stay as loops, however many times they run" {

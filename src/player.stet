@@ -190,7 +190,11 @@ fn Player.play_unrolled(
   start: Size,
 ) -> Size {
   steps = unrolled.steps[..count * (unrolled.steps.size / unrolled.count)]
-  is_train = count > 1 and steps.size == count and readouts == 1 and steps[0].flip is not none
+  is_train = count > 1
+    and steps.size == count
+    and readouts == 1
+    and steps[0].flip is not none
+    and steps[0].phase is none
   edit samples = @samples[..count * readouts]
   for row, track in @block {
     spots = track.response.spots

@@ -54,16 +54,17 @@ pub fn simulate(
 ) -> Scan {
   claim result.tissue_count == tissues.size and result.readout_count == sequence.readout_count
 
-  plan = Plan(sequence)
   readout_count = Size(sequence.readout_count)
-  var signals = List.filled(tissues.size * readout_count, Signal {}), settling = List<Int?>()
-  if dictionary.suits(plan, tissues) {
+  var signals = List.filled(tissues.size * readout_count, Signal {})
+  var settling = List<Int?>(), repeat_count: Size = 0
+  if dictionary.plan_for(sequence, tissues) is some(plan) {
     dictionary.play(plan, sequence.length, tissues, field.spots, edit signals)
   } else {
+    plan = Plan(sequence)
+    repeat_count = plan.loops.size
     settling = play_groups(plan, tissues, field.spots, steady_tolerance, edit signals)
   }
 
-  repeat_count = plan.loops.size
   Scan { tissue_count: tissues.size, readout_count, repeat_count, signals, settling }
 }
 

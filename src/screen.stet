@@ -29,17 +29,13 @@ pub fn Screen.new(goal: Goal) -> Screen {
 // The sequence has to have the goal's readout.
 pub fn Screen.add(edit self, number: Int, take sequence: Sequence) {
   // With no repeat to skip over, an estimate would take as long as playing does.
-  if @goal.readout.index_in(sequence) is some(readout) and has_repeat(sequence) {
+  if @goal.readout.index_in(sequence) is some(readout) and sequence.has_repeat() {
     if edit @family is some(family) and family.try_add(number, sequence, readout) { return }
     @estimate_family()
     @family = Family(number, sequence, readout)
   } else {
     @contenders.push(Contender { number, ceiling: F64.infinity() })
   }
-}
-
-fn has_repeat(sequence: Sequence) -> Bool {
-  sequence.events.any(event => event.action is :repeat(_))
 }
 
 fn Screen.estimate_family(edit self) {

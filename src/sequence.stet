@@ -193,6 +193,8 @@ pub type Sequence {
   claim @length == if @events.is_empty() { 0s } else { @events[@events.size - 1].end }
   claim @readout_count == @events.sum(event => readouts_in(event))
 
+internal fn Sequence.has_repeat(self) -> Bool { @events.any(event => event.action is :repeat(_)) }
+
 // Each event is over by the time that any later one in the list starts.
 pub spec fn follow_each_other(events: [Event]) -> Bool {
   every later in 0..events.size {

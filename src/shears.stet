@@ -76,6 +76,7 @@ data Angles { gap: Angle = Angle {}, flip: Angle = Angle {}, delay: Angle = Angl
 fn Angles.new(plan: Plan, steps: [Step]) -> Angles {
   var angles = Angles {}
   for at, step in steps {
+    if step.phase is not none { panic("a dictionary's plan folds all of its phases") }
     angles.gap.set(at, plan.gaps[step.gap])
     if step.flip is some(flip) { angles.flip.rate[at] = plan.flips[flip] }
     if step.delay is some(delay) { angles.delay.set(at, plan.delays[delay]) }
