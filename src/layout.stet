@@ -66,31 +66,33 @@ pub fn Group.magnets(self, spots: [Spot]) -> Magnets {
 // Adds each tissue's lanes to its curve from readout `start` on, and clears the samples.
 pub simd fn Group.move_samples(self, edit samples: [Sample], edit curves: [Signal], start: Size) {
   for edit sample in samples {
-    add_up(edit sample.x, @width)
-    add_up(edit sample.y, @width)
+    @add_up(edit sample.x)
+    @add_up(edit sample.y)
   }
 
   readout_count = curves.size / @tissue_count
   for k in 0..@tissue_count {
     edit signals = curves.chunk(k, readout_count)[start..start + samples.size]
-    density = @density[k]
     for at, sample in samples {
-      signals[at].x += density * flush(sample.x[k])
-      signals[at].y += density * flush(sample.y[k])
+      signals[at].x += sample.x[k]
+      signals[at].y += sample.y[k]
     }
   }
 
   samples.fill(Sample {})
 }
 
-// Leaves each tissue's total in the first `width` lanes. Folding the row in half again and again is
-// an order that vectors can add in.
-inline fn add_up(edit row: Row, width: Width) {
-  if width <= 16 { fold<16>(edit row) }
-  if width <= 8 { fold<8>(edit row) }
-  if width <= 4 { fold<4>(edit row) }
-  if width <= 2 { fold<2>(edit row) }
-  if width <= 1 { row[0] += row[1] }
+// Leaves each tissue's signal in the first `width` lanes. Folding the row in half again and again
+// is an order that vectors can add in.
+inline fn Group.add_up(self, edit row: Row) {
+  if @width <= 16 { fold<16>(edit row) }
+  if @width <= 8 { fold<8>(edit row) }
+  if @width <= 4 { fold<4>(edit row) }
+  if @width <= 2 { fold<2>(edit row) }
+  if @width <= 1 { row[0] += row[1] }
+  var scaled = [0.0; lanes]
+  for k in 0..lanes { scaled[k] = @density[k] * flush(row[k]) }
+  for k in 0..lanes { row[k] = scaled[k] }
 }
 
 inline fn fold<half>(edit row: Row) {
