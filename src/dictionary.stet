@@ -23,6 +23,10 @@ const min_tissues = 4 * lanes
 const max_rows_per_job = 4
 const max_spots_at_once = 256
 
+// A long sequence takes fewer spots at once, to keep their shears to about 20 MB.
+const wanted_shears = 1 << 18
+const min_spots_at_once = 16
+
 // Returns the plan to `play`, or none if this kernel doesn't suit the simulation.
 pub fn plan_for(sequence: Sequence, tissues: [Tissue]) -> Plan? {
   if tissues.size < min_tissues or sequence.has_repeat() { return none }
@@ -53,7 +57,8 @@ pub fn play(plan: Plan, length: Duration, tissues: [Tissue], spots: [Spot], edit
   readout_count = curves.size / tissues.size
   per_job = lanes * (tissues.size / (32 * lanes)).clamp(1, max_rows_per_job)
 
-  for sites in pair_up(plan, length, shifted).chunks(max_spots_at_once) {
+  spots_at_once = (wanted_shears / steps.size).clamp(min_spots_at_once, max_spots_at_once)
+  for sites in pair_up(plan, length, shifted).chunks(spots_at_once) {
     some_spots = sites.map(site => site.spot)
     stretches = parallel.map(steps.chunks(max_stretch).list(), some_steps => {
       shears.stretches(plan, some_steps, some_spots, 1.0 / shortest_t2.float_seconds())
