@@ -52,7 +52,7 @@ fn Screen.note(edit self, number: Int, contrast: F64, margin: F64) {
 
 // More than rounding can put between an estimate and the played contrast. It adds up with each
 // event, of which there's at most one in a microsecond, and with each radian that a magnet turns.
-fn Screen.margin(self, length: Duration) -> F64 {
+pub fn Screen.margin(self, length: Duration) -> F64 {
   roundings = 1000.0 + F64(length.micros()) + tau * @fastest_hz * length.float_seconds()
   (@goal.first.density + @goal.second.density) * 16.0 * F64.epsilon() * roundings
 }

@@ -1,9 +1,10 @@
 // A search plays only the timings that its estimates can't rule out. These tests check those
 // estimates, and compare the search with one that plays everything.
 
-import mri { Event, Field, Goal, Limits, Sequence }
+import mri { Event, Field, Goal, Limits, Sequence, Tissue }
 import random { Rng }
 import /src/estimate { estimate }
+import /src/screen { Screen }
 import /src/sweep { estimate_with_pauses }
 import ./made_up
 import ./plain
@@ -30,6 +31,24 @@ test "an estimate matches the plain simulation at any readout" (seed: u64) {
 
   readout = rng.below(sequence.readout_count)
   expect estimate(goal, sequence, readout).is_near(plain_contrast(goal, sequence, readout), 1.0e-12)
+}
+
+fn expect_within_margin(goal: Goal, sequence: Sequence) {
+  (readout, played) = goal.measure(sequence)
+  expect estimate(goal, sequence, readout).is_near(played, Screen(goal).margin(sequence.length))
+}
+
+test "an estimate is within the screen's margin of the played contrast" (seed: u64) {
+  var rng = random.new(seed)
+  (goal, sequence) = (any_goal(edit rng), made_up.sequence(edit rng))
+  if sequence.readout_count > 0 { expect_within_margin(goal, sequence) }
+}
+
+test "it is even if events are packed tight, and the magnets barely relax or turn very fast" {
+  events = [Event.pulse(0s, 1us, 25.0, each(0.0, 40.0)), Event.readout(1us, 1us)]
+  slow = Tissue(100h, 100h, shift_hz: each(10_000.3, 1.234567e13, 1.0e100))
+  goal = Goal { first: slow, second: Tissue(1s, 1s, 0.0) }
+  expect_within_margin(goal, Sequence([Event.repeat(0s, 20_000, 2us, events)]))
 }
 
 test "a sweep of pauses matches an estimate for each period" (seed: u64, is_spoiled: Bool) {

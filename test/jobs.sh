@@ -1,0 +1,17 @@
+#!/bin/sh
+# Runs the benchmark's jobs at full size, on real threads and vectors. The answers are those of the
+# first version of the package, which played every event of every sequence.
+set -e
+mkdir -p tmp
+stet build bench/jobs.stet -o tmp/test_jobs
+
+check() {
+  answer=$(tmp/test_jobs "$1")
+  [ "$answer" = "$2" ] || { echo "$1 gave: $answer"; exit 1; }
+}
+
+tally="Tally { invalid: 102652, too_long: 76050, too_much_energy: 0, no_readout: 0, compared: 880148 }"
+check dictionary "mean signal 0.08382330840"
+check echoes "mean signal 0.02546372969, steady after 1 never 2 never"
+check search_ideal "[340ms, 6ms, 9.35s] give 0.1453314323, $tally"
+check search_spots "[340ms, 6ms, 9.35s] give 0.1254272990, $tally"
