@@ -21,12 +21,12 @@ pub inline fn contrast_between(a: Signal, b: Signal) -> F64 {
   (a.magnitude() - b.magnitude()).abs()
 }
 
-pub fn Readout.is_in(self, sequence: Sequence) -> Bool {
+internal fn Readout.is_in(self, sequence: Sequence) -> Bool {
   0 <= (@index_in(sequence) else 0) < sequence.readout_count
 }
 
 // It's none if the sequence has to be played to find out.
-pub fn Readout.index_in(self, sequence: Sequence) -> Int? {
+internal fn Readout.index_in(self, sequence: Sequence) -> Int? {
   match self {
     :last => sequence.readout_count - 1
     :index(index) => index
@@ -35,11 +35,11 @@ pub fn Readout.index_in(self, sequence: Sequence) -> Int? {
 }
 
 // Plays the sequence, and returns the index of the goal's readout and the contrast there.
-pub fn Goal.measure(self, sequence: Sequence) -> (Size, F64) {
-  require @readout.is_in(sequence)
+pub fn measure(goal: Goal, sequence: Sequence) -> (Size, F64) {
+  require goal.readout.is_in(sequence)
 
-  signals = signals_only(sequence, [@first, @second], @field)
-  index = @readout.index_in(sequence) else strongest(signals)
+  signals = signals_only(sequence, [goal.first, goal.second], goal.field)
+  index = goal.readout.index_in(sequence) else strongest(signals)
   (index, contrast_at(signals, index))
 }
 

@@ -4,7 +4,7 @@
 import parallel
 import random
 import ./family { Family }
-import ./goal { Goal }
+import ./goal { Goal, measure }
 import ./screen { Screen }
 import ./sequence { Sequence, SequenceError }
 import ./timings { are_allowed, combination, count_combinations, walk }
@@ -182,7 +182,7 @@ fn search_part(
       var recount = Tally {}
       sequence =
         admit(build, timings, goal, limits, edit recount) else panic("it was admitted before")
-      (readout, contrast) = goal.measure(sequence)
+      (readout, contrast) = measure(goal, sequence)
       found.offer(Suggestion { timings, sequence, contrast, readout }, number)
     }
   }

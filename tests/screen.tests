@@ -4,6 +4,7 @@
 import mri { Event, Field, Goal, Limits, Sequence, Tissue }
 import random { Rng }
 import /src/estimate { estimate }
+import /src/goal { measure }
 import /src/screen { Screen }
 import /src/sweep { estimate_with_pauses }
 import ./made_up
@@ -34,7 +35,7 @@ test "an estimate matches the plain simulation at any readout" (seed: u64) {
 }
 
 fn expect_within_margin(goal: Goal, sequence: Sequence) {
-  (readout, played) = goal.measure(sequence)
+  (readout, played) = measure(goal, sequence)
   expect estimate(goal, sequence, readout).is_near(played, Screen(goal).margin(sequence.length))
 }
 
