@@ -104,6 +104,8 @@ simd fn play_job(
       done += readouts
     }
   }
+
+  if done != readout_count { panic("the plan skipped some of the sequence's readouts") }
 }
 
 inline fn fetch(signals: [Signal]) {

@@ -95,6 +95,7 @@ fn Player.load(edit self, spots: [Spot]) {
 
 // This and the other methods that play add to the curves from readout `start` on, and return where
 // they ended.
+// allow(may-not-terminate): it goes only as deep as the sequence's repeats nest.
 fn Player.play_parts(edit self, parts: [Part], edit curves: [Signal], start: Size) -> Size {
   var at = start
   for part in parts {

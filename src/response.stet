@@ -39,6 +39,7 @@ pub fn Response.carry(self, plan: Plan, tissues: TissueFactors, part: Part, edit
 
 // Takes an effect's states through the parts, as far as the readout that has this index. Their x
 // and y are then what it adds to the signal, apart from the tissue's density.
+// allow(may-not-terminate): it goes only as deep as the sequence's repeats nest.
 pub fn Response.carry_to(
   self,
   plan: Plan,

@@ -114,6 +114,7 @@ fn share_out(spots: [Spot], group: Group, group_count: Size, signal_count: Size)
 }
 
 // Plays the two halves of the list side by side, and then adds the second's results to the first's.
+// allow(may-not-terminate): the list is never empty, and each call has half of it.
 fn play_shares(
   plan: Plan,
   group: Group,
