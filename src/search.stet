@@ -66,7 +66,7 @@ const max_parts = 128
 
 // The finalists are played after this many combinations, so that they can't pile up if they all
 // tie.
-const batch_size = 16_384
+const batch_size = 4096
 
 pub fn search(
   build: pure fn([Duration]) -> Sequence fails SequenceError,
