@@ -85,14 +85,16 @@ pub simd fn Group.move_samples(self, edit samples: [Sample], edit curves: [Signa
 // Leaves each tissue's signal in the first `width` lanes. Folding the row in half again and again
 // is an order that vectors can add in.
 inline fn Group.add_up(self, edit row: Row) {
+  // This comes first, since reading a whole row just after a small fold would stall.
+  var scaled = [0.0; lanes]
+  for k in 0..lanes { scaled[k] = @density[k] * flush(row[k]) }
+  for k in 0..lanes { row[k] = scaled[k] }
+
   if @width <= 16 { fold<16>(edit row) }
   if @width <= 8 { fold<8>(edit row) }
   if @width <= 4 { fold<4>(edit row) }
   if @width <= 2 { fold<2>(edit row) }
   if @width <= 1 { row[0] += row[1] }
-  var scaled = [0.0; lanes]
-  for k in 0..lanes { scaled[k] = @density[k] * flush(row[k]) }
-  for k in 0..lanes { row[k] = scaled[k] }
 }
 
 inline fn fold<half>(edit row: Row) {
