@@ -13,12 +13,12 @@ pub type Width = Int where it is 1 | 2 | 4 | 8 | 16 | 32
 
 const widths: [Width; 6] = [1, 2, 4, 8, 16, 32]
 
-// Chooses the width that takes the fewest rows. A narrower one wins if it's close, since it leaves
-// fewer sums to write out, and more groups to share among the cores.
+// Chooses the width that takes the least work. Setting up a group costs about as much as two rows
+// do, and a wider row has a few more sums to write out.
 pub fn best_width(tissue_count: Size, spot_count: Size) -> Width {
   widths.min_by(width => {
-    rows = F64(tissue_count.ceil_div(width)) * F64(spot_count.ceil_div(lanes / width))
-    rows * (1.0 + F64(width) / 128.0)
+    rows = F64(spot_count.ceil_div(lanes / width))
+    F64(tissue_count.ceil_div(width)) * (2.0 + rows * (1.0 + F64(width) / 128.0))
   }) else panic("there are widths")
 }
 
