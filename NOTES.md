@@ -1,6 +1,7 @@
 # Notes
 
 ## Open questions about the spec
+- **Does "through every event in order" forbid reusing work?** It's taken to mean that a value comes from a lane that carries a magnet through the events, and never from interpolation or a formula for the signal. Work with a known result is reused: a settled repeat plays one repetition for the rest, and in a dictionary one lane stands for two mirror-image spots. Steady-state notes, and the estimates by which a search rules timings out, apply a whole repetition's effect at once. A suggestion is always played in full.
 - **How much of a pulse is modeled?** It takes time and energy as a rectangular pulse does, but tips the magnets all at once, at its middle (the hard-pulse model). So it tips off-resonance magnets as far as any others, and can't select a slice or suppress fat.
 - **May events be listed out of time order?** No. If they were sorted, a search could move a refocusing pulse ahead of its excitation, and suggest a different experiment from the one described.
 - **What is contrast?** The difference between two tissues' signal magnitudes at one readout, which is the last unless the caller chooses another. Noise isn't modeled.
@@ -20,6 +21,8 @@
 - Magnets start at rest, along z. A positive offset turns them clockwise, so the signal's phase falls.
 - Tissues are made up, so T2 may be longer than T1.
 - A float that describes a pulse, a tissue or a spot is refused beyond ±1e100, so that no result is infinite or NaN.
+- Reusing work may move a value by up to 1e-10 of its tissue's density, so its last digits can depend on the other tissues and on `steady_tolerance`.
 - An inner repeat runs several times, and its steady-state note is for the slowest run.
-- If timings tie on contrast, the shorter scan wins, then the one with less energy, and then the first listed.
+- If timings tie on contrast, the shorter scan wins, then the one with less energy, and then the first listed. Timings that differ only after the readout tie exactly.
+- A search may call its builder more than once with the same timings, and in any order.
 - A search fails at once if its builder makes a pulse with a bad angle, where it passes over any other invalid sequence.

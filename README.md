@@ -69,16 +69,21 @@ It doesn't model shaped or selective pulses, imaging gradients, diffusion or noi
 
 ## Speed
 
-Each vector lane carries one magnet's x, y and z through every event, 32 magnets at a time, in 64-bit floats. A simulation shares its tissues among the cores, and a search its timings. These times are from bench/main.stet, on four cores with AVX-512. With AVX2 alone, simulations took up to 1.8 times as long.
+Each vector lane carries one magnet's x, y and z through the events in order, 32 magnets at a time, in 64-bit floats. A simulation shares its tissues and spots among the cores, and a search its timings. These times are from bench/jobs.stet, on four shared cores, and include reading the results.
 
-| 1,000 pulses and readouts | All alike | Each with its own flip and timing |
-|-|-:|-:|
-| 50,000 tissues, 1 spot | 0.23 s | 0.12 s |
-| 10,000 tissues, 64 spots | 0.18 s | 0.63 s |
-| 1,000 tissues, 1,001 spots | 0.24 s | 0.53 s |
-| 1 tissue, a million spots (one core) | 0.83 s | 1.7 s |
+| Job | AVX-512 | AVX2 | Memory |
+|-|-:|-:|-:|
+| A dictionary of 20,000 tissues at 200 spots, through 1,000 different pulses | 330 ms | 480 ms | 325 MB |
+| 2 tissues at 500,000 spots, through 128 trains of 32 echoes | 55 ms | 90 ms | 16 MB |
+| A search of a million timings of such trains, in an ideal field | 32 ms | 37 ms | 3 MB |
+| The same search at 45 spots | 51 ms | 80 ms | 3 MB |
 
-Searching a million timings, with 128 repetitions and 16 spots, takes 1.7 s. A result takes 16 bytes for each tissue at each readout, and each core needs 1 KB for each distinct gap between events and 0.5 KB for each distinct flip.
+Work that would only repeat itself is done once:
+- When a repeat's magnets have reached their steady state, one more repetition is played and stands for the rest.
+- If a sequence has no repeats and its steps mostly differ, 128 or more tissues with the same shift share each spot's sines. If every pulse is also at phase 0 or 180, one lane stands for two spots with opposite offsets, which are mirror images.
+- A search estimates each contrast from the effect of a single repetition, and plays in full only the timings that might win. It's quickest if one timing sets only the period of the outermost repeat around the readout. With `:strongest`, or with no repeats, it plays every timing.
+
+bench/main.stet times other shapes. With no shortcut, a magnet takes from 0.2 to 1.2 ns for each pulse and readout. A result takes 16 bytes for each tissue at each readout, and each core needs about 1.3 KB for each distinct gap between events, 0.5 KB for each distinct flip and 4 KB for each repeat.
 
 ## What's proved, and what's tested
 
@@ -90,7 +95,7 @@ Proved, for calls that return:
 Checked on every call: the vector code takes one sample for each place in a curve, no more and no fewer.
 
 Only tested:
-- Values are within 1e-9 of a plain simulation's, as a share of the tissue's density. That's tried on random nested sequences, and on a million repetitions at 10 kHz off resonance. Rounding can add up to more in runs far beyond that. They also match textbook formulas.
+- Values are within 1e-9 of a plain simulation's, as a share of the tissue's density. That's tried on random nested sequences and dictionaries, and on a million repetitions at 10 kHz off resonance. Rounding can add up to more in runs far beyond that. They also match textbook formulas.
 - Steady states agree with Ernst's formula and with the plain simulation.
 - A sequence's `energy` is the total of its pulses'.
-- The search finds timings whenever some fit, and no others that fit give more contrast.
+- The search finds timings whenever some fit, and no others that fit give more contrast. That relies on each estimate being within a margin of the played contrast, which is only tested too.
