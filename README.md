@@ -73,10 +73,10 @@ Each vector lane carries one magnet's x, y and z through the events in order, 32
 
 | Job | AVX-512 | AVX2 | Memory |
 |-|-:|-:|-:|
-| A dictionary of 20,000 tissues at 200 spots, through 1,000 different pulses | 330 ms | 480 ms | 325 MB |
-| 2 tissues at 500,000 spots, through 128 trains of 32 echoes | 55 ms | 90 ms | 16 MB |
-| A search of a million timings of such trains, in an ideal field | 32 ms | 37 ms | 3 MB |
-| The same search at 45 spots | 51 ms | 80 ms | 3 MB |
+| A dictionary of 20,000 tissues at 200 spots, through 1,000 different pulses | 330 ms | 480 ms | 317 MiB |
+| 2 tissues at 500,000 spots, through 128 trains of 32 echoes | 55 ms | 90 ms | 16 MiB |
+| A search of a million timings of such trains, in an ideal field | 32 ms | 37 ms | 3 MiB |
+| The same search at 45 spots | 51 ms | 80 ms | 3 MiB |
 
 Work that would only repeat itself is done once:
 - When a repeat's magnets have reached their steady state, one more repetition is played and stands for the rest.
