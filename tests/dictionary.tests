@@ -59,6 +59,43 @@ test "a field with mirror images in it matches, whether or not they can be paire
   expect_plain_dictionary(sequence, [Tissue(1s, 300ms, shift_hz: each(0.0, 100.0 / 7.0))], spots)
 }
 
+test "a tissue keeps its own shift, wherever it is among many that share another" {
+  sequence = Sequence([Event.pulse(0s, 1ms, 90.0), Event.readout(2ms, 1ms)])
+  var tissues = List.filled(128, Tissue(1s, 100ms))
+  tissues[each(0, 1, 64, 127)] = Tissue(250ms, 60ms, shift_hz: each(-220.0, 1.0e-6))
+  expect_plain_dictionary(sequence, tissues, [Spot {}], tissues.size)
+}
+
+const images = [Spot { offset_hz: 20.0 }, Spot { offset_hz: -20.0 }]
+
+test "a spoiler doesn't hide the phase of the pulse that follows it" {
+  pulse = Event.pulse(1ms, 1ms, 90.0, 90.0)
+  sequence = Sequence([Event.spoiler(0s, 1ms), pulse, Event.readout(3ms, 1ms)])
+  expect_plain_dictionary(sequence, [Tissue(1s, 100ms)], images, 254)
+}
+
+test "mirror images match after any three pulses and spoilers" {
+  var events = List<Event>()
+  for index in 0..3 {
+    at = index * (3ms + index * 1ms)
+    phase = each(none, some(0.0), some(90.0), some(180.0))
+    events.push(
+      if phase is some(it) { Event.pulse(at, 1ms, 50.0, it) } else { Event.spoiler(at, 1ms) }
+    )
+  }
+
+  expect_plain_dictionary(Sequence(events + [Event.readout(20ms, 1ms)]), brain, images)
+}
+
+test "spots that are nearly images change a value by no more than reuse may" {
+  sequence = Sequence([Event.pulse(0s, 1ms, 90.0), Event.readout(1s, 1ms)])
+  (tissue, error) = (Tissue(1h, 1h), 0.5.powi(each(20..45)))
+  image = each(Spot { offset_hz: -0.25 + error }, Spot { offset_hz: -0.25, weight: 1.0 + error })
+  spots = [Spot { offset_hz: 0.25 }, image]
+  scan = mri.simulate(sequence, List.filled(128, tissue), Field(spots))
+  plain.expect_match(scan.curve(0), plain.curve(sequence, tissue, spots), 1.0, plain.reuse_error)
+}
+
 test "quarter turns, whose cosines are 0, match at any T2" {
   var events = List<Event>(), now = 0s
   for index in 0..70 {

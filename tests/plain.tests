@@ -176,11 +176,19 @@ pub fn curve(sequence: Sequence, tissue: Tissue, spots: [Spot]) -> List<Signal> 
 // The tolerance that README.md gives, as a share of a tissue's density.
 const tolerance_of_values = 1.0e-9
 
-pub fn expect_match(signals: [Signal], expected: [Signal], density: F64) {
+// What NOTES.md lets the reuse of work add, with a little room for rounding.
+pub const reuse_error = 1.01e-10
+
+pub fn expect_match(
+  signals: [Signal],
+  expected: [Signal],
+  density: F64,
+  tolerance: F64 = tolerance_of_values,
+) {
   expect signals.size == expected.size
   for at, signal in signals {
     error = (signal.x - expected[at].x).hypot(signal.y - expected[at].y)
-    expect error <= tolerance_of_values * density
+    expect error <= tolerance * density
   }
 }
 
