@@ -75,6 +75,26 @@ test "tiny flips add up, though each leaves the magnet very near a pause's stead
   expect_plain_curves(Sequence([nudges, Event.readout(15ms, 1us)]), [Tissue(1s, 1s)], [Spot {}])
 }
 
+test "a repeat goes on until its slowest row has settled, wherever that is" {
+  events = [Event.pulse(0s, 1ms, 90.0), Event.readout(2ms, 1ms), Event.spoiler(4ms, 1ms)]
+  var spots = List.filled(96, Spot {})
+  spots.chunk(each(0..3), 32).fill(Spot { pulse_scale: 0.1 })
+  expect_plain_curves(Sequence([Event.repeat(0s, 200, 20ms, events)]), [Tissue(4s, 2s)], spots)
+}
+
+test "settling changes a value by no more than reuse may, however many repeats share that" {
+  // Each nudge is lost if the magnet is taken to have settled in the pause after it.
+  (flip, pauses) = (0.5.powi(each(20..36)), each(1, 20))
+  var events = List<Event>()
+  for at in 0..pauses {
+    events += [Event.pulse(at * 3us, 1us, flip), Event.repeat(at * 3us + 1us, 2, 1us, [])]
+  }
+
+  (sequence, tissue) = (Sequence(events + [Event.readout(1ms, 1us)]), Tissue(1s, 1s))
+  curve = mri.simulate(sequence, [tissue], steady_tolerance: each(0.001, 0.5)).curve(0).list()
+  plain.expect_match(curve, plain.curve(sequence, tissue, [Spot {}]), 1.0, plain.reuse_error)
+}
+
 test "a sequence with no readouts gives each tissue an empty curve" {
   events: List<Event> = if each(false, true) { [Event.pulse(0s, 1ms, 90.0)] } else { [] }
   expect_plain_curves(Sequence(events), List.filled(200, Tissue(1s, 1s)), [Spot {}])

@@ -120,3 +120,18 @@ test "a tissue waits for its slowest spot, wherever that is among thousands" {
   scan = mri.simulate(Sequence([spoiled(0s, 200, 20ms, 60.0)]), [Tissue(1s, 50ms)], Field(spots))
   expect scan.steady_after(0) == ernst_repetitions(20ms, 30.0, 1s, 0.001)
 }
+
+test "settling in one repeat doesn't sway the note on the next, however fine the tolerance" {
+  // Only the two nudges together take the magnet out of tolerance, and it has no time to relax.
+  tolerance = each(0.001, 1.0e-6, 1.0e-9)
+  (small, large) = (1.0e-5 * tolerance, (1.0 - 0.5e-5) * tolerance)
+  sequence = Sequence([
+    Event.pulse(0s, 1us, small.to_degrees()),
+    Event.repeat(1us, 2, 1us, []),
+    Event.pulse(3us, 1us, large.to_degrees()),
+    Event.repeat(4us, 2, 1us, []),
+  ])
+
+  scan = mri.simulate(sequence, [Tissue(1h, 1h)], steady_tolerance: tolerance)
+  expect scan.steady_after(0, 0) == 0 and scan.steady_after(0, 1) is none
+}
