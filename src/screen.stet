@@ -51,10 +51,13 @@ fn Screen.note(edit self, number: Int, contrast: F64, margin: F64) {
 }
 
 // More than rounding can put between an estimate and the played contrast. It adds up with each
-// event, of which there's at most one in a microsecond, and with each radian that a magnet turns.
+// spot, with each event, of which there's at most one in a microsecond, and with each radian that a
+// magnet turns. Below the smallest normal float, it no longer shrinks with the densities.
 pub fn Screen.margin(self, length: Duration) -> F64 {
-  roundings = 1000.0 + F64(length.micros()) + tau * @fastest_hz * length.float_seconds()
-  (@goal.first.density + @goal.second.density) * 16.0 * F64.epsilon() * roundings
+  radians = tau * @fastest_hz * length.float_seconds()
+  roundings = 1000.0 + F64(@goal.field.spots.size) + F64(length.micros()) + radians
+  densities = max(@goal.first.density + @goal.second.density, F64.smallest_normal())
+  densities * 16.0 * F64.epsilon() * roundings
 }
 
 // Returns the numbers of the combinations that might win, of those added since the last call.

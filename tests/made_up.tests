@@ -4,7 +4,7 @@ import mri { Event, Sequence, Spot, Tissue }
 import random { Rng }
 
 // From 1 µs to about 8 s, with every order of magnitude as likely as the others.
-fn duration(edit rng: Rng) -> Duration { (1 + rng.below(1 << rng.below(24))) * 1us }
+pub fn duration(edit rng: Rng) -> Duration { (1 + rng.below(1 << rng.below(24))) * 1us }
 
 pub fn tissue(edit rng: Rng) -> Tissue {
   Tissue(

@@ -4,6 +4,7 @@
 import mri { Event, Field, Goal, Limits, Sequence, Tissue }
 import random { Rng }
 import /src/estimate { estimate }
+import /src/family { Family }
 import /src/goal { measure }
 import /src/screen { Screen }
 import /src/sweep { estimate_with_pauses }
@@ -73,6 +74,84 @@ test "a sweep of pauses matches an estimate for each period" (seed: u64, is_spoi
       1.0e-12,
     )
   }
+}
+
+// The sequences have to differ only in their periods.
+fn expect_sweep_within_margin(goal: Goal, sequences: [Sequence], readout: Size) {
+  var family = Family(0, sequences[0], readout)
+  for number in 1..sequences.size { expect family.try_add(number, sequences[number], readout) }
+
+  // A member's own margin is at most the family's.
+  for at, contrast in family.estimates(goal) {
+    (_, played) = measure(Goal { ..goal, readout: :index(readout) }, sequences[at])
+    expect contrast.is_near(played, Screen(goal).margin(sequences[at].length))
+  }
+}
+
+test "a sweep is within the screen's margin of the played contrasts" (seed: u64, is_spoiled: Bool) {
+  var rng = random.new(seed)
+  (goal, before) = (any_goal(edit rng), made_up.sequence(edit rng, 1))
+  body = made_up.sequence(edit rng, 1)
+  var events = body.events + [Event.readout(body.length, 1us)]
+  if is_spoiled { events.push(Event.spoiler(body.length + 1us, 1us)) }
+
+  count = 1 + rng.below(1 << rng.below(8))
+  sequences = List.filled_by(2 + rng.below(40), _ => {
+    period = body.length + 1us + made_up.duration(edit rng)
+    Sequence(before.events + [Event.repeat(before.length, count, period, events)])
+  })
+
+  readout = before.readout_count + rng.below(sequences[0].readout_count - before.readout_count)
+  expect_sweep_within_margin(goal, sequences, readout)
+}
+
+test "so is a sweep of tightly packed events, for any magnets and any density" {
+  var events: List<Event> = [Event.pulse(0s, 1us, 25.0, each(0.0, 40.0)), Event.readout(1us, 1us)]
+  if each(false, true) { events.push(Event.spoiler(2us, 1us)) }
+
+  density = each(1.0, 1.0e100, 1.0e-312)
+  slow = Tissue(100h, 100h, density, shift_hz: each(0.0, 10_000.3, 1.234567e13, 1.0e100))
+  goal = Goal { first: slow, second: Tissue(1s, 1s, 0.0), field: Field.spread(100.0, 3) }
+  sequences = [4us, 3us, 7us, 1ms].map(period => Sequence([Event.repeat(0s, 5000, period, events)]))
+  expect_sweep_within_margin(goal, sequences, 4999)
+}
+
+test "and a short sweep over so many spots that adding them up is most of the rounding" {
+  events = [Event.pulse(0s, 1us, 60.0), Event.readout(1us, 1us)]
+  field = Field.spread(0.0, 300_000)
+  goal = Goal { first: Tissue(1s, 1s), second: Tissue(1s, 1s, 0.0), field }
+  sequences = [2us, 3us].map(period => Sequence([Event.repeat(0s, 1, period, events)]))
+  expect_sweep_within_margin(goal, sequences, 0)
+}
+
+fn gradient_echo(period: Duration, start: Duration = 0s) -> Sequence {
+  Sequence([Event.repeat(start, 9, period, [Event.pulse(0s, 1ms, 40.0), Event.readout(2ms, 1ms)])])
+}
+
+test "the screen keeps every winner when only rounding separates the contrasts" (seed: u64) {
+  var rng = random.new(seed)
+  goal = Goal { ..any_goal(edit rng), second: made_up.brisk_tissue(edit rng) }
+
+  // The magnets all but come to rest in each period. A new start makes a new family.
+  sequences =
+    List.filled_by(60, at => gradient_echo(400ms + rng.below(600) * 1ms, at.isqrt() * 1ms))
+
+  var screen = Screen(goal)
+  for number, sequence in sequences { screen.add(number, sequence) }
+
+  finalists = screen.take_finalists()
+  played = sequences.map(sequence => measure(goal, sequence).1)
+  for number, contrast in played {
+    if contrast == played.max() { expect finalists.has(number) }
+  }
+}
+
+test "the screen drops all but the winner when the contrasts are far apart" {
+  goal = Goal { first: Tissue(600ms, 10ms), second: Tissue(950ms, 10ms) }
+  sequences = mri.steps(100ms, 3s, 100ms).map(period => gradient_echo(period))
+  var screen = Screen(goal)
+  for number, sequence in sequences { screen.add(number, sequence) }
+  expect screen.take_finalists() == [sequences.find_max_by(it => measure(goal, it).1) else -1]
 }
 
 // The timings are the inversion time, the echo spacing and the repetition time.
