@@ -1,6 +1,6 @@
 // What the checks on a sequence mean for the scanner that plays it, with every repeat written out.
 
-import ./src/sequence { Event, Sequence }
+import ./src/sequence { Event, Sequence, energy_in }
 
 // Follows `path` down through the repeats, and says whether the event that it ends at is playing at
 // microsecond `time`. Each step of a path is an event's index and the number of a repetition, which
@@ -56,5 +56,51 @@ pub proof fn one_event_plays_at_a_time(
     // The body fits in its period, so only one repetition spans this time.
     prove other[0].1 == repetition
     one_event_plays_at_a_time(repeat.body, path[1..], other[1..], elapsed - repetition * period)
+  }
+}
+
+// No event takes energy back, or makes the total NaN. So a limit on a sequence's energy is also one
+// on each of its pulses and repeats, and on each repetition of those.
+pub proof fn no_energy_is_hidden(sequence: Sequence) {
+  claim sequence.energy >= 0.0
+  claim every event in sequence.events { 0.0 <= energy_in(event) <= sequence.energy }
+  claim every event in sequence.events {
+    if event.action is :repeat(repeat) { repeat.body.energy <= sequence.energy }
+  }
+
+  prove every event in sequence.events { energy_in(event) >= 0.0 } by { takes_energy(event) }
+
+  sum_covers_each(sequence.events)
+  prove every event in sequence.events {
+    if event.action is :repeat(repeat) { repeat.body.energy <= energy_in(event) }
+  } by {
+    takes_energy(event)
+  }
+}
+
+proof fn takes_energy(event: Event) {
+  claim energy_in(event) >= 0.0
+  claim if event.action is :repeat(repeat) { repeat.body.energy <= energy_in(event) }
+
+  if event.action is :repeat(repeat) {
+    prove every inner in repeat.body.events { energy_in(inner) >= 0.0 } by { takes_energy(inner) }
+    sum_covers_each(repeat.body.events)
+    prove F64(repeat.count) >= 1.0
+  }
+}
+
+proof fn sum_covers_each(events: [Event]) {
+  require every event in events { energy_in(event) >= 0.0 }
+  claim events.sum(event => energy_in(event)) >= 0.0
+  claim every one in events { energy_in(one) <= events.sum(event => energy_in(event)) }
+  decreases events.size
+
+  if events.last() is some(last) {
+    earlier = events[..events.size - 1]
+    sum_covers_each(earlier)
+    (before, total) =
+      (earlier.sum(event => energy_in(event)), events.sum(event => energy_in(event)))
+    prove identical(total, before + energy_in(last))
+    prove total >= before and total >= energy_in(last)
   }
 }

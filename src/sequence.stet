@@ -46,6 +46,7 @@ pub type Event {
   pub readonly action: Action,
 }
   claim 0s <= @start < @end
+  claim if @action is :pulse(pulse) { -1.0e100 <= pulse.flip_degrees <= 1.0e100 }
   claim if @action is :repeat(repeat) {
     repeat.count > 0
       and repeat.body.length <= repeat.period
@@ -64,6 +65,9 @@ pub fn Event.pulse(
       and is_in_range(flip_degrees)
       and is_in_range(phase_degrees))
   claim if succeeds { result.spans(at, duration) }
+  claim if succeeds {
+    identical(result.action, :pulse(Pulse { flip_degrees, phase_degrees }))
+  }
 
   if not is_in_range(flip_degrees) or not is_in_range(phase_degrees) { fail :bad_angle }
   timed(at, duration, :pulse(Pulse { flip_degrees, phase_degrees }))
@@ -73,7 +77,7 @@ pub fn Event.pulse(
 // to make a sequence longer.
 pub fn Event.wait(at: Duration, duration: Duration) -> Event fails SequenceError {
   claim succeeds == fits_in_time(at, duration.micros())
-  claim if succeeds { result.spans(at, duration) }
+  claim if succeeds { result.spans(at, duration) and result.action is :wait }
 
   timed(at, duration, :wait)
 }
@@ -81,7 +85,7 @@ pub fn Event.wait(at: Duration, duration: Duration) -> Event fails SequenceError
 // An ideal spoiler gradient, which wipes out x and y and leaves z.
 pub fn Event.spoiler(at: Duration, duration: Duration) -> Event fails SequenceError {
   claim succeeds == fits_in_time(at, duration.micros())
-  claim if succeeds { result.spans(at, duration) }
+  claim if succeeds { result.spans(at, duration) and result.action is :spoiler }
 
   timed(at, duration, :spoiler)
 }
@@ -89,7 +93,7 @@ pub fn Event.spoiler(at: Duration, duration: Duration) -> Event fails SequenceEr
 // Takes one value from each tissue, at its middle.
 pub fn Event.readout(at: Duration, duration: Duration) -> Event fails SequenceError {
   claim succeeds == fits_in_time(at, duration.micros())
-  claim if succeeds { result.spans(at, duration) }
+  claim if succeeds { result.spans(at, duration) and result.action is :readout }
 
   timed(at, duration, :readout)
 }
@@ -135,6 +139,7 @@ pub spec fn Event.spans(self, start: Duration, duration: Duration) -> Bool {
 }
 
 fn timed(start: Duration, duration: Duration, take action: Action) -> Event fails SequenceError {
+  proved require if action is :pulse(pulse) { is_in_range(pulse.flip_degrees) }
   proved require if action is :repeat(repeat) {
     repeat.count > 0
       and repeat.body.length <= repeat.period
@@ -142,7 +147,9 @@ fn timed(start: Duration, duration: Duration, take action: Action) -> Event fail
   }
 
   claim succeeds == fits_in_time(start, duration.micros())
-  claim if succeeds { result.spans(start, duration) }
+  claim if succeeds {
+    result.spans(start, duration) and identical(result.action, old action)
+  }
 
   if start < 0s { fail :negative_start }
 
@@ -174,7 +181,22 @@ internal fn Event.readout_count(self) -> Int {
   Int(@action is :readout)
 }
 
+// The energy of the pulses that are played, found by going down through every repeat. A pulse's
+// field is its area divided by its duration, and its energy is that squared, times the duration.
+pub spec fn energy_in(event: Event) -> F64 {
+  match event.action {
+    :pulse(pulse) => {
+      area = pulse.flip_degrees / degrees_per_microtesla_ms
+      area * area / ((event.end - event.start).float_seconds() * 1000.0)
+    }
+    :repeat(repeat) => F64(repeat.count) * repeat.body.events.sum(inner => energy_in(inner))
+    else => 0.0
+  }
+}
+
 fn Event.energy(self) -> F64 {
+  claim identical(result, energy_in(self))
+
   if @action is :repeat(repeat) { return F64(repeat.count) * repeat.body.energy }
   :pulse(pulse) = @action else return 0.0
   area = pulse.flip_degrees / degrees_per_microtesla_ms
@@ -192,6 +214,7 @@ pub type Sequence {
   claim follow_each_other(@events)
   claim @length == if @events.is_empty() { 0s } else { @events[@events.size - 1].end }
   claim @readout_count == @events.sum(event => readouts_in(event))
+  claim identical(@energy, @events.sum(event => energy_in(event)))
 
 internal fn Sequence.has_repeat(self) -> Bool { @events.any(event => event.action is :repeat(_)) }
 

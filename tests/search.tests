@@ -41,6 +41,12 @@ test "a sequence may take exactly as much energy as the limit, and no more" {
   expect best.timings == [4ms] and best.tally == Tally { too_much_energy: 3, compared: 2 }
 }
 
+test "the energy that's limited is that of every pulse, played one by one" (seed: u64) {
+  var rng = random.new(seed)
+  sequence = made_up.sequence(edit rng)
+  expect sequence.energy.is_near(plain.energy(sequence), 1.0e-9 * sequence.energy)
+}
+
 test "a tie goes to the shorter scan, then to less energy, and then to the first listed" {
   twins = Goal { first: Tissue(1s, 1s), second: Tissue(1s, 1s) }
   best = mri.search(
