@@ -7,7 +7,7 @@ import ./family { Family }
 import ./goal { Goal, measure }
 import ./screen { Screen }
 import ./sequence { Sequence, SequenceError }
-import ./timings { are_allowed, combination, count_combinations, walk }
+import ./timings { Order, Walk, are_allowed, combination, count_combinations, has_choices }
 
 // The most that a suggested sequence may take. Energy is in µT²·ms, and may be infinity.
 pub data Limits { length: Duration, energy: F64 }
@@ -85,10 +85,11 @@ pub fn search(
   count = count_combinations(allowed) else fail SearchError.too_many_combinations
 
   innermost = period_timing(build, allowed, goal, count) else max(allowed.size - 1, 0)
+  order = Order(allowed, count, innermost)
   per_part = count.ceil_div(max_parts)
   parts = parallel.filled_by(count.ceil_div(per_part), part => {
     first = part * per_part
-    search_part(build, allowed, goal, limits, innermost, first, min(per_part, count - first))
+    search_part(build, order, goal, limits, first, min(per_part, count - first))
   })
 
   prove every part in parts { part.are_sound(build, allowed, limits) }
@@ -139,6 +140,8 @@ fn period_timing(
   goal: Goal,
   count: Int,
 ) -> Size? {
+  proved require has_choices(allowed)
+
   var rng = random.new(1)
   for _ in 0..min(count / 256, 32) {
     timings = combination(allowed, rng.below(count))
@@ -160,25 +163,25 @@ fn period_timing(
 // Tries `count` combinations, from position `first` of the walk on.
 fn search_part(
   build: pure fn([Duration]) -> Sequence fails SequenceError,
-  allowed: [List<Duration>],
+  order: Order,
   goal: Goal,
   limits: Limits,
-  innermost: Size,
   first: Int,
   count: Int,
 ) -> Findings fails SequenceError {
-  claim if succeeds { result.are_sound(build, allowed, limits) }
+  claim if succeeds { result.are_sound(build, order.allowed, limits) }
 
-  var found = Findings {}, tally = Tally {}, screen = Screen(goal)
+  var found = Findings {}, tally = Tally {}, screen = Screen(goal), walk = Walk(order, first)
   for start in first..first + count by batch_size {
     end = start + min(batch_size, first + count - start)
-    walk(allowed, innermost, start, end, (number, timings) => {
-      sequence = admit(build, timings, goal, limits, edit tally) else return
-      screen.add(number, sequence)
-    })
+    for position in start..end {
+      walk.move_to(position)
+      sequence = admit(build, walk.timings, goal, limits, edit tally) else continue
+      screen.add(walk.number, sequence)
+    }
 
     for number in screen.take_finalists() {
-      timings = combination(allowed, number)
+      timings = combination(order.allowed, number)
       var recount = Tally {}
       sequence =
         admit(build, timings, goal, limits, edit recount) else panic("it was admitted before")
