@@ -5,6 +5,7 @@ pub module
 
 import ./src/field as fields
 import ./src/goal as goals
+import ./src/plain_search { contest_of }
 import ./src/scan
 import ./src/search as searching
 import ./src/sequence as sequences
@@ -66,6 +67,9 @@ pub fn search(
 
   claim if succeeds { timings.are_allowed(result.timings, allowed) }
   claim if succeeds { identical(result.sequence, build(result.timings)) }
+  claim if succeeds {
+    contest_of(build, allowed, goal, limits).is_counted_by(result.tally)
+  }
 
   searching.search(build, allowed, goal, limits)
 }

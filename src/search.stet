@@ -1,13 +1,18 @@
 // Tries every combination of the allowed timings, and keeps the one with the most contrast. Each
 // is built and screened, and those that might win are played in full.
 
+part proofs/search
+
 import parallel
 import random
 import ./family { Family }
 import ./goal { Goal, measure }
+import ./plain_search { Contest, Verdict, built, contest_of, counts, verdict_on }
 import ./screen { Screen }
 import ./sequence { Sequence, SequenceError }
-import ./timings { Order, Walk, are_allowed, combination, count_combinations, has_choices }
+import ./timings {
+  Order, Walk, are_allowed, combination, count_combinations, has_choices, timings_of,
+}
 
 // The most that a suggested sequence may take. Energy is in µT²·ms, and may be infinity.
 pub data Limits { length: Duration, energy: F64 }
@@ -76,6 +81,13 @@ pub fn search(
 ) -> Suggestion fails SearchError | SequenceError {
   claim if succeeds { result.respects(allowed, limits) }
   claim if succeeds { identical(result.sequence, build(result.timings)) }
+  claim if succeeds {
+    contest_of(build, allowed, goal, limits).is_counted_by(result.tally)
+  }
+
+  claim if fails SearchError.nothing_fits(tally) {
+    contest_of(build, allowed, goal, limits).is_counted_by(tally)
+  }
 
   if not (limits.length >= 0s and limits.energy >= 0.0) { fail SearchError.bad_limits }
   if allowed.find_where(choices => choices.is_empty()) is some(index) {
@@ -83,39 +95,62 @@ pub fn search(
   }
 
   count = count_combinations(allowed) else fail SearchError.too_many_combinations
-
   innermost = period_timing(build, allowed, goal, count) else max(allowed.size - 1, 0)
-  order = Order(allowed, count, innermost)
+  found = try_all(build, Task { order: Order(allowed, count, innermost), goal, limits })
+  best = found.best else fail SearchError.nothing_fits(found.tally)
+  proof unfold built(build, best.timings)
+  Suggestion { ..best, tally: found.tally }
+}
+
+data Task { order: Order, goal: read Goal, limits: Limits }
+
+// Shares the combinations out among the cores.
+fn try_all(build: pure fn([Duration]) -> Sequence fails SequenceError, task: Task) -> Findings
+    fails SequenceError {
+  claim if succeeds {
+    result.cover(task.contest(build), range_list(0, task.order.count))
+  }
+
+  count = task.order.count
   per_part = count.ceil_div(max_parts)
   parts = parallel.filled_by(count.ceil_div(per_part), part => {
     first = part * per_part
-    search_part(build, order, goal, limits, first, min(per_part, count - first))
+    search_part(build, task, first, first + min(per_part, count - first))
   })
 
-  prove every part in parts { part.are_sound(build, allowed, limits) }
+  prove are_parts_of(parts, task.contest(build), task.order.numbers(), per_part)
 
   var found = Findings {}
-  for part in parts {
-    found.tally.add(part.tally)
-    if part.best is some(best) { found.offer(best, part.best_number) }
+  for at, part in parts {
+    spec numbers = task.order.numbers()
+    spec done = min(at * per_part, count)
+
+    invariant found.cover(task.contest(build), numbers[..done])
+
+    spec before = found
+    found.add(part)
+    proof parts_join(
+      before,
+      part,
+      found,
+      task.contest(build),
+      numbers,
+      done,
+      min(done + per_part, count),
+    )
   }
 
-  best = found.best else fail SearchError.nothing_fits(found.tally)
-  Suggestion { ..best, tally: found.tally }
+  proof any_order_covers_alike(found, task.contest(build), task.order.numbers())
+  found
 }
 
 type Findings { best: Suggestion? = none, best_number: Int = 0, tally: Tally = Tally {} }
 
-spec fn Findings.are_sound(
-  self,
-  build: pure fn([Duration]) -> Sequence fails SequenceError,
-  allowed: [List<Duration>],
-  limits: Limits,
-) -> Bool {
-  best = @best else return true
-  best.respects(allowed, limits)
-    and build(best.timings) returns built
-    and identical(best.sequence, built)
+fn Findings.add(edit self, other: Findings) {
+  claim @joins(old self, other)
+
+  @tally.add(other.tally)
+  if other.best is some(best) { @offer(best, other.best_number) }
 }
 
 fn Findings.offer(edit self, take candidate: Suggestion, number: Int) {
@@ -160,34 +195,49 @@ fn period_timing(
   none
 }
 
-// Tries `count` combinations, from position `first` of the walk on.
+// Tries the combinations from position `first` of the order until just before `last`.
 fn search_part(
   build: pure fn([Duration]) -> Sequence fails SequenceError,
-  order: Order,
-  goal: Goal,
-  limits: Limits,
+  task: Task,
   first: Int,
-  count: Int,
+  last: Int,
 ) -> Findings fails SequenceError {
-  claim if succeeds { result.are_sound(build, order.allowed, limits) }
+  spec numbers = task.order.numbers()
 
-  var found = Findings {}, tally = Tally {}, screen = Screen(goal), walk = Walk(order, first)
-  for start in first..first + count by batch_size {
-    end = start + min(batch_size, first + count - start)
+  require 0 <= first < last <= task.order.count
+  claim if succeeds { result.cover(task.contest(build), numbers[first..last]) }
+
+  var found = Findings {}, tally = Tally {}, screen = Screen(task.goal)
+  var walk = Walk(task.order, first), start = first
+  while start < last {
+    invariant first <= start <= last and identical(walk.order, task.order)
+    invariant counts(tally, task.contest(build).verdicts(numbers[first..start]))
+    invariant found.are_from(task.contest(build))
+
+    end = start + min(batch_size, last - start)
     for position in start..end {
+      invariant identical(walk.order, task.order)
+      invariant counts(tally, task.contest(build).verdicts(numbers[first..position]))
+
       walk.move_to(position)
-      sequence = admit(build, walk.timings, goal, limits, edit tally) else continue
-      screen.add(walk.number, sequence)
+      spec before = tally
+      admitted = admit(build, walk.timings, task, edit tally)
+      proof counts_one_more(before, tally, task.contest(build), numbers, first, position)
+      if take admitted is some(sequence) { screen.add(walk.number, sequence) }
     }
 
     for number in screen.take_finalists() {
-      timings = combination(order.allowed, number)
+      invariant found.are_from(task.contest(build))
+
+      if number >= task.order.count { panic("the screen keeps only what it was given") }
+      timings = combination(task.order.allowed, number)
       var recount = Tally {}
-      sequence =
-        admit(build, timings, goal, limits, edit recount) else panic("it was admitted before")
-      (readout, contrast) = measure(goal, sequence)
+      sequence = admit(build, timings, task, edit recount) else panic("it was admitted before")
+      (readout, contrast) = measure(task.goal, sequence)
       found.offer(Suggestion { timings, sequence, contrast, readout }, number)
     }
+
+    start = end
   }
 
   Findings { ..found, tally }
@@ -197,10 +247,22 @@ fn search_part(
 inline fn admit(
   build: pure fn([Duration]) -> Sequence fails SequenceError,
   timings: [Duration],
-  goal: Goal,
-  limits: Limits,
+  task: Task,
   edit tally: Tally,
 ) -> Sequence? fails SequenceError {
+  claim if succeeds {
+    tally.has_one_more(old tally, task.verdict(built(build, timings)))
+  }
+
+  claim if succeeds {
+    (result is not none) == (task.verdict(built(build, timings)) is :compared)
+  }
+
+  claim if succeeds and result is some(sequence) {
+    identical(built(build, timings), some(sequence)) and identical(sequence, build(timings))
+  }
+
+  proof unfold built(build, timings)
   sequence = build(timings) catch problem {
     // The other problems are to be expected of some timings. This one is a mistake in `build`.
     if problem is :bad_angle { fail problem }
@@ -208,11 +270,11 @@ inline fn admit(
     return none
   }
 
-  if sequence.length > limits.length {
+  if sequence.length > task.limits.length {
     tally.too_long += 1
-  } else if not (sequence.energy <= limits.energy) {
+  } else if not (sequence.energy <= task.limits.energy) {
     tally.too_much_energy += 1
-  } else if not goal.readout.is_in(sequence) {
+  } else if not task.goal.readout.is_in(sequence) {
     tally.no_readout += 1
   } else {
     tally.compared += 1

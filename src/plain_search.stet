@@ -1,0 +1,83 @@
+// A plain search, which only the claims use. It builds every combination in order, and judges each
+// by itself.
+
+import ./goal { Goal }
+import ./search { Limits, Tally }
+import ./sequence { Sequence, SequenceError }
+import ./timings { count_of, timings_of }
+
+pub spec data Contest {
+  // For each combination, by its number. It's none if the builder fails.
+  sequences: List<Sequence?>,
+  allowed: List<List<Duration>>,
+  goal: Goal,
+  limits: Limits,
+}
+
+pub spec fn contest_of(
+  build: pure fn([Duration]) -> Sequence fails SequenceError,
+  allowed: [List<Duration>],
+  goal: Goal,
+  limits: Limits,
+) -> Contest {
+  opaque
+
+  claim result.allowed == allowed
+    and identical(result.goal, goal)
+    and identical(result.limits, limits)
+  claim result.sequences.size == count_of(allowed)
+  claim every number, sequence in result.sequences {
+    identical(sequence, built(build, timings_of(allowed, number)))
+  }
+
+  numbers = range_list(0, count_of(allowed))
+  Contest {
+    sequences: numbers.map(it => built(build, timings_of(allowed, it))),
+    allowed,
+    goal,
+    limits,
+  }
+}
+
+pub spec fn built(
+  build: pure fn([Duration]) -> Sequence fails SequenceError,
+  timings: [Duration],
+) -> Sequence? {
+  opaque
+
+  if timings.size > Size.max_items() or not (build(timings) returns _) { return none }
+  some(build(timings)) catch _ { none }
+}
+
+pub type Verdict = invalid | too_long | too_much_energy | no_readout | compared
+
+pub spec fn verdict_on(made: Sequence?, goal: Goal, limits: Limits) -> Verdict {
+  sequence = made else return :invalid
+  if sequence.length > limits.length { return :too_long }
+  if not (sequence.energy <= limits.energy) { return :too_much_energy }
+
+  needed = if goal.readout is :index(index) { index + 1 } else { 1 }
+  if sequence.readout_count < needed { :no_readout } else { :compared }
+}
+
+pub spec fn Contest.verdict(self, number: Int) -> Verdict {
+  made = @sequences.get(number) else return :invalid
+  verdict_on(made, @goal, @limits)
+}
+
+pub spec fn Contest.verdicts(self, numbers: [Int]) -> [Verdict] {
+  numbers.map(number => @verdict(number))
+}
+
+// Whether the tally counts each combination once, under its verdict.
+pub spec fn Contest.is_counted_by(self, tally: Tally) -> Bool {
+  counts(tally, @verdicts(range_list(0, @sequences.size)))
+}
+
+pub spec fn counts(tally: Tally, verdicts: [Verdict]) -> Bool {
+  tally.invalid == verdicts.count_of(:invalid)
+    and tally.too_long == verdicts.count_of(:too_long)
+    and tally.too_much_energy == verdicts.count_of(:too_much_energy)
+    and tally.no_readout == verdicts.count_of(:no_readout)
+    and tally.compared == verdicts.count_of(:compared)
+}
