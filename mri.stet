@@ -71,6 +71,10 @@ pub fn search(
     contest_of(build, allowed, goal, limits).is_counted_by(result.tally)
   }
 
+  claim if succeeds and searching.estimates_hold(build, allowed, goal, limits) {
+    contest_of(build, allowed, goal, limits).is_won_by(result)
+  }
+
   searching.search(build, allowed, goal, limits)
 }
 

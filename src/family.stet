@@ -21,6 +21,9 @@ pub type Family {
 }
 
 pub fn Family.new(number: Int, take sequence: Sequence, readout: Int) -> Family {
+  claim result.members.size == 1 and result.members[0].number == number
+  claim result.length == (old sequence).length
+
   var event = 0, readouts = sequence.events[0].readout_count()
   while readouts <= readout {
     event += 1
@@ -40,6 +43,13 @@ pub fn Family.new(number: Int, take sequence: Sequence, readout: Int) -> Family 
 
 // Returns false if the sequence doesn't belong.
 pub fn Family.try_add(edit self, number: Int, sequence: Sequence, readout: Int) -> Bool {
+  claim if not result { identical(self, old self) }
+  claim if result {
+    @members.last() is some(last) and last.number == number and @members == old @members + [last]
+  }
+
+  claim if result { @length >= old @length and @length >= sequence.length }
+
   if readout != @readout { return false }
 
   period = @period_of(sequence) else return false
@@ -63,6 +73,8 @@ pub fn Family.period_of(self, sequence: Sequence) -> Duration? {
 
 // An estimate of each member's contrast.
 pub fn Family.estimates(self, goal: Goal) -> List<F64> {
+  claim result.size == @members.size
+
   if @members.size == 1 { return [estimate(goal, @sequence, @readout)] }
 
   pauses = @members.map(member => (member.period - @period).float_seconds())

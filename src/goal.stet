@@ -43,6 +43,18 @@ pub fn measure(goal: Goal, sequence: Sequence) -> (Size, F64) {
   (index, contrast_at(signals, index))
 }
 
+// What `measure` gives, for claims. It's NaN if that wouldn't return.
+pub spec fn played_contrast(goal: Goal, sequence: Sequence) -> F64 {
+  opaque
+
+  try_measure(goal, sequence) else F64.nan()
+}
+
+// To a proof, this is none if it doesn't return.
+fn try_measure(goal: Goal, sequence: Sequence) -> F64? {
+  if goal.readout.is_in(sequence) { measure(goal, sequence).1 } else { none }
+}
+
 fn strongest(signals: [Signal]) -> Int {
   contrasts = List.filled_by(signals.size / 2, at => contrast_at(signals, at))
   contrasts.find_max_by(contrast => contrast) else panic("there's a readout")

@@ -1,8 +1,8 @@
 // A plain search, which only the claims use. It builds every combination in order, and judges each
 // by itself.
 
-import ./goal { Goal }
-import ./search { Limits, Tally }
+import ./goal { Goal, played_contrast }
+import ./search { Limits, Suggestion, Tally }
 import ./sequence { Sequence, SequenceError }
 import ./timings { count_of, timings_of }
 
@@ -80,4 +80,41 @@ pub spec fn counts(tally: Tally, verdicts: [Verdict]) -> Bool {
     and tally.too_much_energy == verdicts.count_of(:too_much_energy)
     and tally.no_readout == verdicts.count_of(:no_readout)
     and tally.compared == verdicts.count_of(:compared)
+}
+
+// A combination's contrast when it's played in full. It's NaN if that isn't fit to be compared.
+pub spec fn Contest.contrast(self, number: Int) -> F64 {
+  some(some(sequence)) = @sequences.get(number) else return F64.nan()
+  if @verdict(number) is :compared { played_contrast(@goal, sequence) } else { F64.nan() }
+}
+
+pub spec fn Contest.has_no_nan(self) -> Bool {
+  every number in 0..@sequences.size {
+    if @verdict(number) is :compared { not @contrast(number).is_nan() }
+  }
+}
+
+// More contrast wins, then a shorter scan, then less energy, and then the first listed.
+pub spec fn Contest.beats(self, number: Int, other: Int) -> Bool {
+  some(some(ours)) = @sequences.get(number) else return false
+  some(some(theirs)) = @sequences.get(other) else return false
+  is_thriftier = ours.energy < theirs.energy or (ours.energy == theirs.energy and number < other)
+  wins_tie = ours.length < theirs.length or (ours.length == theirs.length and is_thriftier)
+  @contrast(number) > @contrast(other) or (@contrast(number) == @contrast(other) and wins_tie)
+}
+
+pub spec fn Contest.is_won_by(self, suggestion: Suggestion) -> Bool {
+  any winner in 0..@sequences.size {
+    @has_entry(winner, suggestion)
+      and every other in 0..@sequences.size { not @beats(other, winner) }
+  }
+}
+
+// Whether the suggestion is this combination, and that's fit to be compared.
+pub spec fn Contest.has_entry(self, number: Int, suggestion: Suggestion) -> Bool {
+  0 <= number < @sequences.size
+    and @verdict(number) is :compared
+    and suggestion.timings == timings_of(@allowed, number)
+    and identical(@sequences[number], some(suggestion.sequence))
+    and identical(suggestion.contrast, @contrast(number))
 }

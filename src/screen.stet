@@ -3,24 +3,61 @@
 
 import math { tau }
 import ./family { Family }
-import ./goal { Goal }
+import ./goal { Goal, played_contrast }
 import ./sequence { Sequence }
 
 // A combination's number, and the most contrast that it might have.
 data Contender { number: Int, ceiling: F64 }
 
 pub type Screen {
-  goal: read Goal,
+  pub readonly goal: read Goal,
   // No magnet turns faster.
   fastest_hz: F64,
   // Some combination is sure to have this much contrast.
-  floor: F64 = 0.0,
+  floor: F64 = -F64.infinity(),
   contenders: List<Contender> = [],
   // The latest combinations, which haven't been estimated yet.
   family: Family? = none,
+  // The contrast that each combination so far would have if it were played, and the most of those.
+  pub readonly played: ProofOnly<SpecMap<Int, F64>> = proof_only(SpecMap<Int, F64>()),
+  pub readonly most: ProofOnly<F64> = proof_only(-F64.infinity()),
+  // Whether each estimate so far was within the margin of its played contrast.
+  pub readonly estimates_held: ProofOnly<Bool> = proof_only(true),
+}
+  claim not @most.is_nan() and every _, contrast in @played { not (contrast > @most) }
+  claim if @estimates_held { @floor <= @most }
+  claim if @family is some(family) {
+    every it in family.members { @played.has(it.number) }
+  }
+  claim every it in @contenders {
+    @played.has(it.number) and if @estimates_held { not (it.ceiling < @played[it.number]) }
+  }
+
+// Whether a combination has been added, and neither dropped nor returned as a finalist.
+pub spec fn Screen.holds(self, number: Int) -> Bool {
+  opaque
+
+  (any it in @contenders { it.number == number })
+    or (@family is some(family) and any it in family.members { it.number == number })
+}
+
+// Whether another combination has more contrast. If an estimate was off, the screen may be wrong.
+pub spec fn Screen.may_drop(self, number: Int) -> Bool {
+  not @estimates_held or (@played.has(number) and not (@played[number] >= @most))
+}
+
+// Whether it knows of the same combinations as before, and only trusts its estimates if it did.
+pub spec fn Screen.continues(self, before: Screen) -> Bool {
+  identical(@goal, before.goal)
+    and identical(@played, before.played)
+    and identical(@most, before.most)
+    and if @estimates_held { before.estimates_held }
 }
 
 pub fn Screen.new(goal: Goal) -> Screen {
+  claim identical(result.goal, goal) and result.estimates_held and result.most == -F64.infinity()
+  claim every number: Int { not result.played.has(number) }
+
   shift_hz = max(goal.first.shift_hz.abs(), goal.second.shift_hz.abs())
   spot = goal.field.spots.max_by(spot => spot.offset_hz.abs()) else panic("a field has spots")
   Screen { goal, fastest_hz: shift_hz + spot.offset_hz.abs() }
@@ -28,6 +65,23 @@ pub fn Screen.new(goal: Goal) -> Screen {
 
 // The sequence has to have the goal's readout.
 pub fn Screen.add(edit self, number: Int, take sequence: Sequence) {
+  spec contrast = played_contrast(old @goal, old sequence)
+
+  proved require if @played.get(number) is some(known) { identical(known, contrast) }
+  claim identical(@goal, old @goal)
+    and identical(@played, (old @played).with_entry(number, contrast))
+  claim identical(@most, if contrast > old @most { contrast } else { old @most })
+  claim if @estimates_held { old @estimates_held }
+  claim @holds(number)
+  claim every other: Int {
+    if (old self).holds(other) { @holds(other) or @may_drop(other) }
+  }
+
+  (@played, @most) = (
+    proof_only(@played.with_entry(number, contrast)),
+    proof_only(if contrast > @most { contrast } else { @most }),
+  )
+
   // With no repeat to skip over, an estimate would take as long as playing does.
   if @goal.readout.index_in(sequence) is some(readout) and sequence.has_repeat() {
     if edit @family is some(family) and family.try_add(number, sequence, readout) { return }
@@ -39,12 +93,35 @@ pub fn Screen.add(edit self, number: Int, take sequence: Sequence) {
 }
 
 fn Screen.estimate_family(edit self) {
+  claim @continues(old self) and @family is none
+  claim every number: Int {
+    if (old self).holds(number) { @holds(number) or @may_drop(number) }
+  }
+
   family = @family.take() else return
   margin = @margin(family.length)
-  for at, contrast in family.estimates(@goal) { @note(family.members[at].number, contrast, margin) }
+
+  // The margin is named again here, so that a proof would fail if the code used a narrower one.
+  spec allowed = @margin(family.length)
+  for at, contrast in family.estimates(@goal) {
+    invariant @continues(old self) and @family is none
+    invariant every it in old @contenders { @holds(it.number) }
+    invariant every it in family.members[..at] { @holds(it.number) or @may_drop(it.number) }
+
+    number = family.members[at].number
+    @estimates_held = proof_only(@estimates_held and is_within(@played[number], contrast, allowed))
+    @note(number, contrast, margin)
+  }
+}
+
+spec fn is_within(played: F64, estimate: F64, margin: F64) -> Bool {
+  estimate - margin <= played <= estimate + margin
 }
 
 fn Screen.note(edit self, number: Int, contrast: F64, margin: F64) {
+  proved require @played.has(number)
+  proved require if @estimates_held { is_within(@played[number], contrast, margin) }
+
   if contrast + margin < @floor { return }
   @contenders.push(Contender { number, ceiling: contrast + margin })
   if contrast - margin > @floor { @floor = contrast - margin }
@@ -62,6 +139,11 @@ pub fn Screen.margin(self, length: Duration) -> F64 {
 
 // Returns the numbers of the combinations that might win, of those added since the last call.
 pub fn Screen.take_finalists(edit self) -> List<Int> {
+  claim @continues(old self) and every number in result { @played.has(number) }
+  claim every number: Int {
+    if (old self).holds(number) { result.has(number) or @may_drop(number) }
+  }
+
   // In a small search, each combination may have a screen to itself.
   if @contenders.is_empty() and @family is some(family) and family.members is [only] {
     number = only.number

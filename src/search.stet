@@ -6,7 +6,7 @@ part proofs/search
 import parallel
 import random
 import ./family { Family }
-import ./goal { Goal, measure }
+import ./goal { Goal, measure, played_contrast }
 import ./plain_search { Contest, Verdict, built, contest_of, counts, verdict_on }
 import ./screen { Screen }
 import ./sequence { Sequence, SequenceError }
@@ -89,20 +89,63 @@ pub fn search(
     contest_of(build, allowed, goal, limits).is_counted_by(tally)
   }
 
-  if not (limits.length >= 0s and limits.energy >= 0.0) { fail SearchError.bad_limits }
-  if allowed.find_where(choices => choices.is_empty()) is some(index) {
-    fail SearchError.no_choices(index)
+  claim if succeeds {
+    identical(result.contrast, played_contrast(goal, result.sequence))
   }
 
-  count = count_combinations(allowed) else fail SearchError.too_many_combinations
-  innermost = period_timing(build, allowed, goal, count) else max(allowed.size - 1, 0)
-  found = try_all(build, Task { order: Order(allowed, count, innermost), goal, limits })
+  claim if estimates_hold(build, allowed, goal, limits) {
+    if succeeds { contest_of(build, allowed, goal, limits).is_won_by(result) }
+  }
+
+  claim if estimates_hold(build, allowed, goal, limits) {
+    if fails SearchError.nothing_fits(tally) { tally.compared == 0 }
+  }
+
+  task = Task(build, allowed, goal, limits)
+  found = try_all(build, task)
+  proof finds_the_winner(found, task.contest(build))
   best = found.best else fail SearchError.nothing_fits(found.tally)
   proof unfold built(build, best.timings)
   Suggestion { ..best, tally: found.tally }
 }
 
+// What the proofs take for granted about the arithmetic, which is only tested: each estimate that
+// this search makes is within the screen's margin of the played contrast, and none of those is NaN.
+pub spec fn estimates_hold(
+  build: pure fn([Duration]) -> Sequence fails SequenceError,
+  allowed: [List<Duration>],
+  goal: Goal,
+  limits: Limits,
+) -> Bool {
+  contest_of(build, allowed, goal, limits).has_no_nan()
+    and Task(build, allowed, goal, limits) returns task
+    and try_all(build, task) returns found
+    and found.estimates_held
+}
+
 data Task { order: Order, goal: read Goal, limits: Limits }
+
+fn Task.new(
+  build: pure fn([Duration]) -> Sequence fails SequenceError,
+  allowed: [List<Duration>],
+  goal: Goal,
+  limits: Limits,
+) -> Task fails SearchError {
+  claim if succeeds {
+    result.order.allowed == allowed
+      and identical(result.goal, goal)
+      and identical(result.limits, limits)
+  }
+
+  claim never fails :nothing_fits(_)
+
+  if not (limits.length >= 0s and limits.energy >= 0.0) { fail :bad_limits }
+  if allowed.find_where(choices => choices.is_empty()) is some(index) { fail :no_choices(index) }
+
+  count = count_combinations(allowed) else fail :too_many_combinations
+  innermost = period_timing(build, allowed, goal, count) else max(allowed.size - 1, 0)
+  Task { order: Order(allowed, count, innermost), goal, limits }
+}
 
 // Shares the combinations out among the cores.
 fn try_all(build: pure fn([Duration]) -> Sequence fails SequenceError, task: Task) -> Findings
@@ -144,16 +187,25 @@ fn try_all(build: pure fn([Duration]) -> Sequence fails SequenceError, task: Tas
   found
 }
 
-type Findings { best: Suggestion? = none, best_number: Int = 0, tally: Tally = Tally {} }
+type Findings {
+  best: Suggestion? = none,
+  best_number: Int = 0,
+  tally: Tally = Tally {},
+  estimates_held: ProofOnly<Bool> = proof_only(true),
+}
 
 fn Findings.add(edit self, other: Findings) {
   claim @joins(old self, other)
 
   @tally.add(other.tally)
+  @estimates_held = proof_only(@estimates_held and other.estimates_held)
   if other.best is some(best) { @offer(best, other.best_number) }
 }
 
 fn Findings.offer(edit self, take candidate: Suggestion, number: Int) {
+  claim @has_better_of(old self, some(old candidate), number)
+  claim @tally == old @tally and @estimates_held == old @estimates_held
+
   if @best is some(best) and not candidate.beats(best, is_earlier: number < @best_number) { return }
   (@best, @best_number) = (candidate, number)
 }
@@ -212,35 +264,62 @@ fn search_part(
   while start < last {
     invariant first <= start <= last and identical(walk.order, task.order)
     invariant counts(tally, task.contest(build).verdicts(numbers[first..start]))
-    invariant found.are_from(task.contest(build))
+    invariant knows(screen, task.contest(build)) and found.are_from(task.contest(build))
+    invariant loses_none(found, screen.estimates_held, task.contest(build), numbers[first..start])
 
     end = start + min(batch_size, last - start)
+    spec held = screen.estimates_held
     for position in start..end {
-      invariant identical(walk.order, task.order)
+      invariant identical(walk.order, task.order) and if screen.estimates_held { held }
       invariant counts(tally, task.contest(build).verdicts(numbers[first..position]))
+      invariant knows(screen, task.contest(build))
+      invariant holds_leaders(screen, task.contest(build), numbers[start..position])
 
       walk.move_to(position)
-      spec before = tally
+      spec (counted, screened) = (tally, screen)
       admitted = admit(build, walk.timings, task, edit tally)
-      proof counts_one_more(before, tally, task.contest(build), numbers, first, position)
+      proof counts_one_more(counted, tally, task.contest(build), numbers, first, position)
       if take admitted is some(sequence) { screen.add(walk.number, sequence) }
+      proof holds_one_more(screened, screen, task.contest(build), numbers, start, position)
     }
 
-    for number in screen.take_finalists() {
+    spec screened = screen
+    finalists = screen.take_finalists()
+    proof leaders_are_finalists(
+      screened,
+      screen,
+      finalists,
+      task.contest(build),
+      numbers[start..end],
+    )
+    for at, number in finalists {
       invariant found.are_from(task.contest(build))
+      invariant loses_none(found, held, task.contest(build), numbers[first..start])
+      invariant loses_none(found, true, task.contest(build), finalists[..at])
 
-      if number >= task.order.count { panic("the screen keeps only what it was given") }
       timings = combination(task.order.allowed, number)
       var recount = Tally {}
       sequence = admit(build, timings, task, edit recount) else panic("it was admitted before")
       (readout, contrast) = measure(task.goal, sequence)
+      proof unfold played_contrast(task.goal, sequence)
       found.offer(Suggestion { timings, sequence, contrast, readout }, number)
     }
 
+    proof batch_is_done(
+      found,
+      held,
+      screen.estimates_held,
+      finalists,
+      task.contest(build),
+      numbers,
+      first,
+      start,
+      end,
+    )
     start = end
   }
 
-  Findings { ..found, tally }
+  Findings { ..found, tally, estimates_held: screen.estimates_held }
 }
 
 // Counts one combination, and returns its sequence if that's fit to be compared.

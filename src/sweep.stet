@@ -23,6 +23,8 @@ pub fn estimate_with_pauses(
   readout: Int,
   pauses: [F64],
 ) -> List<F64> {
+  claim result.size == pauses.size
+
   (plan, group) = (Plan(sequence), Group([goal.first, goal.second], 2))
   tissues = TissueFactors(plan, group.rates)
 

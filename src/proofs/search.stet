@@ -35,24 +35,139 @@ spec fn Tally.has_one_more(self, before: Tally, verdict: Verdict) -> Bool {
 
 // Whether these are the findings for the combinations with these numbers.
 spec fn Findings.cover(self, contest: Contest, numbers: [Int]) -> Bool {
-  counts(@tally, contest.verdicts(numbers)) and @are_from(contest)
+  counts(@tally, contest.verdicts(numbers))
+    and @are_from(contest)
+    and loses_none(self, @estimates_held, contest, numbers)
 }
 
-// Whether the best so far is the combination that its number says, and is fit to be compared.
 spec fn Findings.are_from(self, contest: Contest) -> Bool {
   best = @best else return true
-  0 <= @best_number < contest.sequences.size
-    and contest.verdict(@best_number) is :compared
-    and best.timings == timings_of(contest.allowed, @best_number)
-    and identical(contest.sequences[@best_number], some(best.sequence))
+  contest.has_entry(@best_number, best)
+}
+
+// The most contrast of the combinations before `end`.
+spec fn most_contrast(contest: Contest, end: Int) -> F64 {
+  opaque
+
+  claim not result.is_nan() and every number in 0..end { not (contest.contrast(number) > result) }
+  claim result == -F64.infinity() or any number in 0..end { contest.contrast(number) == result }
+  decreases max(end, 0)
+
+  if end <= 0 { return -F64.infinity() }
+  earlier = most_contrast(contest, end - 1)
+  if contest.contrast(end - 1) > earlier { contest.contrast(end - 1) } else { earlier }
+}
+
+// The leaders tie for the most contrast. Only they have to get past the screen.
+spec fn is_leader(contest: Contest, number: Int) -> Bool {
+  contest.contrast(number) >= most_contrast(contest, contest.sequences.size)
+}
+
+// If the estimates held, no leader among these numbers beats the best that was found.
+spec fn loses_none(
+  found: Findings,
+  estimates_held: Bool,
+  contest: Contest,
+  numbers: [Int],
+) -> Bool {
+  not (estimates_held and contest.has_no_nan()) or every number in numbers {
+    if is_leader(contest, number) {
+      found.best is not none and not contest.beats(number, found.best_number)
+    }
+  }
+}
+
+// Whether all that the screen was given are combinations that are fit to be compared.
+spec fn knows(screen: Screen, contest: Contest) -> Bool {
+  identical(screen.goal, contest.goal)
+    and screen.most <= most_contrast(contest, contest.sequences.size)
+    and every number, contrast in screen.played {
+      contest.verdict(number) is :compared and identical(contrast, contest.contrast(number))
+    }
+}
+
+spec fn holds_leaders(screen: Screen, contest: Contest, numbers: [Int]) -> Bool {
+  not screen.estimates_held or every number in numbers {
+    if is_leader(contest, number) { screen.holds(number) }
+  }
+}
+
+proof fn holds_one_more(
+  before: Screen,
+  after: Screen,
+  contest: Contest,
+  numbers: [Int],
+  start: Int,
+  position: Int,
+) {
+  require 0 <= start <= position < numbers.size, knows(after, contest)
+  require holds_leaders(before, contest, numbers[start..position])
+  require if after.estimates_held { before.estimates_held }
+  require every other: Int {
+    if before.holds(other) { after.holds(other) or after.may_drop(other) }
+  }
+
+  require if contest.verdict(numbers[position]) is :compared { after.holds(numbers[position]) }
+  claim holds_leaders(after, contest, numbers[start..position + 1])
+}
+
+spec fn has_leaders(finalists: [Int], contest: Contest, numbers: [Int]) -> Bool {
+  every number in numbers {
+    if is_leader(contest, number) { finalists.has(number) }
+  }
+}
+
+proof fn leaders_are_finalists(
+  before: Screen,
+  after: Screen,
+  finalists: [Int],
+  contest: Contest,
+  numbers: [Int],
+) {
+  require knows(before, contest), holds_leaders(before, contest, numbers), after.continues(before)
+  require every number: Int {
+    if before.holds(number) { finalists.has(number) or after.may_drop(number) }
+  }
+
+  claim knows(after, contest)
+  claim if after.estimates_held { has_leaders(finalists, contest, numbers) }
+}
+
+proof fn batch_is_done(
+  found: Findings,
+  had_held: Bool,
+  has_held: Bool,
+  finalists: [Int],
+  contest: Contest,
+  numbers: [Int],
+  first: Int,
+  start: Int,
+  end: Int,
+) {
+  require 0 <= first <= start <= end <= numbers.size
+  require if has_held {
+    had_held and has_leaders(finalists, contest, numbers[start..end])
+  }
+
+  require loses_none(found, had_held, contest, numbers[first..start]),
+    loses_none(found, true, contest, finalists)
+  claim loses_none(found, has_held, contest, numbers[first..end])
 }
 
 spec fn Findings.joins(self, a: Findings, b: Findings) -> Bool {
-  @tally.is_sum_of(a.tally, b.tally) and (@has_best_of(a) or @has_best_of(b))
+  @tally.is_sum_of(a.tally, b.tally)
+    and @has_better_of(a, b.best, b.best_number)
+    and @estimates_held == (a.estimates_held and b.estimates_held)
 }
 
-spec fn Findings.has_best_of(self, other: Findings) -> Bool {
-  identical(@best, other.best) and @best_number == other.best_number
+spec fn Findings.has_better_of(self, before: Findings, other: Suggestion?, number: Int) -> Bool {
+  is_better = other is some(candidate)
+    and if before.best is some(best) { candidate.beats(best, number < before.best_number) }
+  if is_better {
+    identical(@best, other) and @best_number == number
+  } else {
+    identical(@best, before.best) and @best_number == before.best_number
+  }
 }
 
 spec fn are_parts_of(parts: [Findings], contest: Contest, numbers: [Int], per_part: Int) -> Bool {
@@ -101,4 +216,16 @@ proof fn any_order_covers_alike(found: Findings, contest: Contest, numbers: [Int
   } by {
     permutation_count_of(contest.verdicts(numbers), contest.verdicts(in_order), verdict)
   }
+}
+
+proof fn finds_the_winner(found: Findings, contest: Contest) {
+  spec is_sound = found.estimates_held and contest.has_no_nan()
+
+  require found.cover(contest, range_list(0, contest.sequences.size))
+
+  claim if is_sound and found.best is some(best) {
+    contest.is_won_by(Suggestion { ..best, tally: found.tally })
+  }
+
+  claim if is_sound and found.best is none { found.tally.compared == 0 }
 }
