@@ -1,6 +1,12 @@
-// What the checks on a sequence mean for the scanner that plays it, with every repeat written out.
+// What the package's claims mean for a scanner that plays a sequence, with every repeat written
+// out, and for a caller who searches with a builder of their own.
 
-import ./src/sequence { Event, Sequence, energy_in }
+import ./mri { Goal, Limits, SearchError, Suggestion }
+import ./src/goal { played_contrast }
+import ./src/plain_search { built, contest_of, has_good_angles, verdict_on }
+import ./src/search { estimates_hold }
+import ./src/sequence { Event, Sequence, SequenceError, energy_in }
+import ./src/timings { are_allowed, count_of, has_choices, number_of }
 
 // Follows `path` down through the repeats, and says whether the event that it ends at is playing at
 // microsecond `time`. Each step of a path is an event's index and the number of a repetition, which
@@ -103,4 +109,66 @@ proof fn sum_covers_each(events: [Event]) {
     prove identical(total, before + energy_in(last))
     prove total >= before and total >= energy_in(last)
   }
+}
+
+// A function's claims are proved for the builders that it's passed. The prover knows nothing of one
+// that's stored in a value, so what holds for this one holds for all.
+pub data AnyBuilder { build: fn([Duration]) -> Sequence fails SequenceError }
+
+pub fn search_with(
+  builder: AnyBuilder,
+  allowed: [List<Duration>],
+  goal: Goal,
+  limits: Limits,
+  rival: [Duration],
+) -> Suggestion {
+  search_against(builder.build, allowed, goal, limits, rival)
+}
+
+// `rival` stands for any timings that the caller might have preferred.
+fn search_against(
+  build: pure fn([Duration]) -> Sequence fails SequenceError,
+  allowed: [List<Duration>],
+  goal: Goal,
+  limits: Limits,
+  rival: [Duration],
+) -> Suggestion {
+  claim if succeeds {
+    result.sequence.length <= limits.length and result.sequence.energy <= limits.energy
+  }
+
+  claim if succeeds { are_allowed(result.timings, allowed) }
+  claim if succeeds { identical(result.sequence, build(result.timings)) }
+  claim if succeeds {
+    identical(result.contrast, played_contrast(goal, result.sequence))
+  }
+
+  claim if succeeds {
+    contest_of(build, allowed, goal, limits).is_counted_by(result.tally)
+  }
+
+  // Timings that I allowed, and that are within my limits, never give more contrast. Nor am I told
+  // that nothing fits.
+  claim if estimates_hold(build, allowed, goal, limits)
+      and are_allowed(rival, allowed)
+      and built(build, rival) is some(sequence)
+      and sequence.length <= limits.length
+      and sequence.energy <= limits.energy
+      and sequence.readout_count > (if goal.readout is :index(index) { index } else { 0 }) {
+    (not fails SearchError.nothing_fits(_))
+      and if succeeds { played_contrast(goal, sequence) <= result.contrast }
+  }
+
+  // Otherwise it fails only if the request or the builder is at fault.
+  claim if fails SearchError.bad_limits { not (limits.length >= 0s and limits.energy >= 0.0) }
+  claim if fails SearchError.no_choices(_) { not has_choices(allowed) }
+  claim if fails SearchError.too_many_combinations { count_of(allowed) > Int.max_value() }
+  claim if fails SequenceError(_) { not has_good_angles(build, allowed) }
+
+  prove if are_allowed(rival, allowed) {
+    contest_of(build, allowed, goal, limits).verdict(number_of(allowed, rival))
+      == verdict_on(built(build, rival), goal, limits)
+  }
+
+  mri.search(build, allowed, goal, limits)
 }

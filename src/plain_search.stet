@@ -49,6 +49,26 @@ pub spec fn built(
   some(build(timings)) catch _ { none }
 }
 
+pub spec fn makes_bad_angle(
+  build: pure fn([Duration]) -> Sequence fails SequenceError,
+  timings: [Duration],
+) -> Bool {
+  opaque
+
+  if timings.size > Size.max_items() { return false }
+  if build(timings) fails :bad_angle { return true }
+  false
+}
+
+pub spec fn has_good_angles(
+  build: pure fn([Duration]) -> Sequence fails SequenceError,
+  allowed: [List<Duration>],
+) -> Bool {
+  opaque
+
+  every number in 0..count_of(allowed) { not makes_bad_angle(build, timings_of(allowed, number)) }
+}
+
 pub type Verdict = invalid | too_long | too_much_energy | no_readout | compared
 
 pub spec fn verdict_on(made: Sequence?, goal: Goal, limits: Limits) -> Verdict {

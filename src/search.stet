@@ -7,11 +7,13 @@ import parallel
 import random
 import ./family { Family }
 import ./goal { Goal, measure, played_contrast }
-import ./plain_search { Contest, Verdict, built, contest_of, counts, verdict_on }
+import ./plain_search {
+  Contest, Verdict, built, contest_of, counts, has_good_angles, makes_bad_angle, verdict_on,
+}
 import ./screen { Screen }
 import ./sequence { Sequence, SequenceError }
 import ./timings {
-  Order, Walk, are_allowed, combination, count_combinations, has_choices, timings_of,
+  Order, Walk, are_allowed, combination, count_combinations, count_of, has_choices, timings_of,
 }
 
 // The most that a suggested sequence may take. Energy is in µT²·ms, and may be infinity.
@@ -93,13 +95,15 @@ pub fn search(
     identical(result.contrast, played_contrast(goal, result.sequence))
   }
 
-  claim if estimates_hold(build, allowed, goal, limits) {
-    if succeeds { contest_of(build, allowed, goal, limits).is_won_by(result) }
+  claim if succeeds and estimates_hold(build, allowed, goal, limits) {
+    contest_of(build, allowed, goal, limits).is_won_by(result)
   }
 
-  claim if estimates_hold(build, allowed, goal, limits) {
-    if fails SearchError.nothing_fits(tally) { tally.compared == 0 }
+  claim if fails SearchError.nothing_fits(tally) {
+    if estimates_hold(build, allowed, goal, limits) { tally.compared == 0 }
   }
+
+  claim if fails SequenceError(_) { not has_good_angles(build, allowed) }
 
   task = Task(build, allowed, goal, limits)
   found = try_all(build, task)
@@ -131,6 +135,12 @@ fn Task.new(
   goal: Goal,
   limits: Limits,
 ) -> Task fails SearchError {
+  claim fails SearchError.bad_limits == not (limits.length >= 0s and limits.energy >= 0.0)
+  claim if fails SearchError.no_choices(index) {
+    allowed.get(index) is some(choices) and choices.is_empty()
+  }
+
+  claim if fails SearchError.too_many_combinations { count_of(allowed) > Int.max_value() }
   claim if succeeds {
     result.order.allowed == allowed
       and identical(result.goal, goal)
@@ -150,6 +160,7 @@ fn Task.new(
 // Shares the combinations out among the cores.
 fn try_all(build: pure fn([Duration]) -> Sequence fails SequenceError, task: Task) -> Findings
     fails SequenceError {
+  claim if fails { not has_good_angles(build, task.order.allowed) }
   claim if succeeds {
     result.cover(task.contest(build), range_list(0, task.order.count))
   }
@@ -258,6 +269,7 @@ fn search_part(
 
   require 0 <= first < last <= task.order.count
   claim if succeeds { result.cover(task.contest(build), numbers[first..last]) }
+  claim if fails { not has_good_angles(build, task.order.allowed) }
 
   var found = Findings {}, tally = Tally {}, screen = Screen(task.goal)
   var walk = Walk(task.order, first), start = first
@@ -277,6 +289,7 @@ fn search_part(
 
       walk.move_to(position)
       spec (counted, screened) = (tally, screen)
+      proof blames_the_builder(build, task, walk.number)
       admitted = admit(build, walk.timings, task, edit tally)
       proof counts_one_more(counted, tally, task.contest(build), numbers, first, position)
       if take admitted is some(sequence) { screen.add(walk.number, sequence) }
@@ -297,12 +310,7 @@ fn search_part(
       invariant loses_none(found, held, task.contest(build), numbers[first..start])
       invariant loses_none(found, true, task.contest(build), finalists[..at])
 
-      timings = combination(task.order.allowed, number)
-      var recount = Tally {}
-      sequence = admit(build, timings, task, edit recount) else panic("it was admitted before")
-      (readout, contrast) = measure(task.goal, sequence)
-      proof unfold played_contrast(task.goal, sequence)
-      found.offer(Suggestion { timings, sequence, contrast, readout }, number)
+      found.offer(play(build, task, number), number)
     }
 
     proof batch_is_done(
@@ -322,6 +330,24 @@ fn search_part(
   Findings { ..found, tally, estimates_held: screen.estimates_held }
 }
 
+// Builds a finalist again, and plays it in full.
+fn play(
+  build: pure fn([Duration]) -> Sequence fails SequenceError,
+  task: Task,
+  number: Int,
+) -> Suggestion fails SequenceError {
+  claim if task.contest(build).verdict(number) is :compared {
+    succeeds and task.contest(build).has_entry(number, result)
+  }
+
+  timings = combination(task.order.allowed, number)
+  proof unfold built(build, timings)
+  sequence = build(timings)
+  (readout, contrast) = measure(task.goal, sequence)
+  proof unfold played_contrast(task.goal, sequence)
+  Suggestion { timings, sequence, contrast, readout }
+}
+
 // Counts one combination, and returns its sequence if that's fit to be compared.
 inline fn admit(
   build: pure fn([Duration]) -> Sequence fails SequenceError,
@@ -329,6 +355,7 @@ inline fn admit(
   task: Task,
   edit tally: Tally,
 ) -> Sequence? fails SequenceError {
+  claim if fails { makes_bad_angle(build, timings) }
   claim if succeeds {
     tally.has_one_more(old tally, task.verdict(built(build, timings)))
   }
@@ -342,6 +369,7 @@ inline fn admit(
   }
 
   proof unfold built(build, timings)
+  proof unfold makes_bad_angle(build, timings)
   sequence = build(timings) catch problem {
     // The other problems are to be expected of some timings. This one is a mistake in `build`.
     if problem is :bad_angle { fail problem }

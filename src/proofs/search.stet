@@ -8,6 +8,19 @@ spec fn Task.contest(self, build: pure fn([Duration]) -> Sequence fails Sequence
 
 spec fn Task.verdict(self, made: Sequence?) -> Verdict { verdict_on(made, @goal, @limits) }
 
+proof fn blames_the_builder(
+  build: pure fn([Duration]) -> Sequence fails SequenceError,
+  task: Task,
+  number: Int,
+) {
+  require 0 <= number < task.order.count
+  claim if makes_bad_angle(build, timings_of(task.order.allowed, number)) {
+    not has_good_angles(build, task.order.allowed)
+  }
+
+  unfold has_good_angles(build, task.order.allowed)
+}
+
 proof fn counts_one_more(
   before: Tally,
   after: Tally,
@@ -129,7 +142,8 @@ proof fn leaders_are_finalists(
     if before.holds(number) { finalists.has(number) or after.may_drop(number) }
   }
 
-  claim knows(after, contest)
+  require every number in finalists { after.played.has(number) }
+  claim knows(after, contest) and every number in finalists { contest.verdict(number) is :compared }
   claim if after.estimates_held { has_leaders(finalists, contest, numbers) }
 }
 
