@@ -5,7 +5,9 @@
 // gap before a pulse also turns the axes to the pulse's phase. They're turned back for each
 // readout, and at the start and end of each repetition.
 
-import ./sequence { Pulse, Repeat, Sequence }
+part proofs/plan
+
+import ./sequence { Pulse, Repeat, Sequence, readouts_in }
 import ./turns { sin_cos }
 
 // Events act at their middles, so times are counted in ticks of half a microsecond.
@@ -43,8 +45,11 @@ pub type Folding = quarter_turns | all
 // A run's samples fit in the fastest cache.
 pub const max_run_readouts = 32
 
+pub spec fn samples_in(steps: [Step]) -> Int { steps.count(step => step.delay is not none) }
+
 // Steps that the kernel plays in one go.
-pub data Run { steps: List<Step> = [], readouts: Size = 0 }
+pub type Run { pub readonly steps: List<Step> = [], pub readonly readouts: Size = 0 }
+  claim @readouts == samples_in(@steps)
 
 // The steps up to and including the one that takes this readout.
 pub fn Run.steps_up_to(self, readout: Int) -> [Step] {
@@ -74,17 +79,49 @@ pub data Loop {
 // played from the start, and then `ending` takes the magnets to the end of the period.
 pub data Unrolled { count: Int, steps: List<Step>, ending: Step } where count > 0
 
-pub data Plan {
-  parts: List<Part>,
-  gaps: List<Gap>,
-  delays: List<Gap>,
-  // In whole turns.
-  flips: List<F64>,
-  // One for each repeat, with an outer one before those inside it.
-  loops: List<Loop>,
+// Whether each repetition takes this many samples, and the ending none.
+pub spec fn Unrolled.takes(self, readouts: Int) -> Bool {
+  @ending.delay is none and every done in 0..=@count {
+    done * (@steps.size / @count) <= @steps.size
+      and samples_in(@steps[..done * (@steps.size / @count)]) == done * readouts
+  }
 }
 
+// The samples that these parts take, counting every repetition.
+pub spec fn samples_of(parts: [Part], loops: [Loop]) -> Int {
+  parts.sum(part => part.samples(loops))
+}
+
+pub spec fn Part.samples(self, loops: [Loop]) -> Int {
+  match self {
+    :run(run) => run.readouts
+    :repeat(index) => if loops.get(index) is some(it) { it.count * it.readouts } else { 0 }
+  }
+}
+
+// Whether a repetition takes the loop's number of readouts, whichever way it's played.
+pub spec fn Loop.adds_up(self, loops: [Loop]) -> Bool {
+  @count > 0
+    and samples_of(@body, loops) == @readouts
+    and if @unrolled is some(it) { it.takes(@readouts) }
+}
+
+pub type Plan {
+  pub readonly parts: List<Part>,
+  pub readonly gaps: List<Gap>,
+  pub readonly delays: List<Gap>,
+  // In whole turns.
+  pub readonly flips: List<F64>,
+  // One for each repeat, with an outer one before those inside it.
+  pub readonly loops: List<Loop>,
+  pub readonly readouts: Int,
+}
+  claim samples_of(@parts, @loops) == @readouts
+  claim every it in @loops { it.adds_up(@loops) }
+
 pub fn Plan.new(sequence: Sequence, folding: Folding = :quarter_turns) -> Plan {
+  claim result.readouts == sequence.readout_count
+
   var planner = Planner { folding }
   body = planner.lay_out(sequence, starts: 1)
   Plan {
@@ -93,6 +130,7 @@ pub fn Plan.new(sequence: Sequence, folding: Folding = :quarter_turns) -> Plan {
     delays: planner.delays.items,
     flips: planner.flips,
     loops: planner.loops,
+    readouts: sequence.readout_count,
   }
 }
 
@@ -129,15 +167,22 @@ fn Body.gap_to(self, time: Int, phase: F64) -> Gap {
 }
 
 fn Body.step_to(edit self, edit gaps: GapTable, time: Int, phase: F64 = 0.0, flip: Size? = none) {
+  claim identical(@parts, old @parts) and @run.readouts == old @run.readouts and @now == time
+  claim @run.steps.last() is some(step) and step.delay is none
+
   @run.steps.push(Step { gap: gaps.index_of(@gap_to(time, phase)), flip })
   (@now, @phase, @is_spoiled) = (time, phase, false)
 }
 
 fn Body.end_run(edit self) {
+  claim @has_more(old self, 0) and @now == old @now and @run.steps.is_empty()
+
   if not @run.steps.is_empty() { @parts.push(:run(replace(edit @run, Run {}))) }
 }
 
 fn Body.into_parts(take self) -> List<Part> {
+  claim Body { parts: result }.has_more(old self, 0)
+
   @end_run()
   take @parts
 }
@@ -153,8 +198,16 @@ type Planner {
 
 // `starts` is the number of times that these events are played.
 fn Planner.lay_out(edit self, sequence: Sequence, starts: Int) -> Body {
+  claim extends(@loops, old @loops)
+  claim result.takes(sequence.readout_count, @loops)
+  claim if result.parts.is_empty() { result.now < max(2 * sequence.length.micros(), 1) }
+
   var body = Body {}
-  for event in sequence.events {
+  for at, event in sequence.events {
+    invariant extends(@loops, old @loops)
+    invariant body.takes(sequence.events[..at].sum(event => readouts_in(event)), @loops)
+    invariant if body.parts.is_empty() { body.now < max(2 * sequence.length.micros(), 1) }
+
     middle = (ticks(event.start) + ticks(event.end)) / 2
     match event.action {
       :pulse(pulse) => @add_pulse(edit body, middle, pulse)
@@ -164,7 +217,10 @@ fn Planner.lay_out(edit self, sequence: Sequence, starts: Int) -> Body {
       :repeat(repeat) => {
         if body.now < ticks(event.start) { body.step_to(edit @gaps, ticks(event.start)) }
         body.end_run()
-        body.parts.push(:repeat(@add_loop(repeat, starts)))
+        spec before = @loops
+        index = @add_loop(repeat, starts)
+        proof samples_stay(body.parts, before, @loops)
+        body.parts.push(:repeat(index))
         body.now = ticks(event.end)
       }
     }
@@ -174,6 +230,8 @@ fn Planner.lay_out(edit self, sequence: Sequence, starts: Int) -> Body {
 }
 
 fn Planner.add_pulse(edit self, edit body: Body, time: Int, pulse: Pulse) {
+  claim identical(@loops, old @loops) and body.has_more(old body, 0) and body.now == time
+
   flip = @flip_indexes.get_or_insert(pulse.flip_degrees.bits(), @flips.size)
   if flip == @flips.size { @flips.push(pulse.flip_degrees / 360.0) }
 
@@ -188,6 +246,9 @@ fn Planner.add_pulse(edit self, edit body: Body, time: Int, pulse: Pulse) {
 }
 
 fn Planner.add_readout(edit self, edit body: Body, time: Int) {
+  claim identical(@loops, old @loops) and body.has_more(old body, 1)
+  claim body.now == time or body.now == old body.now
+
   has_room = body.run.steps.last() is some(step) and step.delay is none
   if not has_room { body.step_to(edit @gaps, time) }
 
@@ -198,19 +259,29 @@ fn Planner.add_readout(edit self, edit body: Body, time: Int) {
 
 // Returns the loop's index.
 fn Planner.add_loop(edit self, repeat: Repeat, starts: Int) -> Size {
+  proved require repeat.count > 0 and 0s < repeat.period and repeat.body.length <= repeat.period
+  claim extends(@loops, old @loops) and result < @loops.size
+  claim @loops[result].count == repeat.count
+    and @loops[result].readouts == repeat.body.readout_count
+
   index = @loops.size
   @loops.push(Loop { count: repeat.count, starts, readouts: repeat.body.readout_count })
 
   var body = @lay_out(repeat.body, starts * repeat.count)
   if body.now < ticks(repeat.period) { body.step_to(edit @gaps, ticks(repeat.period)) }
-  if body.parts.is_empty() { @loops[index].unrolled = @unroll(body.run, repeat.count) }
-  @loops[index].body = body.into_parts()
+  unrolled = if body.parts.is_empty() { @unroll(body.run, repeat.count) } else { none }
+  spec before = @loops
+  (@loops[index].body, @loops[index].unrolled) = (body.into_parts(), unrolled)
+  proof samples_stay(@loops[index].body, before, @loops)
   index
 }
 
 // The run's last step is only a gap, up to the end of the period. Where another repetition follows,
 // that joins the first step's gap.
 fn Planner.unroll(edit self, once: Run, total: Int) -> Unrolled? {
+  proved require once.steps.last() is some(step) and step.delay is none
+  claim identical(@loops, old @loops) and if result is some(it) { it.takes(once.readouts) }
+
   last = once.steps.size - 1
   count = min(max_run_readouts / max(last, 1), total)
   if last == 0 or count < 2 { return none }
@@ -218,7 +289,23 @@ fn Planner.unroll(edit self, once: Run, total: Int) -> Unrolled? {
   (ending, opening) = (@gaps.items[once.steps[last].gap], @gaps.items[once.steps[0].gap])
   joined = @gaps.index_of(ending.then(opening))
 
-  var steps = once.steps[..last].repeat(count)
-  for repetition in 1..count { steps[repetition * last].gap = joined }
+  var steps = List<Step>()
+  steps.reserve_exact(count * last)
+  for repetition in 0..count {
+    invariant steps.size == repetition * last
+    invariant every done in 0..=repetition {
+      samples_in(steps[..done * last]) == done * once.readouts
+    }
+
+    spec earlier = steps
+    steps.push(Step {
+      ..once.steps[0],
+      gap: if repetition == 0 { once.steps[0].gap } else { joined },
+    })
+
+    steps.extend(once.steps[1..last])
+    prove samples_in(steps) == samples_in(earlier) + once.readouts
+  }
+
   Unrolled { count, steps, ending: once.steps[last] }
 }

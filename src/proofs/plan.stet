@@ -1,0 +1,56 @@
+// Why a plan takes as many samples as its sequence has readouts.
+
+part of plan
+
+spec fn are_within(parts: [Part], loop_count: Int) -> Bool {
+  every part in parts {
+    if part is :repeat(index) { index < loop_count }
+  }
+}
+
+spec fn Body.takes(self, readouts: Int, loops: [Loop]) -> Bool {
+  are_within(@parts, loops.size) and samples_of(@parts, loops) + @run.readouts == readouts
+}
+
+// Whether it has this many more readouts than before, and no more loops.
+spec fn Body.has_more(self, before: Body, readouts: Int) -> Bool {
+  if @parts.size == before.parts.size {
+    identical(@parts, before.parts) and @run.readouts == before.run.readouts + readouts
+  } else {
+    @parts.last() is some(:run(ended))
+      and identical(@parts, before.parts + [:run(ended)])
+      and ended.readouts + @run.readouts == before.run.readouts + readouts
+  }
+}
+
+// Whether the earlier loops are as they were, and the new ones are complete.
+spec fn extends(loops: [Loop], earlier: [Loop]) -> Bool {
+  earlier.size <= loops.size
+    and (every index in 0..earlier.size { identical(loops[index], earlier[index]) })
+    and every index in earlier.size..loops.size { is_complete(loops[index], loops) }
+}
+
+spec fn is_complete(it: Loop, loops: [Loop]) -> Bool {
+  are_within(it.body, loops.size) and it.adds_up(loops)
+}
+
+spec fn keeps_counts(loops: [Loop], earlier: [Loop]) -> Bool {
+  earlier.size <= loops.size and every index, it in earlier {
+    loops[index].count == it.count and loops[index].readouts == it.readouts
+  }
+}
+
+proof fn samples_stay(parts: [Part], earlier: [Loop], loops: [Loop]) {
+  require are_within(parts, earlier.size), keeps_counts(loops, earlier)
+  claim samples_of(parts, loops) == samples_of(parts, earlier)
+  claim every it in earlier {
+    if is_complete(it, earlier) { is_complete(it, loops) }
+  }
+
+  sum_same(parts, part => part.samples(loops), part => part.samples(earlier))
+  prove every it in earlier {
+    if is_complete(it, earlier) { is_complete(it, loops) }
+  } by {
+    sum_same(it.body, part => part.samples(loops), part => part.samples(earlier))
+  }
+}
