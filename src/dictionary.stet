@@ -3,15 +3,18 @@
 // tissues at one spot, so a spot's sines serve every tissue, and a tissue's exponentials every
 // spot.
 
+part proofs/dictionary
+
 import parallel
 import ./factors { Rates, fade }
 import ./field { Spot }
 import ./layout { Group }
 import ./mirror { Site, pair_up }
-import ./plan { Plan, Step }
+import ./pen { Pen }
+import ./plan { Plan, Step, samples_in, samples_of }
 import ./rows { Row, Sample, State, flush, lanes, ones, zeros }
 import ./sequence { Sequence }
-import ./shears { Pair, Shear, Stretch, max_stretch }
+import ./shears { Pair, Shear, Stretch, max_stretch, samples_along }
 import ./signal { Signal }
 import ./tissue { Tissue }
 
@@ -29,6 +32,8 @@ const min_spots_at_once = 16
 
 // Returns the plan to `play`, or none if this kernel doesn't suit the simulation.
 pub fn plan_for(sequence: Sequence, tissues: [Tissue]) -> Plan? {
+  claim if result is some(plan) { plan.readouts == sequence.readout_count }
+
   if tissues.size < min_tissues or sequence.has_repeat() { return none }
   if tissues.any(tissue => tissue.shift_hz != tissues[0].shift_hz) { return none }
 
@@ -41,31 +46,43 @@ pub fn plan_for(sequence: Sequence, tissues: [Tissue]) -> Plan? {
 }
 
 fn all_steps(plan: Plan) -> List<Step> {
-  plan.parts.flat_map(part => {
+  claim samples_in(result) == plan.readouts
+
+  var steps = List<Step>()
+  for at, part in plan.parts {
+    invariant samples_in(steps) == samples_of(plan.parts[..at], plan.loops)
+
     :run(run) = part else panic("a dictionary's plan has no loops")
-    run.steps
-  })
+    steps.extend(run.steps)
+  }
+
+  steps
 }
 
 // Adds what's heard from these spots to the tissues' curves, which lie one after another.
 pub fn play(plan: Plan, length: Duration, tissues: [Tissue], spots: [Spot], edit curves: [Signal]) {
+  proved require curves.size == tissues.size * plan.readouts
+
   if curves.is_empty() { return }
 
   steps = all_steps(plan)
   shortest_t2 = tissues.min_by(tissue => tissue.t2)?.t2 else panic("there are tissues")
   shifted = spots.map(spot => Spot { ..spot, offset_hz: tissues[0].shift_hz + spot.offset_hz })
-  readout_count = curves.size / tissues.size
+  readout_count = plan.readouts
   per_job = lanes * (tissues.size / (32 * lanes)).clamp(1, max_rows_per_job)
 
   spots_at_once = (wanted_shears / steps.size).clamp(min_spots_at_once, max_spots_at_once)
   for sites in pair_up(plan, length, shifted).chunks(spots_at_once) {
     some_spots = sites.map(site => site.spot)
-    stretches = parallel.map(steps.chunks(max_stretch).list(), some_steps => {
+    stretches = parallel.filled_by(steps.size.ceil_div(max_stretch), index => {
+      some_steps = steps.chunk_up_to(index, max_stretch)
       shears.stretches(plan, some_steps, some_spots, 1.0 / shortest_t2.float_seconds())
     })
 
+    proof chunks_add_up(stretches, steps, stretches.size)
     curves.parallel_chunks(per_job * readout_count, (start, edit job_curves) => {
       job_tissues = tissues[start / readout_count..].first_items(per_job)
+      proof job_has_whole_curves(start, per_job, readout_count, tissues.size)
       play_job(plan, stretches, job_tissues, sites, edit job_curves)
     })
   }
@@ -78,34 +95,58 @@ simd fn play_job(
   sites: [Site],
   edit curves: [Signal],
 ) {
-  groups = tissues.chunks(lanes).map(row => Group(row, lanes))
-  readout_count = curves.size / tissues.size
+  proved require curves.size == tissues.size * plan.readouts
+  proved require stretches.sum(list => samples_along(list)) == plan.readouts
+
+  readout_count = plan.readouts
+  groups =
+    List.filled_by(tissues.size.ceil_div(lanes), at => Group(tissues.chunk_up_to(at, lanes), lanes))
   var states = List.filled(groups.size * sites.size, State {})
-  var fading = Fading {}, samples = List.filled(max_stretch, Sample {}), done: Size = 0
-  for list in stretches {
-    for stretch in list {
+  var pens = List<Pen>()
+  for group in groups { pens.push(Pen(group.tissue_count, readout_count)) }
+  var fading = Fading {}, samples = List.filled(max_stretch, Sample {})
+  for lists_done, list in stretches {
+    spec before = stretches[..lists_done].sum(it => samples_along(it))
+
+    invariant are_at(pens, tissues.size, readout_count, before)
+
+    for stretches_done, stretch in list {
+      spec done = before + samples_along(list[..stretches_done])
+
+      invariant are_at(pens, tissues.size, readout_count, done)
+
+      proof stays_within(stretches, lists_done, stretches_done)
       readouts = stretch.steps.count(step => step.delay is not none)
       for index, group in groups {
+        invariant pens.size == groups.size and every at, pen in pens {
+          is_at(
+            pen,
+            at,
+            tissues.size,
+            readout_count,
+            if at < index { done + readouts } else { done },
+          )
+        }
+
+        edit pen = pens[index]
         fading.set(plan, stretch.steps, group.rates)
         edit group_curves = curves.chunk_up_to(index, lanes * readout_count)
         for spot, edit state in states.chunk(index, sites.size) {
           // Each curve is fetched while a spot plays, so that it's at hand for the samples.
           if spot < group.tissue_count {
-            fetch(group_curves[spot * readout_count + done..][..readouts])
+            fetch(group_curves[spot * readout_count + pen.at..][..readouts])
           }
 
           play_stretch(stretch, spot, sites[spot].is_paired, fading, edit state, edit samples)
         }
 
-        fading.keep_readouts(stretch.steps, edit samples)
-        group.move_samples(edit samples[..readouts], edit group_curves, done)
+        kept = fading.keep_readouts(stretch.steps, edit samples)
+        group.move_samples(edit samples[..kept], edit pen, edit group_curves)
       }
-
-      done += readouts
     }
   }
 
-  if done != readout_count { panic("the plan skipped some of the sequence's readouts") }
+  for pen in take pens { pen.finish() }
 }
 
 inline fn fetch(signals: [Signal]) {
@@ -149,9 +190,14 @@ simd fn Fading.set(edit self, plan: Plan, steps: [Step], rates: Rates) {
 }
 
 // Scales the samples of the steps that have readouts, moves them to the front, and clears the rest.
-simd fn Fading.keep_readouts(self, steps: [Step], edit samples: [Sample]) {
+// Returns how many it kept.
+simd fn Fading.keep_readouts(self, steps: [Step], edit samples: [Sample]) -> Size {
+  claim result == samples_in(steps)
+
   var kept: Size = 0
   for at, step in steps {
+    invariant kept == samples_in(steps[..at])
+
     if step.delay is none { continue }
 
     var x = [0.0; lanes], y = [0.0; lanes]
@@ -166,6 +212,7 @@ simd fn Fading.keep_readouts(self, steps: [Step], edit samples: [Sample]) {
   }
 
   samples[kept..steps.size].fill(Sample {})
+  kept
 }
 
 // Each lane carries one magnet through every step, and adds to that step's sample.

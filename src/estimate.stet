@@ -4,6 +4,7 @@
 import ./factors { TissueFactors }
 import ./goal { Goal, contrast_between }
 import ./layout { Group }
+import ./pen { Pen }
 import ./plan { Plan }
 import ./response { Response }
 import ./rows { Sample, State }
@@ -21,7 +22,9 @@ pub fn estimate(goal: Goal, sequence: Sequence, readout: Int) -> F64 {
     response.carry_to(plan, tissues, plan.parts, readout, edit states)
 
     var samples = [Sample { x: states[0].x, y: states[0].y }]
-    group.move_samples(edit samples, edit signals, 0)
+    var pen = Pen(2, 1)
+    group.move_samples(edit samples, edit pen, edit signals)
+    pen.finish()
   }
 
   contrast_between(signals[0], signals[1])

@@ -1,7 +1,7 @@
 // The vector code. Each lane carries one magnet's x, y and z through every step of a run.
 
 import ./factors { Relaxation, SpotFactors, TissueFactors }
-import ./plan { Phase, Step }
+import ./plan { Phase, Step, samples_in }
 import ./rows { Row, Sample, State, floor, lanes }
 import ./turns { Turn }
 
@@ -13,12 +13,16 @@ pub simd fn play(
   edit state: State,
   edit samples: [Sample],
 ) {
+  proved require samples.size == samples_in(steps)
+
   // These only stay in registers if they're separate rows that are always used a lane at a time.
   var x = [0.0; lanes], y = [0.0; lanes], z = [0.0; lanes]
   for k in 0..lanes { (x[k], y[k], z[k]) = (state.x[k], state.y[k], state.z[k]) }
 
   var taken: Size = 0
-  for step in steps {
+  for at, step in steps {
+    invariant taken == samples_in(steps[..at])
+
     turn(edit x, edit y, spots.gaps[step.gap])
     recover(edit z, tissues.gaps[step.gap])
     if step.flip is some(flip) { tip(edit x, edit y, edit z, spots.flips[flip], step.phase) }
@@ -28,8 +32,12 @@ pub simd fn play(
     }
   }
 
-  if taken != samples.size { panic("a run skipped some of its readouts") }
+  holds(proof_only(taken == samples.size))
   for k in 0..lanes { (state.x[k], state.y[k], state.z[k]) = (x[k], y[k], z[k]) }
+}
+
+fn holds(fact: ProofOnly<Bool>) {
+  proved require fact
 }
 
 const half = lanes / 2

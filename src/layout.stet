@@ -4,6 +4,7 @@
 
 import ./factors { Magnets, Rates }
 import ./field { Spot }
+import ./pen { Pen }
 import ./rows { Row, Sample, flush, lanes, zeros }
 import ./signal { Signal }
 import ./tissue { Tissue }
@@ -32,6 +33,9 @@ pub type Group {
 } where 0 < tissue_count <= width
 
 pub fn Group.new(tissues: [Tissue], width: Width) -> Group {
+  require 0 < tissues.size <= width
+  claim result.tissue_count == tissues.size and result.width == width
+
   var group = Group { width, tissue_count: tissues.size }
   for index in 0..width {
     tissue = tissues[min(index, tissues.size - 1)]
@@ -63,22 +67,17 @@ pub fn Group.magnets(self, spots: [Spot]) -> Magnets {
   magnets
 }
 
-// Adds each tissue's lanes to its curve from readout `start` on, and clears the samples.
-pub simd fn Group.move_samples(self, edit samples: [Sample], edit curves: [Signal], start: Size) {
+// Adds each tissue's lanes to the next places in its curve, and clears the samples.
+pub simd fn Group.move_samples(self, edit samples: [Sample], edit pen: Pen, edit curves: [Signal]) {
+  proved require pen.curve_count == @tissue_count and pen.has_room(samples.size, curves)
+  claim pen.has_moved(old pen, samples.size)
+
   for edit sample in samples {
     @add_up(edit sample.x)
     @add_up(edit sample.y)
   }
 
-  readout_count = curves.size / @tissue_count
-  for k in 0..@tissue_count {
-    edit signals = curves.chunk(k, readout_count)[start..start + samples.size]
-    for at, sample in samples {
-      signals[at].x += sample.x[k]
-      signals[at].y += sample.y[k]
-    }
-  }
-
+  pen.add_samples(samples, edit curves)
   samples.fill(Sample {})
 }
 

@@ -7,6 +7,7 @@
 
 part proofs/plan
 
+import ./numbers { Count }
 import ./sequence { Pulse, Repeat, Sequence, readouts_in }
 import ./turns { sin_cos }
 
@@ -71,7 +72,7 @@ pub data Loop {
   starts: Int,
   body: List<Part> = [],
   // In one repetition.
-  readouts: Int,
+  readouts: Count,
   unrolled: Unrolled? = none,
 }
 
@@ -114,7 +115,7 @@ pub type Plan {
   pub readonly flips: List<F64>,
   // One for each repeat, with an outer one before those inside it.
   pub readonly loops: List<Loop>,
-  pub readonly readouts: Int,
+  pub readonly readouts: Count,
 }
   claim samples_of(@parts, @loops) == @readouts
   claim every it in @loops { it.adds_up(@loops) }

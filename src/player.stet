@@ -6,10 +6,11 @@ import ./factors { TissueFactors }
 import ./field { Spot }
 import ./kernel
 import ./layout { Group }
-import ./plan { Part, Plan, Run, Unrolled, max_run_readouts }
+import ./pen { Pen }
+import ./plan { Part, Plan, Run, Unrolled, max_run_readouts, samples_of }
 import ./response { Response }
 import ./rows { Sample, State }
-import ./signal { Signal, add_signals }
+import ./signal { Signal }
 import ./steady { Watch, lanes_away }
 
 // The most that any value may change by because magnets which were very near their steady state
@@ -45,12 +46,13 @@ pub fn play(
   steady_tolerance: F64?,
   edit curves: [Signal],
 ) -> List<Watch> {
-  readout_count = curves.size / group.tissue_count
+  proved require curves.size == group.tissue_count * plan.readouts
+
   var player = Player {
     plan,
     group,
     tissues: TissueFactors(plan, group.rates),
-    samples: List.filled(min(max_run_readouts, readout_count), Sample {}),
+    samples: List.filled(min(max_run_readouts, plan.readouts), Sample {}),
     watches: plan.loops.filter_map(
       repeat => Watch(repeat.count, try steady_tolerance, group.width)
     ),
@@ -60,8 +62,9 @@ pub fn play(
 
   for block in spots.chunks(rows_per_block(plan) * group.spots_per_row()) {
     player.load(block)
-    end = player.play_parts(plan.parts, edit curves, 0)
-    if end != readout_count { panic("the plan skipped some of the sequence's readouts") }
+    var pen = Pen(group.tissue_count, plan.readouts)
+    player.play_parts(plan.parts, edit pen, edit curves)
+    pen.finish()
   }
 
   take player.watches
@@ -93,22 +96,36 @@ fn Player.load(edit self, spots: [Spot]) {
   }
 }
 
-// This and the other methods that play add to the curves from readout `start` on, and return where
-// they ended.
-// allow(may-not-terminate): it goes only as deep as the sequence's repeats nest.
-fn Player.play_parts(edit self, parts: [Part], edit curves: [Signal], start: Size) -> Size {
-  var at = start
-  for part in parts {
-    at = match part {
-      :run(run) => @play_run(run, edit curves, at)
-      :repeat(index) => @play_loop(index, edit curves, at)
-    }
-  }
-
-  at
+// Whether the pen is on the group's curves, and they have this many places left.
+spec fn Player.can_fill(self, places: Int, pen: Pen, curves: [Signal]) -> Bool {
+  pen.curve_count == @group.tissue_count and pen.has_room(places, curves)
 }
 
-fn Player.play_loop(edit self, index: Size, edit curves: [Signal], start: Size) -> Size {
+spec fn Player.is_like(self, other: Player) -> Bool {
+  identical(@plan, other.plan) and identical(@group, other.group)
+}
+
+// allow(may-not-terminate): it goes only as deep as the sequence's repeats nest.
+fn Player.play_parts(edit self, parts: [Part], edit pen: Pen, edit curves: [Signal]) {
+  proved require @can_fill(samples_of(parts, @plan.loops), pen, curves)
+  claim @is_like(old self) and pen.has_moved(old pen, samples_of(parts, @plan.loops))
+
+  for at, part in parts {
+    invariant @is_like(old self) and pen.has_moved(old pen, samples_of(parts[..at], @plan.loops))
+
+    match part {
+      :run(run) => @play_run(run, edit pen, edit curves)
+      :repeat(index) => @play_loop(index, edit pen, edit curves)
+    }
+  }
+}
+
+fn Player.play_loop(edit self, index: Size, edit pen: Pen, edit curves: [Signal]) {
+  spec places = Part.repeat(index).samples(old @plan.loops)
+
+  proved require @can_fill(places, pen, curves)
+  claim @is_like(old self) and pen.has_moved(old pen, places)
+
   if edit @watches.get(index) is some(watch) {
     for row, track in @block {
       watch.note(@states[row], track.response.repetitions[index], track.steady[index])
@@ -116,23 +133,25 @@ fn Player.play_loop(edit self, index: Size, edit curves: [Signal], start: Size) 
   }
 
   repeat = @plan.loops[index]
-  var at = start, left = repeat.count
+  var left = repeat.count
   while left > 0 {
+    invariant left >= 0
+      and @is_like(old self)
+      and pen.has_moved(old pen, (repeat.count - left) * repeat.readouts)
+
     if left > 1 and not @watches.is_empty() and @has_settled(index) {
-      return @play_settled(index, left, edit curves, at)
+      return @play_settled(index, left, edit pen, edit curves)
     }
 
     if repeat.unrolled is some(unrolled) {
       count = min(left, unrolled.count)
-      at = @play_unrolled(unrolled, count, repeat.readouts, edit curves, at)
+      @play_unrolled(unrolled, count, repeat.readouts, edit pen, edit curves)
       left -= count
     } else {
-      at = @play_parts(repeat.body, edit curves, at)
+      @play_parts(repeat.body, edit pen, edit curves)
       left -= 1
     }
   }
-
-  at
 }
 
 // No event makes an error larger, so each time that a loop is started may add its share.
@@ -146,39 +165,32 @@ fn Player.has_settled(self, index: Size) -> Bool {
 }
 
 // From a loop's steady state every repetition is the same, so one is played for all `count`.
-fn Player.play_settled(
-  edit self,
-  index: Size,
-  count: Int,
-  edit curves: [Signal],
-  start: Size,
-) -> Size {
+fn Player.play_settled(edit self, index: Size, count: Int, edit pen: Pen, edit curves: [Signal]) {
+  proved require count > 0
+    and index < @plan.loops.size
+    and @can_fill(count * @plan.loops[index].readouts, pen, curves)
+  claim @is_like(old self) and pen.has_moved(old pen, count * @plan.loops[index].readouts)
+
   for row, track in @block { @states[row] = track.steady[index] }
 
   repeat = @plan.loops[index]
   var once = List.filled(@group.tissue_count * repeat.readouts, Signal {})
-  heard = @play_parts(repeat.body, edit once, 0)
-  if heard == 0 { return start }
-
-  end = start + count * heard
-  for tissue in 0..@group.tissue_count {
-    edit curve = curves.chunk(tissue, curves.size / @group.tissue_count)
-    for at in start..end by heard {
-      add_signals(edit curve[at..at + heard], once.chunk(tissue, heard))
-    }
-  }
-
-  end
+  var once_pen = Pen(@group.tissue_count, repeat.readouts)
+  @play_parts(repeat.body, edit once_pen, edit once)
+  once_pen.finish()
+  pen.add_copies(once, count, edit curves)
 }
 
-fn Player.play_run(edit self, run: Run, edit curves: [Signal], start: Size) -> Size {
+fn Player.play_run(edit self, run: Run, edit pen: Pen, edit curves: [Signal]) {
+  proved require @can_fill(run.readouts, pen, curves)
+  claim @is_like(old self) and pen.has_moved(old pen, run.readouts)
+
   edit samples = @samples[..run.readouts]
   for row, track in @block {
     kernel.play(run.steps, @tissues, track.response.spots, edit @states[row], edit samples)
   }
 
-  if run.readouts > 0 { @group.move_samples(edit samples, edit curves, start) }
-  start + run.readouts
+  if run.readouts > 0 { @group.move_samples(edit samples, edit pen, edit curves) }
 }
 
 // Plays `count` repetitions, which have this many `readouts` each.
@@ -187,9 +199,13 @@ fn Player.play_unrolled(
   unrolled: Unrolled,
   count: Int,
   readouts: Int,
+  edit pen: Pen,
   edit curves: [Signal],
-  start: Size,
-) -> Size {
+) {
+  proved require unrolled.takes(readouts) and 0 < count <= unrolled.count
+  proved require @can_fill(count * readouts, pen, curves)
+  claim @is_like(old self) and pen.has_moved(old pen, count * readouts)
+
   steps = unrolled.steps[..count * (unrolled.steps.size / unrolled.count)]
   is_train = count > 1
     and steps.size == count
@@ -209,6 +225,5 @@ fn Player.play_unrolled(
     kernel.play([unrolled.ending], @tissues, spots, edit @states[row], edit samples[..0])
   }
 
-  @group.move_samples(edit samples, edit curves, start)
-  start + samples.size
+  @group.move_samples(edit samples, edit pen, edit curves)
 }

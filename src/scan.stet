@@ -76,12 +76,13 @@ fn play_groups(
   steady_tolerance: Tolerance,
   edit signals: [Signal],
 ) -> List<Int?> {
+  proved require signals.size == tissues.size * plan.readouts
+
   if tissues.is_empty() { return [] }
 
   width = best_width(tissues.size, spots.size)
   group_count = tissues.size.ceil_div(width)
-  readout_count = signals.size / tissues.size
-  bounds = List.filled_by(group_count + 1, at => min(at * width, tissues.size) * readout_count)
+  bounds = List.filled_by(group_count + 1, at => min(at * width, tissues.size) * plan.readouts)
   notes = parallel.map_parts(edit signals, bounds, (index, edit curves) => {
     group = Group(tissues.chunk_up_to(index, width), width)
     shares = share_out(spots, group, group_count, curves.size)
@@ -122,6 +123,8 @@ fn play_shares(
   steady_tolerance: Tolerance,
   edit curves: [Signal],
 ) -> List<Watch> {
+  require curves.size == group.tissue_count * plan.readouts
+
   if shares is [spots] {
     return player.play(plan, group, spots, steady_tolerance, edit curves)
   }

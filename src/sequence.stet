@@ -1,7 +1,7 @@
 // Pulse sequences. Events and sequences are checked as they're made, so every one that exists can
 // be played.
 
-import ./numbers { is_in_range }
+import ./numbers { is_in_range, max_count }
 
 // How far a field of 1 µT turns a proton's magnet in 1 ms.
 const degrees_per_microtesla_ms = 360.0 * 0.042577478518
@@ -210,7 +210,7 @@ pub type Sequence {
   pub readonly readout_count: Int,
   // The square of the pulses' field, integrated over time, in µT²·ms.
   pub readonly energy: F64,
-}
+} where 0 <= readout_count <= max_count
   claim follow_each_other(@events)
   claim @length == if @events.is_empty() { 0s } else { @events[@events.size - 1].end }
   claim @readout_count == @events.sum(event => readouts_in(event))

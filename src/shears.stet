@@ -6,7 +6,7 @@
 // rotation.)
 
 import ./field { Spot }
-import ./plan { Gap, Plan, Step }
+import ./plan { Gap, Plan, Step, samples_in }
 import ./rows { Row, lanes, ones, zeros }
 import ./turns { Turn, add_turns, sin_cos }
 
@@ -36,6 +36,8 @@ pub data Stretch {
   scales: List<Pair> = [],
 }
 
+pub spec fn samples_along(stretches: [Stretch]) -> Int { stretches.sum(it => samples_in(it.steps)) }
+
 pub const max_stretch = lanes
 
 // Neither a spot's scale nor a tissue's decay falls below this in one stretch.
@@ -47,6 +49,7 @@ const least_cos = 1.0e-17
 // Covers the steps with as few stretches as it can. `decay_rate` is the fastest tissue's 1/T2.
 pub fn stretches(plan: Plan, steps: [Step], spots: [Spot], decay_rate: F64) -> List<Stretch> {
   require 0 < steps.size <= max_stretch
+  claim samples_along(result) == samples_in(steps)
 
   angles = Angles(plan, steps)
   courses = spots.map(spot => Course(angles, spot))
@@ -54,6 +57,8 @@ pub fn stretches(plan: Plan, steps: [Step], spots: [Spot], decay_rate: F64) -> L
 
   var made = List<Stretch>(), start = 0, scale = shrinkage[0], decay = 1.0
   for at in 1..steps.size {
+    invariant 0 <= start < at and samples_along(made) == samples_in(steps[..start])
+
     gap = plan.gaps[steps[at].gap]
     scale *= shrinkage[at]
     decay *= (-gap.seconds() * decay_rate).exp()
@@ -122,6 +127,8 @@ simd fn worst_shrinkage(courses: [Course]) -> Row {
 }
 
 fn Stretch.new(steps: [Step], courses: [Course], start: Size, end: Size) -> Stretch {
+  claim identical(result.steps, steps[start..end])
+
   var stretch = Stretch { steps: steps[start..end] }
   stretch.shears.reserve_exact(courses.size * (end - start))
   for course in courses {

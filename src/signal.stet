@@ -13,8 +13,13 @@ pub inline fn Signal.magnitude(self) -> F64 {
 // The angle from x toward y, from -180 to 180.
 pub fn Signal.phase_degrees(self) -> F64 { @y.atan2(@x).to_degrees() }
 
+pub spec fn Signal.plus(self, other: Signal) -> Signal {
+  Signal { x: @x + other.x, y: @y + other.y }
+}
+
 pub simd fn add_signals(edit totals: [Signal], more: [Signal]) {
   require totals.size == more.size
+  claim every at, signal in more { identical(totals[at], (old totals)[at].plus(signal)) }
 
   for at, signal in more {
     totals[at].x += signal.x
