@@ -1,7 +1,7 @@
 // What each of a plan's gaps, delays and flips multiplies the magnets in a row by.
 
 import ./decay { share_left }
-import ./plan { Gap, Plan }
+import ./plan { Gap, Plan, Shape }
 import ./rows { Row, lanes, zeros }
 import ./turns { Turn, add_turns, sin_cos }
 
@@ -12,9 +12,12 @@ pub data Rates { recovery: Row = zeros, decay: Row = zeros }
 pub data Relaxation { decay: Row = zeros, kept: Row = zeros, regained: Row = zeros }
 
 // The factors that depend only on the lanes' tissues.
-pub data TissueFactors { gaps: List<Relaxation>, delays: List<Row> }
+pub data TissueFactors { shape: Shape, gaps: List<Relaxation>, delays: List<Row> }
+  where gaps.size == shape.gaps and delays.size == shape.delays
 
 pub simd fn TissueFactors.new(plan: Plan, rates: Rates) -> TissueFactors {
+  claim result.shape == plan.shape
+
   var gaps = List.filled(plan.gaps.size, Relaxation {})
   for index, edit gap in gaps {
     if not plan.gaps[index].is_spoiled { gap.decay = fade(plan.gaps[index], rates.decay) }
@@ -27,7 +30,7 @@ pub simd fn TissueFactors.new(plan: Plan, rates: Rates) -> TissueFactors {
     if not delay.is_spoiled { delays[index] = fade(delay, rates.decay) }
   }
 
-  TissueFactors { gaps, delays }
+  TissueFactors { shape: plan.shape, gaps, delays }
 }
 
 pub inline fn fade(gap: Gap, rate: Row) -> Row {
@@ -42,15 +45,19 @@ pub data Magnets { frequency_hz: Row = zeros, pulse_scale: Row = zeros, weight: 
 
 // The factors that depend on the lanes' spots too. The delays include the spots' weights.
 pub type SpotFactors {
+  pub readonly shape: Shape,
   pub readonly gaps: List<Turn>,
   pub readonly delays: List<Turn>,
   pub readonly flips: List<Turn>,
   // What the flips were last worked out for.
   pulse_scale: Row? = none,
-}
+} where gaps.size == shape.gaps and delays.size == shape.delays and flips.size == shape.flips
 
 pub fn SpotFactors.new(plan: Plan) -> SpotFactors {
+  claim result.shape == plan.shape
+
   SpotFactors {
+    shape: plan.shape,
     gaps: List.filled(plan.gaps.size, Turn {}),
     delays: List.filled(plan.delays.size, Turn {}),
     flips: List.filled(plan.flips.size, Turn {}),
@@ -58,6 +65,8 @@ pub fn SpotFactors.new(plan: Plan) -> SpotFactors {
 }
 
 pub simd fn SpotFactors.set(edit self, plan: Plan, tissues: TissueFactors, magnets: Magnets) {
+  require @shape == plan.shape, tissues.shape == plan.shape
+
   for index, gap in plan.gaps {
     set_turn(edit @gaps[index], gap, magnets.frequency_hz, tissues.gaps[index].decay)
   }

@@ -1,7 +1,7 @@
 // The vector code. Each lane carries one magnet's x, y and z through every step of a run.
 
 import ./factors { Relaxation, SpotFactors, TissueFactors }
-import ./plan { Phase, Step, samples_in }
+import ./plan { Phase, Shape, Step, samples_in }
 import ./rows { Row, Sample, State, floor, lanes }
 import ./turns { Turn }
 
@@ -13,6 +13,7 @@ pub simd fn play(
   edit state: State,
   edit samples: [Sample],
 ) {
+  require tissues.shape == spots.shape, spots.shape.has_all(steps)
   proved require samples.size == samples_in(steps)
 
   // These only stay in registers if they're separate rows that are always used a lane at a time.
@@ -42,19 +43,31 @@ fn holds(fact: ProofOnly<Bool>) {
 
 const half = lanes / 2
 
-// Plays one step, which has a pulse with no phase and a readout, once for each of `samples`. Most
-// repeats are such a train. With half of a row at a time, all of the step's factors stay in
-// registers.
+// A step that has a pulse with no phase and a readout, as most repeats do.
+pub data Train { gap: Size, flip: Size, delay: Size }
+
+pub inline fn Train.of(step: Step) -> Train? {
+  if step.phase is not none { return none }
+  Train { gap: step.gap, flip: try step.flip, delay: try step.delay }
+}
+
+pub fn Train.fits(self, shape: Shape) -> Bool {
+  shape.has(Step { gap: @gap, flip: @flip, delay: @delay })
+}
+
+// Plays the step once for each of `samples`. With half of a row at a time, all of its factors stay
+// in registers.
 pub simd fn play_train(
-  step: Step,
+  train: Train,
   tissues: TissueFactors,
   spots: SpotFactors,
   edit state: State,
   edit samples: [Sample],
 ) {
-  (gap, relaxation) = (spots.gaps[step.gap], tissues.gaps[step.gap])
-  flip = spots.flips[step.flip else panic("a train has pulses")]
-  delay = spots.delays[step.delay else panic("a train has readouts")]
+  require tissues.shape == spots.shape, train.fits(spots.shape)
+
+  (gap, relaxation) = (spots.gaps[train.gap], tissues.gaps[train.gap])
+  (flip, delay) = (spots.flips[train.flip], spots.delays[train.delay])
   for first in 0..lanes by half {
     (gap_cos, gap_sin) = (half_of(gap.cos, first), half_of(gap.sin, first))
     (flip_cos, flip_sin) = (half_of(flip.cos, first), half_of(flip.sin, first))
@@ -99,6 +112,8 @@ inline fn set_half(edit row: Row, first: Size, part: [F64; half]) {
 
 // Takes an effect's states through the steps, with no readouts.
 pub simd fn carry(steps: [Step], tissues: TissueFactors, spots: SpotFactors, edit states: [State]) {
+  require tissues.shape == spots.shape, spots.shape.has_all(steps)
+
   for index, edit state in states {
     var x = [0.0; lanes], y = [0.0; lanes], z = [0.0; lanes]
     for k in 0..lanes { (x[k], y[k], z[k]) = (state.x[k], state.y[k], state.z[k]) }
@@ -119,15 +134,17 @@ pub simd fn carry(steps: [Step], tissues: TissueFactors, spots: SpotFactors, edi
   }
 }
 
-// The same, but the last step has a readout, and x and y become what that hears.
+// The same, and then x and y become what a readout hears through this delay.
 pub simd fn carry_to(
   steps: [Step],
+  delay: Size,
   tissues: TissueFactors,
   spots: SpotFactors,
   edit states: [State],
 ) {
+  require tissues.shape == spots.shape, spots.shape.has_all(steps), delay < spots.delays.size
+
   carry(steps, tissues, spots, edit states)
-  delay = steps[steps.size - 1].delay else panic("the last step has a readout")
   for edit state in states { turn(edit state.x, edit state.y, spots.delays[delay]) }
 }
 

@@ -2,17 +2,18 @@
 // which lie one after another. It can't move past a place without adding one value to it, can't go
 // back, and can't be put down before the end. So each place gets exactly one value from each pen.
 
+import ./numbers { Count }
 import ./rows { Sample, lanes }
 import ./signal { Signal, add_signals }
 
 pub unique type Pen {
   pub readonly curve_count: Size,
   // The number of places in a curve, and the first that has yet to get its value.
-  pub readonly length: Size,
-  pub readonly at: Size = 0,
+  pub readonly length: Count,
+  pub readonly at: Count = 0,
 } where 0 < curve_count <= lanes must finish
 
-pub fn Pen.new(curve_count: Size, length: Size) -> Pen {
+pub fn Pen.new(curve_count: Size, length: Count) -> Pen {
   require 0 < curve_count <= lanes
   claim result.curve_count == curve_count and result.length == length and result.at == 0
 
@@ -60,7 +61,7 @@ pub inline fn Pen.add_samples(edit self, samples: [Sample], edit curves: [Signal
   @at += samples.size
 }
 
-inline fn add_lane(edit curve: [Signal], start: Size, samples: [Sample], k: Size) {
+inline fn add_lane(edit curve: [Signal], start: Count, samples: [Sample], k: Size) {
   require k < lanes
   claim has_samples(curve, old curve, start, samples, k)
 
@@ -127,7 +128,7 @@ pub fn Pen.add_copies(edit self, once: [Signal], count: Int, edit curves: [Signa
   @at = end
 }
 
-fn add_repeatedly(edit curve: [Signal], start: Size, count: Int, once: [Signal]) {
+fn add_repeatedly(edit curve: [Signal], start: Count, count: Int, once: [Signal]) {
   proved require count >= 0
   claim has_copies(curve, old curve, start, start + count * once.size, once)
 

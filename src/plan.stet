@@ -14,7 +14,9 @@ import ./turns { sin_cos }
 // Events act at their middles, so times are counted in ticks of half a microsecond.
 const ticks_per_second = 2.0e6
 
-fn ticks(time: Duration) -> Int { 2 * time.micros() }
+type Time = Int where -(1 << 61) <= it <= 1 << 61
+
+fn ticks(time: Duration) -> Time { 2 * time.micros() }
 
 // A time with no pulse in it. The axes move on by `turns`, and a spoiler may play.
 pub data Gap { ticks: Int = 0, turns: F64 = 0.0, is_spoiled: Bool = false }
@@ -35,6 +37,15 @@ fn Gap.then(self, next: Gap) -> Gap {
 // The numbers are indexes into a Plan's `gaps`, `flips` and `delays`.
 pub data Step { gap: Size, flip: Size? = none, delay: Size? = none, phase: Phase? = none }
 
+// The sizes of a plan's `gaps`, `delays` and `flips`, or of any tables that are made from them.
+pub data Shape { gaps: Size, delays: Size, flips: Size }
+
+pub fn Shape.has(self, step: Step) -> Bool {
+  step.gap < @gaps and (step.flip else -1) < @flips and (step.delay else -1) < @delays
+}
+
+pub fn Shape.has_all(self, steps: [Step]) -> Bool { steps.all(step => @has(step)) }
+
 // A phase that isn't folded into the gaps. The kernel turns the axes to it and back for the one
 // pulse.
 pub data Phase { sin: F64, cos: F64 }
@@ -52,12 +63,13 @@ pub spec fn samples_in(steps: [Step]) -> Int { steps.count(step => step.delay is
 pub type Run { pub readonly steps: List<Step> = [], pub readonly readouts: Size = 0 }
   claim @readouts == samples_in(@steps)
 
-// The steps up to and including the one that takes this readout.
-pub fn Run.steps_up_to(self, readout: Int) -> [Step] {
+// The steps up to and including the one that takes this readout, and that one's delay.
+pub inline fn Run.steps_up_to(self, readout: Int) -> ([Step], Size) {
   var taken = 0
   for at, step in @steps {
-    if step.delay is not none { taken += 1 }
-    if taken > readout { return @steps[..at + 1] }
+    delay = step.delay else continue
+    if taken == readout { return (@steps[..at + 1], delay) }
+    taken += 1
   }
 
   panic("the run has the readout")
@@ -78,7 +90,8 @@ pub data Loop {
 
 // `count` repetitions of a short body, with the gaps between them joined. Any number of them can be
 // played from the start, and then `ending` takes the magnets to the end of the period.
-pub data Unrolled { count: Int, steps: List<Step>, ending: Step } where count > 0
+pub data Unrolled { count: Int, steps: List<Step>, ending: Step }
+  where 0 < count <= max_run_readouts
 
 // Whether each repetition takes this many samples, and the ending none.
 pub spec fn Unrolled.takes(self, readouts: Int) -> Bool {
@@ -107,6 +120,19 @@ pub spec fn Loop.adds_up(self, loops: [Loop]) -> Bool {
     and if @unrolled is some(it) { it.takes(@readouts) }
 }
 
+pub fn Part.fits(self, shape: Shape, loop_count: Size) -> Bool {
+  match self {
+    :run(run) => shape.has_all(run.steps)
+    :repeat(index) => index < loop_count
+  }
+}
+
+pub fn Loop.fits(self, shape: Shape, loop_count: Size) -> Bool {
+  @body.all(part => part.fits(shape, loop_count))
+    and if @unrolled is some(it) { shape.has_all(it.steps) and shape.has(it.ending) } else { true }
+}
+
+// Every index in a plan is in range. That's checked once, as it's made, and not at each step.
 pub type Plan {
   pub readonly parts: List<Part>,
   pub readonly gaps: List<Gap>,
@@ -116,7 +142,11 @@ pub type Plan {
   // One for each repeat, with an outer one before those inside it.
   pub readonly loops: List<Loop>,
   pub readonly readouts: Count,
+  pub readonly shape: Shape,
 }
+  where shape == Shape { gaps: gaps.size, delays: delays.size, flips: flips.size }
+    and parts.all(part => part.fits(shape, loops.size))
+    and loops.all(it => it.fits(shape, loops.size))
   claim samples_of(@parts, @loops) == @readouts
   claim every it in @loops { it.adds_up(@loops) }
 
@@ -125,6 +155,13 @@ pub fn Plan.new(sequence: Sequence, folding: Folding = :quarter_turns) -> Plan {
 
   var planner = Planner { folding }
   body = planner.lay_out(sequence, starts: 1)
+  shape = Shape {
+    gaps: planner.gaps.items.size,
+    delays: planner.delays.items.size,
+    flips: planner.flips.size,
+  }
+
+  // allow(slow-guard): one pass over the steps here saves a test of each in the kernel.
   Plan {
     parts: body.into_parts(),
     gaps: planner.gaps.items,
@@ -132,10 +169,13 @@ pub fn Plan.new(sequence: Sequence, folding: Folding = :quarter_turns) -> Plan {
     flips: planner.flips,
     loops: planner.loops,
     readouts: sequence.readout_count,
+    shape,
   }
 }
 
 pub fn Plan.readouts_in(self, part: Part) -> Int {
+  require part.fits(@shape, @loops.size)
+
   match part {
     :run(run) => run.readouts
     :repeat(index) => @loops[index].count * @loops[index].readouts
@@ -157,17 +197,17 @@ type Body {
   parts: List<Part> = [],
   run: Run = Run {},
   // Where the last step left the magnets and the axes, in ticks and in whole turns.
-  now: Int = 0,
+  now: Time = 0,
   phase: F64 = 0.0,
   // Whether a spoiler has played since then.
   is_spoiled: Bool = false,
 }
 
-fn Body.gap_to(self, time: Int, phase: F64) -> Gap {
+fn Body.gap_to(self, time: Time, phase: F64) -> Gap {
   Gap { ticks: time - @now, turns: phase - @phase, is_spoiled: @is_spoiled }
 }
 
-fn Body.step_to(edit self, edit gaps: GapTable, time: Int, phase: F64 = 0.0, flip: Size? = none) {
+fn Body.step_to(edit self, edit gaps: GapTable, time: Time, phase: F64 = 0.0, flip: Size? = none) {
   claim identical(@parts, old @parts) and @run.readouts == old @run.readouts and @now == time
   claim @run.steps.last() is some(step) and step.delay is none
 
@@ -230,7 +270,7 @@ fn Planner.lay_out(edit self, sequence: Sequence, starts: Int) -> Body {
   body
 }
 
-fn Planner.add_pulse(edit self, edit body: Body, time: Int, pulse: Pulse) {
+fn Planner.add_pulse(edit self, edit body: Body, time: Time, pulse: Pulse) {
   claim identical(@loops, old @loops) and body.has_more(old body, 0) and body.now == time
 
   flip = @flip_indexes.get_or_insert(pulse.flip_degrees.bits(), @flips.size)
@@ -246,7 +286,7 @@ fn Planner.add_pulse(edit self, edit body: Body, time: Int, pulse: Pulse) {
   }
 }
 
-fn Planner.add_readout(edit self, edit body: Body, time: Int) {
+fn Planner.add_readout(edit self, edit body: Body, time: Time) {
   claim identical(@loops, old @loops) and body.has_more(old body, 1)
   claim body.now == time or body.now == old body.now
 
@@ -285,7 +325,7 @@ fn Planner.unroll(edit self, once: Run, total: Int) -> Unrolled? {
 
   last = once.steps.size - 1
   count = min(max_run_readouts / max(last, 1), total)
-  if last == 0 or count < 2 { return none }
+  if last <= 0 or count < 2 { return none }
 
   (ending, opening) = (@gaps.items[once.steps[last].gap], @gaps.items[once.steps[0].gap])
   joined = @gaps.index_of(ending.then(opening))

@@ -4,8 +4,9 @@
 import ./effect { steady_state }
 import ./factors { TissueFactors }
 import ./field { Spot }
-import ./kernel
+import ./kernel { Train }
 import ./layout { Group }
+import ./numbers { Count }
 import ./pen { Pen }
 import ./plan { Part, Plan, Run, Unrolled, max_run_readouts, samples_of }
 import ./response { Response }
@@ -33,6 +34,12 @@ type Player {
   watches: List<Watch>,
   settling_error: F64,
 }
+  where tissues.shape == plan.shape
+    and states.size == block.size
+    and (watches.is_empty() or watches.size == plan.loops.size)
+    and block.all(
+      track => track.response.spots.shape == plan.shape and track.steady.size == watches.size
+    )
 
 // Adds what's heard from these spots to the group's curves, which lie one after another. Returns a
 // watch for each loop.
@@ -53,9 +60,11 @@ pub fn play(
     group,
     tissues: TissueFactors(plan, group.rates),
     samples: List.filled(min(max_run_readouts, plan.readouts), Sample {}),
-    watches: plan.loops.filter_map(
-      repeat => Watch(repeat.count, try steady_tolerance, group.width)
-    ),
+    watches: if steady_tolerance is some(tolerance) {
+      plan.loops.map(repeat => Watch(repeat.count, tolerance, group.width))
+    } else {
+      []
+    },
     // It mustn't sway the notes either, however fine their tolerance.
     settling_error: min(max_settling_error, 1.0e-7 * (steady_tolerance else 1.0)),
   }
@@ -92,7 +101,9 @@ fn Player.load(edit self, spots: [Spot]) {
     if @watches.is_empty() { continue }
 
     track.response.find_repetitions(@plan, @tissues)
-    for index, effect in track.response.repetitions { track.steady[index] = steady_state(effect) }
+    for index, edit steady in track.steady {
+      steady = steady_state(track.response.repetitions[index])
+    }
   }
 }
 
@@ -107,6 +118,7 @@ spec fn Player.is_like(self, other: Player) -> Bool {
 
 // allow(may-not-terminate): it goes only as deep as the sequence's repeats nest.
 fn Player.play_parts(edit self, parts: [Part], edit pen: Pen, edit curves: [Signal]) {
+  require parts.all(part => part.fits(@plan.shape, @plan.loops.size))
   proved require @can_fill(samples_of(parts, @plan.loops), pen, curves)
   claim @is_like(old self) and pen.has_moved(old pen, samples_of(parts, @plan.loops))
 
@@ -121,6 +133,8 @@ fn Player.play_parts(edit self, parts: [Part], edit pen: Pen, edit curves: [Sign
 }
 
 fn Player.play_loop(edit self, index: Size, edit pen: Pen, edit curves: [Signal]) {
+  require index < @plan.loops.size
+
   spec places = Part.repeat(index).samples(old @plan.loops)
 
   proved require @can_fill(places, pen, curves)
@@ -156,6 +170,8 @@ fn Player.play_loop(edit self, index: Size, edit pen: Pen, edit curves: [Signal]
 
 // No event makes an error larger, so each time that a loop is started may add its share.
 fn Player.has_settled(self, index: Size) -> Bool {
+  require index < @watches.size
+
   share = @settling_error / (F64(@plan.loops.size) * F64(@plan.loops[index].starts))
   for row, track in @block {
     if lanes_away(@states[row], track.steady[index], share) != 0 { return false }
@@ -166,6 +182,7 @@ fn Player.has_settled(self, index: Size) -> Bool {
 
 // From a loop's steady state every repetition is the same, so one is played for all `count`.
 fn Player.play_settled(edit self, index: Size, count: Int, edit pen: Pen, edit curves: [Signal]) {
+  require index < @watches.size
   proved require count > 0
     and index < @plan.loops.size
     and @can_fill(count * @plan.loops[index].readouts, pen, curves)
@@ -182,6 +199,7 @@ fn Player.play_settled(edit self, index: Size, count: Int, edit pen: Pen, edit c
 }
 
 fn Player.play_run(edit self, run: Run, edit pen: Pen, edit curves: [Signal]) {
+  require @plan.shape.has_all(run.steps)
   proved require @can_fill(run.readouts, pen, curves)
   claim @is_like(old self) and pen.has_moved(old pen, run.readouts)
 
@@ -197,27 +215,29 @@ fn Player.play_run(edit self, run: Run, edit pen: Pen, edit curves: [Signal]) {
 fn Player.play_unrolled(
   edit self,
   unrolled: Unrolled,
-  count: Int,
-  readouts: Int,
+  count: Count,
+  readouts: Count,
   edit pen: Pen,
   edit curves: [Signal],
 ) {
+  require @plan.shape.has_all(unrolled.steps), @plan.shape.has(unrolled.ending)
   proved require unrolled.takes(readouts) and 0 < count <= unrolled.count
   proved require @can_fill(count * readouts, pen, curves)
   claim @is_like(old self) and pen.has_moved(old pen, count * readouts)
 
   steps = unrolled.steps[..count * (unrolled.steps.size / unrolled.count)]
-  is_train = count > 1
-    and steps.size == count
-    and readouts == 1
-    and steps[0].flip is not none
-    and steps[0].phase is none
+  train = if count > 1 and steps.size == count and readouts == 1 {
+    Train.of(steps[1])
+  } else {
+    none
+  }
+
   edit samples = @samples[..count * readouts]
   for row, track in @block {
     spots = track.response.spots
-    if is_train {
+    if train is some(later) {
       kernel.play(steps[..1], @tissues, spots, edit @states[row], edit samples[..1])
-      kernel.play_train(steps[1], @tissues, spots, edit @states[row], edit samples[1..])
+      kernel.play_train(later, @tissues, spots, edit @states[row], edit samples[1..])
     } else {
       kernel.play(steps, @tissues, spots, edit @states[row], edit samples)
     }

@@ -14,11 +14,23 @@ pub type Response {
 
 // Makes room for one row's response after another.
 pub fn Response.new(plan: Plan) -> Response {
+  claim result.spots.shape == plan.shape
+
   Response { spots: SpotFactors(plan), repetitions: [] }
+}
+
+// Whether it has all of the plan's factors and repetitions.
+pub fn Response.is_for(self, plan: Plan, tissues: TissueFactors) -> Bool {
+  @spots.shape == plan.shape
+    and tissues.shape == plan.shape
+    and @repetitions.size >= plan.loops.size
 }
 
 // This has to follow each change to `spots`.
 pub fn Response.find_repetitions(edit self, plan: Plan, tissues: TissueFactors) {
+  require @spots.shape == plan.shape, tissues.shape == plan.shape
+  claim @is_for(plan, tissues)
+
   @repetitions.grow_to(plan.loops.size, no_effect)
 
   // An outer loop's effect is made from those of the loops inside it.
@@ -31,6 +43,8 @@ pub fn Response.find_repetitions(edit self, plan: Plan, tissues: TissueFactors) 
 
 // Takes an effect's states through a part of the plan, with no readouts.
 pub fn Response.carry(self, plan: Plan, tissues: TissueFactors, part: Part, edit states: [State]) {
+  require @is_for(plan, tissues), part.fits(plan.shape, plan.loops.size)
+
   match part {
     :run(run) => kernel.carry(run.steps, tissues, @spots, edit states)
     :repeat(index) => apply(@repetitions[index], plan.loops[index].count, edit states)
@@ -48,6 +62,8 @@ pub fn Response.carry_to(
   readout: Int,
   edit states: [State],
 ) {
+  require @is_for(plan, tissues), parts.all(part => part.fits(plan.shape, plan.loops.size))
+
   var ahead = readout
   for part in parts {
     if ahead >= plan.readouts_in(part) {
@@ -57,7 +73,10 @@ pub fn Response.carry_to(
     }
 
     match part {
-      :run(run) => kernel.carry_to(run.steps_up_to(ahead), tissues, @spots, edit states)
+      :run(run) => {
+        (steps, delay) = run.steps_up_to(ahead)
+        kernel.carry_to(steps, delay, tissues, @spots, edit states)
+      }
       :repeat(index) => {
         repeat = plan.loops[index]
         apply(@repetitions[index], ahead / repeat.readouts, edit states)

@@ -83,6 +83,8 @@ inline fn Trial.signal(self, k: Size, density: F64) -> Signal {
 data Route { start: State, repetition: read Effect, count: Int, approach: Effect }
 
 fn Route.new(plan: Plan, tissues: TissueFactors, response: Response, readout: Int) -> Route {
+  require response.is_for(plan, tissues)
+
   var start = [State {}], ahead = readout, at = 0
   while ahead >= plan.readouts_in(plan.parts[at]) {
     response.carry(plan, tissues, plan.parts[at], edit start)
