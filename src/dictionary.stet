@@ -47,6 +47,7 @@ pub fn plan_for(sequence: Sequence, tissues: [Tissue]) -> Plan? {
 
 fn all_steps(plan: Plan) -> List<Step> {
   claim samples_in(result) == plan.readouts
+  claim plan.shape.has_all(result)
 
   var steps = List<Step>()
   for at, part in plan.parts {
@@ -63,12 +64,11 @@ fn all_steps(plan: Plan) -> List<Step> {
 pub fn play(plan: Plan, length: Duration, tissues: [Tissue], spots: [Spot], edit curves: [Signal]) {
   proved require curves.size == tissues.size * plan.readouts
 
-  if curves.is_empty() { return }
+  (steps, readout_count) = (all_steps(plan), plan.readouts)
+  if tissues.is_empty() or steps.is_empty() or readout_count == 0 { return }
 
-  steps = all_steps(plan)
-  shortest_t2 = tissues.min_by(tissue => tissue.t2)?.t2 else panic("there are tissues")
+  shortest_t2 = tissues.min_by(tissue => tissue.t2)?.t2 else never
   shifted = spots.map(spot => Spot { ..spot, offset_hz: tissues[0].shift_hz + spot.offset_hz })
-  readout_count = plan.readouts
   per_job = lanes * (tissues.size / (32 * lanes)).clamp(1, max_rows_per_job)
 
   spots_at_once = (wanted_shears / steps.size).clamp(min_spots_at_once, max_spots_at_once)
@@ -95,6 +95,7 @@ simd fn play_job(
   sites: [Site],
   edit curves: [Signal],
 ) {
+  require plan.readouts <= curves.size
   proved require curves.size == tissues.size * plan.readouts
   proved require stretches.sum(list => samples_along(list)) == plan.readouts
 
@@ -129,7 +130,7 @@ simd fn play_job(
         }
 
         edit pen = pens[index]
-        fading.set(plan, stretch.steps, group.rates)
+        fading.set(plan, stretch, group.rates)
         edit group_curves = curves.chunk_up_to(index, lanes * readout_count)
         for spot, edit state in states.chunk(index, sites.size) {
           // Each curve is fetched while a spot plays, so that it's at hand for the samples.
@@ -159,13 +160,16 @@ type Fading {
   first_decay: Row = ones,
   later_decay: Row = ones,
   steps: List<StepFading> = List.filled(max_stretch, StepFading {}),
-}
+} where steps.size == max_stretch
 
 // The gap makes z into `kept` · z + `regained`, and the readout's sample has to be multiplied by
 // `heard`.
 data StepFading { kept: Row = zeros, regained: Row = zeros, heard: Row = zeros }
 
-simd fn Fading.set(edit self, plan: Plan, steps: [Step], rates: Rates) {
+simd fn Fading.set(edit self, plan: Plan, stretch: Stretch, rates: Rates) {
+  require stretch.shape == plan.shape
+
+  steps = stretch.steps
   @first_decay = fade(plan.gaps[steps[0].gap], rates.decay)
   if plan.gaps[steps[0].gap].is_spoiled { @first_decay = zeros }
 
@@ -192,6 +196,8 @@ simd fn Fading.set(edit self, plan: Plan, steps: [Step], rates: Rates) {
 // Scales the samples of the steps that have readouts, moves them to the front, and clears the rest.
 // Returns how many it kept.
 simd fn Fading.keep_readouts(self, steps: [Step], edit samples: [Sample]) -> Size {
+  require steps.size <= max_stretch, samples.size == max_stretch
+  claim result <= steps.size
   claim result == samples_in(steps)
 
   var kept: Size = 0

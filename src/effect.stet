@@ -18,6 +18,8 @@ pub const no_effect: Effect = [
 // Applies an effect `count` times over. It keeps doubling the effect, so that takes about
 // log(count) steps.
 pub simd fn apply(effect: Effect, count: Int, edit states: [State]) {
+  require not states.is_empty()
+
   for first in 0..lanes by strip_lanes {
     var power = [[[0.0; strip_lanes]; 3]; 4]
     for index in 0..4 { power[index] = read_strip(effect[index], first) }

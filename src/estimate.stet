@@ -4,6 +4,7 @@
 import ./factors { TissueFactors }
 import ./goal { Goal, contrast_between }
 import ./layout { Group }
+import ./numbers { Count }
 import ./pen { Pen }
 import ./plan { Plan }
 import ./response { Response }
@@ -11,7 +12,7 @@ import ./rows { Sample, State }
 import ./sequence { Sequence }
 import ./signal { Signal }
 
-pub fn estimate(goal: Goal, sequence: Sequence, readout: Int) -> F64 {
+pub fn estimate(goal: Goal, sequence: Sequence, readout: Count) -> F64 {
   (plan, group) = (Plan(sequence), Group([goal.first, goal.second], 2))
   tissues = TissueFactors(plan, group.rates)
   var response = Response(plan), signals = [Signal {}; 2]

@@ -3,6 +3,7 @@
 
 import ./estimate { estimate }
 import ./goal { Goal }
+import ./numbers { Count }
 import ./sequence { Sequence }
 import ./sweep { estimate_with_pauses }
 
@@ -15,19 +16,19 @@ pub type Family {
   // The sequence with the shortest period, and that period.
   sequence: Sequence,
   pub readonly period: Duration,
-  readout: Int,
+  readout: Count,
   // The index of the event that is the readout, or has it.
   event: Size,
-}
+} where event < sequence.events.size
 
-pub fn Family.new(number: Int, take sequence: Sequence, readout: Int) -> Family {
+pub fn Family.new(number: Int, take sequence: Sequence, readout: Count) -> Family {
   claim result.members.size == 1 and result.members[0].number == number
   claim result.length == (old sequence).length
 
-  var event = 0, readouts = sequence.events[0].readout_count()
-  while readouts <= readout {
+  var event = 0, ahead = readout
+  while ahead >= sequence.events[event].readout_count() {
+    ahead -= sequence.events[event].readout_count()
     event += 1
-    readouts += sequence.events[event].readout_count()
   }
 
   period = if sequence.events[event].action is :repeat(repeat) { repeat.period } else { 0s }
@@ -42,7 +43,7 @@ pub fn Family.new(number: Int, take sequence: Sequence, readout: Int) -> Family 
 }
 
 // Returns false if the sequence doesn't belong.
-pub fn Family.try_add(edit self, number: Int, sequence: Sequence, readout: Int) -> Bool {
+pub fn Family.try_add(edit self, number: Int, sequence: Sequence, readout: Count) -> Bool {
   claim if not result { identical(self, old self) }
   claim if result {
     @members.last() is some(last) and last.number == number and @members == old @members + [last]

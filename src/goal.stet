@@ -39,8 +39,9 @@ pub fn measure(goal: Goal, sequence: Sequence) -> (Size, F64) {
   require goal.readout.is_in(sequence)
 
   signals = signals_only(sequence, [goal.first, goal.second], goal.field)
-  index = goal.readout.index_in(sequence) else strongest(signals)
-  (index, contrast_at(signals, index))
+  (first, second) = (signals[..signals.size / 2], signals[signals.size / 2..])
+  index = goal.readout.index_in(sequence) else strongest(first, second)
+  (index, contrast_between(first[index], second[index]))
 }
 
 // What `measure` gives, for claims. It's NaN if that wouldn't return.
@@ -55,12 +56,9 @@ fn try_measure(goal: Goal, sequence: Sequence) -> F64? {
   if goal.readout.is_in(sequence) { measure(goal, sequence).1 } else { none }
 }
 
-fn strongest(signals: [Signal]) -> Int {
-  contrasts = List.filled_by(signals.size / 2, at => contrast_at(signals, at))
-  contrasts.find_max_by(contrast => contrast) else panic("there's a readout")
-}
+fn strongest(first: [Signal], second: [Signal]) -> Int {
+  require 0 < first.size <= second.size
 
-// `signals` has one tissue's curve and then the other's.
-fn contrast_at(signals: [Signal], readout: Int) -> F64 {
-  contrast_between(signals[readout], signals[signals.size / 2 + readout])
+  contrasts = List.filled_by(first.size, at => contrast_between(first[at], second[at]))
+  contrasts.find_max_by(contrast => contrast) else never
 }

@@ -20,7 +20,7 @@ pub fn best_width(tissue_count: Size, spot_count: Size) -> Width {
   widths.min_by(width => {
     rows = F64(spot_count.ceil_div(lanes / width))
     F64(tissue_count.ceil_div(width)) * (2.0 + rows * (1.0 + F64(width) / 128.0))
-  }) else panic("there are widths")
+  }) else never
 }
 
 // Spare lanes copy the last tissue or spot, so that they settle no later than the real ones.

@@ -79,7 +79,7 @@ pub inline fn Run.steps_up_to(self, readout: Int) -> ([Step], Size) {
 pub type Part = run(Run) | repeat(Size)
 
 pub data Loop {
-  count: Int,
+  count: Count,
   // How many times the loops around this one start it.
   starts: Int,
   body: List<Part> = [],
@@ -88,16 +88,16 @@ pub data Loop {
   unrolled: Unrolled? = none,
 }
 
-// `count` repetitions of a short body, with the gaps between them joined. Any number of them can be
-// played from the start, and then `ending` takes the magnets to the end of the period.
-pub data Unrolled { count: Int, steps: List<Step>, ending: Step }
-  where 0 < count <= max_run_readouts
+// `count` repetitions of a short body, of `size` steps, with the gaps between them joined. Any
+// number of them can be played from the start, and then `ending` takes the magnets to the end of
+// the period.
+pub data Unrolled { count: Size, size: Size, steps: List<Step>, ending: Step }
+  where 0 < count <= max_run_readouts and steps.size == count * size
 
 // Whether each repetition takes this many samples, and the ending none.
 pub spec fn Unrolled.takes(self, readouts: Int) -> Bool {
   @ending.delay is none and every done in 0..=@count {
-    done * (@steps.size / @count) <= @steps.size
-      and samples_in(@steps[..done * (@steps.size / @count)]) == done * readouts
+    done * @size <= @steps.size and samples_in(@steps[..done * @size]) == done * readouts
   }
 }
 
@@ -348,5 +348,5 @@ fn Planner.unroll(edit self, once: Run, total: Int) -> Unrolled? {
     prove samples_in(steps) == samples_in(earlier) + once.readouts
   }
 
-  Unrolled { count, steps, ending: once.steps[last] }
+  Unrolled { count, size: last, steps, ending: once.steps[last] }
 }

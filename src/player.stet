@@ -96,8 +96,9 @@ fn Player.load(edit self, spots: [Spot]) {
 
   @states.clear()
   @states.grow_to(row_count, State {})
-  for row, edit track in @block {
-    track.response.spots.set(@plan, @tissues, @group.magnets(spots.chunk_up_to(row, per_row)))
+  for row, some_spots in spots.chunks(per_row) {
+    edit track = @block[row]
+    track.response.spots.set(@plan, @tissues, @group.magnets(some_spots))
     if @watches.is_empty() { continue }
 
     track.response.find_repetitions(@plan, @tissues)
@@ -215,17 +216,18 @@ fn Player.play_run(edit self, run: Run, edit pen: Pen, edit curves: [Signal]) {
 fn Player.play_unrolled(
   edit self,
   unrolled: Unrolled,
-  count: Count,
+  count: Size,
   readouts: Count,
   edit pen: Pen,
   edit curves: [Signal],
 ) {
+  require count <= unrolled.count
   require @plan.shape.has_all(unrolled.steps), @plan.shape.has(unrolled.ending)
   proved require unrolled.takes(readouts) and 0 < count <= unrolled.count
   proved require @can_fill(count * readouts, pen, curves)
   claim @is_like(old self) and pen.has_moved(old pen, count * readouts)
 
-  steps = unrolled.steps[..count * (unrolled.steps.size / unrolled.count)]
+  steps = unrolled.steps[..count * unrolled.size]
   train = if count > 1 and steps.size == count and readouts == 1 {
     Train.of(steps[1])
   } else {

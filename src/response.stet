@@ -3,6 +3,7 @@
 import ./effect { Effect, apply, no_effect }
 import ./factors { Magnets, SpotFactors, TissueFactors }
 import ./kernel
+import ./numbers { Count }
 import ./plan { Part, Plan }
 import ./rows { State }
 
@@ -43,6 +44,7 @@ pub fn Response.find_repetitions(edit self, plan: Plan, tissues: TissueFactors) 
 
 // Takes an effect's states through a part of the plan, with no readouts.
 pub fn Response.carry(self, plan: Plan, tissues: TissueFactors, part: Part, edit states: [State]) {
+  require not states.is_empty()
   require @is_for(plan, tissues), part.fits(plan.shape, plan.loops.size)
 
   match part {
@@ -59,9 +61,10 @@ pub fn Response.carry_to(
   plan: Plan,
   tissues: TissueFactors,
   parts: [Part],
-  readout: Int,
+  readout: Count,
   edit states: [State],
 ) {
+  require not states.is_empty()
   require @is_for(plan, tissues), parts.all(part => part.fits(plan.shape, plan.loops.size))
 
   var ahead = readout

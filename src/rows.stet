@@ -4,6 +4,8 @@
 // one before it.
 pub const lanes = 32
 
+pub type Lane = Int where 0 <= it < lanes
+
 pub type Row = [F64; lanes]
 
 pub const zeros: Row = [0.0; lanes]

@@ -21,7 +21,8 @@ pub type Scan {
   // For each tissue in turn, what `steady_after` gives for each repeat.
   settling: List<Int?>,
 }
-  claim @signals.size == @tissue_count * @readout_count
+  where signals.size == tissue_count * readout_count
+    and settling.size == tissue_count * repeat_count
 
 // A tissue's signal at each readout, in time order.
 pub fn Scan.curve(self, tissue: Int) -> [Signal] {
@@ -81,7 +82,7 @@ fn play_groups(
   if tissues.is_empty() { return [] }
 
   width = best_width(tissues.size, spots.size)
-  group_count = tissues.size.ceil_div(width)
+  group_count: Size = tissues.size.ceil_div(width)
   bounds = List.filled_by(group_count + 1, at => min(at * width, tissues.size) * plan.readouts)
   notes = parallel.map_parts(edit signals, bounds, (index, edit curves) => {
     group = Group(tissues.chunk_up_to(index, width), width)
@@ -106,6 +107,8 @@ const max_spare_signals = 1 << 20
 
 // Divides a group's spots among several jobs, if there are too few groups to fill the cores.
 fn share_out(spots: [Spot], group: Group, group_count: Size, signal_count: Size) -> List<[Spot]> {
+  require group_count > 0
+
   most = min(
     wanted_jobs.ceil_div(group_count),
     1 + max_spare_signals / group_count / max(signal_count, 1),

@@ -6,8 +6,8 @@
 // rotation.)
 
 import ./field { Spot }
-import ./plan { Gap, Plan, Step, samples_in }
-import ./rows { Row, lanes, ones, zeros }
+import ./plan { Gap, Plan, Shape, Step, samples_in }
+import ./rows { Lane, Row, lanes, ones, zeros }
 import ./turns { Turn, add_turns, sin_cos }
 
 // One step at one spot.
@@ -29,12 +29,14 @@ pub data Pair { x: F64, y: F64 }
 
 // Steps over which no scale gets too small for a float. Only the first may have a spoiler.
 pub data Stretch {
+  // That of the plan which the steps are from.
+  shape: Shape,
   steps: List<Step>,
   // For each spot in turn, one for each step.
-  shears: List<Shear> = [],
+  shears: List<Shear>,
   // For each spot, after the last step.
-  scales: List<Pair> = [],
-}
+  scales: List<Pair>,
+} where 0 < steps.size <= max_stretch and shape.has_all(steps)
 
 pub spec fn samples_along(stretches: [Stretch]) -> Int { stretches.sum(it => samples_in(it.steps)) }
 
@@ -48,7 +50,7 @@ const least_cos = 1.0e-17
 
 // Covers the steps with as few stretches as it can. `decay_rate` is the fastest tissue's 1/T2.
 pub fn stretches(plan: Plan, steps: [Step], spots: [Spot], decay_rate: F64) -> List<Stretch> {
-  require 0 < steps.size <= max_stretch
+  require 0 < steps.size <= max_stretch, plan.shape.has_all(steps)
   claim samples_along(result) == samples_in(steps)
 
   angles = Angles(plan, steps)
@@ -57,18 +59,19 @@ pub fn stretches(plan: Plan, steps: [Step], spots: [Spot], decay_rate: F64) -> L
 
   var made = List<Stretch>(), start = 0, scale = shrinkage[0], decay = 1.0
   for at in 1..steps.size {
-    invariant 0 <= start < at and samples_along(made) == samples_in(steps[..start])
+    invariant 0 <= start < at
+    invariant samples_along(made) == samples_in(steps[..start])
 
     gap = plan.gaps[steps[at].gap]
     scale *= shrinkage[at]
     decay *= (-gap.seconds() * decay_rate).exp()
     if gap.is_spoiled or scale < least_scale or decay < least_scale {
-      made.push(Stretch(steps, courses, start, at))
+      made.push(Stretch(plan.shape, steps, courses, start, at))
       (start, scale, decay) = (at, shrinkage[at], 1.0)
     }
   }
 
-  made.push(Stretch(steps, courses, start, steps.size))
+  made.push(Stretch(plan.shape, steps, courses, start, steps.size))
   made
 }
 
@@ -79,6 +82,8 @@ data Angle { rate: Row = zeros, fixed: Row = zeros }
 data Angles { gap: Angle = Angle {}, flip: Angle = Angle {}, delay: Angle = Angle {} }
 
 fn Angles.new(plan: Plan, steps: [Step]) -> Angles {
+  require steps.size <= max_stretch, plan.shape.has_all(steps)
+
   var angles = Angles {}
   for at, step in steps {
     if step.phase is not none { panic("a dictionary's plan folds all of its phases") }
@@ -90,7 +95,7 @@ fn Angles.new(plan: Plan, steps: [Step]) -> Angles {
   angles
 }
 
-fn Angle.set(edit self, at: Size, gap: Gap) { (@rate[at], @fixed[at]) = (gap.seconds(), gap.turns) }
+fn Angle.set(edit self, at: Lane, gap: Gap) { (@rate[at], @fixed[at]) = (gap.seconds(), gap.turns) }
 
 inline fn Angle.turn(self, by: F64) -> Turn {
   var turn = Turn {}
@@ -126,21 +131,22 @@ simd fn worst_shrinkage(courses: [Course]) -> Row {
   least
 }
 
-fn Stretch.new(steps: [Step], courses: [Course], start: Size, end: Size) -> Stretch {
+fn Stretch.new(shape: Shape, steps: [Step], courses: [Course], start: Size, end: Size) -> Stretch {
+  require start < end <= steps.size <= max_stretch, shape.has_all(steps)
   claim identical(result.steps, steps[start..end])
 
-  var stretch = Stretch { steps: steps[start..end] }
-  stretch.shears.reserve_exact(courses.size * (end - start))
+  var shears = List<Shear>(), scales = List<Pair>()
+  shears.reserve_exact(courses.size * (end - start))
   for course in courses {
     var scale = Pair { x: 1.0, y: 1.0 }
-    for at in start..end { stretch.shears.push(course.shear(at, edit scale)) }
-    stretch.scales.push(scale)
+    for at in start..end { shears.push(course.shear(at, edit scale)) }
+    scales.push(scale)
   }
 
-  stretch
+  Stretch { shape, steps: steps[start..end], shears, scales }
 }
 
-fn Course.shear(self, at: Size, edit scale: Pair) -> Shear {
+fn Course.shear(self, at: Lane, edit scale: Pair) -> Shear {
   before = scale
   turned = Pair { x: before.x * @gap.cos[at], y: before.y * @gap.cos[at] }
   scale = Pair { x: turned.x, y: turned.y * @flip.cos[at] }

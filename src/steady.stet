@@ -5,22 +5,25 @@
 
 import ./effect { Effect, apply }
 import ./layout { Width }
-import ./rows { State, lanes }
+import ./numbers { Count, max_count }
+import ./rows { Lane, State, lanes }
+
+type Needed = Int where 0 <= it <= max_count + 1
 
 // Follows a group of tissues through one loop.
 pub type Watch {
-  count: Int,
+  count: Count,
   tolerance: F64,
   width: Width,
   // The most repetitions that each tissue has needed. It's above `count` if they ran out.
-  needed: [Int; lanes] = [0; lanes],
+  needed: [Needed; lanes] = [0; lanes],
 }
 
-pub fn Watch.new(count: Int, tolerance: F64, width: Width) -> Watch {
+pub fn Watch.new(count: Count, tolerance: F64, width: Width) -> Watch {
   Watch { count, tolerance, width }
 }
 
-pub fn Watch.steady_after(self, tissue: Size) -> Int? {
+pub fn Watch.steady_after(self, tissue: Lane) -> Int? {
   if @needed[tissue] <= @count { @needed[tissue] } else { none }
 }
 
@@ -56,7 +59,7 @@ pub fn Watch.note(edit self, start: State, repetition: Effect, steady: State) {
 }
 
 // Notes that the magnets in these lanes need this many repetitions.
-fn Watch.raise(edit self, mask: u32, repetitions: Int) {
+fn Watch.raise(edit self, mask: u32, repetitions: Needed) {
   var left = mask
   while left != 0 {
     tissue = left.trailing_zeros() % @width

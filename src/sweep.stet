@@ -8,9 +8,10 @@ import ./effect { Effect, Vector, apply, lane, no_effect }
 import ./factors { Relaxation, TissueFactors }
 import ./goal { Goal, contrast_between }
 import ./layout { Group }
+import ./numbers { Count }
 import ./plan { Plan }
 import ./response { Response }
-import ./rows { Row, Sample, State, floor, flush, lanes, ones, zeros }
+import ./rows { Lane, Row, Sample, State, floor, flush, lanes, ones, zeros }
 import ./sequence { Sequence }
 import ./signal { Signal }
 import ./turns { sin_cos }
@@ -20,7 +21,7 @@ import ./turns { sin_cos }
 pub fn estimate_with_pauses(
   goal: Goal,
   sequence: Sequence,
-  readout: Int,
+  readout: Count,
   pauses: [F64],
 ) -> List<F64> {
   claim result.size == pauses.size
@@ -59,6 +60,8 @@ pub fn estimate_with_pauses(
 data Trial { seconds: Row = zeros, pause: Relaxation = Relaxation {}, heard: Sample = Sample {} }
 
 simd fn Trial.new(pauses: [F64], recovery_rate: F64, decay_rate: F64) -> Trial {
+  require pauses.size <= lanes
+
   var trial = Trial {}
   trial.seconds[..pauses.size].copy_from(pauses)
 
@@ -80,12 +83,12 @@ inline fn Trial.signal(self, k: Size, density: F64) -> Signal {
 
 // The way that a row of magnets gets to the readout. They enter the repeat at `start`, go through
 // `count` whole repetitions, and then through the `approach`, which leaves the signal in x and y.
-data Route { start: State, repetition: read Effect, count: Int, approach: Effect }
+data Route { start: State, repetition: read Effect, count: Count, approach: Effect }
 
-fn Route.new(plan: Plan, tissues: TissueFactors, response: Response, readout: Int) -> Route {
+fn Route.new(plan: Plan, tissues: TissueFactors, response: Response, readout: Count) -> Route {
   require response.is_for(plan, tissues)
 
-  var start = [State {}], ahead = readout, at = 0
+  var start = [State {}], ahead: Count = readout, at = 0
   while ahead >= plan.readouts_in(plan.parts[at]) {
     response.carry(plan, tissues, plan.parts[at], edit start)
     ahead -= plan.readouts_in(plan.parts[at])
@@ -106,6 +109,8 @@ fn Route.new(plan: Plan, tissues: TissueFactors, response: Response, readout: In
 
 // Adds each of the row's magnets to its tissue's trials. The two tissues alternate in both lists.
 fn Route.follow(self, frequencies_hz: [F64], edit trials: [Trial]) {
+  require frequencies_hz.size <= lanes
+
   if @count > 0 and @repetition.all(state => is_along_z(state)) {
     return @follow_spoiled(frequencies_hz.size, edit trials)
   }
@@ -126,7 +131,7 @@ simd fn is_along_z(state: State) -> Bool {
   tipped == 0
 }
 
-simd fn Route.follow_magnet(self, magnet: Size, frequency_hz: F64, edit trial: Trial) {
+simd fn Route.follow_magnet(self, magnet: Lane, frequency_hz: F64, edit trial: Trial) {
   var sin = [0.0; lanes], cos = [0.0; lanes]
   for k in 0..lanes { (sin[k], cos[k]) = sin_cos(frequency_hz * trial.seconds[k]) }
 
@@ -178,7 +183,7 @@ simd fn Route.follow_spoiled(self, magnet_count: Size, edit trials: [Trial]) {
 
 // `first_z` is the magnet's z before the first pause. Each later repetition and its pause take z to
 // `gain` · z + `offset`, which is doubled as any other effect is.
-inline fn Route.last_z(self, magnet: Size, first_z: F64, pause: Relaxation) -> Row {
+inline fn Route.last_z(self, magnet: Lane, first_z: F64, pause: Relaxation) -> Row {
   (b, w) = (@repetition[0].z[magnet], @repetition[3].z[magnet])
   var z = [0.0; lanes], gain = [0.0; lanes], offset = [0.0; lanes]
   for k in 0..lanes {

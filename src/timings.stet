@@ -56,6 +56,7 @@ pub fn count_combinations(allowed: [List<Duration>]) -> Int? {
 pub fn combination(allowed: [List<Duration>], number: Int) -> List<Duration> {
   require number >= 0
   proved require has_choices(allowed)
+  claim result.size == allowed.size
   claim result == timings_of(allowed, number)
 
   var timings = List.filled(allowed.size, 0s), rest = number
@@ -79,7 +80,11 @@ pub type Order {
   // How many choices that timing has, and how far apart their combinations are numbered.
   width: Size,
   stride: Int,
-} where width > 0 and stride > 0
+}
+  where count > 0
+    and width > 0
+    and stride > 0
+    and (width == 1 or (innermost < allowed.size and width == allowed[innermost].size))
   claim has_choices(@allowed) and @count == count_of(@allowed)
   claim if @innermost < @allowed.size {
     @width == @allowed[@innermost].size and @stride == count_of(@allowed[@innermost + 1..])
@@ -88,6 +93,7 @@ pub type Order {
   }
 
 pub fn Order.new(allowed: [List<Duration>], count: Int, innermost: Size) -> Order {
+  require count > 0
   proved require has_choices(allowed) and count == count_of(allowed)
   claim identical(result.allowed, allowed) and result.count == count
 
@@ -117,7 +123,7 @@ pub type Walk {
   position: Int,
   // The index of the innermost timing's choice.
   choice: Size,
-}
+} where timings.size == order.allowed.size
   claim 0 <= @position < @order.count and @choice == @position % @order.width
   claim @number == transposed(@position, @order.width, @order.stride)
   claim @timings == timings_of(@order.allowed, @number)

@@ -17,7 +17,7 @@ const sin_series = taylor_series(1)
 const cos_series = taylor_series(0)
 
 // The coefficients of every other power of the angle.
-fn taylor_series(first_power: Int) -> [F64; terms] {
+fn taylor_series(first_power: u8) -> [F64; terms] {
   var series = [1.0; terms]
   for index in 1..terms {
     power = first_power + 2 * index
