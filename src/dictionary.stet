@@ -11,10 +11,10 @@ import ./field { Spot }
 import ./layout { Group }
 import ./mirror { Site, pair_up }
 import ./pen { Pen }
-import ./plan { Plan, Step, samples_in, samples_of }
+import ./plan { Gap, Plan, Step, samples_in, samples_of }
 import ./rows { Row, Sample, State, flush, lanes, ones, zeros }
 import ./sequence { Sequence }
-import ./shears { Pair, Shear, Stretch, max_stretch, samples_along }
+import ./shears { Pair, Shear, Stretch, are_folded, max_stretch, samples_along }
 import ./signal { Signal }
 import ./tissue { Tissue }
 
@@ -30,45 +30,56 @@ const max_spots_at_once = 256
 const wanted_shears = 1 << 18
 const min_spots_at_once = 16
 
-// Returns the plan to `play`, or none if this kernel doesn't suit the simulation.
-pub fn plan_for(sequence: Sequence, tissues: [Tissue]) -> Plan? {
-  claim if result is some(plan) { plan.readouts == sequence.readout_count }
+// A plan with no loops, and all of its steps in order.
+pub type Script { pub readonly plan: Plan, steps: List<Step> } where plan.shape.has_all(steps)
+  claim samples_in(@steps) == @plan.readouts and are_folded(@steps)
+
+// Returns the script to `play`, or none if this kernel doesn't suit the simulation.
+pub fn script_for(sequence: Sequence, tissues: [Tissue]) -> Script? {
+  claim if result is some(script) {
+    script.plan.readouts == sequence.readout_count and share_a_shift(tissues)
+  }
+
+  claim never panics except ["deep recursion", Gap.then]
 
   if tissues.size < min_tissues or sequence.has_repeat() { return none }
   if tissues.any(tissue => tissue.shift_hz != tissues[0].shift_hz) { return none }
 
   plan = Plan(sequence, folding: :all)
-  if 4 * (plan.gaps.size + plan.delays.size + plan.flips.size) > all_steps(plan).size {
-    plan
-  } else {
-    none
-  }
-}
-
-fn all_steps(plan: Plan) -> List<Step> {
-  claim samples_in(result) == plan.readouts
-  claim plan.shape.has_all(result)
-
   var steps = List<Step>()
   for at, part in plan.parts {
     invariant samples_in(steps) == samples_of(plan.parts[..at], plan.loops)
 
-    :run(run) = part else panic("a dictionary's plan has no loops")
+    :run(run) = part else return none
     steps.extend(run.steps)
   }
 
-  steps
+  if steps.any(step => step.phase is not none) { return none }
+  if 4 * (plan.gaps.size + plan.delays.size + plan.flips.size) <= steps.size { return none }
+  Script { plan, steps }
+}
+
+spec fn share_a_shift(tissues: [Tissue]) -> Bool {
+  every tissue in tissues { tissue.shift_hz == tissues[0].shift_hz }
 }
 
 // Adds what's heard from these spots to the tissues' curves, which lie one after another.
-pub fn play(plan: Plan, length: Duration, tissues: [Tissue], spots: [Spot], edit curves: [Signal]) {
-  proved require curves.size == tissues.size * plan.readouts
+pub fn play(
+  script: Script,
+  length: Duration,
+  tissues: [Tissue],
+  spots: [Spot],
+  edit curves: [Signal],
+) {
+  proved require curves.size == tissues.size * script.plan.readouts and share_a_shift(tissues)
+  claim never panics
 
-  (steps, readout_count) = (all_steps(plan), plan.readouts)
+  (plan, steps, readout_count) = (script.plan, script.steps, script.plan.readouts)
   if tissues.is_empty() or steps.is_empty() or readout_count == 0 { return }
 
   shortest_t2 = tissues.min_by(tissue => tissue.t2)?.t2 else never
-  shifted = spots.map(spot => Spot { ..spot, offset_hz: tissues[0].shift_hz + spot.offset_hz })
+  shift_hz = tissues[0].shift_hz
+  shifted = spots.map(spot => Spot { ..spot, offset_hz: shift_hz + spot.offset_hz })
   per_job = lanes * (tissues.size / (32 * lanes)).clamp(1, max_rows_per_job)
 
   spots_at_once = (wanted_shears / steps.size).clamp(min_spots_at_once, max_spots_at_once)
@@ -95,16 +106,23 @@ simd fn play_job(
   sites: [Site],
   edit curves: [Signal],
 ) {
-  require plan.readouts <= curves.size
+  require 0 < plan.readouts <= curves.size, tissues.size <= max_rows_per_job * lanes
   proved require curves.size == tissues.size * plan.readouts
+  proved require every list in stretches {
+    every it in list { it.is_for(plan.shape, sites.size) }
+  }
+
   proved require stretches.sum(list => samples_along(list)) == plan.readouts
+  claim never panics
 
   readout_count = plan.readouts
-  groups =
-    List.filled_by(tissues.size.ceil_div(lanes), at => Group(tissues.chunk_up_to(at, lanes), lanes))
+  var groups = List<Group>(), pens = List<Pen>()
+  for index in 0..tissues.size.ceil_div(lanes) {
+    groups.push(Group(tissues.chunk_up_to(index, lanes), lanes))
+    pens.push(Pen(groups[index].tissue_count, readout_count))
+  }
+
   var states = List.filled(groups.size * sites.size, State {})
-  var pens = List<Pen>()
-  for group in groups { pens.push(Pen(group.tissue_count, readout_count)) }
   var fading = Fading {}, samples = List.filled(max_stretch, Sample {})
   for lists_done, list in stretches {
     spec before = stretches[..lists_done].sum(it => samples_along(it))
@@ -119,15 +137,7 @@ simd fn play_job(
       proof stays_within(stretches, lists_done, stretches_done)
       readouts = stretch.steps.count(step => step.delay is not none)
       for index, group in groups {
-        invariant pens.size == groups.size and every at, pen in pens {
-          is_at(
-            pen,
-            at,
-            tissues.size,
-            readout_count,
-            if at < index { done + readouts } else { done },
-          )
-        }
+        invariant are_between(pens, tissues.size, readout_count, done, index, done + readouts)
 
         edit pen = pens[index]
         fading.set(plan, stretch, group.rates)

@@ -15,6 +15,7 @@ pub simd fn play(
 ) {
   require tissues.shape == spots.shape, spots.shape.has_all(steps)
   proved require samples.size == samples_in(steps)
+  claim never panics
 
   // These only stay in registers if they're separate rows that are always used a lane at a time.
   var x = [0.0; lanes], y = [0.0; lanes], z = [0.0; lanes]

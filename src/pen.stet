@@ -42,6 +42,8 @@ pub inline fn Pen.add_samples(edit self, samples: [Sample], edit curves: [Signal
     has_samples(curves.chunk(k, @length), (old curves).chunk(k, @length), old @at, samples, k)
   }
 
+  claim never panics
+
   for k in 0..@curve_count {
     invariant every done in 0..k {
       has_samples(
@@ -106,6 +108,8 @@ pub fn Pen.add_copies(edit self, once: [Signal], count: Int, edit curves: [Signa
       once.chunk(k, size),
     )
   }
+
+  claim never panics
 
   heard = once.size / @curve_count
   end = @at + count * heard

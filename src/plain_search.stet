@@ -45,7 +45,15 @@ pub spec fn built(
 ) -> Sequence? {
   opaque
 
-  if timings.size > Size.max_items() or not (build(timings) returns _) { return none }
+  if timings.size > Size.max_items() { return none }
+  if try_build(build, timings) returns made { return made }
+  none
+}
+
+fn try_build(
+  build: pure fn([Duration]) -> Sequence fails SequenceError,
+  timings: [Duration],
+) -> Sequence? {
   some(build(timings)) catch _ { none }
 }
 

@@ -7,7 +7,7 @@
 
 part proofs/plan
 
-import ./numbers { Count }
+import ./numbers { Count, max_count }
 import ./sequence { Pulse, Repeat, Sequence, readouts_in }
 import ./turns { sin_cos }
 
@@ -92,7 +92,9 @@ pub data Loop {
 // number of them can be played from the start, and then `ending` takes the magnets to the end of
 // the period.
 pub data Unrolled { count: Size, size: Size, steps: List<Step>, ending: Step }
-  where 0 < count <= max_run_readouts and steps.size == count * size
+  where 0 < count <= max_run_readouts
+    and steps.size == count * size
+    and steps.size <= max_run_readouts
 
 // Whether each repetition takes this many samples, and the ending none.
 pub spec fn Unrolled.takes(self, readouts: Int) -> Bool {
@@ -113,6 +115,13 @@ pub spec fn Part.samples(self, loops: [Loop]) -> Int {
   }
 }
 
+// Whether these parts have no loop before the one with this index.
+pub spec fn start_from(parts: [Part], first: Int) -> Bool {
+  every part in parts {
+    if part is :repeat(index) { index >= first }
+  }
+}
+
 // Whether a repetition takes the loop's number of readouts, whichever way it's played.
 pub spec fn Loop.adds_up(self, loops: [Loop]) -> Bool {
   @count > 0
@@ -122,7 +131,7 @@ pub spec fn Loop.adds_up(self, loops: [Loop]) -> Bool {
 
 pub fn Part.fits(self, shape: Shape, loop_count: Size) -> Bool {
   match self {
-    :run(run) => shape.has_all(run.steps)
+    :run(run) => shape.has_all(run.steps) and run.readouts <= max_run_readouts
     :repeat(index) => index < loop_count
   }
 }
@@ -148,18 +157,15 @@ pub type Plan {
     and parts.all(part => part.fits(shape, loops.size))
     and loops.all(it => it.fits(shape, loops.size))
   claim samples_of(@parts, @loops) == @readouts
-  claim every it in @loops { it.adds_up(@loops) }
+  claim every index, it in @loops { it.adds_up(@loops) and start_from(it.body, index + 1) }
 
 pub fn Plan.new(sequence: Sequence, folding: Folding = :quarter_turns) -> Plan {
   claim result.readouts == sequence.readout_count
+  claim never panics except ["deep recursion", Gap.then]
 
   var planner = Planner { folding }
   body = planner.lay_out(sequence, starts: 1)
-  shape = Shape {
-    gaps: planner.gaps.items.size,
-    delays: planner.delays.items.size,
-    flips: planner.flips.size,
-  }
+  shape = planner.shape()
 
   // allow(slow-guard): one pass over the steps here saves a test of each in the kernel.
   Plan {
@@ -183,8 +189,11 @@ pub fn Plan.readouts_in(self, part: Part) -> Int {
 }
 
 type GapTable { items: List<Gap> = [], indexes: Map<(Int, u64, Bool), Size> = Map() }
+  claim every _, index in @indexes { index < @items.size }
 
 fn GapTable.index_of(edit self, gap: Gap) -> Size {
+  claim result < @items.size and @items.size >= old @items.size
+
   // A spoiler leaves nothing to turn.
   turns = if gap.is_spoiled { 0.0 } else { gap.turns - gap.turns.floor() }
   index = @indexes.get_or_insert((gap.ticks, turns.bits(), gap.is_spoiled), @items.size)
@@ -209,19 +218,26 @@ fn Body.gap_to(self, time: Time, phase: F64) -> Gap {
 
 fn Body.step_to(edit self, edit gaps: GapTable, time: Time, phase: F64 = 0.0, flip: Size? = none) {
   claim identical(@parts, old @parts) and @run.readouts == old @run.readouts and @now == time
-  claim @run.steps.last() is some(step) and step.delay is none
+  claim gaps.items.size >= old gaps.items.size
+  claim @run.steps.last() is some(step)
+    and identical(@run.steps, old @run.steps + [step])
+    and step.gap < gaps.items.size
+    and step.flip == flip
+    and step.delay is none
 
   @run.steps.push(Step { gap: gaps.index_of(@gap_to(time, phase)), flip })
   (@now, @phase, @is_spoiled) = (time, phase, false)
 }
 
 fn Body.end_run(edit self) {
+  claim identical(@parts, (old self).all_parts())
   claim @has_more(old self, 0) and @now == old @now and @run.steps.is_empty()
 
   if not @run.steps.is_empty() { @parts.push(:run(replace(edit @run, Run {}))) }
 }
 
 fn Body.into_parts(take self) -> List<Part> {
+  claim identical(result, (old self).all_parts())
   claim Body { parts: result }.has_more(old self, 0)
 
   @end_run()
@@ -236,16 +252,25 @@ type Planner {
   flip_indexes: Map<u64, Size> = Map(),
   loops: List<Loop> = [],
 }
+  claim every _, index in @flip_indexes { index < @flips.size }
+
+fn Planner.shape(self) -> Shape {
+  Shape { gaps: @gaps.items.size, delays: @delays.items.size, flips: @flips.size }
+}
 
 // `starts` is the number of times that these events are played.
 fn Planner.lay_out(edit self, sequence: Sequence, starts: Int) -> Body {
-  claim extends(@loops, old @loops)
+  proved require 0 < starts and starts * sequence.length.micros() <= max_count
+  claim @has_grown(old self) and result.fits(self)
+  claim extends(@loops, old @loops) and start_from(result.parts, old @loops.size)
   claim result.takes(sequence.readout_count, @loops)
   claim if result.parts.is_empty() { result.now < max(2 * sequence.length.micros(), 1) }
+  claim never panics except ["deep recursion", Gap.then]
 
   var body = Body {}
   for at, event in sequence.events {
-    invariant extends(@loops, old @loops)
+    invariant extends(@loops, old @loops) and @has_grown(old self) and body.fits(self)
+    invariant start_from(body.parts, old @loops.size)
     invariant body.takes(sequence.events[..at].sum(event => readouts_in(event)), @loops)
     invariant if body.parts.is_empty() { body.now < max(2 * sequence.length.micros(), 1) }
 
@@ -271,6 +296,8 @@ fn Planner.lay_out(edit self, sequence: Sequence, starts: Int) -> Body {
 }
 
 fn Planner.add_pulse(edit self, edit body: Body, time: Time, pulse: Pulse) {
+  proved require body.fits(self)
+  claim @has_grown(old self) and body.fits(self)
   claim identical(@loops, old @loops) and body.has_more(old body, 0) and body.now == time
 
   flip = @flip_indexes.get_or_insert(pulse.flip_degrees.bits(), @flips.size)
@@ -287,6 +314,8 @@ fn Planner.add_pulse(edit self, edit body: Body, time: Time, pulse: Pulse) {
 }
 
 fn Planner.add_readout(edit self, edit body: Body, time: Time) {
+  proved require body.fits(self)
+  claim @has_grown(old self) and body.fits(self)
   claim identical(@loops, old @loops) and body.has_more(old body, 1)
   claim body.now == time or body.now == old body.now
 
@@ -300,10 +329,13 @@ fn Planner.add_readout(edit self, edit body: Body, time: Time) {
 
 // Returns the loop's index.
 fn Planner.add_loop(edit self, repeat: Repeat, starts: Int) -> Size {
+  proved require 0 < starts and starts * repeat.count * repeat.period.micros() <= max_count
   proved require repeat.count > 0 and 0s < repeat.period and repeat.body.length <= repeat.period
-  claim extends(@loops, old @loops) and result < @loops.size
+  claim @has_grown(old self)
+  claim extends(@loops, old @loops) and old @loops.size == result < @loops.size
   claim @loops[result].count == repeat.count
     and @loops[result].readouts == repeat.body.readout_count
+  claim never panics except ["deep recursion", Gap.then]
 
   index = @loops.size
   @loops.push(Loop { count: repeat.count, starts, readouts: repeat.body.readout_count })
@@ -320,7 +352,10 @@ fn Planner.add_loop(edit self, repeat: Repeat, starts: Int) -> Size {
 // The run's last step is only a gap, up to the end of the period. Where another repetition follows,
 // that joins the first step's gap.
 fn Planner.unroll(edit self, once: Run, total: Int) -> Unrolled? {
+  proved require @shape().has_all(once.steps)
   proved require once.steps.last() is some(step) and step.delay is none
+  claim @has_grown(old self)
+  claim if result is some(it) { @shape().has_all(it.steps) and @shape().has(it.ending) }
   claim identical(@loops, old @loops) and if result is some(it) { it.takes(once.readouts) }
 
   last = once.steps.size - 1
@@ -333,7 +368,7 @@ fn Planner.unroll(edit self, once: Run, total: Int) -> Unrolled? {
   var steps = List<Step>()
   steps.reserve_exact(count * last)
   for repetition in 0..count {
-    invariant steps.size == repetition * last
+    invariant steps.size == repetition * last and @shape().has_all(steps)
     invariant every done in 0..=repetition {
       samples_in(steps[..done * last]) == done * once.readouts
     }

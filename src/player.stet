@@ -1,6 +1,8 @@
 // Plays a plan to a group of tissues. A block of rows goes through the plan together, so that their
 // samples are added up as vectors, and are written to the curves only once for the whole block.
 
+part proofs/player
+
 import ./effect { steady_state }
 import ./factors { TissueFactors }
 import ./field { Spot }
@@ -8,7 +10,7 @@ import ./kernel { Train }
 import ./layout { Group }
 import ./numbers { Count }
 import ./pen { Pen }
-import ./plan { Part, Plan, Run, Unrolled, max_run_readouts, samples_of }
+import ./plan { Part, Plan, Run, Unrolled, max_run_readouts, samples_of, start_from }
 import ./response { Response }
 import ./rows { Sample, State }
 import ./signal { Signal }
@@ -54,6 +56,8 @@ pub fn play(
   edit curves: [Signal],
 ) -> List<Watch> {
   proved require curves.size == group.tissue_count * plan.readouts
+  claim result.size == if steady_tolerance is none { 0 } else { plan.loops.size }
+  claim never panics except ["deep recursion"]
 
   var player = Player {
     plan,
@@ -87,6 +91,8 @@ fn rows_per_block(plan: Plan) -> Size {
 
 // Fills the block with magnets at rest at these spots.
 fn Player.load(edit self, spots: [Spot]) {
+  claim every track in @block { track.response.repetitions.size >= @watches.size }
+
   per_row = @group.spots_per_row()
   row_count = spots.size.ceil_div(per_row)
   @block.truncate(row_count)
@@ -96,9 +102,10 @@ fn Player.load(edit self, spots: [Spot]) {
 
   @states.clear()
   @states.grow_to(row_count, State {})
-  for row, some_spots in spots.chunks(per_row) {
-    edit track = @block[row]
-    track.response.spots.set(@plan, @tissues, @group.magnets(some_spots))
+  for row, edit track in @block {
+    invariant every it in @block[..row] { it.response.repetitions.size >= @watches.size }
+
+    track.response.spots.set(@plan, @tissues, @group.magnets(spots.chunk_up_to(row, per_row)))
     if @watches.is_empty() { continue }
 
     track.response.find_repetitions(@plan, @tissues)
@@ -108,20 +115,14 @@ fn Player.load(edit self, spots: [Spot]) {
   }
 }
 
-// Whether the pen is on the group's curves, and they have this many places left.
-spec fn Player.can_fill(self, places: Int, pen: Pen, curves: [Signal]) -> Bool {
-  pen.curve_count == @group.tissue_count and pen.has_room(places, curves)
-}
-
-spec fn Player.is_like(self, other: Player) -> Bool {
-  identical(@plan, other.plan) and identical(@group, other.group)
-}
-
-// allow(may-not-terminate): it goes only as deep as the sequence's repeats nest.
+// allow(deep-input): it goes only as deep as the sequence's repeats nest.
 fn Player.play_parts(edit self, parts: [Part], edit pen: Pen, edit curves: [Signal]) {
   require parts.all(part => part.fits(@plan.shape, @plan.loops.size))
   proved require @can_fill(samples_of(parts, @plan.loops), pen, curves)
   claim @is_like(old self) and pen.has_moved(old pen, samples_of(parts, @plan.loops))
+  claim never panics except ["deep recursion"]
+  claim terminates
+  decreases (depth_left(parts, @plan.loops.size), 2)
 
   for at, part in parts {
     invariant @is_like(old self) and pen.has_moved(old pen, samples_of(parts[..at], @plan.loops))
@@ -134,12 +135,13 @@ fn Player.play_parts(edit self, parts: [Part], edit pen: Pen, edit curves: [Sign
 }
 
 fn Player.play_loop(edit self, index: Size, edit pen: Pen, edit curves: [Signal]) {
-  require index < @plan.loops.size
-
   spec places = Part.repeat(index).samples(old @plan.loops)
 
+  require index < @plan.loops.size
   proved require @can_fill(places, pen, curves)
   claim @is_like(old self) and pen.has_moved(old pen, places)
+  claim never panics except ["deep recursion"]
+  decreases (@plan.loops.size - index, 1)
 
   if edit @watches.get(index) is some(watch) {
     for row, track in @block {
@@ -184,10 +186,10 @@ fn Player.has_settled(self, index: Size) -> Bool {
 // From a loop's steady state every repetition is the same, so one is played for all `count`.
 fn Player.play_settled(edit self, index: Size, count: Int, edit pen: Pen, edit curves: [Signal]) {
   require index < @watches.size
-  proved require count > 0
-    and index < @plan.loops.size
-    and @can_fill(count * @plan.loops[index].readouts, pen, curves)
+  proved require count > 0 and @can_fill(count * @plan.loops[index].readouts, pen, curves)
   claim @is_like(old self) and pen.has_moved(old pen, count * @plan.loops[index].readouts)
+  claim never panics except ["deep recursion"]
+  decreases (@plan.loops.size - index, 0)
 
   for row, track in @block { @states[row] = track.steady[index] }
 
@@ -200,9 +202,11 @@ fn Player.play_settled(edit self, index: Size, count: Int, edit pen: Pen, edit c
 }
 
 fn Player.play_run(edit self, run: Run, edit pen: Pen, edit curves: [Signal]) {
+  require run.readouts <= max_run_readouts
   require @plan.shape.has_all(run.steps)
   proved require @can_fill(run.readouts, pen, curves)
   claim @is_like(old self) and pen.has_moved(old pen, run.readouts)
+  claim never panics
 
   edit samples = @samples[..run.readouts]
   for row, track in @block {
@@ -226,6 +230,7 @@ fn Player.play_unrolled(
   proved require unrolled.takes(readouts) and 0 < count <= unrolled.count
   proved require @can_fill(count * readouts, pen, curves)
   claim @is_like(old self) and pen.has_moved(old pen, count * readouts)
+  claim never panics
 
   steps = unrolled.steps[..count * unrolled.size]
   train = if count > 1 and steps.size == count and readouts == 1 {

@@ -4,7 +4,7 @@ import parallel
 import ./dictionary
 import ./field { Field, Spot }
 import ./layout { Group, best_width }
-import ./plan { Plan }
+import ./plan { Gap, Plan }
 import ./player
 import ./sequence { Sequence }
 import ./signal { Signal, add_signals }
@@ -54,12 +54,14 @@ pub fn simulate(
   steady_tolerance: Tolerance,
 ) -> Scan {
   claim result.tissue_count == tissues.size and result.readout_count == sequence.readout_count
+  claim never panics except [blank_curves, "deep recursion", Gap.then]
+  claim terminates
 
+  var signals = blank_curves(tissues.size, sequence.readout_count)
   readout_count = Size(sequence.readout_count)
-  var signals = List.filled(tissues.size * readout_count, Signal {})
   var settling = List<Int?>(), repeat_count: Size = 0
-  if dictionary.plan_for(sequence, tissues) is some(plan) {
-    dictionary.play(plan, sequence.length, tissues, field.spots, edit signals)
+  if dictionary.script_for(sequence, tissues) is some(script) {
+    dictionary.play(script, sequence.length, tissues, field.spots, edit signals)
   } else {
     plan = Plan(sequence)
     repeat_count = plan.loops.size
@@ -67,6 +69,13 @@ pub fn simulate(
   }
 
   Scan { tissue_count: tissues.size, readout_count, repeat_count, signals, settling }
+}
+
+// It panics if there are more values than memory could hold.
+fn blank_curves(tissue_count: Size, readout_count: Int) -> List<Signal> {
+  claim result.size == tissue_count * readout_count and readout_count <= Size.largest()
+
+  List.filled(tissue_count * Size(readout_count), Signal {})
 }
 
 // Fills in the tissues' curves, and returns a Scan's `settling`.
@@ -77,7 +86,9 @@ fn play_groups(
   steady_tolerance: Tolerance,
   edit signals: [Signal],
 ) -> List<Int?> {
-  proved require signals.size == tissues.size * plan.readouts
+  proved require signals.size == tissues.size * plan.readouts and spots.size > 0
+  claim result.size == tissues.size * plan.loops.size
+  claim never panics except ["deep recursion"]
 
   if tissues.is_empty() { return [] }
 
@@ -93,7 +104,18 @@ fn play_groups(
     })
   })
 
-  notes.flatten()
+  prove every index, more in notes {
+    more.size == min(width, tissues.size - index * width) * plan.loops.size
+  }
+
+  var settling = List<Int?>()
+  for index, more in notes {
+    invariant settling.size == min(index * width, tissues.size) * plan.loops.size
+
+    settling.extend(more)
+  }
+
+  settling
 }
 
 // Enough to keep many cores busy. It's fixed, so that sums round alike on every machine.
@@ -108,6 +130,7 @@ const max_spare_signals = 1 << 20
 // Divides a group's spots among several jobs, if there are too few groups to fill the cores.
 fn share_out(spots: [Spot], group: Group, group_count: Size, signal_count: Size) -> List<[Spot]> {
   require group_count > 0
+  claim if spots.size > 0 { result.size > 0 }
 
   most = min(
     wanted_jobs.ceil_div(group_count),
@@ -118,7 +141,6 @@ fn share_out(spots: [Spot], group: Group, group_count: Size, signal_count: Size)
 }
 
 // Plays the two halves of the list side by side, and then adds the second's results to the first's.
-// allow(may-not-terminate): the list is never empty, and each call has half of it.
 fn play_shares(
   plan: Plan,
   group: Group,
@@ -126,7 +148,10 @@ fn play_shares(
   steady_tolerance: Tolerance,
   edit curves: [Signal],
 ) -> List<Watch> {
-  require curves.size == group.tissue_count * plan.readouts
+  require curves.size == group.tissue_count * plan.readouts, shares.size > 0
+  claim result.size == plan.loops.size
+  claim never panics except ["deep recursion"]
+  decreases shares.size
 
   if shares is [spots] {
     return player.play(plan, group, spots, steady_tolerance, edit curves)

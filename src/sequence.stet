@@ -69,6 +69,8 @@ pub fn Event.pulse(
     identical(result.action, :pulse(Pulse { flip_degrees, phase_degrees }))
   }
 
+  claim never panics
+
   if not is_in_range(flip_degrees) or not is_in_range(phase_degrees) { fail :bad_angle }
   timed(at, duration, :pulse(Pulse { flip_degrees, phase_degrees }))
 }
@@ -78,6 +80,7 @@ pub fn Event.pulse(
 pub fn Event.wait(at: Duration, duration: Duration) -> Event fails SequenceError {
   claim succeeds == fits_in_time(at, duration.micros())
   claim if succeeds { result.spans(at, duration) and result.action is :wait }
+  claim never panics
 
   timed(at, duration, :wait)
 }
@@ -86,6 +89,7 @@ pub fn Event.wait(at: Duration, duration: Duration) -> Event fails SequenceError
 pub fn Event.spoiler(at: Duration, duration: Duration) -> Event fails SequenceError {
   claim succeeds == fits_in_time(at, duration.micros())
   claim if succeeds { result.spans(at, duration) and result.action is :spoiler }
+  claim never panics
 
   timed(at, duration, :spoiler)
 }
@@ -94,6 +98,7 @@ pub fn Event.spoiler(at: Duration, duration: Duration) -> Event fails SequenceEr
 pub fn Event.readout(at: Duration, duration: Duration) -> Event fails SequenceError {
   claim succeeds == fits_in_time(at, duration.micros())
   claim if succeeds { result.spans(at, duration) and result.action is :readout }
+  claim never panics
 
   timed(at, duration, :readout)
 }
@@ -118,6 +123,8 @@ pub inline fn Event.repeat(
       and made.period == period
       and identical(made.body.events, old events)
   }
+
+  claim never panics
 
   if count <= 0 { fail :count_not_positive }
   if period <= 0s { fail :duration_not_positive }
@@ -174,7 +181,9 @@ pub spec fn readouts_in(event: Event) -> Int {
 }
 
 internal fn Event.readout_count(self) -> Int {
+  claim 0 <= result <= @end.micros() - @start.micros()
   claim result == readouts_in(self)
+  claim never panics
 
   // Here and below, a `match` would be a jump through a table, which slows a search.
   if @action is :repeat(repeat) { return repeat.count * repeat.body.readout_count }
@@ -214,6 +223,7 @@ pub type Sequence {
   claim follow_each_other(@events)
   claim @length == if @events.is_empty() { 0s } else { @events[@events.size - 1].end }
   claim @readout_count == @events.sum(event => readouts_in(event))
+  claim @readout_count <= @length.micros()
   claim identical(@energy, @events.sum(event => energy_in(event)))
 
 internal fn Sequence.has_repeat(self) -> Bool { @events.any(event => event.action is :repeat(_)) }
@@ -233,6 +243,7 @@ pub spec fn follow_each_other(events: [Event]) -> Bool {
 pub inline fn Sequence.new(take events: List<Event>) -> Sequence fails SequenceError {
   claim succeeds == follow_each_other(old events)
   claim if succeeds { identical(result.events, old events) }
+  claim never panics
 
   for index in 1..events.size {
     invariant follow_each_other(events[..min(index, events.size)])
@@ -242,7 +253,14 @@ pub inline fn Sequence.new(take events: List<Event>) -> Sequence fails SequenceE
   }
 
   length = events.last()?.end else 0s
-  readout_count = events.sum(event => event.readout_count())
+  var readout_count = 0
+  for at, event in events {
+    invariant readout_count == events[..at].sum(it => readouts_in(it))
+    invariant 0 <= readout_count <= if at == 0 { 0 } else { events[at - 1].end.micros() }
+
+    readout_count += event.readout_count()
+  }
+
   energy = events.sum(event => event.energy())
   Sequence { events, length, readout_count, energy }
 }

@@ -40,6 +40,15 @@ pub data Stretch {
 
 pub spec fn samples_along(stretches: [Stretch]) -> Int { stretches.sum(it => samples_in(it.steps)) }
 
+pub spec fn Stretch.is_for(self, shape: Shape, spot_count: Int) -> Bool {
+  @shape == shape and @scales.size == spot_count and @shears.size == spot_count * @steps.size
+}
+
+// A shear has no room for a phase that isn't folded into the gaps.
+pub spec fn are_folded(steps: [Step]) -> Bool {
+  every step in steps { step.phase is none }
+}
+
 pub const max_stretch = lanes
 
 // Neither a spot's scale nor a tissue's decay falls below this in one stretch.
@@ -51,7 +60,10 @@ const least_cos = 1.0e-17
 // Covers the steps with as few stretches as it can. `decay_rate` is the fastest tissue's 1/T2.
 pub fn stretches(plan: Plan, steps: [Step], spots: [Spot], decay_rate: F64) -> List<Stretch> {
   require 0 < steps.size <= max_stretch, plan.shape.has_all(steps)
+  proved require are_folded(steps)
+  claim every it in result { it.is_for(plan.shape, spots.size) }
   claim samples_along(result) == samples_in(steps)
+  claim never panics
 
   angles = Angles(plan, steps)
   courses = spots.map(spot => Course(angles, spot))
@@ -86,7 +98,6 @@ fn Angles.new(plan: Plan, steps: [Step]) -> Angles {
 
   var angles = Angles {}
   for at, step in steps {
-    if step.phase is not none { panic("a dictionary's plan folds all of its phases") }
     angles.gap.set(at, plan.gaps[step.gap])
     if step.flip is some(flip) { angles.flip.rate[at] = plan.flips[flip] }
     if step.delay is some(delay) { angles.delay.set(at, plan.delays[delay]) }
@@ -133,7 +144,7 @@ simd fn worst_shrinkage(courses: [Course]) -> Row {
 
 fn Stretch.new(shape: Shape, steps: [Step], courses: [Course], start: Size, end: Size) -> Stretch {
   require start < end <= steps.size <= max_stretch, shape.has_all(steps)
-  claim identical(result.steps, steps[start..end])
+  claim identical(result.steps, steps[start..end]) and result.is_for(shape, courses.size)
 
   var shears = List<Shear>(), scales = List<Pair>()
   shears.reserve_exact(courses.size * (end - start))

@@ -35,6 +35,8 @@ pub fn Watch.joined(take self, other: Watch) -> Watch {
 
 // Takes account of a row of magnets that enter the loop at `start`.
 pub fn Watch.note(edit self, start: State, repetition: Effect, steady: State) {
+  claim never panics
+
   var done = @needed[..@width].min() else 0
   if done > @count { return }
 

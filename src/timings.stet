@@ -96,6 +96,7 @@ pub fn Order.new(allowed: [List<Duration>], count: Int, innermost: Size) -> Orde
   require count > 0
   proved require has_choices(allowed) and count == count_of(allowed)
   claim identical(result.allowed, allowed) and result.count == count
+  claim never panics
 
   choices = allowed.get(innermost)
     else return Order { allowed, count, innermost, width: 1, stride: 1 }
@@ -131,6 +132,7 @@ pub type Walk {
 pub fn Walk.new(order: Order, position: Int) -> Walk {
   require 0 <= position < order.count
   claim identical(result.order, order) and result.position == position
+  claim never panics
 
   (line, choice) = (position / order.width, position % order.width)
   proof transposed_fits(order, position)
@@ -143,10 +145,12 @@ pub inline fn Walk.move_to(edit self, position: Int) {
   require 0 <= position < @order.count
   claim identical(@order, old @order)
   claim @number == @order.numbers()[position] and @timings == timings_of(@order.allowed, @number)
+  claim never panics
 
   proof unfold @order.numbers()
   if position == @position + 1 and @choice + 1 < @order.width {
     proof next_choice(@order, @position)
+    proof transposed_fits(@order, position)
     (@position, @choice) = (position, @choice + 1)
     @number += @order.stride
     @timings[@order.innermost] = @order.allowed[@order.innermost][@choice]

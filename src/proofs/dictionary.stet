@@ -2,15 +2,25 @@
 
 part of dictionary
 
-spec fn is_at(pen: Pen, group: Int, tissue_count: Int, length: Int, at: Int) -> Bool {
-  pen.curve_count == min(lanes, tissue_count - group * lanes)
-    and pen.length == length
-    and pen.at == at
+// Whether there's a pen for each group, of which the first `moved` are at `next` and the rest at
+// `at`.
+spec fn are_between(
+  pens: [Pen],
+  tissue_count: Int,
+  length: Int,
+  at: Int,
+  moved: Int,
+  next: Int,
+) -> Bool {
+  pens.size == (tissue_count + lanes - 1) / lanes and every group, pen in pens {
+    pen.curve_count == min(lanes, tissue_count - group * lanes)
+      and pen.length == length
+      and pen.at == if group < moved { next } else { at }
+  }
 }
 
 spec fn are_at(pens: [Pen], tissue_count: Int, length: Int, at: Int) -> Bool {
-  pens.size == (tissue_count + lanes - 1) / lanes
-    and every group, pen in pens { is_at(pen, group, tissue_count, length, at) }
+  are_between(pens, tissue_count, length, at, 0, at)
 }
 
 proof fn chunks_add_up(stretches: [List<Stretch>], steps: [Step], count: Int) {

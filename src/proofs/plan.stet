@@ -1,4 +1,4 @@
-// Why a plan takes as many samples as its sequence has readouts.
+// Why a plan takes as many samples as its sequence has readouts, and has no index out of range.
 
 part of plan
 
@@ -27,7 +27,9 @@ spec fn Body.has_more(self, before: Body, readouts: Int) -> Bool {
 spec fn extends(loops: [Loop], earlier: [Loop]) -> Bool {
   earlier.size <= loops.size
     and (every index in 0..earlier.size { identical(loops[index], earlier[index]) })
-    and every index in earlier.size..loops.size { is_complete(loops[index], loops) }
+    and every index in earlier.size..loops.size {
+      is_complete(loops[index], loops) and start_from(loops[index].body, index + 1)
+    }
 }
 
 spec fn is_complete(it: Loop, loops: [Loop]) -> Bool {
@@ -53,4 +55,22 @@ proof fn samples_stay(parts: [Part], earlier: [Loop], loops: [Loop]) {
   } by {
     sum_same(it.body, part => part.samples(loops), part => part.samples(earlier))
   }
+}
+
+spec fn Body.all_parts(self) -> [Part] {
+  if @run.steps.is_empty() { @parts } else { @parts + [:run(@run)] }
+}
+
+spec fn Body.fits(self, planner: Planner) -> Bool {
+  @run.readouts < max_run_readouts
+    and planner.shape().has_all(@run.steps)
+    and every part in @parts { part.fits(planner.shape(), planner.loops.size) }
+}
+
+// Whether no table has shrunk, and the new loops have only indexes that are in them.
+spec fn Planner.has_grown(self, before: Planner) -> Bool {
+  @gaps.items.size >= before.gaps.items.size
+    and @delays.items.size >= before.delays.items.size
+    and @flips.size >= before.flips.size
+    and every index in before.loops.size..@loops.size { @loops[index].fits(@shape(), @loops.size) }
 }
