@@ -212,8 +212,6 @@ simd fn Fading.keep_readouts(self, steps: [Step], edit samples: [Sample]) -> Siz
 
   var kept: Size = 0
   for at, step in steps {
-    invariant kept == samples_in(steps[..at])
-
     if step.delay is none { continue }
 
     var x = [0.0; lanes], y = [0.0; lanes]

@@ -38,6 +38,7 @@ pub simd fn play(
   for k in 0..lanes { (state.x[k], state.y[k], state.z[k]) = (x[k], y[k], z[k]) }
 }
 
+// Each caller has to prove the fact, which is never worked out.
 fn holds(fact: ProofOnly<Bool>) {
   proved require fact
 }

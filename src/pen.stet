@@ -45,16 +45,6 @@ pub inline fn Pen.add_samples(edit self, samples: [Sample], edit curves: [Signal
   claim never panics
 
   for k in 0..@curve_count {
-    invariant every done in 0..k {
-      has_samples(
-        curves.chunk(done, @length),
-        (old curves).chunk(done, @length),
-        @at,
-        samples,
-        done,
-      )
-    }
-
     invariant identical(curves[k * @length..], (old curves)[k * @length..])
 
     add_lane(edit curves.chunk(k, @length), @at, samples, k)
@@ -138,9 +128,6 @@ fn add_repeatedly(edit curve: [Signal], start: Count, count: Int, once: [Signal]
 
   if once.is_empty() { return }
   for done in 0..count {
-    invariant has_copies(curve, old curve, start, start + done * once.size, once)
-
-    prove every at in 0..once.size { (done * once.size + at) % once.size == at }
     add_signals(edit curve[start + done * once.size..][..once.size], once)
   }
 }

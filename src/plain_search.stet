@@ -39,6 +39,7 @@ pub spec fn contest_of(
   }
 }
 
+// It's none if the builder fails or doesn't return.
 pub spec fn built(
   build: pure fn([Duration]) -> Sequence fails SequenceError,
   timings: [Duration],

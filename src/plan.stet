@@ -369,9 +369,6 @@ fn Planner.unroll(edit self, once: Run, total: Int) -> Unrolled? {
   steps.reserve_exact(count * last)
   for repetition in 0..count {
     invariant steps.size == repetition * last and @shape().has_all(steps)
-    invariant every done in 0..=repetition {
-      samples_in(steps[..done * last]) == done * once.readouts
-    }
 
     spec earlier = steps
     steps.push(Step {

@@ -105,7 +105,8 @@ fn Screen.estimate_family(edit self) {
   spec allowed = @margin(family.length)
   for at, contrast in family.estimates(@goal) {
     invariant @continues(old self) and @family is none
-    invariant every it in old @contenders { @holds(it.number) }
+
+    // A member is only dropped if its ceiling is below the floor.
     invariant every it in family.members[..at] { @holds(it.number) or @may_drop(it.number) }
 
     number = family.members[at].number

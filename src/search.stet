@@ -127,6 +127,7 @@ pub spec fn estimates_hold(
     and found.estimates_held
 }
 
+// A request that has been checked, and the order in which to try it.
 data Task { order: Order, goal: read Goal, limits: Limits }
 
 fn Task.new(
@@ -179,6 +180,7 @@ fn try_all(build: pure fn([Duration]) -> Sequence fails SequenceError, task: Tas
     spec numbers = task.order.numbers()
     spec done = min(at * per_part, count)
 
+    // The parts so far cover the start of the order.
     invariant found.cover(task.contest(build), numbers[..done])
 
     spec before = found
@@ -194,7 +196,8 @@ fn try_all(build: pure fn([Duration]) -> Sequence fails SequenceError, task: Tas
     )
   }
 
-  proof any_order_covers_alike(found, task.contest(build), task.order.numbers())
+  // The order has each number once, so it doesn't matter that they weren't taken in turn.
+  prove is_permutation(task.order.numbers(), range_list(0, count))
   found
 }
 

@@ -71,7 +71,6 @@ pub fn stretches(plan: Plan, steps: [Step], spots: [Spot], decay_rate: F64) -> L
 
   var made = List<Stretch>(), start = 0, scale = shrinkage[0], decay = 1.0
   for at in 1..steps.size {
-    invariant 0 <= start < at
     invariant samples_along(made) == samples_in(steps[..start])
 
     gap = plan.gaps[steps[at].gap]

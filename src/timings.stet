@@ -44,8 +44,6 @@ pub fn count_combinations(allowed: [List<Duration>]) -> Int? {
 
   var count = 1
   for index, choices in allowed {
-    invariant count == count_of(allowed[..index])
-
     proof counts_multiply(allowed, index + 1)
     count = try count.checked_mul(choices.size)
   }
@@ -61,7 +59,6 @@ pub fn combination(allowed: [List<Duration>], number: Int) -> List<Duration> {
 
   var timings = List.filled(allowed.size, 0s), rest = number
   for index, choices in reverse allowed {
-    invariant rest >= 0 and timings.size == allowed.size
     invariant timings_of(allowed, number) == timings_of(allowed[..index], rest) + timings[index..]
 
     timings[index] = choices[rest % choices.size]

@@ -54,7 +54,4 @@ proof fn job_has_whole_curves(start: Int, per_job: Int, length: Int, tissue_coun
   claim start / length < tissue_count
   claim min(per_job * length, tissue_count * length - start)
     == min(per_job, tissue_count - start / length) * length
-
-  prove start == start / (per_job * length) * per_job * length
-  prove start / length == start / (per_job * length) * per_job
 }

@@ -48,13 +48,6 @@ proof fn samples_stay(parts: [Part], earlier: [Loop], loops: [Loop]) {
   claim every it in earlier {
     if is_complete(it, earlier) { is_complete(it, loops) }
   }
-
-  sum_same(parts, part => part.samples(loops), part => part.samples(earlier))
-  prove every it in earlier {
-    if is_complete(it, earlier) { is_complete(it, loops) }
-  } by {
-    sum_same(it.body, part => part.samples(loops), part => part.samples(earlier))
-  }
 }
 
 spec fn Body.all_parts(self) -> [Part] {

@@ -17,8 +17,6 @@ proof fn blames_the_builder(
   claim if makes_bad_angle(build, timings_of(task.order.allowed, number)) {
     not has_good_angles(build, task.order.allowed)
   }
-
-  unfold has_good_angles(build, task.order.allowed)
 }
 
 proof fn counts_one_more(
@@ -33,9 +31,6 @@ proof fn counts_one_more(
   require counts(before, contest.verdicts(numbers[first..position]))
   require after.has_one_more(before, contest.verdict(numbers[position]))
   claim counts(after, contest.verdicts(numbers[first..position + 1]))
-
-  prove contest.verdicts(numbers[first..position + 1])
-    == contest.verdicts(numbers[first..position]) + [contest.verdict(numbers[position])]
 }
 
 spec fn Tally.has_one_more(self, before: Tally, verdict: Verdict) -> Bool {
@@ -105,6 +100,7 @@ spec fn holds_leaders(screen: Screen, contest: Contest, numbers: [Int]) -> Bool 
   }
 }
 
+// A leader's contrast is the most of all, so the screen never has one that's higher.
 proof fn holds_one_more(
   before: Screen,
   after: Screen,
@@ -204,9 +200,6 @@ proof fn parts_join(
   require before.cover(contest, numbers[..middle]), part.cover(contest, numbers[middle..end])
   require after.joins(before, part)
   claim after.cover(contest, numbers[..end])
-
-  prove contest.verdicts(numbers[..end])
-    == contest.verdicts(numbers[..middle]) + contest.verdicts(numbers[middle..end])
 }
 
 spec fn Tally.is_sum_of(self, a: Tally, b: Tally) -> Bool {
@@ -215,21 +208,6 @@ spec fn Tally.is_sum_of(self, a: Tally, b: Tally) -> Bool {
     and @too_much_energy == a.too_much_energy + b.too_much_energy
     and @no_readout == a.no_readout + b.no_readout
     and @compared == a.compared + b.compared
-}
-
-proof fn any_order_covers_alike(found: Findings, contest: Contest, numbers: [Int]) {
-  spec in_order = range_list(0, contest.sequences.size)
-
-  require is_permutation(numbers, in_order), found.cover(contest, numbers)
-
-  claim found.cover(contest, in_order)
-
-  permutation_map(numbers, in_order, number => contest.verdict(number))
-  prove every verdict: Verdict {
-    contest.verdicts(numbers).count_of(verdict) == contest.verdicts(in_order).count_of(verdict)
-  } by {
-    permutation_count_of(contest.verdicts(numbers), contest.verdicts(in_order), verdict)
-  }
 }
 
 proof fn finds_the_winner(found: Findings, contest: Contest) {

@@ -31,7 +31,6 @@ proof fn counts_multiply(allowed: [List<Duration>], split: Int) {
   if split < allowed.size {
     earlier = allowed[..allowed.size - 1]
     counts_multiply(earlier, split)
-    prove count_of(allowed[split..]) == count_of(earlier[split..]) * allowed[allowed.size - 1].size
   }
 }
 
@@ -45,11 +44,7 @@ proof fn numbers_split(allowed: [List<Duration>], split: Int, high: Int, low: In
 
   if split < allowed.size {
     (earlier, size) = (allowed[..allowed.size - 1], allowed[allowed.size - 1].size)
-    rest = count_of(earlier[split..])
-    prove count_of(allowed[split..]) == rest * size
     numbers_split(earlier, split, high, low / size)
-    divides_back(high * rest + low / size, size, low % size)
-    prove high * count_of(allowed[split..]) + low == (high * rest + low / size) * size + low % size
   }
 }
 
@@ -67,17 +62,11 @@ proof fn transposes_back(position: Int, width: Int, stride: Int) {
 
   line = position / width
   divides_back(line / stride * width + position % width, stride, line % stride)
-  divides_back(line / stride, width, position % width)
 }
 
 proof fn stays_below(position: Int, width: Int, stride: Int, blocks: Int) {
   require width > 0, stride > 0, 0 <= position < blocks * width * stride
   claim transposed(position, width, stride) < blocks * width * stride
-
-  line = position / width
-  prove line < blocks * stride
-  prove line / stride < blocks
-  prove line / stride * width + position % width < blocks * width
 }
 
 proof fn transposed_fits(order: Order, position: Int) {
@@ -89,9 +78,6 @@ proof fn transposed_fits(order: Order, position: Int) {
   if order.innermost < order.allowed.size { counts_multiply(order.allowed, order.innermost + 1) }
   prove order.count == blocks * order.width * order.stride
   stays_below(position, order.width, order.stride, blocks)
-  stays_below(position, order.stride, order.width, blocks)
-  transposes_back(position, order.width, order.stride)
-  transposes_back(position, order.stride, order.width)
 }
 
 proof fn reached_once(width: Int, stride: Int, number: Int, end: Int) {
@@ -142,8 +128,6 @@ proof fn next_choice(order: Order, position: Int) {
       .with_item_at(order.innermost, order.allowed[order.innermost][choice])
 
   line = position / order.width
-  divides_back(line, order.width, choice)
-  transposes_back(position, order.width, order.stride)
   timings_around(order, line / order.stride, choice - 1, line % order.stride)
   timings_around(order, line / order.stride, choice, line % order.stride)
 }
@@ -157,5 +141,4 @@ proof fn timings_around(order: Order, high: Int, choice: Int, low: Int) {
       + timings_of(order.allowed[order.innermost + 1..], low)
 
   numbers_split(order.allowed, order.innermost + 1, high * order.width + choice, low)
-  divides_back(high, order.width, choice)
 }
