@@ -75,6 +75,21 @@ test "tiny flips add up, though each leaves the magnet very near a pause's stead
   expect_plain_curves(Sequence([nudges, Event.readout(15ms, 1us)]), [Tissue(1s, 1s)], [Spot {}])
 }
 
+test "they add up through several repeats around the pause too" {
+  nudge = [Event.pulse(0s, 1us, 0.5.powi(each(30..38))), Event.repeat(1us, 2, 1us, [])]
+  nudges = Event.repeat(0s, 1000, 15us, [Event.repeat(0s, 5, 3us, nudge)])
+  expect_plain_curves(Sequence([nudges, Event.readout(15ms, 1us)]), [Tissue(1s, 1s)], [Spot {}])
+}
+
+test "whole turns in a pulse's phase make no difference, however many there are" {
+  curves = [40.0, 40.0 + 360.0e12].map(phase => {
+    sequence = Sequence([Event.pulse(0s, 1ms, 90.0, phase), Event.readout(2ms, 1ms)])
+    mri.simulate(sequence, [Tissue(1s, 1s)]).curve(0).list()
+  })
+
+  expect curves[0] == curves[1]
+}
+
 test "a repeat goes on until its slowest row has settled, wherever that is" {
   events = [Event.pulse(0s, 1ms, 90.0), Event.readout(2ms, 1ms), Event.spoiler(4ms, 1ms)]
   var spots = List.filled(96, Spot {})

@@ -87,6 +87,15 @@ test "mirror images match after any three pulses and spoilers" {
   expect_plain_dictionary(Sequence(events + [Event.readout(20ms, 1ms)]), brain, images)
 }
 
+test "a pair of images isn't paired again with a spot that weighs as much as both" {
+  sequence = Sequence([Event.pulse(0s, 1ms, 90.0), Event.readout(5ms, 1ms)])
+  expect_plain_dictionary(
+    sequence,
+    brain,
+    images + [Spot { offset_hz: each(20.0, -20.0), weight: 2.0 }],
+  )
+}
+
 test "spots that are nearly images change a value by no more than reuse may" {
   sequence = Sequence([Event.pulse(0s, 1ms, 90.0), Event.readout(1s, 1ms)])
   (tissue, error) = (Tissue(1h, 1h), 0.5.powi(each(20..45)))

@@ -1,7 +1,7 @@
 // A search plays only the timings that its estimates can't rule out. These tests check those
 // estimates, and compare the search with one that plays everything.
 
-import mri { Event, Field, Goal, Limits, Sequence, Tissue }
+import mri { Event, Field, Goal, Limits, Sequence, Spot, Tissue }
 import random { Rng }
 import /src/estimate { estimate }
 import /src/family { Family }
@@ -33,6 +33,14 @@ test "an estimate matches the plain simulation at any readout" (seed: u64) {
 
   readout = rng.below(sequence.readout_count)
   expect estimate(goal, sequence, readout).is_near(plain_contrast(goal, sequence, readout), 1.0e-12)
+}
+
+test "it does if two rows of spots differ in just one pulse scale" {
+  var spots = List.filled(32, Spot {})
+  spots[each(16, 17, 31)].pulse_scale = 0.5
+  goal = Goal { first: Tissue(1s, 1s), second: Tissue(2s, 5ms), field: Field(spots) }
+  sequence = gradient_echo(10ms)
+  expect estimate(goal, sequence, 8).is_near(plain_contrast(goal, sequence, 8), 1.0e-12)
 }
 
 fn expect_within_margin(goal: Goal, sequence: Sequence) {
@@ -114,6 +122,33 @@ test "so is a sweep of tightly packed events, for any magnets and any density" {
   goal = Goal { first: slow, second: Tissue(1s, 1s, 0.0), field: Field.spread(100.0, 3) }
   sequences = [4us, 3us, 7us, 1ms].map(period => Sequence([Event.repeat(0s, 5000, period, events)]))
   expect_sweep_within_margin(goal, sequences, 4999)
+}
+
+test "and one whose fast magnets are the second tissue's, or at any one spot" {
+  fast = 1.2345678912345e13
+  (shift_hz, offset_hz) = each((-fast, 1.0), (0.0, fast), (0.0, -fast))
+  goal = Goal {
+    first: Tissue(1s, 1s, 0.0),
+    second: Tissue(100h, 100h, shift_hz: shift_hz),
+    field: Field([Spot { offset_hz: 2.0 }, Spot { offset_hz }]),
+  }
+
+  expect_sweep_within_margin(goal, [4ms, 3ms, 7001us].map(period => gradient_echo(period)), 8)
+}
+
+test "and one of very many repetitions, with no turning" {
+  events = [Event.pulse(0s, 1us, each(25.0, 33.0)), Event.readout(1us, 1us)]
+  goal = Goal { first: Tissue(100h, 100h), second: Tissue(1s, 1s, 0.0) }
+  sequences = [2us, 3us].map(period => Sequence([Event.repeat(0s, 200_000, period, events)]))
+  expect_sweep_within_margin(goal, sequences, 199_999)
+}
+
+test "and one whose repetitions are all but spoiled by a short T2" {
+  brief = Tissue(1s, each(1..=10) * 50us)
+  goal = Goal { first: brief, second: Tissue(1s, brief.t2, 0.0) }
+  events = [Event.pulse(0s, 2us, 40.0), Event.readout(2us, 2us)]
+  sequences = [3ms, 3001us].map(period => Sequence([Event.repeat(0s, 9, period, events)]))
+  expect_sweep_within_margin(goal, sequences, 8)
 }
 
 test "and a short sweep over so many spots that adding them up is most of the rounding" {

@@ -106,6 +106,13 @@ test "contrast is measured at the readout that the goal names" {
   expect second.timings == [33ms] and second.tally == Tally { no_readout: 1, compared: 2 }
 }
 
+test "the strongest readout may be the first or the last" {
+  (times, readout) = each(([70ms, 200ms, 300ms], 0), ([5ms, 10ms, 70ms], 2))
+  sequence = Sequence([Event.pulse(0s, 1ms, 90.0)] + times.map(at => Event.readout(at, 1ms)))
+  best = mri.search(_ => sequence, [], Goal { ..t2_goal(), readout: :strongest }, generous)
+  expect best.readout == readout and best.contrast.is_near((-0.7).exp() - (-1.4).exp(), 1.0e-12)
+}
+
 test "when nothing fits, the failure says why" {
   problem = SearchError.nothing_fits(Tally { invalid: 1, too_long: 2, too_much_energy: 1 })
   expect mri.search(decay, [[0s, 5ms, 1s, 2s]], t2_goal(), Limits {
