@@ -64,7 +64,7 @@ spec fn share_a_shift(tissues: [Tissue]) -> Bool {
 }
 
 // Adds what's heard from these spots to the tissues' curves, which lie one after another.
-pub fn play(
+internal fn play(
   script: Script,
   length: Duration,
   tissues: [Tissue],

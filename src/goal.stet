@@ -48,10 +48,10 @@ pub fn measure(goal: Goal, sequence: Sequence) -> (Size, F64) {
 pub spec fn played_contrast(goal: Goal, sequence: Sequence) -> F64 {
   opaque
 
-  try_measure(goal, sequence) else F64.nan()
+  if try_measure(goal, sequence) returns some(contrast) { return contrast }
+  F64.nan()
 }
 
-// To a proof, this is none if it doesn't return.
 fn try_measure(goal: Goal, sequence: Sequence) -> F64? {
   if goal.readout.is_in(sequence) { measure(goal, sequence).1 } else { none }
 }

@@ -6,7 +6,7 @@ import ./rows { Row, Sample, State, floor, lanes }
 import ./turns { Turn }
 
 // Plays the steps, and adds what each readout hears to the next of `samples`.
-pub simd fn play(
+internal simd fn play(
   steps: [Step],
   tissues: TissueFactors,
   spots: SpotFactors,

@@ -68,7 +68,12 @@ pub fn Group.magnets(self, spots: [Spot]) -> Magnets {
 }
 
 // Adds each tissue's lanes to the next places in its curve, and clears the samples.
-pub simd fn Group.move_samples(self, edit samples: [Sample], edit pen: Pen, edit curves: [Signal]) {
+internal simd fn Group.move_samples(
+  self,
+  edit samples: [Sample],
+  edit pen: Pen,
+  edit curves: [Signal],
+) {
   proved require pen.curve_count == @tissue_count and pen.has_room(samples.size, curves)
   claim pen.has_moved(old pen, samples.size)
 

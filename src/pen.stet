@@ -20,7 +20,7 @@ pub fn Pen.new(curve_count: Size, length: Count) -> Pen {
   Pen { curve_count, length }
 }
 
-pub fn Pen.finish(take self) {
+internal fn Pen.finish(take self) {
   proved require @at == @length
 
   Pen { .. } = take self
@@ -35,7 +35,7 @@ pub spec fn Pen.has_moved(self, before: Pen, places: Int) -> Bool {
 }
 
 // Each curve gets its own lane of the samples.
-pub inline fn Pen.add_samples(edit self, samples: [Sample], edit curves: [Signal]) {
+internal inline fn Pen.add_samples(edit self, samples: [Sample], edit curves: [Signal]) {
   proved require @has_room(samples.size, curves)
   claim @has_moved(old self, samples.size)
   claim every k in 0..@curve_count {
@@ -84,7 +84,7 @@ spec fn has_samples(
 }
 
 // `once` has a short curve for each of the curves, which gets `count` copies of it.
-pub fn Pen.add_copies(edit self, once: [Signal], count: Int, edit curves: [Signal]) {
+internal fn Pen.add_copies(edit self, once: [Signal], count: Int, edit curves: [Signal]) {
   spec size = once.size / old @curve_count
 
   proved require count >= 0 and once.size == size * @curve_count and @has_room(count * size, curves)

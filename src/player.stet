@@ -48,7 +48,7 @@ type Player {
 //
 // With no tolerance, steady states are neither noted nor used, and the list is empty. Each value
 // then depends only on the events before it, to the last bit, which a search needs to see ties.
-pub fn play(
+internal fn play(
   plan: Plan,
   group: Group,
   spots: [Spot],

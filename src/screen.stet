@@ -54,33 +54,38 @@ pub spec fn Screen.continues(self, before: Screen) -> Bool {
     and if @estimates_held { before.estimates_held }
 }
 
+// Whether it knows of one more combination than before.
+pub spec fn Screen.has_heard_of(self, number: Int, contrast: F64, before: Screen) -> Bool {
+  played = if before.played.has(number) {
+    before.played
+  } else {
+    before.played.with_entry(number, contrast)
+  }
+
+  identical(@goal, before.goal)
+    and identical(@played, played)
+    and identical(@most, if contrast > before.most { contrast } else { before.most })
+}
+
 pub fn Screen.new(goal: Goal) -> Screen {
   claim identical(result.goal, goal) and result.estimates_held and result.most == -F64.infinity()
   claim every number: Int { not result.played.has(number) }
 
   shift_hz = max(goal.first.shift_hz.abs(), goal.second.shift_hz.abs())
-  spot = goal.field.spots.max_by(spot => spot.offset_hz.abs()) else panic("a field has spots")
+  spot = goal.field.spots.max_by(spot => spot.offset_hz.abs()) else never
   Screen { goal, fastest_hz: shift_hz + spot.offset_hz.abs() }
 }
 
 // The sequence has to have the goal's readout.
 pub fn Screen.add(edit self, number: Int, take sequence: Sequence) {
-  spec contrast = played_contrast(old @goal, old sequence)
-
-  proved require if @played.get(number) is some(known) { identical(known, contrast) }
-  claim identical(@goal, old @goal)
-    and identical(@played, (old @played).with_entry(number, contrast))
-  claim identical(@most, if contrast > old @most { contrast } else { old @most })
+  claim @has_heard_of(number, played_contrast(old @goal, old sequence), old self)
   claim if @estimates_held { old @estimates_held }
   claim @holds(number)
   claim every other: Int {
     if (old self).holds(other) { @holds(other) or @may_drop(other) }
   }
 
-  (@played, @most) = (
-    proof_only(@played.with_entry(number, contrast)),
-    proof_only(if contrast > @most { contrast } else { @most }),
-  )
+  @remember(number, proof_only(played_contrast(@goal, sequence)))
 
   // With no repeat to skip over, an estimate would take as long as playing does.
   if @goal.readout.index_in(sequence) is some(readout) and sequence.has_repeat() {
@@ -90,6 +95,15 @@ pub fn Screen.add(edit self, number: Int, take sequence: Sequence) {
   } else {
     @contenders.push(Contender { number, ceiling: F64.infinity() })
   }
+}
+
+fn Screen.remember(edit self, number: Int, contrast: ProofOnly<F64>) {
+  claim @has_heard_of(number, contrast, old self)
+  claim identical(self, Screen { ..old self, played: @played, most: @most })
+
+  @played =
+    proof_only(if @played.has(number) { @played } else { @played.with_entry(number, contrast) })
+  @most = proof_only(if contrast > @most { contrast } else { @most })
 }
 
 fn Screen.estimate_family(edit self) {

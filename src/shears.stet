@@ -58,7 +58,7 @@ const least_scale = 1.0e-100
 const least_cos = 1.0e-17
 
 // Covers the steps with as few stretches as it can. `decay_rate` is the fastest tissue's 1/T2.
-pub fn stretches(plan: Plan, steps: [Step], spots: [Spot], decay_rate: F64) -> List<Stretch> {
+internal fn stretches(plan: Plan, steps: [Step], spots: [Spot], decay_rate: F64) -> List<Stretch> {
   require 0 < steps.size <= max_stretch, plan.shape.has_all(steps)
   proved require are_folded(steps)
   claim every it in result { it.is_for(plan.shape, spots.size) }

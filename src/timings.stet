@@ -37,7 +37,7 @@ pub spec fn timings_of(allowed: [List<Duration>], number: Int) -> [Duration] {
 }
 
 // Returns none if there are more than an Int can count.
-pub fn count_combinations(allowed: [List<Duration>]) -> Int? {
+internal fn count_combinations(allowed: [List<Duration>]) -> Int? {
   proved require has_choices(allowed)
   claim if result is some(count) { count == count_of(allowed) }
   claim if result is none { count_of(allowed) > Int.max_value() }
@@ -51,7 +51,7 @@ pub fn count_combinations(allowed: [List<Duration>]) -> Int? {
   count
 }
 
-pub fn combination(allowed: [List<Duration>], number: Int) -> List<Duration> {
+internal fn combination(allowed: [List<Duration>], number: Int) -> List<Duration> {
   require number >= 0
   proved require has_choices(allowed)
   claim result.size == allowed.size
@@ -89,7 +89,7 @@ pub type Order {
     @width == 1 and @stride == 1
   }
 
-pub fn Order.new(allowed: [List<Duration>], count: Int, innermost: Size) -> Order {
+internal fn Order.new(allowed: [List<Duration>], count: Int, innermost: Size) -> Order {
   require count > 0
   proved require has_choices(allowed) and count == count_of(allowed)
   claim identical(result.allowed, allowed) and result.count == count
