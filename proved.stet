@@ -1,9 +1,9 @@
 // What the package's claims mean for a scanner that plays a sequence, with every repeat written
 // out, and for a caller who searches with a builder of their own.
 
-import ./mri { Goal, Limits, SearchError, Suggestion }
+import ./mri { Goal, Limits, SearchError, Suggestion, Tally }
 import ./src/goal { played_contrast }
-import ./src/plain_search { built, contest_of, has_good_angles, verdict_on }
+import ./src/plain_search { Contest, built, contest_of, has_good_angles, verdict_on }
 import ./src/search { estimates_hold }
 import ./src/sequence { Event, Sequence, SequenceError, energy_in }
 import ./src/timings { are_allowed, count_of, has_choices, number_of }
@@ -165,10 +165,41 @@ fn search_against(
   claim if fails SearchError.too_many_combinations { count_of(allowed) > Int.max_value() }
   claim if fails SequenceError(_) { not has_good_angles(build, allowed) }
 
-  prove if are_allowed(rival, allowed) {
-    contest_of(build, allowed, goal, limits).verdict(number_of(allowed, rival))
-      == verdict_on(built(build, rival), goal, limits)
+  proof rival_competes(build, allowed, goal, limits, rival)
+  mri.search(build, allowed, goal, limits)
+}
+
+// Allowed timings are among the numbered combinations, so the plain search weighs them too.
+proof fn rival_competes(
+  build: pure fn([Duration]) -> Sequence fails SequenceError,
+  allowed: [List<Duration>],
+  goal: Goal,
+  limits: Limits,
+  rival: [Duration],
+) {
+  claim if are_allowed(rival, allowed)
+      and built(build, rival) is some(sequence)
+      and verdict_on(sequence, goal, limits) is :compared {
+    is_weighed(contest_of(build, allowed, goal, limits), played_contrast(goal, sequence))
   }
 
-  mri.search(build, allowed, goal, limits)
+  if are_allowed(rival, allowed) {
+    entry_is_weighed(contest_of(build, allowed, goal, limits), number_of(allowed, rival))
+  }
+}
+
+spec fn is_weighed(contest: Contest, contrast: F64) -> Bool {
+  (every tally: Tally {
+    if contest.is_counted_by(tally) { tally.compared > 0 }
+  })
+    and every best: Suggestion {
+      if contest.has_no_nan() and contest.is_won_by(best) { contrast <= best.contrast }
+    }
+}
+
+proof fn entry_is_weighed(contest: Contest, number: Int) {
+  require 0 <= number < contest.sequences.size
+  claim if contest.verdict(number) is :compared { is_weighed(contest, contest.contrast(number)) }
+
+  prove contest.verdicts(range_list(0, contest.sequences.size))[number] == contest.verdict(number)
 }

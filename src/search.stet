@@ -190,9 +190,8 @@ fn try_all(build: pure fn([Duration]) -> Sequence fails SequenceError, task: Tas
       part,
       found,
       task.contest(build),
-      numbers,
+      numbers[..min(done + per_part, count)],
       done,
-      min(done + per_part, count),
     )
   }
 
@@ -274,63 +273,78 @@ fn search_part(
   claim if succeeds { result.cover(task.contest(build), numbers[first..last]) }
   claim if fails { not has_good_angles(build, task.order.allowed) }
 
-  var found = Findings {}, tally = Tally {}, screen = Screen(task.goal)
-  var walk = Walk(task.order, first), start = first
+  var found = Findings {}, screen = Screen(task.goal), start = first
   while start < last {
-    invariant first <= start <= last and identical(walk.order, task.order)
-    invariant counts(tally, task.contest(build).verdicts(numbers[first..start]))
-    invariant knows(screen, task.contest(build)) and found.are_from(task.contest(build))
-    invariant loses_none(found, screen.estimates_held, task.contest(build), numbers[first..start])
+    invariant first <= start <= last and knows(screen, task.contest(build))
+    invariant found.cover(task.contest(build), numbers[first..start])
 
     end = start + min(batch_size, last - start)
-    spec held = screen.estimates_held
-    for position in start..end {
-      invariant identical(walk.order, task.order) and if screen.estimates_held { held }
-      invariant counts(tally, task.contest(build).verdicts(numbers[first..position]))
-      invariant knows(screen, task.contest(build))
-      invariant holds_leaders(screen, task.contest(build), numbers[start..position])
-
-      walk.move_to(position)
-      spec (counted, screened) = (tally, screen)
-      proof blames_the_builder(build, task, walk.number)
-      admitted = admit(build, walk.timings, task, edit tally)
-      proof counts_one_more(counted, tally, task.contest(build), numbers, first, position)
-      if take admitted is some(sequence) { screen.add(walk.number, sequence) }
-      proof holds_one_more(screened, screen, task.contest(build), numbers, start, position)
-    }
-
-    spec screened = screen
-    finalists = screen.take_finalists()
-    proof leaders_are_finalists(
-      screened,
-      screen,
-      finalists,
-      task.contest(build),
-      numbers[start..end],
-    )
-    for at, number in finalists {
-      invariant found.are_from(task.contest(build))
-      invariant loses_none(found, held, task.contest(build), numbers[first..start])
-      invariant loses_none(found, true, task.contest(build), finalists[..at])
-
-      found.offer(play(build, task, number), number)
-    }
-
-    proof batch_is_done(
-      found,
-      held,
-      screen.estimates_held,
-      finalists,
-      task.contest(build),
-      numbers,
-      first,
-      start,
-      end,
-    )
+    batch = search_batch(build, task, start, end, edit screen)
+    spec before = found
+    found.add(batch)
+    proof parts_join(before, batch, found, task.contest(build), numbers[first..end], start - first)
     start = end
   }
 
-  Findings { ..found, tally, estimates_held: screen.estimates_held }
+  found
+}
+
+// Builds and screens the combinations from `start` until just before `end`, and plays the
+// finalists.
+fn search_batch(
+  build: pure fn([Duration]) -> Sequence fails SequenceError,
+  task: Task,
+  start: Int,
+  end: Int,
+  edit screen: Screen,
+) -> Findings fails SequenceError {
+  spec numbers = task.order.numbers()
+
+  require 0 <= start < end <= task.order.count
+  proved require knows(screen, task.contest(build))
+  claim if succeeds { knows(screen, task.contest(build)) }
+  claim if succeeds { result.cover(task.contest(build), numbers[start..end]) }
+  claim if fails { not has_good_angles(build, task.order.allowed) }
+
+  var tally = Tally {}, walk = Walk(task.order, start)
+  for position in start..end {
+    invariant identical(walk.order, task.order) and knows(screen, task.contest(build))
+    invariant counts(tally, task.contest(build).verdicts(numbers[start..position]))
+    invariant holds_leaders(screen, task.contest(build), numbers[start..position])
+
+    walk.move_to(position)
+    spec (counted, screened) = (tally, screen)
+    proof blames_the_builder(build, task, walk.number)
+    admitted = admit(build, walk.timings, task, edit tally)
+    proof counts_one_more(counted, tally, task.contest(build), numbers, start, position)
+    if take admitted is some(sequence) { screen.add(walk.number, sequence) }
+    proof holds_one_more(screened, screen, task.contest(build), numbers, start, position)
+  }
+
+  spec screened = screen
+  finalists = screen.take_finalists()
+  proof leaders_are_finalists(screened, screen, finalists, task.contest(build), numbers[start..end])
+  Findings { ..play_all(build, task, finalists), tally, estimates_held: screen.estimates_held }
+}
+
+fn play_all(
+  build: pure fn([Duration]) -> Sequence fails SequenceError,
+  task: Task,
+  finalists: [Int],
+) -> Findings fails SequenceError {
+  proved require every number in finalists { task.contest(build).verdict(number) is :compared }
+  claim succeeds and result.are_from(task.contest(build))
+  claim if succeeds { loses_none(result, true, task.contest(build), finalists) }
+
+  var found = Findings {}
+  for at, number in finalists {
+    invariant found.are_from(task.contest(build))
+    invariant loses_none(found, true, task.contest(build), finalists[..at])
+
+    found.offer(play(build, task, number), number)
+  }
+
+  found
 }
 
 // Builds a finalist again, and plays it in full.
@@ -339,9 +353,8 @@ fn play(
   task: Task,
   number: Int,
 ) -> Suggestion fails SequenceError {
-  claim if task.contest(build).verdict(number) is :compared {
-    succeeds and task.contest(build).has_entry(number, result)
-  }
+  proved require task.contest(build).verdict(number) is :compared
+  claim succeeds and task.contest(build).has_entry(number, result)
 
   timings = combination(task.order.allowed, number)
   proof unfold built(build, timings)

@@ -43,6 +43,8 @@ spec fn Tally.has_one_more(self, before: Tally, verdict: Verdict) -> Bool {
 
 // Whether these are the findings for the combinations with these numbers.
 spec fn Findings.cover(self, contest: Contest, numbers: [Int]) -> Bool {
+  opaque
+
   counts(@tally, contest.verdicts(numbers))
     and @are_from(contest)
     and loses_none(self, @estimates_held, contest, numbers)
@@ -143,27 +145,6 @@ proof fn leaders_are_finalists(
   claim if after.estimates_held { has_leaders(finalists, contest, numbers) }
 }
 
-proof fn batch_is_done(
-  found: Findings,
-  had_held: Bool,
-  has_held: Bool,
-  finalists: [Int],
-  contest: Contest,
-  numbers: [Int],
-  first: Int,
-  start: Int,
-  end: Int,
-) {
-  require 0 <= first <= start <= end <= numbers.size
-  require if has_held {
-    had_held and has_leaders(finalists, contest, numbers[start..end])
-  }
-
-  require loses_none(found, had_held, contest, numbers[first..start]),
-    loses_none(found, true, contest, finalists)
-  claim loses_none(found, has_held, contest, numbers[first..end])
-}
-
 spec fn Findings.joins(self, a: Findings, b: Findings) -> Bool {
   @tally.is_sum_of(a.tally, b.tally)
     and @has_better_of(a, b.best, b.best_number)
@@ -194,12 +175,11 @@ proof fn parts_join(
   contest: Contest,
   numbers: [Int],
   middle: Int,
-  end: Int,
 ) {
-  require 0 <= middle <= end <= numbers.size
-  require before.cover(contest, numbers[..middle]), part.cover(contest, numbers[middle..end])
+  require 0 <= middle <= numbers.size
+  require before.cover(contest, numbers[..middle]), part.cover(contest, numbers[middle..])
   require after.joins(before, part)
-  claim after.cover(contest, numbers[..end])
+  claim after.cover(contest, numbers)
 }
 
 spec fn Tally.is_sum_of(self, a: Tally, b: Tally) -> Bool {
@@ -220,4 +200,13 @@ proof fn finds_the_winner(found: Findings, contest: Contest) {
   }
 
   claim if is_sound and found.best is none { found.tally.compared == 0 }
+
+  // If anything is compared, there's a leader. The best is at least as good, so it's one too.
+  spec count = contest.sequences.size
+  unfold found.cover(contest, range_list(0, count))
+  prove every number in 0..count {
+    if is_sound and contest.verdict(number) is :compared {
+      found.best is not none and is_leader(contest, found.best_number)
+    }
+  }
 }
