@@ -118,8 +118,6 @@ fn Screen.estimate_family(edit self) {
   // The margin is named again here, so that a proof would fail if the code used a narrower one.
   spec allowed = @margin(family.length)
   for at, contrast in family.estimates(@goal) {
-    invariant @continues(old self) and @family is none
-
     // A member is only dropped if its ceiling is below the floor.
     invariant every it in family.members[..at] { @holds(it.number) or @may_drop(it.number) }
 

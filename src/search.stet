@@ -276,6 +276,8 @@ fn search_part(
   var found = Findings {}, screen = Screen(task.goal), start = first
   while start < last {
     invariant first <= start <= last and knows(screen, task.contest(build))
+
+    // Each batch ends by playing its finalists, so none is left waiting in the screen.
     invariant found.cover(task.contest(build), numbers[first..start])
 
     end = start + min(batch_size, last - start)
@@ -384,8 +386,12 @@ inline fn admit(
     identical(built(build, timings), some(sequence)) and identical(sequence, build(timings))
   }
 
-  proof unfold built(build, timings)
-  proof unfold makes_bad_angle(build, timings)
+  // The plain search calls the builder just as this does.
+  proof {
+    unfold built(build, timings)
+    unfold makes_bad_angle(build, timings)
+  }
+
   sequence = build(timings) catch problem {
     // The other problems are to be expected of some timings. This one is a mistake in `build`.
     if problem is :bad_angle { fail problem }

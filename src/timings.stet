@@ -144,7 +144,6 @@ pub inline fn Walk.move_to(edit self, position: Int) {
   claim @number == @order.numbers()[position] and @timings == timings_of(@order.allowed, @number)
   claim never panics
 
-  proof unfold @order.numbers()
   if position == @position + 1 and @choice + 1 < @order.width {
     proof next_choice(@order, @position)
     proof transposed_fits(@order, position)
