@@ -12,7 +12,7 @@
 2. Each value matches a plain simulation within tolerance, whichever tissues are simulated beside it.
 3. A sequence with overlapping events is rejected, even if they're in different repetitions. One whose events follow each other is accepted.
 4. Suggested timings never exceed my limit on scan length or on total pulse energy.
-5. Suggested timings are ones that I allowed, and no others that I allowed give more contrast within my limits.
+5. Suggested timings are ones that I allowed, and no others that I allowed give more contrast within my limits. Each combination is counted once in the tally.
 6. A steady state is noted at the first repetition that reaches it, and never while the tissue is still drifting toward it.
 
 ## Other rules that a user would notice

@@ -87,15 +87,32 @@ bench/main.stet times other shapes. With no shortcut, a magnet takes from 0.2 to
 
 ## What's proved, and what's tested
 
-Proved, for calls that return:
+**Sequences.** Proved:
+- Each event has the times and the action that you gave it, and making an event or a sequence never panics.
 - A list of events is accepted exactly when each is over before the next starts. In an accepted sequence, with all its repeats written out, no two events ever play at once, and none plays past its `length` (proved.stet).
+- A sequence's `energy` is the floating-point total of its pulses', counting every repetition. It's never NaN, and never less than any one of its events' or repetitions'.
+
+Only tested: that the formula for one pulse's energy, and its constant, agree with physics.
+
+**Simulations.** Proved:
 - Each tissue's curve has exactly as many values as the sequence has readouts, counting every repetition.
-- A suggestion's timings are among those allowed, its sequence is the one that they build, and that sequence's `length` and `energy` are within the limits. The proof covers the builders in demo/ and bench/. To cover your own, put a claim on your call, as the demo does.
+- Whichever way a block of magnets is played, it adds exactly one sample to each place in its tissues' curves, in order (src/pen.stet).
+- The dictionary kernel only gets tissues that share a shift.
+- `simulate` always ends. It can only panic if its result is too large for memory, or if repeats nest too deeply for the stack. One sum of two gaps' lengths is left out of that proof, and is checked at run time.
 
-Checked on every call: the vector code takes one sample for each place in a curve, no more and no fewer.
-
-Only tested:
-- Values are within 1e-9 of a plain simulation's, as a share of the tissue's density. That's tried on random nested sequences and dictionaries, and on a million repetitions at 10 kHz off resonance. Rounding can add up to more in runs far beyond that. They also match textbook formulas.
+Nothing is proved about the values themselves. These are only tested:
+- Values are within 1e-9 of a plain simulation's, as a share of the tissue's density. That includes each spot being played once, and each sample being taken at the right time. It's tried on random nested sequences and dictionaries, at the edges of each shortcut, and on a million repetitions at 10 kHz off resonance. Rounding can add up to more in runs far beyond that. They also match textbook formulas.
 - Steady states agree with Ernst's formula and with the plain simulation.
-- A sequence's `energy` is the total of its pulses'.
-- The search finds timings whenever some fit, and no others that fit give more contrast. That relies on each estimate being within a margin of the played contrast, which is only tested too.
+
+**Searches.** Proved for any builder, including yours (proved.stet), for calls that return:
+- A suggestion's timings are among those allowed, its sequence is the one that they build, and that sequence's `length` and `energy` are within the limits. Its contrast comes from playing that sequence in full.
+- The tally counts every combination exactly once, under the first heading that applies.
+- Apart from `nothing_fits`, a search fails only if its limits or choices are bad, or its builder makes a bad angle.
+
+Proved too, as long as each estimate is within the screen's margin of the played contrast, and no contrast is NaN:
+- No allowed timings within the limits give more contrast when played, and a tie goes as NOTES.md says.
+- The search suggests timings whenever some fit.
+
+Those two conditions are only tested, for single estimates and for sweeps of periods. So is playing a sequence for its contrast, which includes choosing the readout. A search isn't proved to end or never to panic.
+
+`stet add` reports 69 guards and 4 calls of `panic`, since it doesn't use the claims. The proofs above rule out those that a simulation reaches, with the exceptions given. The rest are in the search, and are checked at run time.
