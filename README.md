@@ -98,7 +98,7 @@ Only tested: that the formula for one pulse's energy, and its constant, agree wi
 - Each tissue's curve has exactly as many values as the sequence has readouts, counting every repetition.
 - Whichever way a block of magnets is played, it adds exactly one sample to each place in its tissues' curves, in order (src/pen.stet).
 - The dictionary kernel only gets tissues that share a shift.
-- `simulate` always ends. It can only panic if its result is too large for memory, or if repeats nest too deeply for the stack. One sum of two gaps' lengths is left out of that proof, and is checked at run time.
+- `simulate` always ends. It can only panic if it needs more memory than there is, if a curve would have over 2^56 values, or if repeats nest too deeply for the stack. One sum of two gaps' lengths is left out of that proof, and is checked at run time.
 
 Nothing is proved about the values themselves. These are only tested:
 - Values are within 1e-9 of a plain simulation's, as a share of the tissue's density. That includes each spot being played once, and each sample being taken at the right time. It's tried on random nested sequences and dictionaries, at the edges of each shortcut, and on a million repetitions at 10 kHz off resonance. Rounding can add up to more in runs far beyond that. They also match textbook formulas.
