@@ -90,6 +90,21 @@ test "repetitions after the readout don't sway a tie" {
   expect best.timings == [280ms]
 }
 
+test "nor do later pulses, in a field of hundreds of spots" {
+  // The gaps are 1 ms, 3 ms, 5 ms and so on. The timing is the last gap, which may be a new one.
+  events =
+    decay([20ms]).events + List.filled_by(30, at => Event.pulse(30ms + at * at * 1ms, 1ms, 30.0))
+  goal = Goal { ..t2_goal(), field: Field.spread(20.0, each(300, 400, 500)) }
+  shorter = each(2ms, 3ms)
+  best = mri.search(
+    timings => Sequence(events + [Event.pulse(871ms + timings[0], 1ms, 30.0)]),
+    [[shorter, shorter + 1ms]],
+    goal,
+    generous,
+  )
+  expect best.timings == [shorter]
+}
+
 // Has a readout at each multiple of the timing, up to 200 ms.
 fn echoes(timings: [Duration]) -> Sequence {
   listen = Event.repeat(timings[0], 200ms / timings[0], timings[0], [Event.readout(0s, 1ms)])
