@@ -105,6 +105,26 @@ test "nor do later pulses, in a field of hundreds of spots" {
   expect best.timings == [shorter]
 }
 
+test "no later event changes the last bit of a contrast, in a field of any size" (seed: u64) {
+  var rng = random.new(seed)
+  opening = made_up.brisk_sequence(edit rng, 1)
+  events = opening.events
+    + [Event.pulse(opening.length, 1ms, 70.0), Event.readout(opening.length + 1ms, 1ms)]
+  (short, later) = (Sequence(events), made_up.sequence(edit rng, 1, most_events: 60))
+  ending = Event.repeat(short.length, 1, later.length + 1us, later.events)
+  long = Sequence([Event.repeat(0s, 1 + rng.below(3), ending.end, events + [ending])])
+
+  goal = Goal {
+    first: made_up.brisk_tissue(edit rng),
+    second: made_up.tissue(edit rng),
+    field: Field(List.filled_by(1 + rng.below(600), _ => made_up.spot(edit rng))),
+    readout: :index(rng.below(short.readout_count)),
+  }
+
+  expect mri.search(_ => long, [], goal, generous).contrast
+    == mri.search(_ => short, [], goal, generous).contrast
+}
+
 // Has a readout at each multiple of the timing, up to 200 ms.
 fn echoes(timings: [Duration]) -> Sequence {
   listen = Event.repeat(timings[0], 200ms / timings[0], timings[0], [Event.readout(0s, 1ms)])
