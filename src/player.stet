@@ -73,7 +73,8 @@ internal fn play(
     settling_error: min(max_settling_error, 1.0e-7 * (steady_tolerance else 1.0)),
   }
 
-  for block in spots.chunks(rows_per_block(plan) * group.spots_per_row()) {
+  rows = if steady_tolerance is none { fixed_rows_per_block } else { rows_per_block(plan) }
+  for block in spots.chunks(rows * group.spots_per_row()) {
     player.load(block)
     var pen = Pen(group.tissue_count, plan.readouts)
     player.play_parts(plan.parts, edit pen, edit curves)
@@ -88,6 +89,11 @@ fn rows_per_block(plan: Plan) -> Size {
   row_bytes = 512 * (plan.gaps.size + plan.delays.size + plan.flips.size + 8 * plan.loops.size + 2)
   (256 * 1024 / row_bytes).clamp(1, 16)
 }
+
+// A block's size sets the order in which spots are added up. If it came from the whole plan, later
+// events would change how a value is rounded. This size is a compromise between short and long
+// plans.
+const fixed_rows_per_block = 4
 
 // Fills the block with magnets at rest at these spots.
 fn Player.load(edit self, spots: [Spot]) {
