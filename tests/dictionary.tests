@@ -105,6 +105,14 @@ test "spots that are nearly images change a value by no more than reuse may" {
   plain.expect_match(scan.curve(0), plain.curve(sequence, tissue, spots), 1.0, plain.reuse_error)
 }
 
+test "they don't even if the magnets have grown a hundredfold" {
+  pulses = List.filled_by(20_000, at => Event.pulse(at * 50us, 1us, 0.6 + 1.0e-6 * F64(at)))
+  (sequence, tissue) = (Sequence(pulses + [Event.readout(1s, 1us)]), Tissue(1us, 1h))
+  spots = [Spot {}, Spot { offset_hz: 1.5e-12 }]
+  scan = mri.simulate(sequence, List.filled(128, tissue), Field(spots))
+  plain.expect_match(scan.curve(0), plain.curve(sequence, tissue, spots), 1.0, plain.reuse_error)
+}
+
 test "quarter turns, whose cosines are 0, match at any T2" {
   var events = List<Event>(), now = 0s
   for index in 0..70 {

@@ -235,3 +235,21 @@ test "the suggestion is the best that the plain simulation finds" (seed: u64, is
   expect best.contrast.is_near(most, 1.0e-12)
   expect plain_contrast(goal, best.sequence, readout).is_near(most, 1.0e-12)
 }
+
+// Three million small pulses, whose flip is in proportion to the one timing.
+fn small_pulses(timings: [Duration]) -> Sequence {
+  pulse = Event.pulse(0s, 1us, timings[0].float_seconds() / 100.0)
+  Sequence([Event.repeat(0s, 3_000_000, 1us, [pulse]), Event.readout(3s, 1us)])
+}
+
+test "the better of two close timings wins, though the magnets have grown a thousandfold" {
+  set_time_limit(120s)
+  goal = Goal { first: Tissue(1us, 100h), second: Tissue(1s, 1s, 0.0) }
+  limits = Limits { length: 4s, energy: small_pulses([4s]).energy }
+  close = [3_564_692us, 3_564_693us].list()
+  alone = close.map(timing => mri.search(small_pulses, [[timing]], goal, limits).contrast)
+
+  // The rest take too much energy. They're there so that the first two share a screen.
+  best = mri.search(small_pulses, [close + List.filled(254, 5s)], goal, limits)
+  expect best.contrast == alone.max()
+}
