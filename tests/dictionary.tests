@@ -113,6 +113,23 @@ test "they don't even if the magnets have grown a hundredfold" {
   plain.expect_match(scan.curve(0), plain.curve(sequence, tissue, spots), 1.0, plain.reuse_error)
 }
 
+test "that holds whichever tissue grows, and however near the spots are" (seed: u64) {
+  var rng = random.new(seed), tissues = List.filled(128, brain[0])
+  (count, index) = (2000 + rng.below(3000), rng.below(128))
+  tissues[index] = made_up.growing_tissue(edit rng, count)
+  var events = List<Event>()
+  for at in 0..count {
+    events.push(Event.pulse(at * 10us, 1us, made_up.growing_flip(edit rng, count)))
+  }
+
+  sequence = Sequence(events + [Event.readout(count * 10us, 1us)])
+  turns_apart = 1.0e-11 * 0.001.pow(rng.float())
+  spots = [Spot {}, Spot { offset_hz: turns_apart / sequence.length.float_seconds() }]
+  (scan, tissue) = (mri.simulate(sequence, tissues, Field(spots)), tissues[index])
+  expected = plain.curve(sequence, tissue, spots)
+  plain.expect_match(scan.curve(index), expected, tissue.density, plain.reuse_error)
+}
+
 test "quarter turns, whose cosines are 0, match at any T2" {
   var events = List<Event>(), now = 0s
   for index in 0..70 {

@@ -89,3 +89,14 @@ pub fn brisk_sequence(edit rng: Rng, depth: Int = 2) -> Sequence {
 }
 
 fn moment(edit rng: Rng) -> Duration { (500 + rng.below(2000)) * 1us }
+
+// Its z is back at rest after each of `count` pulses 10 µs apart, while x and y barely fade. So
+// small flips add up, and its magnets grow to about the square root of `count` times their size at
+// rest.
+pub fn growing_tissue(edit rng: Rng, count: Int, shift_hz: F64 = 0.0) -> Tissue {
+  Tissue((1 + rng.below(5)) * 1us, count * (10 << rng.below(30)) * 1us, 0.5 + rng.float(), shift_hz)
+}
+
+pub fn growing_flip(edit rng: Rng, count: Int) -> F64 {
+  ((1.0 + rng.float()) / F64(count).sqrt()).to_degrees()
+}

@@ -159,6 +159,27 @@ test "and a short sweep over so many spots that adding them up is most of the ro
   expect_sweep_within_margin(goal, sequences, 0)
 }
 
+// These are too long to play. But two estimates that are each within the margin of the played
+// contrast have to be within twice that of each other.
+test "a sweep and an estimate agree, even if the magnets grow far past their size at rest" (
+  seed: u64,
+) {
+  var rng = random.new(seed)
+  count = 1 + rng.below(1 << rng.below(27))
+
+  // The flips only add up if the magnets make nearly whole turns between them.
+  shift_hz = 1.0e6 * F64(rng.below(1 << rng.below(10))) + 2.0e4 * rng.float() / F64(count)
+  var tissues = [made_up.growing_tissue(edit rng, count, shift_hz), Tissue(1s, 1s, 0.0)]
+  rng.shuffle(edit tissues)
+
+  goal = Goal { first: tissues[0], second: tissues[1] }
+  events = [Event.pulse(0s, 1us, made_up.growing_flip(edit rng, count)), Event.readout(1us, 1us)]
+  short = Sequence([Event.repeat(0s, count, 7us, events)])
+  long = Sequence([Event.repeat(0s, count, 10us, events)])
+  swept = estimate_with_pauses(goal, short, count - 1, [3.0e-6])[0]
+  expect swept.is_near(estimate(goal, long, count - 1), 2.0 * Screen(goal).margin(long.length))
+}
+
 fn gradient_echo(period: Duration, start: Duration = 0s) -> Sequence {
   Sequence([Event.repeat(start, 9, period, [Event.pulse(0s, 1ms, 40.0), Event.readout(2ms, 1ms)])])
 }
