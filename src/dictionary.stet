@@ -16,7 +16,7 @@ import ./rows { Row, Sample, State, flush, lanes, ones, zeros }
 import ./sequence { Sequence }
 import ./shears { Pair, Shear, Stretch, are_folded, max_stretch, samples_along }
 import ./signal { Signal }
-import ./tissue { Tissue }
+import ./tissue { Tissue, max_growth }
 
 // Fewer don't repay the work on each spot, or keep the cores busy.
 const min_tissues = 4 * lanes
@@ -78,12 +78,13 @@ internal fn play(
   if tissues.is_empty() or steps.is_empty() or readout_count == 0 { return }
 
   shortest_t2 = tissues.min_by(tissue => tissue.t2)?.t2 else never
+  growth = tissues.map(tissue => max_growth(tissue, length)).max() else never
   shift_hz = tissues[0].shift_hz
   shifted = spots.map(spot => Spot { ..spot, offset_hz: shift_hz + spot.offset_hz })
   per_job = lanes * (tissues.size / (32 * lanes)).clamp(1, max_rows_per_job)
 
   spots_at_once = (wanted_shears / steps.size).clamp(min_spots_at_once, max_spots_at_once)
-  for sites in pair_up(plan, length, shifted).chunks(spots_at_once) {
+  for sites in pair_up(plan, length, growth, shifted).chunks(spots_at_once) {
     some_spots = sites.map(site => site.spot)
     stretches = parallel.filled_by(steps.size.ceil_div(max_stretch), index => {
       some_steps = steps.chunk_up_to(index, max_stretch)

@@ -13,16 +13,17 @@ pub data Site { spot: Spot, is_paired: Bool = false }
 const max_error = 1.0e-11
 
 // Pairs up what spots it can. Their offsets have to include the tissues' shift, and the plan has to
-// fold all of its phases.
-pub fn pair_up(plan: Plan, length: Duration, take spots: List<Spot>) -> List<Site> {
+// fold all of its phases. No magnet may get more than `growth` times as large as it is at rest.
+pub fn pair_up(plan: Plan, length: Duration, growth: F64, take spots: List<Spot>) -> List<Site> {
   if not is_symmetric(plan) { return spots.map(spot => Site { spot }) }
 
-  slack_hz = max_error / (tau * length.float_seconds())
+  slack = max_error / growth
+  slack_hz = slack / (tau * length.float_seconds())
   var sites = List<Site>()
   for spot in spots.sorted_by(spot => (spot.pulse_scale, spot.offset_hz.abs())) {
     if edit sites.last() is some(last)
         and not last.is_paired
-        and are_images(last.spot, spot, slack_hz) {
+        and are_images(last.spot, spot, slack, slack_hz) {
       last.spot.weight += spot.weight
       last.is_paired = true
     } else {
@@ -38,8 +39,8 @@ fn is_symmetric(plan: Plan) -> Bool {
   (plan.gaps + plan.delays).all(gap => gap.turns == 0.0 or gap.turns == 0.5)
 }
 
-fn are_images(a: Spot, b: Spot, slack_hz: F64) -> Bool {
+fn are_images(a: Spot, b: Spot, slack: F64, slack_hz: F64) -> Bool {
   a.pulse_scale == b.pulse_scale
     and (a.offset_hz + b.offset_hz).abs() <= slack_hz
-    and (a.weight - b.weight).abs() <= max_error * a.weight
+    and (a.weight - b.weight).abs() <= slack * a.weight
 }

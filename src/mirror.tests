@@ -1,8 +1,8 @@
 import ./sequence { Event, Sequence }
 
-fn count_sites(other: Spot, phase: F64 = 180.0, length: Duration = 1s) -> Size {
+fn count_sites(other: Spot, phase: F64 = 180.0, length: Duration = 1s, growth: F64 = 1.0) -> Size {
   events = [Event.pulse(0s, 1ms, 30.0), Event.pulse(1ms, 1ms, 30.0, phase), Event.readout(2ms, 1ms)]
-  pair_up(Plan(Sequence(events), :all), length, [Spot { offset_hz: 10.0 }, other]).size
+  pair_up(Plan(Sequence(events), :all), length, growth, [Spot { offset_hz: 10.0 }, other]).size
 }
 
 const image = Spot { offset_hz: -10.0 }
@@ -21,4 +21,9 @@ test "a spot is paired only with its image" {
 test "a rounding error is overlooked only if it has no time to matter" {
   nearly = Spot { offset_hz: -10.0 + 1.0e-14 }
   expect count_sites(nearly) == 1 and count_sites(nearly, length: 1h) == 2
+}
+
+test "nor is one overlooked if the magnets may grow enough for it to matter" {
+  nearly = each(Spot { offset_hz: -10.0 + 1.0e-13 }, Spot { ..image, weight: 1.0 + 1.0e-12 })
+  expect count_sites(nearly) == 1 and count_sites(nearly, growth: 100.0) == 2
 }

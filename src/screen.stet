@@ -5,6 +5,7 @@ import math { tau }
 import ./family { Family }
 import ./goal { Goal, played_contrast }
 import ./sequence { Sequence }
+import ./tissue { max_growth }
 
 // A combination's number, and the most contrast that it might have.
 data Contender { number: Int, ceiling: F64 }
@@ -142,12 +143,14 @@ fn Screen.note(edit self, number: Int, contrast: F64, margin: F64) {
 
 // More than rounding can put between an estimate and the played contrast. It adds up with each
 // spot, with each event, of which there's at most one in a microsecond, and with each radian that a
-// magnet turns. Below the smallest normal float, it no longer shrinks with the densities.
+// magnet turns. It's in proportion to the largest possible signals, down to the smallest normal
+// float.
 pub fn Screen.margin(self, length: Duration) -> F64 {
   radians = tau * @fastest_hz * length.float_seconds()
   roundings = 1000.0 + F64(@goal.field.spots.size) + F64(length.micros()) + radians
-  densities = max(@goal.first.density + @goal.second.density, F64.smallest_normal())
-  densities * 16.0 * F64.epsilon() * roundings
+  (first, second) = (@goal.first, @goal.second)
+  signals = first.density * max_growth(first, length) + second.density * max_growth(second, length)
+  max(signals, F64.smallest_normal()) * 16.0 * F64.epsilon() * roundings
 }
 
 // Returns the numbers of the combinations that might win, of those added since the last call.

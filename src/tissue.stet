@@ -33,6 +33,20 @@ pub fn Tissue.new(t1: Duration, t2: Duration, density: F64 = 1.0, shift_hz: F64 
   Tissue { t1, t2, density, shift_hz }
 }
 
+// Within `time` of rest, no pulses can make its magnets more than this many times as large.
+//
+// Only z's recovery adds to a magnet's square, and by at most 1 / (2·T1) a second. The fading of x
+// and y outweighs that once the square is past both 1 and T2 / (2·T1). So a real tissue's never
+// grow.
+pub fn max_growth(tissue: Tissue, time: Duration) -> F64 {
+  twice_t1 = 2.0 * tissue.t1.float_seconds()
+  square = min(1.0 + time.float_seconds() / twice_t1, tissue.t2.float_seconds() / twice_t1)
+  max(square, 1.0).sqrt()
+}
+
+expect max_growth(Tissue(1s, 80ms), 1h) == 1.0 and max_growth(Tissue(1s, 2s), 1h) == 1.0
+expect max_growth(Tissue(1s, 200s), 1h) == 10.0 and max_growth(Tissue(1s, 200s), 6s) == 2.0
+
 expect Tissue(t1: 1s, t2: 80ms).density == 1.0
 expect Tissue(1s, 3s, density: 0.0) succeeds
 expect Tissue(0s, 80ms) fails :relaxation_not_positive

@@ -2,6 +2,7 @@
 
 import mri { Event, Field, Sequence, Spot, Tissue }
 import random
+import /src/tissue { max_growth }
 import ./made_up
 import ./plain
 
@@ -129,6 +130,17 @@ test "the most extreme inputs still give finite signals" {
   field = Field([Spot { offset_hz: 1.0e100, pulse_scale: 1.0e100, weight: 1.0e100 }, Spot {}])
   expect mri.simulate(sequence, [tissue], field).curve(0)[0].magnitude() <= 1.0e100
   expect sequence.energy.is_finite()
+}
+
+test "no signal outgrows the bound that the shortcuts rely on" (seed: u64) {
+  var rng = random.new(seed)
+  count = 1 + rng.below(1 << rng.below(11))
+  tissue = Tissue((1 + rng.below(30)) * 1us, made_up.duration(edit rng))
+  events = [Event.pulse(0s, 1us, made_up.growing_flip(edit rng, count)), Event.readout(1us, 1us)]
+  scan = mri.simulate(Sequence([Event.repeat(0s, count, 2us, events)]), [tissue])
+  for at, signal in scan.curve(0) {
+    expect signal.magnitude() <= max_growth(tissue, (at + 1) * 2us)
+  }
 }
 
 test "a faded signal doesn't linger as a slow subnormal number" {
