@@ -135,3 +135,15 @@ test "settling in one repeat doesn't sway the note on the next, however fine the
   scan = mri.simulate(sequence, [Tissue(1h, 1h)], steady_tolerance: tolerance)
   expect scan.steady_after(0, 0) == 0 and scan.steady_after(0, 1) is none
 }
+
+// Tips the magnets at the start of each period, and back again at its end.
+fn tipped_and_back(count: Int, period: Duration, flip: F64, phase: F64) -> Sequence {
+  events = [Event.pulse(0s, 1us, flip, phase), Event.pulse(period - 1us, 1us, -flip, phase)]
+  Sequence([Event.repeat(0s, count, period, events)])
+}
+
+test "a tissue whose T2 is far longer than its T1 settles when the plain simulation says" {
+  (sequence, tissue) = (tipped_and_back(100_000, 10ms, 50.0, 45.0), Tissue(10ms, 100s))
+  expect mri.simulate(sequence, [tissue], steady_tolerance: 1.0e-7).steady_after(0)
+    == plain.steady_notes(sequence, tissue, [Spot {}], 1.0e-7)[0]
+}
