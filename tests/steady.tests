@@ -1,5 +1,11 @@
 import mri { Event, Field, Sequence, Spot, Tissue }
 import random
+import /src/effect { Effect, apply, steady_state }
+import /src/factors { TissueFactors }
+import /src/layout { Group }
+import /src/plan { Plan }
+import /src/response { Response }
+import /src/steady { lanes_away }
 import ./made_up
 import ./plain
 
@@ -146,4 +152,37 @@ test "a tissue whose T2 is far longer than its T1 settles when the plain simulat
   (sequence, tissue) = (tipped_and_back(100_000, 10ms, 50.0, 45.0), Tissue(10ms, 100s))
   expect mri.simulate(sequence, [tissue], steady_tolerance: 1.0e-7).steady_after(0)
     == plain.steady_notes(sequence, tissue, [Spot {}], 1.0e-7)[0]
+}
+
+fn first_repetition(sequence: Sequence, tissues: [Tissue]) -> Effect {
+  (plan, group) = (Plan(sequence), Group(tissues, 32))
+  factors = TissueFactors(plan, group.rates)
+  var response = Response(plan)
+  response.spots.set(plan, factors, group.magnets([Spot {}]))
+  response.find_repetitions(plan, factors)
+  response.repetitions[0]
+}
+
+test "a repetition leaves its steady state in place, however slowly a tissue relaxes" (seed: u64) {
+  var rng = random.new(seed)
+  body = made_up.sequence(edit rng, 1)
+  period = body.length + 2us
+  sequence = each(
+    Sequence([Event.repeat(0s, 1, period, body.events)]),
+    tipped_and_back(1, period, 180.0 * rng.float(), 360.0 * rng.float()),
+  )
+
+  tissues = List.filled_by(32, _ => {
+    shift_hz = F64(rng.below(2)) * rng.float() / period.float_seconds()
+    Tissue(period * (1 << rng.below(30)), period * (1 << rng.below(30)), shift_hz: shift_hz)
+  })
+
+  repetition = first_repetition(sequence, tissues)
+  steady = steady_state(repetition)
+  var next = [steady]
+  apply(repetition, 1, edit next)
+  for k in 0..32 {
+    size = max(steady.x[k].hypot(steady.y[k]).hypot(steady.z[k]), 1.0)
+    expect lanes_away(next[0], steady, 1.0e-14 * size) & (u32(1) << k) == 0
+  }
 }
