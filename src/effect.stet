@@ -87,9 +87,10 @@ inline fn moved(m: Strip, effect: [Strip; 4], shift: Strip) -> Strip {
   sum
 }
 
-// The state that the effect leaves as it is, which solves (I - A)·m = b by Cramer's rule.
-// Relaxation keeps the determinant from being 0, unless it's so slow that it rounds to nothing. The
-// result then isn't finite, and no magnet counts as close to it.
+// The state that the effect leaves as it is, which solves (I - A)·m = b by elimination. That needs
+// no pivoting, since A makes no vector longer. Relaxation keeps each divisor from being 0, unless
+// it's so slow that it rounds to nothing. The result then isn't finite, and no magnet counts as
+// close to it.
 pub simd fn steady_state(effect: Effect) -> State {
   var steady = State {}
   for k in 0..lanes {
@@ -100,10 +101,12 @@ pub simd fn steady_state(effect: Effect) -> State {
     v = Vector { y: 1.0 }.minus(lane(effect[2], k))
     w = Vector { z: 1.0 }.minus(lane(effect[3], k))
 
-    whole = determinant(u, v, w)
-    steady.x[k] = determinant(b, v, w) / whole
-    steady.y[k] = determinant(u, b, w) / whole
-    steady.z[k] = determinant(u, v, b) / whole
+    // These have x taken out of the equations for y and z.
+    (v2, w2, b2) = (v.without_x(u), w.without_x(u), b.without_x(u))
+    ratio = v2.z / v2.y
+    z = (b2.z - ratio * b2.y) / (w2.z - ratio * w2.y)
+    y = (b2.y - w2.y * z) / v2.y
+    (steady.x[k], steady.y[k], steady.z[k]) = ((b.x - v.x * y - w.x * z) / u.x, y, z)
   }
 
   steady
@@ -121,6 +124,7 @@ inline fn Vector.minus(self, other: Vector) -> Vector {
   Vector { x: @x - other.x, y: @y - other.y, z: @z - other.z }
 }
 
-inline fn determinant(u: Vector, v: Vector, w: Vector) -> F64 {
-  u.x * (v.y * w.z - v.z * w.y) + u.y * (v.z * w.x - v.x * w.z) + u.z * (v.x * w.y - v.y * w.x)
+// Takes away as much of `other` as leaves no x.
+inline fn Vector.without_x(self, other: Vector) -> Vector {
+  Vector { y: @y - @x * (other.y / other.x), z: @z - @x * (other.z / other.x) }
 }
