@@ -132,6 +132,14 @@ test "the most extreme inputs still give finite signals" {
   expect sequence.energy.is_finite()
 }
 
+test "the gaps between the longest possible repetitions can be joined" {
+  period = (1 << 59) * 1us
+  at = each(0s, period / 2, period - 2us)
+  events = [Event.pulse(at, 1us, 40.0), Event.readout(at + 1us, 1us)]
+  sequence = Sequence([Event.repeat(0s, 2, period, events)])
+  expect_plain_curves(sequence, [Tissue(period, period)], [Spot {}])
+}
+
 test "no signal outgrows the bound that the shortcuts rely on" (seed: u64) {
   var rng = random.new(seed)
   count = 1 + rng.below(1 << rng.below(11))

@@ -142,6 +142,27 @@ test "quarter turns, whose cosines are 0, match at any T2" {
   expect_plain_dictionary(Sequence(events), kinds, [Spot { offset_hz: 250.0 }, Spot {}])
 }
 
+test "so do any mixtures of whole, half and quarter turns" (seed: u64) {
+  var rng = random.new(seed), events = List<Event>(), now = 0s
+  phase_step = [90.0, 180.0][rng.below(2)]
+  for _ in 0..rng.below(150) {
+    events.push(match rng.below(20) {
+      0 => Event.spoiler(now, 2us)
+      1..=7 => Event.readout(now, 2us)
+      else => Event.pulse(now, 2us, 45.0 * F64(rng.below(9) - 4), phase_step * F64(rng.below(4)))
+    })
+
+    now += (1 + rng.below(60)) * 1ms
+  }
+
+  spots = List.filled_by(1 + rng.below(6), _ => {
+    Spot { offset_hz: 250.0 * F64(rng.below(3) - 1), pulse_scale: F64(rng.below(4) - 1) }
+  })
+
+  kinds = List.filled_by(3, _ => Tissue(made_up.duration(edit rng), made_up.duration(edit rng)))
+  expect_plain_dictionary(Sequence(events), kinds, spots)
+}
+
 test "the most extreme inputs still give finite signals" {
   var rng = random.new(1)
   longest = (1 << 58) * 1us

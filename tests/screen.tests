@@ -1,7 +1,7 @@
 // A search plays only the timings that its estimates can't rule out. These tests check those
 // estimates, and compare the search with one that plays everything.
 
-import mri { Event, Field, Goal, Limits, Sequence, Spot, Tissue }
+import mri { Event, Field, Goal, Limits, Readout, Sequence, Spot, Tissue }
 import random { Rng }
 import /src/estimate { estimate }
 import /src/family { Family }
@@ -273,4 +273,33 @@ test "the better of two close timings wins, though the magnets have grown a thou
   // The rest take too much energy. They're there so that the first two share a screen.
   best = mri.search(small_pulses, [close + List.filled(254, 5s)], goal, limits)
   expect best.contrast == alone.max()
+}
+
+test "a search of any sequences picks just what playing each of them would" (seed: u64) {
+  var rng = random.new(seed), sequences = List<Sequence>()
+  for _ in 0..4 {
+    (before, body) = (made_up.sequence(edit rng, 1), made_up.sequence(edit rng, 2))
+    count = 1 + rng.below(40)
+    for _ in 0..1 + rng.below(6) {
+      period = max(body.length + rng.below(2) * made_up.duration(edit rng), 1us)
+      repeat = Event.repeat(before.length, count, period, body.events)
+      sequences.push(Sequence(before.events + [repeat]))
+    }
+  }
+
+  readouts: List<Readout> = [:last, :strongest, :index(rng.below(30))]
+  goal = Goal { ..any_goal(edit rng), readout: readouts[rng.below(3)] }
+  skipped = if goal.readout is :index(index) { index } else { 0 }
+  rivals = sequences.filter(sequence => sequence.readout_count > skipped)
+  winner = rivals.min_by(it => (-measure(goal, it).1, it.length, it.energy)) else return
+
+  // The empty ones make the search so large that the others share a screen.
+  best = mri.search(
+    timings => sequences.get(timings[0].micros()) else Sequence([]),
+    [mri.steps(0s, 3ms, 1us)],
+    goal,
+    Limits { length: (1 << 60) * 1us, energy: F64.infinity() },
+  )
+  expect best.sequence == winner and best.tally.compared == rivals.size
+  expect (best.readout, best.contrast) == measure(goal, winner)
 }
