@@ -62,7 +62,7 @@ Times are whole microseconds. Energy is in µT²·ms, as for rectangular pulses 
 ## What you get
 
 - **`scan.curve(tissue)`** has a `Signal` for each readout, with `x`, `y`, `magnitude()` and `phase_degrees()`. Tissues are numbered as you listed them.
-- **`scan.steady_after(tissue, repeat)`** is the number of repetitions after which all of the tissue's magnets are within `steady_tolerance` (0.001 by default) of where endless repetition would leave them. It's none if the repeat ends first. Repeats are numbered from 0 in the order they start, outer before inner.
+- **`scan.steady_after(tissue, repeat)`** is the number of repetitions after which all of the tissue's magnets are within `steady_tolerance` (0.001 by default) of where endless repetition would leave them. It's none if the repeat ends first. Repeats are numbered from 0 in the order they start, outer before inner, and asking for one that's not below `scan.repeat_count` panics. Rounding blurs the steady state by up to about 1e-14 for each period in the longer of T1 and T2, so keep the tolerance well above that.
 - **`mri.search`** tries every combination of the allowed timings. It passes over those that make no valid sequence or break a limit, counts them in `best.tally`, and fails with `nothing_fits` if that leaves none. Contrast is the difference between the two magnitudes at the goal's `readout`, which is `:last` by default, or `:strongest` or `:index(n)`.
 
 It doesn't model shaped or selective pulses, imaging gradients, diffusion or noise.
@@ -101,8 +101,10 @@ Only tested: that the formula for one pulse's energy, and its constant, agree wi
 - `simulate` always ends. It can only panic if it needs more memory than there is, if a curve would have over 2^56 values, or if repeats nest too deeply for the stack. One sum of two gaps' lengths is left out of that proof, and is checked at run time.
 
 Nothing is proved about the values themselves. These are only tested:
-- Values are within 1e-9 of a plain simulation's, as a share of the tissue's density. That includes each spot being played once, and each sample being taken at the right time. It's tried on random nested sequences and dictionaries, at the edges of each shortcut, and on a million repetitions at 10 kHz off resonance. Rounding can add up to more in runs far beyond that. They also match textbook formulas.
+- Values are within 1e-9 of a plain simulation's, as a share of the tissue's density. That includes each spot being played once, each block's samples reaching the right tissue's curve in the result, and each sample being taken at the right time. It's tried on random nested sequences and dictionaries, at the edges of each shortcut, and on a million repetitions at 10 kHz off resonance. Rounding can add up to more in runs far beyond that. They also match textbook formulas.
 - Steady states agree with Ernst's formula and with the plain simulation.
+
+If T2 is more than twice T1, which no real tissue's is, a magnet can grow to √(T2 / (2·T1)) times its size at rest. The rounding in its values and its steady state grows by as much.
 
 **Searches.** Proved for any builder, including yours (proved.stet), for calls that return:
 - A suggestion's timings are among those allowed, its sequence is the one that they build, and that sequence's `length` and `energy` are within the limits. Its contrast comes from playing that sequence in full.
@@ -113,6 +115,6 @@ Proved too, as long as each estimate is within the screen's margin of the played
 - No allowed timings within the limits give more contrast when played, and a tie goes as NOTES.md says.
 - The search suggests timings whenever some fit.
 
-Those two conditions are only tested, for single estimates and for sweeps of periods. So is playing a sequence for its contrast, which includes choosing the readout. A search isn't proved to end or never to panic.
+Those two conditions are only tested, for single estimates and for sweeps of periods. So are playing a sequence for its contrast, which includes choosing the readout, and failing whenever the builder makes a bad angle. A search isn't proved to end or never to panic.
 
 `stet add` reports 69 guards and 4 calls of `panic`, since it doesn't use the claims. The proofs above rule out those that a simulation reaches, with the exceptions given. The rest are in the search, and are checked at run time.
