@@ -1,15 +1,16 @@
 # Notes
 
 ## Open questions about the spec
-- **Should nearly equal contrasts tie?** They don't. If timings differ before the readout and have the same contrast in theory, rounding picks one, which may be the longer scan. The alternative is a tolerance within which the shortest scan wins.
+None.
 
 ## Rules that must always hold
 1. Each of my tissues gets exactly one value for each readout, in order.
 2. Each value matches a plain simulation within tolerance, whichever tissues are simulated beside it.
 3. A sequence with overlapping events is rejected, even if they're in different repetitions. One whose events follow each other is accepted.
 4. Suggested timings never exceed my limit on scan length or on total pulse energy.
-5. Suggested timings are ones that I allowed, and no others that I allowed give more contrast within my limits. Each combination is counted once in the tally.
-6. A steady state is noted at the first repetition that reaches it, and never while the tissue is still drifting toward it.
+5. Suggested timings are ones that I allowed, and no others that I allowed give more contrast within my limits, by over 1e-9 of the larger density. Each combination is counted once in the tally.
+6. Of the timings that come that close to the best, none makes a shorter scan than the suggestion, or one as short with less energy.
+7. A steady state is noted at the first repetition that reaches it, and never while the tissue is still drifting toward it.
 
 ## Other rules that a user would notice
 - Events listed out of time order are rejected, not sorted, so a search can't swap two of them and suggest a different experiment.
@@ -23,6 +24,7 @@
 - Work may be reused, so long as values stay within 1e-9 of a plain simulation's and a suggestion is played in full. Reuse itself moves a value by up to 1e-10 of its tissue's density, so its last digits can depend on the other tissues and on `steady_tolerance`.
 - A steady-state note has no "can't tell". If `steady_tolerance` is finer than the limit in README.md, the note may be early, late or none, with no warning.
 - An inner repeat runs several times, and its steady-state note is for the slowest run.
-- If timings tie on contrast, the shorter scan wins, then the one with less energy, and then the first listed. Timings that differ only after the readout tie exactly.
+- A tie is measured from the one best contrast, so small steps don't chain into a wider one. Of tied timings with the same length and energy, the first listed wins. The answer doesn't depend on the number of cores, or on the order in which timings are tried.
+- Timings that differ only after the readout have exactly the same contrast.
 - A search may call its builder more than once with the same timings, and in any order.
 - A search fails if its builder makes a pulse with a bad angle, though it may try the other timings first. It passes over any other invalid sequence.

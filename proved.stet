@@ -3,7 +3,7 @@
 
 import ./mri { Goal, Limits, SearchError, Suggestion, Tally }
 import ./src/goal { played_contrast }
-import ./src/plain_search { Contest, built, contest_of, has_good_angles, verdict_on }
+import ./src/plain_search { Contest, built, comes_close, contest_of, has_good_angles, verdict_on }
 import ./src/search { estimates_hold }
 import ./src/sequence { Event, Sequence, SequenceError, energy_in }
 import ./src/timings { are_allowed, count_of, has_choices, number_of }
@@ -147,8 +147,9 @@ fn search_against(
     contest_of(build, allowed, goal, limits).is_counted_by(result.tally)
   }
 
-  // Timings that I allowed, and that are within my limits, never give more contrast. Nor am I told
-  // that nothing fits.
+  // If timings that I allowed are within my limits, I'm not told that nothing fits, and they never
+  // give more contrast by over 1e-9 of the larger density. If they come that close to the best,
+  // they don't make a shorter scan, or one as short with less energy.
   claim if estimates_hold(build, allowed, goal, limits)
       and are_allowed(rival, allowed)
       and built(build, rival) is some(sequence)
@@ -156,7 +157,9 @@ fn search_against(
       and sequence.energy <= limits.energy
       and sequence.readout_count > (if goal.readout is :index(index) { index } else { 0 }) {
     (not fails SearchError.nothing_fits(_))
-      and if succeeds { played_contrast(goal, sequence) <= result.contrast }
+      and if succeeds {
+        withstands(result, sequence, contest_of(build, allowed, goal, limits))
+      }
   }
 
   // Otherwise it fails only if the request or the builder is at fault.
@@ -167,6 +170,14 @@ fn search_against(
 
   proof rival_competes(build, allowed, goal, limits, rival)
   mri.search(build, allowed, goal, limits)
+}
+
+spec fn withstands(best: Suggestion, rival: Sequence, contest: Contest) -> Bool {
+  contrast = played_contrast(contest.goal, rival)
+  is_thriftier = rival.length < best.sequence.length
+    or (rival.length == best.sequence.length and rival.energy < best.sequence.energy)
+  comes_close(contest.goal, best.contrast, contrast)
+    and not (contest.is_near_best(contrast) and is_thriftier)
 }
 
 // Allowed timings are among the numbered combinations, so the plain search weighs them too.
@@ -180,7 +191,7 @@ proof fn rival_competes(
   claim if are_allowed(rival, allowed)
       and built(build, rival) is some(sequence)
       and verdict_on(sequence, goal, limits) is :compared {
-    is_weighed(contest_of(build, allowed, goal, limits), played_contrast(goal, sequence))
+    is_weighed(contest_of(build, allowed, goal, limits), sequence)
   }
 
   if are_allowed(rival, allowed) {
@@ -188,18 +199,20 @@ proof fn rival_competes(
   }
 }
 
-spec fn is_weighed(contest: Contest, contrast: F64) -> Bool {
+spec fn is_weighed(contest: Contest, rival: Sequence) -> Bool {
   (every tally: Tally {
     if contest.is_counted_by(tally) { tally.compared > 0 }
   })
     and every best: Suggestion {
-      if contest.has_no_nan() and contest.is_won_by(best) { contrast <= best.contrast }
+      if contest.is_won_by(best) { withstands(best, rival, contest) }
     }
 }
 
 proof fn entry_is_weighed(contest: Contest, number: Int) {
   require 0 <= number < contest.sequences.size
-  claim if contest.verdict(number) is :compared { is_weighed(contest, contest.contrast(number)) }
+  claim if contest.verdict(number) is :compared and contest.sequences[number] is some(sequence) {
+    is_weighed(contest, sequence)
+  }
 
   prove contest.verdicts(range_list(0, contest.sequences.size))[number] == contest.verdict(number)
 }

@@ -123,19 +123,35 @@ pub spec fn Contest.has_no_nan(self) -> Bool {
   }
 }
 
-// More contrast wins, then a shorter scan, then less energy, and then the first listed.
+// Whether a contrast is short of another by at most 1e-9 of the larger density.
+pub spec fn comes_close(goal: Goal, contrast: F64, other: F64) -> Bool {
+  contrast >= other or other - contrast <= 1.0e-9 * max(goal.first.density, goal.second.density)
+}
+
+// Whether a contrast comes close to that of every combination that's fit to be compared.
+pub spec fn Contest.is_near_best(self, contrast: F64) -> Bool {
+  every other in 0..@sequences.size {
+    if @verdict(other) is :compared { comes_close(@goal, contrast, @contrast(other)) }
+  }
+}
+
+pub spec fn Contest.is_tied(self, number: Int) -> Bool {
+  @verdict(number) is :compared and @is_near_best(@contrast(number))
+}
+
+// A tie goes to the shorter scan, then to less energy, and then to the first listed.
 pub spec fn Contest.beats(self, number: Int, other: Int) -> Bool {
   some(some(ours)) = @sequences.get(number) else return false
   some(some(theirs)) = @sequences.get(other) else return false
   is_thriftier = ours.energy < theirs.energy or (ours.energy == theirs.energy and number < other)
-  wins_tie = ours.length < theirs.length or (ours.length == theirs.length and is_thriftier)
-  @contrast(number) > @contrast(other) or (@contrast(number) == @contrast(other) and wins_tie)
+  ours.length < theirs.length or (ours.length == theirs.length and is_thriftier)
 }
 
 pub spec fn Contest.is_won_by(self, suggestion: Suggestion) -> Bool {
   any winner in 0..@sequences.size {
     @has_entry(winner, suggestion)
-      and every other in 0..@sequences.size { not @beats(other, winner) }
+      and @is_tied(winner)
+      and every other in 0..@sequences.size { not (@is_tied(other) and @beats(other, winner)) }
   }
 }
 

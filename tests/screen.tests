@@ -291,7 +291,10 @@ test "a search of any sequences picks just what playing each of them would" (see
   goal = Goal { ..any_goal(edit rng), readout: readouts[rng.below(3)] }
   skipped = if goal.readout is :index(index) { index } else { 0 }
   rivals = sequences.filter(sequence => sequence.readout_count > skipped)
-  winner = rivals.min_by(it => (-measure(goal, it).1, it.length, it.energy)) else return
+  most = rivals.map(it => measure(goal, it).1).max() else return
+  tie = 1.0e-9 * max(goal.first.density, goal.second.density)
+  tied = rivals.filter(it => most - measure(goal, it).1 <= tie)
+  winner = tied.min_by(it => (it.length, it.energy)) else never
 
   // The empty ones make the search so large that the others share a screen.
   best = mri.search(

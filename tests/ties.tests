@@ -1,6 +1,8 @@
 // Timings whose contrasts are nearly equal tie, and the shortest scan of them is suggested.
 
 import mri { Event, Field, Goal, Limits, Sequence, Tally, Tissue }
+import random { Rng }
+import /src/goal { measure }
 
 const generous = Limits { length: 1h, energy: F64.infinity() }
 
@@ -61,4 +63,51 @@ test "of tied scans that are equally long, the one with the least energy wins" {
     generous,
   )
   expect best.timings == [4ms]
+}
+
+// Its contrast is short of a full recovery's by 1e-11 to 1e-8, if T1 is 1,000 units. Its length has
+// little to do with that, and is often the same as another's.
+fn near_recovery(edit rng: Rng, unit: Duration) -> Sequence {
+  delay = (18_500 + rng.below(14) * 500 + rng.below(2)) * unit
+  events = [
+    Event.pulse(0s, 2 * unit, 90.0),
+    Event.spoiler(2 * unit, unit),
+    Event.pulse(delay, 2 * unit, 90.0),
+    Event.readout(delay + 2 * unit, unit),
+    Event.pulse(delay + 3 * unit, (1 + rng.below(2)) * unit, 10.0),
+  ]
+
+  // Only a sequence with a repeat is estimated before it's played.
+  period = max(delay + 5 * unit, (16 + rng.below(12)) * 1000 * unit)
+  if rng.below(4) == 0 { Sequence(events) } else { Sequence([Event.repeat(0s, 1, period, events)]) }
+}
+
+test "the suggestion is the thriftiest of those near the best, however they're listed" (seed: u64) {
+  var rng = random.new(seed)
+
+  // An estimate's margin is far narrower than a tie in the shortest scans, and wider in the
+  // longest.
+  unit = [1us, 10us, 1ms][rng.below(3)]
+  density = [1.0e-6, 1.0, 1000.0][rng.below(3)]
+  var tissues = [density, density * rng.float() / 2.0].map(it => Tissue(1000 * unit, 1h, it))
+  rng.shuffle(edit tissues)
+
+  goal = Goal { first: tissues[0], second: tissues[1] }
+  sequences = List.filled_by(1 + rng.below(40), _ => near_recovery(edit rng, unit))
+  contrasts = sequences.map(sequence => measure(goal, sequence).1)
+  most = contrasts.max() else never
+  tied =
+    List.filled_by(sequences.size, at => at).filter(at => most - contrasts[at] <= 1.0e-9 * density)
+  winner = tied.min_by(at => (sequences[at].length, sequences[at].energy, at)) else never
+
+  // Empty sequences make the search larger, so that more of the others are tried together.
+  count = sequences.size + rng.below(1 << rng.below(13))
+  best = mri.search(
+    timings => sequences.get(timings[0].micros()) else Sequence([]),
+    [List.filled_by(count, at => at * 1us)],
+    goal,
+    generous,
+  )
+  expect best.timings == [winner * 1us] and best.sequence == sequences[winner]
+  expect best.contrast == contrasts[winner] and best.tally.compared == sequences.size
 }
