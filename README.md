@@ -64,6 +64,7 @@ Times are whole microseconds. Energy is in µT²·ms, as for rectangular pulses 
 - **`scan.curve(tissue)`** has a `Signal` for each readout, with `x`, `y`, `magnitude()` and `phase_degrees()`. Tissues are numbered as you listed them.
 - **`scan.steady_after(tissue, repeat)`** is the number of repetitions after which all of the tissue's magnets are within `steady_tolerance` (0.001 by default) of where endless repetition would leave them. It's none if the repeat ends first. Repeats are numbered from 0 in the order they start, outer before inner, and asking for one that's not below `scan.repeat_count` panics. Rounding blurs the steady state by up to about 1e-14 for each period in the longer of T1 and T2, so keep the tolerance well above that.
 - **`mri.search`** tries every combination of the allowed timings. It passes over those that make no valid sequence or break a limit, counts them in `best.tally`, and fails with `nothing_fits` if that leaves none. Contrast is the difference between the two magnitudes at the goal's `readout`, which is `:last` by default, or `:strongest` or `:index(n)`.
+- **Nearly equal contrasts tie.** Timings are tied if they're short of the best contrast within your limits by at most 1e-9 times the larger of the two densities. Of those, the search suggests the shortest scan, then the one with less energy, and then the first listed.
 
 It doesn't model shaped or selective pulses, imaging gradients, diffusion or noise.
 
@@ -112,7 +113,8 @@ If T2 is more than twice T1, which no real tissue's is, a magnet can grow to √
 - Apart from `nothing_fits`, a search fails only if its limits or choices are bad, or its builder makes a bad angle.
 
 Proved too, as long as each estimate is within the screen's margin of the played contrast, and no contrast is NaN:
-- No allowed timings within the limits give more contrast when played, and a tie goes as NOTES.md says.
+- No allowed timings within the limits give more contrast when played, by over 1e-9 of the larger density.
+- Of the timings that come that close to the best, none makes a shorter scan than the suggestion, or one as short with less energy, or is listed before it with the same length and energy.
 - The search suggests timings whenever some fit.
 
 Those two conditions are only tested, for single estimates and for sweeps of periods. So are playing a sequence for its contrast, which includes choosing the readout, and failing whenever the builder makes a bad angle. A search isn't proved to end or never to panic.

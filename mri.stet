@@ -57,6 +57,9 @@ pub type SearchError = searching.SearchError
 // Finds the timings that give the goal's tissues the most contrast within the limits. `allowed` has
 // a list of choices for each timing, and `build` is called with every combination of them. Those
 // that it can't make a sequence from, as when events would overlap, are counted and passed over.
+//
+// Timings tie if they're short of the most contrast by at most 1e-9 of the larger density. Of
+// those, the shortest scan wins, then the one with less energy, and then the first listed.
 pub fn search(
   build: pure fn([Duration]) -> Sequence fails SequenceError,
   allowed: [List<Duration>],

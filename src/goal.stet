@@ -1,6 +1,7 @@
 // What a search is looking for.
 
 import ./field { Field }
+import ./plain_search { comes_close }
 import ./scan { signals_only }
 import ./sequence { Sequence }
 import ./signal { Signal }
@@ -17,8 +18,19 @@ pub data Goal {
   readout: Readout = :last,
 }
 
+// How far short of the best contrast timings may be and still tie, as a share of the larger
+// density.
+const tie_width = 1.0e-9
+
 pub inline fn contrast_between(a: Signal, b: Signal) -> F64 {
   (a.magnitude() - b.magnitude()).abs()
+}
+
+// Whether timings with this contrast tie with those that have the most.
+internal fn Goal.ties(self, contrast: F64, most: F64) -> Bool {
+  claim result == comes_close(self, contrast, most)
+
+  contrast >= most or most - contrast <= tie_width * max(@first.density, @second.density)
 }
 
 internal fn Readout.is_in(self, sequence: Sequence) -> Bool {

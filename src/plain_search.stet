@@ -125,6 +125,8 @@ pub spec fn Contest.has_no_nan(self) -> Bool {
 
 // Whether a contrast is short of another by at most 1e-9 of the larger density.
 pub spec fn comes_close(goal: Goal, contrast: F64, other: F64) -> Bool {
+  opaque
+
   contrast >= other or other - contrast <= 1.0e-9 * max(goal.first.density, goal.second.density)
 }
 
@@ -147,12 +149,13 @@ pub spec fn Contest.beats(self, number: Int, other: Int) -> Bool {
   ours.length < theirs.length or (ours.length == theirs.length and is_thriftier)
 }
 
+pub spec fn Contest.is_winner(self, number: Int) -> Bool {
+  @is_tied(number)
+    and every other in 0..@sequences.size { not (@is_tied(other) and @beats(other, number)) }
+}
+
 pub spec fn Contest.is_won_by(self, suggestion: Suggestion) -> Bool {
-  any winner in 0..@sequences.size {
-    @has_entry(winner, suggestion)
-      and @is_tied(winner)
-      and every other in 0..@sequences.size { not (@is_tied(other) and @beats(other, winner)) }
-  }
+  any winner in 0..@sequences.size { @has_entry(winner, suggestion) and @is_winner(winner) }
 }
 
 // Whether the suggestion is this combination, and that's fit to be compared.

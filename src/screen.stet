@@ -1,5 +1,4 @@
-// Rules out the combinations that can't win a search, by estimates that are far quicker than
-// playing them.
+// Finds which combinations can win a search, by estimates that are far quicker than playing them.
 
 import math { tau }
 import ./family { Family }
@@ -8,33 +7,35 @@ import ./sequence { Sequence }
 import ./tissue { max_growth }
 
 // A combination's number, and the most contrast that it might have.
-data Contender { number: Int, ceiling: F64 }
+pub data Contender { number: Int, ceiling: F64 }
 
 pub type Screen {
   pub readonly goal: read Goal,
   // No magnet turns faster.
   fastest_hz: F64,
+  // The most contrast that the search had found before this screen.
+  pub readonly known: F64,
   // Some combination is sure to have this much contrast.
-  floor: F64 = -F64.infinity(),
-  contenders: List<Contender> = [],
+  pub readonly floor: F64,
+  pub readonly contenders: List<Contender> = [],
   // The latest combinations, which haven't been estimated yet.
   family: Family? = none,
-  // The contrast that each combination so far would have if it were played, and the most of those.
+  // The contrast that each combination so far would have if it were played.
   pub readonly played: ProofOnly<SpecMap<Int, F64>> = proof_only(SpecMap<Int, F64>()),
-  pub readonly most: ProofOnly<F64> = proof_only(-F64.infinity()),
   // Whether each estimate so far was within the margin of its played contrast.
   pub readonly estimates_held: ProofOnly<Bool> = proof_only(true),
 }
-  claim not @most.is_nan() and every _, contrast in @played { not (contrast > @most) }
-  claim if @estimates_held { @floor <= @most }
   claim if @family is some(family) {
     every it in family.members { @played.has(it.number) }
   }
   claim every it in @contenders {
     @played.has(it.number) and if @estimates_held { not (it.ceiling < @played[it.number]) }
   }
+  claim if @estimates_held and not identical(@floor, @known) {
+    any it in @contenders { @floor <= it.ceiling and @floor <= @played[it.number] }
+  }
 
-// Whether a combination has been added, and neither dropped nor returned as a finalist.
+// Whether a combination is a contender, or will be once it's estimated.
 pub spec fn Screen.holds(self, number: Int) -> Bool {
   opaque
 
@@ -42,17 +43,11 @@ pub spec fn Screen.holds(self, number: Int) -> Bool {
     or (@family is some(family) and any it in family.members { it.number == number })
 }
 
-// Whether another combination has more contrast. If an estimate was off, the screen may be wrong.
-pub spec fn Screen.may_drop(self, number: Int) -> Bool {
-  not @estimates_held or (@played.has(number) and not (@played[number] >= @most))
-}
-
-// Whether it knows of the same combinations as before, and only trusts its estimates if it did.
+// Whether it knows of the same combinations as before.
 pub spec fn Screen.continues(self, before: Screen) -> Bool {
   identical(@goal, before.goal)
+    and identical(@known, before.known)
     and identical(@played, before.played)
-    and identical(@most, before.most)
-    and if @estimates_held { before.estimates_held }
 }
 
 // Whether it knows of one more combination than before.
@@ -63,27 +58,24 @@ pub spec fn Screen.has_heard_of(self, number: Int, contrast: F64, before: Screen
     before.played.with_entry(number, contrast)
   }
 
-  identical(@goal, before.goal)
-    and identical(@played, played)
-    and identical(@most, if contrast > before.most { contrast } else { before.most })
+  identical(@goal, before.goal) and identical(@known, before.known) and identical(@played, played)
 }
 
-pub fn Screen.new(goal: Goal) -> Screen {
-  claim identical(result.goal, goal) and result.estimates_held and result.most == -F64.infinity()
+pub fn Screen.new(goal: Goal, known: F64 = -F64.infinity()) -> Screen {
+  claim identical(result.goal, goal) and identical(result.known, known)
   claim every number: Int { not result.played.has(number) }
 
   shift_hz = max(goal.first.shift_hz.abs(), goal.second.shift_hz.abs())
   spot = goal.field.spots.max_by(spot => spot.offset_hz.abs()) else never
-  Screen { goal, fastest_hz: shift_hz + spot.offset_hz.abs() }
+  Screen { goal, fastest_hz: shift_hz + spot.offset_hz.abs(), known, floor: known }
 }
 
 // The sequence has to have the goal's readout.
 pub fn Screen.add(edit self, number: Int, take sequence: Sequence) {
   claim @has_heard_of(number, played_contrast(old @goal, old sequence), old self)
-  claim if @estimates_held { old @estimates_held }
   claim @holds(number)
   claim every other: Int {
-    if (old self).holds(other) { @holds(other) or @may_drop(other) }
+    if (old self).holds(other) { @holds(other) }
   }
 
   @remember(number, proof_only(played_contrast(@goal, sequence)))
@@ -100,17 +92,16 @@ pub fn Screen.add(edit self, number: Int, take sequence: Sequence) {
 
 fn Screen.remember(edit self, number: Int, contrast: ProofOnly<F64>) {
   claim @has_heard_of(number, contrast, old self)
-  claim identical(self, Screen { ..old self, played: @played, most: @most })
+  claim identical(self, Screen { ..old self, played: @played })
 
   @played =
     proof_only(if @played.has(number) { @played } else { @played.with_entry(number, contrast) })
-  @most = proof_only(if contrast > @most { contrast } else { @most })
 }
 
 fn Screen.estimate_family(edit self) {
   claim @continues(old self) and @family is none
   claim every number: Int {
-    if (old self).holds(number) { @holds(number) or @may_drop(number) }
+    if (old self).holds(number) { @holds(number) }
   }
 
   family = @family.take() else return
@@ -119,8 +110,7 @@ fn Screen.estimate_family(edit self) {
   // The margin is named again here, so that a proof would fail if the code used a narrower one.
   spec allowed = @margin(family.length)
   for at, contrast in family.estimates(@goal) {
-    // A member is only dropped if its ceiling is below the floor.
-    invariant every it in family.members[..at] { @holds(it.number) or @may_drop(it.number) }
+    invariant every it in family.members[..at] { @holds(it.number) }
 
     number = family.members[at].number
     @estimates_held = proof_only(@estimates_held and is_within(@played[number], contrast, allowed))
@@ -136,7 +126,6 @@ fn Screen.note(edit self, number: Int, contrast: F64, margin: F64) {
   proved require @played.has(number)
   proved require if @estimates_held { is_within(@played[number], contrast, margin) }
 
-  if contrast + margin < @floor { return }
   @contenders.push(Contender { number, ceiling: contrast + margin })
   if contrast - margin > @floor { @floor = contrast - margin }
 }
@@ -153,20 +142,40 @@ pub fn Screen.margin(self, length: Duration) -> F64 {
   max(signals, F64.smallest_normal()) * 16.0 * F64.epsilon() * roundings
 }
 
-// Returns the numbers of the combinations that might win, of those added since the last call.
-pub fn Screen.take_finalists(edit self) -> List<Int> {
-  claim @continues(old self) and every number in result { @played.has(number) }
+// Makes a contender of each combination that's still waiting for an estimate.
+pub fn Screen.finish(edit self) {
+  claim @continues(old self)
   claim every number: Int {
-    if (old self).holds(number) { result.has(number) or @may_drop(number) }
+    if (old self).holds(number) {
+      any it in @contenders { it.number == number }
+    }
   }
 
   // In a small search, each combination may have a screen to itself.
   if @contenders.is_empty() and @family is some(family) and family.members is [only] {
-    number = only.number
+    @contenders.push(Contender { number: only.number, ceiling: F64.infinity() })
     @family = none
-    return [number]
   }
 
   @estimate_family()
-  @contenders.take().filter(it => not (it.ceiling < @floor)).map(it => it.number)
+}
+
+// The numbers of the contenders that might have the most contrast.
+pub fn Screen.finalists(self) -> List<Int> {
+  claim every number in result { @played.has(number) }
+  claim every it in @contenders { it.ceiling < @floor or result.has(it.number) }
+
+  @contenders.filter(it => not (it.ceiling < @floor)).map(it => it.number)
+}
+
+// The numbers of the other contenders that might tie with `most`.
+pub fn Screen.runners_up(self, most: F64) -> List<Int> {
+  claim every number in result { @played.has(number) }
+  claim every it in @contenders {
+    if it.ceiling < @floor and @goal.ties(it.ceiling, most) { result.has(it.number) }
+  }
+
+  @contenders
+    .filter(it => it.ceiling < @floor and @goal.ties(it.ceiling, most))
+    .map(it => it.number)
 }

@@ -1,5 +1,5 @@
-// Tries every combination of the allowed timings, and keeps the one with the most contrast. Each
-// is built and screened, and those that might win are played in full.
+// Tries every combination of the allowed timings, and keeps the thriftiest of those that tie for
+// the most contrast. Each is built and screened, and those that might win are played in full.
 
 part proofs/search
 
@@ -8,7 +8,8 @@ import random
 import ./family { Family }
 import ./goal { Goal, measure, played_contrast }
 import ./plain_search {
-  Contest, Verdict, built, contest_of, counts, has_good_angles, makes_bad_angle, verdict_on,
+  Contest, Verdict, built, comes_close, contest_of, counts, has_good_angles, makes_bad_angle,
+  verdict_on,
 }
 import ./screen { Screen }
 import ./sequence { Sequence, SequenceError }
@@ -108,9 +109,17 @@ pub fn search(
   task = Task(build, allowed, goal, limits)
   found = try_all(build, task)
   proof finds_the_winner(found, task.contest(build))
-  best = found.best else fail SearchError.nothing_fits(found.tally)
-  proof unfold built(build, best.timings)
-  Suggestion { ..best, tally: found.tally }
+  pick = found.pick else fail SearchError.nothing_fits(found.tally)
+  timings = combination(allowed, pick.cost.number)
+  proof unfold built(build, timings)
+  sequence = build(timings)
+  Suggestion {
+    timings,
+    sequence,
+    contrast: pick.contrast,
+    readout: pick.readout,
+    tally: found.tally,
+  }
 }
 
 // What the proofs take for granted about the arithmetic, which is only tested: each estimate that
@@ -158,78 +167,122 @@ fn Task.new(
   Task { order: Order(allowed, count, innermost), goal, limits }
 }
 
-// Shares the combinations out among the cores.
+// Each part has to pick before the most contrast is known. If that leaves its pick out of the tie,
+// the part is tried again. It can't just keep all that might win, since a contrast that creeps up
+// with the scan's length makes that every combination.
 fn try_all(build: pure fn([Duration]) -> Sequence fails SequenceError, task: Task) -> Findings
     fails SequenceError {
   claim if fails { not has_good_angles(build, task.order.allowed) }
-  claim if succeeds {
-    result.cover(task.contest(build), range_list(0, task.order.count))
-  }
+  claim if succeeds { result.decide(task.contest(build)) }
 
-  count = task.order.count
-  per_part = count.ceil_div(max_parts)
+  (drafts, draft) = try_parts(build, task, [], -F64.infinity())
+  (_, found) = try_parts(build, task, drafts, draft.most)
+  spec both_held = draft.estimates_held and found.estimates_held
+  checked = Findings { ..found, estimates_held: proof_only(both_held) }
+  proof second_try_decides(draft, found, checked, task.contest(build))
+  checked
+}
+
+// Shares the combinations out among the cores, and returns each part's findings and their sum. Some
+// combination is `known` to have that much contrast. A part's draft is kept if that settles it.
+fn try_parts(
+  build: pure fn([Duration]) -> Sequence fails SequenceError,
+  task: Task,
+  drafts: [Findings],
+  known: F64,
+) -> (List<Findings>, Findings) fails SequenceError {
+  spec contest = task.contest(build)
+  spec numbers = task.order.numbers()
+
+  proved require is_reached(contest, known)
+  proved require are_parts_of(drafts, contest, numbers, task.part_size())
+  claim if fails { not has_good_angles(build, task.order.allowed) }
+  claim if succeeds { are_parts_of(result.0, contest, numbers, task.part_size()) }
+  claim if succeeds { result.1.cover(contest, range_list(0, task.order.count)) }
+  claim if succeeds { result.1.build_on(known, task.goal) }
+
+  (count, per_part) = (task.order.count, task.part_size())
   parts = parallel.filled_by(count.ceil_div(per_part), part => {
+    if drafts.get(part) is some(draft) and draft.is_settled(known, task.goal) { return draft }
     first = part * per_part
-    search_part(build, task, first, first + min(per_part, count - first))
+    search_part(build, task, first, first + min(per_part, count - first), known)
   })
 
-  prove are_parts_of(parts, task.contest(build), task.order.numbers(), per_part)
+  prove are_parts_of(parts, contest, numbers, per_part)
+  prove every part in parts { part.is_settled(known, task.goal) }
 
-  var found = Findings {}
+  var found = Findings { most: known }
   for at, part in parts {
-    spec numbers = task.order.numbers()
     spec done = min(at * per_part, count)
 
     // The parts so far cover the start of the order.
-    invariant found.cover(task.contest(build), numbers[..done])
+    invariant found.cover(contest, numbers[..done]) and found.build_on(known, task.goal)
 
     spec before = found
-    found.add(part)
-    proof parts_join(
-      before,
-      part,
-      found,
-      task.contest(build),
-      numbers[..min(done + per_part, count)],
-      done,
-    )
+    found.add(part, task.goal)
+    proof parts_join(before, part, found, contest, numbers[..min(done + per_part, count)], done)
+    proof settled_parts_join(before, part, found, known, task.goal)
   }
 
   // The order has each number once, so it doesn't matter that they weren't taken in turn.
-  prove is_permutation(task.order.numbers(), range_list(0, count))
-  found
+  prove is_permutation(numbers, range_list(0, count))
+  (parts, found)
 }
 
+fn Task.part_size(self) -> Int { @order.count.ceil_div(max_parts) }
+
+// What breaks a tie.
+data Cost { length: Duration, energy: F64, number: Int }
+
+// The shorter scan is thriftier, then the one with less energy, and then the first listed.
+fn Cost.is_below(self, other: Cost) -> Bool {
+  if @length != other.length { return @length < other.length }
+  if @energy != other.energy { return @energy < other.energy }
+  @number < other.number
+}
+
+// A combination that has been played in full.
+data Entry { cost: Cost, contrast: F64, readout: Size }
+
+// What's been learned from some of the combinations.
 type Findings {
-  best: Suggestion? = none,
-  best_number: Int = 0,
+  // The most contrast that's been seen.
+  most: F64,
+  // No combination that ties with `most` is thriftier than this one. It may have fallen out of the
+  // tie itself, if `most` has risen since it was picked.
+  pick: Entry? = none,
   tally: Tally = Tally {},
   estimates_held: ProofOnly<Bool> = proof_only(true),
 }
 
-fn Findings.add(edit self, other: Findings) {
-  claim @joins(old self, other)
+fn Findings.add(edit self, other: Findings, goal: Goal) {
+  claim @joins(old self, other, goal)
 
   @tally.add(other.tally)
   @estimates_held = proof_only(@estimates_held and other.estimates_held)
-  if other.best is some(best) { @offer(best, other.best_number) }
+  if not goal.ties(@most, other.most) { @pick = none }
+  if goal.ties(other.most, @most) and other.pick is some(pick) and @would_pick(pick.cost) {
+    @pick = pick
+  }
+
+  if other.most > @most { @most = other.most }
 }
 
-fn Findings.offer(edit self, take candidate: Suggestion, number: Int) {
-  claim @has_better_of(old self, some(old candidate), number)
-  claim @tally == old @tally and @estimates_held == old @estimates_held
-
-  if @best is some(best) and not candidate.beats(best, is_earlier: number < @best_number) { return }
-  (@best, @best_number) = (candidate, number)
+fn Findings.would_pick(self, cost: Cost) -> Bool {
+  pick = @pick else return true
+  cost.is_below(pick.cost)
 }
 
-// Of two with the same contrast, the shorter is better, then the one with less energy, and then the
-// one whose timings are listed earlier.
-fn Suggestion.beats(self, other: Suggestion, is_earlier: Bool) -> Bool {
-  if @contrast != other.contrast { return @contrast > other.contrast }
-  if @sequence.length != other.sequence.length { return @sequence.length < other.sequence.length }
-  if @sequence.energy != other.sequence.energy { return @sequence.energy < other.sequence.energy }
-  is_earlier
+fn Findings.offer_if_tied(edit self, entry: Entry, goal: Goal) {
+  claim @has_weighed(entry, old self, goal)
+
+  if goal.ties(entry.contrast, @most) and @would_pick(entry.cost) { @pick = entry }
+}
+
+// Whether the pick ties with `most`, or else nothing here does.
+fn Findings.is_settled(self, most: F64, goal: Goal) -> Bool {
+  pick = @pick else return true
+  goal.ties(pick.contrast, most) or not goal.ties(@most, most)
 }
 
 // Looks for a timing that sets only the period of the readout's repeat, by changing each in a few
@@ -266,53 +319,55 @@ fn search_part(
   task: Task,
   first: Int,
   last: Int,
+  known: F64,
 ) -> Findings fails SequenceError {
   spec numbers = task.order.numbers()
 
   require 0 <= first < last <= task.order.count
+  proved require is_reached(task.contest(build), known)
   claim if succeeds { result.cover(task.contest(build), numbers[first..last]) }
+  claim if succeeds { result.build_on(known, task.goal) }
   claim if fails { not has_good_angles(build, task.order.allowed) }
 
-  var found = Findings {}, screen = Screen(task.goal), start = first
+  var found = Findings { most: known }, start = first
   while start < last {
-    invariant first <= start <= last and knows(screen, task.contest(build))
-
-    // Each batch ends by playing its finalists, so none is left waiting in the screen.
+    invariant first <= start <= last and found.build_on(known, task.goal)
     invariant found.cover(task.contest(build), numbers[first..start])
 
     end = start + min(batch_size, last - start)
-    batch = search_batch(build, task, start, end, edit screen)
+    batch = search_batch(build, task, start, end, found.most)
     spec before = found
-    found.add(batch)
+    found.add(batch, task.goal)
     proof parts_join(before, batch, found, task.contest(build), numbers[first..end], start - first)
+    proof settled_parts_join(before, batch, found, known, task.goal)
     start = end
   }
 
   found
 }
 
-// Builds and screens the combinations from `start` until just before `end`, and plays the
-// finalists.
+// Builds and screens the combinations from `start` until just before `end`, and picks one.
 fn search_batch(
   build: pure fn([Duration]) -> Sequence fails SequenceError,
   task: Task,
   start: Int,
   end: Int,
-  edit screen: Screen,
+  known: F64,
 ) -> Findings fails SequenceError {
   spec numbers = task.order.numbers()
 
   require 0 <= start < end <= task.order.count
-  proved require knows(screen, task.contest(build))
-  claim if succeeds { knows(screen, task.contest(build)) }
+  proved require is_reached(task.contest(build), known)
   claim if succeeds { result.cover(task.contest(build), numbers[start..end]) }
+  claim if succeeds { result.build_on(known, task.goal) }
   claim if fails { not has_good_angles(build, task.order.allowed) }
 
-  var tally = Tally {}, walk = Walk(task.order, start)
+  var tally = Tally {}, walk = Walk(task.order, start), screen = Screen(task.goal, known)
   for position in start..end {
-    invariant identical(walk.order, task.order) and knows(screen, task.contest(build))
+    invariant identical(walk.order, task.order) and identical(screen.known, known)
+    invariant knows(screen, task.contest(build))
     invariant counts(tally, task.contest(build).verdicts(numbers[start..position]))
-    invariant holds_leaders(screen, task.contest(build), numbers[start..position])
+    invariant holds_all(screen, task.contest(build), numbers[start..position])
 
     walk.move_to(position)
     spec (counted, screened) = (tally, screen)
@@ -323,47 +378,146 @@ fn search_batch(
     proof holds_one_more(screened, screen, task.contest(build), numbers, start, position)
   }
 
-  spec screened = screen
-  finalists = screen.take_finalists()
-  proof leaders_are_finalists(screened, screen, finalists, task.contest(build), numbers[start..end])
-  Findings { ..play_all(build, task, finalists), tally, estimates_held: screen.estimates_held }
+  screen.finish()
+  prove are_contenders(screen, task.contest(build), numbers[start..end])
+  found = play_contenders(build, task, screen)
+  batch = Findings { ..found, tally, estimates_held: screen.estimates_held }
+  proof contenders_cover(screen, found, batch, task.contest(build), numbers[start..end])
+  batch
 }
 
-fn play_all(
+fn play_contenders(
   build: pure fn([Duration]) -> Sequence fails SequenceError,
   task: Task,
-  finalists: [Int],
+  screen: Screen,
 ) -> Findings fails SequenceError {
-  proved require every number in finalists { task.contest(build).verdict(number) is :compared }
-  claim succeeds and result.are_from(task.contest(build))
-  claim if succeeds { loses_none(result, true, task.contest(build), finalists) }
+  spec contest = task.contest(build)
 
-  var found = Findings {}
-  for at, number in finalists {
-    invariant found.are_from(task.contest(build))
-    invariant loses_none(found, true, task.contest(build), finalists[..at])
+  proved require knows(screen, contest) and is_reached(contest, screen.known)
+  claim succeeds and result.are_from(contest) and result.build_on(screen.known, task.goal)
+  claim if succeeds and screen.estimates_held {
+    every it in screen.contenders { result.account_for(contest, it.number) }
+  }
 
-    found.offer(play(build, task, number), number)
+  finalists = screen.finalists()
+  var found = play_finalists(build, task, finalists, screen.known)
+  spec leading = found
+  runners_up = screen.runners_up(found.most)
+  play_runners_up(build, task, runners_up, edit found)
+  proof screen_loses_none(screen, leading, found, contest, finalists, runners_up)
+  found
+}
+
+// Finds the most contrast, and picks the thriftiest finalist that ties with it.
+fn play_finalists(
+  build: pure fn([Duration]) -> Sequence fails SequenceError,
+  task: Task,
+  numbers: [Int],
+  known: F64,
+) -> Findings fails SequenceError {
+  spec contest = task.contest(build)
+
+  proved require is_reached(contest, known)
+  proved require every number in numbers { contest.verdict(number) is :compared }
+  claim succeeds and result.are_from(contest) and result.most >= known
+  claim if succeeds { result.picks_near(result.most, task.goal) }
+  claim if succeeds {
+    every number in numbers { result.account_for(contest, number) }
+  }
+
+  var entries = List<Entry>(), most = known
+  for at, number in numbers {
+    invariant entries.size == at and most >= known and is_reached(contest, most)
+    invariant every index, entry in entries {
+      entry.is_from(contest) and entry.cost.number == numbers[index] and not (entry.contrast > most)
+    }
+
+    entry = play(build, task, number)
+    if entry.contrast > most { most = entry.contrast }
+    entries.push(entry)
+  }
+
+  var found = Findings { most }
+  for at, entry in entries {
+    invariant identical(found.most, most) and found.are_from(contest)
+    invariant found.picks_near(most, task.goal)
+    invariant every number in numbers[..at] { found.outdo(contest, number) }
+
+    spec before = found
+    found.offer_if_tied(entry, task.goal)
+    proof offer_outdoes(before, entry, found, contest)
   }
 
   found
 }
 
-// Builds a finalist again, and plays it in full.
+// These can only win by thrift. Taking the thriftiest first leaves the fewest to play.
+fn play_runners_up(
+  build: pure fn([Duration]) -> Sequence fails SequenceError,
+  task: Task,
+  numbers: [Int],
+  edit found: Findings,
+) fails SequenceError {
+  spec contest = task.contest(build)
+
+  proved require found.are_from(contest) and found.picks_near(found.most, task.goal)
+  proved require every number in numbers { contest.verdict(number) is :compared }
+  claim succeeds and found.refine(old found, contest)
+  claim if succeeds {
+    every number in numbers { found.outdo(contest, number) }
+  }
+
+  var costs = numbers.map(number => rebuild(build, task, number).1)
+  costs.sort_by(cost => (cost.length, cost.energy, cost.number))
+  prove every cost in costs { cost.is_from(contest) }
+  prove every number in numbers {
+    any cost in costs { cost.number == number }
+  }
+
+  for at, cost in costs {
+    invariant found.refine(old found, contest)
+    invariant every done in costs[..at] { found.outdo(contest, done.number) }
+
+    if found.would_pick(cost) {
+      entry = play(build, task, cost.number)
+      spec before = found
+      found.offer_if_tied(entry, task.goal)
+      proof offer_outdoes(before, entry, found, contest)
+    }
+  }
+}
+
 fn play(
   build: pure fn([Duration]) -> Sequence fails SequenceError,
   task: Task,
   number: Int,
-) -> Suggestion fails SequenceError {
+) -> Entry fails SequenceError {
   proved require task.contest(build).verdict(number) is :compared
-  claim succeeds and task.contest(build).has_entry(number, result)
+  claim succeeds and result.cost.number == number and result.is_from(task.contest(build))
+
+  (sequence, cost) = rebuild(build, task, number)
+  (readout, contrast) = measure(task.goal, sequence)
+  proof unfold played_contrast(task.goal, sequence)
+  Entry { cost, contrast, readout }
+}
+
+// The screen keeps only a combination's number, so its sequence is built again.
+fn rebuild(
+  build: pure fn([Duration]) -> Sequence fails SequenceError,
+  task: Task,
+  number: Int,
+) -> (Sequence, Cost) fails SequenceError {
+  proved require task.contest(build).verdict(number) is :compared
+  claim succeeds and result.1.number == number and result.1.is_from(task.contest(build))
+  claim if succeeds {
+    identical(task.contest(build).sequences[number], some(result.0))
+  }
 
   timings = combination(task.order.allowed, number)
   proof unfold built(build, timings)
   sequence = build(timings)
-  (readout, contrast) = measure(task.goal, sequence)
-  proof unfold played_contrast(task.goal, sequence)
-  Suggestion { timings, sequence, contrast, readout }
+  cost = Cost { length: sequence.length, energy: sequence.energy, number }
+  (sequence, cost)
 }
 
 // Counts one combination, and returns its sequence if that's fit to be compared.

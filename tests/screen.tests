@@ -195,7 +195,8 @@ test "the screen keeps every winner when only rounding separates the contrasts" 
   var screen = Screen(goal)
   for number, sequence in sequences { screen.add(number, sequence) }
 
-  finalists = screen.take_finalists()
+  screen.finish()
+  finalists = screen.finalists()
   played = sequences.map(sequence => measure(goal, sequence).1)
   for number, contrast in played {
     if contrast == played.max() { expect finalists.has(number) }
@@ -207,7 +208,10 @@ test "the screen drops all but the winner when the contrasts are far apart" {
   sequences = mri.steps(100ms, 3s, 100ms).map(period => gradient_echo(period))
   var screen = Screen(goal)
   for number, sequence in sequences { screen.add(number, sequence) }
-  expect screen.take_finalists() == [sequences.find_max_by(it => measure(goal, it).1) else -1]
+  screen.finish()
+  winner = sequences.find_max_by(it => measure(goal, it).1) else never
+  expect screen.finalists() == [winner]
+  expect screen.runners_up(measure(goal, sequences[winner]).1).is_empty()
 }
 
 // The timings are the inversion time, the echo spacing and the repetition time.

@@ -47,62 +47,105 @@ spec fn Findings.cover(self, contest: Contest, numbers: [Int]) -> Bool {
 
   counts(@tally, contest.verdicts(numbers))
     and @are_from(contest)
-    and loses_none(self, @estimates_held, contest, numbers)
+    and if @estimates_held {
+      every number in numbers { @account_for(contest, number) }
+    }
 }
 
 spec fn Findings.are_from(self, contest: Contest) -> Bool {
-  best = @best else return true
-  contest.has_entry(@best_number, best)
+  is_reached(contest, @most) and if @pick is some(pick) { pick.is_from(contest) }
 }
 
-// The most contrast of the combinations before `end`.
-spec fn most_contrast(contest: Contest, end: Int) -> F64 {
+spec fn Entry.is_from(self, contest: Contest) -> Bool {
+  @cost.is_from(contest) and identical(@contrast, contest.contrast(@cost.number))
+}
+
+spec fn Cost.is_from(self, contest: Contest) -> Bool {
+  contest.verdict(@number) is :compared
+    and contest.sequences.get(@number) is some(some(sequence))
+    and @length == sequence.length
+    and @energy == sequence.energy
+}
+
+// Whether some combination has at least this much contrast. Minus infinity stands for none yet.
+spec fn is_reached(contest: Contest, contrast: F64) -> Bool {
   opaque
 
-  claim not result.is_nan() and every number in 0..end { not (contest.contrast(number) > result) }
-  claim result == -F64.infinity() or any number in 0..end { contest.contrast(number) == result }
-  decreases max(end, 0)
+  claim if result { not contrast.is_nan() }
+  claim if contrast == -F64.infinity() { result }
 
-  if end <= 0 { return -F64.infinity() }
-  earlier = most_contrast(contest, end - 1)
-  if contest.contrast(end - 1) > earlier { contest.contrast(end - 1) } else { earlier }
+  contrast == -F64.infinity()
+    or any number in 0..contest.sequences.size { contest.contrast(number) >= contrast }
 }
 
-// The leaders tie for the most contrast. Only they have to get past the screen.
-spec fn is_leader(contest: Contest, number: Int) -> Bool {
-  contest.contrast(number) >= most_contrast(contest, contest.sequences.size)
+spec fn Findings.account_for(self, contest: Contest, number: Int) -> Bool {
+  not (contest.contrast(number) > @most) and @outdo(contest, number)
 }
 
-// If the estimates held, no leader among these numbers beats the best that was found.
-spec fn loses_none(
-  found: Findings,
-  estimates_held: Bool,
-  contest: Contest,
-  numbers: [Int],
-) -> Bool {
-  not (estimates_held and contest.has_no_nan()) or every number in numbers {
-    if is_leader(contest, number) {
-      found.best is not none and not contest.beats(number, found.best_number)
-    }
+// Whether a combination is out of the tie, or else no thriftier than the pick.
+spec fn Findings.outdo(self, contest: Contest, number: Int) -> Bool {
+  opaque
+
+  not comes_close(contest.goal, contest.contrast(number), @most)
+    or (@pick is some(pick) and not contest.beats(number, pick.cost.number))
+}
+
+spec fn Findings.picks_near(self, most: F64, goal: Goal) -> Bool {
+  pick = @pick else return true
+  comes_close(goal, pick.contrast, most)
+}
+
+spec fn Findings.build_on(self, known: F64, goal: Goal) -> Bool {
+  @most >= known and @picks_near(known, goal)
+}
+
+// A smaller shortfall is still a tie, however it rounds.
+proof fn stays_close(goal: Goal, low: F64, high: F64, raised: F64, lowered: F64) {
+  claim if comes_close(goal, low, high) and raised >= low and lowered <= high {
+    comes_close(goal, raised, lowered)
   }
+
+  if low <= raised < lowered <= high {
+    prove lowered - raised <= high - raised
+    prove high - raised <= high - low
+  }
+}
+
+spec fn Findings.has_weighed(self, entry: Entry, before: Findings, goal: Goal) -> Bool {
+  is_picked = comes_close(goal, entry.contrast, before.most) and before.would_pick(entry.cost)
+  identical(@most, before.most)
+    and identical(@pick, if is_picked { some(entry) } else { before.pick })
+}
+
+// Whether these have the same most contrast as before, and a tied pick that's at least as thrifty.
+spec fn Findings.refine(self, before: Findings, contest: Contest) -> Bool {
+  identical(@most, before.most)
+    and @are_from(contest)
+    and @picks_near(@most, contest.goal)
+    and every number: Int {
+      if before.outdo(contest, number) { @outdo(contest, number) }
+    }
+}
+
+proof fn offer_outdoes(before: Findings, entry: Entry, after: Findings, contest: Contest) {
+  require before.are_from(contest), before.picks_near(before.most, contest.goal)
+  require entry.is_from(contest), after.has_weighed(entry, before, contest.goal)
+  claim after.refine(before, contest) and after.outdo(contest, entry.cost.number)
 }
 
 // Whether all that the screen was given are combinations that are fit to be compared.
 spec fn knows(screen: Screen, contest: Contest) -> Bool {
-  identical(screen.goal, contest.goal)
-    and screen.most <= most_contrast(contest, contest.sequences.size)
-    and every number, contrast in screen.played {
-      contest.verdict(number) is :compared and identical(contrast, contest.contrast(number))
-    }
-}
-
-spec fn holds_leaders(screen: Screen, contest: Contest, numbers: [Int]) -> Bool {
-  not screen.estimates_held or every number in numbers {
-    if is_leader(contest, number) { screen.holds(number) }
+  identical(screen.goal, contest.goal) and every number, contrast in screen.played {
+    contest.verdict(number) is :compared and identical(contrast, contest.contrast(number))
   }
 }
 
-// A leader's contrast is the most of all, so the screen never has one that's higher.
+spec fn holds_all(screen: Screen, contest: Contest, numbers: [Int]) -> Bool {
+  every number in numbers {
+    if contest.verdict(number) is :compared { screen.holds(number) }
+  }
+}
+
 proof fn holds_one_more(
   before: Screen,
   after: Screen,
@@ -111,54 +154,98 @@ proof fn holds_one_more(
   start: Int,
   position: Int,
 ) {
-  require 0 <= start <= position < numbers.size, knows(after, contest)
-  require holds_leaders(before, contest, numbers[start..position])
-  require if after.estimates_held { before.estimates_held }
+  require 0 <= start <= position < numbers.size
+  require holds_all(before, contest, numbers[start..position])
   require every other: Int {
-    if before.holds(other) { after.holds(other) or after.may_drop(other) }
+    if before.holds(other) { after.holds(other) }
   }
 
   require if contest.verdict(numbers[position]) is :compared { after.holds(numbers[position]) }
-  claim holds_leaders(after, contest, numbers[start..position + 1])
+  claim holds_all(after, contest, numbers[start..position + 1])
 }
 
-spec fn has_leaders(finalists: [Int], contest: Contest, numbers: [Int]) -> Bool {
+spec fn are_contenders(screen: Screen, contest: Contest, numbers: [Int]) -> Bool {
   every number in numbers {
-    if is_leader(contest, number) { finalists.has(number) }
+    if contest.verdict(number) is :compared {
+      any it in screen.contenders { it.number == number }
+    }
   }
 }
 
-proof fn leaders_are_finalists(
-  before: Screen,
-  after: Screen,
+// The floor was known or is a finalist's, so no other contender has more than the most. One that
+// isn't a runner-up is out of the tie, since even its ceiling is.
+proof fn screen_loses_none(
+  screen: Screen,
+  leading: Findings,
+  found: Findings,
+  contest: Contest,
   finalists: [Int],
+  runners_up: [Int],
+) {
+  require knows(screen, contest), leading.most >= screen.known, found.refine(leading, contest)
+  require every it in screen.contenders { it.ceiling < screen.floor or finalists.has(it.number) }
+  require every it in screen.contenders {
+    if it.ceiling < screen.floor and screen.goal.ties(it.ceiling, leading.most) {
+      runners_up.has(it.number)
+    }
+  }
+
+  require every number in finalists { leading.account_for(contest, number) }
+  require every number in runners_up { found.outdo(contest, number) }
+  claim found.build_on(screen.known, contest.goal)
+  claim if screen.estimates_held {
+    every it in screen.contenders { found.account_for(contest, it.number) }
+  }
+
+  if found.pick is some(pick) {
+    stays_close(contest.goal, pick.contrast, found.most, pick.contrast, screen.known)
+  }
+
+  if screen.estimates_held {
+    prove screen.floor <= found.most
+    prove every it in screen.contenders { found.account_for(contest, it.number) } by {
+      prove not (it.ceiling < contest.contrast(it.number))
+      stays_close(contest.goal, contest.contrast(it.number), found.most, it.ceiling, found.most)
+      unfold comes_close(contest.goal, contest.contrast(it.number), found.most)
+      unfold found.outdo(contest, it.number)
+    }
+  }
+}
+
+proof fn contenders_cover(
+  screen: Screen,
+  found: Findings,
+  batch: Findings,
   contest: Contest,
   numbers: [Int],
 ) {
-  require knows(before, contest), holds_leaders(before, contest, numbers), after.continues(before)
-  require every number: Int {
-    if before.holds(number) { finalists.has(number) or after.may_drop(number) }
+  require are_contenders(screen, contest, numbers), found.are_from(contest)
+  require identical(batch.most, found.most), identical(batch.pick, found.pick)
+  require counts(batch.tally, contest.verdicts(numbers))
+  require if batch.estimates_held {
+    every it in screen.contenders { found.account_for(contest, it.number) }
   }
 
-  require every number in finalists { after.played.has(number) }
-  claim knows(after, contest) and every number in finalists { contest.verdict(number) is :compared }
-  claim if after.estimates_held { has_leaders(finalists, contest, numbers) }
+  claim batch.cover(contest, numbers)
+
+  prove every number in numbers {
+    if batch.estimates_held { batch.account_for(contest, number) }
+  } by {
+    unfold comes_close(contest.goal, contest.contrast(number), found.most)
+    unfold found.outdo(contest, number)
+    unfold batch.outdo(contest, number)
+  }
 }
 
-spec fn Findings.joins(self, a: Findings, b: Findings) -> Bool {
+spec fn Findings.joins(self, a: Findings, b: Findings, goal: Goal) -> Bool {
+  kept = if comes_close(goal, a.most, b.most) { a.pick } else { none }
+  is_replaced = comes_close(goal, b.most, a.most)
+    and b.pick is some(theirs)
+    and if kept is some(ours) { theirs.cost.is_below(ours.cost) }
   @tally.is_sum_of(a.tally, b.tally)
-    and @has_better_of(a, b.best, b.best_number)
+    and identical(@most, if b.most > a.most { b.most } else { a.most })
+    and identical(@pick, if is_replaced { b.pick } else { kept })
     and @estimates_held == (a.estimates_held and b.estimates_held)
-}
-
-spec fn Findings.has_better_of(self, before: Findings, other: Suggestion?, number: Int) -> Bool {
-  is_better = other is some(candidate)
-    and if before.best is some(best) { candidate.beats(best, number < before.best_number) }
-  if is_better {
-    identical(@best, other) and @best_number == number
-  } else {
-    identical(@best, before.best) and @best_number == before.best_number
-  }
 }
 
 spec fn are_parts_of(parts: [Findings], contest: Contest, numbers: [Int], per_part: Int) -> Bool {
@@ -178,8 +265,81 @@ proof fn parts_join(
 ) {
   require 0 <= middle <= numbers.size
   require before.cover(contest, numbers[..middle]), part.cover(contest, numbers[middle..])
-  require after.joins(before, part)
+  require after.joins(before, part, contest.goal)
   claim after.cover(contest, numbers)
+
+  unfold before.cover(contest, numbers[..middle])
+  unfold part.cover(contest, numbers[middle..])
+  prove every number in numbers {
+    if after.estimates_held { after.account_for(contest, number) }
+  } by {
+    either_accounts(before, part, after, contest, number)
+  }
+}
+
+// A combination that still ties keeps its part in the tie, so that part's pick is weighed.
+proof fn either_accounts(a: Findings, b: Findings, sum: Findings, contest: Contest, number: Int) {
+  require a.are_from(contest), b.are_from(contest), sum.joins(a, b, contest.goal)
+  claim if a.account_for(contest, number) or b.account_for(contest, number) {
+    sum.account_for(contest, number)
+  }
+
+  (goal, contrast) = (contest.goal, contest.contrast(number))
+  prove if comes_close(goal, contrast, sum.most) { not contrast.is_nan() }
+  stays_close(goal, contrast, sum.most, contrast, a.most)
+  stays_close(goal, contrast, sum.most, contrast, b.most)
+  stays_close(goal, contrast, sum.most, a.most, b.most)
+  stays_close(goal, contrast, sum.most, b.most, a.most)
+  unfold a.outdo(contest, number)
+  unfold b.outdo(contest, number)
+  unfold sum.outdo(contest, number)
+}
+
+proof fn settled_parts_join(a: Findings, b: Findings, sum: Findings, known: F64, goal: Goal) {
+  require a.build_on(known, goal), sum.joins(a, b, goal)
+  require b.is_settled(known, goal) or b.picks_near(a.most, goal)
+  claim sum.build_on(known, goal)
+
+  stays_close(goal, b.most, a.most, b.most, known)
+  if b.pick is some(pick) {
+    stays_close(goal, pick.contrast, a.most, pick.contrast, known)
+  }
+}
+
+// Whether these are the findings for every combination, and their pick ties.
+spec fn Findings.decide(self, contest: Contest) -> Bool {
+  @cover(contest, range_list(0, contest.sequences.size))
+    and if @estimates_held { @picks_near(@most, contest.goal) }
+}
+
+// The first try found the most contrast, so the second can't raise it.
+proof fn second_try_decides(draft: Findings, found: Findings, checked: Findings, contest: Contest) {
+  spec numbers = range_list(0, contest.sequences.size)
+
+  require draft.cover(contest, numbers), found.cover(contest, numbers)
+  require found.build_on(draft.most, contest.goal)
+  require identical(checked, Findings { ..found, estimates_held: checked.estimates_held })
+  require checked.estimates_held == (draft.estimates_held and found.estimates_held)
+
+  claim checked.decide(contest)
+
+  unfold draft.cover(contest, numbers)
+  unfold found.cover(contest, numbers)
+  unfold is_reached(contest, found.most)
+  prove every number in 0..contest.sequences.size {
+    if draft.estimates_held { not (contest.contrast(number) > draft.most) }
+  } by {
+    prove numbers[number] == number
+  }
+
+  prove if draft.estimates_held { found.most <= draft.most }
+  if found.pick is some(pick) {
+    stays_close(contest.goal, pick.contrast, draft.most, pick.contrast, found.most)
+  }
+
+  prove every number in numbers {
+    checked.outdo(contest, number) == found.outdo(contest, number)
+  }
 }
 
 spec fn Tally.is_sum_of(self, a: Tally, b: Tally) -> Bool {
@@ -193,20 +353,68 @@ spec fn Tally.is_sum_of(self, a: Tally, b: Tally) -> Bool {
 proof fn finds_the_winner(found: Findings, contest: Contest) {
   spec is_sound = found.estimates_held and contest.has_no_nan()
 
-  require found.cover(contest, range_list(0, contest.sequences.size))
+  require found.decide(contest)
 
-  claim if is_sound and found.best is some(best) {
-    contest.is_won_by(Suggestion { ..best, tally: found.tally })
-  }
+  claim found.are_from(contest) and contest.is_counted_by(found.tally)
+  claim if is_sound and found.pick is some(pick) { contest.is_winner(pick.cost.number) }
+  claim if is_sound and found.pick is none { found.tally.compared == 0 }
 
-  claim if is_sound and found.best is none { found.tally.compared == 0 }
-
-  // If anything is compared, there's a leader. The best is at least as good, so it's one too.
   spec count = contest.sequences.size
   unfold found.cover(contest, range_list(0, count))
-  prove every number in 0..count {
-    if is_sound and contest.verdict(number) is :compared {
-      found.best is not none and is_leader(contest, found.best_number)
+  if is_sound {
+    prove every number in 0..count { found.account_for(contest, number) } by {
+      prove range_list(0, count)[number] == number
     }
+
+    prove every number in 0..count {
+      if contest.verdict(number) is :compared {
+        contest.is_tied(number) == comes_close(contest.goal, contest.contrast(number), found.most)
+      }
+    } by {
+      ties_with_the_most(contest, found.most, contest.contrast(number))
+    }
+
+    // If anything is compared, something has the most contrast, and that ties with itself.
+    prove every number in 0..count {
+      if contest.verdict(number) is :compared { found.pick is not none }
+    } by {
+      unfold is_reached(contest, found.most)
+      prove every other in 0..count {
+        if contest.contrast(other) >= found.most { found.pick is not none }
+      } by {
+        unfold found.outdo(contest, other)
+      }
+    }
+
+    if found.pick is some(pick) {
+      prove every other in 0..count {
+        not (contest.is_tied(other) and contest.beats(other, pick.cost.number))
+      } by {
+        unfold found.outdo(contest, other)
+      }
+    }
+  }
+}
+
+proof fn ties_with_the_most(contest: Contest, most: F64, contrast: F64) {
+  require contest.has_no_nan(), is_reached(contest, most), not contrast.is_nan()
+  require every number in 0..contest.sequences.size { not (contest.contrast(number) > most) }
+  claim contest.is_near_best(contrast) == comes_close(contest.goal, contrast, most)
+
+  unfold is_reached(contest, most)
+  prove every other in 0..contest.sequences.size {
+    if contest.verdict(other) is :compared and comes_close(contest.goal, contrast, most) {
+      comes_close(contest.goal, contrast, contest.contrast(other))
+    }
+  } by {
+    stays_close(contest.goal, contrast, most, contrast, contest.contrast(other))
+  }
+
+  prove every other in 0..contest.sequences.size {
+    if contest.contrast(other) >= most and contest.is_near_best(contrast) {
+      comes_close(contest.goal, contrast, most)
+    }
+  } by {
+    stays_close(contest.goal, contrast, contest.contrast(other), contrast, most)
   }
 }
