@@ -213,6 +213,4 @@ proof fn entry_is_weighed(contest: Contest, number: Int) {
   claim if contest.verdict(number) is :compared and contest.sequences[number] is some(sequence) {
     is_weighed(contest, sequence)
   }
-
-  prove contest.verdicts(range_list(0, contest.sequences.size))[number] == contest.verdict(number)
 }

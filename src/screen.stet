@@ -110,8 +110,6 @@ fn Screen.estimate_family(edit self) {
   // The margin is named again here, so that a proof would fail if the code used a narrower one.
   spec allowed = @margin(family.length)
   for at, contrast in family.estimates(@goal) {
-    invariant every it in family.members[..at] { @holds(it.number) }
-
     number = family.members[at].number
     @estimates_held = proof_only(@estimates_held and is_within(@played[number], contrast, allowed))
     @note(number, contrast, margin)

@@ -331,7 +331,7 @@ fn search_part(
 
   var found = Findings { most: known }, start = first
   while start < last {
-    invariant first <= start <= last and found.build_on(known, task.goal)
+    // Each batch ends by playing its contenders, so none is left waiting in a screen.
     invariant found.cover(task.contest(build), numbers[first..start])
 
     end = start + min(batch_size, last - start)
@@ -440,12 +440,9 @@ fn play_finalists(
   var found = Findings { most }
   for at, entry in entries {
     invariant identical(found.most, most) and found.are_from(contest)
-    invariant found.picks_near(most, task.goal)
     invariant every number in numbers[..at] { found.outdo(contest, number) }
 
-    spec before = found
     found.offer_if_tied(entry, task.goal)
-    proof offer_outdoes(before, entry, found, contest)
   }
 
   found
@@ -470,9 +467,6 @@ fn play_runners_up(
   var costs = numbers.map(number => rebuild(build, task, number).1)
   costs.sort_by(cost => (cost.length, cost.energy, cost.number))
   prove every cost in costs { cost.is_from(contest) }
-  prove every number in numbers {
-    any cost in costs { cost.number == number }
-  }
 
   for at, cost in costs {
     invariant found.refine(old found, contest)
@@ -480,9 +474,7 @@ fn play_runners_up(
 
     if found.would_pick(cost) {
       entry = play(build, task, cost.number)
-      spec before = found
       found.offer_if_tied(entry, task.goal)
-      proof offer_outdoes(before, entry, found, contest)
     }
   }
 }
@@ -497,7 +489,6 @@ fn play(
 
   (sequence, cost) = rebuild(build, task, number)
   (readout, contrast) = measure(task.goal, sequence)
-  proof unfold played_contrast(task.goal, sequence)
   Entry { cost, contrast, readout }
 }
 

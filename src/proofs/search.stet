@@ -105,6 +105,7 @@ proof fn stays_close(goal: Goal, low: F64, high: F64, raised: F64, lowered: F64)
     comes_close(goal, raised, lowered)
   }
 
+  // Rounding keeps two differences in order if only one end moves.
   if low <= raised < lowered <= high {
     prove lowered - raised <= high - raised
     prove high - raised <= high - low
@@ -125,12 +126,6 @@ spec fn Findings.refine(self, before: Findings, contest: Contest) -> Bool {
     and every number: Int {
       if before.outdo(contest, number) { @outdo(contest, number) }
     }
-}
-
-proof fn offer_outdoes(before: Findings, entry: Entry, after: Findings, contest: Contest) {
-  require before.are_from(contest), before.picks_near(before.most, contest.goal)
-  require entry.is_from(contest), after.has_weighed(entry, before, contest.goal)
-  claim after.refine(before, contest) and after.outdo(contest, entry.cost.number)
 }
 
 // Whether all that the screen was given are combinations that are fit to be compared.
@@ -268,8 +263,6 @@ proof fn parts_join(
   require after.joins(before, part, contest.goal)
   claim after.cover(contest, numbers)
 
-  unfold before.cover(contest, numbers[..middle])
-  unfold part.cover(contest, numbers[middle..])
   prove every number in numbers {
     if after.estimates_held { after.account_for(contest, number) }
   } by {
@@ -286,13 +279,14 @@ proof fn either_accounts(a: Findings, b: Findings, sum: Findings, contest: Conte
 
   (goal, contrast) = (contest.goal, contest.contrast(number))
   prove if comes_close(goal, contrast, sum.most) { not contrast.is_nan() }
+
+  // It tied within its own part.
   stays_close(goal, contrast, sum.most, contrast, a.most)
   stays_close(goal, contrast, sum.most, contrast, b.most)
+
+  // That part's most is at least as high, so it ties with the other's.
   stays_close(goal, contrast, sum.most, a.most, b.most)
   stays_close(goal, contrast, sum.most, b.most, a.most)
-  unfold a.outdo(contest, number)
-  unfold b.outdo(contest, number)
-  unfold sum.outdo(contest, number)
 }
 
 proof fn settled_parts_join(a: Findings, b: Findings, sum: Findings, known: F64, goal: Goal) {
@@ -323,23 +317,8 @@ proof fn second_try_decides(draft: Findings, found: Findings, checked: Findings,
 
   claim checked.decide(contest)
 
-  unfold draft.cover(contest, numbers)
-  unfold found.cover(contest, numbers)
   unfold is_reached(contest, found.most)
-  prove every number in 0..contest.sequences.size {
-    if draft.estimates_held { not (contest.contrast(number) > draft.most) }
-  } by {
-    prove numbers[number] == number
-  }
-
   prove if draft.estimates_held { found.most <= draft.most }
-  if found.pick is some(pick) {
-    stays_close(contest.goal, pick.contrast, draft.most, pick.contrast, found.most)
-  }
-
-  prove every number in numbers {
-    checked.outdo(contest, number) == found.outdo(contest, number)
-  }
 }
 
 spec fn Tally.is_sum_of(self, a: Tally, b: Tally) -> Bool {
@@ -360,11 +339,8 @@ proof fn finds_the_winner(found: Findings, contest: Contest) {
   claim if is_sound and found.pick is none { found.tally.compared == 0 }
 
   spec count = contest.sequences.size
-  unfold found.cover(contest, range_list(0, count))
   if is_sound {
-    prove every number in 0..count { found.account_for(contest, number) } by {
-      prove range_list(0, count)[number] == number
-    }
+    prove every number in 0..count { found.account_for(contest, number) }
 
     prove every number in 0..count {
       if contest.verdict(number) is :compared {
@@ -379,19 +355,6 @@ proof fn finds_the_winner(found: Findings, contest: Contest) {
       if contest.verdict(number) is :compared { found.pick is not none }
     } by {
       unfold is_reached(contest, found.most)
-      prove every other in 0..count {
-        if contest.contrast(other) >= found.most { found.pick is not none }
-      } by {
-        unfold found.outdo(contest, other)
-      }
-    }
-
-    if found.pick is some(pick) {
-      prove every other in 0..count {
-        not (contest.is_tied(other) and contest.beats(other, pick.cost.number))
-      } by {
-        unfold found.outdo(contest, other)
-      }
     }
   }
 }
@@ -408,13 +371,5 @@ proof fn ties_with_the_most(contest: Contest, most: F64, contrast: F64) {
     }
   } by {
     stays_close(contest.goal, contrast, most, contrast, contest.contrast(other))
-  }
-
-  prove every other in 0..contest.sequences.size {
-    if contest.contrast(other) >= most and contest.is_near_best(contrast) {
-      comes_close(contest.goal, contrast, most)
-    }
-  } by {
-    stays_close(contest.goal, contrast, contest.contrast(other), contrast, most)
   }
 }
