@@ -25,6 +25,7 @@ None.
 - A steady-state note has no "can't tell". If `steady_tolerance` is finer than the limit in README.md, the note may be early, late or none, with no warning.
 - An inner repeat runs several times, and its steady-state note is for the slowest run.
 - A tie is measured from the one best contrast, so small steps don't chain into a wider one. Of tied timings with the same length and energy, the first listed wins. The answer doesn't depend on the number of cores, or on the order in which timings are tried.
+- The tie is only between timings. With `:strongest`, a sequence's readouts are compared exactly, and the first of those with the most contrast is the goal's.
 - Timings that differ only after the readout have exactly the same contrast.
 - A search may call its builder more than once with the same timings, and in any order.
 - A search fails if its builder makes a pulse with a bad angle, though it may try the other timings first. It passes over any other invalid sequence.

@@ -109,6 +109,7 @@ If T2 is more than twice T1, which no real tissue's is, a magnet can grow to √
 
 **Searches.** Proved for any builder, including yours (proved.stet), for calls that return:
 - A suggestion's timings are among those allowed, its sequence is the one that they build, and that sequence's `length` and `energy` are within the limits. Its contrast comes from playing that sequence in full.
+- Of a played sequence's readouts, the one that's measured is the goal's. With `:strongest`, none has more contrast, by however little, and no earlier one has as much (src/goal.stet).
 - The tally counts every combination exactly once, under the first heading that applies.
 - Apart from `nothing_fits`, a search fails only if its limits or choices are bad, or its builder makes a bad angle.
 
@@ -117,6 +118,6 @@ Proved too, as long as each estimate is within the screen's margin of the played
 - Of the timings that come that close to the best, none makes a shorter scan than the suggestion, or one as short with less energy, or is listed before it with the same length and energy.
 - The search suggests timings whenever some fit.
 
-Those two conditions are only tested, for single estimates and for sweeps of periods. So are playing a sequence for its contrast, which includes choosing the readout, and failing whenever the builder makes a bad angle. A search isn't proved to end or never to panic.
+Those two conditions are only tested, for single estimates and for sweeps of periods. So are the signals that a contrast comes from, copying the measured readout's number into the suggestion, and failing whenever the builder makes a bad angle. A search isn't proved to end or never to panic.
 
-`stet add` reports 69 guards and 4 calls of `panic`, since it doesn't use the claims. The proofs above rule out those that a simulation reaches, with the exceptions given. The rest are in the search, and are checked at run time.
+`stet add` reports 70 guards and 4 calls of `panic`, since it doesn't use the claims. The proofs above rule out those that a simulation reaches, with the exceptions given. The rest are in the search, and are checked at run time.

@@ -49,11 +49,32 @@ internal fn Readout.index_in(self, sequence: Sequence) -> Int? {
 // Plays the sequence, and returns the index of the goal's readout and the contrast there.
 pub fn measure(goal: Goal, sequence: Sequence) -> (Size, F64) {
   require goal.readout.is_in(sequence)
+  claim result.0 < sequence.readout_count
+  claim identical(result.1, contrast_at(goal, sequence, result.0))
+  claim if goal.readout is :last { result.0 == sequence.readout_count - 1 }
+  claim if goal.readout is :index(index) { result.0 == index }
+
+  // No readout has more contrast, by however little, and no earlier one has as much.
+  claim if goal.readout is :strongest {
+    (every at in 0..sequence.readout_count { not (contrast_at(goal, sequence, at) > result.1) })
+      and every at in 0..result.0 { contrast_at(goal, sequence, at) != result.1 }
+  }
 
   signals = signals_only(sequence, [goal.first, goal.second], goal.field)
   (first, second) = (signals[..signals.size / 2], signals[signals.size / 2..])
   index = goal.readout.index_in(sequence) else strongest(first, second)
   (index, contrast_between(first[index], second[index]))
+}
+
+// The contrast at one of a played sequence's readouts.
+pub spec fn contrast_at(goal: Goal, sequence: Sequence, at: Int) -> F64 {
+  if signals_only(sequence, [goal.first, goal.second], goal.field) returns signals
+      and signals.get(at) is some(first)
+      and signals.get(sequence.readout_count + at) is some(second) {
+    return (first.magnitude() - second.magnitude()).abs()
+  }
+
+  F64.nan()
 }
 
 // What `measure` gives, for claims. It's NaN if that wouldn't return.

@@ -148,6 +148,46 @@ test "the strongest readout may be the first or the last" {
   expect best.readout == readout and best.contrast.is_near((-0.7).exp() - (-1.4).exp(), 1.0e-12)
 }
 
+// A pulse, and then readouts with no gaps between them.
+fn close_readouts(start: Duration, count: Int, period: Duration) -> Sequence {
+  listen = Event.repeat(start, count, period, [Event.readout(0s, period)])
+  Sequence([Event.pulse(0s, 2ms, 90.0), listen])
+}
+
+test "the strongest readout is found among others that are nearly as strong" {
+  goal = Goal {
+    first: Tissue(600ms, 80ms, 0.7),
+    second: Tissue(950ms, 100ms, 0.8),
+    readout: :strongest,
+  }
+
+  best = mri.search(_ => close_readouts(2ms, 2000, 100us), [], goal, generous)
+  expect best.readout == 348 and best.contrast.is_near(0.1118015225, 5.0e-11)
+}
+
+test "the strongest readout is the first with the most contrast, to the last bit" (seed: u64) {
+  var rng = random.new(seed)
+
+  // The contrast peaks at 2·T2·ln 2. The longer T2 is, the less it changes between readouts there,
+  // until only rounding tells them apart.
+  t2 = (10_000 + rng.below(10_000 << rng.below(18))) * 1us
+  density = 10.0.powi(rng.below(25) - 12)
+  var tissues = [Tissue(t2, t2, density), Tissue(t2, 2 * t2, density)]
+  rng.shuffle(edit tissues)
+
+  count = 1 + rng.below(30)
+  peak = 1ms + (t2.micros() * 1_386_294_361 / 1_000_000_000) * 1us
+  sequence = close_readouts(peak - rng.below(count + 1) * 1us, count, 1us)
+  (goal, limits) =
+    (Goal { first: tissues[0], second: tissues[1] }, Limits { ..generous, length: 9h })
+  contrasts = List.filled_by(count, at => {
+    mri.search(_ => sequence, [], Goal { ..goal, readout: :index(at) }, limits).contrast
+  })
+
+  best = mri.search(_ => sequence, [], Goal { ..goal, readout: :strongest }, limits)
+  expect best.contrast == contrasts.max() and best.readout == contrasts.find(best.contrast)
+}
+
 test "when nothing fits, the failure says why" {
   problem = SearchError.nothing_fits(Tally { invalid: 1, too_long: 2, too_much_energy: 1 })
   expect mri.search(decay, [[0s, 5ms, 1s, 2s]], t2_goal(), Limits {
