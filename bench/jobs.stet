@@ -1,4 +1,4 @@
-// Times three jobs that an imaging engineer might run, from describing the input to reading the
+// Times some jobs that an imaging engineer might run, from describing the input to reading the
 // answer. The arguments are a job's name and, if it's to be repeated, the number of rounds.
 
 import mri { Event, Field, Goal, Limits, Scan, Sequence, Spot, Tissue }
@@ -77,7 +77,43 @@ fn search(field: Field) -> Text {
   "{best.timings} give {best.contrast.to_fixed(10)}, {best.tally}"
 }
 
-type Job = dictionary | echoes | search_ideal | search_spots
+// Wipes out the magnetization, and reads out what has come back by `delay`.
+fn recovery(delay: Duration) -> List<Event> {
+  [
+    Event.pulse(0s, 2ms, 90.0),
+    Event.spoiler(2ms, 2ms),
+    Event.pulse(delay, 2ms, 90.0),
+    Event.readout(delay + 2ms, 2ms),
+    Event.spoiler(delay + 4ms, 2ms),
+  ]
+}
+
+const roomy = Limits { length: 1h, energy: 20_000.0 }
+
+// The period can't affect contrast, so all of these timings tie. The longest is listed first.
+fn search_ties() -> Text {
+  best = mri.search(
+    timings => Sequence([Event.repeat(0s, 64, timings[0] + timings[1], recovery(170ms))]),
+    [mri.steps(600ms, 1599ms, 1ms).reversed(), mri.steps(0s, 999us, 1us).reversed()],
+    Goal { first: white_matter, second: gray_matter },
+    roomy,
+  )
+  "{best.timings} give {best.contrast.to_fixed(10)}, of {best.tally.compared}"
+}
+
+// The contrast creeps up with the delay, and ties with the best from 20.722 s on. The first timing
+// does nothing, so every part of the search crosses that edge, and has to be tried again.
+fn search_rise() -> Text {
+  best = mri.search(
+    timings => Sequence(recovery(timings[1])),
+    [mri.steps(1ms, 128ms, 1ms), mri.steps(15s, 30s, 2ms)],
+    Goal { first: Tissue(1s, 1s), second: Tissue(1s, 1s, density: 0.0) },
+    roomy,
+  )
+  "{best.timings} give {best.contrast.to_fixed(10)}, of {best.tally.compared}"
+}
+
+type Job = dictionary | echoes | search_ideal | search_spots | search_ties | search_rise
 
 fn Job.run(self) -> Text {
   match self {
@@ -85,6 +121,8 @@ fn Job.run(self) -> Text {
     :echoes => echoes()
     :search_ideal => search(Field.ideal())
     :search_spots => search(grid(15, 3))
+    :search_ties => search_ties()
+    :search_rise => search_rise()
   }
 }
 
