@@ -84,7 +84,7 @@ Work that would only repeat itself is done once:
 - If a sequence has no repeats and its steps mostly differ, 128 or more tissues with the same shift share each spot's sines. If every pulse is also at phase 0 or 180, one lane stands for two spots with opposite offsets, which are mirror images.
 - A search estimates each contrast from the effect of a single repetition, and plays in full only the timings that might win. It's quickest if one timing sets only the period of the outermost repeat around the readout. With `:strongest`, or with no repeats, it plays every timing.
 
-Ties add nothing to a search's memory beyond a fixed batch. A million periods that all tie take about 1.1 s and 4 MiB, since each is played. A search is divided into 128 parts, and one whose choice falls out of the tie, once the best contrast is known, is tried again. That's seldom more than one part, and none if all the timings tie. If every part has finely spaced timings on both sides of the tie's edge, as in the job `search_rise`, the search takes about twice as long.
+A search's memory doesn't grow with the number of ties. A million periods that all tie take about 1.1 s and 4 MiB, since each is played. A search is divided into 128 parts, and one whose choice falls out of the tie, once the best contrast is known, is tried again. That's seldom more than one part, and none if all the timings tie. If every part has finely spaced timings on both sides of the tie's edge, as in the job `search_rise`, the search takes about twice as long.
 
 bench/main.stet times other shapes. With no shortcut, a magnet takes from 0.2 to 1.2 ns for each pulse and readout. A result takes 16 bytes for each tissue at each readout, and each core needs about 1.3 KB for each distinct gap between events, 0.5 KB for each distinct flip and 4 KB for each repeat. In a search, each core needs up to four times that, and 32 bytes for each readout of the sequence that it's playing, even those after the goal's.
 
