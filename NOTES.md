@@ -5,17 +5,18 @@ None.
 
 ## Rules that must always hold
 1. Each of my tissues gets exactly one value for each readout, in order.
-2. Each value matches a plain simulation within tolerance, whichever tissues are simulated beside it.
-3. A sequence with overlapping events is rejected, even if they're in different repetitions. One whose events follow each other is accepted.
+2. Each value matches a plain simulation within tolerance, whichever tissues are simulated beside it. With gradients, it's the mean over each spot's whole voxel, however long the sequence, so dephased signal comes back only when my gradients and pulses bring it back.
+3. A sequence with overlapping events is rejected, even if they're in different repetitions. One whose events follow each other is accepted, unless its twist is over 1,000,000.
 4. Suggested timings never exceed my limit on scan length or on total pulse energy.
-5. Suggested timings are ones that I allowed, and no others that I allowed give more contrast within my limits, by over 1e-9 of the larger density. Each combination is counted once in the tally.
+5. Suggested timings are ones that I allowed, and no others that I allowed give more contrast within my limits, by over 1e-9 of the larger density, with gradients or without. Each combination is counted once in the tally.
 6. Of the timings that come that close to the best, none makes a shorter scan than the suggestion, or one as short with less energy.
-7. A steady state is noted at the first repetition that reaches it, and never while the tissue is still drifting toward it.
+7. A steady state is noted at the first repetition that reaches it, and never while the tissue is still drifting toward it. A spot's distance from it is the root mean square of its magnets' distances, across the voxel.
 
 ## Other rules that a user would notice
 - Events listed out of time order are rejected, not sorted, so a search can't swap two of them and suggest a different experiment.
 - Every event lasts at least 1 µs, and a repeat runs at least once.
 - A repeat takes up all of its periods, so another event can't be slipped into a gap inside it, and the idle end of its last period counts toward the scan's length.
+- A twist of over 1,000,000 is rejected by the first event, repeat or sequence that has it. A readout whose turns are both odd and too many is rejected as odd.
 - Magnets start at rest, along z. A positive offset turns them clockwise, so the signal's phase falls.
 - A pulse tips off-resonance magnets as far as any others, so it can't select a slice or suppress fat.
 - Energy is that of the flips as written. A spot's pulse scale doesn't change it.
@@ -28,4 +29,4 @@ None.
 - The tie is only between timings. With `:strongest`, a sequence's readouts are compared exactly, and the first of those with the most contrast is the goal's.
 - Timings that differ only after the readout have exactly the same contrast.
 - A search may call its builder more than once with the same timings, and in any order.
-- A search fails if its builder makes a pulse with a bad angle, though it may try the other timings first. It passes over any other invalid sequence.
+- A search fails if its builder makes a pulse with a bad angle, though it may try the other timings first. It passes over any other invalid sequence, including one with too much twist or an odd readout.
