@@ -18,6 +18,8 @@ pub type Action = sequences.Action
 pub type Pulse = sequences.Pulse
 pub type Repeat = sequences.Repeat
 pub type Sequence = sequences.Sequence
+pub type Turns = sequences.Turns
+pub type Twist = sequences.Twist
 pub type SequenceError = sequences.SequenceError
 
 pub type Tissue = tissue.Tissue

@@ -279,7 +279,7 @@ fn Planner.lay_out(edit self, sequence: Sequence, starts: Int) -> Body {
       :pulse(pulse) => @add_pulse(edit body, middle, pulse)
       :readout => @add_readout(edit body, middle)
       :spoiler => body.is_spoiled = true
-      :wait => {}
+      :wait | :gradient => {}
       :repeat(repeat) => {
         if body.now < ticks(event.start) { body.step_to(edit @gaps, ticks(event.start)) }
         body.end_run()

@@ -6,6 +6,12 @@ import ./numbers { is_in_range, max_count }
 // How far a field of 1 µT turns a proton's magnet in 1 ms.
 const degrees_per_microtesla_ms = 360.0 * 0.042577478518
 
+// The most turns that a sequence's gradients and readouts may have in all, without their signs.
+pub const max_twist = 1_000_000
+
+pub type Turns = Int where -max_twist <= it <= max_twist
+pub type Twist = Int where 0 <= it <= max_twist
+
 // Why an event or a sequence was rejected. `overlap` and `out_of_order` hold the index of an event
 // that clashes with the one listed before it.
 pub type SequenceError =
@@ -17,6 +23,8 @@ pub type SequenceError =
   | repetitions_overlap
   | overlap(Size)
   | out_of_order(Size)
+  | too_much_twist
+  | odd_readout
 
 pub SequenceError is Shown {
   fn text(self) -> Text {
@@ -29,6 +37,8 @@ pub SequenceError is Shown {
       :repetitions_overlap => "a repeat's events run past the end of its period"
       :overlap(index) => "event {index} overlaps the one before it"
       :out_of_order(index) => "event {index} is earlier than the one listed before it"
+      :too_much_twist => "gradients and readouts have more than 1,000,000 turns in all"
+      :odd_readout => "a readout's turns have to be an even number"
     }
   }
 }
@@ -37,20 +47,25 @@ pub data Pulse { flip_degrees: F64, phase_degrees: F64 }
 
 pub data Repeat { count: Int, period: Duration, body: Sequence }
 
-pub type Action = pulse(Pulse) | wait | spoiler | readout | repeat(Repeat)
+// A repeat is boxed so that the other events, of which there may be millions, stay small.
+pub type Action = pulse(Pulse) | wait | spoiler | gradient | readout | repeat(Box<Repeat>)
 
 // Takes up the time from `start` until just before `end`, so another event may start at `end`.
 pub type Event {
   pub readonly start: Duration,
   pub readonly end: Duration,
   pub readonly action: Action,
+  // A gradient's or a readout's own turns. It's 0 for any other event.
+  pub readonly turns: Turns,
 }
   claim 0s <= @start < @end
+  claim @turns == 0 or @action is :gradient or (@action is :readout and @turns % 2 == 0)
   claim if @action is :pulse(pulse) { -1.0e100 <= pulse.flip_degrees <= 1.0e100 }
   claim if @action is :repeat(repeat) {
     repeat.count > 0
       and repeat.body.length <= repeat.period
       and @end.micros() == @start.micros() + repeat.count * repeat.period.micros()
+      and repeat.count * repeat.body.twist <= max_twist
   }
 
 // A radio pulse, which tips the magnets at its middle. At phase 0, a flip of 90° takes z to y.
@@ -94,13 +109,32 @@ pub fn Event.spoiler(at: Duration, duration: Duration) -> Event fails SequenceEr
   timed(at, duration, :spoiler)
 }
 
-// Takes one value from each tissue, at its middle.
-pub fn Event.readout(at: Duration, duration: Duration) -> Event fails SequenceError {
-  claim succeeds == fits_in_time(at, duration.micros())
-  claim if succeeds { result.spans(at, duration) and result.action is :readout }
+// Turns the magnet that's a fraction u of the way across a voxel by u × `turns` circles about z.
+pub fn Event.gradient(at: Duration, duration: Duration, turns: Int) -> Event fails SequenceError {
+  claim succeeds == (fits_in_time(at, duration.micros()) and -1_000_000 <= turns <= 1_000_000)
+  claim if succeeds {
+    result.spans(at, duration) and result.action is :gradient and result.turns == turns
+  }
+
   claim never panics
 
-  timed(at, duration, :readout)
+  timed(at, duration, :gradient, Turns.of(turns) else fail :too_much_twist)
+}
+
+// Takes one value from each tissue, at its middle. Half of its `turns` come before that, and half
+// after.
+pub fn Event.readout(at: Duration, duration: Duration, turns: Int = 0) -> Event
+    fails SequenceError {
+  claim succeeds
+    == (fits_in_time(at, duration.micros()) and -1_000_000 <= turns <= 1_000_000 and turns % 2 == 0)
+  claim if succeeds {
+    result.spans(at, duration) and result.action is :readout and result.turns == turns
+  }
+
+  claim never panics
+
+  if turns % 2 != 0 { fail :odd_readout }
+  timed(at, duration, :readout, Turns.of(turns) else fail :too_much_twist)
 }
 
 // Plays `events` once in each of `count` periods, and takes up all of that time. Their times are
@@ -115,7 +149,8 @@ pub inline fn Event.repeat(
     == (count > 0
       and fits_in_time(at, count * period.micros())
       and follow_each_other(old events)
-      and (old events).all(event => event.end <= period))
+      and (old events).all(event => event.end <= period)
+      and count * twist_of(old events) <= 1_000_000)
   claim if succeeds {
     result.start == at
       and result.action is :repeat(made)
@@ -130,10 +165,11 @@ pub inline fn Event.repeat(
   if period <= 0s { fail :duration_not_positive }
   body = Sequence(events)
   if body.length > period { fail :repetitions_overlap }
+  if i128(count) * body.twist > max_twist { fail :too_much_twist }
 
   micros = period.micros().checked_mul(count) else fail :too_long
   duration = Duration.checked_from_micros(micros) else fail :too_long
-  timed(at, duration, :repeat(Repeat { count, period, body }))
+  timed(at, duration, :repeat(Box.of(Repeat { count, period, body })))
 }
 
 // An event starts at 0 or later, lasts a while, and ends within the range of a Duration.
@@ -145,17 +181,20 @@ pub spec fn Event.spans(self, start: Duration, duration: Duration) -> Bool {
   @start == start and @end.micros() == start.micros() + duration.micros()
 }
 
-fn timed(start: Duration, duration: Duration, take action: Action) -> Event fails SequenceError {
+fn timed(start: Duration, duration: Duration, take action: Action, turns: Turns = 0) -> Event
+    fails SequenceError {
+  proved require turns == 0 or action is :gradient or (action is :readout and turns % 2 == 0)
   proved require if action is :pulse(pulse) { is_in_range(pulse.flip_degrees) }
   proved require if action is :repeat(repeat) {
     repeat.count > 0
       and repeat.body.length <= repeat.period
       and duration.micros() == repeat.count * repeat.period.micros()
+      and repeat.count * repeat.body.twist <= max_twist
   }
 
   claim succeeds == fits_in_time(start, duration.micros())
   claim if succeeds {
-    result.spans(start, duration) and identical(result.action, old action)
+    result.spans(start, duration) and identical(result.action, old action) and result.turns == turns
   }
 
   if start < 0s { fail :negative_start }
@@ -165,7 +204,7 @@ fn timed(start: Duration, duration: Duration, take action: Action) -> Event fail
 
   // Adding the Durations themselves would clamp a sum that's too large.
   end = Duration.checked_from_micros(start.micros() + duration.micros()) else fail :too_long
-  Event { start, end, action }
+  Event { start, end, action, turns }
 }
 
 // Whether there's a moment that both events take up.
@@ -188,6 +227,25 @@ internal fn Event.readout_count(self) -> Int {
   // Here and below, a `match` would be a jump through a table, which slows a search.
   if @action is :repeat(repeat) { return repeat.count * repeat.body.readout_count }
   Int(@action is :readout)
+}
+
+// The turns that are played, without their signs, found by going down through every repeat.
+pub spec fn twist_in(event: Event) -> Int {
+  match event.action {
+    :gradient | :readout => max(event.turns, -event.turns)
+    :repeat(repeat) => repeat.count * repeat.body.events.sum(inner => twist_in(inner))
+    else => 0
+  }
+}
+
+pub spec fn twist_of(events: [Event]) -> Int { events.sum(event => twist_in(event)) }
+
+fn Event.twist(self) -> Twist {
+  claim result == twist_in(self)
+  claim never panics
+
+  if @action is :repeat(repeat) { return repeat.count * repeat.body.twist }
+  @turns.abs()
 }
 
 // The energy of the pulses that are played, found by going down through every repeat. A pulse's
@@ -219,12 +277,15 @@ pub type Sequence {
   pub readonly readout_count: Int,
   // The square of the pulses' field, integrated over time, in µT²·ms.
   pub readonly energy: F64,
+  // The total of the gradients' and readouts' turns, without their signs.
+  pub readonly twist: Twist,
 } where 0 <= readout_count <= max_count
   claim follow_each_other(@events)
   claim @length == if @events.is_empty() { 0s } else { @events[@events.size - 1].end }
   claim @readout_count == @events.sum(event => readouts_in(event))
   claim @readout_count <= @length.micros()
   claim identical(@energy, @events.sum(event => energy_in(event)))
+  claim @twist == twist_of(@events)
 
 internal fn Sequence.has_repeat(self) -> Bool { @events.any(event => event.action is :repeat(_)) }
 
@@ -241,7 +302,7 @@ pub spec fn follow_each_other(events: [Event]) -> Bool {
 // This and `Event.repeat` are inline so that much of a search's builder is worked out as it's
 // compiled.
 pub inline fn Sequence.new(take events: List<Event>) -> Sequence fails SequenceError {
-  claim succeeds == follow_each_other(old events)
+  claim succeeds == (follow_each_other(old events) and twist_of(old events) <= 1_000_000)
   claim if succeeds { identical(result.events, old events) }
   claim never panics
 
@@ -262,5 +323,6 @@ pub inline fn Sequence.new(take events: List<Event>) -> Sequence fails SequenceE
   }
 
   energy = events.sum(event => event.energy())
-  Sequence { events, length, readout_count, energy }
+  twist = Twist.of(events.sum(event => i128(event.twist()))) else fail :too_much_twist
+  Sequence { events, length, readout_count, energy, twist }
 }

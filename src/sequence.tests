@@ -73,3 +73,47 @@ test "a repeat with a bad count or period is rejected" {
   expect Event.repeat(0s, 2, each(0s, -1ms), []) fails :duration_not_positive
   expect Event.repeat(0s, each(1 << 51, Int.max_value()), 1ms, []) fails :too_long
 }
+
+test "twist counts gradients' and readouts' turns without their signs, in every repetition" {
+  events = [Event.gradient(0s, 1ms, -3), Event.readout(1ms, 1ms, 2), Event.gradient(2ms, 1ms, 0)]
+  inner = Event.repeat(1ms, 7, 3ms, events)
+  sequence = Sequence([Event.repeat(0s, 2, 1s, [Event.readout(0s, 1ms, turns: -4), inner])])
+  expect sequence.twist == 78 and sequence.readout_count == 16 and sequence.energy == 0.0
+  expect Sequence([Event.pulse(0s, 1ms, 90.0), Event.readout(1ms, 1ms)]).twist == 0
+}
+
+test "a twist of a million is accepted, and no more" {
+  there_and_back = [Event.gradient(0s, 2ms, 1), Event.gradient(2ms, 2ms, -1)]
+  most = Event.repeat(0s, 500_000, 4ms, there_and_back)
+  expect Sequence([most]).twist == 1_000_000
+  expect Event.repeat(0s, 500_001, 4ms, there_and_back) fails :too_much_twist
+  expect Sequence([most, Event.gradient(most.end, 2ms, each(1, -1))]) fails :too_much_twist
+  expect Event.repeat(0s, 2, most.end, [most]) fails :too_much_twist
+
+  turns = each(1_000_000, -1_000_000)
+  expect Sequence([Event.gradient(0s, 2ms, turns)]).twist == 1_000_000
+  expect Sequence([Event.readout(0s, 2ms, turns)]).twist == 1_000_000
+  expect Event.gradient(0s, 2ms, turns + turns.sign()) fails :too_much_twist
+  expect Event.readout(0s, 2ms, turns + 2 * turns.sign()) fails :too_much_twist
+}
+
+fn filled_repeat(count: Int, turns: Int) -> Sequence {
+  Sequence([Event.repeat(0s, count, 1us, [Event.gradient(0s, 1us, turns)])])
+}
+
+test "too much twist is rejected, however large it is" {
+  expect filled_repeat(1 << 40, 1 << 40) fails :too_much_twist
+  expect filled_repeat(each(1 << 45, 1 << 60, Int.max_value()), 1 << 19) fails :too_much_twist
+  expect filled_repeat(1, each(Int.min_value(), Int.max_value())) fails :too_much_twist
+  expect Event.readout(0s, 2ms, Int.min_value()) fails :too_much_twist
+  expect filled_repeat(1 << 60, 0).twist == 0
+}
+
+expect Event.readout(0s, 2ms, each(3, -1, 1_000_001)) fails :odd_readout
+
+test "a gradient is timed and checked for overlap like any other event" {
+  expect Sequence([Event.pulse(0s, 2ms, 90.0), Event.gradient(1ms, 2ms, 1)]) fails :overlap(1)
+  expect Sequence([Event.pulse(0s, 2ms, 90.0), Event.gradient(2ms, 2ms, 1)]).length == 4ms
+  expect Event.gradient(-1us, 2ms, 1) fails :negative_start
+  expect Event.gradient(0s, 0s, 1) fails :duration_not_positive
+}

@@ -47,7 +47,7 @@ fn Magnet.play_event(edit self, event: Event) {
     :pulse(pulse) => @rotate(pulse)
     :spoiler => (@x, @y) = (0.0, 0.0)
     :readout => @heard.push(Signal { x: @x, y: @y })
-    :wait | :repeat(_) => {}
+    :wait | :gradient | :repeat(_) => {}
   }
 
   @relax(half)
