@@ -4,6 +4,7 @@ import ./decay { share_left }
 import ./plan { Gap, Plan, Shape }
 import ./rows { Row, lanes, zeros }
 import ./turns { Turn, add_turns, sin_cos }
+import ./voxel { turn_at }
 
 // 1/T1 and 1/T2, per second.
 pub data Rates { recovery: Row = zeros, decay: Row = zeros }
@@ -41,7 +42,12 @@ pub inline fn fade(gap: Gap, rate: Row) -> Row {
 }
 
 // What sets each lane's magnet apart from others of its tissue.
-pub data Magnets { frequency_hz: Row = zeros, pulse_scale: Row = zeros, weight: Row = zeros }
+pub data Magnets {
+  frequency_hz: Row = zeros,
+  pulse_scale: Row = zeros,
+  weight: Row = zeros,
+  place: Row = zeros,
+}
 
 // The factors that depend on the lanes' spots too. The delays include the spots' weights.
 pub type SpotFactors {
@@ -68,14 +74,14 @@ pub simd fn SpotFactors.set(edit self, plan: Plan, tissues: TissueFactors, magne
   require @shape == plan.shape, tissues.shape == plan.shape
 
   for index, gap in plan.gaps {
-    set_turn(edit @gaps[index], gap, magnets.frequency_hz, tissues.gaps[index].decay)
+    set_turn(edit @gaps[index], gap, magnets, tissues.gaps[index].decay)
   }
 
   for index, delay in plan.delays {
     var size = [0.0; lanes]
     decay = tissues.delays[index]
     for k in 0..lanes { size[k] = decay[k] * magnets.weight[k] }
-    set_turn(edit @delays[index], delay, magnets.frequency_hz, size)
+    set_turn(edit @delays[index], delay, magnets, size)
   }
 
   if @pulse_scale == magnets.pulse_scale { return }
@@ -88,13 +94,18 @@ pub simd fn SpotFactors.set(edit self, plan: Plan, tissues: TissueFactors, magne
   }
 }
 
-inline fn set_turn(edit turn: Turn, gap: Gap, frequency_hz: Row, size: Row) {
+inline fn set_turn(edit turn: Turn, gap: Gap, magnets: Magnets, size: Row) {
   // A spoiled gap's turn stays at 0, as it was made.
   if gap.is_spoiled { return }
 
+  var few = [gap.turns; lanes]
+  if gap.gradient != 0.0 {
+    for k in 0..lanes { few[k] += turn_at(magnets.place[k], gap.gradient) }
+  }
+
   seconds = gap.seconds()
   for k in 0..lanes {
-    (sin, cos) = sin_cos(add_turns(frequency_hz[k] * seconds, gap.turns))
+    (sin, cos) = sin_cos(add_turns(magnets.frequency_hz[k] * seconds, few[k]))
     (turn.sin[k], turn.cos[k]) = (size[k] * sin, size[k] * cos)
   }
 }

@@ -3,11 +3,11 @@
 // can be added up lane by lane.
 
 import ./factors { Magnets, Rates }
-import ./field { Spot }
 import ./pen { Pen }
 import ./rows { Row, Sample, flush, lanes, zeros }
 import ./signal { Signal }
 import ./tissue { Tissue }
+import ./voxel { Located }
 
 // The number of tissues that a row has room for.
 pub type Width = Int where it is 1 | 2 | 4 | 8 | 16 | 32
@@ -51,14 +51,16 @@ pub fn Group.new(tissues: [Tissue], width: Width) -> Group {
 
 pub fn Group.spots_per_row(self) -> Size { lanes / @width }
 
-pub fn Group.magnets(self, spots: [Spot]) -> Magnets {
+pub fn Group.magnets<Where: Located>(self, spots: [Where]) -> Magnets {
   require 0 < spots.size <= @spots_per_row()
 
   var magnets = Magnets {}
   shift = @width.trailing_zeros()
   for k in 0..lanes {
     index = k >> shift
-    spot = spots[min(index, spots.size - 1)]
+    located = spots[min(index, spots.size - 1)]
+    spot = located.spot()
+    magnets.place[k] = located.place()
     magnets.frequency_hz[k] = @shift_hz[k] + spot.offset_hz
     magnets.pulse_scale[k] = spot.pulse_scale
     magnets.weight[k] = if index < spots.size { spot.weight } else { 0.0 }

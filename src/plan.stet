@@ -18,8 +18,9 @@ type Time = Int where -(1 << 61) <= it <= 1 << 61
 
 fn ticks(time: Duration) -> Time { 2 * time.micros() }
 
-// A time with no pulse in it. The axes move on by `turns`, and a spoiler may play.
-pub data Gap { ticks: Int = 0, turns: F64 = 0.0, is_spoiled: Bool = false }
+// A time with no pulse in it. The axes move on by `turns`, and a spoiler may play. `gradient` is
+// the sum of the turns of the gradients in it, which is a whole number.
+pub data Gap { ticks: Int = 0, turns: F64 = 0.0, gradient: F64 = 0.0, is_spoiled: Bool = false }
 
 pub fn Gap.seconds(self) -> F64 { F64(@ticks) / ticks_per_second }
 
@@ -27,6 +28,7 @@ fn Gap.then(self, next: Gap) -> Gap {
   Gap {
     ticks: @ticks + next.ticks,
     turns: @turns + next.turns,
+    gradient: @gradient + next.gradient,
     is_spoiled: @is_spoiled or next.is_spoiled,
   }
 }
@@ -188,7 +190,7 @@ pub fn Plan.readouts_in(self, part: Part) -> Int {
   }
 }
 
-type GapTable { items: List<Gap> = [], indexes: Map<(Int, u64, Bool), Size> = Map() }
+type GapTable { items: List<Gap> = [], indexes: Map<(Int, u64, u64, Bool), Size> = Map() }
   claim every _, index in @indexes { index < @items.size }
 
 fn GapTable.index_of(edit self, gap: Gap) -> Size {
@@ -196,7 +198,8 @@ fn GapTable.index_of(edit self, gap: Gap) -> Size {
 
   // A spoiler leaves nothing to turn.
   turns = if gap.is_spoiled { 0.0 } else { gap.turns - gap.turns.floor() }
-  index = @indexes.get_or_insert((gap.ticks, turns.bits(), gap.is_spoiled), @items.size)
+  key = (gap.ticks, turns.bits(), gap.gradient.bits(), gap.is_spoiled)
+  index = @indexes.get_or_insert(key, @items.size)
   if index == @items.size { @items.push(Gap { ..gap, turns }) }
   index
 }
@@ -208,12 +211,13 @@ type Body {
   // Where the last step left the magnets and the axes, in ticks and in whole turns.
   now: Time = 0,
   phase: F64 = 0.0,
-  // Whether a spoiler has played since then.
+  // The gradients' turns since then, and whether a spoiler has played.
+  gradient: F64 = 0.0,
   is_spoiled: Bool = false,
 }
 
 fn Body.gap_to(self, time: Time, phase: F64) -> Gap {
-  Gap { ticks: time - @now, turns: phase - @phase, is_spoiled: @is_spoiled }
+  Gap { ticks: time - @now, turns: phase - @phase, gradient: @gradient, is_spoiled: @is_spoiled }
 }
 
 fn Body.step_to(edit self, edit gaps: GapTable, time: Time, phase: F64 = 0.0, flip: Size? = none) {
@@ -226,7 +230,7 @@ fn Body.step_to(edit self, edit gaps: GapTable, time: Time, phase: F64 = 0.0, fl
     and step.delay is none
 
   @run.steps.push(Step { gap: gaps.index_of(@gap_to(time, phase)), flip })
-  (@now, @phase, @is_spoiled) = (time, phase, false)
+  (@now, @phase, @gradient, @is_spoiled) = (time, phase, 0.0, false)
 }
 
 fn Body.end_run(edit self) {
@@ -277,9 +281,14 @@ fn Planner.lay_out(edit self, sequence: Sequence, starts: Int) -> Body {
     middle = (ticks(event.start) + ticks(event.end)) / 2
     match event.action {
       :pulse(pulse) => @add_pulse(edit body, middle, pulse)
-      :readout => @add_readout(edit body, middle)
+      :readout => {
+        body.gradient += F64(event.turns / 2)
+        @add_readout(edit body, middle)
+        body.gradient += F64(event.turns / 2)
+      }
+      :gradient => body.gradient += F64(event.turns)
       :spoiler => body.is_spoiled = true
-      :wait | :gradient => {}
+      :wait => {}
       :repeat(repeat) => {
         if body.now < ticks(event.start) { body.step_to(edit @gaps, ticks(event.start)) }
         body.end_run()

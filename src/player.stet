@@ -5,7 +5,6 @@ part proofs/player
 
 import ./effect { steady_state }
 import ./factors { TissueFactors }
-import ./field { Spot }
 import ./kernel { Train }
 import ./layout { Group }
 import ./numbers { Count }
@@ -15,6 +14,7 @@ import ./response { Response }
 import ./rows { Sample, State }
 import ./signal { Signal }
 import ./steady { Watch, lanes_away }
+import ./voxel { Located }
 
 // The most that any value may change by because magnets which were very near their steady state
 // were taken to be at it, as a share of its tissue's density.
@@ -48,10 +48,10 @@ type Player {
 //
 // With no tolerance, steady states are neither noted nor used, and the list is empty. Each value
 // then depends only on the events before it, to the last bit, which a search needs to see ties.
-internal fn play(
+internal fn play<Where: Located>(
   plan: Plan,
   group: Group,
-  spots: [Spot],
+  spots: [Where],
   steady_tolerance: F64?,
   edit curves: [Signal],
 ) -> List<Watch> {
@@ -96,7 +96,7 @@ fn rows_per_block(plan: Plan) -> Size {
 const fixed_rows_per_block = 4
 
 // Fills the block with magnets at rest at these spots.
-fn Player.load(edit self, spots: [Spot]) {
+fn Player.load<Where: Located>(edit self, spots: [Where]) {
   claim every track in @block { track.response.repetitions.size >= @watches.size }
 
   per_row = @group.spots_per_row()

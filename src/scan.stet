@@ -10,6 +10,7 @@ import ./sequence { Sequence }
 import ./signal { Signal, add_signals }
 import ./steady { Watch }
 import ./tissue { Tissue }
+import ./voxel { Grid, Located }
 
 // The result of a simulation. Tissues are named by their indexes in the list that was simulated.
 pub type Scan {
@@ -60,12 +61,17 @@ pub fn simulate(
   var signals = blank_curves(tissues.size, sequence.readout_count)
   readout_count = Size(sequence.readout_count)
   var settling = List<Int?>(), repeat_count: Size = 0
-  if dictionary.script_for(sequence, tissues) is some(script) {
+  if sequence.twist == 0 and dictionary.script_for(sequence, tissues) is some(script) {
     dictionary.play(script, sequence.length, tissues, field.spots, edit signals)
   } else {
     plan = Plan(sequence)
     repeat_count = plan.loops.size
-    settling = play_groups(plan, tissues, field.spots, steady_tolerance, edit signals)
+    if sequence.twist == 0 {
+      settling = play_groups(plan, tissues, field.spots, steady_tolerance, edit signals)
+    } else {
+      play_voxels(plan, tissues, field.spots, Grid(F64(sequence.twist)), edit signals)
+      settling = List.filled(tissues.size * repeat_count, none)
+    }
   }
 
   Scan { tissue_count: tissues.size, readout_count, repeat_count, signals, settling }
@@ -78,11 +84,22 @@ fn blank_curves(tissue_count: Size, readout_count: Int) -> List<Signal> {
   List.filled(tissue_count * Size(readout_count), Signal {})
 }
 
-// Fills in the tissues' curves, and returns a Scan's `settling`.
-fn play_groups(
+// Fills in the tissues' curves, with a grid of magnets at each spot.
+fn play_voxels(plan: Plan, tissues: [Tissue], spots: [Spot], grid: Grid, edit signals: [Signal]) {
+  proved require signals.size == tissues.size * plan.readouts and spots.size > 0
+  claim never panics except ["deep recursion"]
+
+  // A voxel's note doesn't follow from its magnets' own. With this tolerance, those take no work.
+  for index in 0..grid.batch_count(spots) {
+    _ = play_groups(plan, tissues, grid.batch(spots, index), F64.infinity(), edit signals)
+  }
+}
+
+// Adds to the tissues' curves, and returns a Scan's `settling`.
+fn play_groups<Where: Located>(
   plan: Plan,
   tissues: [Tissue],
-  spots: [Spot],
+  spots: [Where],
   steady_tolerance: Tolerance,
   edit signals: [Signal],
 ) -> List<Int?> {
@@ -128,7 +145,12 @@ const min_rows_per_share = 16
 const max_spare_signals = 1 << 20
 
 // Divides a group's spots among several jobs, if there are too few groups to fill the cores.
-fn share_out(spots: [Spot], group: Group, group_count: Size, signal_count: Size) -> List<[Spot]> {
+fn share_out<Where: Located>(
+  spots: [Where],
+  group: Group,
+  group_count: Size,
+  signal_count: Size,
+) -> List<[Where]> {
   require group_count > 0
   claim if spots.size > 0 { result.size > 0 }
 
@@ -141,10 +163,10 @@ fn share_out(spots: [Spot], group: Group, group_count: Size, signal_count: Size)
 }
 
 // Plays the two halves of the list side by side, and then adds the second's results to the first's.
-fn play_shares(
+fn play_shares<Where: Located>(
   plan: Plan,
   group: Group,
-  shares: [[Spot]],
+  shares: [[Where]],
   steady_tolerance: Tolerance,
   edit curves: [Signal],
 ) -> List<Watch> {

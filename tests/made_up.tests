@@ -100,3 +100,55 @@ pub fn growing_tissue(edit rng: Rng, count: Int, shift_hz: F64 = 0.0) -> Tissue 
 pub fn growing_flip(edit rng: Rng, count: Int) -> F64 {
   ((1.0 + rng.float()) / F64(count).sqrt()).to_degrees()
 }
+
+// Makes gradients of the waits and most of the spoilers, and gives some readouts turns. Each has up
+// to 3 times `unit`, until there's no more of `twist` to spend.
+pub fn with_turns(edit rng: Rng, plain: Sequence, twist: Int, unit: Int = 1) -> Sequence {
+  var made = List<Event>(), left = twist
+  for event in plain.events {
+    (at, lasting, turns) = (event.start, event.end - event.start, unit * (rng.below(7) - 3))
+    changed = match event.action {
+      :repeat(repeat) => {
+        body = with_turns(edit rng, repeat.body, left / repeat.count, unit)
+        Event.repeat(at, repeat.count, repeat.period, body.events)
+      }
+      :wait | :spoiler if rng.below(4) > 0 => Event.gradient(at, lasting, turns)
+      :readout if rng.below(2) > 0 => Event.readout(at, lasting, 2 * (turns / unit / 2) * unit)
+      else => event
+    }
+
+    cost = Sequence([changed]).twist
+    made.push(if cost <= left { changed } else { event })
+    if cost <= left { left -= cost }
+  }
+
+  Sequence(made)
+}
+
+// Pulses, gradients and readouts, one after another, so that many paths lead to an echo.
+pub fn echoing_sequence(edit rng: Rng, depth: Int, twist: Int, unit: Int = 1) -> Sequence {
+  with_turns(edit rng, busy_sequence(edit rng, depth), twist, unit)
+}
+
+fn busy_sequence(edit rng: Rng, depth: Int) -> Sequence {
+  var made = List<Event>(), now = 0s
+  for _ in 0..3 + rng.below(6) {
+    at = now + rng.below(2) * moment(edit rng)
+    event = match rng.below(10) {
+      0..=1 if depth > 0 => {
+        body = busy_sequence(edit rng, depth - 1)
+        period = body.length + rng.below(2) * moment(edit rng)
+        Event.repeat(at, 1 + rng.below(if depth > 1 { 4 } else { 12 }), period, body.events)
+      }
+      2..=4 => Event.pulse(at, moment(edit rng), angle(edit rng), angle(edit rng))
+      5..=6 => Event.readout(at, moment(edit rng))
+      7 if rng.below(4) == 0 => Event.spoiler(at, moment(edit rng))
+      else => Event.wait(at, moment(edit rng))
+    }
+
+    now = event.end
+    made.push(event)
+  }
+
+  Sequence(made)
+}

@@ -7,6 +7,8 @@ import mri { Event, Pulse, Repeat, Sequence, Signal, Spot, Tissue }
 pub data Magnet {
   tissue: Tissue,
   spot: Spot,
+  // The fraction of the way across the voxel.
+  place: F64 = 0.0,
   x: F64 = 0.0,
   y: F64 = 0.0,
   z: F64 = 1.0,
@@ -20,6 +22,14 @@ fn Magnet.relax(edit self, seconds: F64) {
   (sin, cos) = (angle.sin(), angle.cos())
   (@x, @y) = (e2 * (@x * cos - @y * sin), e2 * (@x * sin + @y * cos))
   @z = 1.0 + (@z - 1.0) * e1
+}
+
+// Plays half of an event's turns.
+fn Magnet.wind(edit self, event: Event) {
+  if event.turns == 0 { return }
+
+  angle = tau * @place * F64(event.turns) / 2.0
+  (@x, @y) = (@x * angle.cos() - @y * angle.sin(), @x * angle.sin() + @y * angle.cos())
 }
 
 // Rodrigues' formula, for a clockwise turn about the axis (u, v, 0).
@@ -43,6 +53,7 @@ fn Magnet.play_event(edit self, event: Event) {
 
   half = (event.end - event.start).float_seconds() / 2.0
   @relax(half)
+  @wind(event)
   match event.action {
     :pulse(pulse) => @rotate(pulse)
     :spoiler => (@x, @y) = (0.0, 0.0)
@@ -50,6 +61,7 @@ fn Magnet.play_event(edit self, event: Event) {
     :wait | :gradient | :repeat(_) => {}
   }
 
+  @wind(event)
   @relax(half)
 }
 
@@ -157,16 +169,24 @@ fn Magnet.watch(
   now
 }
 
+fn voxel(tissue: Tissue, spot: Spot, count: Int) -> List<Magnet> {
+  List.filled_by(count, at => Magnet { tissue, spot, place: (F64(at) + 0.5) / F64(count) })
+}
+
+// It takes more magnets than the sequence has turns, so no false echo can line them up.
 pub fn curve(sequence: Sequence, tissue: Tissue, spots: [Spot]) -> List<Signal> {
   var signals = List<Signal>()
-  total_weight = spots.sum(spot => spot.weight)
+  count = sequence.twist + 1
+  total_weight = spots.sum(spot => spot.weight) * F64(count)
   for spot in spots {
-    var magnet = Magnet { tissue, spot }
-    _ = magnet.play(sequence)
-    signals.grow_to(magnet.heard.size, Signal {})
-    for at, heard in magnet.heard {
-      signals[at].x += heard.x * tissue.density * spot.weight / total_weight
-      signals[at].y += heard.y * tissue.density * spot.weight / total_weight
+    for resting in voxel(tissue, spot, count) {
+      var magnet = copy resting
+      _ = magnet.play(sequence)
+      signals.grow_to(magnet.heard.size, Signal {})
+      for at, heard in magnet.heard {
+        signals[at].x += heard.x * tissue.density * spot.weight / total_weight
+        signals[at].y += heard.y * tissue.density * spot.weight / total_weight
+      }
     }
   }
 
