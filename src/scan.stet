@@ -11,6 +11,7 @@ import ./signal { Signal, add_signals }
 import ./steady { Watch }
 import ./tissue { Tissue }
 import ./voxel { Grid, Located }
+import ./winding { grid_up_to }
 
 // The result of a simulation. Tissues are named by their indexes in the list that was simulated.
 pub type Scan {
@@ -69,7 +70,8 @@ pub fn simulate(
     if sequence.twist == 0 {
       settling = play_groups(plan, tissues, field.spots, steady_tolerance, edit signals)
     } else {
-      play_voxels(plan, tissues, field.spots, Grid(F64(sequence.twist)), edit signals)
+      grid = grid_up_to(max(readout_count - 1, 0), sequence, tissues)
+      play_voxels(plan, tissues, field.spots, grid, edit signals)
       settling = List.filled(tissues.size * repeat_count, none)
     }
   }

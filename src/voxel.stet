@@ -6,6 +6,7 @@
 // its order is a multiple of n. So any n above the highest order gives the whole voxel's mean.
 
 import ./field { Spot }
+import ./sequence { Twist }
 
 // Where a magnet is.
 pub trait Located {
@@ -40,11 +41,17 @@ pub const max_grid_size = 1 << 24
 // Evenly spaced places. Their number is a power of two, so that none of them is rounded.
 pub type Grid { pub readonly size: Int, spacing: F64 } where 1 <= size <= max_grid_size
 
-// The smallest grid that cancels every wave up to this order, or else the largest.
-pub fn Grid.new(order: F64) -> Grid {
+// The smallest grid that cancels every wave up to this order, or else the largest. All turns have
+// to be multiples of `unit`.
+pub fn Grid.new(order: F64, unit: Twist = 1) -> Grid {
   var size = 1
-  while size < max_grid_size and F64(size) <= order { size = min(2 * size, max_grid_size) }
-  Grid { size, spacing: 1.0 / F64(size) }
+  while size < max_grid_size and F64(size * max(unit, 1)) <= order {
+    size = min(2 * size, max_grid_size)
+  }
+
+  // The pattern recurs `unit` times across the voxel, so the magnets only have to cover it once.
+  // Covering it an odd number of times is as good, and keeps their spacing a power of two.
+  Grid { size, spacing: 1.0 / F64(size * max(unit, 1).gcd(max_grid_size)) }
 }
 
 // A grid may have millions of places, so its magnets are listed a batch at a time.

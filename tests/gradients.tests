@@ -2,6 +2,7 @@
 
 import mri { Event, Field, Sequence, Spot, Tissue }
 import random
+import /src/winding { grid_up_to }
 import ./made_up
 import ./plain
 
@@ -109,4 +110,61 @@ test "gradients of no turns give just what waits do" {
 
   expect scans[0].curve(1) == scans[1].curve(1)
   expect scans[0].steady_after(1) == scans[1].steady_after(1)
+}
+
+test "so do long ones, which take fewer magnets than they have turns" (seed: u64) {
+  var rng = random.new(seed)
+  body = made_up.echoing_sequence(edit rng, 0, 3)
+  events = body.events + [Event.readout(body.length, 1us)]
+  period = body.length + 1us
+
+  // Either time may be the longer, and by far.
+  tissues = List.filled_by(1 + rng.below(2), _ => {
+    Tissue(
+      period * 4 / (1 + rng.below(1 << rng.below(8))),
+      period / (1 + rng.below(1 << rng.below(6))),
+    )
+  })
+
+  sequence = Sequence([Event.repeat(0s, 20 + rng.below(50), period, events)])
+  scan = mri.simulate(sequence, tissues)
+  for index, tissue in tissues {
+    expected = plain.curve(sequence, tissue, [Spot {}])
+    plain.expect_match(scan.curve(index), expected, 1.0, plain.reuse_error)
+  }
+}
+
+test "a wound magnet isn't heard as it fades, whichever tissue is the slowest" {
+  listen = Event.repeat(2ms, 3000, 1ms, [Event.gradient(0s, 500us, 1), Event.readout(500us, 500us)])
+  var tissues = List.filled(3, Tissue(1us, 1us))
+  tissues[each(0..3)] = Tissue(each(1us, 1h), each(1ms, 1500us, 7ms, 25ms, 26ms))
+  scan = mri.simulate(Sequence([Event.pulse(0s, 2ms, 90.0), listen]), tissues)
+  for index in 0..3 {
+    expect scan.curve(index).all(signal => signal.magnitude() < 1.0e-10)
+  }
+}
+
+test "a pattern that's kept in z for many T2s gives its echo, and no false one" {
+  (first, wait) = (each(5, 64, 1000), 3s)
+  echo = each(true, false)
+  events = [
+    Event.pulse(0s, 2us, 90.0),
+    Event.gradient(2us, 2us, first),
+    Event.pulse(4us, 2us, 90.0),
+    Event.pulse(wait, 2us, 90.0),
+    Event.gradient(wait + 2us, 2us, if echo { first } else { first + 1 }),
+    Event.readout(wait + 4us, 2us),
+  ]
+  size = 0.5 * (-8.0e-6 / 0.001 - (3.0 - 4.0e-6) / 4.0).exp()
+  expect_magnitudes(events, Tissue(4s, 1ms), Field.ideal(), [if echo { size } else { 0.0 }])
+}
+
+test "grids only get finer, and never need more than twice as many magnets as turns" (seed: u64) {
+  var rng = random.new(seed)
+  unit = [1, 2, 12][rng.below(3)]
+  sequence = made_up.echoing_sequence(edit rng, 2, 5000, unit)
+  tissues = [made_up.brisk_tissue(edit rng)]
+  grids = List.filled_by(sequence.readout_count, at => grid_up_to(at, sequence, tissues))
+  expect grids.map(grid => grid.size).is_sorted()
+  expect grids.all(grid => grid.size <= max(2 * sequence.twist, 1))
 }
