@@ -113,12 +113,48 @@ fn search_rise() -> Text {
   "{best.timings} give {best.contrast.to_fixed(10)}, of {best.tally.compared}"
 }
 
-type Job = dictionary | echoes | search_ideal | search_spots | search_ties | search_rise
+const fluid = Tissue(t1: 4s, t2: 2s)
+
+fn last_values(scan: Scan, tissues: [Int]) -> Text {
+  tissues.map(at => scan.curve(at)[scan.readout_count - 1].magnitude().to_fixed(10)).join(" ")
+}
+
+// A gradient follows each of 1,000 rising flips. Three of the tissues are played alone too.
+fn gradient_dictionary() -> Text {
+  var events = List<Event>()
+  for n in 0..1000 {
+    events += spoiled_by_gradient(n * 10ms, 10.0 + F64(n) / 20.0)
+  }
+
+  sequence = Sequence(events)
+  var tissues = List.filled_by(5000, index => {
+    Tissue(300ms + 3s * (index / 100) / 49, 20ms + 300ms * (index % 100) / 99)
+  })
+
+  (tissues[0], tissues[2500], tissues[4999]) = (white_matter, gray_matter, fluid)
+  named = [0, 2500, 4999]
+  alone = named.map(at => last_values(mri.simulate(sequence, [tissues[at]]), [0])).join(" ")
+  "{last_values(mri.simulate(sequence, tissues), named)}, and alone {alone}"
+}
+
+fn spoiled_by_gradient(at: Duration, flip: F64) -> List<Event> {
+  [Event.pulse(at, 2ms, flip), Event.readout(at + 2ms, 2ms), Event.gradient(at + 4ms, 2ms, 1)]
+}
+
+type Job =
+  | dictionary
+  | echoes
+  | gradient_dictionary
+  | search_ideal
+  | search_spots
+  | search_ties
+  | search_rise
 
 fn Job.run(self) -> Text {
   match self {
     :dictionary => dictionary()
     :echoes => echoes()
+    :gradient_dictionary => gradient_dictionary()
     :search_ideal => search(Field.ideal())
     :search_spots => search(grid(15, 3))
     :search_ties => search_ties()

@@ -1,7 +1,7 @@
 // Plays a sequence whose steps mostly differ to many tissues, as for a fingerprinting dictionary.
 // The player would spend its time on sines and exponentials that it used once. Here a row has 32
 // tissues at one spot, so a spot's sines serve every tissue, and a tissue's exponentials every
-// spot.
+// spot. With gradients, each of a voxel's magnets is played as a spot of its own.
 
 part proofs/dictionary
 
@@ -17,6 +17,7 @@ import ./sequence { Sequence }
 import ./shears { Pair, Shear, Stretch, are_folded, max_stretch, samples_along }
 import ./signal { Signal }
 import ./tissue { Tissue, max_growth }
+import ./voxel { Grid }
 
 // Fewer don't repay the work on each spot, or keep the cores busy.
 const min_tissues = 4 * lanes
@@ -69,6 +70,7 @@ internal fn play(
   length: Duration,
   tissues: [Tissue],
   spots: [Spot],
+  grid: Grid,
   edit curves: [Signal],
 ) {
   proved require curves.size == tissues.size * script.plan.readouts and share_a_shift(tissues)
@@ -86,17 +88,21 @@ internal fn play(
   spots_at_once = (wanted_shears / steps.size).clamp(min_spots_at_once, max_spots_at_once)
   for sites in pair_up(plan, length, growth, shifted).chunks(spots_at_once) {
     some_spots = sites.map(site => site.spot)
-    stretches = parallel.filled_by(steps.size.ceil_div(max_stretch), index => {
-      some_steps = steps.chunk_up_to(index, max_stretch)
-      shears.stretches(plan, some_steps, some_spots, 1.0 / shortest_t2.float_seconds())
-    })
+    for batch in 0..grid.batch_count(some_spots, spots_at_once) {
+      points = grid.batch(some_spots, batch, spots_at_once)
+      point_sites = List.filled_by(points.size, at => sites[at % sites.size])
+      stretches = parallel.filled_by(steps.size.ceil_div(max_stretch), index => {
+        some_steps = steps.chunk_up_to(index, max_stretch)
+        shears.stretches(plan, some_steps, points, 1.0 / shortest_t2.float_seconds())
+      })
 
-    proof chunks_add_up(stretches, steps, stretches.size)
-    curves.parallel_chunks(per_job * readout_count, (start, edit job_curves) => {
-      job_tissues = tissues[start / readout_count..].first_items(per_job)
-      proof job_has_whole_curves(start, per_job, readout_count, tissues.size)
-      play_job(plan, stretches, job_tissues, sites, edit job_curves)
-    })
+      proof chunks_add_up(stretches, steps, stretches.size)
+      curves.parallel_chunks(per_job * readout_count, (start, edit job_curves) => {
+        job_tissues = tissues[start / readout_count..].first_items(per_job)
+        proof job_has_whole_curves(start, per_job, readout_count, tissues.size)
+        play_job(plan, stretches, job_tissues, point_sites, edit job_curves)
+      })
+    }
   }
 }
 

@@ -1,5 +1,6 @@
 // If every pulse is along the x axis, two magnets that turn equally fast in opposite directions are
 // mirror images: they have the same y and z, and opposite x. So one lane can stand for both.
+// That goes for whole voxels too, since a magnet's image is as far across from the other side.
 
 import math { tau }
 import ./field { Spot }

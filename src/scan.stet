@@ -62,21 +62,26 @@ pub fn simulate(
   var signals = blank_curves(tissues.size, sequence.readout_count)
   readout_count = Size(sequence.readout_count)
   var settling = List<Int?>(), repeat_count: Size = 0
-  if sequence.twist == 0 and dictionary.script_for(sequence, tissues) is some(script) {
-    dictionary.play(script, sequence.length, tissues, field.spots, edit signals)
+  grid = grid_for_curves(sequence, tissues)
+  if dictionary.script_for(sequence, tissues) is some(script) {
+    dictionary.play(script, sequence.length, tissues, field.spots, grid, edit signals)
   } else {
     plan = Plan(sequence)
     repeat_count = plan.loops.size
     if sequence.twist == 0 {
       settling = play_groups(plan, tissues, field.spots, steady_tolerance, edit signals)
     } else {
-      grid = grid_up_to(max(readout_count - 1, 0), sequence, tissues)
       play_voxels(plan, tissues, field.spots, grid, edit signals)
       settling = List.filled(tissues.size * repeat_count, none)
     }
   }
 
   Scan { tissue_count: tissues.size, readout_count, repeat_count, signals, settling }
+}
+
+fn grid_for_curves(sequence: Sequence, tissues: [Tissue]) -> Grid {
+  if sequence.twist == 0 or sequence.readout_count == 0 { return Grid(0.0) }
+  grid_up_to(sequence.readout_count - 1, sequence, tissues)
 }
 
 // It panics if there are more values than memory could hold.

@@ -5,10 +5,10 @@
 // tissue, so they're multiplied up here, as the scales of x and y. (This is the fast Givens
 // rotation.)
 
-import ./field { Spot }
 import ./plan { Gap, Plan, Shape, Step, samples_in }
 import ./rows { Lane, Row, lanes, ones, zeros }
 import ./turns { Turn, add_turns, sin_cos }
+import ./voxel { Point, turn_at }
 
 // One step at one spot.
 pub data Shear {
@@ -58,7 +58,7 @@ const least_scale = 1.0e-100
 const least_cos = 1.0e-17
 
 // Covers the steps with as few stretches as it can. `decay_rate` is the fastest tissue's 1/T2.
-internal fn stretches(plan: Plan, steps: [Step], spots: [Spot], decay_rate: F64) -> List<Stretch> {
+internal fn stretches(plan: Plan, steps: [Step], spots: [Point], decay_rate: F64) -> List<Stretch> {
   require 0 < steps.size <= max_stretch, plan.shape.has_all(steps)
   proved require are_folded(steps)
   claim every it in result { it.is_for(plan.shape, spots.size) }
@@ -86,9 +86,9 @@ internal fn stretches(plan: Plan, steps: [Step], spots: [Spot], decay_rate: F64)
   made
 }
 
-// A step turns a magnet by `rate` times its frequency or its pulse scale, and then by `fixed`.
-// These rows have a step in each lane.
-data Angle { rate: Row = zeros, fixed: Row = zeros }
+// A step turns a magnet by `rate` times its frequency or its pulse scale, by `gradient` times its
+// place, and then by `fixed`. These rows have a step in each lane.
+data Angle { rate: Row = zeros, gradient: Row = zeros, fixed: Row = zeros }
 
 data Angles { gap: Angle = Angle {}, flip: Angle = Angle {}, delay: Angle = Angle {} }
 
@@ -105,12 +105,15 @@ fn Angles.new(plan: Plan, steps: [Step]) -> Angles {
   angles
 }
 
-fn Angle.set(edit self, at: Lane, gap: Gap) { (@rate[at], @fixed[at]) = (gap.seconds(), gap.turns) }
+fn Angle.set(edit self, at: Lane, gap: Gap) {
+  (@rate[at], @gradient[at], @fixed[at]) = (gap.seconds(), gap.gradient, gap.turns)
+}
 
-inline fn Angle.turn(self, by: F64) -> Turn {
+inline fn Angle.turn(self, by: F64, place: F64 = 0.0) -> Turn {
   var turn = Turn {}
   for k in 0..lanes {
-    (turn.sin[k], turn.cos[k]) = sin_cos(add_turns(@rate[k] * by, @fixed[k]))
+    few = @fixed[k] + turn_at(place, @gradient[k])
+    (turn.sin[k], turn.cos[k]) = sin_cos(add_turns(@rate[k] * by, few))
   }
 
   turn
@@ -119,14 +122,15 @@ inline fn Angle.turn(self, by: F64) -> Turn {
 // The turns that one spot's magnets take.
 data Course { gap: Turn, flip: Turn, delay: Turn, weight: F64 }
 
-simd fn Course.new(angles: Angles, spot: Spot) -> Course {
-  var gap = angles.gap.turn(spot.offset_hz), flip = angles.flip.turn(spot.pulse_scale)
+simd fn Course.new(angles: Angles, point: Point) -> Course {
+  (spot, place) = (point.spot(), point.place())
+  var gap = angles.gap.turn(spot.offset_hz, place), flip = angles.flip.turn(spot.pulse_scale)
   for k in 0..lanes {
     gap.cos[k] = if gap.cos[k].abs() < least_cos { least_cos } else { gap.cos[k] }
     flip.cos[k] = if flip.cos[k].abs() < least_cos { least_cos } else { flip.cos[k] }
   }
 
-  Course { gap, flip, delay: angles.delay.turn(spot.offset_hz), weight: spot.weight }
+  Course { gap, flip, delay: angles.delay.turn(spot.offset_hz, place), weight: spot.weight }
 }
 
 // For each step, the least that it multiplies any spot's scale by.

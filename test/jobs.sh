@@ -19,3 +19,7 @@ check search_spots "[340ms, 6ms, 9.35s] give 0.1254272990, $tally"
 # These answers are from the formula for saturation recovery.
 check search_ties "[600ms, 0s] give 0.0399631518, of 1000000"
 check search_rise "[1ms, 20.722s] give 0.9980019977, of 960128"
+
+# These answers are the owner's.
+last="0.0713619435 0.0667327046 0.2591874527"
+check gradient_dictionary "$last, and alone $last"

@@ -171,3 +171,30 @@ test "the most extreme inputs still give finite signals" {
   scan = mri.simulate(fingerprint(edit rng, 40), List.filled(128, tissue), field)
   expect scan.curve(127).all(signal => signal.magnitude() <= 1.0e100)
 }
+
+test "random sequences with gradients match the plain simulation" (seed: u64) {
+  var rng = random.new(seed)
+  shift_hz = F64(rng.below(2)) * made_up.tissue(edit rng).shift_hz
+  kinds = List.filled_by(3, _ => {
+    tissue = made_up.brisk_tissue(edit rng)
+    Tissue(tissue.t1, tissue.t2, tissue.density, shift_hz)
+  })
+
+  spots = List.filled_by(1 + rng.below(3), _ => made_up.spot(edit rng))
+  unit = 1 + rng.below(4)
+  expect_plain_dictionary(made_up.echoing_sequence(edit rng, 0, 60, unit), kinds, spots)
+}
+
+test "voxels match whether or not they're paired, and however they fall into batches" {
+  var rng = random.new(1)
+  (spot_count, twist) = each((1, 600), (7, 60), (600, 4))
+  events = fingerprint(edit rng, 6).events + [
+    Event.gradient(100ms, 1ms, twist / 2 - 1),
+    Event.pulse(101ms, 1ms, 70.0),
+    Event.gradient(102ms, 1ms, 1),
+    Event.pulse(103ms, 1ms, 50.0, each(180.0, 40.0)),
+    Event.gradient(105ms, 1ms, twist / 2 - 1),
+    Event.readout(106ms, 1ms, 2),
+  ]
+  expect_plain_dictionary(Sequence(events), brain, Field.spread(100.0, spot_count).spots)
+}
