@@ -82,6 +82,7 @@ pub type Part = run(Run) | repeat(Size)
 
 pub data Loop {
   count: Count,
+  period: Duration,
   // How many times the loops around this one start it.
   starts: Int,
   body: List<Part> = [],
@@ -347,7 +348,12 @@ fn Planner.add_loop(edit self, repeat: Repeat, starts: Int) -> Size {
   claim never panics except ["deep recursion", Gap.then]
 
   index = @loops.size
-  @loops.push(Loop { count: repeat.count, starts, readouts: repeat.body.readout_count })
+  @loops.push(Loop {
+    count: repeat.count,
+    period: repeat.period,
+    starts,
+    readouts: repeat.body.readout_count,
+  })
 
   var body = @lay_out(repeat.body, starts * repeat.count)
   if body.now < ticks(repeat.period) { body.step_to(edit @gaps, ticks(repeat.period)) }

@@ -11,6 +11,7 @@ import ./signal { Signal, add_signals }
 import ./steady { Watch }
 import ./tissue { Tissue }
 import ./voxel { Grid, Located }
+import ./voxel_notes
 import ./winding { grid_up_to }
 
 // The result of a simulation. Tissues are named by their indexes in the list that was simulated.
@@ -34,12 +35,13 @@ pub fn Scan.curve(self, tissue: Int) -> [Signal] {
   @signals.chunk(tissue, @readout_count)
 }
 
-// How far from its steady state a magnet may be and count as having reached it, as a share of its
-// size at rest.
+// How far from its steady state a spot may be and count as having reached it, as a share of a
+// magnet's size at rest.
 pub type Tolerance = F64 where it > 0.0
 
-// The number of repetitions after which all of a tissue's magnets are within tolerance of the
-// repeat's steady state. It's none if the repeat ends before they are.
+// The number of repetitions after which a tissue is within tolerance of the repeat's steady state
+// at every spot. It's none if the repeat ends first. A spot's distance is the root mean square of
+// its magnets' distances, across the voxel.
 //
 // Repeats are numbered in the order they're written, with an outer one before those inside it. An
 // inner one runs several times, and this is for its slowest run.
@@ -72,7 +74,7 @@ pub fn simulate(
       settling = play_groups(plan, tissues, field.spots, steady_tolerance, edit signals)
     } else {
       play_voxels(plan, tissues, field.spots, grid, edit signals)
-      settling = List.filled(tissues.size * repeat_count, none)
+      settling = voxel_notes.find(sequence, plan, tissues, field.spots, steady_tolerance)
     }
   }
 

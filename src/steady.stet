@@ -6,9 +6,9 @@
 import ./effect { Effect, apply }
 import ./layout { Width }
 import ./numbers { Count, max_count }
-import ./rows { Lane, State, lanes }
+import ./rows { Lane, Row, State, lanes }
 
-type Needed = Int where 0 <= it <= max_count + 1
+pub type Needed = Int where 0 <= it <= max_count + 1
 
 // Follows a group of tissues through one loop.
 pub type Watch {
@@ -72,18 +72,34 @@ fn Watch.raise(edit self, mask: u32, repetitions: Needed) {
 
 // Has a bit for each lane whose magnet isn't within `tolerance` of `steady`.
 pub simd fn lanes_away(state: State, steady: State, tolerance: F64) -> u32 {
+  squares = squared_distances(state, steady)
+  var near: u32 = 0
+  for k in 0..lanes {
+    near |= if is_near(squares[k], tolerance) { u32(1) << k } else { 0 }
+  }
+
+  ~near
+}
+
+// The sum of each lane's weight times its magnet's squared distance from `steady`.
+pub simd fn weighted_squares(state: State, steady: State, weight: Row) -> F64 {
+  squares = squared_distances(state, steady)
+  var total = 0.0
+  for k in 0..lanes { total += weight[k] * squares[k] }
+  total
+}
+
+inline fn squared_distances(state: State, steady: State) -> Row {
   var squares = [0.0; lanes]
   for k in 0..lanes {
     (x, y, z) = (state.x[k] - steady.x[k], state.y[k] - steady.y[k], state.z[k] - steady.z[k])
     squares[k] = x.mul_add(x, y.mul_add(y, z * z))
   }
 
-  // The kernel keeps fading magnets a little way off 0, which mustn't count as a distance.
-  limit = max(tolerance * tolerance, 1.0e-220)
-  var near: u32 = 0
-  for k in 0..lanes {
-    near |= if squares[k] <= limit { u32(1) << k } else { 0 }
-  }
+  squares
+}
 
-  ~near
+// The kernel keeps fading magnets a little way off 0, which mustn't count as a distance.
+pub inline fn is_near(squared_distance: F64, tolerance: F64) -> Bool {
+  squared_distance <= max(tolerance * tolerance, 1.0e-220)
 }

@@ -54,6 +54,9 @@ pub fn Grid.new(order: F64, unit: Twist = 1) -> Grid {
   Grid { size, spacing: 1.0 / F64(size * max(unit, 1).gcd(max_grid_size)) }
 }
 
+// Has one place in 16.
+pub fn Grid.thinned(self) -> Grid { Grid { size: @size.ceil_div(16), spacing: 16.0 * @spacing } }
+
 // A grid may have millions of places, so its magnets are listed a batch at a time.
 const batch_size = 1 << 16
 

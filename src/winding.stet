@@ -18,11 +18,33 @@ pub fn grid_up_to(readout: Count, sequence: Sequence, tissues: [Tissue]) -> Grid
   Grid(winding.highest_order(memory), winding.unit)
 }
 
+// Bounds on the orders of a whole sequence. Its grids are for mean squares, and squaring doubles an
+// order.
+pub type Orders { winding: Winding, highest: F64 }
+
+pub fn Orders.new(sequence: Sequence, memory: Memory) -> Orders {
+  claim never panics except ["deep recursion"]
+
+  winding = Winding(sequence, sequence.length, sequence.readout_count, memory)
+  Orders { winding, highest: winding.highest_order(memory) }
+}
+
+// For distances from any repeat's steady state, which is wound by endless repetitions.
+pub fn Orders.steady_grid(self) -> Grid {
+  Grid(2.0 * max(@highest, @winding.steady_order), @winding.unit)
+}
+
+// For distances between the magnets at two times, if a repeat went on for this many more
+// repetitions.
+pub fn Orders.extended_grid(self, repetitions: Count) -> Grid {
+  Grid(2.0 * (@highest + F64(repetitions) * @winding.turns_per_period), @winding.unit)
+}
+
 // Leaves 2e-16 of a magnet, which is less than its rounding.
 const time_constants = 36.0
 
 // The times in which some tissues forget, in seconds.
-type Memory {
+pub type Memory {
   // Any two magnets at one place come together by a factor of e in the longer of T1 and T2. So
   // nothing that came more than this long ago shows in a magnet now.
   seconds: F64 = 0.0,
@@ -33,7 +55,7 @@ type Memory {
   tipped_seconds: F64 = 0.0,
 }
 
-fn Memory.new(tissues: [Tissue]) -> Memory {
+pub fn Memory.new(tissues: [Tissue]) -> Memory {
   var t1 = 0s, t2 = 0s
   for tissue in tissues { (t1, t2) = (max(t1, tissue.t1), max(t2, tissue.t2)) }
   Memory {
@@ -43,7 +65,7 @@ fn Memory.new(tissues: [Tissue]) -> Memory {
 }
 
 // The most periods that the memory can overlap.
-fn Memory.periods(self, period: Duration) -> F64 { @seconds / period.float_seconds() + 2.0 }
+pub fn Memory.periods(self, period: Duration) -> F64 { @seconds / period.float_seconds() + 2.0 }
 
 // Pulses, readouts and the ends of repetitions cut a sequence into legs. A leg's turns are the size
 // of the sum of its gradients'.
@@ -54,6 +76,11 @@ type Winding {
   turns: F64 = 0.0,
   // In the steepest leg.
   turns_per_second: F64 = 0.0,
+  // In the repeat that has the most.
+  turns_per_period: F64 = 0.0,
+  // The highest order in any repeat's steady state.
+  steady_order: F64 = 0.0,
+  has_pulse: Bool = false,
 }
 
 // It starts at this many half microseconds.
@@ -69,7 +96,10 @@ fn Winding.new(sequence: Sequence, end: Duration, readout: Count, memory: Memory
     middle = event.start.micros() + event.end.micros()
     match event.action {
       :gradient => winding.add_turns(edit leg, event.turns)
-      :pulse(_) => winding.end_leg(edit leg, middle)
+      :pulse(_) => {
+        winding.end_leg(edit leg, middle)
+        winding.has_pulse = true
+      }
       :readout => {
         winding.add_turns(edit leg, event.turns / 2)
         winding.end_leg(edit leg, middle)
@@ -115,6 +145,14 @@ fn Winding.add_repeat(edit self, repeat: Repeat, readout: Count, memory: Memory)
   @unit = @unit.gcd(once.unit)
   @turns += once.turns * min(F64(count), memory.periods(repeat.period))
   @turns_per_second = max(@turns_per_second, once.turns_per_second)
+  @turns_per_period = max(@turns_per_period, once.turns)
+
+  // With no pulse, the steady state is rest.
+  if once.has_pulse {
+    endless = Winding { ..once, turns: once.turns * memory.periods(repeat.period) }
+    @steady_order = max(@steady_order, max(once.steady_order, endless.highest_order(memory)))
+    @has_pulse = true
+  }
 }
 
 fn Winding.highest_order(self, memory: Memory) -> F64 {

@@ -84,7 +84,7 @@ fn Magnet.play(edit self, sequence: Sequence) -> Duration {
 
 // Finds the steady state by repeating for 30 times as long as the slower relaxation takes.
 fn Magnet.settled(self, repeat: Repeat) -> Magnet {
-  var magnet = Magnet { tissue: @tissue, spot: @spot }
+  var magnet = Magnet { tissue: @tissue, spot: @spot, place: @place }
   for _ in 0..=30 * max(@tissue.t1, @tissue.t2) / repeat.period { magnet.play_period(repeat) }
   magnet
 }
@@ -227,4 +227,73 @@ pub fn energy(sequence: Sequence) -> F64 {
   }
 
   total
+}
+
+// As `steady_notes`, but a spot's distance is the root mean square of this many magnets'.
+pub fn voxel_notes(
+  sequence: Sequence,
+  tissue: Tissue,
+  spots: [Spot],
+  tolerance: F64,
+  count: Int,
+) -> List<Int?> {
+  repeats = repeats_in(sequence)
+  var needed = List.filled(repeats.size, 0)
+  for spot in spots {
+    var magnets = voxel(tissue, spot, count)
+    goals = repeats.map(repeat => magnets.map(magnet => magnet.settled(repeat)))
+    watch_voxel(edit magnets, sequence, sequence.length, goals, tolerance, edit needed)
+  }
+
+  List.filled_by(needed.size, at => if needed[at] <= repeats[at].count {
+    some(needed[at])
+  } else {
+    none
+  })
+}
+
+fn watch_voxel(
+  edit magnets: [Magnet],
+  sequence: Sequence,
+  end: Duration,
+  goals: [List<Magnet>],
+  tolerance: F64,
+  edit needed: [Int],
+) {
+  var now = 0s, at = 0
+  for event in sequence.events {
+    for edit magnet in magnets { magnet.relax((event.start - now).float_seconds()) }
+    now = event.end
+    :repeat(repeat) = event.action else {
+      for edit magnet in magnets { magnet.play_event(event) }
+      continue
+    }
+
+    for done in 0..=repeat.count {
+      if rms_distance(magnets, goals[at]) > tolerance { needed[at] = max(needed[at], done + 1) }
+      if done == repeat.count { break }
+      watch_voxel(
+        edit magnets,
+        repeat.body,
+        repeat.period,
+        goals[at + 1..],
+        tolerance,
+        edit needed[at + 1..],
+      )
+    }
+
+    at += 1 + repeats_in(repeat.body).size
+  }
+
+  for edit magnet in magnets { magnet.relax((end - now).float_seconds()) }
+}
+
+fn rms_distance(magnets: [Magnet], goals: [Magnet]) -> F64 {
+  var total = 0.0
+  for at, magnet in magnets {
+    goal = goals[at]
+    total += (magnet.x - goal.x).powi(2) + (magnet.y - goal.y).powi(2) + (magnet.z - goal.z).powi(2)
+  }
+
+  (total / F64(magnets.size)).sqrt()
 }

@@ -1,0 +1,302 @@
+// Counts the repetitions that loops take to reach their steady states, when spots are voxels.
+//
+// A voxel's distance is a mean over all of its magnets, which may be too many to keep. So a trial
+// names a number of repetitions for each loop, and takes one row of magnets after another straight
+// there. A repetition never takes a magnet further from its steady state, so a few trials find the
+// first number that's enough.
+
+import parallel
+import ./effect { Effect, apply, steady_state }
+import ./factors { TissueFactors }
+import ./field { Spot }
+import ./layout { Group }
+import ./numbers { Count }
+import ./plan { Part, Plan }
+import ./response { Response }
+import ./rows { Row, State, lanes, zeros }
+import ./sequence { Sequence }
+import ./steady { Needed, is_near, weighted_squares }
+import ./tissue { Tissue }
+import ./voxel { Grid, Point }
+import ./winding { Memory, Orders }
+
+// Enough to keep many cores busy. It's fixed, so that sums round alike on every machine.
+const wanted_jobs = 32
+
+// Fewer aren't worth a job of their own.
+const min_rows_per_job = 256
+
+// For each tissue in turn, the note on each of the plan's loops.
+pub fn find(
+  sequence: Sequence,
+  plan: Plan,
+  tissues: [Tissue],
+  spots: [Spot],
+  tolerance: F64,
+) -> List<Int?> {
+  claim result.size == tissues.size * plan.loops.size
+  claim never panics except ["deep recursion"]
+
+  loops = plan.loops
+  if loops.is_empty() or tissues.is_empty() { return [] }
+
+  shares = spots.chunks(max(spots.size.ceil_div(wanted_jobs.ceil_div(tissues.size)), 1)).list()
+  needed = parallel.map(tissues, tissue => {
+    judge = Judge(sequence, plan, tissue, tolerance)
+    found = parallel.map(shares, share => judge.slowest(share))
+    List.filled_by(loops.size, index => found.map(it => it[index]).max() else 0)
+  })
+
+  List.filled_by(tissues.size * loops.size, at => {
+    (count, index) = (needed[at / loops.size][at % loops.size], at % loops.size)
+    if count <= loops[index].count { some(count) } else { none }
+  })
+}
+
+// Judges one tissue's voxels.
+type Judge {
+  plan: read Plan,
+  group: Group,
+  tissues: TissueFactors,
+  memory: Memory,
+  orders: Orders,
+  tolerance: F64,
+} where tissues.shape == plan.shape and group.width == 1
+
+fn Judge.new(sequence: Sequence, plan: Plan, tissue: Tissue, tolerance: F64) -> Judge {
+  claim identical(result.plan, plan)
+
+  (group, memory) = (Group([tissue], 1), Memory([tissue]))
+  tissues = TissueFactors(plan, group.rates)
+  Judge { plan, group, tissues, memory, orders: Orders(sequence, memory), tolerance }
+}
+
+// The most repetitions that any of these spots needs in each loop. It's above the loop's count if
+// they ran out.
+fn Judge.slowest(self, spots: [Spot]) -> List<Needed> {
+  claim result.size == @plan.loops.size
+
+  var needed = List.filled(@plan.loops.size, Needed(0))
+  for spot in spots {
+    grid = @survey(spot, edit needed)
+
+    // A coarse grid usually gives the same answer. It's only a guess, which saves trials.
+    var guesses = copy needed
+    if grid.size > 2 * lanes { guesses = @narrow(needed, needed, spot, grid.thinned()) }
+    needed = @narrow(needed, guesses, spot, grid)
+  }
+
+  needed
+}
+
+// A voxel that's moved no further than this by more repetitions is at its steady state, as nearly
+// as rounding can tell.
+const stillness = 1.0e-14
+
+// Returns a grid that's fine enough for the loops which may settle, and marks those that can't.
+//
+// If a tissue is slow, a steady state may take millions of magnets to trace. But it takes far fewer
+// to see a voxel move, and that usually shows either that it won't settle or that it soon stops.
+fn Judge.survey(self, spot: Spot, edit needed: [Needed]) -> Grid {
+  require needed.size == @plan.loops.size
+
+  (loops, finest) = (@plan.loops, @orders.steady_grid())
+  for ahead in [1, 1 << 4, 1 << 8, 1 << 12, 1 << 16, 1 << 20] {
+    grid = @orders.extended_grid(2 * ahead)
+    is_cheap = 4 * grid.size <= finest.size
+
+    // The first look is always worth taking, since it can save going through an inner loop's runs.
+    if not is_cheap and ahead > 1 { break }
+
+    // A voxel that ends within tolerance can never move by more than twice that.
+    ends = List.filled_by(loops.size, at => if needed[at] <= loops[at].count {
+      some(loops[at].count)
+    } else {
+      none
+    })
+
+    for at, may_settle in @are_within(2.0 * @tolerance, :later(ahead), ends, spot, grid) {
+      if not may_settle { needed[at] = loops[at].count + 1 }
+    }
+
+    if not is_cheap { break }
+    tries = List.filled_by(loops.size, at => if needed[at] <= loops[at].count {
+      some(Count(ahead))
+    } else {
+      none
+    })
+
+    if not @are_within(stillness, :later(ahead), tries, spot, grid).has(false) { return grid }
+  }
+
+  finest
+}
+
+// For each loop, the first number of repetitions from `least` on that's enough.
+fn Judge.narrow(self, least: [Needed], guesses: [Needed], spot: Spot, grid: Grid) -> List<Needed> {
+  require least.size == @plan.loops.size, guesses.size == least.size
+  claim result.size == least.size
+
+  var brackets = List.filled_by(least.size, at => {
+    Bracket { low: least[at], high: @plan.loops[at].count + 1, guess: guesses[at] }
+  })
+
+  while brackets.any(it => it.low < it.high) {
+    verdicts = @are_within(@tolerance, :steady, brackets.map(it => it.next_try()), spot, grid)
+    for at, edit bracket in brackets { bracket.learn(verdicts[at]) }
+  }
+
+  brackets.map(it => it.low)
+}
+
+// The answer is from `low` to `high`, and probably near `guess`.
+data Bracket { low: Needed, high: Needed, guess: Needed }
+
+// It takes ever longer strides away from the guess, until halving what's left is quicker.
+fn Bracket.next_try(self) -> Count? {
+  claim (result is none) == (@low >= @high)
+  claim if result is some(count) { @low <= count < @high }
+
+  if @low >= @high { return none }
+
+  middle = (@low + @high) / 2
+  if @guess < @low { return min(@low + (@low - @guess) - 1, middle) }
+  if @guess >= @high { return max(@high - (@guess - @high) - 1, middle) }
+  @guess
+}
+
+fn Bracket.learn(edit self, was_enough: Bool) {
+  count = @next_try() else return
+  if was_enough { @high = count } else { @low = count + 1 }
+}
+
+// What a trial measures from. That's the steady state, for each of a loop's runs. Or for just its
+// first run, it's where this many more repetitions would leave the magnets.
+type Target = steady | later(Count)
+
+// For each loop, whether the voxel is within `distance` of the target after that many repetitions.
+// It's true for one that isn't tried.
+fn Judge.are_within(
+  self,
+  distance: F64,
+  target: Target,
+  tries: [Count?],
+  spot: Spot,
+  grid: Grid,
+) -> List<Bool> {
+  require tries.size == @plan.loops.size
+  claim result.size == tries.size
+
+  if tries.all(count => count is none) { return List.filled(tries.size, true) }
+
+  (entered, spots) = (@repetitions_to_enter(target, tries), [Spot { ..spot, weight: 1.0 }])
+  rows = grid.batch_count(spots, lanes)
+  per_job = max(rows.ceil_div(wanted_jobs), min_rows_per_job)
+  jobs = parallel.filled_by(rows.ceil_div(per_job), job => {
+    var trial = Trial(self, target, tries, entered)
+    for row in job * per_job..min((job + 1) * per_job, rows) {
+      trial.add_row(grid.batch(spots, row, lanes))
+    }
+
+    take trial.squares
+  })
+
+  List.filled_by(tries.size, index => {
+    var totals = Squares {}
+    for squares in jobs {
+      totals.run = 0
+      for square in squares[index].sums { totals.add(square) }
+    }
+
+    totals.sums.all(square => is_near(square, distance))
+  })
+}
+
+// For each loop, the number of its repetitions in which the loops inside it are looked at. Once the
+// tissue has forgotten how it entered the loop, the rest are all alike.
+fn Judge.repetitions_to_enter(self, target: Target, tries: [Count?]) -> List<Count> {
+  require tries.size == @plan.loops.size
+  claim result.size == tries.size
+
+  var entered = List.filled(tries.size, Count(0))
+  for index, repeat in reverse @plan.loops {
+    if repeat.body.any(
+      part => part is :repeat(inner) and (tries[inner] is not none or entered[inner] > 0)
+    ) {
+      most = if target is :steady { @memory.periods(repeat.period) } else { 1.0 }
+      entered[index] = most.to_int(0, repeat.count) else repeat.count
+    }
+  }
+
+  entered
+}
+
+// A loop's squared distances, with a sum for each run. Every row goes through the same runs.
+data Squares { sums: List<F64> = [], run: Size = 0 }
+
+fn Squares.add(edit self, square: F64) {
+  if @run < @sums.size { @sums[@run] += square } else { @sums.push(square) }
+  @run += 1
+}
+
+// Takes rows of magnets through the plan. Each list has an item for each loop.
+type Trial {
+  judge: read Judge,
+  target: Target,
+  tries: [Count?],
+  entered: [Count],
+  squares: List<Squares>,
+  // These are the current row's.
+  response: Response,
+  steady: List<State> = [],
+  weight: Row = zeros,
+}
+
+fn Trial.new(judge: Judge, target: Target, tries: [Count?], entered: [Count]) -> Trial {
+  squares = List.filled(tries.size, Squares {})
+  Trial { judge, target, tries, entered, squares, response: Response(judge.plan) }
+}
+
+fn Trial.add_row(edit self, points: [Point]) {
+  (plan, tissues, magnets) = (@judge.plan, @judge.tissues, @judge.group.magnets(points))
+  @response.spots.set(plan, tissues, magnets)
+  @response.find_repetitions(plan, tissues)
+  @steady.clear()
+  for repetition in @response.repetitions { @steady.push(steady_state(repetition)) }
+  @weight = magnets.weight
+  for edit squares in @squares { squares.run = 0 }
+
+  var states = [State {}]
+  @walk(plan.parts, edit states)
+}
+
+// allow(deep-input): it goes only as deep as the sequence's repeats nest.
+fn Trial.walk(edit self, parts: [Part], edit states: [State; 1]) {
+  plan = @judge.plan
+  for part in parts {
+    :repeat(index) = part else {
+      @response.carry(plan, @judge.tissues, part, edit states)
+      continue
+    }
+
+    if @tries[index] is some(count) {
+      reached = repeated(@response.repetitions[index], count, states[0])
+      goal = match @target {
+        :steady => @steady[index]
+        :later(more) => repeated(@response.repetitions[index], more, reached)
+      }
+
+      @squares[index].add(weighted_squares(reached, goal, @weight))
+    }
+
+    repeat = plan.loops[index]
+    for _ in 0..@entered[index] { @walk(repeat.body, edit states) }
+    apply(@response.repetitions[index], repeat.count - @entered[index], edit states)
+  }
+}
+
+fn repeated(repetition: Effect, count: Count, start: State) -> State {
+  var states = [start]
+  apply(repetition, count, edit states)
+  states[0]
+}
