@@ -6,6 +6,7 @@ import ./goal { Goal }
 import ./numbers { Count }
 import ./sequence { Sequence }
 import ./sweep { estimate_with_pauses }
+import ./winding { grid_up_to }
 
 pub data Member { number: Int, period: Duration }
 
@@ -70,6 +71,11 @@ pub fn Family.period_of(self, sequence: Sequence) -> Duration? {
     and repeat.body.events == other.body.events
     and @sequence.events[..@event] == sequence.events[..@event]
   if is_alike { other.period } else { none }
+}
+
+// The most magnets that stand for a spot's voxel, when any member is estimated or played.
+pub fn Family.magnets_per_spot(self, goal: Goal) -> Int {
+  grid_up_to(@readout, @sequence, [goal.first, goal.second]).size
 }
 
 // An estimate of each member's contrast.

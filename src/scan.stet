@@ -82,7 +82,7 @@ pub fn simulate(
 }
 
 fn grid_for_curves(sequence: Sequence, tissues: [Tissue]) -> Grid {
-  if sequence.twist == 0 or sequence.readout_count == 0 { return Grid(0.0) }
+  if sequence.readout_count == 0 { return Grid(0.0) }
   grid_up_to(sequence.readout_count - 1, sequence, tissues)
 }
 
@@ -203,6 +203,31 @@ fn play_shares<Where: Located>(
 // for a caller that runs many small simulations side by side.
 pub fn signals_only(sequence: Sequence, tissues: [Tissue; 2], field: Field) -> List<Signal> {
   var signals = List.filled(2 * sequence.readout_count, Signal {})
-  _ = player.play(Plan(sequence), Group(tissues, 2), field.spots, none, edit signals)
+  (plan, group) = (Plan(sequence), Group(tissues, 2))
+  if sequence.twist == 0 {
+    _ = player.play(plan, group, field.spots, none, edit signals)
+    return signals
+  }
+
+  // Later gradients mustn't change how a value is rounded, so each is taken from its own readout's
+  // grid. The grids double in size, which makes that about twice the work of the last alone.
+  var done = 0
+  while done < plan.readouts {
+    grid = grid_up_to(done, sequence, tissues)
+    var heard = List.filled(signals.size, Signal {})
+    for index in 0..grid.batch_count(field.spots) {
+      _ = player.play(plan, group, grid.batch(field.spots, index), none, edit heard)
+    }
+
+    for tissue in 0..2 {
+      signals.chunk(tissue, plan.readouts)[done..]
+        .copy_from(heard.chunk(tissue, plan.readouts)[done..])
+    }
+
+    done += 1 + (plan.readouts - done - 1).partition_point(
+      more => grid_up_to(done + 1 + more, sequence, tissues) == grid
+    )
+  }
+
   signals
 }

@@ -105,10 +105,11 @@ fn Screen.estimate_family(edit self) {
   }
 
   family = @family.take() else return
-  margin = @margin(family.length)
+  magnets_per_spot = family.magnets_per_spot(@goal)
+  margin = @margin(family.length, magnets_per_spot)
 
   // The margin is named again here, so that a proof would fail if the code used a narrower one.
-  spec allowed = @margin(family.length)
+  spec allowed = @margin(family.length, magnets_per_spot)
   for at, contrast in family.estimates(@goal) {
     number = family.members[at].number
     @estimates_held = proof_only(@estimates_held and is_within(@played[number], contrast, allowed))
@@ -129,12 +130,13 @@ fn Screen.note(edit self, number: Int, contrast: F64, margin: F64) {
 }
 
 // More than rounding can put between an estimate and the played contrast. It adds up with each
-// spot, with each event, of which there's at most one in a microsecond, and with each radian that a
-// magnet turns. It's in proportion to the largest possible signals, down to the smallest normal
+// magnet, with each event, of which there's at most one in a microsecond, and with each radian that
+// a magnet turns. It's in proportion to the largest possible signals, down to the smallest normal
 // float.
-pub fn Screen.margin(self, length: Duration) -> F64 {
+pub fn Screen.margin(self, length: Duration, magnets_per_spot: Int = 1) -> F64 {
   radians = tau * @fastest_hz * length.float_seconds()
-  roundings = 1000.0 + F64(@goal.field.spots.size) + F64(length.micros()) + radians
+  magnets = F64(@goal.field.spots.size) * F64(magnets_per_spot)
+  roundings = 1000.0 + magnets + F64(length.micros()) + radians
   (first, second) = (@goal.first, @goal.second)
   signals = first.density * max_growth(first, length) + second.density * max_growth(second, length)
   max(signals, F64.smallest_normal()) * 16.0 * F64.epsilon() * roundings

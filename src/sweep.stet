@@ -15,6 +15,8 @@ import ./rows { Lane, Row, Sample, State, floor, flush, lanes, ones, zeros }
 import ./sequence { Sequence }
 import ./signal { Signal }
 import ./turns { sin_cos }
+import ./voxel { Located }
+import ./winding { grid_up_to }
 
 // Returns the contrast at a readout with each pause, in seconds, added to the period of the
 // outermost repeat around that readout.
@@ -27,7 +29,6 @@ pub fn estimate_with_pauses(
   claim result.size == pauses.size
 
   (plan, group) = (Plan(sequence), Group([goal.first, goal.second], 2))
-  tissues = TissueFactors(plan, group.rates)
 
   // For each row of pauses, there's one for each tissue.
   var trials = List.filled_by(2 * pauses.size.ceil_div(lanes), at => {
@@ -38,13 +39,14 @@ pub fn estimate_with_pauses(
     )
   })
 
-  var response = Response(plan)
-  for spots in goal.field.spots.chunks(group.spots_per_row()) {
-    magnets = group.magnets(spots)
-    response.spots.set(plan, tissues, magnets)
-    response.find_repetitions(plan, tissues)
-    Route(plan, tissues, response, readout)
-      .follow(magnets.frequency_hz[..2 * spots.size], edit trials)
+  if sequence.twist == 0 {
+    listen(plan, group, goal.field.spots, readout, edit trials)
+  } else {
+    // A pause only makes the magnets forget more, so this grid is fine enough for all of them.
+    grid = grid_up_to(readout, sequence, [goal.first, goal.second])
+    for index in 0..grid.batch_count(goal.field.spots) {
+      listen(plan, group, grid.batch(goal.field.spots, index), readout, edit trials)
+    }
   }
 
   List.filled_by(pauses.size, at => {
@@ -54,6 +56,25 @@ pub fn estimate_with_pauses(
       second.signal(at % lanes, goal.second.density),
     )
   })
+}
+
+// Adds what the readout hears from these spots to each trial.
+fn listen<Where: Located>(
+  plan: Plan,
+  group: Group,
+  all_spots: [Where],
+  readout: Count,
+  edit trials: [Trial],
+) {
+  tissues = TissueFactors(plan, group.rates)
+  var response = Response(plan)
+  for spots in all_spots.chunks(group.spots_per_row()) {
+    magnets = group.magnets(spots)
+    response.spots.set(plan, tissues, magnets)
+    response.find_repetitions(plan, tissues)
+    Route(plan, tissues, response, readout)
+      .follow(magnets.frequency_hz[..2 * spots.size], edit trials)
+  }
 }
 
 // One tissue with a row of pauses, and what's been heard from its magnets so far.

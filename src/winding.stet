@@ -13,6 +13,8 @@ import ./voxel { Grid }
 pub fn grid_up_to(readout: Count, sequence: Sequence, tissues: [Tissue]) -> Grid {
   claim never panics except ["deep recursion"]
 
+  if sequence.twist == 0 { return Grid(0.0) }
+
   memory = Memory(tissues)
   winding = Winding(sequence, sequence.length, readout, memory)
   Grid(winding.highest_order(memory), winding.unit)

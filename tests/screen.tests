@@ -310,3 +310,26 @@ test "a search of any sequences picks just what playing each of them would" (see
   expect best.sequence == winner and best.tally.compared == rivals.size
   expect (best.readout, best.contrast) == measure(goal, winner)
 }
+
+test "with gradients, estimates and sweeps are within the margin too" (seed: u64) {
+  var rng = random.new(seed)
+  (goal, unit) = (any_goal(edit rng), 1 + rng.below(4))
+  before = made_up.echoing_sequence(edit rng, 1, 20, unit)
+  body = made_up.echoing_sequence(edit rng, 1, 8, unit)
+  events = body.events + [Event.readout(body.length, 1us)]
+  count = 1 + rng.below(1 << rng.below(6))
+  sequences = List.filled_by(1 + rng.below(3), _ => {
+    period = body.length + 1us + made_up.duration(edit rng)
+    Sequence(before.events + [Event.repeat(before.length, count, period, events)])
+  })
+
+  readout = before.readout_count + rng.below(sequences[0].readout_count - before.readout_count)
+  expect_sweep_within_margin(goal, sequences, readout)
+}
+
+test "they are if each period has a grid of its own" {
+  events = [Event.pulse(0s, 1us, 30.0), Event.readout(1us, 1us), Event.gradient(2us, 1us, 1)]
+  sequences = [9us, 3us, 40us, 1ms].map(period => Sequence([Event.repeat(0s, 700, period, events)]))
+  goal = Goal { first: Tissue(60us, 20us), second: Tissue(5us, each(10us, 1s), 0.1) }
+  expect_sweep_within_margin(goal, sequences, 699)
+}

@@ -1,0 +1,125 @@
+// Searches of sequences with gradients.
+
+import mri { Event, Field, Goal, Limits, Readout, Sequence, Tally, Tissue }
+import random
+import ./made_up
+import ./plain
+
+const generous = Limits { length: 1h, energy: F64.infinity() }
+const brain = Goal { first: Tissue(600ms, 80ms, 0.7), second: Tissue(950ms, 100ms, 0.8) }
+
+fn turbo_spin_echo(timings: [Duration]) -> Sequence {
+  (half, period) = (timings[0], timings[1])
+  echoes = Event.repeat(half, 8, 2 * half, [
+    Event.pulse(0s, 2ms, 120.0, 90.0),
+    Event.gradient(2ms, 1ms, 1),
+    Event.readout(half, 2ms),
+    Event.gradient(2 * half - 1ms, 1ms, 1),
+  ])
+
+  events = [Event.pulse(0s, 2ms, 90.0), Event.gradient(2ms, 1ms, 1), echoes]
+  Sequence([Event.repeat(0s, 4, period, events)])
+}
+
+test "a search of a turbo spin echo finds the owner's timings" {
+  allowed = [mri.steps(1ms, 20ms, 1ms), mri.steps(500ms, 5s, 500ms)]
+  best = mri.search(turbo_spin_echo, allowed, brain, Limits { ..generous, length: 8s })
+  expect best.timings == [5ms, 2s] and best.sequence.twist == 68
+  expect best.contrast.is_near(0.0576172468, 1.0e-10)
+  expect best.tally == Tally { invalid: 20, too_long: 108, compared: 72 }
+}
+
+// The timings give the turns of a gradient and of a readout, at one for each microsecond.
+fn gradient_echo(timings: [Duration]) -> Sequence {
+  Sequence([
+    Event.pulse(0s, 2ms, 90.0),
+    Event.gradient(2ms, 2ms, -timings[0].micros()),
+    Event.readout(4ms, 2ms, timings[1].micros()),
+  ])
+}
+
+test "timings may set the turns, and are invalid if those are too many or odd" {
+  allowed: [List<Duration>] = [[1us, 3us, 999_999us, 1h], [4us, 5us, 6us]]
+  goal = Goal { ..brain, readout: each(:last, :strongest, :index(0)) }
+  best = mri.search(gradient_echo, allowed, goal, generous)
+  expect best.timings == [3us, 6us] and best.tally == Tally { invalid: 8, compared: 4 }
+  expect best.contrast.is_near(0.8 * (-0.04).exp() - 0.7 * (-0.05).exp(), 1.0e-12)
+}
+
+// The timings are the readout's start, a gradient's turns in microseconds, and the period.
+fn spoiled_scan(timings: [Duration]) -> Sequence {
+  Sequence([
+    Event.repeat(0s, 5, timings[2], [
+      Event.pulse(0s, 1ms, 40.0),
+      Event.gradient(1ms, 1ms, timings[1].micros() - 1),
+      Event.readout(timings[0], 1ms, 2),
+    ]),
+  ])
+}
+
+fn plain_contrast(goal: Goal, sequence: Sequence) -> F64 {
+  first = plain.curve(sequence, goal.first, goal.field.spots)
+  second = plain.curve(sequence, goal.second, goal.field.spots)
+  contrasts = List.filled_by(first.size, at => {
+    (first[at].x.hypot(first[at].y) - second[at].x.hypot(second[at].y)).abs()
+  })
+
+  match goal.readout {
+    :last => contrasts[contrasts.size - 1]
+    :index(index) => contrasts[index]
+    :strongest => contrasts.max() else panic("there's a readout")
+  }
+}
+
+test "with gradients, no allowed timings within the limits beat the suggestion" (seed: u64) {
+  var rng = random.new(seed)
+
+  // There are enough of them for the screen to estimate some, and to sweep their periods.
+  allowed: [List<Duration>] = [
+    List.filled_by(2, _ => 2ms + rng.below(3000) * 1us),
+    List.filled_by(2, _ => rng.below(3) * 1us),
+    List.filled_by(1 + rng.below(1 << rng.below(8)), _ => 6ms + rng.below(20_000) * 1us) + [6ms],
+  ]
+
+  kinds: [Readout] = [:last, :strongest, :index(rng.below(5))]
+  goal = Goal {
+    first: made_up.brisk_tissue(edit rng),
+    second: made_up.tissue(edit rng),
+    field: Field([made_up.spot(edit rng)]),
+    readout: kinds[rng.below(3)],
+  }
+
+  limits = Limits { ..generous, length: 30ms + rng.below(100) * 1ms }
+  best = mri.search(spoiled_scan, allowed, goal, limits)
+  expect best.sequence.length <= limits.length
+  expect best.contrast.is_near(plain_contrast(goal, best.sequence), 1.0e-12)
+
+  most = best.contrast + 1.0e-9 * max(goal.first.density, goal.second.density)
+  for echo in allowed[0] {
+    for turns in allowed[1] {
+      for period in allowed[2].filter(period => 5 * period <= limits.length) {
+        expect plain_contrast(goal, spoiled_scan([echo, turns, period])) <= most
+      }
+    }
+  }
+}
+
+test "no later gradient changes the last bit of a contrast" (seed: u64) {
+  var rng = random.new(seed)
+  opening = made_up.echoing_sequence(edit rng, 1, 30 * rng.below(2), 1 + rng.below(4))
+  events = opening.events + [Event.readout(opening.length, 1ms)]
+  (short, later) = (Sequence(events), made_up.echoing_sequence(edit rng, 1, 40))
+  ending = Event.repeat(short.length, 1, later.length, later.events)
+  long = Sequence([Event.repeat(0s, 1 + rng.below(3), ending.end, events + [ending])])
+
+  goal = Goal {
+    first: made_up.brisk_tissue(edit rng),
+    second: made_up.tissue(edit rng),
+    field: Field(List.filled_by(1 + rng.below(1 << rng.below(6)), _ => made_up.spot(edit rng))),
+    readout: :index(rng.below(short.readout_count)),
+  }
+
+  contrast = mri.search(_ => short, [], goal, generous).contrast
+  expect mri.search(_ => long, [], goal, generous).contrast == contrast
+  expect contrast.is_near(plain_contrast(goal, short), 1.0e-12)
+}
