@@ -137,6 +137,28 @@ fn gradient_dictionary() -> Text {
   "{last_values(mri.simulate(sequence, tissues), named)}, and alone {alone}"
 }
 
+// It has the most twist that a sequence may.
+fn gradient_scan() -> Text {
+  sequence = Sequence([Event.repeat(0s, 1_000_000, 10ms, spoiled_by_gradient(0s, 30.0))])
+  scan = mri.simulate(sequence, [white_matter, fluid])
+  notes = List.filled_by(2, at => scan.steady_after(at).map(n => "{n}") else "never")
+  "{last_values(scan, [0, 1])}, steady after {notes.join(" ")}"
+}
+
+// Its crushers have no common factor, so each voxel takes a million magnets.
+fn crushed_echo() -> Text {
+  sequence = Sequence([
+    Event.pulse(0s, 2ms, 90.0),
+    Event.gradient(8ms, 2ms, 500_000),
+    Event.pulse(10ms, 2ms, 120.0, 90.0),
+    Event.gradient(12ms, 2ms, 499_999),
+    Event.gradient(14ms, 2ms, 1),
+    Event.readout(20ms, 2ms),
+  ])
+
+  last_values(mri.simulate(sequence, [white_matter], Field.spread(40.0, 16)), [0])
+}
+
 fn spoiled_by_gradient(at: Duration, flip: F64) -> List<Event> {
   [Event.pulse(at, 2ms, flip), Event.readout(at + 2ms, 2ms), Event.gradient(at + 4ms, 2ms, 1)]
 }
@@ -145,6 +167,8 @@ type Job =
   | dictionary
   | echoes
   | gradient_dictionary
+  | gradient_scan
+  | crushed_echo
   | search_ideal
   | search_spots
   | search_ties
@@ -155,6 +179,8 @@ fn Job.run(self) -> Text {
     :dictionary => dictionary()
     :echoes => echoes()
     :gradient_dictionary => gradient_dictionary()
+    :gradient_scan => gradient_scan()
+    :crushed_echo => crushed_echo()
     :search_ideal => search(Field.ideal())
     :search_spots => search(grid(15, 3))
     :search_ties => search_ties()

@@ -23,3 +23,5 @@ check search_rise "[1ms, 20.722s] give 0.9980019977, of 960128"
 # These answers are the owner's.
 last="0.0713619435 0.0667327046 0.2591874527"
 check gradient_dictionary "$last, and alone $last"
+check gradient_scan "0.0876531764 0.1744821641, steady after 215 1650"
+check crushed_echo "0.4088704111"
