@@ -9,7 +9,7 @@ import ./kernel { Train }
 import ./layout { Group }
 import ./numbers { Count }
 import ./pen { Pen }
-import ./plan { Part, Plan, Run, Unrolled, max_run_readouts, samples_of, start_from }
+import ./plan { Part, Plan, Run, Unrolled, depth_left, max_run_readouts, samples_of }
 import ./response { Response }
 import ./rows { Sample, State }
 import ./signal { Signal }

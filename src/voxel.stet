@@ -70,7 +70,7 @@ pub fn Grid.batch_count(self, spots: [Spot], most: Size = batch_size) -> Size {
 // Has each spot at one place, then each at the next, and so on.
 pub fn Grid.batch(self, spots: [Spot], index: Size, most: Size = batch_size) -> List<Point> {
   require index < @batch_count(spots, most)
-  claim result.size >= spots.size
+  claim spots.size <= result.size <= max(spots.size, most)
 
   per_batch = places_per_batch(spots.size, most)
   first = index * per_batch

@@ -11,7 +11,7 @@ import ./factors { TissueFactors }
 import ./field { Spot }
 import ./layout { Group }
 import ./numbers { Count }
-import ./plan { Part, Plan }
+import ./plan { Part, Plan, depth_left }
 import ./response { Response }
 import ./rows { Row, State, lanes, zeros }
 import ./sequence { Sequence }
@@ -37,20 +37,21 @@ pub fn find(
   claim result.size == tissues.size * plan.loops.size
   claim never panics except ["deep recursion"]
 
-  loops = plan.loops
-  if loops.is_empty() or tissues.is_empty() { return [] }
+  if plan.loops.is_empty() or tissues.is_empty() { return [] }
 
-  shares = spots.chunks(max(spots.size.ceil_div(wanted_jobs.ceil_div(tissues.size)), 1)).list()
-  needed = parallel.map(tissues, tissue => {
-    judge = Judge(sequence, plan, tissue, tolerance)
-    found = parallel.map(shares, share => judge.slowest(share))
-    List.filled_by(loops.size, index => found.map(it => it[index]).max() else 0)
-  })
+  per_share = max(spots.size.ceil_div(wanted_jobs.ceil_div(tissues.size)), 1)
+  shares = spots.chunks(per_share).list()
+  var notes = List<Int?>()
+  for at, more in parallel.map(
+    tissues,
+    tissue => Judge(sequence, plan, tissue, tolerance).notes(shares),
+  ) {
+    invariant notes.size == at * plan.loops.size
 
-  List.filled_by(tissues.size * loops.size, at => {
-    (count, index) = (needed[at / loops.size][at % loops.size], at % loops.size)
-    if count <= loops[index].count { some(count) } else { none }
-  })
+    notes.extend(more)
+  }
+
+  notes
 }
 
 // Judges one tissue's voxels.
@@ -71,10 +72,28 @@ fn Judge.new(sequence: Sequence, plan: Plan, tissue: Tissue, tolerance: F64) -> 
   Judge { plan, group, tissues, memory, orders: Orders(sequence, memory), tolerance }
 }
 
+fn Judge.notes(self, shares: [[Spot]]) -> List<Int?> {
+  claim result.size == @plan.loops.size
+  claim never panics except ["deep recursion"]
+
+  found = parallel.map(shares, share => @slowest(share))
+  var needed = List.filled(@plan.loops.size, Needed(0))
+  for more in found {
+    for at, edit most in needed { most = max(most, more[at]) }
+  }
+
+  List.filled_by(needed.size, at => if needed[at] <= @plan.loops[at].count {
+    some(needed[at])
+  } else {
+    none
+  })
+}
+
 // The most repetitions that any of these spots needs in each loop. It's above the loop's count if
 // they ran out.
 fn Judge.slowest(self, spots: [Spot]) -> List<Needed> {
   claim result.size == @plan.loops.size
+  claim never panics except ["deep recursion"]
 
   var needed = List.filled(@plan.loops.size, Needed(0))
   for spot in spots {
@@ -99,6 +118,7 @@ const stillness = 1.0e-14
 // to see a voxel move, and that usually shows either that it won't settle or that it soon stops.
 fn Judge.survey(self, spot: Spot, edit needed: [Needed]) -> Grid {
   require needed.size == @plan.loops.size
+  claim never panics except ["deep recursion"]
 
   (loops, finest) = (@plan.loops, @orders.steady_grid())
   for ahead in [1, 1 << 4, 1 << 8, 1 << 12, 1 << 16, 1 << 20] {
@@ -136,14 +156,24 @@ fn Judge.survey(self, spot: Spot, edit needed: [Needed]) -> Grid {
 fn Judge.narrow(self, least: [Needed], guesses: [Needed], spot: Spot, grid: Grid) -> List<Needed> {
   require least.size == @plan.loops.size, guesses.size == least.size
   claim result.size == least.size
+  claim never panics except ["deep recursion"]
+  claim terminates
 
   var brackets = List.filled_by(least.size, at => {
     Bracket { low: least[at], high: @plan.loops[at].count + 1, guess: guesses[at] }
   })
 
-  while brackets.any(it => it.low < it.high) {
-    verdicts = @are_within(@tolerance, :steady, brackets.map(it => it.next_try()), spot, grid)
-    for at, edit bracket in brackets { bracket.learn(verdicts[at]) }
+  // Each trial narrows all of the brackets, so the later ones seldom need any more.
+  for index in 0..least.size {
+    invariant brackets.size == least.size
+
+    while brackets[index].low < brackets[index].high {
+      invariant brackets.size == least.size
+      decreases max(brackets[index].high - brackets[index].low, 0)
+
+      verdicts = @are_within(@tolerance, :steady, brackets.map(it => it.next_try()), spot, grid)
+      brackets = List.filled_by(least.size, at => brackets[at].narrowed(verdicts[at]))
+    }
   }
 
   brackets.map(it => it.low)
@@ -165,9 +195,11 @@ fn Bracket.next_try(self) -> Count? {
   @guess
 }
 
-fn Bracket.learn(edit self, was_enough: Bool) {
-  count = @next_try() else return
-  if was_enough { @high = count } else { @low = count + 1 }
+fn Bracket.narrowed(self, was_enough: Bool) -> Bracket {
+  claim if @low < @high { result.high - result.low < @high - @low }
+
+  count = @next_try() else return self
+  if was_enough { Bracket { ..self, high: count } } else { Bracket { ..self, low: count + 1 } }
 }
 
 // What a trial measures from. That's the steady state, for each of a loop's runs. Or for just its
@@ -186,6 +218,7 @@ fn Judge.are_within(
 ) -> List<Bool> {
   require tries.size == @plan.loops.size
   claim result.size == tries.size
+  claim never panics except ["deep recursion"]
 
   if tries.all(count => count is none) { return List.filled(tries.size, true) }
 
@@ -193,8 +226,12 @@ fn Judge.are_within(
   rows = grid.batch_count(spots, lanes)
   per_job = max(rows.ceil_div(wanted_jobs), min_rows_per_job)
   jobs = parallel.filled_by(rows.ceil_div(per_job), job => {
+    claim result.size == tries.size
+
     var trial = Trial(self, target, tries, entered)
     for row in job * per_job..min((job + 1) * per_job, rows) {
+      invariant trial.squares.size == tries.size
+
       trial.add_row(grid.batch(spots, row, lanes))
     }
 
@@ -232,7 +269,7 @@ fn Judge.repetitions_to_enter(self, target: Target, tries: [Count?]) -> List<Cou
 }
 
 // A loop's squared distances, with a sum for each run. Every row goes through the same runs.
-data Squares { sums: List<F64> = [], run: Size = 0 }
+type Squares { sums: List<F64> = [], run: Size = 0 } where run <= sums.size
 
 fn Squares.add(edit self, square: F64) {
   if @run < @sums.size { @sums[@run] += square } else { @sums.push(square) }
@@ -248,21 +285,32 @@ type Trial {
   squares: List<Squares>,
   // These are the current row's.
   response: Response,
-  steady: List<State> = [],
+  steady: List<State>,
   weight: Row = zeros,
 }
+  where response.spots.shape == judge.plan.shape
+    and tries.size == judge.plan.loops.size
+    and entered.size == tries.size
+    and squares.size == tries.size
+    and steady.size == tries.size
 
 fn Trial.new(judge: Judge, target: Target, tries: [Count?], entered: [Count]) -> Trial {
-  squares = List.filled(tries.size, Squares {})
-  Trial { judge, target, tries, entered, squares, response: Response(judge.plan) }
+  require tries.size == judge.plan.loops.size, entered.size == tries.size
+  claim result.squares.size == tries.size
+
+  (squares, steady) = (List.filled(tries.size, Squares {}), List.filled(tries.size, State {}))
+  Trial { judge, target, tries, entered, squares, steady, response: Response(judge.plan) }
 }
 
 fn Trial.add_row(edit self, points: [Point]) {
+  require 0 < points.size <= lanes
+  claim @squares.size == old @squares.size
+  claim never panics except ["deep recursion"]
+
   (plan, tissues, magnets) = (@judge.plan, @judge.tissues, @judge.group.magnets(points))
   @response.spots.set(plan, tissues, magnets)
   @response.find_repetitions(plan, tissues)
-  @steady.clear()
-  for repetition in @response.repetitions { @steady.push(steady_state(repetition)) }
+  for index, edit steady in @steady { steady = steady_state(@response.repetitions[index]) }
   @weight = magnets.weight
   for edit squares in @squares { squares.run = 0 }
 
@@ -272,8 +320,17 @@ fn Trial.add_row(edit self, points: [Point]) {
 
 // allow(deep-input): it goes only as deep as the sequence's repeats nest.
 fn Trial.walk(edit self, parts: [Part], edit states: [State; 1]) {
+  require parts.all(part => part.fits(@judge.plan.shape, @judge.plan.loops.size))
+  require @response.repetitions.size >= @judge.plan.loops.size
+  claim identical(@judge, old @judge) and identical(@response, old @response)
+  claim never panics except ["deep recursion"]
+  claim terminates
+  decreases depth_left(parts, @judge.plan.loops.size)
+
   plan = @judge.plan
   for part in parts {
+    invariant identical(@judge, old @judge) and identical(@response, old @response)
+
     :repeat(index) = part else {
       @response.carry(plan, @judge.tissues, part, edit states)
       continue
@@ -290,7 +347,12 @@ fn Trial.walk(edit self, parts: [Part], edit states: [State; 1]) {
     }
 
     repeat = plan.loops[index]
-    for _ in 0..@entered[index] { @walk(repeat.body, edit states) }
+    for _ in 0..@entered[index] {
+      invariant identical(@judge, old @judge) and identical(@response, old @response)
+
+      @walk(repeat.body, edit states)
+    }
+
     apply(@response.repetitions[index], repeat.count - @entered[index], edit states)
   }
 }

@@ -67,3 +67,20 @@ spec fn Planner.has_grown(self, before: Planner) -> Bool {
     and @flips.size >= before.flips.size
     and every index in before.loops.size..@loops.size { @loops[index].fits(@shape(), @loops.size) }
 }
+
+// A loop's body has only later loops, so this falls as a walk through the plan goes deeper.
+pub spec fn depth_left(parts: [Part], loop_count: Size) -> Int {
+  claim 0 <= result <= loop_count
+  claim start_from(parts, loop_count - result)
+  claim every first in 0..=loop_count {
+    if start_from(parts, first) { result <= loop_count - first }
+  }
+
+  decreases parts.size
+
+  last = parts.last() else return 0
+  max(
+    depth_left(parts[..parts.size - 1], loop_count),
+    if last is :repeat(index) { loop_count - index } else { 0 },
+  )
+}
