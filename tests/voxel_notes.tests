@@ -115,3 +115,22 @@ test "random repeats with gradients settle when the plain simulation says" (seed
       == plain.voxel_notes(sequence, tissue, spots, tolerance, 101)
   }
 }
+
+test "an inner repeat is watched while its runs drift slowly from their steady state" {
+  // The pause's steady state is rest, which each pulse takes the magnets a little further from.
+  pause = Event.repeat(3us, 2, 1us, [Event.gradient(0s, 1us, 1)])
+  events = [Event.pulse(0s, 1us, 10.0), Event.spoiler(1us, 1us), pause]
+  notes = [45, 46].map(count => {
+    sequence = Sequence([Event.repeat(0s, count, 5us, events)])
+    mri.simulate(sequence, [Tissue(1s, 1ms)], steady_tolerance: 0.5).steady_after(0, 1)
+  })
+
+  expect 10.0.to_radians().cos().powi(45) > 0.5 > 10.0.to_radians().cos().powi(46)
+  expect notes[0] == 0 and notes[1] is none
+}
+
+test "a voxel that swings from one edge of the tolerance to the other is steady" {
+  flips = Event.repeat(0s, 3, 2us, [Event.pulse(0s, 1us, 180.0), Event.gradient(1us, 1us, 1)])
+  scan = mri.simulate(Sequence([flips]), [Tissue(1s, 1ms)], steady_tolerance: 1.001)
+  expect scan.steady_after(0) == 0
+}
