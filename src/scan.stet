@@ -219,14 +219,14 @@ pub fn signals_only(sequence: Sequence, tissues: [Tissue; 2], field: Field) -> L
       _ = player.play(plan, group, grid.batch(field.spots, index), none, edit heard)
     }
 
-    for tissue in 0..2 {
-      signals.chunk(tissue, plan.readouts)[done..]
-        .copy_from(heard.chunk(tissue, plan.readouts)[done..])
+    end = plan.readouts.partition_point(
+      at => at <= done or grid_up_to(at, sequence, tissues) == grid
+    )
+    for first in [0, plan.readouts] {
+      signals[first + done..first + end].copy_from(heard[first + done..first + end])
     }
 
-    done += 1 + (plan.readouts - done - 1).partition_point(
-      more => grid_up_to(done + 1 + more, sequence, tissues) == grid
-    )
+    done = end
   }
 
   signals

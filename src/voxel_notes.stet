@@ -11,7 +11,7 @@ import ./factors { TissueFactors }
 import ./field { Spot }
 import ./layout { Group }
 import ./numbers { Count }
-import ./plan { Part, Plan, depth_left }
+import ./plan { Loop, Part, Plan, depth_left }
 import ./response { Response }
 import ./rows { Row, State, lanes, zeros }
 import ./sequence { Sequence }
@@ -41,11 +41,9 @@ pub fn find(
 
   per_share = max(spots.size.ceil_div(wanted_jobs.ceil_div(tissues.size)), 1)
   shares = spots.chunks(per_share).list()
+  found = parallel.map(tissues, tissue => Judge(sequence, plan, tissue, tolerance).notes(shares))
   var notes = List<Int?>()
-  for at, more in parallel.map(
-    tissues,
-    tissue => Judge(sequence, plan, tissue, tolerance).notes(shares),
-  ) {
+  for at, more in found {
     invariant notes.size == at * plan.loops.size
 
     notes.extend(more)
@@ -82,11 +80,12 @@ fn Judge.notes(self, shares: [[Spot]]) -> List<Int?> {
     for at, edit most in needed { most = max(most, more[at]) }
   }
 
-  List.filled_by(needed.size, at => if needed[at] <= @plan.loops[at].count {
-    some(needed[at])
-  } else {
-    none
-  })
+  List.filled_by(needed.size, at => if_it_settles(@plan.loops[at], needed[at], needed[at]))
+}
+
+// It's none if the loop is known to need more repetitions than it has.
+inline fn if_it_settles(repeat: Loop, needed: Needed, repetitions: Int) -> Count? {
+  if needed <= repeat.count { some(Count(repetitions)) } else { none }
 }
 
 // The most repetitions that any of these spots needs in each loop. It's above the loop's count if
@@ -129,23 +128,13 @@ fn Judge.survey(self, spot: Spot, edit needed: [Needed]) -> Grid {
     if not is_cheap and ahead > 1 { break }
 
     // A voxel that ends within tolerance can never move by more than twice that.
-    ends = List.filled_by(loops.size, at => if needed[at] <= loops[at].count {
-      some(loops[at].count)
-    } else {
-      none
-    })
-
+    ends = List.filled_by(loops.size, at => if_it_settles(loops[at], needed[at], loops[at].count))
     for at, may_settle in @are_within(2.0 * @tolerance, :later(ahead), ends, spot, grid) {
       if not may_settle { needed[at] = loops[at].count + 1 }
     }
 
     if not is_cheap { break }
-    tries = List.filled_by(loops.size, at => if needed[at] <= loops[at].count {
-      some(Count(ahead))
-    } else {
-      none
-    })
-
+    tries = List.filled_by(loops.size, at => if_it_settles(loops[at], needed[at], ahead))
     if not @are_within(stillness, :later(ahead), tries, spot, grid).has(false) { return grid }
   }
 
