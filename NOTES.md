@@ -1,7 +1,7 @@
 # Notes
 
 ## Open questions about the spec
-None.
+- Past 170,000 turns of a repeat in the longer of T1 and T2, a voxel's distance from its steady state is only estimated (README.md). The note is then the best estimate, with no warning, as it is for too fine a tolerance. Should it be none instead? That would never be early, but would drop the many notes that are right.
 
 ## Rules that must always hold
 1. Each of my tissues gets exactly one value for each readout, in order.
@@ -23,10 +23,10 @@ None.
 - A float that describes a pulse, a tissue or a spot is refused beyond ±1e100, so that no result is infinite or NaN.
 - A tissue's T2 may be more than twice its T1, since tissues are made up. Its signal can then exceed its density.
 - Work may be reused, so long as values stay within 1e-9 of a plain simulation's and a suggestion is played in full. Reuse itself moves a value by up to 1e-10 of its tissue's density, so its last digits can depend on the other tissues and on `steady_tolerance`.
-- A steady-state note has no "can't tell". If `steady_tolerance` is finer than the limit in README.md, the note may be early, late or none, with no warning.
+- A steady-state note has no "can't tell". If `steady_tolerance` is finer than the limit in README.md, or a repeat has more turns than the limit there, the note may be early, late or none, with no warning.
 - An inner repeat runs several times, and its steady-state note is for the slowest run.
 - A tie is measured from the one best contrast, so small steps don't chain into a wider one. Of tied timings with the same length and energy, the first listed wins. The answer doesn't depend on the number of cores, or on the order in which timings are tried.
 - The tie is only between timings. With `:strongest`, a sequence's readouts are compared exactly, and the first of those with the most contrast is the goal's.
-- Timings that differ only after the readout have exactly the same contrast.
+- Timings that differ only after the readout have exactly the same contrast, even if they differ in their gradients.
 - A search may call its builder more than once with the same timings, and in any order.
 - A search fails if its builder makes a pulse with a bad angle, though it may try the other timings first. It passes over any other invalid sequence, including one with too much twist or an odd readout.

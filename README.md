@@ -49,24 +49,66 @@ For a longer demo, run `stet build demo/main.stet -o tmp/demo && tmp/demo`.
 | | |
 |-|-|
 | `Event.pulse` | Tips every magnet at its middle. At phase 0, 90° takes z to y. |
-| `Event.readout` | Takes one value from each tissue at its middle. |
+| `Event.readout` | Takes one value from each tissue at its middle. It may have an even number of `turns`, half before that and half after. |
 | `Event.wait` | Reserves time. Magnets relax and turn through every event and every gap. |
-| `Event.spoiler` | Wipes out x and y. |
+| `Event.gradient` | Turns the magnet that's a fraction u of the way across a voxel by u × `turns` circles about z. That's a whole number, of either sign. |
+| `Event.spoiler` | Wipes out x and y, and leaves each magnet's z. |
 | `Event.repeat` | Plays its events once in each period, timed from that period's start. Repeats can nest. |
-| `Sequence(events)` | Events in time order, which may touch but not overlap. It has a `length`, a `readout_count` and an `energy`. |
+| `Sequence(events)` | Events in time order, which may touch but not overlap. It has a `length`, a `readout_count`, an `energy` and a `twist`. |
 | `Tissue(t1, t2, density, shift_hz)` | Relaxation times, signal strength and chemical shift. |
-| `Field(spots)` | Each `Spot` has a frequency offset, a pulse scale and a weight, and holds one magnet of each tissue. `Field.ideal()` and `Field.spread` make common ones. |
+| `Field(spots)` | Each `Spot` has a frequency offset, a pulse scale and a weight, and is a voxel that's evenly filled with magnets of each tissue. `Field.ideal()` and `Field.spread` make common ones. |
 
-Times are whole microseconds. Energy is in µT²·ms, as for rectangular pulses on protons: 90° in 1 ms takes 34.5. Bad input fails with a `SequenceError`, `TissueError`, `FieldError` or `SearchError`.
+Times are whole microseconds. Energy is in µT²·ms, as for rectangular pulses on protons: 90° in 1 ms takes 34.5. Twist is the total of the gradients' and readouts' turns, without their signs, counting every repetition. Over 1,000,000 fails with `too_much_twist`, and an odd readout with `odd_readout`. Bad input fails with a `SequenceError`, `TissueError`, `FieldError` or `SearchError`.
 
 ## What you get
 
 - **`scan.curve(tissue)`** has a `Signal` for each readout, with `x`, `y`, `magnitude()` and `phase_degrees()`. Tissues are numbered as you listed them.
-- **`scan.steady_after(tissue, repeat)`** is the number of repetitions after which all of the tissue's magnets are within `steady_tolerance` (0.001 by default) of where endless repetition would leave them. It's none if the repeat ends first. Repeats are numbered from 0 in the order they start, outer before inner, and asking for one that's not below `scan.repeat_count` panics. Rounding blurs the steady state by up to about 1e-14 for each period in the longer of T1 and T2, so keep the tolerance well above that.
+- **`scan.steady_after(tissue, repeat)`** is the number of repetitions after which the tissue is within `steady_tolerance` (0.001 by default) of where endless repetition would leave it, at every spot. A spot's distance is the root mean square of its magnets' distances, across the voxel. It's none if the repeat ends first. Repeats are numbered from 0 in the order they start, outer before inner, and asking for one that's not below `scan.repeat_count` panics. Rounding blurs the steady state by up to about 1e-14 for each period in the longer of T1 and T2, so keep the tolerance well above that. Gradients add one more limit, which is given below.
 - **`mri.search`** tries every combination of the allowed timings. It passes over those that make no valid sequence or break a limit, counts them in `best.tally`, and fails with `nothing_fits` if that leaves none. Contrast is the difference between the two magnitudes at the goal's `readout`, which is `:last` by default, or `:strongest` or `:index(n)`.
 - **Nearly equal contrasts tie.** Timings are tied if they're short of the best contrast within your limits by at most 1e-9 times the larger of the two densities. Of those, the search suggests the shortest scan, then the one with less energy, and then the first listed.
 
-It doesn't model shaped or selective pulses, imaging gradients, diffusion or noise.
+It doesn't model shaped or selective pulses, gradients along more than one axis, images, diffusion or noise.
+
+## Gradients
+
+Here's a spin echo with a crusher on each side of its refocusing pulse. The echo only forms if they match.
+
+```stet
+import lab/mri { Event, Sequence, Tissue }
+
+fn main() {
+  white = Tissue(t1: 600ms, t2: 80ms, density: 0.7)
+  for second in [4, 3] {
+    crushed = Sequence([
+      Event.pulse(at: 0s, duration: 2ms, flip_degrees: 90.0),
+      Event.gradient(at: 8ms, duration: 2ms, turns: 4),
+      Event.pulse(at: 10ms, duration: 2ms, flip_degrees: 180.0, phase_degrees: 90.0),
+      Event.gradient(at: 12ms, duration: 2ms, turns: second),
+      Event.readout(at: 20ms, duration: 2ms),
+    ])
+
+    echo = mri.simulate(crushed, [white]).curve(0)[0]
+    Console.print("twist {crushed.twist}, echo {echo.magnitude().to_fixed(3)}")
+  }
+}
+```
+
+It prints:
+
+```text
+twist 8, echo 0.545
+twist 7, echo 0.000
+```
+
+A value is the mean over the whole voxel. The package plays enough evenly spaced magnets that every dephased signal cancels (src/voxel.stet).
+
+**Time** is that of a field with as many spots as there are magnets. A voxel takes at most the next power of two above the twist, so at worst the time grows as the twist times the number of events. It takes fewer if turns cancel with no pulse or readout between them, or share a factor, or have relaxed away: only those within 36 times the longer of T1 and T2 count. So once a scan is that long, more twist adds no magnets. The slowest tissue sets the number for all. With one turn every 10 ms, white matter takes 512 and fluid 16,384. The worst shape packs many turns and events into a tissue's memory: 500,000 readouts 200 µs apart, with a turn between each, take 80 s on fluid.
+
+Steady-state notes take a few more passes, over a grid of their own. A search plays each finalist in about twice the work of its grid, on one core, and doesn't skip settled repetitions.
+
+**Memory** doesn't grow with twist, since magnets are played in batches. A batch takes 2 MiB, or 32 bytes for each spot if that's more. The notes take 8 bytes for each run of an inner repeat that they look at, in up to 32 copies. A search takes another 32 bytes for each readout.
+
+**How finely a steady state is judged.** Endless repetition winds the magnets further than your sequence does, and a voxel's distance is judged on up to 2^24 of them. That's exact, apart from the rounding above, if each repeat that has a pulse would play at most 170,000 turns in the longer of T1 and T2. For fluid, that's 425 turns every 10 ms. Beyond it, magnets that fill less than about 1e-7 of the voxel may be missed or given too much weight, and evenly spaced ones may share the same angle in gradients with very many turns. The note may then be early, late or none, with no warning. Values have no such limit.
 
 ## Speed
 
@@ -78,6 +120,9 @@ Each vector lane carries one magnet's x, y and z through the events in order, 32
 | 2 tissues at 500,000 spots, through 128 trains of 32 echoes | 55 ms | 90 ms | 16 MiB |
 | A search of a million timings of such trains, in an ideal field | 32 ms | 37 ms | 3 MiB |
 | The same search at 45 spots | 51 ms | 80 ms | 3 MiB |
+| A dictionary of 5,000 tissues, through 1,000 different pulses with a gradient after each | 700 ms | 1.3 s | 107 MiB |
+| 2 tissues through a million repetitions with a gradient in each | 280 ms | 330 ms | 33 MiB |
+| A crushed spin echo with a twist of a million, at 16 spots | 150 ms | 170 ms | 4 MiB |
 
 Work that would only repeat itself is done once:
 - When a repeat's magnets have reached their steady state, one more repetition is played and stands for the rest.
@@ -91,11 +136,12 @@ bench/main.stet times other shapes. With no shortcut, a magnet takes from 0.2 to
 ## What's proved, and what's tested
 
 **Sequences.** Proved:
-- Each event has the times and the action that you gave it, and making an event or a sequence never panics.
-- A list of events is accepted exactly when each is over before the next starts. In an accepted sequence, with all its repeats written out, no two events ever play at once, and none plays past its `length` (proved.stet).
+- Each event has the times and the action that you gave it, as a gradient or a readout has its turns, and making an event or a sequence never panics.
+- A list of events is accepted exactly when each is over before the next starts, and their twist is at most 1,000,000. In an accepted sequence, with all its repeats written out, no two events ever play at once, and none plays past its `length` (proved.stet).
+- A sequence's `twist` is the exact total, counting every repetition. A readout with an odd number of turns is rejected.
 - A sequence's `energy` is the floating-point total of its pulses', counting every repetition. It's never NaN, and never less than any one of its events' or repetitions'.
 
-Only tested: that the formula for one pulse's energy, and its constant, agree with physics.
+Only tested: that the formula for one pulse's energy, and its constant, agree with physics, and which error a rejected event or sequence gets.
 
 **Simulations.** Proved:
 - Each tissue's curve has exactly as many values as the sequence has readouts, counting every repetition.
@@ -105,7 +151,8 @@ Only tested: that the formula for one pulse's energy, and its constant, agree wi
 
 Nothing is proved about the values themselves. These are only tested:
 - Values are within 1e-9 of a plain simulation's, as a share of the tissue's density. That includes each spot being played once, each block's samples reaching the right tissue's curve in the result, and each sample being taken at the right time. It's tried on random nested sequences and dictionaries, at the edges of each shortcut, and on a million repetitions at 10 kHz off resonance. Rounding can add up to more in runs far beyond that. They also match textbook formulas.
-- Steady states agree with Ernst's formula and with the plain simulation.
+- With gradients, they're the whole voxel's mean. Why a grid is fine enough is argued in src/winding.stet, and tried against a plain simulation with more magnets than turns, and on cases with up to the most twist.
+- Steady states agree with Ernst's formula and with the plain simulation, with gradients too.
 
 If T2 is more than twice T1, which no real tissue's is, a magnet can grow to √(T2 / (2·T1)) times its size at rest. The rounding in its values and its steady state grows by as much.
 
@@ -120,6 +167,6 @@ Proved too, as long as each estimate is within the screen's margin of the played
 - Of the timings that come that close to the best, none makes a shorter scan than the suggestion, or one as short with less energy, or is listed before it with the same length and energy.
 - The search suggests timings whenever some fit.
 
-Those two conditions are only tested, for single estimates and for sweeps of periods. So are the signals that a contrast comes from, copying the measured readout's number into the suggestion, and failing whenever the builder makes a bad angle. A search isn't proved to end or never to panic.
+Those two conditions are only tested, for single estimates and for sweeps of periods, with gradients and without. So are the signals that a contrast comes from, copying the measured readout's number into the suggestion, and failing whenever the builder makes a bad angle. A search isn't proved to end or never to panic.
 
-`stet add` reports 70 guards and 4 calls of `panic`, since it doesn't use the claims. The proofs above rule out those that a simulation reaches, with the exceptions given. The rest are in the search, and are checked at run time.
+`stet add` reports 80 guards and 4 calls of `panic`, since it doesn't use the claims. The proofs above rule out those that a simulation reaches, with the exceptions given. The rest are in the search, and are checked at run time.

@@ -2,7 +2,7 @@
 
 import ./numbers { is_in_range }
 
-// One place in the sample. Each tissue has a magnet at each spot.
+// One voxel of the sample, which is evenly filled with magnets of each tissue.
 pub data Spot {
   // How much faster than the scanner's frequency magnets turn here (the B0 error).
   offset_hz: F64 = 0.0,
