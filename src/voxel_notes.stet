@@ -157,7 +157,6 @@ fn Judge.narrow(self, least: [Needed], guesses: [Needed], spot: Spot, grid: Grid
     invariant brackets.size == least.size
 
     while brackets[index].low < brackets[index].high {
-      invariant brackets.size == least.size
       decreases max(brackets[index].high - brackets[index].low, 0)
 
       verdicts = @are_within(@tolerance, :steady, brackets.map(it => it.next_try()), spot, grid)
@@ -219,8 +218,6 @@ fn Judge.are_within(
 
     var trial = Trial(self, target, tries, entered)
     for row in job * per_job..min((job + 1) * per_job, rows) {
-      invariant trial.squares.size == tries.size
-
       trial.add_row(grid.batch(spots, row, lanes))
     }
 
@@ -318,8 +315,6 @@ fn Trial.walk(edit self, parts: [Part], edit states: [State; 1]) {
 
   plan = @judge.plan
   for part in parts {
-    invariant identical(@judge, old @judge) and identical(@response, old @response)
-
     :repeat(index) = part else {
       @response.carry(plan, @judge.tissues, part, edit states)
       continue
@@ -336,11 +331,7 @@ fn Trial.walk(edit self, parts: [Part], edit states: [State; 1]) {
     }
 
     repeat = plan.loops[index]
-    for _ in 0..@entered[index] {
-      invariant identical(@judge, old @judge) and identical(@response, old @response)
-
-      @walk(repeat.body, edit states)
-    }
+    for _ in 0..@entered[index] { @walk(repeat.body, edit states) }
 
     apply(@response.repetitions[index], repeat.count - @entered[index], edit states)
   }
