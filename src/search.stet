@@ -374,6 +374,14 @@ fn search_batch(
     proof blames_the_builder(build, task, walk.number)
     admitted = admit(build, walk.timings, task, edit tally)
     proof counts_one_more(counted, tally, task.contest(build), numbers, start, position)
+
+    // The screen learns just what the plain search has. Without this, the proof takes a long
+    // search.
+    prove if admitted is some(sequence) {
+      identical(task.contest(build).contrast(walk.number), played_contrast(task.goal, sequence))
+        and task.contest(build).verdict(walk.number) is :compared
+    }
+
     if take admitted is some(sequence) { screen.add(walk.number, sequence) }
     proof holds_one_more(screened, screen, task.contest(build), numbers, start, position)
   }
