@@ -1,15 +1,15 @@
 # Notes
 
 ## Open questions about the spec
-- Past 170,000 turns of a repeat in the longer of T1 and T2, a voxel's distance from its steady state is only estimated (README.md). The note is then the best estimate, with no warning, as it is for too fine a tolerance. Should it be none instead? That would never be early, but would drop the many notes that are right.
+- Should the energy limit cap a scan's averages? The ticket counts them from the length limit alone, but a scan is all of its runs, and SPEC.md says that its total pulse energy never exceeds the limit (rule 4). So where the runs that fit my time would take too much energy together, a combination gets only as many as the energy allows. If that limit is meant for one run, rule 4 has to say so, and such a combination would get more.
 
 ## Rules that must always hold
 1. Each of my tissues gets exactly one value for each readout, in order.
 2. Each value matches a plain simulation within tolerance, whichever tissues are simulated beside it. With gradients, it's the mean over each spot's whole voxel, however long the sequence, so dephased signal comes back only when my gradients and pulses bring it back.
 3. A sequence with overlapping events is rejected, even if they're in different repetitions. One whose events follow each other is accepted, unless its twist is over 1,000,000.
-4. Suggested timings never exceed my limit on scan length or on total pulse energy.
-5. Suggested timings are ones that I allowed, and no others that I allowed give more contrast within my limits, by over 1e-9 of the larger density, with gradients or without. Each combination is counted once in the tally.
-6. Of the timings that come that close to the best, none makes a shorter scan than the suggestion, or one as short with less energy.
+4. Suggested timings never exceed my limit on scan length or on total pulse energy. Both count every run of the scan.
+5. Suggested timings are ones that I allowed, and no others that I allowed give more averaged contrast within my limits, by over 1e-9 of the larger density, with gradients or without. Each combination is counted once in the tally.
+6. Of the timings that come that close to the best, none makes a shorter scan than the suggestion, or one as short with less energy, counting every run.
 7. A steady state is noted at the first repetition that reaches it, and never while the tissue is still drifting toward it. A spot's distance from it is the root mean square of its magnets' distances, across the voxel.
 
 ## Other rules that a user would notice
@@ -19,14 +19,14 @@
 - A twist of over 1,000,000 is rejected by the first event, repeat or sequence that has it. A readout whose turns are both odd and too many is rejected as odd.
 - Magnets start at rest, along z. A positive offset turns them clockwise, so the signal's phase falls.
 - A pulse tips off-resonance magnets as far as any others, so it can't select a slice or suppress fat.
-- Energy is that of the flips as written. A spot's pulse scale doesn't change it.
+- Energy is that of the flips as written. A spot's pulse scale doesn't change it. A scan's is its averages times one run's, as a float, and may equal the limit.
 - A float that describes a pulse, a tissue or a spot is refused beyond ±1e100, so that no result is infinite or NaN.
 - A tissue's T2 may be more than twice its T1, since tissues are made up. Its signal can then exceed its density.
 - Work may be reused, so long as values stay within 1e-9 of a plain simulation's and a suggestion is played in full. Reuse itself moves a value by up to 1e-10 of its tissue's density, so its last digits can depend on the other tissues and on `steady_tolerance`.
 - A steady-state note has no "can't tell". If `steady_tolerance` is finer than the limit in README.md, or a repeat has more turns than the limit there, the note may be early, late or none, with no warning.
 - An inner repeat runs several times, and its steady-state note is for the slowest run.
-- A tie is measured from the one best contrast, so small steps don't chain into a wider one. Of tied timings with the same length and energy, the first listed wins. The answer doesn't depend on the number of cores, or on the order in which timings are tried.
+- A tie is measured from the one best averaged contrast, so small steps don't chain into a wider one. Of tied timings with the same length and energy, the first listed wins. The answer doesn't depend on the number of cores, or on the order in which timings are tried.
 - The tie is only between timings. With `:strongest`, a sequence's readouts are compared exactly, and the first of those with the most contrast is the goal's.
-- Timings that differ only after the readout have exactly the same contrast, even if they differ in their gradients.
+- Timings that differ only after the readout have exactly the same contrast in one run, even if they differ in their gradients. They may get different averages.
 - A search may call its builder more than once with the same timings, and in any order.
 - A search fails if its builder makes a pulse with a bad angle, though it may try the other timings first. It passes over any other invalid sequence, including one with too much twist or an odd readout.
