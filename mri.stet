@@ -3,6 +3,7 @@
 
 pub module
 
+import ./src/averages
 import ./src/field as fields
 import ./src/goal as goals
 import ./src/plain_search { contest_of }
@@ -52,6 +53,7 @@ pub fn simulate(
 pub type Goal = goals.Goal
 pub type Readout = goals.Readout
 pub type Limits = searching.Limits
+pub type Averages = averages.Averages
 pub type Suggestion = searching.Suggestion
 pub type Tally = searching.Tally
 pub type SearchError = searching.SearchError
@@ -60,8 +62,11 @@ pub type SearchError = searching.SearchError
 // a list of choices for each timing, and `build` is called with every combination of them. Those
 // that it can't make a sequence from, as when events would overlap, are counted and passed over.
 //
-// Timings tie if they're short of the most contrast by at most 1e-9 of the larger density. Of
-// those, the shortest scan wins, then the one with less energy, and then the first listed.
+// A combination's scan is as many runs of its sequence as the limits allow, and it's ranked by its
+// averaged contrast, which is one run's times the square root of their number.
+//
+// Timings tie if they're short of the most averaged contrast by at most 1e-9 of the larger density.
+// Of those, the shortest scan wins, then the one with less energy, and then the first listed.
 pub fn search(
   build: pure fn([Duration]) -> Sequence fails SequenceError,
   allowed: [List<Duration>],

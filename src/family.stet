@@ -1,6 +1,7 @@
 // Gathers the sequences that one sweep can estimate. Up to the goal's readout they're all the same,
 // apart from the period of the repeat that it's in.
 
+import ./averages { Averages }
 import ./estimate { estimate }
 import ./goal { Goal }
 import ./numbers { Count }
@@ -8,7 +9,7 @@ import ./sequence { Sequence }
 import ./sweep { estimate_with_pauses }
 import ./winding { grid_up_to }
 
-pub data Member { number: Int, period: Duration }
+pub data Member { number: Int, period: Duration, averages: Averages }
 
 pub type Family {
   pub readonly members: List<Member>,
@@ -22,7 +23,12 @@ pub type Family {
   event: Size,
 } where event < sequence.events.size
 
-pub fn Family.new(number: Int, take sequence: Sequence, readout: Count) -> Family {
+pub fn Family.new(
+  number: Int,
+  take sequence: Sequence,
+  readout: Count,
+  averages: Averages = 1,
+) -> Family {
   claim result.members.size == 1 and result.members[0].number == number
   claim result.length == (old sequence).length
 
@@ -34,7 +40,7 @@ pub fn Family.new(number: Int, take sequence: Sequence, readout: Count) -> Famil
 
   period = if sequence.events[event].action is :repeat(repeat) { repeat.period } else { 0s }
   Family {
-    members: [Member { number, period }],
+    members: [Member { number, period, averages }],
     length: sequence.length,
     sequence,
     period,
@@ -44,7 +50,13 @@ pub fn Family.new(number: Int, take sequence: Sequence, readout: Count) -> Famil
 }
 
 // Returns false if the sequence doesn't belong.
-pub fn Family.try_add(edit self, number: Int, sequence: Sequence, readout: Count) -> Bool {
+pub fn Family.try_add(
+  edit self,
+  number: Int,
+  sequence: Sequence,
+  readout: Count,
+  averages: Averages = 1,
+) -> Bool {
   claim if not result { identical(self, old self) }
   claim if result {
     @members.last() is some(last) and last.number == number and @members == old @members + [last]
@@ -55,7 +67,7 @@ pub fn Family.try_add(edit self, number: Int, sequence: Sequence, readout: Count
   if readout != @readout { return false }
 
   period = @period_of(sequence) else return false
-  @members.push(Member { number, period })
+  @members.push(Member { number, period, averages })
   @length = max(@length, sequence.length)
   if period < @period { (@sequence, @period) = (sequence, period) }
   true

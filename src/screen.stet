@@ -1,21 +1,22 @@
 // Finds which combinations can win a search, by estimates that are far quicker than playing them.
 
 import math { tau }
-import ./family { Family }
+import ./averages { Averages, averaged }
+import ./family { Family, Member }
 import ./goal { Goal, played_contrast }
 import ./sequence { Sequence }
 import ./tissue { max_growth }
 
-// A combination's number, and the most contrast that it might have.
+// A combination's number, and the most averaged contrast that it might have.
 pub data Contender { number: Int, ceiling: F64 }
 
 pub type Screen {
   pub readonly goal: read Goal,
   // No magnet turns faster.
   fastest_hz: F64,
-  // The most contrast that the search had found before this screen.
+  // The most averaged contrast that the search had found before this screen.
   pub readonly known: F64,
-  // Some combination is sure to have this much contrast.
+  // Some combination is sure to have this much averaged contrast.
   pub readonly floor: F64,
   pub readonly contenders: List<Contender> = [],
   // The latest combinations, which haven't been estimated yet.
@@ -71,7 +72,7 @@ pub fn Screen.new(goal: Goal, known: F64 = -F64.infinity()) -> Screen {
 }
 
 // The sequence has to have the goal's readout.
-pub fn Screen.add(edit self, number: Int, take sequence: Sequence) {
+pub fn Screen.add(edit self, number: Int, take sequence: Sequence, averages: Averages = 1) {
   claim @has_heard_of(number, played_contrast(old @goal, old sequence), old self)
   claim @holds(number)
   claim every other: Int {
@@ -82,9 +83,12 @@ pub fn Screen.add(edit self, number: Int, take sequence: Sequence) {
 
   // With no repeat to skip over, an estimate would take as long as playing does.
   if @goal.readout.index_in(sequence) is some(readout) and sequence.has_repeat() {
-    if edit @family is some(family) and family.try_add(number, sequence, readout) { return }
+    if edit @family is some(family) and family.try_add(number, sequence, readout, averages) {
+      return
+    }
+
     @estimate_family()
-    @family = Family(number, sequence, readout)
+    @family = Family(number, sequence, readout, averages)
   } else {
     @contenders.push(Contender { number, ceiling: F64.infinity() })
   }
@@ -111,9 +115,10 @@ fn Screen.estimate_family(edit self) {
   // The margin is named again here, so that a proof would fail if the code used a narrower one.
   spec allowed = @margin(family.length, magnets_per_spot)
   for at, contrast in family.estimates(@goal) {
-    number = family.members[at].number
-    @estimates_held = proof_only(@estimates_held and is_within(@played[number], contrast, allowed))
-    @note(number, contrast, margin)
+    member = family.members[at]
+    @estimates_held =
+      proof_only(@estimates_held and is_within(@played[member.number], contrast, allowed))
+    @note(member, contrast, margin)
   }
 }
 
@@ -121,12 +126,15 @@ spec fn is_within(played: F64, estimate: F64, margin: F64) -> Bool {
   estimate - margin <= played <= estimate + margin
 }
 
-fn Screen.note(edit self, number: Int, contrast: F64, margin: F64) {
-  proved require @played.has(number)
-  proved require if @estimates_held { is_within(@played[number], contrast, margin) }
+fn Screen.note(edit self, member: Member, contrast: F64, margin: F64) {
+  proved require @played.has(member.number)
+  proved require if @estimates_held { is_within(@played[member.number], contrast, margin) }
 
-  @contenders.push(Contender { number, ceiling: contrast + margin })
-  if contrast - margin > @floor { @floor = contrast - margin }
+  // Averages multiply an estimate's error along with its contrast.
+  floor = averaged(contrast - margin, member.averages)
+  ceiling = averaged(contrast + margin, member.averages)
+  @contenders.push(Contender { number: member.number, ceiling })
+  if floor > @floor { @floor = floor }
 }
 
 // More than rounding can put between an estimate and the played contrast. It adds up with each
@@ -160,7 +168,7 @@ pub fn Screen.finish(edit self) {
   @estimate_family()
 }
 
-// The numbers of the contenders that might have the most contrast.
+// The numbers of the contenders that might have the most averaged contrast.
 pub fn Screen.finalists(self) -> List<Int> {
   claim every number in result { @played.has(number) }
   claim every it in @contenders { it.ceiling < @floor or result.has(it.number) }

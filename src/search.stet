@@ -1,10 +1,12 @@
 // Tries every combination of the allowed timings, and keeps the thriftiest of those that tie for
-// the most contrast. Each is built and screened, and those that might win are played in full.
+// the most averaged contrast. Each is built and screened, and those that might win are played in
+// full.
 
 part proofs/search
 
 import parallel
 import random
+import ./averages { Averages, averaged }
 import ./family { Family }
 import ./goal { Goal, measure, played_contrast }
 import ./plain_search {
@@ -17,10 +19,22 @@ import ./timings {
   Order, Walk, are_allowed, combination, count_combinations, count_of, has_choices, timings_of,
 }
 
-// The most that a suggested sequence may take. Energy is in µT²·ms, and may be infinity.
-pub data Limits { length: Duration, energy: F64 }
+// The most that a suggested scan may take, in all of its runs. Energy is in µT²·ms, and may be
+// infinity. `averages` is the most runs, from 1 to 64.
+pub data Limits { length: Duration, energy: F64, averages: Int = 1 }
 
-// What became of the combinations. Each is counted once, under the first of these that applies.
+// The most runs of a sequence that are within the limits, given that one is.
+inline fn Limits.averages_for(self, sequence: Sequence) -> Averages {
+  // This spares most searches a division for each combination.
+  if @averages == 1 { return 1 }
+
+  var runs = min(@averages, @length / sequence.length)
+  while F64(runs) * sequence.energy > @energy { runs -= 1 }
+  runs
+}
+
+// What became of the combinations. Each is counted once, under the first of these that applies to
+// one run of its sequence.
 pub data Tally {
   // They made no valid sequence, as when events overlapped.
   invalid: Int = 0,
@@ -39,6 +53,7 @@ fn Tally.add(edit self, other: Tally) {
   @compared += other.compared
 }
 
+// Its sequence, contrast and readout are those of one run.
 pub data Suggestion {
   timings: List<Duration>,
   sequence: Sequence,
@@ -46,14 +61,19 @@ pub data Suggestion {
   // The index of the readout that has that contrast.
   readout: Size,
   tally: Tally = Tally {},
+  // How many times to run the sequence, back to back.
+  averages: Averages = 1,
 }
+
+// Its contrast times the square root of its averages, which is what a search ranks by.
+pub fn Suggestion.averaged_contrast(self) -> F64 { averaged(@contrast, @averages) }
 
 pub type SearchError = bad_limits | no_choices(Size) | too_many_combinations | nothing_fits(Tally)
 
 pub SearchError is Shown {
   fn text(self) -> Text {
     match self {
-      :bad_limits => "a limit can't be negative or NaN"
+      :bad_limits => "a limit can't be negative or NaN, and averages have to be from 1 to 64"
       :no_choices(index) => "timing {index} has no allowed values"
       :too_many_combinations => "there are more combinations of timings than an Int can count"
       :nothing_fits(tally) => "no timings fit: {tally.invalid} made no valid sequence, "
@@ -119,6 +139,7 @@ pub fn search(
     contrast: pick.contrast,
     readout: pick.readout,
     tally: found.tally,
+    averages: pick.averages,
   }
 }
 
@@ -160,6 +181,7 @@ fn Task.new(
   claim never fails :nothing_fits(_)
 
   if not (limits.length >= 0s and limits.energy >= 0.0) { fail :bad_limits }
+  if Averages.of(limits.averages) is none { fail :bad_limits }
   if allowed.find_where(choices => choices.is_empty()) is some(index) { fail :no_choices(index) }
 
   count = count_combinations(allowed) else fail :too_many_combinations
@@ -231,7 +253,7 @@ fn try_parts(
 
 fn Task.part_size(self) -> Int { @order.count.ceil_div(max_parts) }
 
-// What breaks a tie.
+// What breaks a tie. The length and energy are the whole scan's.
 data Cost { length: Duration, energy: F64, number: Int }
 
 // The shorter scan is thriftier, then the one with less energy, and then the first listed.
@@ -242,11 +264,13 @@ fn Cost.is_below(self, other: Cost) -> Bool {
 }
 
 // A combination that has been played in full.
-data Entry { cost: Cost, contrast: F64, readout: Size }
+data Entry { cost: Cost, contrast: F64, readout: Size, averages: Averages }
+
+fn Entry.averaged(self) -> F64 { averaged(@contrast, @averages) }
 
 // What's been learned from some of the combinations.
 type Findings {
-  // The most contrast that's been seen.
+  // The most averaged contrast that's been seen.
   most: F64,
   // No combination that ties with `most` is thriftier than this one. It may have fallen out of the
   // tie itself, if `most` has risen since it was picked.
@@ -276,13 +300,13 @@ fn Findings.would_pick(self, cost: Cost) -> Bool {
 fn Findings.offer_if_tied(edit self, entry: Entry, goal: Goal) {
   claim @has_weighed(entry, old self, goal)
 
-  if goal.ties(entry.contrast, @most) and @would_pick(entry.cost) { @pick = entry }
+  if goal.ties(entry.averaged(), @most) and @would_pick(entry.cost) { @pick = entry }
 }
 
 // Whether the pick ties with `most`, or else nothing here does.
 fn Findings.is_settled(self, most: F64, goal: Goal) -> Bool {
   pick = @pick else return true
-  goal.ties(pick.contrast, most) or not goal.ties(@most, most)
+  goal.ties(pick.averaged(), most) or not goal.ties(@most, most)
 }
 
 // Looks for a timing that sets only the period of the readout's repeat, by changing each in a few
@@ -382,7 +406,11 @@ fn search_batch(
         and task.contest(build).verdict(walk.number) is :compared
     }
 
-    if take admitted is some(sequence) { screen.add(walk.number, sequence) }
+    if take admitted is some(sequence) {
+      averages = task.limits.averages_for(sequence)
+      screen.add(walk.number, sequence, averages)
+    }
+
     proof holds_one_more(screened, screen, task.contest(build), numbers, start, position)
   }
 
@@ -416,7 +444,7 @@ fn play_contenders(
   found
 }
 
-// Finds the most contrast, and picks the thriftiest finalist that ties with it.
+// Finds the most averaged contrast, and picks the thriftiest finalist that ties with it.
 fn play_finalists(
   build: pure fn([Duration]) -> Sequence fails SequenceError,
   task: Task,
@@ -441,7 +469,7 @@ fn play_finalists(
     }
 
     entry = play(build, task, number)
-    if entry.contrast > most { most = entry.contrast }
+    if entry.averaged() > most { most = entry.averaged() }
     entries.push(entry)
   }
 
@@ -497,7 +525,7 @@ fn play(
 
   (sequence, cost) = rebuild(build, task, number)
   (readout, contrast) = measure(task.goal, sequence)
-  Entry { cost, contrast, readout }
+  Entry { cost, contrast, readout, averages: task.limits.averages_for(sequence) }
 }
 
 // The screen keeps only a combination's number, so its sequence is built again.
@@ -515,7 +543,8 @@ fn rebuild(
   timings = combination(task.order.allowed, number)
   proof unfold built(build, timings)
   sequence = build(timings)
-  cost = Cost { length: sequence.length, energy: sequence.energy, number }
+  runs = task.limits.averages_for(sequence)
+  cost = Cost { length: runs * sequence.length, energy: F64(runs) * sequence.energy, number }
   (sequence, cost)
 }
 

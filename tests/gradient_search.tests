@@ -8,7 +8,7 @@ import ./plain
 const generous = Limits { length: 1h, energy: F64.infinity() }
 const brain = Goal { first: Tissue(600ms, 80ms, 0.7), second: Tissue(950ms, 100ms, 0.8) }
 
-fn turbo_spin_echo(timings: [Duration]) -> Sequence {
+pub fn turbo_spin_echo(timings: [Duration]) -> Sequence {
   (half, period) = (timings[0], timings[1])
   echoes = Event.repeat(half, 8, 2 * half, [
     Event.pulse(0s, 2ms, 120.0, 90.0),
