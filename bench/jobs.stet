@@ -1,7 +1,7 @@
 // Times some jobs that an imaging engineer might run, from describing the input to reading the
 // answer. The arguments are a job's name and, if it's to be repeated, the number of rounds.
 
-import mri { Event, Field, Goal, Limits, Scan, Sequence, Spot, Tissue }
+import mri { Event, Field, Goal, Limits, Scan, Sequence, Spot, Suggestion, Tissue }
 
 const white_matter = Tissue(t1: 600ms, t2: 80ms, density: 0.7)
 const gray_matter = Tissue(t1: 950ms, t2: 100ms, density: 0.8)
@@ -69,12 +69,21 @@ fn echoes() -> Text {
   "mean signal {mean_magnitude(scan)}, steady after {notes.join(" ")}"
 }
 
-fn search(field: Field) -> Text {
+fn best_fast_spin_echo(field: Field, limits: Limits) -> Suggestion {
   allowed = [mri.steps(20ms, 3s, 20ms), mri.steps(6ms, 25ms, 500us), mri.steps(1s, 10s, 50ms)]
   goal = Goal { first: white_matter, second: gray_matter, field, readout: :index(15 * 16 + 7) }
-  limits = Limits { length: 150s, energy: 20_000.0 }
-  best = mri.search(timings => fast_spin_echo(timings, 16, 16), allowed, goal, limits)
+  mri.search(timings => fast_spin_echo(timings, 16, 16), allowed, goal, limits)
+}
+
+fn search(field: Field) -> Text {
+  best = best_fast_spin_echo(field, Limits { length: 150s, energy: 20_000.0 })
   "{best.timings} give {best.contrast.to_fixed(10)}, {best.tally}"
+}
+
+// The slot has room for 7 to 75 runs, and there's energy for 12.
+fn search_averages() -> Text {
+  best = best_fast_spin_echo(Field.ideal(), Limits { length: 20m, energy: 190_000.0, averages: 64 })
+  "{best.averages} runs of {best.timings} give {best.averaged_contrast().to_fixed(10)}"
 }
 
 // Wipes out the magnetization, and reads out what has come back by `delay`.
@@ -171,6 +180,7 @@ type Job =
   | crushed_echo
   | search_ideal
   | search_spots
+  | search_averages
   | search_ties
   | search_rise
 
@@ -183,6 +193,7 @@ fn Job.run(self) -> Text {
     :crushed_echo => crushed_echo()
     :search_ideal => search(Field.ideal())
     :search_spots => search(grid(15, 3))
+    :search_averages => search_averages()
     :search_ties => search_ties()
     :search_rise => search_rise()
   }

@@ -16,6 +16,9 @@ check echoes "mean signal 0.02546372969, steady after 1 never 2 never"
 check search_ideal "[340ms, 6ms, 9.35s] give 0.1453314323, $tally"
 check search_spots "[340ms, 6ms, 9.35s] give 0.1254272990, $tally"
 
+# This answer is from a separate, plain calculation of every combination.
+check search_averages "12 runs of [340ms, 6ms, 6.25s] give 0.5009549834"
+
 # These answers are from the formula for saturation recovery.
 check search_ties "[600ms, 0s] give 0.0399631518, of 1000000"
 check search_rise "[1ms, 20.722s] give 0.9980019977, of 960128"

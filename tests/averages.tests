@@ -1,7 +1,10 @@
 // Searches that may run a sequence several times, and average the runs.
 
-import mri { Event, Goal, Limits, SearchError, Sequence, Suggestion, Tally, Tissue }
+import mri { Event, Field, Goal, Limits, Readout, SearchError, Sequence, Suggestion, Tally, Tissue }
+import random
+import /src/goal { measure }
 import ./gradient_search { turbo_spin_echo }
+import ./made_up
 
 const white = Tissue(600ms, 80ms, 0.7)
 const brain = Goal { first: white, second: Tissue(950ms, 100ms, 0.8) }
@@ -130,4 +133,96 @@ test "timings are ranked by the averages that the energy limit leaves them" {
 test "a number of averages outside 1 to 64 is refused" {
   limits = slot(240s, each(0, -1, 65, Int.min_value(), Int.max_value()))
   expect mri.search(spin_echo, [[10ms], [500ms]], brain, limits) fails SearchError.bad_limits
+}
+
+data PlainScan { index: Int, runs: Int, length: Duration, energy: F64, worth: F64 }
+
+// Plays each sequence, and adds one run after another for as long as they fit.
+fn plain_winner(sequences: [Sequence], goal: Goal, limits: Limits) -> PlainScan? {
+  var scans = List<PlainScan>()
+  for index, sequence in sequences {
+    var runs = 0
+    while runs < limits.averages
+        and (runs + 1) * sequence.length <= limits.length
+        and F64(runs + 1) * sequence.energy <= limits.energy {
+      runs += 1
+    }
+
+    if runs == 0 { continue }
+    (length, energy) = (runs * sequence.length, F64(runs) * sequence.energy)
+    worth = measure(goal, sequence).1 * F64(runs).sqrt()
+    scans.push(PlainScan { index, runs, length, energy, worth })
+  }
+
+  most = try scans.map(scan => scan.worth).max()
+  tie = 1.0e-9 * max(goal.first.density, goal.second.density)
+  scans.retain(scan => most - scan.worth <= tie)
+  scans.min_by(scan => (scan.length, scan.energy, scan.index))
+}
+
+// Empty sequences pad the search, so that more of the others share a screen.
+fn expect_plain_winner(sequences: [Sequence], padding: Int, goal: Goal, limits: Limits) {
+  winner = plain_winner(sequences, goal, limits) else panic("one of the sequences fits")
+  best = mri.search(
+    timings => sequences.get(timings[0].micros()) else Sequence([]),
+    [List.filled_by(sequences.size + padding, at => at * 1us)],
+    goal,
+    limits,
+  )
+  expect best.timings == [winner.index * 1us] and best.sequence == sequences[winner.index]
+  expect best.averages == winner.runs and best.averaged_contrast() == winner.worth
+  expect (best.readout, best.contrast) == measure(goal, best.sequence)
+}
+
+test "a search with averages picks just what playing every scan would" (seed: u64) {
+  var rng = random.new(seed), sequences = List<Sequence>()
+  for _ in 0..3 {
+    body = made_up.echoing_sequence(edit rng, 0, 3 * rng.below(2))
+    (events, count) = (body.events + [Event.readout(body.length, 1ms)], 2 + rng.below(4))
+    for _ in 0..1 + rng.below(6) {
+      period = body.length + 1ms + rng.below(100_000) * 1us
+      sequences.push(Sequence([Event.repeat(0s, count, period, events)]))
+    }
+  }
+
+  kinds: [Readout] = [:last, :strongest, :index(1)]
+  goal = Goal {
+    first: made_up.brisk_tissue(edit rng),
+    second: made_up.tissue(edit rng),
+    field: Field([made_up.spot(edit rng)]),
+    readout: kinds[rng.below(3)],
+  }
+
+  // Any of the three limits may be the one that a scan meets first.
+  sample = sequences[rng.below(sequences.size)]
+  limits = Limits {
+    length: (1 + rng.below(1 << rng.below(8))) * sample.length,
+    energy: F64(1 + rng.below(100)) * sample.energy,
+    averages: 1 + rng.below(64),
+  }
+
+  expect_plain_winner(sequences, rng.below(3000), goal, limits)
+}
+
+test "a tie is as wide for many averages as for one" (seed: u64) {
+  var rng = random.new(seed)
+
+  // An estimate's margin is far narrower than a tie in the shortest scans, and wider in the
+  // longest.
+  unit = [1us, 100us, 10ms][rng.below(3)]
+  density = [1.0e-6, 1.0, 1000.0][rng.below(3)]
+  goal = Goal { first: Tissue(1h, 1h, density), second: Tissue(1h, 1h, 0.0) }
+  limits = slot(10_000 * unit)
+
+  // Each flip makes up for its number of runs, to within a few ties' widths or to within rounding.
+  step = [0.0, 3.0e-10][rng.below(2)]
+  sequences = List.filled_by(1 + rng.below(20), _ => {
+    runs = 1 + rng.below(1 << rng.below(7))
+    worth = 0.5 - step * F64(rng.below(20))
+    flip = (worth / F64(runs).sqrt()).asin().to_degrees()
+    events = [Event.pulse(0s, unit, flip), Event.readout(unit, unit)]
+    Sequence([Event.repeat(0s, 1, limits.length / runs - rng.below(2) * unit, events)])
+  })
+
+  expect_plain_winner(sequences, rng.below(1 << rng.below(13)), goal, limits)
 }
