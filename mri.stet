@@ -77,6 +77,13 @@ pub fn search(
     result.sequence.length <= limits.length and result.sequence.energy <= limits.energy
   }
 
+  // All of the runs together are within the limits too.
+  claim if succeeds {
+    result.averages <= limits.averages
+      and result.averages * result.sequence.length.micros() <= limits.length.micros()
+      and F64(result.averages) * result.sequence.energy <= limits.energy
+  }
+
   claim if succeeds { timings.are_allowed(result.timings, allowed) }
   claim if succeeds { identical(result.sequence, build(result.timings)) }
   claim if succeeds {

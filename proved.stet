@@ -3,7 +3,10 @@
 
 import ./mri { Goal, Limits, SearchError, Suggestion, Tally }
 import ./src/goal { played_contrast }
-import ./src/plain_search { Contest, built, comes_close, contest_of, has_good_angles, verdict_on }
+import ./src/plain_search {
+  Contest, built, comes_close, contest_of, has_good_angles, runs_fit, scan_energy, scan_micros,
+  scan_worth, verdict_on,
+}
 import ./src/search { estimates_hold }
 import ./src/sequence { Event, Sequence, SequenceError, energy_in }
 import ./src/timings { are_allowed, count_of, has_choices, number_of }
@@ -137,6 +140,17 @@ fn search_against(
     result.sequence.length <= limits.length and result.sequence.energy <= limits.energy
   }
 
+  // All of the runs together are within the limits too.
+  claim if succeeds {
+    result.averages <= limits.averages
+      and result.averages * result.sequence.length.micros() <= limits.length.micros()
+      and F64(result.averages) * result.sequence.energy <= limits.energy
+  }
+
+  claim if succeeds {
+    every more in result.averages + 1..=64 { not runs_fit(more, result.sequence, limits) }
+  }
+
   claim if succeeds { are_allowed(result.timings, allowed) }
   claim if succeeds { identical(result.sequence, build(result.timings)) }
   claim if succeeds {
@@ -148,8 +162,8 @@ fn search_against(
   }
 
   // If timings that I allowed are within my limits, I'm not told that nothing fits, and they never
-  // give more contrast by over 1e-9 of the larger density. If they come that close to the best,
-  // they don't make a shorter scan, or one as short with less energy.
+  // give more averaged contrast by over 1e-9 of the larger density. If they come that close to the
+  // best, they don't make a shorter scan, or one as short with less energy.
   claim if estimates_hold(build, allowed, goal, limits)
       and are_allowed(rival, allowed)
       and built(build, rival) is some(sequence)
@@ -163,7 +177,8 @@ fn search_against(
   }
 
   // Otherwise it fails only if the request or the builder is at fault.
-  claim if fails SearchError.bad_limits { not (limits.length >= 0s and limits.energy >= 0.0) }
+  claim fails SearchError.bad_limits
+    == not (limits.length >= 0s and limits.energy >= 0.0 and 1 <= limits.averages <= 64)
   claim if fails SearchError.no_choices(_) { not has_choices(allowed) }
   claim if fails SearchError.too_many_combinations { count_of(allowed) > Int.max_value() }
   claim if fails SequenceError(_) { not has_good_angles(build, allowed) }
@@ -173,10 +188,12 @@ fn search_against(
 }
 
 spec fn withstands(best: Suggestion, rival: Sequence, contest: Contest) -> Bool {
-  contrast = played_contrast(contest.goal, rival)
-  is_thriftier = rival.length < best.sequence.length
-    or (rival.length == best.sequence.length and rival.energy < best.sequence.energy)
-  comes_close(contest.goal, best.contrast, contrast)
+  contrast = scan_worth(rival, contest.goal, contest.limits)
+  (micros, energy) = (scan_micros(rival, contest.limits), scan_energy(rival, contest.limits))
+  best_micros = best.averages * best.sequence.length.micros()
+  is_thriftier = micros < best_micros
+    or (micros == best_micros and energy < F64(best.averages) * best.sequence.energy)
+  comes_close(contest.goal, best.averaged_contrast(), contrast)
     and not (contest.is_near_best(contrast) and is_thriftier)
 }
 

@@ -30,6 +30,7 @@ pub fn Family.new(
   averages: Averages = 1,
 ) -> Family {
   claim result.members.size == 1 and result.members[0].number == number
+  claim result.members[0].averages == averages
   claim result.length == (old sequence).length
 
   var event = 0, ahead = readout
@@ -59,7 +60,10 @@ pub fn Family.try_add(
 ) -> Bool {
   claim if not result { identical(self, old self) }
   claim if result {
-    @members.last() is some(last) and last.number == number and @members == old @members + [last]
+    @members.last() is some(last)
+      and last.number == number
+      and last.averages == averages
+      and @members == old @members + [last]
   }
 
   claim if result { @length >= old @length and @length >= sequence.length }

@@ -1,6 +1,7 @@
 // A plain search, which only the claims use. It builds every combination in order, and judges each
 // by itself.
 
+import ./averages { Averages }
 import ./goal { Goal, played_contrast }
 import ./search { Limits, Suggestion, Tally }
 import ./sequence { Sequence, SequenceError }
@@ -111,15 +112,66 @@ pub spec fn counts(tally: Tally, verdicts: [Verdict]) -> Bool {
     and tally.compared == verdicts.count_of(:compared)
 }
 
-// A combination's contrast when it's played in full. It's NaN if that isn't fit to be compared.
-pub spec fn Contest.contrast(self, number: Int) -> F64 {
+// Whether this many runs of a sequence, back to back, are within the limits.
+pub spec fn runs_fit(runs: Int, sequence: Sequence, limits: Limits) -> Bool {
+  1 <= runs <= 64
+    and runs <= limits.averages
+    and runs * sequence.length.micros() <= limits.length.micros()
+    and F64(runs) * sequence.energy <= limits.energy
+}
+
+// The most runs that fit. It's 1 if none do.
+pub spec fn most_runs(sequence: Sequence, limits: Limits) -> Int {
+  runs_up_to(64, sequence, limits)
+}
+
+pub spec fn runs_up_to(top: Int, sequence: Sequence, limits: Limits) -> Int {
+  opaque
+
+  claim 1 <= result <= max(top, 1)
+  claim result == 1 or runs_fit(result, sequence, limits)
+  claim if limits.averages >= 1
+      and sequence.length <= limits.length
+      and sequence.energy <= limits.energy {
+    runs_fit(result, sequence, limits)
+  }
+
+  claim every more in result + 1..=top { not runs_fit(more, sequence, limits) }
+  decreases top
+
+  if top <= 1 { return 1 }
+  if runs_fit(top, sequence, limits) { top } else { runs_up_to(top - 1, sequence, limits) }
+}
+
+pub spec fn scan_micros(sequence: Sequence, limits: Limits) -> Int {
+  most_runs(sequence, limits) * sequence.length.micros()
+}
+
+pub spec fn scan_energy(sequence: Sequence, limits: Limits) -> F64 {
+  F64(most_runs(sequence, limits)) * sequence.energy
+}
+
+// The averaged contrast of some runs that each have this contrast.
+pub spec fn worth(contrast: F64, runs: Averages) -> F64 {
+  opaque
+
+  contrast * F64(runs).sqrt()
+}
+
+// The averaged contrast of a sequence that's played in full, as many times as fit.
+pub spec fn scan_worth(sequence: Sequence, goal: Goal, limits: Limits) -> F64 {
+  worth(played_contrast(goal, sequence), most_runs(sequence, limits))
+}
+
+// A combination's averaged contrast. It's NaN if that isn't fit to be compared.
+pub spec fn Contest.averaged(self, number: Int) -> F64 {
   some(some(sequence)) = @sequences.get(number) else return F64.nan()
-  if @verdict(number) is :compared { played_contrast(@goal, sequence) } else { F64.nan() }
+  if @verdict(number) is :compared { scan_worth(sequence, @goal, @limits) } else { F64.nan() }
 }
 
 pub spec fn Contest.has_no_nan(self) -> Bool {
   every number in 0..@sequences.size {
-    if @verdict(number) is :compared { not @contrast(number).is_nan() }
+    if @verdict(number) is :compared { not @averaged(number).is_nan() }
   }
 }
 
@@ -130,23 +182,25 @@ pub spec fn comes_close(goal: Goal, contrast: F64, other: F64) -> Bool {
   contrast >= other or other - contrast <= 1.0e-9 * max(goal.first.density, goal.second.density)
 }
 
-// Whether a contrast comes close to that of every combination that's fit to be compared.
+// Whether an averaged contrast comes close to that of every combination that's fit to be compared.
 pub spec fn Contest.is_near_best(self, contrast: F64) -> Bool {
   every other in 0..@sequences.size {
-    if @verdict(other) is :compared { comes_close(@goal, contrast, @contrast(other)) }
+    if @verdict(other) is :compared { comes_close(@goal, contrast, @averaged(other)) }
   }
 }
 
 pub spec fn Contest.is_tied(self, number: Int) -> Bool {
-  @verdict(number) is :compared and @is_near_best(@contrast(number))
+  @verdict(number) is :compared and @is_near_best(@averaged(number))
 }
 
 // A tie goes to the shorter scan, then to less energy, and then to the first listed.
 pub spec fn Contest.beats(self, number: Int, other: Int) -> Bool {
   some(some(ours)) = @sequences.get(number) else return false
   some(some(theirs)) = @sequences.get(other) else return false
-  is_thriftier = ours.energy < theirs.energy or (ours.energy == theirs.energy and number < other)
-  ours.length < theirs.length or (ours.length == theirs.length and is_thriftier)
+  (our_length, their_length) = (scan_micros(ours, @limits), scan_micros(theirs, @limits))
+  (our_energy, their_energy) = (scan_energy(ours, @limits), scan_energy(theirs, @limits))
+  is_thriftier = our_energy < their_energy or (our_energy == their_energy and number < other)
+  our_length < their_length or (our_length == their_length and is_thriftier)
 }
 
 pub spec fn Contest.is_winner(self, number: Int) -> Bool {
@@ -164,5 +218,6 @@ pub spec fn Contest.has_entry(self, number: Int, suggestion: Suggestion) -> Bool
     and @verdict(number) is :compared
     and suggestion.timings == timings_of(@allowed, number)
     and identical(@sequences[number], some(suggestion.sequence))
-    and identical(suggestion.contrast, @contrast(number))
+    and identical(suggestion.contrast, played_contrast(@goal, suggestion.sequence))
+    and suggestion.averages == most_runs(suggestion.sequence, @limits)
 }

@@ -4,11 +4,25 @@ import math { tau }
 import ./averages { Averages, averaged }
 import ./family { Family, Member }
 import ./goal { Goal, played_contrast }
+import ./plain_search { worth }
 import ./sequence { Sequence }
 import ./tissue { max_growth }
 
 // A combination's number, and the most averaged contrast that it might have.
-pub data Contender { number: Int, ceiling: F64 }
+pub data Contender { number: Int, ceiling: F64, averages: ProofOnly<Averages> }
+
+fn Contender.new(member: Member, ceiling: F64) -> Contender {
+  Contender { number: member.number, ceiling, averages: proof_only(member.averages) }
+}
+
+// A combination, with the averages that the screen was told it has.
+pub data Given { number: Int, averages: Averages }
+
+spec fn Contender.given(self) -> Given { Given { number: @number, averages: @averages } }
+
+spec fn given_as(member: Member) -> Given {
+  Given { number: member.number, averages: member.averages }
+}
 
 pub type Screen {
   pub readonly goal: read Goal,
@@ -21,19 +35,24 @@ pub type Screen {
   pub readonly contenders: List<Contender> = [],
   // The latest combinations, which haven't been estimated yet.
   family: Family? = none,
-  // The contrast that each combination so far would have if it were played.
-  pub readonly played: ProofOnly<SpecMap<Int, F64>> = proof_only(SpecMap<Int, F64>()),
+  // The contrast that one run of each combination so far would have if it were played.
+  pub readonly played: ProofOnly<SpecMap<Given, F64>> = proof_only(SpecMap<Given, F64>()),
   // Whether each estimate so far was within the margin of its played contrast.
   pub readonly estimates_held: ProofOnly<Bool> = proof_only(true),
 }
   claim if @family is some(family) {
-    every it in family.members { @played.has(it.number) }
+    every it in family.members { @played.has(given_as(it)) }
   }
   claim every it in @contenders {
-    @played.has(it.number) and if @estimates_held { not (it.ceiling < @played[it.number]) }
+    @played.has(it.given())
+      and if @estimates_held { not (it.ceiling < worth(@played[it.given()], it.averages)) }
   }
   claim if @estimates_held and not identical(@floor, @known) {
-    any it in @contenders { @floor <= it.ceiling and @floor <= @played[it.number] }
+    any it in @contenders {
+      @played.has(it.given())
+        and @floor <= it.ceiling
+        and @floor <= worth(@played[it.given()], it.averages)
+    }
   }
 
 // Whether a combination is a contender, or will be once it's estimated.
@@ -52,11 +71,11 @@ pub spec fn Screen.continues(self, before: Screen) -> Bool {
 }
 
 // Whether it knows of one more combination than before.
-pub spec fn Screen.has_heard_of(self, number: Int, contrast: F64, before: Screen) -> Bool {
-  played = if before.played.has(number) {
+pub spec fn Screen.has_heard_of(self, given: Given, contrast: F64, before: Screen) -> Bool {
+  played = if before.played.has(given) {
     before.played
   } else {
-    before.played.with_entry(number, contrast)
+    before.played.with_entry(given, contrast)
   }
 
   identical(@goal, before.goal) and identical(@known, before.known) and identical(@played, played)
@@ -64,7 +83,7 @@ pub spec fn Screen.has_heard_of(self, number: Int, contrast: F64, before: Screen
 
 pub fn Screen.new(goal: Goal, known: F64 = -F64.infinity()) -> Screen {
   claim identical(result.goal, goal) and identical(result.known, known)
-  claim every number: Int { not result.played.has(number) }
+  claim every given: Given { not result.played.has(given) }
 
   shift_hz = max(goal.first.shift_hz.abs(), goal.second.shift_hz.abs())
   spot = goal.field.spots.max_by(spot => spot.offset_hz.abs()) else never
@@ -73,13 +92,17 @@ pub fn Screen.new(goal: Goal, known: F64 = -F64.infinity()) -> Screen {
 
 // The sequence has to have the goal's readout.
 pub fn Screen.add(edit self, number: Int, take sequence: Sequence, averages: Averages = 1) {
-  claim @has_heard_of(number, played_contrast(old @goal, old sequence), old self)
+  claim @has_heard_of(
+    Given { number, averages },
+    played_contrast(old @goal, old sequence),
+    old self,
+  )
   claim @holds(number)
   claim every other: Int {
     if (old self).holds(other) { @holds(other) }
   }
 
-  @remember(number, proof_only(played_contrast(@goal, sequence)))
+  @remember(Given { number, averages }, proof_only(played_contrast(@goal, sequence)))
 
   // With no repeat to skip over, an estimate would take as long as playing does.
   if @goal.readout.index_in(sequence) is some(readout) and sequence.has_repeat() {
@@ -90,16 +113,16 @@ pub fn Screen.add(edit self, number: Int, take sequence: Sequence, averages: Ave
     @estimate_family()
     @family = Family(number, sequence, readout, averages)
   } else {
-    @contenders.push(Contender { number, ceiling: F64.infinity() })
+    @contenders.push(Contender { number, ceiling: F64.infinity(), averages: proof_only(averages) })
   }
 }
 
-fn Screen.remember(edit self, number: Int, contrast: ProofOnly<F64>) {
-  claim @has_heard_of(number, contrast, old self)
+fn Screen.remember(edit self, given: Given, contrast: ProofOnly<F64>) {
+  claim @has_heard_of(given, contrast, old self)
   claim identical(self, Screen { ..old self, played: @played })
 
   @played =
-    proof_only(if @played.has(number) { @played } else { @played.with_entry(number, contrast) })
+    proof_only(if @played.has(given) { @played } else { @played.with_entry(given, contrast) })
 }
 
 fn Screen.estimate_family(edit self) {
@@ -117,7 +140,7 @@ fn Screen.estimate_family(edit self) {
   for at, contrast in family.estimates(@goal) {
     member = family.members[at]
     @estimates_held =
-      proof_only(@estimates_held and is_within(@played[member.number], contrast, allowed))
+      proof_only(@estimates_held and is_within(@played[given_as(member)], contrast, allowed))
     @note(member, contrast, margin)
   }
 }
@@ -127,14 +150,26 @@ spec fn is_within(played: F64, estimate: F64, margin: F64) -> Bool {
 }
 
 fn Screen.note(edit self, member: Member, contrast: F64, margin: F64) {
-  proved require @played.has(member.number)
-  proved require if @estimates_held { is_within(@played[member.number], contrast, margin) }
+  proved require @played.has(given_as(member))
+  proved require if @estimates_held { is_within(@played[given_as(member)], contrast, margin) }
 
   // Averages multiply an estimate's error along with its contrast.
   floor = averaged(contrast - margin, member.averages)
   ceiling = averaged(contrast + margin, member.averages)
-  @contenders.push(Contender { number: member.number, ceiling })
+  proof averaging_keeps_order(contrast - margin, @played[given_as(member)], member.averages)
+  proof averaging_keeps_order(@played[given_as(member)], contrast + margin, member.averages)
+  @contenders.push(Contender(member, ceiling))
   if floor > @floor { @floor = floor }
+}
+
+proof fn averaging_keeps_order(low: F64, high: F64, averages: Averages) {
+  claim if low <= high { worth(low, averages) <= worth(high, averages) }
+
+  prove 1.0 <= F64(averages) <= 64.0
+  prove 0.5 <= F64(averages).sqrt() <= 9.0
+
+  unfold worth(low, averages)
+  unfold worth(high, averages)
 }
 
 // More than rounding can put between an estimate and the played contrast. It adds up with each
@@ -161,7 +196,7 @@ pub fn Screen.finish(edit self) {
 
   // In a small search, each combination may have a screen to itself.
   if @contenders.is_empty() and @family is some(family) and family.members is [only] {
-    @contenders.push(Contender { number: only.number, ceiling: F64.infinity() })
+    @contenders.push(Contender(only, F64.infinity()))
     @family = none
   }
 
@@ -170,7 +205,10 @@ pub fn Screen.finish(edit self) {
 
 // The numbers of the contenders that might have the most averaged contrast.
 pub fn Screen.finalists(self) -> List<Int> {
-  claim every number in result { @played.has(number) }
+  claim every number in result {
+    any it in @contenders { it.number == number }
+  }
+
   claim every it in @contenders { it.ceiling < @floor or result.has(it.number) }
 
   @contenders.filter(it => not (it.ceiling < @floor)).map(it => it.number)
@@ -178,7 +216,10 @@ pub fn Screen.finalists(self) -> List<Int> {
 
 // The numbers of the other contenders that might tie with `most`.
 pub fn Screen.runners_up(self, most: F64) -> List<Int> {
-  claim every number in result { @played.has(number) }
+  claim every number in result {
+    any it in @contenders { it.number == number }
+  }
+
   claim every it in @contenders {
     if it.ceiling < @floor and @goal.ties(it.ceiling, most) { result.has(it.number) }
   }

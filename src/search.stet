@@ -11,7 +11,7 @@ import ./family { Family }
 import ./goal { Goal, measure, played_contrast }
 import ./plain_search {
   Contest, Verdict, built, comes_close, contest_of, counts, has_good_angles, makes_bad_angle,
-  verdict_on,
+  most_runs, runs_fit, scan_energy, scan_micros, scan_worth, verdict_on, worth,
 }
 import ./screen { Screen }
 import ./sequence { Sequence, SequenceError }
@@ -25,11 +25,20 @@ pub data Limits { length: Duration, energy: F64, averages: Int = 1 }
 
 // The most runs of a sequence that are within the limits, given that one is.
 inline fn Limits.averages_for(self, sequence: Sequence) -> Averages {
+  proved require 1 <= @averages <= 64
+  proved require 0s < sequence.length <= @length and sequence.energy <= @energy
+  claim result == most_runs(sequence, self) and runs_fit(result, sequence, self)
+
   // This spares most searches a division for each combination.
   if @averages == 1 { return 1 }
 
   var runs = min(@averages, @length / sequence.length)
-  while F64(runs) * sequence.energy > @energy { runs -= 1 }
+  while F64(runs) * sequence.energy > @energy {
+    invariant most_runs(sequence, self) <= runs <= min(@averages, @length / sequence.length)
+
+    runs -= 1
+  }
+
   runs
 }
 
@@ -66,7 +75,11 @@ pub data Suggestion {
 }
 
 // Its contrast times the square root of its averages, which is what a search ranks by.
-pub fn Suggestion.averaged_contrast(self) -> F64 { averaged(@contrast, @averages) }
+pub fn Suggestion.averaged_contrast(self) -> F64 {
+  claim identical(result, @contrast * F64(@averages).sqrt())
+
+  averaged(@contrast, @averages)
+}
 
 pub type SearchError = bad_limits | no_choices(Size) | too_many_combinations | nothing_fits(Tally)
 
@@ -87,6 +100,7 @@ pub spec fn Suggestion.respects(self, allowed: [List<Duration>], limits: Limits)
   are_allowed(@timings, allowed)
     and @sequence.length <= limits.length
     and @sequence.energy <= limits.energy
+    and runs_fit(@averages, @sequence, limits)
 }
 
 // Enough to keep many cores busy, though some parts are all rejected and take no time.
@@ -103,6 +117,7 @@ pub fn search(
   limits: Limits,
 ) -> Suggestion fails SearchError | SequenceError {
   claim if succeeds { result.respects(allowed, limits) }
+  claim if succeeds { result.averages == most_runs(result.sequence, limits) }
   claim if succeeds { identical(result.sequence, build(result.timings)) }
   claim if succeeds {
     contest_of(build, allowed, goal, limits).is_counted_by(result.tally)
@@ -158,7 +173,7 @@ pub spec fn estimates_hold(
 }
 
 // A request that has been checked, and the order in which to try it.
-data Task { order: Order, goal: read Goal, limits: Limits }
+data Task { order: Order, goal: read Goal, limits: Limits } where 1 <= limits.averages <= 64
 
 fn Task.new(
   build: pure fn([Duration]) -> Sequence fails SequenceError,
@@ -166,7 +181,8 @@ fn Task.new(
   goal: Goal,
   limits: Limits,
 ) -> Task fails SearchError {
-  claim fails SearchError.bad_limits == not (limits.length >= 0s and limits.energy >= 0.0)
+  claim fails SearchError.bad_limits
+    == not (limits.length >= 0s and limits.energy >= 0.0 and 1 <= limits.averages <= 64)
   claim if fails SearchError.no_choices(index) {
     allowed.get(index) is some(choices) and choices.is_empty()
   }
@@ -264,9 +280,7 @@ fn Cost.is_below(self, other: Cost) -> Bool {
 }
 
 // A combination that has been played in full.
-data Entry { cost: Cost, contrast: F64, readout: Size, averages: Averages }
-
-fn Entry.averaged(self) -> F64 { averaged(@contrast, @averages) }
+data Entry { cost: Cost, contrast: F64, readout: Size, averages: Averages, averaged: F64 }
 
 // What's been learned from some of the combinations.
 type Findings {
@@ -300,13 +314,13 @@ fn Findings.would_pick(self, cost: Cost) -> Bool {
 fn Findings.offer_if_tied(edit self, entry: Entry, goal: Goal) {
   claim @has_weighed(entry, old self, goal)
 
-  if goal.ties(entry.averaged(), @most) and @would_pick(entry.cost) { @pick = entry }
+  if goal.ties(entry.averaged, @most) and @would_pick(entry.cost) { @pick = entry }
 }
 
 // Whether the pick ties with `most`, or else nothing here does.
 fn Findings.is_settled(self, most: F64, goal: Goal) -> Bool {
   pick = @pick else return true
-  goal.ties(pick.averaged(), most) or not goal.ties(@most, most)
+  goal.ties(pick.averaged, most) or not goal.ties(@most, most)
 }
 
 // Looks for a timing that sets only the period of the readout's repeat, by changing each in a few
@@ -402,8 +416,10 @@ fn search_batch(
     // The screen learns just what the plain search has. Without this, the proof takes a long
     // search.
     prove if admitted is some(sequence) {
-      identical(task.contest(build).contrast(walk.number), played_contrast(task.goal, sequence))
-        and task.contest(build).verdict(walk.number) is :compared
+      identical(
+        task.contest(build).averaged(walk.number),
+        scan_worth(sequence, task.goal, task.limits),
+      ) and task.contest(build).verdict(walk.number) is :compared
     }
 
     if take admitted is some(sequence) {
@@ -465,11 +481,11 @@ fn play_finalists(
   for at, number in numbers {
     invariant entries.size == at and most >= known and is_reached(contest, most)
     invariant every index, entry in entries {
-      entry.is_from(contest) and entry.cost.number == numbers[index] and not (entry.contrast > most)
+      entry.is_from(contest) and entry.cost.number == numbers[index] and not (entry.averaged > most)
     }
 
     entry = play(build, task, number)
-    if entry.averaged() > most { most = entry.averaged() }
+    if entry.averaged > most { most = entry.averaged }
     entries.push(entry)
   }
 
@@ -525,7 +541,8 @@ fn play(
 
   (sequence, cost) = rebuild(build, task, number)
   (readout, contrast) = measure(task.goal, sequence)
-  Entry { cost, contrast, readout, averages: task.limits.averages_for(sequence) }
+  averages = task.limits.averages_for(sequence)
+  Entry { cost, contrast, readout, averages, averaged: averaged(contrast, averages) }
 }
 
 // The screen keeps only a combination's number, so its sequence is built again.

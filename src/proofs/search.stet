@@ -57,17 +57,21 @@ spec fn Findings.are_from(self, contest: Contest) -> Bool {
 }
 
 spec fn Entry.is_from(self, contest: Contest) -> Bool {
-  @cost.is_from(contest) and identical(@contrast, contest.contrast(@cost.number))
+  @cost.is_from(contest)
+    and identical(@averaged, contest.averaged(@cost.number))
+    and contest.sequences.get(@cost.number) is some(some(sequence))
+    and identical(@contrast, played_contrast(contest.goal, sequence))
+    and @averages == most_runs(sequence, contest.limits)
 }
 
 spec fn Cost.is_from(self, contest: Contest) -> Bool {
   contest.verdict(@number) is :compared
     and contest.sequences.get(@number) is some(some(sequence))
-    and @length == sequence.length
-    and @energy == sequence.energy
+    and @length.micros() == scan_micros(sequence, contest.limits)
+    and @energy == scan_energy(sequence, contest.limits)
 }
 
-// Whether some combination has at least this much contrast. Minus infinity stands for none yet.
+// Whether some combination has at least this averaged contrast. Minus infinity stands for none yet.
 spec fn is_reached(contest: Contest, contrast: F64) -> Bool {
   opaque
 
@@ -75,24 +79,24 @@ spec fn is_reached(contest: Contest, contrast: F64) -> Bool {
   claim if contrast == -F64.infinity() { result }
 
   contrast == -F64.infinity()
-    or any number in 0..contest.sequences.size { contest.contrast(number) >= contrast }
+    or any number in 0..contest.sequences.size { contest.averaged(number) >= contrast }
 }
 
 spec fn Findings.account_for(self, contest: Contest, number: Int) -> Bool {
-  not (contest.contrast(number) > @most) and @outdo(contest, number)
+  not (contest.averaged(number) > @most) and @outdo(contest, number)
 }
 
 // Whether a combination is out of the tie, or else no thriftier than the pick.
 spec fn Findings.outdo(self, contest: Contest, number: Int) -> Bool {
   opaque
 
-  not comes_close(contest.goal, contest.contrast(number), @most)
+  not comes_close(contest.goal, contest.averaged(number), @most)
     or (@pick is some(pick) and not contest.beats(number, pick.cost.number))
 }
 
 spec fn Findings.picks_near(self, most: F64, goal: Goal) -> Bool {
   pick = @pick else return true
-  comes_close(goal, pick.contrast, most)
+  comes_close(goal, pick.averaged, most)
 }
 
 spec fn Findings.build_on(self, known: F64, goal: Goal) -> Bool {
@@ -113,7 +117,7 @@ proof fn stays_close(goal: Goal, low: F64, high: F64, raised: F64, lowered: F64)
 }
 
 spec fn Findings.has_weighed(self, entry: Entry, before: Findings, goal: Goal) -> Bool {
-  is_picked = comes_close(goal, entry.contrast, before.most) and before.would_pick(entry.cost)
+  is_picked = comes_close(goal, entry.averaged, before.most) and before.would_pick(entry.cost)
   identical(@most, before.most)
     and identical(@pick, if is_picked { some(entry) } else { before.pick })
 }
@@ -130,8 +134,9 @@ spec fn Findings.refine(self, before: Findings, contest: Contest) -> Bool {
 
 // Whether all that the screen was given are combinations that are fit to be compared.
 spec fn knows(screen: Screen, contest: Contest) -> Bool {
-  identical(screen.goal, contest.goal) and every number, contrast in screen.played {
-    contest.verdict(number) is :compared and identical(contrast, contest.contrast(number))
+  identical(screen.goal, contest.goal) and every it, contrast in screen.played {
+    contest.verdict(it.number) is :compared
+      and identical(worth(contrast, it.averages), contest.averaged(it.number))
   }
 }
 
@@ -193,15 +198,15 @@ proof fn screen_loses_none(
   }
 
   if found.pick is some(pick) {
-    stays_close(contest.goal, pick.contrast, found.most, pick.contrast, screen.known)
+    stays_close(contest.goal, pick.averaged, found.most, pick.averaged, screen.known)
   }
 
   if screen.estimates_held {
     prove screen.floor <= found.most
     prove every it in screen.contenders { found.account_for(contest, it.number) } by {
-      prove not (it.ceiling < contest.contrast(it.number))
-      stays_close(contest.goal, contest.contrast(it.number), found.most, it.ceiling, found.most)
-      unfold comes_close(contest.goal, contest.contrast(it.number), found.most)
+      prove not (it.ceiling < contest.averaged(it.number))
+      stays_close(contest.goal, contest.averaged(it.number), found.most, it.ceiling, found.most)
+      unfold comes_close(contest.goal, contest.averaged(it.number), found.most)
       unfold found.outdo(contest, it.number)
     }
   }
@@ -226,7 +231,7 @@ proof fn contenders_cover(
   prove every number in numbers {
     if batch.estimates_held { batch.account_for(contest, number) }
   } by {
-    unfold comes_close(contest.goal, contest.contrast(number), found.most)
+    unfold comes_close(contest.goal, contest.averaged(number), found.most)
     unfold found.outdo(contest, number)
     unfold batch.outdo(contest, number)
   }
@@ -277,7 +282,7 @@ proof fn either_accounts(a: Findings, b: Findings, sum: Findings, contest: Conte
     sum.account_for(contest, number)
   }
 
-  (goal, contrast) = (contest.goal, contest.contrast(number))
+  (goal, contrast) = (contest.goal, contest.averaged(number))
   prove if comes_close(goal, contrast, sum.most) { not contrast.is_nan() }
 
   // It tied within its own part.
@@ -296,7 +301,7 @@ proof fn settled_parts_join(a: Findings, b: Findings, sum: Findings, known: F64,
 
   stays_close(goal, b.most, a.most, b.most, known)
   if b.pick is some(pick) {
-    stays_close(goal, pick.contrast, a.most, pick.contrast, known)
+    stays_close(goal, pick.averaged, a.most, pick.averaged, known)
   }
 }
 
@@ -344,10 +349,10 @@ proof fn finds_the_winner(found: Findings, contest: Contest) {
 
     prove every number in 0..count {
       if contest.verdict(number) is :compared {
-        contest.is_tied(number) == comes_close(contest.goal, contest.contrast(number), found.most)
+        contest.is_tied(number) == comes_close(contest.goal, contest.averaged(number), found.most)
       }
     } by {
-      ties_with_the_most(contest, found.most, contest.contrast(number))
+      ties_with_the_most(contest, found.most, contest.averaged(number))
     }
 
     // If anything is compared, something has the most contrast, and that ties with itself.
@@ -361,15 +366,15 @@ proof fn finds_the_winner(found: Findings, contest: Contest) {
 
 proof fn ties_with_the_most(contest: Contest, most: F64, contrast: F64) {
   require contest.has_no_nan(), is_reached(contest, most), not contrast.is_nan()
-  require every number in 0..contest.sequences.size { not (contest.contrast(number) > most) }
+  require every number in 0..contest.sequences.size { not (contest.averaged(number) > most) }
   claim contest.is_near_best(contrast) == comes_close(contest.goal, contrast, most)
 
   unfold is_reached(contest, most)
   prove every other in 0..contest.sequences.size {
     if contest.verdict(other) is :compared and comes_close(contest.goal, contrast, most) {
-      comes_close(contest.goal, contrast, contest.contrast(other))
+      comes_close(contest.goal, contrast, contest.averaged(other))
     }
   } by {
-    stays_close(contest.goal, contrast, most, contrast, contest.contrast(other))
+    stays_close(contest.goal, contrast, most, contrast, contest.averaged(other))
   }
 }
