@@ -65,9 +65,53 @@ Times are whole microseconds. Energy is in µT²·ms, as for rectangular pulses 
 - **`scan.curve(tissue)`** has a `Signal` for each readout, with `x`, `y`, `magnitude()` and `phase_degrees()`. Tissues are numbered as you listed them.
 - **`scan.steady_after(tissue, repeat)`** is the number of repetitions after which the tissue is within `steady_tolerance` (0.001 by default) of where endless repetition would leave it, at every spot. A spot's distance is the root mean square of its magnets' distances, across the voxel. It's none if the repeat ends first. Repeats are numbered from 0 in the order they start, outer before inner, and asking for one that's not below `scan.repeat_count` panics. Rounding blurs the steady state by up to about 1e-14 for each period in the longer of T1 and T2, so keep the tolerance well above that. Gradients add one more limit, which is given below.
 - **`mri.search`** tries every combination of the allowed timings. It passes over those that make no valid sequence or break a limit, counts them in `best.tally`, and fails with `nothing_fits` if that leaves none. Contrast is the difference between the two magnitudes at the goal's `readout`, which is `:last` by default, or `:strongest` or `:index(n)`.
-- **Nearly equal contrasts tie.** Timings are tied if they're short of the best contrast within your limits by at most 1e-9 times the larger of the two densities. Of those, the search suggests the shortest scan, then the one with less energy, and then the first listed.
+- **Nearly equal contrasts tie.** Timings are tied if they're short of the best averaged contrast within your limits by at most 1e-9 times the larger of the two densities. Of those, the search suggests the shortest scan, then the one with less energy, and then the first listed. A scan is one run, unless you accept averages (below).
 
 It doesn't model shaped or selective pulses, gradients along more than one axis, images, diffusion or noise.
+
+## Averages
+
+A sequence that's shorter than your slot can be run several times, and the runs averaged. Set `averages` in your `Limits` to the most that you'll accept, from 1 to 64. It's 1 unless you give it, and any other number fails with `bad_limits`.
+
+```stet
+import lab/mri { Event, Goal, Limits, Sequence, Tissue }
+
+fn spin_echo(timings: [Duration]) -> Sequence {
+  (half, period) = (timings[0], timings[1])
+  events = [
+    Event.pulse(at: 0s, duration: 2ms, flip_degrees: 90.0),
+    Event.pulse(at: half, duration: 2ms, flip_degrees: 180.0, phase_degrees: 90.0),
+    Event.readout(at: 2 * half, duration: 2ms),
+    Event.spoiler(at: 2 * half + 2ms, duration: 2ms),
+  ]
+  Sequence([Event.repeat(at: 0s, count: 64, period: period, events: events)])
+}
+
+fn main() {
+  white = Tissue(t1: 600ms, t2: 80ms, density: 0.7)
+  gray = Tissue(t1: 950ms, t2: 100ms, density: 0.8)
+  allowed = [mri.steps(5ms, 75ms, 1ms), mri.steps(100ms, 6s, 50ms)]
+  for averages in [1, 64] {
+    limits = Limits { length: 4m, energy: 100_000.0, averages }
+    best = mri.search(spin_echo, allowed, Goal { first: white, second: gray }, limits)
+    Console.print(
+      "{best.averages} x {best.sequence.length} at {best.timings}: "
+        + "contrast {best.contrast.to_fixed(3)}, averaged {best.averaged_contrast().to_fixed(3)}"
+    )
+  }
+}
+```
+
+It prints:
+
+```text
+1 x 240s at [21ms, 3.75s]: contrast 0.102, averaged 0.102
+15 x 16s at [5ms, 250ms]: contrast 0.042, averaged 0.163
+```
+
+- Each combination gets as many whole runs as fit your limits, and its scan is all of them, back to back. **The energy limit covers the whole scan too,** so it can leave a combination fewer runs than your slot has room for.
+- The search ranks by averaged contrast, which is one run's contrast times the square root of the number of runs. `best.averages` and `best.averaged_contrast()` give those. Its `sequence`, `contrast` and `readout` are one run's, and the tally judges each combination by one run.
+- Each run is taken to start from rest and give the same values, so put any recovery time in the sequence.
 
 ## Gradients
 
@@ -157,16 +201,17 @@ Nothing is proved about the values themselves. These are only tested:
 If T2 is more than twice T1, which no real tissue's is, a magnet can grow to √(T2 / (2·T1)) times its size at rest. The rounding in its values and its steady state grows by as much.
 
 **Searches.** Proved for any builder, including yours (proved.stet), for calls that return:
-- A suggestion's timings are among those allowed, its sequence is the one that they build, and that sequence's `length` and `energy` are within the limits. Its contrast comes from playing that sequence in full.
+- A suggestion's timings are among those allowed, its sequence is the one that they build, and that sequence's `length` and `energy`, times its averages, are within the limits. Its contrast comes from playing that sequence in full.
+- It has no more averages than you accept, and no larger number that you accept would fit. Its averaged contrast is its contrast times their square root.
 - Of a played sequence's readouts, the one that's measured is the goal's. With `:strongest`, none has more contrast, by however little, and no earlier one has as much (src/goal.stet).
 - The tally counts every combination exactly once, under the first heading that applies.
-- Apart from `nothing_fits`, a search fails only if its limits or choices are bad, or its builder makes a bad angle.
+- Apart from `nothing_fits`, a search fails only if its limits or choices are bad, or its builder makes a bad angle. Bad limits, such as averages outside 1 to 64, are always refused.
 
 Proved too, as long as each estimate is within the screen's margin of the played contrast, and no contrast is NaN:
-- No allowed timings within the limits give more contrast when played, by over 1e-9 of the larger density.
-- Of the timings that come that close to the best, none makes a shorter scan than the suggestion, or one as short with less energy, or is listed before it with the same length and energy.
+- No allowed timings within the limits give more averaged contrast when played, by over 1e-9 of the larger density.
+- Of the timings that come that close to the best, none makes a shorter scan than the suggestion, or one as short with less energy, or is listed before it with the same length and energy. Those count every run.
 - The search suggests timings whenever some fit.
 
 Those two conditions are only tested, for single estimates and for sweeps of periods, with gradients and without. So are the signals that a contrast comes from, copying the measured readout's number into the suggestion, and failing whenever the builder makes a bad angle. A search isn't proved to end or never to panic.
 
-`stet add` reports 80 guards and 4 calls of `panic`, since it doesn't use the claims. The proofs above rule out those that a simulation reaches, with the exceptions given. The rest are in the search, and are checked at run time.
+`stet add` reports 84 guards and 4 calls of `panic`, since it doesn't use the claims. The proofs above rule out those that a simulation reaches, with the exceptions given. The rest are in the search, and are checked at run time.
