@@ -206,8 +206,6 @@ proof fn screen_loses_none(
     prove every it in screen.contenders { found.account_for(contest, it.number) } by {
       prove not (it.ceiling < contest.averaged(it.number))
       stays_close(contest.goal, contest.averaged(it.number), found.most, it.ceiling, found.most)
-      unfold comes_close(contest.goal, contest.averaged(it.number), found.most)
-      unfold found.outdo(contest, it.number)
     }
   }
 }
