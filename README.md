@@ -180,7 +180,7 @@ bench/main.stet times other shapes. With no shortcut, a magnet takes from 0.2 to
 ## What's proved, and what's tested
 
 **Sequences.** Proved:
-- Each event has the times and the action that you gave it, as a gradient or a readout has its turns, and making an event or a sequence never panics.
+- Each event has the times, the action and any turns that you gave it. Making an event or a sequence never panics.
 - A list of events is accepted exactly when each is over before the next starts, and their twist is at most 1,000,000. In an accepted sequence, with all its repeats written out, no two events ever play at once, and none plays past its `length` (proved.stet).
 - A sequence's `twist` is the exact total, counting every repetition. A readout with an odd number of turns is rejected.
 - A sequence's `energy` is the floating-point total of its pulses', counting every repetition. It's never NaN, and never less than any one of its events' or repetitions'.
@@ -189,9 +189,9 @@ Only tested: that the formula for one pulse's energy, and its constant, agree wi
 
 **Simulations.** Proved:
 - Each tissue's curve has exactly as many values as the sequence has readouts, counting every repetition.
-- Whichever way a block of magnets is played, it adds exactly one sample to each place in its tissues' curves, in order (src/pen.stet).
-- The dictionary kernel only gets tissues that share a shift.
-- `simulate` always ends. It can only panic if it needs more memory than there is, if a curve would have over 2^56 values, or if repeats nest too deeply for the stack. One sum of two gaps' lengths is left out of that proof, and is checked at run time.
+- Magnets are played in blocks. Each block adds exactly one sample for each readout to its tissues' curves, in order (src/pen.stet).
+- The shortcut for 128 or more tissues (see Speed) is only taken if they all have the same shift.
+- `simulate` always ends. It can only panic if you pass a `steady_tolerance` that isn't above 0, if it needs more memory than there is, if a curve would have over 2^56 values, or if repeats nest too deeply for the stack. One sum of two gaps' lengths is left out of that proof, and is checked at run time.
 
 Nothing is proved about the values themselves. These are only tested:
 - Values are within 1e-9 of a plain simulation's, as a share of the tissue's density. That includes each spot being played once, each block's samples reaching the right tissue's curve in the result, and each sample being taken at the right time. It's tried on random nested sequences and dictionaries, at the edges of each shortcut, and on a million repetitions at 10 kHz off resonance. Rounding can add up to more in runs far beyond that. They also match textbook formulas.
@@ -203,15 +203,21 @@ If T2 is more than twice T1, which no real tissue's is, a magnet can grow to √
 **Searches.** Proved for any builder, including yours (proved.stet), for calls that return:
 - A suggestion's timings are among those allowed, its sequence is the one that they build, and that sequence's `length` and `energy`, times its averages, are within the limits. Its contrast comes from playing that sequence in full.
 - It has no more averages than you accept, and no larger number that you accept would fit. Its averaged contrast is its contrast times their square root.
-- Of a played sequence's readouts, the one that's measured is the goal's. With `:strongest`, none has more contrast, by however little, and no earlier one has as much (src/goal.stet).
-- The tally counts every combination exactly once, under the first heading that applies.
+- Contrast is measured at the goal's readout. With `:strongest`, no other readout of that sequence has more, by however little, and no earlier one has as much (src/goal.stet).
+- The tally counts every combination exactly once, under the first of these that applies to one run: `invalid`, `too_long`, `too_much_energy`, `no_readout` and `compared`.
 - Apart from `nothing_fits`, a search fails only if its limits or choices are bad, or its builder makes a bad angle. Bad limits, such as averages outside 1 to 64, are always refused.
 
-Proved too, as long as each estimate is within the screen's margin of the played contrast, and no contrast is NaN:
+A search rules timings out by estimating their contrast, with a margin for rounding (src/screen.stet). So these are proved only on two conditions: that no estimate is off by more than that margin, and that no contrast is NaN.
 - No allowed timings within the limits give more averaged contrast when played, by over 1e-9 of the larger density.
 - Of the timings that come that close to the best, none makes a shorter scan than the suggestion, or one as short with less energy, or is listed before it with the same length and energy. Those count every run.
-- The search suggests timings whenever some fit.
+- A search never fails with `nothing_fits` if some allowed timings are within the limits and have the goal's readout.
 
-Those two conditions are only tested, for single estimates and for sweeps of periods, with gradients and without. So are the signals that a contrast comes from, copying the measured readout's number into the suggestion, and failing whenever the builder makes a bad angle. A search isn't proved to end or never to panic.
+Only tested:
+- Those two conditions, with gradients and without.
+- That a contrast's signals are right. The proofs take them as the search plays them.
+- That `best.readout` is the number of the readout that was measured.
+- That a search fails whenever its builder makes a bad angle.
+
+A search isn't proved to end or never to panic, and nothing is proved about how long a search or a simulation takes.
 
 `stet add` reports 84 guards and 4 calls of `panic`, since it doesn't use the claims. The proofs above rule out those that a simulation reaches, with the exceptions given. The rest are in the search, and are checked at run time.
