@@ -45,3 +45,63 @@ I used a caller outside the project, and a separate model that follows dephasing
 - The ticket's cases 1 to 3, bad averages, a limit of 2^60 µs, densities of 0, no events, no tissues, a twist at and over the most, repeats nested 200 deep, and tissues that never relax.
 - Notes on fluid past the limit of 170,000 turns, with and without a gradient that can't affect them. I saw none change.
 - The times of turbo spin echo, RF-spoiled and inversion-prepared gradient-echo scans. The slowest took 47 s. An empty repeat of 2^59 periods after a pulse on fluid hadn't ended after 40 s, but no real scan is like that.
+
+## 2027-01-08, a second look, at 412e3c5
+I found two more bugs, and no wrong answer. In both, `simulate` takes minutes on a sequence with gradients and a repeat, and seconds if that repeat is written out. README.md says only that "steady-state notes take a few more passes". Times are from a `stet build` on four cores.
+
+### Bug: playing a fingerprint twice with a repeat makes its dictionary 45 times as slow
+**Input.** It's a dictionary of 5,000 tissues through 1,000 different pulses with a gradient after each, like the one in README.md's table. The train is played twice.
+
+```stet
+fn main() {
+  var events: List<Event> = [Event.pulse(0s, 2ms, 180.0)], now = 20ms
+  for n in 0..1000 {
+    events.push(Event.pulse(now, 1ms, 35.0 + 30.0 * (F64(n) / 40.0).sin()))
+    events += [Event.readout(now + 2ms, 1ms), Event.gradient(now + 4ms, 2ms, 1)]
+    now += 10ms + (n * 37 % 4001) * 1us
+  }
+
+  tissues = List.filled_by(5000, n => {
+    Tissue(300ms + 3s * (n / 100) / 49, 20ms + 300ms * (n % 100) / 99)
+  })
+
+  scan = mri.simulate(Sequence([Event.repeat(0s, 2, 15s, events)]), tissues)
+  Console.print("{scan.curve(4999)[1999].magnitude().to_fixed(10)}")
+}
+```
+
+**Right answer.** 0.1051850907, in seconds. With the events listed twice in place of the repeat, it takes 3 s. The repeat only adds a note for each tissue, which is 0, 1, 2 or none.
+
+**What it did.** It gave that value after 136 s. A caller who doesn't want the notes can't get out of it: with a `steady_tolerance` of infinity, where every note has to be 0, it took 108 s. With 1,000 such tissues, a repeat of 1 took 20 s, against 0.2 s for the same events on their own.
+
+### Bug: a multi-echo scan takes minutes if its echoes are an inner repeat
+**Input.** It's a 3D gradient-echo scan of 256 × 128 lines, with three echoes in each, for white matter and fluid at 45 spots.
+
+```stet
+fn main() {
+  line = [
+    Event.pulse(0s, 1ms, 5.0),
+    Event.gradient(1ms, 500us, -1),
+    Event.repeat(2ms, 3, 2ms, [Event.readout(0s, 1ms, 2), Event.gradient(1ms, 500us, -2)]),
+    Event.gradient(8ms, 1ms, 2),
+  ]
+  tissues = [Tissue(600ms, 80ms, 0.7), Tissue(4s, 2s)]
+  sequence = Sequence([Event.repeat(0s, 32_768, 10ms, line)])
+  scan = mri.simulate(sequence, tissues, Field.spread(40.0, 45))
+  Console.print("{scan.curve(1)[98_303].magnitude().to_fixed(10)}")
+}
+```
+
+**Right answer.** 0.0386853836, with the lines steady after 215 and 1,368, in seconds. With the three echoes written out, it gives all of that in 3.4 s.
+
+**What it did.** It gave the same after 133 s, and none for both notes on the inner repeat. At 16 spots it took 61 s, against 1.2 s. A balanced scan, with 16,384 lines and a last gradient of 1, took 57 s at 16 spots, against 3 ms.
+
+### More on the slow search above
+It doesn't need gradients. Take 65,536 lines with an ideal spoiler in place of the gradient, white against gray, 101 periods from 5 to 15 ms, and 10,000 spots (200 offsets across 100 Hz, by 50 pulse scales from 0.8 to 1.2). The search took 24 s, and `simulate` on every period took 0.9 s. README.md mentions that cost only under Gradients.
+
+### What I tried
+I used a caller outside the project, and went for sizes and shapes that the first review doesn't list.
+- 266 random searches of up to 779,000 combinations, against calling `simulate` on each. Up to four timings set counts, turns, pulse lengths, delays and inner or outer periods, in any order, and some were negative. Timings, averages, contrasts, readouts and tallies all agreed. In 71 of them, nothing fit. Six more weren't compared, since simulating every combination took over 100 s.
+- 321 random large simulations, against a separate model that plays one magnet at a time. They had up to 70,001 spots, 40,000 different events, 100,000 repetitions or 4,100 tissues, with mirrored fields and without. The worst error was 5e-11 of the density. Two more hadn't ended after 100 s, but no real job is like them: each had a repeat of 2 with turns, over 65,000 spots, a T1 of minutes and a tolerance of 1.
+- The times of echo-planar, RF-spoiled and heavily crushed turbo spin echo scans with repeats, and of 5,000 tissues through 1,000 equal pulses with gradients. None took 2 s.
+- The demo, and every job in bench/jobs.stet. Those jobs print the same on one core as on four, in about the times that README.md gives.
