@@ -156,3 +156,9 @@ test "a faded signal doesn't linger as a slow subnormal number" {
   scan = mri.simulate(Sequence([Event.pulse(0s, 1ms, 90.0), listen]), [Tissue(1s, 4ms)])
   expect scan.curve(0).all(signal => signal.y == 0.0 or signal.y.abs() >= F64.smallest_normal())
 }
+
+test "no tissues give no curves, however many readouts there are" {
+  count = each(3, 1 << 56, (1 << 56) + 1, 1 << 59, 1 << 60)
+  scan = mri.simulate(Sequence([Event.repeat(0s, count, 1us, [Event.readout(0s, 1us)])]), [])
+  expect scan.tissue_count == 0 and scan.readout_count == count and scan.repeat_count == 1
+}
