@@ -44,7 +44,7 @@ pub fn simulate(
 ) -> Scan {
   claim result.tissue_count == tissues.size
   claim every index in 0..tissues.size { result.curve(index).size == sequence.readout_count }
-  claim never panics except [scan.blank_curves, "deep recursion", plan.Gap.then]
+  claim never panics except [scan.too_many_values, "deep recursion", plan.Gap.then]
   claim terminates
 
   scan.simulate(sequence, tissues, field, steady_tolerance)

@@ -4,6 +4,7 @@ import parallel
 import ./dictionary
 import ./field { Field, Spot }
 import ./layout { Group, best_width }
+import ./numbers { Count }
 import ./plan { Gap, Plan }
 import ./player
 import ./sequence { Sequence }
@@ -58,7 +59,7 @@ pub fn simulate(
   steady_tolerance: Tolerance,
 ) -> Scan {
   claim result.tissue_count == tissues.size and result.readout_count == sequence.readout_count
-  claim never panics except [blank_curves, "deep recursion", Gap.then]
+  claim never panics except [too_many_values, "deep recursion", Gap.then]
   claim terminates
 
   var signals = blank_curves(tissues.size, sequence.readout_count)
@@ -86,11 +87,19 @@ fn grid_for_curves(sequence: Sequence, tissues: [Tissue]) -> Grid {
   grid_up_to(sequence.readout_count - 1, sequence, tissues)
 }
 
-// It panics if there are more values than memory could hold.
-fn blank_curves(tissue_count: Size, readout_count: Int) -> List<Signal> {
+fn blank_curves(tissue_count: Size, readout_count: Count) -> List<Signal> {
   claim result.size == tissue_count * readout_count and readout_count <= Size.largest()
+  claim never panics except [too_many_values]
 
+  value_count = i128(tissue_count) * readout_count
+  if value_count > Size.largest() { too_many_values(value_count) }
   List.filled(tissue_count * Size(readout_count), Signal {})
+}
+
+fn too_many_values(count: i128) -> never {
+  proved require count > 1 << 56
+
+  panic("the curves would have {count} values, which no memory could hold")
 }
 
 // Fills in the tissues' curves, with a grid of magnets at each spot.
