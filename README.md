@@ -191,7 +191,7 @@ Only tested: that the formula for one pulse's energy, and its constant, agree wi
 - Each tissue's curve has exactly as many values as the sequence has readouts, counting every repetition.
 - Magnets are played in blocks. Each block adds exactly one sample for each readout to its tissues' curves, in order (src/pen.stet).
 - The shortcut for 128 or more tissues (see Speed) is only taken if they all have the same shift.
-- `simulate` always ends. It can only panic if you pass a `steady_tolerance` that isn't above 0, if it needs more memory than there is, if a curve would have over 2^56 values, or if repeats nest too deeply for the stack. One sum of two gaps' lengths is left out of that proof, and is checked at run time.
+- `simulate` always ends. It can only panic if you pass a `steady_tolerance` that isn't above 0, if it needs more memory than there is, if the curves would have over 2^56 values in all, or if repeats nest too deeply for the stack. One sum of two gaps' lengths is left out of that proof, and is checked at run time.
 
 Nothing is proved about the values themselves. These are only tested:
 - Values are within 1e-9 of a plain simulation's, as a share of the tissue's density. That includes each spot being played once, each block's samples reaching the right tissue's curve in the result, and each sample being taken at the right time. It's tried on random nested sequences and dictionaries, at the edges of each shortcut, and on a million repetitions at 10 kHz off resonance. Rounding can add up to more in runs far beyond that. They also match textbook formulas.

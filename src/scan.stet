@@ -18,14 +18,15 @@ import ./winding { grid_up_to }
 // The result of a simulation. Tissues are named by their indexes in the list that was simulated.
 pub type Scan {
   pub readonly tissue_count: Size,
-  pub readonly readout_count: Size,
+  pub readonly readout_count: Int,
   pub readonly repeat_count: Size,
   // The tissues' curves, one after another.
   signals: List<Signal>,
   // For each tissue in turn, what `steady_after` gives for each repeat.
   settling: List<Int?>,
 }
-  where signals.size == tissue_count * readout_count
+  where readout_count >= 0
+    and signals.size == tissue_count * readout_count
     and settling.size == tissue_count * repeat_count
 
 // A tissue's signal at each readout, in time order.
@@ -63,7 +64,7 @@ pub fn simulate(
   claim terminates
 
   var signals = blank_curves(tissues.size, sequence.readout_count)
-  readout_count = Size(sequence.readout_count)
+  readout_count = sequence.readout_count
   var settling = List<Int?>(), repeat_count: Size = 0
   grid = grid_for_curves(sequence, tissues)
   if dictionary.script_for(sequence, tissues) is some(script) {
@@ -88,12 +89,12 @@ fn grid_for_curves(sequence: Sequence, tissues: [Tissue]) -> Grid {
 }
 
 fn blank_curves(tissue_count: Size, readout_count: Count) -> List<Signal> {
-  claim result.size == tissue_count * readout_count and readout_count <= Size.largest()
+  claim result.size == tissue_count * readout_count
   claim never panics except [too_many_values]
 
   value_count = i128(tissue_count) * readout_count
   if value_count > Size.largest() { too_many_values(value_count) }
-  List.filled(tissue_count * Size(readout_count), Signal {})
+  List.filled(Size(value_count), Signal {})
 }
 
 fn too_many_values(count: i128) -> never {
