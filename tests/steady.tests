@@ -186,3 +186,31 @@ test "a repetition leaves its steady state in place, however slowly a tissue rel
     expect lanes_away(next[0], steady, 1.0e-14 * size) & (u32(1) << k) == 0
   }
 }
+
+const ages = (1 << 60) * 1us
+const white = Tissue(600ms, 80ms, 0.7)
+const fluid = Tissue(4s, 2s)
+
+// Three periods, which a readout or else a gradient fills.
+fn idle(period: Duration, has_gradient: Bool = false) -> Event {
+  event = if has_gradient { Event.gradient(0s, period, 1) } else { Event.readout(0s, period) }
+  Event.repeat(0s, 3, period, [event])
+}
+
+test "a tissue that nothing has moved is steady, however slowly it relaxes" {
+  later: List<Event> = if each(false, true) { [Event.pulse(1ms, 1ms, 90.0)] } else { [] }
+  sequence = Sequence([idle(1us, each(false, true))] + later)
+  expect mri.simulate(sequence, [Tissue(ages, each(ages, 80ms))]).steady_after(0) == 0
+}
+
+test "it is however fine the tolerance" {
+  sequence = Sequence([idle(1ms, each(false, true))])
+  scan = mri.simulate(sequence, [white, fluid], steady_tolerance: 1.0e-16)
+  expect scan.steady_after(0) == 0 and scan.steady_after(1) == 0
+}
+
+test "but not if a later run of the repeat follows a pulse" {
+  events = [idle(1us, each(false, true)), Event.pulse(1ms, 1ms, 90.0)]
+  scan = mri.simulate(Sequence([Event.repeat(0s, 2, 10ms, events)]), [white, fluid])
+  expect scan.steady_after(each(0, 1), each(0, 1)) is none
+}
