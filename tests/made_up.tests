@@ -152,3 +152,23 @@ fn busy_sequence(edit rng: Rng, depth: Int) -> Sequence {
 
   Sequence(made)
 }
+
+// Makes waits of the first `count` pulses, as they're written.
+pub fn without_pulses(plain: Sequence, edit count: Int) -> Sequence {
+  var made = List<Event>()
+  for event in plain.events {
+    made.push(match event.action {
+      :repeat(repeat) => {
+        body = without_pulses(repeat.body, edit count)
+        Event.repeat(event.start, repeat.count, repeat.period, body.events)
+      }
+      :pulse(_) if count > 0 => {
+        count -= 1
+        Event.wait(event.start, event.end - event.start)
+      }
+      else => event
+    })
+  }
+
+  Sequence(made)
+}

@@ -297,3 +297,21 @@ fn rms_distance(magnets: [Magnet], goals: [Magnet]) -> F64 {
 
   (total / F64(magnets.size)).sqrt()
 }
+
+// For each repeat, whether a pulse plays before or during any of its runs.
+pub fn meets_a_pulse(sequence: Sequence) -> List<Bool> {
+  var met = List.filled(repeats_in(sequence).size, false), has_pulsed = false
+  follow_pulses(sequence, edit has_pulsed, edit met)
+  met
+}
+
+fn follow_pulses(sequence: Sequence, edit has_pulsed: Bool, edit met: [Bool]) {
+  var at = 0
+  for event in sequence.events {
+    if event.action is :pulse(_) { has_pulsed = true }
+    :repeat(repeat) = event.action else continue
+    for _ in 0..repeat.count { follow_pulses(repeat.body, edit has_pulsed, edit met[at + 1..]) }
+    met[at] = has_pulsed
+    at += 1 + repeats_in(repeat.body).size
+  }
+}

@@ -214,3 +214,22 @@ test "but not if a later run of the repeat follows a pulse" {
   scan = mri.simulate(Sequence([Event.repeat(0s, 2, 10ms, events)]), [white, fluid])
   expect scan.steady_after(each(0, 1), each(0, 1)) is none
 }
+
+test "any repeat that no pulse reaches has a note of 0, for any tissue and tolerance" (seed: u64) {
+  var rng = random.new(seed), dropped = rng.below(12)
+  pulsed = made_up.echoing_sequence(edit rng, 2, 12 * rng.below(2))
+  sequence = made_up.without_pulses(pulsed, edit dropped)
+
+  // A slow tissue would take long to judge in the repeats that do have pulses.
+  most_bits = if sequence.twist > 0 and sequence.energy > 0.0 { 14 } else { 60 }
+  tissues = List.filled_by(1 + rng.below(3), _ => {
+    Tissue((1 << rng.below(most_bits + 1)) * 1us, (1 << rng.below(most_bits + 1)) * 1us)
+  })
+
+  tolerance = 0.1.powi([3, 16, 17, 300][rng.below(4)])
+  scan = mri.simulate(sequence, tissues, Field([made_up.spot(edit rng)]), tolerance)
+  for repeat, meets_a_pulse in plain.meets_a_pulse(sequence) {
+    if meets_a_pulse { continue }
+    for tissue in 0..tissues.size { expect scan.steady_after(tissue, repeat) == 0 }
+  }
+}
