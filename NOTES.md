@@ -11,6 +11,7 @@
 5. Suggested timings are ones that I allowed, and no others that I allowed give more averaged contrast within my limits, by over 1e-9 of the larger density, with gradients or without. Each combination is counted once in the tally.
 6. Of the timings that come that close to the best, none makes a shorter scan than the suggestion, or one as short with less energy, counting every run.
 7. A steady state is noted at the first repetition that reaches it, and never while the tissue is still drifting toward it. A spot's distance from it is the root mean square of its magnets' distances, across the voxel.
+8. If no pulse plays before or during any of a repeat's runs, its note is 0, whatever the tissue and the tolerance.
 
 ## Other rules that a user would notice
 - Events listed out of time order are rejected, not sorted, so a search can't swap two of them and suggest a different experiment.
@@ -23,7 +24,7 @@
 - A float that describes a pulse, a tissue or a spot is refused beyond ±1e100, so that no result is infinite or NaN.
 - A tissue's T2 may be more than twice its T1, since tissues are made up. Its signal can then exceed its density.
 - Work may be reused, so long as values stay within 1e-9 of a plain simulation's and a suggestion is played in full. Reuse itself moves a value by up to 1e-10 of its tissue's density, so its last digits can depend on the other tissues and on `steady_tolerance`.
-- A steady-state note has no "can't tell". If `steady_tolerance` is finer than the limit in README.md, or a repeat has more turns than the limit there, the note may be early, late or none, with no warning.
+- A steady-state note has no "can't tell". If `steady_tolerance` is finer than the limit in README.md, or a repeat has more turns than the limit there, the note may be early, late or none, with no warning. Rule 8 holds even then, though a pulse of 0° counts as a pulse.
 - An inner repeat runs several times, and its steady-state note is for the slowest run.
 - A tie is measured from the one best averaged contrast, so small steps don't chain into a wider one. Of tied timings with the same length and energy, the first listed wins. The answer doesn't depend on the number of cores, or on the order in which timings are tried.
 - The tie is only between timings. With `:strongest`, a sequence's readouts are compared exactly, and the first of those with the most contrast is the goal's.

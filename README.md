@@ -63,7 +63,7 @@ Times are whole microseconds. Energy is in µT²·ms, as for rectangular pulses 
 ## What you get
 
 - **`scan.curve(tissue)`** has a `Signal` for each readout, with `x`, `y`, `magnitude()` and `phase_degrees()`. Tissues are numbered as you listed them.
-- **`scan.steady_after(tissue, repeat)`** is the number of repetitions after which the tissue is within `steady_tolerance` (0.001 by default) of where endless repetition would leave it, at every spot. A spot's distance is the root mean square of its magnets' distances, across the voxel. It's none if the repeat ends first. Repeats are numbered from 0 in the order they start, outer before inner, and asking for one that's not below `scan.repeat_count` panics. Rounding blurs the steady state by up to about 1e-14 for each period in the longer of T1 and T2, so keep the tolerance well above that. Gradients add one more limit, which is given below.
+- **`scan.steady_after(tissue, repeat)`** is the number of repetitions after which the tissue is within `steady_tolerance` (0.001 by default) of where endless repetition would leave it, at every spot. A spot's distance is the root mean square of its magnets' distances, across the voxel. It's none if the repeat ends first. Repeats are numbered from 0 in the order they start, outer before inner, and asking for one that's not below `scan.repeat_count` panics. Rounding blurs the steady state by up to about 1e-14 for each period in the longer of T1 and T2, so keep the tolerance well above that. Gradients add one more limit, which is given below. Neither applies if no pulse plays before or during any of a repeat's runs, since its note is then always 0.
 - **`mri.search`** tries every combination of the allowed timings. It passes over those that make no valid sequence or break a limit, counts them in `best.tally`, and fails with `nothing_fits` if that leaves none. Contrast is the difference between the two magnitudes at the goal's `readout`, which is `:last` by default, or `:strongest` or `:index(n)`.
 - **Nearly equal contrasts tie.** Timings are tied if they're short of the best averaged contrast within your limits by at most 1e-9 times the larger of the two densities. Of those, the search suggests the shortest scan, then the one with less energy, and then the first listed. A scan is one run, unless you accept averages (below).
 

@@ -85,6 +85,7 @@ pub data Loop {
   period: Duration,
   // How many times the loops around this one start it.
   starts: Int,
+  has_pulse: Bool,
   body: List<Part> = [],
   // In one repetition.
   readouts: Count,
@@ -352,6 +353,7 @@ fn Planner.add_loop(edit self, repeat: Repeat, starts: Int) -> Size {
     count: repeat.count,
     period: repeat.period,
     starts,
+    has_pulse: repeat.body.has_pulse(),
     readouts: repeat.body.readout_count,
   })
 

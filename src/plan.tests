@@ -38,12 +38,24 @@ test "repeats stay as loops, however many times they run" {
   inner = Event.repeat(0s, 1_000_000, 2ms, [Event.readout(0s, 2ms)])
   plan = Plan(Sequence([Event.repeat(0s, 7, 2000s, [inner])]))
   expect plan.parts == [:repeat(0)] and plan.loops.size == 2
-  expect plan.loops[0]
-    == Loop { count: 7, period: 2000s, starts: 1, body: [:repeat(1)], readouts: 1_000_000 }
+  expect plan.loops[0] == Loop {
+    count: 7,
+    period: 2000s,
+    starts: 1,
+    has_pulse: false,
+    body: [:repeat(1)],
+    readouts: 1_000_000,
+  }
 
   once = Run { steps: [Step { gap: 0, delay: 0 }, Step { gap: 0 }], readouts: 1 }
-  expect Loop { ..plan.loops[1], unrolled: none }
-    == Loop { count: 1_000_000, period: 2ms, starts: 7, body: [:run(once)], readouts: 1 }
+  expect Loop { ..plan.loops[1], unrolled: none } == Loop {
+    count: 1_000_000,
+    period: 2ms,
+    starts: 7,
+    has_pulse: false,
+    body: [:run(once)],
+    readouts: 1,
+  }
 }
 
 test "a short body is unrolled, with one gap from each repetition's pulse to the next" {

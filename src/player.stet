@@ -3,7 +3,6 @@
 
 part proofs/player
 
-import ./effect { steady_state }
 import ./factors { TissueFactors }
 import ./kernel { Train }
 import ./layout { Group }
@@ -115,9 +114,7 @@ fn Player.load<Where: Located>(edit self, spots: [Where]) {
     if @watches.is_empty() { continue }
 
     track.response.find_repetitions(@plan, @tissues)
-    for index, edit steady in track.steady {
-      steady = steady_state(track.response.repetitions[index])
-    }
+    for index, edit steady in track.steady { steady = track.response.steady_state(@plan, index) }
   }
 }
 

@@ -1,6 +1,6 @@
 // All that's known about how a row of magnets responds to a plan, before the plan is played.
 
-import ./effect { Effect, apply, no_effect }
+import ./effect { Effect, apply, no_effect, steady_state }
 import ./factors { Magnets, SpotFactors, TissueFactors }
 import ./kernel
 import ./numbers { Count }
@@ -40,6 +40,14 @@ pub fn Response.find_repetitions(edit self, plan: Plan, tissues: TissueFactors) 
     for part in repeat.body { @carry(plan, tissues, part, edit effect) }
     @repetitions[index] = effect
   }
+}
+
+// Where endless repetition of a loop leaves the magnets. With no pulse that's exactly rest, which
+// solving for it would blur.
+pub fn Response.steady_state(self, plan: Plan, index: Size) -> State {
+  require index < plan.loops.size <= @repetitions.size
+
+  if plan.loops[index].has_pulse { steady_state(@repetitions[index]) } else { State {} }
 }
 
 // Takes an effect's states through a part of the plan, with no readouts.

@@ -289,6 +289,13 @@ pub type Sequence {
 
 internal fn Sequence.has_repeat(self) -> Bool { @events.any(event => event.action is :repeat(_)) }
 
+// allow(deep-input): it goes only as deep as the sequence's repeats nest.
+internal fn Sequence.has_pulse(self) -> Bool {
+  @events.any(event => {
+    event.action is :pulse(_) or (event.action is :repeat(repeat) and repeat.body.has_pulse())
+  })
+}
+
 // Each event is over by the time that any later one in the list starts.
 pub spec fn follow_each_other(events: [Event]) -> Bool {
   every later in 0..events.size {

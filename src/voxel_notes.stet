@@ -6,7 +6,7 @@
 // first number that's enough.
 
 import parallel
-import ./effect { Effect, apply, steady_state }
+import ./effect { Effect, apply }
 import ./factors { TissueFactors }
 import ./field { Spot }
 import ./layout { Group }
@@ -273,6 +273,7 @@ type Trial {
   response: Response,
   steady: List<State>,
   weight: Row = zeros,
+  has_pulsed: Bool = false,
 }
   where response.spots.shape == judge.plan.shape
     and tries.size == judge.plan.loops.size
@@ -296,8 +297,8 @@ fn Trial.add_row(edit self, points: [Point]) {
   (plan, tissues, magnets) = (@judge.plan, @judge.tissues, @judge.group.magnets(points))
   @response.spots.set(plan, tissues, magnets)
   @response.find_repetitions(plan, tissues)
-  for index, edit steady in @steady { steady = steady_state(@response.repetitions[index]) }
-  @weight = magnets.weight
+  for index, edit steady in @steady { steady = @response.steady_state(plan, index) }
+  (@weight, @has_pulsed) = (magnets.weight, false)
   for edit squares in @squares { squares.run = 0 }
 
   var states = [State {}]
@@ -317,8 +318,12 @@ fn Trial.walk(edit self, parts: [Part], edit states: [State; 1]) {
   for part in parts {
     :repeat(index) = part else {
       @response.carry(plan, @judge.tissues, part, edit states)
+      @has_pulsed = @has_pulsed or (part is :run(run) and run.steps.any(it => it.flip is not none))
       continue
     }
+
+    // The magnets stay exactly at rest, where rounding in the loop's effect wouldn't leave them.
+    if not @has_pulsed and not plan.loops[index].has_pulse { continue }
 
     if @tries[index] is some(count) {
       reached = repeated(@response.repetitions[index], count, states[0])
@@ -334,6 +339,7 @@ fn Trial.walk(edit self, parts: [Part], edit states: [State; 1]) {
     for _ in 0..@entered[index] { @walk(repeat.body, edit states) }
 
     apply(@response.repetitions[index], repeat.count - @entered[index], edit states)
+    @has_pulsed = true
   }
 }
 

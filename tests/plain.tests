@@ -310,7 +310,10 @@ fn follow_pulses(sequence: Sequence, edit has_pulsed: Bool, edit met: [Bool]) {
   for event in sequence.events {
     if event.action is :pulse(_) { has_pulsed = true }
     :repeat(repeat) = event.action else continue
-    for _ in 0..repeat.count { follow_pulses(repeat.body, edit has_pulsed, edit met[at + 1..]) }
+    for _ in 0..repeat.count {
+      follow_pulses(repeat.body, edit has_pulsed, edit met[at + 1..])
+    }
+
     met[at] = has_pulsed
     at += 1 + repeats_in(repeat.body).size
   }

@@ -233,3 +233,9 @@ test "any repeat that no pulse reaches has a note of 0, for any tissue and toler
     for tissue in 0..tissues.size { expect scan.steady_after(tissue, repeat) == 0 }
   }
 }
+
+test "an idle repeat takes no time to play, however long it is" {
+  sequence = Sequence([Event.repeat(0s, 1 << 59, 1us, [])])
+  scan = mri.simulate(sequence, [white, Tissue(ages, ages)], steady_tolerance: each(0.1, 1.0e-300))
+  expect scan.steady_after(0) == 0 and scan.steady_after(1) == 0
+}
