@@ -1,0 +1,13 @@
+#!/bin/sh
+# Times jobs against other ways to get their answers. The answers here are the owner's.
+set -e
+mkdir -p tmp
+stet build bench/pairs.stet -o tmp/test_pairs
+
+check() {
+  answer=$(tmp/test_pairs "$1")
+  [ "$answer" = "$2" ] || { echo "$1 gave: $answer"; exit 1; }
+}
+
+check balanced_echoes "0.0255153537 after 254 none, 0.0036017040 after 1650 none"
+check spoiled_echoes "0.0348722532 after 215 none, 0.0386853836 after 1368 none"
