@@ -1,7 +1,9 @@
 // Times a job side by side with another way to get its answer, and fails if it takes longer than
-// README.md allows, or the answers differ. The argument is a job's name.
+// README.md allows, or the answers differ. The arguments are a job's name and, for one that's
+// drawn at random, how many to draw.
 
-import mri { Event, Field, Scan, Sequence, Tissue }
+import mri { Event, Field, Scan, Sequence, Spot, Tissue }
+import random { Rng }
 
 const white = Tissue(600ms, 80ms, 0.7)
 const fluid = Tissue(4s, 2s)
@@ -95,9 +97,43 @@ fn Echoes.race(self, name: Str) -> Text {
   "{summary(ours, 0)}, {summary(ours, @tissues.size - 1)}"
 }
 
-type Job = spoiled_echoes | balanced_echoes
+fn pick<T: Copy>(edit rng: Rng, choices: [T]) -> T { choices[rng.below(choices.size)] }
 
-fn Job.run(self) -> Text {
+fn any_tissue(edit rng: Rng) -> Tissue {
+  t1 = pick(edit rng, [250ms, 600ms, 1s, 4s])
+  Tissue(t1, t1 / pick(edit rng, [2, 8, 50]), shift_hz: pick(edit rng, [0.0, 0.0, -440.0]))
+}
+
+// Its first spot may be one that pulses barely reach.
+fn any_field(edit rng: Rng, count: Int) -> Field {
+  var spots = copy Field.spread(pick(edit rng, [40.0, 100.0]), count).spots
+  if count > 1 and rng.below(3) == 0 {
+    spots[0] = Spot { ..spots[0], pulse_scale: pick(edit rng, [0.0, 0.001]) }
+  }
+
+  Field(spots)
+}
+
+fn Echoes.any(edit rng: Rng) -> Echoes {
+  spoiling = rng.below(3)
+  Echoes {
+    lines: 1 << (8 + rng.below(6)),
+    spoiling,
+    field: any_field(
+      edit rng,
+      pick(edit rng, if spoiling > 0 { [1, 16, 45] } else { [16, 2000, 9000] }),
+    ),
+    echoes: pick(edit rng, [1, 2, 3, 6, 12, 28]),
+    flip: pick(edit rng, [0.05, 1.0, 5.0, 30.0]),
+    tissues: List.filled_by(2 + rng.below(3), _ => any_tissue(edit rng)),
+    tolerance: pick(edit rng, [1.0e-6, 0.001, 0.001, 0.05, 0.9]),
+  }
+}
+
+type Job = spoiled_echoes | balanced_echoes | any_echoes
+
+fn Job.run(self, seed: u64) -> Text {
+  var rng = random.new(seed)
   match self {
     :spoiled_echoes => {
       Echoes { lines: 32_768, spoiling: 1, field: Field.spread(40.0, 45) }.race(@name)
@@ -105,6 +141,7 @@ fn Job.run(self) -> Text {
     :balanced_echoes => {
       Echoes { lines: 16_384, spoiling: 0, field: Field.spread(40.0, 16) }.race(@name)
     }
+    :any_echoes => Echoes.any(edit rng).race("{@name} {seed}")
   }
 }
 
@@ -114,6 +151,6 @@ fn main() -> u8 {
     return 2
   }
 
-  Console.print(job.run())
+  for seed in 0..(Env.args().get(1)?.to_int() else 1) { Console.print(job.run(u64(seed))) }
   0
 }

@@ -11,3 +11,6 @@ check() {
 
 check balanced_echoes "0.0255153537 after 254 none, 0.0036017040 after 1650 none"
 check spoiled_echoes "0.0348722532 after 215 none, 0.0386853836 after 1368 none"
+
+# These are drawn at random, with other counts, tissues, fields and tolerances.
+tmp/test_pairs any_echoes 16 > /dev/null

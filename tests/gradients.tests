@@ -168,3 +168,16 @@ test "grids only get finer, and never need more than twice as many magnets as tu
   expect grids.map(grid => grid.size).is_sorted()
   expect grids.all(grid => grid.size <= max(2 * sequence.twist, 1))
 }
+
+test "repeats take as many magnets as their listed events, unless they outlast the memory" (
+  seed: u64,
+) {
+  var rng = random.new(seed), dropped = rng.below(4)
+  echoing = made_up.echoing_sequence(edit rng, 2, 5000, [1, 2, 12][rng.below(3)])
+  opening = made_up.without_pulses(echoing, edit dropped)
+  sequence = Sequence(opening.events + [Event.readout(opening.length, 1ms)])
+  tissues = [Tissue(1h, made_up.duration(edit rng))]
+  last = sequence.readout_count - 1
+  expect grid_up_to(last, sequence, tissues)
+    == grid_up_to(last, Sequence(made_up.listed(sequence)), tissues)
+}

@@ -172,3 +172,23 @@ pub fn without_pulses(plain: Sequence, edit count: Int) -> Sequence {
 
   Sequence(made)
 }
+
+// The same events at the same times, with no repeats.
+pub fn listed(sequence: Sequence, delay: Duration = 0s) -> List<Event> {
+  var made = List<Event>()
+  for event in sequence.events {
+    (at, lasting) = (delay + event.start, event.end - event.start)
+    match event.action {
+      :repeat(repeat) => {
+        for done in 0..repeat.count { made += listed(repeat.body, at + done * repeat.period) }
+      }
+      :pulse(it) => made.push(Event.pulse(at, lasting, it.flip_degrees, it.phase_degrees))
+      :readout => made.push(Event.readout(at, lasting, event.turns))
+      :gradient => made.push(Event.gradient(at, lasting, event.turns))
+      :spoiler => made.push(Event.spoiler(at, lasting))
+      :wait => made.push(Event.wait(at, lasting))
+    }
+  }
+
+  made
+}
