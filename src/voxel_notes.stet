@@ -128,17 +128,22 @@ fn Judge.survey(self, spot: Spot, edit needed: [Needed]) -> Grid {
     if not is_cheap and ahead > 1 { break }
 
     // A voxel that ends within tolerance can never move by more than twice that.
-    ends = List.filled_by(loops.size, at => if_it_settles(loops[at], needed[at], loops[at].count))
+    ends = List.filled_by(loops.size, at => if_surveyed(loops[at], needed[at], loops[at].count))
     for at, may_settle in @are_within(2.0 * @tolerance, :later(ahead), ends, spot, grid) {
       if not may_settle { needed[at] = loops[at].count + 1 }
     }
 
     if not is_cheap { break }
-    tries = List.filled_by(loops.size, at => if_it_settles(loops[at], needed[at], ahead))
+    tries = List.filled_by(loops.size, at => if_surveyed(loops[at], needed[at], ahead))
     if not @are_within(stillness, :later(ahead), tries, spot, grid).has(false) { return grid }
   }
 
   finest
+}
+
+// A loop with no pulse has rest for its steady state, which takes no finer grid.
+inline fn if_surveyed(repeat: Loop, needed: Needed, repetitions: Int) -> Count? {
+  if repeat.has_pulse { if_it_settles(repeat, needed, repetitions) } else { none }
 }
 
 // For each loop, the first number of repetitions from `least` on that's enough.

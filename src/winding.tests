@@ -13,8 +13,8 @@ fn scan(count: Int, turns: [Int]) -> Event {
   Event.repeat(0s, count, 10ms, [Event.pulse(0s, 2ms, 30.0), Event.readout(2ms, 2ms)] + gradients)
 }
 
-test "a short scan takes more magnets than it has turns" {
-  expect size_for([scan(63, [1])]) == 64 and size_for([scan(64, [-1])]) == 128
+test "a short scan takes more magnets than it has turns before its last readout" {
+  expect size_for([scan(64, [1])]) == 64 and size_for([scan(65, [-1])]) == 128
 }
 
 test "turns that cancel at once take no more magnets, and nor does a common factor" {
@@ -35,5 +35,16 @@ test "a steep gradient is forgotten too" {
 
 test "a readout's grid has nothing from after it" {
   sequence = Sequence([scan(each(40, 5000), [1])])
-  expect [0, 1, 30, 31].map(at => grid_up_to(at, sequence, [white]).size) == [1, 4, 32, 64]
+  expect [0, 1, 31, 32].map(at => grid_up_to(at, sequence, [white]).size) == [1, 2, 32, 64]
+}
+
+test "turns cancel across the ends of repetitions too" {
+  echoes = Event.repeat(2ms, 3, 2ms, [Event.readout(0s, 1ms, 2), Event.gradient(1ms, 1ms, -2)])
+  line = [
+    Event.pulse(0s, 1ms, 5.0),
+    Event.gradient(1ms, 1ms, -1),
+    echoes,
+    Event.gradient(8ms, 1ms, 1),
+  ]
+  expect size_for([Event.repeat(0s, 1000, 10ms, line)]) == 1
 }

@@ -134,3 +134,18 @@ test "a voxel that swings from one edge of the tolerance to the other is steady"
   scan = mri.simulate(Sequence([flips]), [Tissue(1s, 1ms)], steady_tolerance: 1.001)
   expect scan.steady_after(0) == 0
 }
+
+test "turns that cancel across the ends of repetitions still count in a distance" {
+  // At the end of each repetition, the magnets are wound by turns that the next will undo.
+  turns = each(1, 20, 33)
+  events = [
+    Event.gradient(0s, 1ms, -turns),
+    Event.pulse(1ms, 1ms, 70.0),
+    Event.gradient(2ms, 1ms, turns),
+  ]
+  opening: List<Event> = [Event.pulse(0s, 1ms, 50.0), Event.gradient(1ms, 1ms, each(0, -12, 1))]
+  sequence = Sequence(opening + [Event.repeat(2ms, 20, 3ms, events)])
+  (tissue, tolerance) = (Tissue(6ms, 6ms), each(0.05, 0.5, 0.7))
+  expect mri.simulate(sequence, [tissue], steady_tolerance: tolerance).steady_after(0)
+    == plain.voxel_notes(sequence, tissue, [Spot {}], tolerance, 211)[0]
+}
