@@ -124,7 +124,7 @@ fn Judge.survey(self, spot: Spot, edit needed: [Needed]) -> Grid {
     grid = @orders.extended_grid(2 * ahead)
     is_cheap = 4 * grid.size <= finest.size
 
-    // The first look is always worth taking, since it can save going through an inner loop's runs.
+    // The first look is always worth taking, since it can save all of a loop's trials.
     if not is_cheap and ahead > 1 { break }
 
     // A voxel that ends within tolerance can never move by more than twice that.
@@ -201,6 +201,9 @@ type Target = steady | later(Count)
 
 // For each loop, whether the voxel is within `distance` of the target after that many repetitions.
 // It's true for one that isn't tried.
+//
+// An inner loop may have thousands of runs. But the first or the last is usually too far away, or
+// else the first few show that the rest can't be. So it looks at more only while there's doubt.
 fn Judge.are_within(
   self,
   distance: F64,
@@ -213,53 +216,125 @@ fn Judge.are_within(
   claim result.size == tries.size
   claim never panics except ["deep recursion"]
 
-  if tries.all(count => count is none) { return List.filled(tries.size, true) }
+  var verdicts = List.filled(tries.size, true), in_doubt = copy tries
+  for bits in 0..=60 by 2 {
+    if in_doubt.all(count => count is none) { break }
 
-  (entered, spots) = (@repetitions_to_enter(target, tries), [Spot { ..spot, weight: 1.0 }])
+    visits = @visits(target, in_doubt, 1 << bits)
+    seen = @look(target, in_doubt, visits, spot, grid)
+    for at, unseen in @unseen_changes(visits, seen) {
+      if in_doubt[at] is none { continue }
+
+      squares = seen[at].distances.sums
+      verdicts[at] = squares.all(square => is_near(square, distance))
+      is_sure = unseen == 0.0 or squares.all(square => square.sqrt() + unseen <= distance)
+      if is_sure or not verdicts[at] { in_doubt[at] = none }
+    }
+  }
+
+  verdicts
+}
+
+// The repetitions of a loop in which the loops inside it are looked at. Those are the `first` few,
+// and the last too if it `skips` some that might differ from them.
+data Visit { first: Count = 0, skips: Count = 0 }
+
+fn Judge.visits(self, target: Target, tries: [Count?], most: Count) -> List<Visit> {
+  require tries.size == @plan.loops.size
+  claim result.size == tries.size
+
+  var visits = List.filled(tries.size, Visit {})
+  for index, repeat in reverse @plan.loops {
+    is_entered = repeat.body.any(
+      part => part is :repeat(inner) and (tries[inner] is not none or visits[inner].first > 0)
+    )
+    if not is_entered { continue }
+
+    // Once the tissue has forgotten how it entered the loop, the rest are all alike. With no pulse,
+    // each starts nearer to rest than the first.
+    periods = if target is :steady and repeat.has_pulse {
+      @memory.periods(repeat.period)
+    } else {
+      1.0
+    }
+
+    unlike = periods.to_int(0, repeat.count) else repeat.count
+    visits[index] = if most + 1 < unlike {
+      Visit { first: most, skips: repeat.count - most - 1 }
+    } else {
+      Visit { first: unlike }
+    }
+  }
+
+  visits
+}
+
+// For each loop, the most that its distance in a skipped run can exceed those that were seen.
+//
+// If the skipped repetitions move the voxel by m and bring it nearer to its steady state by a share
+// s, it was at most m / s from there. Any two of them then start within twice that of each other.
+fn Judge.unseen_changes(self, visits: [Visit], seen: [Seen]) -> List<F64> {
+  require visits.size == @plan.loops.size, seen.size == visits.size
+  claim result.size == visits.size
+
+  var changes = List.filled(visits.size, 0.0)
+  for index, repeat in @plan.loops {
+    var change = changes[index]
+    if seen[index].skipped.sums.max() is some(square) {
+      share = 1.0 - @memory.kept(F64(visits[index].skips) * repeat.period.float_seconds())
+      change += 2.0 * square.sqrt() / share
+    }
+
+    for part in repeat.body {
+      if part is :repeat(inner) { changes[inner] = change }
+    }
+  }
+
+  changes
+}
+
+// What a trial finds for one loop: how far it is from the target, and how far its skipped
+// repetitions move the magnets.
+data Seen { distances: Squares = Squares {}, skipped: Squares = Squares {} }
+
+fn Judge.look(
+  self,
+  target: Target,
+  tries: [Count?],
+  visits: [Visit],
+  spot: Spot,
+  grid: Grid,
+) -> List<Seen> {
+  require tries.size == @plan.loops.size, visits.size == tries.size
+  claim result.size == tries.size
+  claim never panics except ["deep recursion"]
+
+  spots = [Spot { ..spot, weight: 1.0 }]
   rows = grid.batch_count(spots, lanes)
   per_job = max(rows.ceil_div(wanted_jobs), min_rows_per_job)
   jobs = parallel.filled_by(rows.ceil_div(per_job), job => {
     claim result.size == tries.size
 
-    var trial = Trial(self, target, tries, entered)
+    var trial = Trial(self, target, tries, visits)
     for row in job * per_job..min((job + 1) * per_job, rows) {
       trial.add_row(grid.batch(spots, row, lanes))
     }
 
-    take trial.squares
+    take trial.seen
   })
 
   List.filled_by(tries.size, index => {
-    var totals = Squares {}
-    for squares in jobs {
-      totals.run = 0
-      for square in squares[index].sums { totals.add(square) }
+    var total = Seen {}
+    for seen in jobs {
+      total.distances.add_all(seen[index].distances)
+      total.skipped.add_all(seen[index].skipped)
     }
 
-    totals.sums.all(square => is_near(square, distance))
+    total
   })
 }
 
-// For each loop, the number of its repetitions in which the loops inside it are looked at. Once the
-// tissue has forgotten how it entered the loop, the rest are all alike.
-fn Judge.repetitions_to_enter(self, target: Target, tries: [Count?]) -> List<Count> {
-  require tries.size == @plan.loops.size
-  claim result.size == tries.size
-
-  var entered = List.filled(tries.size, Count(0))
-  for index, repeat in reverse @plan.loops {
-    if repeat.body.any(
-      part => part is :repeat(inner) and (tries[inner] is not none or entered[inner] > 0)
-    ) {
-      most = if target is :steady { @memory.periods(repeat.period) } else { 1.0 }
-      entered[index] = most.to_int(0, repeat.count) else repeat.count
-    }
-  }
-
-  entered
-}
-
-// A loop's squared distances, with a sum for each run. Every row goes through the same runs.
+// Squared distances, with a sum for each of a loop's runs. Every row goes through the same runs.
 type Squares { sums: List<F64> = [], run: Size = 0 } where run <= sums.size
 
 fn Squares.add(edit self, square: F64) {
@@ -267,13 +342,18 @@ fn Squares.add(edit self, square: F64) {
   @run += 1
 }
 
+fn Squares.add_all(edit self, other: Squares) {
+  @run = 0
+  for square in other.sums { @add(square) }
+}
+
 // Takes rows of magnets through the plan. Each list has an item for each loop.
 type Trial {
   judge: read Judge,
   target: Target,
   tries: [Count?],
-  entered: [Count],
-  squares: List<Squares>,
+  visits: [Visit],
+  seen: List<Seen>,
   // These are the current row's.
   response: Response,
   steady: List<State>,
@@ -282,21 +362,21 @@ type Trial {
 }
   where response.spots.shape == judge.plan.shape
     and tries.size == judge.plan.loops.size
-    and entered.size == tries.size
-    and squares.size == tries.size
+    and visits.size == tries.size
+    and seen.size == tries.size
     and steady.size == tries.size
 
-fn Trial.new(judge: Judge, target: Target, tries: [Count?], entered: [Count]) -> Trial {
-  require tries.size == judge.plan.loops.size, entered.size == tries.size
-  claim result.squares.size == tries.size
+fn Trial.new(judge: Judge, target: Target, tries: [Count?], visits: [Visit]) -> Trial {
+  require tries.size == judge.plan.loops.size, visits.size == tries.size
+  claim result.seen.size == tries.size
 
-  (squares, steady) = (List.filled(tries.size, Squares {}), List.filled(tries.size, State {}))
-  Trial { judge, target, tries, entered, squares, steady, response: Response(judge.plan) }
+  (seen, steady) = (List.filled(tries.size, Seen {}), List.filled(tries.size, State {}))
+  Trial { judge, target, tries, visits, seen, steady, response: Response(judge.plan) }
 }
 
 fn Trial.add_row(edit self, points: [Point]) {
   require 0 < points.size <= lanes
-  claim @squares.size == old @squares.size
+  claim @seen.size == old @seen.size
   claim never panics except ["deep recursion"]
 
   (plan, tissues, magnets) = (@judge.plan, @judge.tissues, @judge.group.magnets(points))
@@ -304,7 +384,7 @@ fn Trial.add_row(edit self, points: [Point]) {
   @response.find_repetitions(plan, tissues)
   for index, edit steady in @steady { steady = @response.steady_state(plan, index) }
   (@weight, @has_pulsed) = (magnets.weight, false)
-  for edit squares in @squares { squares.run = 0 }
+  for edit seen in @seen { (seen.distances.run, seen.skipped.run) = (0, 0) }
 
   var states = [State {}]
   @walk(plan.parts, edit states)
@@ -337,13 +417,21 @@ fn Trial.walk(edit self, parts: [Part], edit states: [State; 1]) {
         :later(more) => repeated(@response.repetitions[index], more, reached)
       }
 
-      @squares[index].add(weighted_squares(reached, goal, @weight))
+      @seen[index].distances.add(weighted_squares(reached, goal, @weight))
     }
 
-    repeat = plan.loops[index]
-    for _ in 0..@entered[index] { @walk(repeat.body, edit states) }
+    (repeat, visit) = (plan.loops[index], @visits[index])
+    for _ in 0..visit.first { @walk(repeat.body, edit states) }
 
-    apply(@response.repetitions[index], repeat.count - @entered[index], edit states)
+    if visit.skips == 0 {
+      apply(@response.repetitions[index], repeat.count - visit.first, edit states)
+    } else {
+      before_last = repeated(@response.repetitions[index], visit.skips, states[0])
+      @seen[index].skipped.add(weighted_squares(states[0], before_last, @weight))
+      states[0] = before_last
+      @walk(repeat.body, edit states)
+    }
+
     @has_pulsed = true
   }
 }

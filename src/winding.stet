@@ -71,6 +71,9 @@ pub fn Memory.new(tissues: [Tissue]) -> Memory {
 // The most periods that the memory can overlap.
 pub fn Memory.periods(self, period: Duration) -> F64 { @seconds / period.float_seconds() + 2.0 }
 
+// The most that this many seconds leave of the distance between two magnets at one place.
+pub fn Memory.kept(self, seconds: F64) -> F64 { (-time_constants * seconds / @seconds).exp() }
+
 // Pulses and readouts cut a sequence into legs, which may cross the ends of repetitions. A leg's
 // turns are the size of the sum of its gradients'.
 data Leg { half_micros: F64 = 0.0, sum: F64 = 0.0 }

@@ -149,3 +149,33 @@ test "turns that cancel across the ends of repetitions still count in a distance
   expect mri.simulate(sequence, [tissue], steady_tolerance: tolerance).steady_after(0)
     == plain.voxel_notes(sequence, tissue, [Spot {}], tolerance, 211)[0]
 }
+
+test "an inner repeat's slowest run may be far from both the first and the last" {
+  // The pulses slowly take the magnets around, so they're furthest from rest after 36 of them.
+  pause = Event.repeat(1us, 2, 1us, [])
+  events = [
+    Event.pulse(0s, 1us, 5.0),
+    pause,
+    Event.gradient(3us, 1us, 1),
+    Event.gradient(4us, 1us, -1),
+  ]
+  sequence = Sequence([Event.repeat(0s, each(72, 5000), 5us, events)])
+  notes = [1.5, 1.9].map(tolerance => {
+    mri.simulate(sequence, [Tissue(1ms, 1ms)], steady_tolerance: tolerance).steady_after(0, 1)
+  })
+
+  expect notes[0] is none and notes[1] == 0
+}
+
+test "inner repeats with many runs settle when the plain simulation says" (seed: u64) {
+  var rng = random.new(seed), dropped = rng.below(2) * 99
+  body = made_up.without_pulses(made_up.echoing_sequence(edit rng, 0, rng.below(2)), edit dropped)
+  inner = Event.repeat(2ms, 1 + rng.below(3), body.length, body.events)
+  events = [Event.pulse(0s, 1ms, 40.0 * rng.float()), Event.gradient(1ms, 1ms, 1), inner]
+  sequence = Sequence([Event.repeat(0s, 3 + rng.below(20), inner.end, events)])
+  tissue = Tissue(inner.end * (1 + rng.below(3)), inner.end * (1 + rng.below(4)) / 4)
+  tolerance = 0.8 * rng.float() + 0.01
+  scan = mri.simulate(sequence, [tissue], steady_tolerance: tolerance)
+  expect [scan.steady_after(0, 0), scan.steady_after(0, 1)]
+    == plain.voxel_notes(sequence, tissue, [Spot {}], tolerance, 67)
+}
