@@ -14,6 +14,7 @@ import ./tissue { Tissue }
 import ./voxel { Grid, Located }
 import ./voxel_notes
 import ./winding { grid_up_to }
+import ./write_out { write_out }
 
 // The result of a simulation. Tissues are named by their indexes in the list that was simulated.
 pub type Scan {
@@ -75,7 +76,7 @@ pub fn simulate(
     if sequence.twist == 0 {
       settling = play_groups(plan, tissues, field.spots, steady_tolerance, edit signals)
     } else {
-      play_voxels(plan, tissues, field.spots, grid, edit signals)
+      play_voxels(Plan(write_out(sequence)), tissues, field.spots, grid, edit signals)
       settling = voxel_notes.find(sequence, plan, tissues, field.spots, steady_tolerance)
     }
   }

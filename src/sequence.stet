@@ -207,6 +207,22 @@ fn timed(start: Duration, duration: Duration, take action: Action, turns: Turns 
   Event { start, end, action, turns }
 }
 
+// The same event, that much later.
+internal fn Event.delayed(self, delay: Duration) -> Event fails SequenceError {
+  proved require delay >= 0s
+  claim succeeds == (delay.micros() + @end.micros() <= 1 << 60)
+  claim if succeeds {
+    result.start.micros() == @start.micros() + delay.micros()
+      and result.end.micros() == @end.micros() + delay.micros()
+      and identical(result.action, @action)
+      and result.turns == @turns
+  }
+
+  claim never panics
+
+  timed(@start + delay, @end - @start, @action, @turns)
+}
+
 // Whether there's a moment that both events take up.
 pub fn Event.overlaps(self, other: Event) -> Bool { @start < other.end and other.start < @end }
 

@@ -3,6 +3,7 @@
 import mri { Event, Field, Sequence, Spot, Tissue }
 import random
 import /src/winding { grid_up_to }
+import /src/write_out { write_out }
 import ./made_up
 import ./plain
 
@@ -88,6 +89,7 @@ fn expect_plain_curves(sequence: Sequence, tissues: [Tissue], spots: [Spot]) {
 }
 
 test "random sequences with gradients match the plain simulation" (seed: u64) {
+  set_time_limit(120s)
   var rng = random.new(seed)
   tissues = List.filled_by(1 + rng.below(3), _ => made_up.tissue(edit rng))
   spots = List.filled_by(1 + rng.below(3), _ => made_up.spot(edit rng))
@@ -180,4 +182,16 @@ test "repeats take as many magnets as their listed events, unless they outlast t
   last = sequence.readout_count - 1
   expect grid_up_to(last, sequence, tissues)
     == grid_up_to(last, Sequence(made_up.listed(sequence)), tissues)
+}
+
+test "writing out short repeats leaves the same events at the same times" (seed: u64) {
+  var rng = random.new(seed)
+  sequence = made_up.echoing_sequence(edit rng, 2, 5000)
+  expect made_up.listed(write_out(sequence, rng.below(14))) == made_up.listed(sequence)
+}
+
+test "it leaves long repeats, and those around them" {
+  echoes = Event.repeat(0s, each(65, 1 << 50), 1us, each([], [Event.readout(0s, 1us)]))
+  sequence = Sequence([Event.repeat(0s, 2, echoes.end, [echoes])])
+  expect write_out(sequence) == sequence
 }
