@@ -14,6 +14,9 @@ data Disagree { name: Text }
 // A busy machine can spoil a round, but not all of these.
 const rounds = 4
 
+// Shorter times are mostly noise.
+const instant = 30ms
+
 // Returns both answers, once `ours` has taken at most `times` as long as `theirs`, or `least`.
 fn race<A, B, E>(
   name: Str,
@@ -97,6 +100,60 @@ fn Echoes.race(self, name: Str) -> Text {
   "{summary(ours, 0)}, {summary(ours, @tissues.size - 1)}"
 }
 
+// An inversion and then `steps` different pulses, which are played `count` times.
+data Fingerprint {
+  tissues: List<Tissue>,
+  tolerance: F64,
+  steps: Int = 1000,
+  count: Int = 2,
+  period: Duration = 15s,
+  turns: Int = 1,
+  field: Field = Field.ideal(),
+}
+
+fn Fingerprint.train(self, start: Duration) -> List<Event> {
+  var events: List<Event> = [Event.pulse(start, 2ms, 180.0)], now = start + 20ms
+  for n in 0..@steps {
+    events.push(Event.pulse(now, 1ms, 35.0 + 30.0 * (F64(n) / 40.0).sin()))
+    events += [Event.readout(now + 2ms, 1ms), Event.gradient(now + 4ms, 2ms, @turns)]
+    now += 10ms + (n * 37 % 4001) * 1us
+  }
+
+  events
+}
+
+fn Fingerprint.simulate(self, is_listed: Bool) -> Scan {
+  var events = List<Event>()
+  if is_listed {
+    for done in 0..@count { events += @train(done * @period) }
+  } else {
+    events.push(Event.repeat(0s, @count, @period, @train(0s)))
+  }
+
+  mri.simulate(Sequence(events), @tissues, @field, @tolerance)
+}
+
+// Against the same events in a list.
+fn Fingerprint.race(self, name: Str) -> Text {
+  times = if @tolerance.is_finite() { 10 } else { 2 }
+  (ours, theirs) = race(name, times, instant, () => @simulate(false), () => @simulate(true))
+  if not have_same_curves(ours, theirs) { fail Disagree { name } }
+
+  notes = List.filled_by(@tissues.size, tissue => ours.steady_after(tissue))
+  counts = List.filled_by(@count + 1, count => notes.count(note => note == count))
+  "{summary(ours, 0)}, {summary(ours, @tissues.size - 1)}, in all {counts}"
+}
+
+// Has 100 values of T2 for each T1.
+fn dictionary(t1_count: Int, longest_t2: Duration = 320ms) -> List<Tissue> {
+  List.filled_by(100 * t1_count, k => {
+    Tissue(
+      300ms + 3s * (k / 100) / max(t1_count - 1, 1),
+      20ms + (longest_t2 - 20ms) * (k % 100) / 99,
+    )
+  })
+}
+
 fn pick<T: Copy>(edit rng: Rng, choices: [T]) -> T { choices[rng.below(choices.size)] }
 
 fn any_tissue(edit rng: Rng) -> Tissue {
@@ -130,7 +187,7 @@ fn Echoes.any(edit rng: Rng) -> Echoes {
   }
 }
 
-type Job = spoiled_echoes | balanced_echoes | any_echoes
+type Job = spoiled_echoes | balanced_echoes | any_echoes | fingerprint | fingerprint_unnoted
 
 fn Job.run(self, seed: u64) -> Text {
   var rng = random.new(seed)
@@ -142,6 +199,9 @@ fn Job.run(self, seed: u64) -> Text {
       Echoes { lines: 16_384, spoiling: 0, field: Field.spread(40.0, 16) }.race(@name)
     }
     :any_echoes => Echoes.any(edit rng).race("{@name} {seed}")
+    :fingerprint => Fingerprint { tissues: dictionary(50), tolerance: 0.001 }.race(@name)
+    :fingerprint_unnoted =>
+      Fingerprint { tissues: dictionary(50), tolerance: F64.infinity() }.race(@name)
   }
 }
 
