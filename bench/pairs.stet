@@ -187,7 +187,28 @@ fn Echoes.any(edit rng: Rng) -> Echoes {
   }
 }
 
-type Job = spoiled_echoes | balanced_echoes | any_echoes | fingerprint | fingerprint_unnoted
+fn Fingerprint.any(edit rng: Rng) -> Fingerprint {
+  (steps, turns) = (pick(edit rng, [120, 250, 500]), pick(edit rng, [0, 1, 1, 3]))
+  var tissues = dictionary(pick(edit rng, [1, 5, 5]), pick(edit rng, [320ms, 2s]))
+  if rng.below(4) == 0 { tissues[0] = Tissue(250ms, 60ms, shift_hz: -440.0) }
+  Fingerprint {
+    tissues,
+    tolerance: pick(edit rng, [1.0e-6, 0.001, 0.001, 0.05, F64.infinity()]),
+    steps,
+    count: pick(edit rng, [1, 2, 2, 3, 5, 14]),
+    period: steps * 13ms + pick(edit rng, [100ms, 3s]),
+    turns,
+    field: any_field(edit rng, pick(edit rng, if turns > 0 { [1, 1, 4] } else { [1, 40, 600] })),
+  }
+}
+
+type Job =
+  | spoiled_echoes
+  | balanced_echoes
+  | any_echoes
+  | fingerprint
+  | fingerprint_unnoted
+  | any_fingerprint
 
 fn Job.run(self, seed: u64) -> Text {
   var rng = random.new(seed)
@@ -202,6 +223,7 @@ fn Job.run(self, seed: u64) -> Text {
     :fingerprint => Fingerprint { tissues: dictionary(50), tolerance: 0.001 }.race(@name)
     :fingerprint_unnoted =>
       Fingerprint { tissues: dictionary(50), tolerance: F64.infinity() }.race(@name)
+    :any_fingerprint => Fingerprint.any(edit rng).race("{@name} {seed}")
   }
 }
 

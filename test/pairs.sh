@@ -16,3 +16,4 @@ check fingerprint "0.1625353816 after 0, 0.1051850907 after 1, in all [386, 4614
 
 # These are drawn at random, with other counts, tissues, fields and tolerances.
 tmp/test_pairs any_echoes 16 > /dev/null
+tmp/test_pairs any_fingerprint 16 > /dev/null
