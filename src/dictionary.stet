@@ -18,9 +18,13 @@ import ./shears { Pair, Shear, Stretch, are_folded, max_stretch, samples_along }
 import ./signal { Signal }
 import ./tissue { Tissue, max_growth }
 import ./voxel { Grid }
+import ./write_out { write_out }
 
 // Fewer don't repay the work on each spot, or keep the cores busy.
 const min_tissues = 4 * lanes
+
+// Steps that are played more often than this can't mostly differ.
+const max_plays = 11
 
 // The rows of a job take turns at each stretch, which is then fetched from memory only once. Their
 // magnets at this many spots fit beside it in a core's second cache.
@@ -31,22 +35,26 @@ const max_spots_at_once = 256
 const wanted_shears = 1 << 18
 const min_spots_at_once = 16
 
-// A plan with no loops, and all of its steps in order.
+// A plan with no loops, since any short repeats are written out, and all of its steps in order.
 pub type Script { pub readonly plan: Plan, steps: List<Step> } where plan.shape.has_all(steps)
   claim samples_in(@steps) == @plan.readouts and are_folded(@steps)
 
 // Returns the script to `play`, or none if this kernel doesn't suit the simulation.
 pub fn script_for(sequence: Sequence, tissues: [Tissue]) -> Script? {
-  claim if result is some(script) {
-    script.plan.readouts == sequence.readout_count and share_a_shift(tissues)
-  }
-
+  claim if result is some(script) { script.suits(sequence, tissues) }
   claim never panics except ["deep recursion", Gap.then]
 
-  if tissues.size < min_tissues or sequence.has_repeat() { return none }
+  if tissues.size < min_tissues { return none }
   if tissues.any(tissue => tissue.shift_hz != tissues[0].shift_hz) { return none }
 
-  plan = Plan(sequence, folding: :all)
+  plan = if sequence.has_repeat() {
+    listed = write_out(sequence, max_plays)
+    if listed.has_repeat() { return none }
+    Plan(listed, folding: :all)
+  } else {
+    Plan(sequence, folding: :all)
+  }
+
   var steps = List<Step>()
   for at, part in plan.parts {
     invariant samples_in(steps) == samples_of(plan.parts[..at], plan.loops)
@@ -58,6 +66,10 @@ pub fn script_for(sequence: Sequence, tissues: [Tissue]) -> Script? {
   if steps.any(step => step.phase is not none) { return none }
   if 4 * (plan.gaps.size + plan.delays.size + plan.flips.size) <= steps.size { return none }
   Script { plan, steps }
+}
+
+pub spec fn Script.suits(self, sequence: Sequence, tissues: [Tissue]) -> Bool {
+  @plan.readouts == sequence.readout_count and share_a_shift(tissues)
 }
 
 spec fn share_a_shift(tissues: [Tissue]) -> Bool {

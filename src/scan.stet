@@ -1,7 +1,7 @@
 // Shares a simulation's tissues and spots out among the cores.
 
 import parallel
-import ./dictionary
+import ./dictionary { Script }
 import ./field { Field, Spot }
 import ./layout { Group, best_width }
 import ./numbers { Count }
@@ -65,23 +65,74 @@ pub fn simulate(
   claim terminates
 
   var signals = blank_curves(tissues.size, sequence.readout_count)
-  readout_count = sequence.readout_count
   var settling = List<Int?>(), repeat_count: Size = 0
-  grid = grid_for_curves(sequence, tissues)
-  if dictionary.script_for(sequence, tissues) is some(script) {
-    dictionary.play(script, sequence.length, tissues, field.spots, grid, edit signals)
+  (spots, script) = (field.spots, dictionary.script_for(sequence, tissues))
+  if not sequence.has_repeat() {
+    play_curves(sequence, script, tissues, spots, edit signals)
   } else {
     plan = Plan(sequence)
     repeat_count = plan.loops.size
-    if sequence.twist == 0 {
-      settling = play_groups(plan, tissues, field.spots, steady_tolerance, edit signals)
+    if sequence.twist == 0 and steady_tolerance.is_finite() {
+      // With one magnet at each spot, the player takes the notes as it goes.
+      settling = play_groups(plan, tissues, spots, steady_tolerance, edit signals)
     } else {
-      play_voxels(Plan(write_out(sequence)), tissues, field.spots, grid, edit signals)
-      settling = voxel_notes.find(sequence, plan, tissues, field.spots, steady_tolerance)
+      play_curves(sequence, script, tissues, spots, edit signals)
+      settling = find_notes(sequence, plan, tissues, spots, steady_tolerance)
     }
   }
 
+  readout_count = sequence.readout_count
   Scan { tissue_count: tissues.size, readout_count, repeat_count, signals, settling }
+}
+
+// Fills in the tissues' curves, and takes no notes.
+fn play_curves(
+  sequence: Sequence,
+  script: Script?,
+  tissues: [Tissue],
+  spots: [Spot],
+  edit signals: [Signal],
+) {
+  proved require signals.size == tissues.size * sequence.readout_count and spots.size > 0
+  proved require if script is some(it) { it.suits(sequence, tissues) }
+  claim never panics except ["deep recursion", Gap.then]
+
+  grid = grid_for_curves(sequence, tissues)
+  if script is some(it) {
+    return dictionary.play(it, sequence.length, tissues, spots, grid, edit signals)
+  }
+
+  // With this tolerance, each magnet's own notes take no work.
+  (plan, tolerance) = (plan_for_curves(sequence), F64.infinity())
+  if sequence.twist == 0 {
+    _ = play_groups(plan, tissues, spots, tolerance, edit signals)
+    return
+  }
+
+  for index in 0..grid.batch_count(spots) {
+    _ = play_groups(plan, tissues, grid.batch(spots, index), tolerance, edit signals)
+  }
+}
+
+fn plan_for_curves(sequence: Sequence) -> Plan {
+  claim result.readouts == sequence.readout_count
+
+  if sequence.has_repeat() { Plan(write_out(sequence)) } else { Plan(sequence) }
+}
+
+// Returns a Scan's `settling`, for curves that are played apart from it.
+fn find_notes(
+  sequence: Sequence,
+  plan: Plan,
+  tissues: [Tissue],
+  spots: [Spot],
+  tolerance: Tolerance,
+) -> List<Int?> {
+  claim result.size == tissues.size * plan.loops.size
+  claim never panics except ["deep recursion", Gap.then]
+
+  if not tolerance.is_finite() { return List.filled(tissues.size * plan.loops.size, some(0)) }
+  voxel_notes.find(sequence, plan, tissues, spots, tolerance)
 }
 
 fn grid_for_curves(sequence: Sequence, tissues: [Tissue]) -> Grid {
@@ -102,17 +153,6 @@ fn too_many_values(count: i128) -> never {
   proved require count > 1 << 56
 
   panic("the curves would have {count} values, which no memory could hold")
-}
-
-// Fills in the tissues' curves, with a grid of magnets at each spot.
-fn play_voxels(plan: Plan, tissues: [Tissue], spots: [Spot], grid: Grid, edit signals: [Signal]) {
-  proved require signals.size == tissues.size * plan.readouts and spots.size > 0
-  claim never panics except ["deep recursion"]
-
-  // A voxel's note doesn't follow from its magnets' own. With this tolerance, those take no work.
-  for index in 0..grid.batch_count(spots) {
-    _ = play_groups(plan, tissues, grid.batch(spots, index), F64.infinity(), edit signals)
-  }
 }
 
 // Adds to the tissues' curves, and returns a Scan's `settling`.

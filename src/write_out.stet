@@ -11,6 +11,9 @@ pub const effect_repetitions = 4
 // A few echoes after one pulse take less time to play than their loop does to enter.
 const max_echo_events = 64
 
+// A repeat of more isn't worth their memory.
+const max_events = 1 << 18
+
 // The same events at the same times. A repeat is written out if that leaves no loop in it, and
 // makes it at most `times` as many events.
 // allow(deep-input): it goes only as deep as the sequence's repeats nest.
@@ -107,5 +110,5 @@ fn add_delayed(edit events: List<Event>, body: Sequence, delay: Duration) {
 fn is_short(repeat: Repeat, body: Sequence, times: Size) -> Bool {
   most =
     max(i128(times) * repeat.body.events.size, if body.has_pulse() { 0 } else { max_echo_events })
-  not body.has_repeat() and i128(repeat.count) * max(body.events.size, 1) <= most
+  not body.has_repeat() and i128(repeat.count) * max(body.events.size, 1) <= min(most, max_events)
 }

@@ -1,4 +1,4 @@
-// Many tissues with one shift, in a sequence with no repeats, are played by their own kernel.
+// Many tissues with one shift, in a sequence with no long repeats, are played by their own kernel.
 
 import mri { Event, Field, Sequence, Spot, Tissue }
 import random { Rng }

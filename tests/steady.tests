@@ -239,3 +239,14 @@ test "an idle repeat takes no time to play, however long it is" {
   scan = mri.simulate(sequence, [white, Tissue(ages, ages)], steady_tolerance: each(0.1, 1.0e-300))
   expect scan.steady_after(0) == 0 and scan.steady_after(1) == 0
 }
+
+test "with an infinite tolerance, every note is 0" (seed: u64) {
+  var rng = random.new(seed)
+  sequence = made_up.echoing_sequence(edit rng, 2, 12 * rng.below(2))
+  tissues = [made_up.tissue(edit rng), Tissue(ages, ages)]
+  scan = mri.simulate(sequence, tissues, steady_tolerance: F64.infinity())
+  for index, tissue in tissues {
+    plain.expect_match(scan.curve(index), plain.curve(sequence, tissue, [Spot {}]), tissue.density)
+    for repeat in 0..scan.repeat_count { expect scan.steady_after(index, repeat) == 0 }
+  }
+}
