@@ -3,13 +3,16 @@
 // A voxel's distance is a mean over all of its magnets, which may be too many to keep. So a trial
 // names a number of repetitions for each loop, and takes one row of magnets after another straight
 // there. A repetition never takes a magnet further from its steady state, so a few trials find the
-// first number that's enough.
+// first number that's enough. A lone loop may need none, if a look ahead tells
+// (src/lookahead.stet).
 
 import parallel
 import ./effect { Effect, apply }
-import ./factors { TissueFactors }
+import ./factors { SpotFactors, TissueFactors }
 import ./field { Spot }
+import ./kernel
 import ./layout { Group }
+import ./lookahead { Depth, Lookahead, depths }
 import ./numbers { Count }
 import ./plan { Loop, Part, Plan, depth_left }
 import ./response { Response }
@@ -26,6 +29,8 @@ const wanted_jobs = 32
 // Fewer aren't worth a job of their own.
 const min_rows_per_job = 256
 
+fn rows_per_job(rows: Size) -> Size { max(rows.ceil_div(wanted_jobs), min_rows_per_job) }
+
 // For each tissue in turn, the note on each of the plan's loops.
 pub fn find(
   sequence: Sequence,
@@ -41,7 +46,11 @@ pub fn find(
 
   per_share = max(spots.size.ceil_div(wanted_jobs.ceil_div(tissues.size)), 1)
   shares = spots.chunks(per_share).list()
-  found = parallel.map(tissues, tissue => Judge(sequence, plan, tissue, tolerance).notes(shares))
+  lookahead = Lookahead.of(plan)
+  found = parallel.map(tissues, tissue => {
+    Judge(sequence, plan, tissue, tolerance).notes(shares, lookahead)
+  })
+
   var notes = List<Int?>()
   for at, more in found {
     invariant notes.size == at * plan.loops.size
@@ -70,11 +79,17 @@ fn Judge.new(sequence: Sequence, plan: Plan, tissue: Tissue, tolerance: F64) -> 
   Judge { plan, group, tissues, memory, orders: Orders(sequence, memory), tolerance }
 }
 
-fn Judge.notes(self, shares: [[Spot]]) -> List<Int?> {
+fn Judge.notes(self, shares: [[Spot]], lookahead: Lookahead?) -> List<Int?> {
+  require if lookahead is some(it) {
+    it.shape == @plan.shape and @plan.loops.size == 1
+  } else {
+    true
+  }
+
   claim result.size == @plan.loops.size
   claim never panics except ["deep recursion"]
 
-  found = parallel.map(shares, share => @slowest(share))
+  found = parallel.map(shares, share => @slowest(share, lookahead))
   var needed = List.filled(@plan.loops.size, Needed(0))
   for more in found {
     for at, edit most in needed { most = max(most, more[at]) }
@@ -90,12 +105,20 @@ inline fn if_it_settles(repeat: Loop, needed: Needed, repetitions: Int) -> Count
 
 // The most repetitions that any of these spots needs in each loop. It's above the loop's count if
 // they ran out.
-fn Judge.slowest(self, spots: [Spot]) -> List<Needed> {
+fn Judge.slowest(self, spots: [Spot], lookahead: Lookahead?) -> List<Needed> {
+  require if lookahead is some(it) {
+    it.shape == @plan.shape and @plan.loops.size == 1
+  } else {
+    true
+  }
+
   claim result.size == @plan.loops.size
   claim never panics except ["deep recursion"]
 
   var needed = List.filled(@plan.loops.size, Needed(0))
   for spot in spots {
+    if lookahead is some(it) and @look_ahead(it, spot, edit needed[0]) { continue }
+
     grid = @survey(spot, edit needed)
 
     // A coarse grid usually gives the same answer. It's only a guess, which saves trials.
@@ -105,6 +128,55 @@ fn Judge.slowest(self, spots: [Spot]) -> List<Needed> {
   }
 
   needed
+}
+
+// Raises `needed` to what the spot is sure to need, and returns whether that's sure to be enough.
+fn Judge.look_ahead(self, lookahead: Lookahead, spot: Spot, edit needed: Needed) -> Bool {
+  require lookahead.shape == @plan.shape
+  claim never panics
+
+  if needed > lookahead.count { return true }
+  if not lookahead.may_tell(@memory) { return false }
+
+  for depth in depths {
+    bounds = lookahead.bounds(@opening_squares(lookahead, spot, depth), @memory, @tolerance)
+    needed = max(needed, bounds.low)
+    if bounds.high <= needed { return true }
+  }
+
+  false
+}
+
+// The voxel's squared distances, as `Lookahead.bounds` takes them.
+fn Judge.opening_squares(self, lookahead: Lookahead, spot: Spot, depth: Depth) -> List<F64> {
+  require lookahead.shape == @plan.shape
+  claim result.size == depth
+  claim never panics
+
+  (grid, spots) = (@orders.opening_grid(depth, lookahead.count), [Spot { ..spot, weight: 1.0 }])
+  rows = grid.batch_count(spots, lanes)
+  per_job = rows_per_job(rows)
+  jobs = parallel.filled_by(rows.ceil_div(per_job), job => {
+    var factors = SpotFactors(@plan), squares = [0.0; 8], earlier = [State {}; 8]
+    for row in job * per_job..min((job + 1) * per_job, rows) {
+      magnets = @group.magnets(grid.batch(spots, row, lanes))
+      factors.set(@plan, @tissues, magnets)
+      var states = [State {}]
+      kernel.carry(lookahead.lead, @tissues, factors, edit states)
+      for done in 0..depth {
+        earlier[done] = states[0]
+        kernel.carry(lookahead.body, @tissues, factors, edit states)
+      }
+
+      for done in 0..depth {
+        squares[done] += weighted_squares(earlier[done], states[0], magnets.weight)
+      }
+    }
+
+    squares
+  })
+
+  List.filled_by(depth, done => jobs.sum(squares => squares[done]))
 }
 
 // A voxel that's moved no further than this by more repetitions is at its steady state, as nearly
@@ -311,7 +383,7 @@ fn Judge.look(
 
   spots = [Spot { ..spot, weight: 1.0 }]
   rows = grid.batch_count(spots, lanes)
-  per_job = max(rows.ceil_div(wanted_jobs), min_rows_per_job)
+  per_job = rows_per_job(rows)
   jobs = parallel.filled_by(rows.ceil_div(per_job), job => {
     claim result.size == tries.size
 

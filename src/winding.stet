@@ -40,6 +40,13 @@ pub fn Orders.extended_grid(self, repetitions: Count) -> Grid {
   @grid_for(@highest + F64(repetitions) * @winding.turns_per_period)
 }
 
+// For distances between the magnets within the first `played` repetitions of a repeat of `count`.
+// The steady grid will do too, since it's exact for the distances that those are used to bound.
+pub fn Orders.opening_grid(self, played: Size, count: Count) -> Grid {
+  (extended, steady) = (@extended_grid(max(played - count, 0)), @steady_grid())
+  if extended.size < steady.size { extended } else { steady }
+}
+
 fn Orders.grid_for(self, order: F64) -> Grid {
   Grid(2.0 * (order + @winding.open_turns), @winding.unit)
 }

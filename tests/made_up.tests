@@ -192,3 +192,20 @@ pub fn listed(sequence: Sequence, delay: Duration = 0s) -> List<Event> {
 
   made
 }
+
+// Some events, then a repeat of a train of `steps` different pulses, and then a readout. Each of
+// the first `twist` pulses has a gradient after it.
+pub fn repeated_train(edit rng: Rng, steps: Int, count: Int, twist: Int) -> Sequence {
+  var events = List<Event>(), now = 0s
+  (flip, phase_step) = (0.1 + 90.0 * rng.float().powi(3), [180.0, 117.0][rng.below(2)])
+  for at in 0..steps {
+    events.push(Event.pulse(now, 100us, flip * (0.5 + rng.float()), phase_step * F64(at)))
+    events.push(Event.readout(now + 100us, 100us))
+    if at < twist { events.push(Event.gradient(now + 200us, 100us, 1)) }
+    now += 300us + rng.below(700) * 1us
+  }
+
+  before = echoing_sequence(edit rng, 0, twist).events[..rng.below(4)]
+  repeat = Event.repeat(before.last()?.end else 0s, count, steps * 1ms, events)
+  Sequence(before + [repeat, Event.readout(repeat.end, 1ms)])
+}

@@ -179,3 +179,14 @@ test "inner repeats with many runs settle when the plain simulation says" (seed:
   expect [scan.steady_after(0, 0), scan.steady_after(0, 1)]
     == plain.voxel_notes(sequence, tissue, [Spot {}], tolerance, 67)
 }
+
+test "a train that's repeated a few times settles when the plain simulation says" (seed: u64) {
+  var rng = random.new(seed)
+  (steps, count) = (1 + rng.below(4), 1 + rng.below(1 << rng.below(6)))
+  sequence = made_up.repeated_train(edit rng, steps, count, 1 + rng.below(2))
+  tissue = Tissue(steps * (100 + rng.below(2000)) * 1us, steps * (50 + rng.below(500)) * 1us)
+  spots = List.filled_by(1 + rng.below(2), _ => made_up.spot(edit rng))
+  tolerance = 0.5.pow(1.0 + 20.0 * rng.float().powi(2))
+  expect mri.simulate(sequence, [tissue], Field(spots), tolerance).steady_after(0)
+    == plain.voxel_notes(sequence, tissue, spots, tolerance, 101)[0]
+}

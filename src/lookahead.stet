@@ -1,0 +1,97 @@
+// Judges a repeat by playing its first few repetitions, with no need for its steady state.
+//
+// A steady state is wound by endless repetitions, so it takes many more magnets than a few of them
+// do, and each magnet takes a whole effect. But a long train all but reaches it in a repetition or
+// two. Where the last of those leaves the magnets then stands in for it, give or take a bound.
+
+import ./numbers { Count }
+import ./plan { Part, Plan, Shape, Step }
+import ./steady { Needed, is_near }
+import ./winding { Memory }
+
+// The numbers of repetitions to play, each time that the one before leaves a note in doubt.
+pub type Depth = Int where it is 2 | 4 | 8
+
+pub const depths: [Depth; 3] = [2, 4, 8]
+
+// The steps before a plan's only loop, and those of one repetition.
+pub type Lookahead {
+  pub readonly shape: Shape,
+  pub readonly lead: List<Step>,
+  pub readonly body: List<Step>,
+  pub readonly count: Count,
+  period: Duration,
+} where shape.has_all(lead) and shape.has_all(body)
+
+// It's none unless the plan has just one loop, and that has a pulse.
+pub fn Lookahead.of(plan: Plan) -> Lookahead? {
+  claim if result is some(it) { it.shape == plan.shape and plan.loops.size == 1 }
+  claim never panics
+
+  [repeat] = plan.loops else return none
+  if not repeat.has_pulse { return none }
+
+  (lead, body) = (opening_steps(plan, plan.parts), opening_steps(plan, repeat.body))
+  Lookahead { shape: plan.shape, lead, body, count: repeat.count, period: repeat.period }
+}
+
+// The steps before any loop.
+fn opening_steps(plan: Plan, parts: [Part]) -> List<Step> {
+  require parts.all(part => part.fits(plan.shape, plan.loops.size))
+  claim plan.shape.has_all(result)
+
+  var steps = List<Step>()
+  for part in parts {
+    invariant plan.shape.has_all(steps)
+
+    :run(run) = part else break
+    steps.extend(run.steps)
+  }
+
+  steps
+}
+
+// Whether a few repetitions are likely to show that the tissues settle, or that they can't.
+pub fn Lookahead.may_tell(self, memory: Memory) -> Bool {
+  @count <= 16 or memory.kept(8.0 * @period.float_seconds()) < 0.5
+}
+
+// The repetitions that are needed are from `low` to `high`. Above the loop's count, they ran out.
+pub data Bounds { low: Needed = 0, high: Needed = 0 }
+
+pub fn Bounds.are_exact(self) -> Bool { @low == @high }
+
+// For the slower of two spots.
+pub fn Bounds.joined(self, other: Bounds) -> Bounds {
+  Bounds { low: max(@low, other.low), high: max(@high, other.high) }
+}
+
+// `squares` has a spot's squared distance, after each number of repetitions from 0, from where
+// all `squares.size` of them leave it.
+//
+// Say that k repetitions move it by m, and leave at most a share r of any distance. Then it was
+// from m / (1 + r) to m / (1 - r) from its steady state, and now has at most r times that to go.
+pub fn Lookahead.bounds(self, squares: [F64], memory: Memory, tolerance: F64) -> Bounds {
+  require squares.size <= 8
+
+  shares = List.filled_by(squares.size, done => {
+    memory.kept(F64(squares.size - done) * @period.float_seconds())
+  })
+
+  var to_go = F64.infinity()
+  for done, share in shares {
+    if share < 1.0 {
+      to_go = min(to_go, squares[done].sqrt() * share / (1.0 - share))
+    }
+  }
+
+  var low = 0, high = if is_near(to_go * to_go, tolerance) { squares.size } else { @count + 1 }
+  for done, share in reverse shares {
+    moved = squares[done].sqrt()
+    (least, most) = (max(moved - to_go, moved / (1.0 + share)), moved + to_go)
+    if is_near(most * most, tolerance) { high = done }
+    if not is_near(least * least, tolerance) { low = max(low, done + 1) }
+  }
+
+  Bounds { low: min(low, @count + 1), high: min(high, @count + 1) }
+}
