@@ -3,12 +3,13 @@
 // tissues at one spot, so a spot's sines serve every tissue, and a tissue's exponentials every
 // spot. With gradients, each of a voxel's magnets is played as a spot of its own.
 
-part proofs/dictionary
+part dictionary_notes, proofs/dictionary
 
 import parallel
 import ./factors { Rates, fade }
 import ./field { Spot }
 import ./layout { Group }
+import ./lookahead { Bounds, Depth, Lookahead, depths, in_doubt, most_played }
 import ./mirror { Site, pair_up }
 import ./pen { Pen }
 import ./plan { Gap, Plan, Step, samples_in, samples_of }
@@ -16,8 +17,10 @@ import ./rows { Row, Sample, State, flush, lanes, ones, zeros }
 import ./sequence { Sequence }
 import ./shears { Pair, Shear, Stretch, are_folded, max_stretch, samples_along }
 import ./signal { Signal }
+import ./steady { squared_distances }
 import ./tissue { Tissue, max_growth }
-import ./voxel { Grid }
+import ./voxel { Grid, Point }
+import ./winding { Memory, Orders }
 import ./write_out { write_out }
 
 // Fewer don't repay the work on each spot, or keep the cores busy.
@@ -72,7 +75,7 @@ pub spec fn Script.suits(self, sequence: Sequence, tissues: [Tissue]) -> Bool {
   @plan.readouts == sequence.readout_count and share_a_shift(tissues)
 }
 
-spec fn share_a_shift(tissues: [Tissue]) -> Bool {
+pub spec fn share_a_shift(tissues: [Tissue]) -> Bool {
   every tissue in tissues { tissue.shift_hz == tissues[0].shift_hz }
 }
 
@@ -91,24 +94,14 @@ internal fn play(
   (plan, steps, readout_count) = (script.plan, script.steps, script.plan.readouts)
   if tissues.is_empty() or steps.is_empty() or readout_count == 0 { return }
 
-  shortest_t2 = tissues.min_by(tissue => tissue.t2)?.t2 else never
-  growth = tissues.map(tissue => max_growth(tissue, length)).max() else never
-  shift_hz = tissues[0].shift_hz
-  shifted = spots.map(spot => Spot { ..spot, offset_hz: shift_hz + spot.offset_hz })
   per_job = lanes * (tissues.size / (32 * lanes)).clamp(1, max_rows_per_job)
-
-  spots_at_once = (wanted_shears / steps.size).clamp(min_spots_at_once, max_spots_at_once)
-  for sites in pair_up(plan, length, growth, shifted).chunks(spots_at_once) {
+  spots_at_once = points_at_once(steps.size)
+  for sites in sites_for(plan, length, tissues, spots).chunks(spots_at_once) {
     some_spots = sites.map(site => site.spot)
     for batch in 0..grid.batch_count(some_spots, spots_at_once) {
       points = grid.batch(some_spots, batch, spots_at_once)
       point_sites = List.filled_by(points.size, at => sites[at % sites.size])
-      stretches = parallel.filled_by(steps.size.ceil_div(max_stretch), index => {
-        some_steps = steps.chunk_up_to(index, max_stretch)
-        shears.stretches(plan, some_steps, points, 1.0 / shortest_t2.float_seconds())
-      })
-
-      proof chunks_add_up(stretches, steps, stretches.size)
+      stretches = stretches_of(plan, steps, points, tissues)
       curves.parallel_chunks(per_job * readout_count, (start, edit job_curves) => {
         job_tissues = tissues[start / readout_count..].first_items(per_job)
         proof job_has_whole_curves(start, per_job, readout_count, tissues.size)
@@ -116,6 +109,44 @@ internal fn play(
       })
     }
   }
+}
+
+fn points_at_once(step_count: Size) -> Size {
+  (wanted_shears / max(step_count, 1)).clamp(min_spots_at_once, max_spots_at_once)
+}
+
+// The spots with the tissues' shift, in pairs where they can be.
+fn sites_for(plan: Plan, length: Duration, tissues: [Tissue], spots: [Spot]) -> List<Site> {
+  require tissues.size > 0
+
+  growth = tissues.map(tissue => max_growth(tissue, length)).max() else never
+  shifted = spots.map(spot => Spot { ..spot, offset_hz: tissues[0].shift_hz + spot.offset_hz })
+  pair_up(plan, length, growth, shifted)
+}
+
+fn stretches_of(
+  plan: Plan,
+  steps: [Step],
+  points: [Point],
+  tissues: [Tissue],
+) -> List<List<Stretch>> {
+  require tissues.size > 0, plan.shape.has_all(steps)
+  proved require are_folded(steps)
+  claim every list in result {
+    every it in list { it.is_for(plan.shape, points.size) }
+  }
+
+  claim result.sum(list => samples_along(list)) == samples_in(steps)
+  claim never panics
+
+  shortest_t2 = tissues.min_by(tissue => tissue.t2)?.t2 else never
+  stretches = parallel.filled_by(steps.size.ceil_div(max_stretch), index => {
+    some_steps = steps.chunk_up_to(index, max_stretch)
+    shears.stretches(plan, some_steps, points, 1.0 / shortest_t2.float_seconds())
+  })
+
+  proof chunks_add_up(stretches, steps, stretches.size)
+  stretches
 }
 
 simd fn play_job(
@@ -167,7 +198,8 @@ simd fn play_job(
             fetch(group_curves[spot * readout_count + pen.at..][..readouts])
           }
 
-          play_stretch(stretch, spot, sites[spot].is_paired, fading, edit state, edit samples)
+          heard: Heard = if sites[spot].is_paired { :y } else { :x_and_y }
+          play_stretch(stretch, spot, heard, fading, edit state, edit samples)
         }
 
         kept = fading.keep_readouts(stretch.steps, edit samples)
@@ -248,11 +280,14 @@ simd fn Fading.keep_readouts(self, steps: [Step], edit samples: [Sample]) -> Siz
   kept
 }
 
+// A pair's x cancels out.
+type Heard = nothing | y | x_and_y
+
 // Each lane carries one magnet through every step, and adds to that step's sample.
 inline fn play_stretch(
   stretch: Stretch,
   spot: Size,
-  is_paired: Bool,
+  heard: Heard,
   fading: Fading,
   edit state: State,
   edit samples: [Sample],
@@ -267,7 +302,9 @@ inline fn play_stretch(
     (x[k], y[k], z[k]) = (decay * state.x[k], decay * state.y[k], state.z[k])
   }
 
-  if is_paired {
+  if heard is :nothing {
+    for at, shear in course { take_step(edit x, edit y, edit z, shear, relaxations[at]) }
+  } else if heard is :y {
     for at, shear in course {
       take_step(edit x, edit y, edit z, shear, relaxations[at])
       listen(x, y, shear.heard_y, edit sums[at].y)

@@ -13,6 +13,7 @@ import ./winding { Memory }
 pub type Depth = Int where it is 2 | 4 | 8
 
 pub const depths: [Depth; 3] = [2, 4, 8]
+pub const most_played = 8
 
 // The steps before a plan's only loop, and those of one repetition.
 pub type Lookahead {
@@ -53,13 +54,18 @@ fn opening_steps(plan: Plan, parts: [Part]) -> List<Step> {
 
 // Whether a few repetitions are likely to show that the tissues settle, or that they can't.
 pub fn Lookahead.may_tell(self, memory: Memory) -> Bool {
-  @count <= 16 or memory.kept(8.0 * @period.float_seconds()) < 0.5
+  @count <= 16 or memory.kept(F64(most_played) * @period.float_seconds()) < 0.5
 }
 
 // The repetitions that are needed are from `low` to `high`. Above the loop's count, they ran out.
 pub data Bounds { low: Needed = 0, high: Needed = 0 }
 
-pub fn Bounds.are_exact(self) -> Bool { @low == @high }
+// The indexes of those that aren't exact.
+pub fn in_doubt(bounds: [Bounds]) -> List<Size> {
+  claim result.size <= bounds.size and every at in result { at < bounds.size }
+
+  List.filled_by(bounds.size, at => Size(at)).filter(at => bounds[at].low != bounds[at].high)
+}
 
 // For the slower of two spots.
 pub fn Bounds.joined(self, other: Bounds) -> Bounds {
@@ -72,7 +78,7 @@ pub fn Bounds.joined(self, other: Bounds) -> Bounds {
 // Say that k repetitions move it by m, and leave at most a share r of any distance. Then it was
 // from m / (1 + r) to m / (1 - r) from its steady state, and now has at most r times that to go.
 pub fn Lookahead.bounds(self, squares: [F64], memory: Memory, tolerance: F64) -> Bounds {
-  require squares.size <= 8
+  require squares.size <= most_played
 
   shares = List.filled_by(squares.size, done => {
     memory.kept(F64(squares.size - done) * @period.float_seconds())

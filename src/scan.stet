@@ -1,9 +1,10 @@
 // Shares a simulation's tissues and spots out among the cores.
 
 import parallel
-import ./dictionary { Script }
+import ./dictionary { Script, Train }
 import ./field { Field, Spot }
 import ./layout { Group, best_width }
+import ./lookahead { in_doubt }
 import ./numbers { Count }
 import ./plan { Gap, Plan }
 import ./player
@@ -72,7 +73,11 @@ pub fn simulate(
   } else {
     plan = Plan(sequence)
     repeat_count = plan.loops.size
-    if sequence.twist == 0 and steady_tolerance.is_finite() {
+    is_noted = steady_tolerance.is_finite()
+    if is_noted and script is not none and repeat_count == 1 and Train.of(sequence) is some(train) {
+      play_curves(sequence, script, tissues, spots, edit signals)
+      settling = find_train_notes(train, sequence, plan, tissues, spots, steady_tolerance)
+    } else if is_noted and sequence.twist == 0 {
       // With one magnet at each spot, the player takes the notes as it goes.
       settling = play_groups(plan, tissues, spots, steady_tolerance, edit signals)
     } else {
@@ -128,11 +133,44 @@ fn find_notes(
   spots: [Spot],
   tolerance: Tolerance,
 ) -> List<Int?> {
+  proved require spots.size > 0
   claim result.size == tissues.size * plan.loops.size
-  claim never panics except ["deep recursion", Gap.then]
+  claim never panics except [too_many_values, "deep recursion"]
 
   if not tolerance.is_finite() { return List.filled(tissues.size * plan.loops.size, some(0)) }
-  voxel_notes.find(sequence, plan, tissues, spots, tolerance)
+  if sequence.twist > 0 {
+    return voxel_notes.find(sequence, plan, tissues, spots, tolerance)
+  }
+
+  var unused = blank_curves(tissues.size, plan.readouts)
+  play_groups(plan, tissues, spots, tolerance, edit unused)
+}
+
+// Their notes may take curves of their own.
+const max_judged_tissues = 1024
+
+// The same for a dictionary's train, where a look ahead leaves few of the tissues in doubt.
+fn find_train_notes(
+  train: Train,
+  sequence: Sequence,
+  plan: Plan,
+  tissues: [Tissue],
+  spots: [Spot],
+  tolerance: Tolerance,
+) -> List<Int?> {
+  proved require spots.size > 0 and plan.loops.size == 1 and dictionary.share_a_shift(tissues)
+  claim result.size == tissues.size
+  claim never panics except [too_many_values, "deep recursion"]
+
+  bounds = train.bounds(sequence, tissues, spots, tolerance)
+  var notes: List<Int?> =
+    bounds.map(it => if it.low <= plan.loops[0].count { some(Int(it.low)) } else { none })
+  for indexes in in_doubt(bounds).chunks(max_judged_tissues) {
+    found = find_notes(sequence, plan, indexes.map(at => tissues[at]), spots, tolerance)
+    for at, index in indexes { notes[index] = found[at] }
+  }
+
+  notes
 }
 
 fn grid_for_curves(sequence: Sequence, tissues: [Tissue]) -> Grid {

@@ -89,7 +89,7 @@ pub simd fn weighted_squares(state: State, steady: State, weight: Row) -> F64 {
   total
 }
 
-inline fn squared_distances(state: State, steady: State) -> Row {
+pub inline fn squared_distances(state: State, steady: State) -> Row {
   var squares = [0.0; lanes]
   for k in 0..lanes {
     (x, y, z) = (state.x[k] - steady.x[k], state.y[k] - steady.y[k], state.z[k] - steady.z[k])

@@ -12,7 +12,7 @@ import ./factors { SpotFactors, TissueFactors }
 import ./field { Spot }
 import ./kernel
 import ./layout { Group }
-import ./lookahead { Depth, Lookahead, depths }
+import ./lookahead { Depth, Lookahead, depths, most_played }
 import ./numbers { Count }
 import ./plan { Loop, Part, Plan, depth_left }
 import ./response { Response }
@@ -157,7 +157,9 @@ fn Judge.opening_squares(self, lookahead: Lookahead, spot: Spot, depth: Depth) -
   rows = grid.batch_count(spots, lanes)
   per_job = rows_per_job(rows)
   jobs = parallel.filled_by(rows.ceil_div(per_job), job => {
-    var factors = SpotFactors(@plan), squares = [0.0; 8], earlier = [State {}; 8]
+    var factors = SpotFactors(@plan)
+    var squares = [0.0; most_played]
+    var earlier = [State {}; most_played]
     for row in job * per_job..min((job + 1) * per_job, rows) {
       magnets = @group.magnets(grid.batch(spots, row, lanes))
       factors.set(@plan, @tissues, magnets)

@@ -198,3 +198,40 @@ test "voxels match whether or not they're paired, and however they fall into bat
   ]
   expect_plain_dictionary(Sequence(events), brain, Field.spread(100.0, spot_count).spots)
 }
+
+test "a repeated train's curves and notes match the plain simulation's" (seed: u64) {
+  set_time_limit(120s)
+  var rng = random.new(seed)
+  (count, twist) = (1 + rng.below(1 + rng.below(6)), rng.below(2))
+  sequence = made_up.repeated_train(edit rng, 32, count, twist)
+  shift_hz = F64(rng.below(2)) * 50.0
+  kinds = List.filled_by(3, _ => {
+    Tissue((1 + rng.below(1 << rng.below(7))) * 2ms, (1 + rng.below(20)) * 1ms, 0.5, shift_hz)
+  })
+
+  spots = Field.spread(90.0, 1 + rng.below(if twist > 0 { 2 } else { 4 }), 0.9).spots
+  tolerance = 0.5.pow(1.0 + 20.0 * rng.float().powi(2))
+  scan = mri.simulate(sequence, List.filled_by(130, at => kinds[at % 3]), Field(spots), tolerance)
+  for first, tissue in kinds {
+    curve = plain.curve(sequence, tissue, spots)
+    note = plain.voxel_notes(sequence, tissue, spots, tolerance, 1 + 30 * twist)[0]
+    for index in first..130 by 3 {
+      plain.expect_match(scan.curve(index), curve, tissue.density)
+      expect scan.steady_after(index) == note
+    }
+  }
+}
+
+test "each of its tissues gets the note that it does alone, wherever its slowest spot is" {
+  var rng = random.new(3), spots = List.filled_by(40, at => Spot { offset_hz: F64(at) })
+  spots[each(0, 39)] = Spot { pulse_scale: 0.1, weight: 1.0e-9 }
+  sequence = made_up.repeated_train(edit rng, 32, each(2, 5), 0)
+
+  // The slowest leave a look ahead in doubt.
+  tissues = List.filled_by(140, at => Tissue(2ms + at * at * 50us, 20ms))
+  scan = mri.simulate(sequence, tissues, Field(spots), 0.003)
+  for index, tissue in tissues {
+    alone = mri.simulate(sequence, [tissue], Field(spots), 0.003)
+    expect scan.steady_after(index) == alone.steady_after(0)
+  }
+}
