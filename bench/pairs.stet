@@ -2,10 +2,11 @@
 // README.md allows, or the answers differ. The arguments are a job's name and, for one that's
 // drawn at random, how many to draw.
 
-import mri { Event, Field, Scan, Sequence, Spot, Tissue }
+import mri { Event, Field, Goal, Limits, Readout, Scan, Sequence, Spot, Tissue }
 import random { Rng }
 
 const white = Tissue(600ms, 80ms, 0.7)
+const gray = Tissue(950ms, 100ms, 0.8)
 const fluid = Tissue(4s, 2s)
 
 data TooSlow { name: Text }
@@ -154,6 +155,81 @@ fn dictionary(t1_count: Int, longest_t2: Duration = 320ms) -> List<Tissue> {
   })
 }
 
+type Spoiling = gradient | spoiler | balanced
+
+// A search for the period of a gradient echo.
+data Periods {
+  goal: Goal,
+  periods: List<Duration>,
+  lines: Int = 32_768,
+  spoiling: Spoiling = :gradient,
+  echoes: Int = 1,
+}
+
+fn Periods.build(self, period: Duration) -> Sequence {
+  listen = if @echoes == 1 {
+    Event.readout(2ms, 1ms)
+  } else {
+    Event.repeat(1ms, @echoes, 400us, [Event.readout(0s, 400us)])
+  }
+
+  ending = match @spoiling {
+    :gradient => Event.gradient(3500us, 500us, 1)
+    :spoiler => Event.spoiler(3500us, 500us)
+    :balanced => Event.wait(3500us, 500us)
+  }
+
+  Sequence([Event.repeat(0s, @lines, period, [Event.pulse(0s, 1ms, 30.0), listen, ending])])
+}
+
+fn Periods.simulated_contrast(self, period: Duration) -> F64 {
+  scan = mri.simulate(@build(period), [@goal.first, @goal.second], @goal.field)
+  (first, end) = match @goal.readout {
+    :last => (scan.readout_count - 1, scan.readout_count)
+    :index(index) => (index, index + 1)
+    :strongest => (0, scan.readout_count)
+  }
+
+  var most = 0.0
+  for at in first..end {
+    most = max(most, (scan.curve(0)[at].magnitude() - scan.curve(1)[at].magnitude()).abs())
+  }
+
+  most
+}
+
+fn Periods.simulate_each(self) -> F64 {
+  var most = 0.0
+  for period in @periods { most = max(most, @simulated_contrast(period)) }
+  most
+}
+
+// Against simulating each choice.
+fn Periods.race(self, name: Str) -> Text {
+  limits = Limits { length: 20m, energy: F64.infinity() }
+  (best, most) = race(
+    name,
+    2,
+    instant,
+    () => mri.search(timings => @build(timings[0]), [@periods], @goal, limits),
+    () => @simulate_each(),
+  )
+
+  // That's a tie's width, and what a simulation may reuse.
+  if not best.contrast.is_near(most, 1.2e-9) { fail Disagree { name } }
+  "{best.timings} give {best.contrast.to_fixed(10)}, of {best.tally.compared}"
+}
+
+const against_fluid = Goal { first: white, second: fluid, field: Field.spread(40.0, 16) }
+
+fn against_gray_at_many_spots() -> Goal {
+  field = Field(List.filled_by(10_000, at => {
+    Spot { offset_hz: 0.5 * F64(at / 50) - 49.75, pulse_scale: 0.804 + 0.008 * F64(at % 50) }
+  }))
+
+  Goal { first: white, second: gray, field }
+}
+
 fn pick<T: Copy>(edit rng: Rng, choices: [T]) -> T { choices[rng.below(choices.size)] }
 
 fn any_tissue(edit rng: Rng) -> Tissue {
@@ -209,6 +285,9 @@ type Job =
   | fingerprint
   | fingerprint_unnoted
   | any_fingerprint
+  | periods
+  | first_readout
+  | spoiled_periods
 
 fn Job.run(self, seed: u64) -> Text {
   var rng = random.new(seed)
@@ -224,6 +303,18 @@ fn Job.run(self, seed: u64) -> Text {
     :fingerprint_unnoted =>
       Fingerprint { tissues: dictionary(50), tolerance: F64.infinity() }.race(@name)
     :any_fingerprint => Fingerprint.any(edit rng).race("{@name} {seed}")
+    :periods => Periods { goal: against_fluid, periods: mri.steps(5ms, 15ms, 500us) }.race(@name)
+    :first_readout =>
+      Periods { goal: Goal { ..against_fluid, readout: :index(0) }, periods: [5ms] }.race(@name)
+    :spoiled_periods => {
+      periods = mri.steps(5ms, 15ms, 100us)
+      Periods {
+        goal: against_gray_at_many_spots(),
+        periods,
+        lines: 65_536,
+        spoiling: :spoiler,
+      }.race(@name)
+    }
   }
 }
 
