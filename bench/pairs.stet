@@ -278,6 +278,22 @@ fn Fingerprint.any(edit rng: Rng) -> Fingerprint {
   }
 }
 
+fn Periods.any(edit rng: Rng) -> Periods {
+  (lines, spoiling) = (1 << (9 + rng.below(9)), pick(edit rng, Spoiling.all))
+  (choices, echoes) = (pick(edit rng, [1, 1, 3, 20, 200]), pick(edit rng, [1, 1, 3]))
+  spots = pick(edit rng, if spoiling is :gradient { [1, 3, 16] } else { [1, 200, 4000, 20_000] })
+  readouts: [Readout] = [:last, :last, :strongest, :index(rng.below(lines * echoes))]
+  goal = Goal {
+    first: any_tissue(edit rng),
+    second: any_tissue(edit rng),
+    field: any_field(edit rng, if choices > 3 { spots.ceil_div(16) } else { spots }),
+    readout: pick(edit rng, readouts),
+  }
+
+  periods = List.filled_by(choices, at => 5ms + at * 4ms / choices)
+  Periods { goal, periods, lines, spoiling, echoes }
+}
+
 type Job =
   | spoiled_echoes
   | balanced_echoes
@@ -288,6 +304,7 @@ type Job =
   | periods
   | first_readout
   | spoiled_periods
+  | any_periods
 
 fn Job.run(self, seed: u64) -> Text {
   var rng = random.new(seed)
@@ -306,6 +323,7 @@ fn Job.run(self, seed: u64) -> Text {
     :periods => Periods { goal: against_fluid, periods: mri.steps(5ms, 15ms, 500us) }.race(@name)
     :first_readout =>
       Periods { goal: Goal { ..against_fluid, readout: :index(0) }, periods: [5ms] }.race(@name)
+    :any_periods => Periods.any(edit rng).race("{@name} {seed}")
     :spoiled_periods => {
       periods = mri.steps(5ms, 15ms, 100us)
       Periods {

@@ -19,3 +19,4 @@ check first_readout "[5ms] give 0.1564886162, of 1"
 # These are drawn at random, with other counts, tissues, fields and tolerances.
 tmp/test_pairs any_echoes 16 > /dev/null
 tmp/test_pairs any_fingerprint 16 > /dev/null
+tmp/test_pairs any_periods 16 > /dev/null
