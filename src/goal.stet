@@ -1,8 +1,8 @@
 // What a search is looking for.
 
 import ./field { Field }
+import ./finalist
 import ./plain_search { comes_close }
-import ./scan { signals_only }
 import ./sequence { Sequence }
 import ./signal { Signal }
 import ./tissue { Tissue }
@@ -60,17 +60,34 @@ pub fn measure(goal: Goal, sequence: Sequence) -> (Size, F64) {
       and every at in 0..result.0 { contrast_at(goal, sequence, at) != result.1 }
   }
 
-  signals = signals_only(sequence, [goal.first, goal.second], goal.field)
+  signals = played_signals(goal, sequence)
   (first, second) = (signals[..signals.size / 2], signals[signals.size / 2..])
-  index = goal.readout.index_in(sequence) else strongest(first, second)
+  if goal.readout.index_in(sequence) is some(index) {
+    return (index, contrast_between(first[0], second[0]))
+  }
+
+  index = strongest(first, second)
   (index, contrast_between(first[index], second[index]))
 }
 
-// The contrast at one of a played sequence's readouts.
+// Each tissue's signals in turn, at the readouts that might be the goal's.
+fn played_signals(goal: Goal, sequence: Sequence) -> List<Signal> {
+  claim result.size == 2 * if goal.readout is :strongest { sequence.readout_count } else { 1 }
+
+  tissues = [goal.first, goal.second]
+  if goal.readout.index_in(sequence) is some(index) {
+    return finalist.signals(sequence, tissues, goal.field, index, index + 1)
+  }
+
+  finalist.signals(sequence, tissues, goal.field, 0, sequence.readout_count)
+}
+
+// The contrast at one of those readouts.
 pub spec fn contrast_at(goal: Goal, sequence: Sequence, at: Int) -> F64 {
-  if signals_only(sequence, [goal.first, goal.second], goal.field) returns signals
-      and signals.get(at) is some(first)
-      and signals.get(sequence.readout_count + at) is some(second) {
+  place = if goal.readout is :strongest { at } else { 0 }
+  if played_signals(goal, sequence) returns signals
+      and signals.get(place) is some(first)
+      and signals.get(signals.size / 2 + place) is some(second) {
     return (first.magnitude() - second.magnitude()).abs()
   }
 

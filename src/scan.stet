@@ -287,36 +287,3 @@ fn play_shares<Where: Located>(
   add_signals(edit curves, spare)
   List.filled_by(first.size, index => first[index].joined(second[index]))
 }
-
-// Returns two tissues' curves, one after the other. It uses one core and skips the steady states,
-// for a caller that runs many small simulations side by side.
-pub fn signals_only(sequence: Sequence, tissues: [Tissue; 2], field: Field) -> List<Signal> {
-  var signals = List.filled(2 * sequence.readout_count, Signal {})
-  (plan, group) = (Plan(sequence), Group(tissues, 2))
-  if sequence.twist == 0 {
-    _ = player.play(plan, group, field.spots, none, edit signals)
-    return signals
-  }
-
-  // Later gradients mustn't change how a value is rounded, so each is taken from its own readout's
-  // grid. The grids double in size, which makes that about twice the work of the last alone.
-  var done = 0
-  while done < plan.readouts {
-    grid = grid_up_to(done, sequence, tissues)
-    var heard = List.filled(signals.size, Signal {})
-    for index in 0..grid.batch_count(field.spots) {
-      _ = player.play(plan, group, grid.batch(field.spots, index), none, edit heard)
-    }
-
-    end = plan.readouts.partition_point(
-      at => at <= done or grid_up_to(at, sequence, tissues) == grid
-    )
-    for first in [0, plan.readouts] {
-      signals[first + done..first + end].copy_from(heard[first + done..first + end])
-    }
-
-    done = end
-  }
-
-  signals
-}

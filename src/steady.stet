@@ -3,10 +3,10 @@
 // A repetition never takes a magnet further from that state. So once a tissue is known to need some
 // number of repetitions, its other magnets and later runs only have to be looked at from there on.
 
-import ./effect { Effect, apply }
+import ./effect { Effect, apply, no_effect }
 import ./layout { Width }
 import ./numbers { Count, max_count }
-import ./rows { Lane, Row, State, lanes }
+import ./rows { Lane, Row, State, floor, lanes, zeros }
 
 pub type Needed = Int where 0 <= it <= max_count + 1
 
@@ -68,6 +68,41 @@ fn Watch.raise(edit self, mask: u32, repetitions: Needed) {
     @needed[tissue] = max(@needed[tissue], repetitions)
     left &= left - 1
   }
+}
+
+// How many times `stride` repetitions have to be played for a row to come within `near` of its
+// steady state. It's none if that's over `most`.
+//
+// This follows the difference between the two, which shrinks without end. The magnets themselves
+// only come as near as rounding lets them.
+pub fn strides_to_settle(
+  start: State,
+  steady: State,
+  repetition: Effect,
+  stride: Size,
+  most: Count,
+  near: F64,
+) -> Count? {
+  claim if result is some(strides) { strides <= most }
+  claim never panics
+
+  var shrinking = no_effect
+  apply(repetition, stride, edit shrinking)
+  shrinking[0] = State { x: [floor; lanes], y: [floor; lanes], z: [floor; lanes] }
+
+  var away = [start]
+  for k in 0..lanes {
+    away[0].x[k] -= steady.x[k]
+    away[0].y[k] -= steady.y[k]
+    away[0].z[k] -= steady.z[k]
+  }
+
+  for strides in 0..=most {
+    if lanes_away(away[0], State { z: zeros }, near) == 0 { return strides }
+    apply(shrinking, 1, edit away)
+  }
+
+  none
 }
 
 // Has a bit for each lane whose magnet isn't within `tolerance` of `steady`.

@@ -298,3 +298,73 @@ fn plain_contrasts(
 
   found
 }
+
+// A brisk scan of this many repetitions, whose first readout is after the same events for any.
+fn settling_scan(body: Sequence, count: Int) -> Sequence {
+  events =
+    body.events + [Event.pulse(body.length, 1ms, 70.0), Event.readout(body.length + 1ms, 1ms)]
+  Sequence([Event.repeat(0s, count, body.length + 3ms, events)])
+}
+
+fn contrast_at(readout: Size, goal: Goal, sequence: Sequence) -> F64 {
+  mri.search(_ => sequence, [], Goal { ..goal, readout: :index(readout) }, generous).contrast
+}
+
+test "skipping settled repetitions moves a contrast no more than rounding does" (seed: u64) {
+  var rng = random.new(seed)
+  sequence = settling_scan(made_up.brisk_sequence(edit rng, rng.below(2)), 1 + rng.below(120))
+  spots = List.filled_by(1 + rng.below(3), _ => made_up.spot(edit rng))
+  (first, second) = (made_up.brisk_tissue(edit rng), made_up.brisk_tissue(edit rng))
+  at = rng.below(sequence.readout_count)
+  (ours, theirs) = (plain.curve(sequence, first, spots), plain.curve(sequence, second, spots))
+  expect contrast_at(at, Goal { first, second, field: Field(spots) }, sequence)
+    .is_near((ours[at].magnitude() - theirs[at].magnitude()).abs(), 1.0e-12)
+}
+
+test "nor does it matter to the last bit how many follow, or how the readout is named" (seed: u64) {
+  var rng = random.new(seed)
+  body = made_up.echoing_sequence(edit rng, rng.below(2), rng.below(3))
+  count = 1 + rng.below(1 << rng.below(7))
+  (short, long) = (settling_scan(body, count), settling_scan(body, count + rng.below(40)))
+  goal = Goal {
+    first: Tissue((1 + rng.below(9)) * 1ms, 2ms),
+    second: Tissue((1 + rng.below(9)) * 1ms, 3ms, 0.4),
+    field: Field(List.filled_by(1 + rng.below(1 << rng.below(7)), _ => made_up.spot(edit rng))),
+  }
+
+  last = mri.search(_ => short, [], goal, generous)
+  expect last.contrast == contrast_at(last.readout, goal, long)
+
+  strongest = mri.search(_ => long, [], Goal { ..goal, readout: :strongest }, generous)
+  expect strongest.contrast == contrast_at(strongest.readout, goal, long)
+  expect strongest.contrast >= last.contrast
+}
+
+test "nothing after the goal's readout is played, however long it is" {
+  forever = Event.repeat(0s, 1 << 40, 2us, [Event.pulse(0s, 1us, 30.0), Event.readout(1us, 1us)])
+  sequence = Sequence([Event.repeat(0s, each(1, 2), forever.end, [forever])])
+  goal = Goal { first: Tissue(900h, 900h), second: Tissue(1s, 1s, 0.0), readout: :index(2) }
+  best = mri.search(_ => sequence, [], goal, Limits { ..generous, length: sequence.length })
+  expect best.contrast.is_near(1.0, 1.0e-9)
+}
+
+test "with many averages, settling doesn't move the edge of a tie" {
+  // The contrast creeps up by a tenth of a tie's width or less with each repetition near the edge.
+  (slow, blank) = (Tissue(1s, 1s), Tissue(1s, 1s, 0.0))
+  limits = Limits { ..generous, averages: 64 }
+  best = mri.search(
+    timings => {
+      pause = Event.repeat(2ms, timings[0] / 10ms, 10ms, [])
+      saturation = [Event.pulse(0s, 1ms, 90.0), Event.spoiler(1ms, 1ms), pause]
+      Sequence(
+        saturation + [Event.pulse(pause.end, 1us, 90.0), Event.readout(pause.end + 1us, 1us)]
+      )
+    },
+    [mri.steps(22.7s, 23s, 10ms) + [50s]],
+    Goal { first: slow, second: blank },
+    limits,
+  )
+
+  // Eight times what's still to recover falls below 1e-9 after 22.803 s.
+  expect best.timings == [22.81s] and best.averages == 64
+}

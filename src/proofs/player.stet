@@ -12,7 +12,11 @@ spec fn Player.can_fill(self, places: Int, pen: Pen, curves: [Signal]) -> Bool {
 
 spec fn Player.is_loaded(self) -> Bool {
   @samples.size == min(max_run_readouts, @plan.readouts)
-    and every track in @block { track.response.repetitions.size >= @watches.size }
+    and every track in @block { @has_effects(track) }
+}
+
+spec fn Player.has_effects(self, track: Track) -> Bool {
+  if @needs_effects { track.response.repetitions.size >= @plan.loops.size }
 }
 
 spec fn Player.is_like(self, other: Player) -> Bool {
@@ -21,4 +25,5 @@ spec fn Player.is_like(self, other: Player) -> Bool {
     and identical(@block, other.block)
     and @samples.size == other.samples.size
     and @watches.size == other.watches.size
+    and @needs_effects == other.needs_effects
 }
