@@ -3,20 +3,19 @@
 // Timings that differ only after a readout have to tie exactly, so each value here depends only on
 // the events before it, to the last bit. That also means that the later events needn't be played.
 
-import ./field { Field }
+import parallel
+import ./field { Field, Spot }
 import ./layout { Group }
 import ./numbers { Count }
 import ./plan { Plan }
-import ./player
+import ./player { Rows }
+import ./rows { lanes }
 import ./sequence { Event, Sequence }
-import ./signal { Signal }
+import ./signal { Signal, add_signals }
 import ./tissue { Tissue }
+import ./voxel { Grid, Located }
 import ./winding { grid_up_to }
-
-// A block's size sets the order in which spots are added up. If it came from the whole plan, later
-// events would change how a value is rounded. This size is a compromise between short and long
-// plans.
-const rows_per_block = 4
+import ./write_out { write_out }
 
 // The two tissues' signals at the readouts from `first` until just before `end`, one tissue's after
 // the other's.
@@ -30,31 +29,176 @@ pub fn signals(
   require first < end <= sequence.readout_count
   claim result.size == 2 * (end - first)
 
-  var wanted = List.filled(2 * (end - first), Signal {}), done = first
+  finalist = Finalist { sequence, tissues, spots: field.spots }
+  var wanted = List<Signal>(), done = first
   while done < end {
-    grid = grid_up_to(done, sequence, tissues)
-    stop = end.partition_point(at => at <= done or grid_up_to(at, sequence, tissues) == grid)
-    (plan, group) = (Plan(cut_after(stop - 1, sequence)), Group(tissues, 2))
-    var heard = List.filled(2 * plan.readouts, Signal {})
-    for index in 0..grid.batch_count(field.spots) {
-      player.play_for_search(
-        plan,
-        group,
-        grid.batch(field.spots, index),
-        rows_per_block,
-        edit heard,
-      )
-    }
-
-    for tissue in 0..2 {
-      wanted.chunk(tissue, end - first)[done - first..stop - first]
-        .copy_from(heard.chunk(tissue, plan.readouts)[done..stop])
-    }
-
+    method = finalist.method_for(done)
+    stop = end_of_like(done, end, at => finalist.method_for(at) == method)
+    wanted = side_by_side(wanted, finalist.play(method, done, stop))
     done = stop
   }
 
   wanted
+}
+
+// The first readout after `first` that isn't like it, given that none after that is.
+fn end_of_like(first: Size, end: Size, is_like: fn(Size) -> Bool) -> Size {
+  if first + 1 == end or is_like(end - 1) { return end }
+  end.partition_point(at => at <= first or is_like(at))
+}
+
+// Joins each tissue's earlier signals to its later ones.
+fn side_by_side(earlier: [Signal], take later: List<Signal>) -> List<Signal> {
+  claim result.size == earlier.size + old later.size
+
+  if earlier.is_empty() { return later }
+
+  var joined = List<Signal>()
+  joined.reserve_exact(earlier.size + later.size)
+  for part in [
+    earlier[..earlier.size / 2],
+    later[..later.size / 2],
+    earlier[earlier.size / 2..],
+    later[later.size / 2..],
+  ] {
+    joined.extend(part)
+  }
+
+  joined
+}
+
+data Finalist { sequence: read Sequence, tissues: [Tissue; 2], spots: [Spot] }
+
+// All that sets how a readout's value is rounded, apart from the events and the readout's grid.
+data Method {
+  // The grid is reached by doubling this one, so that each magnet serves every later readout too.
+  start: Grid,
+  // It's none if both tissues' magnets fit in one small block.
+  rows: Rows? = none,
+}
+
+// A small block is a compromise between short and long plans. A full one only fits in the cache if
+// the plan is short.
+const small_rows = 4
+const full_rows = 16
+const max_short_events = 128
+
+fn Finalist.grid_for(self, readout: Count) -> Grid { grid_up_to(readout, @sequence, @tissues) }
+
+fn Finalist.method_for(self, readout: Count) -> Method {
+  start = @grid_for(readout).coarsened((full_rows * lanes).ceil_div(@spots.size))
+  if 2 * start.size * @spots.size <= small_rows * lanes { return Method { start } }
+
+  is_short = written_events(cut_after(readout, @sequence)) <= max_short_events
+  Method { start, rows: if is_short { full_rows } else { small_rows } }
+}
+
+fn Finalist.plan_up_to(self, readout: Count, method: Method) -> Plan {
+  if method.rows is not none { return Plan(write_out_later(cut_after(readout, @sequence))) }
+
+  // A few magnets play a list of events in about the time that it would take to cut it.
+  if @sequence.has_repeat() { Plan(cut_after(readout, @sequence)) } else { Plan(@sequence) }
+}
+
+// The readouts have to share this method.
+fn Finalist.play(self, method: Method, first: Size, end: Size) -> List<Signal> {
+  require first < end
+  claim result.size == 2 * (end - first)
+
+  plan = @plan_up_to(end - 1, method)
+  var grid = method.start, means = @hear(plan, method.rows, grid, first, end), done = first
+  while grid.size < @grid_for(end - 1).size {
+    // The readouts before this have all the magnets that they need.
+    done = end.partition_point(at => at < done or @grid_for(at).size <= grid.size)
+    more = @hear(plan, method.rows, grid.between(), done, end)
+    for tissue in 0..2 {
+      for at, edit mean in means.chunk(tissue, end - first)[done - first..] {
+        other = more.chunk(tissue, end - done)[at]
+        mean = Signal { x: (mean.x + other.x) / 2.0, y: (mean.y + other.y) / 2.0 }
+      }
+    }
+
+    grid = grid.doubled()
+  }
+
+  means
+}
+
+// Each tissue's mean signals over one grid.
+fn Finalist.hear(
+  self,
+  plan: Plan,
+  rows: Rows?,
+  grid: Grid,
+  first: Size,
+  end: Size,
+) -> List<Signal> {
+  require first < end
+  claim result.size == 2 * (end - first)
+
+  if grid.is_at_edge() { return @hear_from(@spots, plan, rows, first, end) }
+
+  var means = @hear_from(grid.batch(@spots, 0), plan, rows, first, end)
+  for index in 1..grid.batch_count(@spots) {
+    add_signals(edit means, @hear_from(grid.batch(@spots, index), plan, rows, first, end))
+  }
+
+  means
+}
+
+fn Finalist.hear_from<Where: Located>(
+  self,
+  spots: [Where],
+  plan: Plan,
+  rows: Rows?,
+  first: Size,
+  end: Size,
+) -> List<Signal> {
+  require first < end
+  claim result.size == 2 * (end - first)
+
+  block_rows = rows else return play_share(spots, plan, Group(@tissues, 2), small_rows, first, end)
+
+  // Apart, each tissue can stop as soon as it has settled.
+  var signals = List.filled(2 * (end - first), Signal {})
+  shares = spots.chunks(spots.size.ceil_div(wanted_shares).round_up(full_rows * lanes)).list()
+  signals.parallel_chunks(end - first, (start, edit sums) => {
+    group = Group([@tissues[start / sums.size]], 1)
+
+    // They're added in order, so it doesn't matter how many are played at once.
+    for some_shares in shares.chunks(max(max_spare_signals / sums.size, 2)) {
+      heard = parallel.map(some_shares, it => play_share(it, plan, group, block_rows, first, end))
+      for more in heard { add_signals(edit sums, more) }
+    }
+  })
+
+  signals
+}
+
+// For each tissue. It's fixed, so that sums round alike on every machine.
+const wanted_shares = 16
+
+// A tissue's shares keep up to 4 MB of signals between them.
+const max_spare_signals = 1 << 18
+
+fn play_share<Where: Located>(
+  spots: [Where],
+  plan: Plan,
+  group: Group,
+  rows: Rows,
+  first: Size,
+  end: Size,
+) -> List<Signal> {
+  require first < end
+  claim result.size == group.tissue_count * (end - first)
+
+  var curves = List.filled(group.tissue_count * plan.readouts, Signal {})
+  player.play_for_search(plan, group, spots, rows, edit curves)
+  if end - first == plan.readouts { return curves }
+
+  List.filled_by(group.tissue_count * (end - first), at => {
+    curves.chunk(at / (end - first), plan.readouts)[first + at % (end - first)]
+  })
 }
 
 // Leaves out what comes after a readout, apart from the rest of a repetition that's like an earlier
@@ -71,8 +215,41 @@ fn cut_after(readout: Count, sequence: Sequence) -> Sequence {
   if sequence.events[at].action is :repeat(repeat) {
     count = ahead / repeat.body.readout_count + 1
     body = if count == 1 { cut_after(ahead, repeat.body) } else { repeat.body }
-    events[at] = Event.repeat(events[at].start, count, repeat.period, body.events) catch _ { never }
+    events[at] = repeat_of(body, events[at].start, count, repeat.period)
   }
 
   Sequence(events) catch _ { never }
+}
+
+// Whether a repeat is short depends on its count, which comes after the readouts in its first run.
+// So this writes out only those in a repeat's second and later repetitions.
+// allow(deep-input): it goes only as deep as the sequence's repeats nest.
+fn write_out_later(sequence: Sequence) -> Sequence {
+  var events = List<Event>()
+  for event in sequence.events {
+    if event.action is :repeat(repeat) and repeat.body.has_repeat() {
+      opening = repeat_of(write_out_later(repeat.body), event.start, 1, repeat.period)
+      events.push(opening)
+      if repeat.count == 1 { continue }
+      events.push(repeat_of(write_out(repeat.body), opening.end, repeat.count - 1, repeat.period))
+    } else {
+      events.push(event)
+    }
+  }
+
+  Sequence(events) catch _ { never }
+}
+
+// allow(deep-input): it goes only as deep as the sequence's repeats nest.
+fn written_events(sequence: Sequence) -> Int {
+  sequence.events.sum(event => if event.action is :repeat(it) {
+    written_events(it.body)
+  } else {
+    1
+  })
+}
+
+// It has to be part of a repeat that was accepted.
+fn repeat_of(body: Sequence, start: Duration, count: Int, period: Duration) -> Event {
+  Event.repeat(start, count, period, body.events) catch _ { never }
 }

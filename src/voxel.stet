@@ -39,7 +39,8 @@ pub inline fn turn_at(place: F64, turns: F64) -> F64 {
 pub const max_grid_size = 1 << 24
 
 // Evenly spaced places. Their number is a power of two, so that none of them is rounded.
-pub type Grid { pub readonly size: Int, spacing: F64 } where 1 <= size <= max_grid_size
+pub type Grid { pub readonly size: Int, spacing: F64, offset: F64 = 0.0 }
+  where 1 <= size <= max_grid_size
 
 // The smallest grid that cancels every wave up to this order, or else the largest. All turns have
 // to be multiples of `unit`.
@@ -51,11 +52,26 @@ pub fn Grid.new(order: F64, unit: Twist = 1) -> Grid {
 
   // The pattern recurs `unit` times across the voxel, so the magnets only have to cover it once.
   // Covering it an odd number of times is as good, and keeps their spacing a power of two.
-  Grid { size, spacing: 1.0 / F64(size * max(unit, 1).gcd(max_grid_size)) }
+  // So the span that they cover only grows with more gradients, from the least for a unit of 0.
+  Grid { size, spacing: 1.0 / F64(size * unit.gcd(max_grid_size)) }
 }
 
 // Has one place in 16.
 pub fn Grid.thinned(self) -> Grid { Grid { size: @size.ceil_div(16), spacing: 16.0 * @spacing } }
+
+// Whether its only place is 0, where a Spot's own magnet is.
+pub fn Grid.is_at_edge(self) -> Bool { @size == 1 and @offset == 0.0 }
+
+// Is halved for as long as that leaves it at least this many places.
+pub fn Grid.coarsened(take self, least: Size) -> Grid {
+  while @size / 2 >= max(least, 1) { (@size, @spacing) = (@size / 2, 2.0 * @spacing) }
+  self
+}
+
+// The places halfway between this grid's. Together they make the doubled grid.
+pub fn Grid.between(self) -> Grid { Grid { ..self, offset: @spacing / 2.0 } }
+
+pub fn Grid.doubled(self) -> Grid { Grid { size: 2 * @size, spacing: @spacing / 2.0 } }
 
 // A grid may have millions of places, so its magnets are listed a batch at a time.
 const batch_size = 1 << 16
@@ -77,7 +93,7 @@ pub fn Grid.batch(self, spots: [Spot], index: Size, most: Size = batch_size) -> 
   List.filled_by(min(per_batch, @size - first) * spots.size, at => {
     spot = spots[at % spots.size]
     share = Spot { ..spot, weight: spot.weight / F64(@size) }
-    Point { share, across: F64(first + at / spots.size) * @spacing }
+    Point { share, across: @offset + F64(first + at / spots.size) * @spacing }
   })
 }
 

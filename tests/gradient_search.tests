@@ -2,6 +2,7 @@
 
 import mri { Event, Field, Goal, Limits, Readout, Sequence, Tally, Tissue }
 import random
+import /src/finalist
 import ./made_up
 import ./plain
 
@@ -122,4 +123,65 @@ test "no later gradient changes the last bit of a contrast" (seed: u64) {
   contrast = mri.search(_ => short, [], goal, generous).contrast
   expect mri.search(_ => long, [], goal, generous).contrast == contrast
   expect contrast.is_near(plain_contrast(goal, short), 1.0e-12)
+}
+
+fn contrast_at(readout: Size, goal: Goal, sequence: Sequence) -> F64 {
+  mri.search(_ => sequence, [], Goal { ..goal, readout: :index(readout) }, generous).contrast
+}
+
+// Each of the readouts is played alone, and with all the others.
+fn expect_same_contrasts(goal: Goal, sequence: Sequence, readouts: [Size]) {
+  (tissues, count) = ([goal.first, goal.second], sequence.readout_count)
+  signals = finalist.signals(sequence, tissues, goal.field, 0, count)
+  scan = mri.simulate(sequence, tissues, goal.field)
+  for index, tissue in tissues {
+    plain.expect_match(signals.chunk(index, count), scan.curve(index), tissue.density)
+  }
+
+  for at in readouts {
+    expect contrast_at(at, goal, sequence)
+      == (signals[at].magnitude() - signals[count + at].magnitude()).abs()
+  }
+}
+
+test "with many magnets, a readout has the same value whichever others are played" (seed: u64) {
+  set_time_limit(120s)
+  var rng = random.new(seed)
+  opening = made_up.echoing_sequence(edit rng, 0, 4 * rng.below(2), 1 + rng.below(2))
+  later = made_up.echoing_sequence(edit rng, rng.below(2), rng.below(2))
+  ending = Event.repeat(
+    opening.length,
+    1 + rng.below(6),
+    later.length + 1ms,
+    later.events + [Event.readout(later.length, 1ms)],
+  )
+  sequence = Sequence(opening.events + [ending])
+  goal = Goal {
+    first: made_up.brisk_tissue(edit rng),
+    second: made_up.brisk_tissue(edit rng),
+    field: Field(List.filled_by([9, 40, 70, 260][rng.below(4)], _ => made_up.spot(edit rng))),
+  }
+
+  expect_same_contrasts(
+    goal,
+    sequence,
+    List.filled_by(2, _ => Size(rng.below(sequence.readout_count))),
+  )
+}
+
+test "it does if the turns' common factor changes, or the events become many" {
+  var events: List<Event> = [Event.pulse(0s, 1ms, 90.0), Event.readout(1ms, 1ms)]
+  for at, turns in [2, 0, 0, 0, 1] {
+    events += [
+      Event.gradient((2 + 2 * at) * 1ms, 1ms, turns),
+      Event.readout((3 + 2 * at) * 1ms, 1ms),
+    ]
+  }
+
+  for at in 0..each(0, 70) {
+    events += [Event.pulse((20 + 2 * at) * 1ms, 1ms, 20.0), Event.readout((21 + 2 * at) * 1ms, 1ms)]
+  }
+
+  (sequence, goal) = (Sequence(events), Goal { ..brain, field: Field.spread(40.0, 1100) })
+  expect_same_contrasts(goal, sequence, [0, 1, 5, sequence.readout_count - 1])
 }
