@@ -40,12 +40,12 @@ pub fn estimate_with_pauses(
   })
 
   if sequence.twist == 0 {
-    listen(plan, group, goal.field.spots, readout, edit trials)
+    listen(plan, group, goal.field.spots, readout, pauses.size, edit trials)
   } else {
     // A pause only makes the magnets forget more, so this grid is fine enough for all of them.
     grid = grid_up_to(readout, sequence, [goal.first, goal.second])
     for index in 0..grid.batch_count(goal.field.spots) {
-      listen(plan, group, grid.batch(goal.field.spots, index), readout, edit trials)
+      listen(plan, group, grid.batch(goal.field.spots, index), readout, pauses.size, edit trials)
     }
   }
 
@@ -64,6 +64,7 @@ fn listen<Where: Located>(
   group: Group,
   all_spots: [Where],
   readout: Count,
+  pause_count: Size,
   edit trials: [Trial],
 ) {
   tissues = TissueFactors(plan, group.rates)
@@ -73,7 +74,7 @@ fn listen<Where: Located>(
     response.spots.set(plan, tissues, magnets)
     response.find_repetitions(plan, tissues)
     Route(plan, tissues, response, readout)
-      .follow(magnets.frequency_hz[..2 * spots.size], edit trials)
+      .follow(magnets.frequency_hz[..2 * spots.size], pause_count, edit trials)
   }
 }
 
@@ -129,11 +130,17 @@ fn Route.new(plan: Plan, tissues: TissueFactors, response: Response, readout: Co
 }
 
 // Adds each of the row's magnets to its tissue's trials. The two tissues alternate in both lists.
-fn Route.follow(self, frequencies_hz: [F64], edit trials: [Trial]) {
+fn Route.follow(self, frequencies_hz: [F64], pause_count: Size, edit trials: [Trial]) {
   require frequencies_hz.size <= lanes
 
   if @count > 0 and @repetition.all(state => is_along_z(state)) {
     return @follow_spoiled(frequencies_hz.size, edit trials)
+  }
+
+  // Whichever there are more of fill the lanes.
+  if pause_count < frequencies_hz.size {
+    for pause in 0..pause_count { @follow_pause(pause, frequencies_hz, edit trials) }
+    return
   }
 
   for at, edit trial in trials {
@@ -160,9 +167,7 @@ simd fn Route.follow_magnet(self, magnet: Lane, frequency_hz: F64, edit trial: T
   for index, edit state in repetition {
     (before, pause) = (lane(@repetition[index], magnet), trial.pause)
     for k in 0..lanes {
-      state.x[k] = pause.decay[k] * (before.x * cos[k] + before.y * sin[k])
-      state.y[k] = pause.decay[k] * (before.y * cos[k] - before.x * sin[k])
-      state.z[k] = before.z.mul_add(pause.kept[k], if index == 0 { pause.regained[k] } else { 0.0 })
+      set_paused(edit state, k, before, pause, cos[k], sin[k], index == 0)
     }
   }
 
@@ -173,6 +178,47 @@ simd fn Route.follow_magnet(self, magnet: Lane, frequency_hz: F64, edit trial: T
   hear(states[0].y, lane(@approach[2], magnet), edit trial.heard.x, edit trial.heard.y)
   hear(states[0].z, lane(@approach[3], magnet), edit trial.heard.x, edit trial.heard.y)
   hear(ones, lane(@approach[0], magnet), edit trial.heard.x, edit trial.heard.y)
+}
+
+// Takes all of the row's magnets through the repetitions with one of the first row of pauses.
+simd fn Route.follow_pause(self, at: Lane, frequencies_hz: [F64], edit trials: [Trial]) {
+  require frequencies_hz.size <= lanes, trials.size >= 2
+
+  var hz = zeros, pause = Relaxation {}
+  hz[..frequencies_hz.size].copy_from(frequencies_hz)
+  for k in 0..lanes {
+    theirs = trials[k % 2].pause
+    (pause.decay[k], pause.kept[k]) = (theirs.decay[at], theirs.kept[at])
+    pause.regained[k] = theirs.regained[at]
+  }
+
+  var sin = [0.0; lanes], cos = [0.0; lanes]
+  seconds = trials[0].seconds[at]
+  for k in 0..lanes { (sin[k], cos[k]) = sin_cos(hz[k] * seconds) }
+
+  var repetition = no_effect
+  for index, edit state in repetition {
+    before = @repetition[index]
+    for k in 0..lanes {
+      set_paused(edit state, k, lane(before, k), pause, cos[k], sin[k], index == 0)
+    }
+  }
+
+  var states = [@start]
+  apply(repetition, @count, edit states)
+  apply(@approach, 1, edit states)
+  for magnet in 0..frequencies_hz.size {
+    edit heard = trials[magnet % 2].heard
+    heard.x[at] += states[0].x[magnet]
+    heard.y[at] += states[0].y[magnet]
+  }
+}
+
+// Only a magnet regains z in a pause, and not a difference between two.
+inline fn set_paused(edit state: State, k: Lane, before: Vector, pause: Relaxation, cos: F64, sin: F64, is_magnet: Bool) {
+  state.x[k] = pause.decay[k] * (before.x * cos + before.y * sin)
+  state.y[k] = pause.decay[k] * (before.y * cos - before.x * sin)
+  state.z[k] = before.z.mul_add(pause.kept[k], if is_magnet { pause.regained[k] } else { 0.0 })
 }
 
 // If each repetition ends with a spoiler, only z is carried from one to the next.
