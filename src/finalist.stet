@@ -112,8 +112,9 @@ fn Finalist.play(self, method: Method, first: Size, end: Size) -> List<Signal> {
     done = end.partition_point(at => at < done or @grid_for(at).size <= grid.size)
     more = @hear(plan, method.rows, grid.between(), done, end)
     for tissue in 0..2 {
+      others = more.chunk(tissue, end - done)
       for at, edit mean in means.chunk(tissue, end - first)[done - first..] {
-        other = more.chunk(tissue, end - done)[at]
+        other = others[at]
         mean = Signal { x: (mean.x + other.x) / 2.0, y: (mean.y + other.y) / 2.0 }
       }
     }
@@ -196,9 +197,14 @@ fn play_share<Where: Located>(
   player.play_for_search(plan, group, spots, rows, edit curves)
   if end - first == plan.readouts { return curves }
 
-  List.filled_by(group.tissue_count * (end - first), at => {
-    curves.chunk(at / (end - first), plan.readouts)[first + at % (end - first)]
-  })
+  var wanted = List<Signal>()
+  for tissue in 0..group.tissue_count {
+    invariant wanted.size == tissue * (end - first)
+
+    wanted.extend(curves.chunk(tissue, plan.readouts)[first..end])
+  }
+
+  wanted
 }
 
 // Leaves out what comes after a readout, apart from the rest of a repetition that's like an earlier

@@ -137,13 +137,26 @@ fn find_notes(
   claim result.size == tissues.size * plan.loops.size
   claim never panics except [too_many_values, "deep recursion"]
 
-  if not tolerance.is_finite() { return List.filled(tissues.size * plan.loops.size, some(0)) }
+  if not tolerance.is_finite() { return notes_of_zero(tissues.size, plan.loops.size) }
   if sequence.twist > 0 {
     return voxel_notes.find(sequence, plan, tissues, spots, tolerance)
   }
 
   var unused = blank_curves(tissues.size, plan.readouts)
   play_groups(plan, tissues, spots, tolerance, edit unused)
+}
+
+fn notes_of_zero(tissue_count: Size, repeat_count: Size) -> List<Int?> {
+  claim result.size == tissue_count * repeat_count
+
+  var notes = List<Int?>()
+  for done in 0..tissue_count {
+    invariant notes.size == done * repeat_count
+
+    notes.grow_by(repeat_count, some(0))
+  }
+
+  notes
 }
 
 // Their notes may take curves of their own.

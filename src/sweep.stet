@@ -215,7 +215,15 @@ simd fn Route.follow_pause(self, at: Lane, frequencies_hz: [F64], edit trials: [
 }
 
 // Only a magnet regains z in a pause, and not a difference between two.
-inline fn set_paused(edit state: State, k: Lane, before: Vector, pause: Relaxation, cos: F64, sin: F64, is_magnet: Bool) {
+inline fn set_paused(
+  edit state: State,
+  k: Lane,
+  before: Vector,
+  pause: Relaxation,
+  cos: F64,
+  sin: F64,
+  is_magnet: Bool,
+) {
   state.x[k] = pause.decay[k] * (before.x * cos + before.y * sin)
   state.y[k] = pause.decay[k] * (before.y * cos - before.x * sin)
   state.z[k] = before.z.mul_add(pause.kept[k], if is_magnet { pause.regained[k] } else { 0.0 })
