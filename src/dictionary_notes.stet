@@ -40,7 +40,9 @@ internal fn Train.bounds(
   var found = List.filled(tissues.size, Bounds { high: @lookahead.count + 1 })
   for depth in depths {
     indexes = in_doubt(found)
-    if indexes.is_empty() { break }
+
+    // Less than a row would waste its lanes, and all but one core.
+    if indexes.size < lanes { break }
 
     doubtful = indexes.map(at => tissues[at])
     grid = Orders(sequence, Memory(doubtful)).opening_grid(depth, @lookahead.count)

@@ -333,7 +333,9 @@ fn Judge.visits(self, target: Target, tries: [Count?], most: Count) -> List<Visi
     }
 
     unlike = periods.to_int(0, repeat.count) else repeat.count
-    visits[index] = if most + 1 < unlike {
+
+    // Skipping only a few wouldn't repay looking again.
+    visits[index] = if most < unlike / 8 {
       Visit { first: most, skips: repeat.count - most - 1 }
     } else {
       Visit { first: unlike }

@@ -172,7 +172,7 @@ test "inner repeats with many runs settle when the plain simulation says" (seed:
   body = made_up.without_pulses(made_up.echoing_sequence(edit rng, 0, rng.below(2)), edit dropped)
   inner = Event.repeat(2ms, 1 + rng.below(3), body.length, body.events)
   events = [Event.pulse(0s, 1ms, 40.0 * rng.float()), Event.gradient(1ms, 1ms, 1), inner]
-  sequence = Sequence([Event.repeat(0s, 3 + rng.below(20), inner.end, events)])
+  sequence = Sequence([Event.repeat(0s, 12 + rng.below(20), inner.end, events)])
   tissue = Tissue(inner.end * (1 + rng.below(3)), inner.end * (1 + rng.below(4)) / 4)
   tolerance = 0.8 * rng.float() + 0.01
   scan = mri.simulate(sequence, [tissue], steady_tolerance: tolerance)
