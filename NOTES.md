@@ -1,7 +1,7 @@
 # Notes
 
 ## Open questions about the spec
-- Should the energy limit cap a scan's averages? The ticket counts them from the length limit alone, but a scan is all of its runs, and SPEC.md says that its total pulse energy never exceeds the limit (rule 4). So where the runs that fit my time would take too much energy together, a combination gets only as many as the energy allows. If that limit is meant for one run, rule 4 has to say so, and such a combination would get more.
+None.
 
 ## Rules that must always hold
 1. Each of my tissues gets exactly one value for each readout, in order.

@@ -113,6 +113,55 @@ It prints:
 - The search ranks by averaged contrast, which is one run's contrast times the square root of the number of runs. `best.averages` and `best.averaged_contrast()` give those. Its `sequence`, `contrast` and `readout` are one run's, and the tally judges each combination by one run.
 - Each run is taken to start from rest and give the same values, so put any recovery time in the sequence.
 
+**If the recovery time is one of your timings, a search with averages will cut it, and promise more than a scanner gives.** Nothing warns you. With a repeat of 1 in place of 64, the search above suggests 18 ms and 100 ms, for an averaged contrast of 0.894. Played back to back, those 64 runs are worth 0.057. To check a suggestion, simulate its runs as one repeat, and average each tissue's signals at the goal's readout:
+
+```stet
+import lab/mri { Event, Goal, Limits, Sequence, Signal, Suggestion, Tissue }
+
+fn back_to_back(best: Suggestion, goal: Goal) -> F64 {
+  run = best.sequence
+  runs = Sequence([Event.repeat(at: 0s, count: best.averages, period: run.length, events: run.events)])
+  scan = mri.simulate(runs, [goal.first, goal.second], goal.field)
+  var sums = [Signal {}; 2]
+  for tissue, edit sum in sums {
+    for done in 0..best.averages {
+      signal = scan.curve(tissue)[done * run.readout_count + best.readout]
+      sum = Signal { x: sum.x + signal.x, y: sum.y + signal.y }
+    }
+  }
+
+  (sums[0].magnitude() - sums[1].magnitude()).abs() / F64(best.averages).sqrt()
+}
+
+fn spin_echo(timings: [Duration]) -> Sequence {
+  (half, period) = (timings[0], timings[1])
+  events = [
+    Event.pulse(at: 0s, duration: 2ms, flip_degrees: 90.0),
+    Event.pulse(at: half, duration: 2ms, flip_degrees: 180.0, phase_degrees: 90.0),
+    Event.readout(at: 2 * half, duration: 2ms),
+    Event.spoiler(at: 2 * half + 2ms, duration: 2ms),
+  ]
+  Sequence([Event.repeat(at: 0s, count: 1, period: period, events: events)])
+}
+
+fn main() {
+  goal = Goal { first: Tissue(600ms, 80ms, 0.7), second: Tissue(950ms, 100ms, 0.8) }
+  allowed = [mri.steps(5ms, 75ms, 1ms), mri.steps(100ms, 6s, 50ms)]
+  best = mri.search(spin_echo, allowed, goal, Limits { length: 4m, energy: 100_000.0, averages: 64 })
+  Console.print("{best.averages} runs at {best.timings} promise {best.averaged_contrast().to_fixed(3)}")
+  Console.print("back to back, they're worth {back_to_back(best, goal).to_fixed(3)}")
+}
+```
+
+It prints:
+
+```text
+64 runs at [18ms, 100ms] promise 0.894
+back to back, they're worth 0.057
+```
+
+If the two are far apart, allow only longer recovery times, or put more repetitions in a run.
+
 ## Gradients
 
 Here's a spin echo with a crusher on each side of its refocusing pulse. The echo only forms if they match.

@@ -16,7 +16,7 @@ block() {
 stet new . tool empty > /dev/null
 stet add "$package" lab/mri > /dev/null
 
-for example in 1 2 3; do
+for example in 1 2 3 4; do
   block stet $example > src/main.stet
   answer=$(stet run src/main.stet)
   [ "$answer" = "$(block text $example)" ] || { echo "example $example gave: $answer"; exit 1; }
