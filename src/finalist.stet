@@ -70,34 +70,49 @@ fn side_by_side(earlier: [Signal], take later: List<Signal>) -> List<Signal> {
 data Finalist { sequence: read Sequence, tissues: [Tissue; 2], spots: [Spot] }
 
 // All that sets how a readout's value is rounded, apart from the events and the readout's grid.
+// Once a later readout's method differs, no other goes back to it.
 data Method {
   // The grid is reached by doubling this one, so that each magnet serves every later readout too.
   start: Grid,
-  // It's none if both tissues' magnets fit in one small block.
-  rows: Rows? = none,
+  // Whether there's enough to play to repay more setting up.
+  is_large: Bool = false,
+  has_many_events: Bool = false,
 }
 
-// A small block is a compromise between short and long plans. A full one only fits in the cache if
-// the plan is short.
+// A small block is a compromise between short and long plans. A full one is quicker in a long scan,
+// but only fits in the cache if the plan is short.
 const small_rows = 4
 const full_rows = 16
-const max_short_events = 128
+const many_written_events = 128
+
+// A play is large if it has this many events or magnets.
+const many_played_events = 512
+const many_magnets = 8192
+
+fn Method.rows(self) -> Rows {
+  if @is_large and not @has_many_events { full_rows } else { small_rows }
+}
 
 fn Finalist.grid_for(self, readout: Count) -> Grid { grid_up_to(readout, @sequence, @tissues) }
 
 fn Finalist.method_for(self, readout: Count) -> Method {
   start = @grid_for(readout).coarsened((full_rows * lanes).ceil_div(@spots.size))
-  if 2 * start.size * @spots.size <= small_rows * lanes { return Method { start } }
+  magnets = start.size * @spots.size
+  if 2 * magnets <= small_rows * lanes { return Method { start } }
 
-  is_short = written_events(cut_after(readout, @sequence)) <= max_short_events
-  Method { start, rows: if is_short { full_rows } else { small_rows } }
+  (written, played) = count_events(cut_after(readout, @sequence))
+  is_large = played >= many_played_events or magnets >= many_magnets
+  Method { start, is_large, has_many_events: is_large and written >= many_written_events }
 }
 
 fn Finalist.plan_up_to(self, readout: Count, method: Method) -> Plan {
-  if method.rows is not none { return Plan(write_out_later(cut_after(readout, @sequence))) }
+  // There's little to cut here, and a search may play a million of these.
+  if not @sequence.has_repeat() and readout + 1 == @sequence.readout_count {
+    return Plan(@sequence)
+  }
 
-  // A few magnets play a list of events in about the time that it would take to cut it.
-  if @sequence.has_repeat() { Plan(cut_after(readout, @sequence)) } else { Plan(@sequence) }
+  cut = cut_after(readout, @sequence)
+  if method.is_large { Plan(write_out_later(cut)) } else { Plan(cut) }
 }
 
 // The readouts have to share this method.
@@ -106,11 +121,11 @@ fn Finalist.play(self, method: Method, first: Size, end: Size) -> List<Signal> {
   claim result.size == 2 * (end - first)
 
   plan = @plan_up_to(end - 1, method)
-  var grid = method.start, means = @hear(plan, method.rows, grid, first, end), done = first
+  var grid = method.start, means = @hear(plan, method.rows(), grid, first, end), done = first
   while grid.size < @grid_for(end - 1).size {
     // The readouts before this have all the magnets that they need.
     done = end.partition_point(at => at < done or @grid_for(at).size <= grid.size)
-    more = @hear(plan, method.rows, grid.between(), done, end)
+    more = @hear(plan, method.rows(), grid.between(), done, end)
     for tissue in 0..2 {
       others = more.chunk(tissue, end - done)
       for at, edit mean in means.chunk(tissue, end - first)[done - first..] {
@@ -126,14 +141,7 @@ fn Finalist.play(self, method: Method, first: Size, end: Size) -> List<Signal> {
 }
 
 // Each tissue's mean signals over one grid.
-fn Finalist.hear(
-  self,
-  plan: Plan,
-  rows: Rows?,
-  grid: Grid,
-  first: Size,
-  end: Size,
-) -> List<Signal> {
+fn Finalist.hear(self, plan: Plan, rows: Rows, grid: Grid, first: Size, end: Size) -> List<Signal> {
   require first < end
   claim result.size == 2 * (end - first)
 
@@ -151,14 +159,17 @@ fn Finalist.hear_from<Where: Located>(
   self,
   spots: [Where],
   plan: Plan,
-  rows: Rows?,
+  rows: Rows,
   first: Size,
   end: Size,
 ) -> List<Signal> {
   require first < end
   claim result.size == 2 * (end - first)
 
-  block_rows = rows else return play_share(spots, plan, Group(@tissues, 2), small_rows, first, end)
+  // A few small blocks aren't worth sharing out.
+  if rows == small_rows and spots.size <= 2 * full_rows * lanes {
+    return play_share(spots, plan, Group(@tissues, 2), rows, first, end)
+  }
 
   // Apart, each tissue can stop as soon as it has settled.
   var signals = List.filled(2 * (end - first), Signal {})
@@ -168,7 +179,7 @@ fn Finalist.hear_from<Where: Located>(
 
     // They're added in order, so it doesn't matter how many are played at once.
     for some_shares in shares.chunks(max(max_spare_signals / sums.size, 2)) {
-      heard = parallel.map(some_shares, it => play_share(it, plan, group, block_rows, first, end))
+      heard = parallel.map(some_shares, it => play_share(it, plan, group, rows, first, end))
       for more in heard { add_signals(edit sums, more) }
     }
   })
@@ -246,13 +257,20 @@ fn write_out_later(sequence: Sequence) -> Sequence {
   Sequence(events) catch _ { never }
 }
 
+// The events that aren't repeats, as they're written and as they're played.
 // allow(deep-input): it goes only as deep as the sequence's repeats nest.
-fn written_events(sequence: Sequence) -> Int {
-  sequence.events.sum(event => if event.action is :repeat(it) {
-    written_events(it.body)
-  } else {
-    1
-  })
+fn count_events(sequence: Sequence) -> (Int, Int) {
+  var written = 0, played = 0
+  for event in sequence.events {
+    if event.action is :repeat(repeat) {
+      (written_once, played_once) = count_events(repeat.body)
+      (written, played) = (written + written_once, played + repeat.count * played_once)
+    } else {
+      (written, played) = (written + 1, played + 1)
+    }
+  }
+
+  (written, played)
 }
 
 // It has to be part of a repeat that was accepted.

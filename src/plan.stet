@@ -92,6 +92,9 @@ pub data Loop {
   unrolled: Unrolled? = none,
 }
 
+// The number of repetitions that are played in one go.
+pub fn Loop.stride(self) -> Size { @unrolled?.count else 1 }
+
 // `count` repetitions of a short body, of `size` steps, with the gaps between them joined. Any
 // number of them can be played from the start, and then `ending` takes the magnets to the end of
 // the period.

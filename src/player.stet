@@ -110,7 +110,8 @@ fn Player.new(plan: Plan, group: Group, take watches: List<Watch>, settling_erro
     samples: List.filled(min(max_run_readouts, plan.readouts), Sample {}),
     watches,
     settling_error,
-    needs_effects: not watches.is_empty() or plan.loops.any(it => it.count > least_played(it)),
+    needs_effects: not watches.is_empty()
+      or plan.loops.any(it => it.count > max(least_played(it), it.stride())),
   }
 }
 
@@ -248,7 +249,7 @@ fn Player.repetitions_to_settle(self, index: Size, left: Count) -> Count {
   proved require every track in @block { track.response.repetitions.size >= @plan.loops.size }
   claim never panics
 
-  stride = @plan.loops[index].unrolled?.count else 1
+  stride = @plan.loops[index].stride()
   var most = 0
   for row, track in @block {
     (repetition, steady) =

@@ -169,7 +169,7 @@ test "with many magnets, a readout has the same value whichever others are playe
   )
 }
 
-test "it does if the turns' common factor changes, or the events become many" {
+test "it does if the turns' common factor changes, or the spots are thousands" {
   var events: List<Event> = [Event.pulse(0s, 1ms, 90.0), Event.readout(1ms, 1ms)]
   for at, turns in [2, 0, 0, 0, 1] {
     events += [
@@ -178,10 +178,39 @@ test "it does if the turns' common factor changes, or the events become many" {
     ]
   }
 
-  for at in 0..each(0, 70) {
+  (pulses, spots) = each((0, 1100), (70, 1100), (1, 8200))
+  for at in 0..pulses {
     events += [Event.pulse((20 + 2 * at) * 1ms, 1ms, 20.0), Event.readout((21 + 2 * at) * 1ms, 1ms)]
   }
 
-  (sequence, goal) = (Sequence(events), Goal { ..brain, field: Field.spread(40.0, 1100) })
+  (sequence, goal) = (Sequence(events), Goal { ..brain, field: Field.spread(40.0, spots) })
   expect_same_contrasts(goal, sequence, [0, 1, 5, sequence.readout_count - 1])
+}
+
+test "it does all the way through a long scan with inner echoes, and many events after it" {
+  set_time_limit(120s)
+  (turns, echoes) = (each(0, 1), Event.repeat(1ms, each(3, 70), 10us, [Event.readout(0s, 10us)]))
+  line = [Event.pulse(0s, 1ms, 40.0), echoes, Event.gradient(2ms, 1ms, turns)]
+  scan = Event.repeat(0s, 2, 600ms, [
+    Event.repeat(0s, 600 / Sequence([echoes]).readout_count, 3ms, line),
+  ])
+  later = List.filled_by(130, at => Event.readout(scan.end + at * 1ms, 1ms))
+  sequence = Sequence([scan] + later)
+  goal = Goal {
+    first: Tissue(20ms, 2ms),
+    second: Tissue(5ms, 1ms, 0.3),
+    field: Field.spread(40.0, 70),
+  }
+
+  expect_same_contrasts(goal, sequence, [
+    0,
+    2,
+    3,
+    200,
+    400,
+    599,
+    700,
+    1119,
+    sequence.readout_count - 1,
+  ])
 }
