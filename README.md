@@ -63,7 +63,7 @@ Times are whole microseconds. Energy is in µT²·ms, as for rectangular pulses 
 ## What you get
 
 - **`scan.curve(tissue)`** has a `Signal` for each readout, with `x`, `y`, `magnitude()` and `phase_degrees()`. Tissues are numbered as you listed them.
-- **`scan.steady_after(tissue, repeat)`** is the number of repetitions after which the tissue is within `steady_tolerance` (0.001 by default) of where endless repetition would leave it, at every spot. A spot's distance is the root mean square of its magnets' distances, across the voxel. It's none if the repeat ends first. Repeats are numbered from 0 in the order they start, outer before inner, and asking for one that's not below `scan.repeat_count` panics. Rounding blurs the steady state by up to about 1e-14 for each period in the longer of T1 and T2, so keep the tolerance well above that. Gradients add one more limit, which is given below. Neither applies if no pulse plays before or during any of a repeat's runs, since its note is then always 0.
+- **`scan.steady_after(tissue, repeat)`** is the number of repetitions after which the tissue is within `steady_tolerance` (0.001 by default) of where endless repetition would leave it, at every spot. A spot's distance is the root mean square of its magnets' distances, across the voxel. It's none if the repeat ends first, and always 0 with an infinite tolerance. Repeats are numbered from 0 in the order they start, outer before inner, and asking for one that's not below `scan.repeat_count` panics. Rounding blurs the steady state by up to about 1e-14 for each period in the longer of T1 and T2, so keep the tolerance well above that. Gradients add one more limit, which is given below. Neither applies if no pulse plays before or during any of a repeat's runs, since its note is then always 0.
 - **`mri.search`** tries every combination of the allowed timings. It passes over those that make no valid sequence or break a limit, counts them in `best.tally`, and fails with `nothing_fits` if that leaves none. Contrast is the difference between the two magnitudes at the goal's `readout`, which is `:last` by default, or `:strongest` or `:index(n)`.
 - **Nearly equal contrasts tie.** Timings are tied if they're short of the best averaged contrast within your limits by at most 1e-9 times the larger of the two densities. Of those, the search suggests the shortest scan, then the one with less energy, and then the first listed. A scan is one run, unless you accept averages (below).
 
@@ -197,9 +197,9 @@ A value is the mean over the whole voxel. The package plays enough evenly spaced
 
 **Time** is that of a field with as many spots as there are magnets. A voxel takes at most the next power of two above the twist, so at worst the time grows as the twist times the number of events. It takes fewer if turns cancel with no pulse or readout between them, or share a factor, or have relaxed away: only those within 36 times the longer of T1 and T2 count. So once a scan is that long, more twist adds no magnets. The slowest tissue sets the number for all. With one turn every 10 ms, white matter takes 512 and fluid 16,384. The worst shape packs many turns and events into a tissue's memory: 500,000 readouts 200 µs apart, with a turn between each, take 80 s on fluid.
 
-Steady-state notes take a few more passes, over a grid of their own. A search plays each finalist in about twice the work of its grid, on one core, and doesn't skip settled repetitions.
+Turns cancel across the ends of repetitions too, so a repeat takes no more magnets than its listed events would. Notes take a finer grid of their own (see Speed).
 
-**Memory** doesn't grow with twist, since magnets are played in batches. A batch takes 2 MiB, or 32 bytes for each spot if that's more. The notes take 8 bytes for each run of an inner repeat that they look at, in up to 32 copies. A search takes another 32 bytes for each readout.
+**Memory** doesn't grow with twist, since magnets are played in batches. A batch takes 2 MiB, or 32 bytes for each spot if that's more. The notes take up to 16 bytes for each run of an inner repeat that they look at, in up to 32 copies.
 
 **How finely a steady state is judged.** Endless repetition winds the magnets further than your sequence does, and a voxel's distance is judged on up to 2^24 of them. That's exact, apart from the rounding above, if each repeat that has a pulse would play at most 170,000 turns in the longer of T1 and T2. For fluid, that's 425 turns every 10 ms. Beyond it, magnets that fill less than about 1e-7 of the voxel may be missed or given too much weight, and evenly spaced ones may share the same angle in gradients with very many turns. The note may then be early, late or none, with no warning. Values have no such limit.
 
@@ -219,12 +219,35 @@ Each vector lane carries one magnet's x, y and z through the events in order, 32
 
 Work that would only repeat itself is done once:
 - When a repeat's magnets have reached their steady state, one more repetition is played and stands for the rest.
-- If a sequence has no repeats and its steps mostly differ, 128 or more tissues with the same shift share each spot's sines. If every pulse is also at phase 0 or 180, one lane stands for two spots with opposite offsets, which are mirror images.
-- A search estimates each contrast from the effect of a single repetition, and plays in full only the timings that might win. It's quickest if one timing sets only the period of the outermost repeat around the readout. With `:strongest`, or with no repeats, it plays every timing.
+- If a sequence's steps mostly differ, once any short repeats are written out, 128 or more tissues with the same shift share each spot's sines. If every pulse is also at phase 0 or 180, one lane stands for two spots with opposite offsets, which are mirror images.
+- A search estimates each contrast from the effect of a single repetition, and plays only the timings that might win. In a small search, that's all of them. It's quickest if one timing sets only the period of the outermost repeat around the readout. With `:strongest`, or with no repeats, it plays every timing.
+
+**What a search costs.** It plays a timing from the start up to the goal's readout, on all of the cores if there are many magnets. It skips settled repetitions as a simulation does, but waits until they're a thousand times nearer, which takes about a third longer. So a search of a long scan takes at most about 1.6 times as long as simulating every choice, and far less if the readout is early. If it plays every timing of a repeat that's too short to settle, finding that out adds up to a third.
+
+**What notes cost.** Without gradients, they're mostly taken as the curves are played, for little more. With an infinite tolerance they take no work. Otherwise each tissue's voxel at each spot takes several more passes over the written events, on a grid that's at least twice as fine. For a long scan, that's usually less than its curves take. There are two shortcuts:
+- If a sequence has just one repeat, its first 2, 4 and then 8 repetitions are played, until they tell (src/lookahead.stet). A train of 1,000 pulses that's repeated twice then takes about twice as long as its listed events. A train that's played once, or is shorter than its tissues' T1, takes up to about 8 times as long.
+- An inner repeat's first and last runs are looked at first, and the others only while its note is in doubt.
+
+bench/pairs.stet times these side by side:
+
+| Job | Time | Against |
+|-|-:|-|
+| A search of 21 periods of a 32,768-line gradient echo, with fluid, at 16 spots | 22 s | 17 s to simulate each |
+| One such period, at its first readout | under 1 ms | 1.8 s to simulate it |
+| 101 periods of a spoiled 65,536-line scan, at 10,000 spots | 0.5 s | 0.9 s to simulate each |
+| 5,000 tissues, through a repeat of 2 of 1,000 pulses and gradients | 8 s | 3.7 s with its events listed |
+| The same with an infinite tolerance | 3.6 s | 3.5 s |
+| A 32,768-line scan with an inner repeat of 3 echoes, with fluid, at 45 spots | 4.4 s | 4.4 s with the echoes written out |
+| A balanced one of 16,384 lines, at 16 spots | 4 ms | 4 ms |
+
+**Shapes that are still slow.** An infinite tolerance avoids all three, at the price of the notes.
+- A dictionary with gradients whose long trains are in several repeats, or have repeats inside them, gets no look ahead. Its notes take about 40 times as long as its curves.
+- An inner repeat that does settle may need every run that the tissue remembers looked at. That happens with gradients and a loose tolerance or tiny flips. With a tolerance of 0.9, 300 lines of three echoes take 25 times as long on fluid as they do written out.
+- With no gradients at all, a few echoes take two or three times as long in an inner repeat as written out.
 
 A search's memory doesn't grow with the number of ties. A million periods that all tie take about 1.1 s and 4 MiB, since each is played. A search is divided into 128 parts, and one whose choice falls out of the tie, once the best contrast is known, is tried again. That's seldom more than one part, and none if all the timings tie. If every part has finely spaced timings on both sides of the tie's edge, as in the job `search_rise`, the search takes about twice as long.
 
-bench/main.stet times other shapes. With no shortcut, a magnet takes from 0.2 to 1.2 ns for each pulse and readout. A result takes 16 bytes for each tissue at each readout, and each core needs about 1.3 KB for each distinct gap between events, 0.5 KB for each distinct flip and 4 KB for each repeat. In a search, each core needs up to four times that, and 32 bytes for each readout of the sequence that it's playing, even those after the goal's.
+bench/main.stet times other shapes. With no shortcut, a magnet takes from 0.2 to 1.2 ns for each pulse and readout. A result takes 16 bytes for each tissue at each readout, and each core needs about 1.3 KB for each distinct gap between events, 0.5 KB for each distinct flip and 4 KB for each repeat. Writing out short repeats takes about 130 bytes for each event that it lists, and a dictionary's look ahead up to 2 KB for each tissue. In a search, each core needs four times as much for gaps and flips, or 16 times for under 128 events. It also needs up to 32 bytes for each readout as far as the goal's, or with `:strongest`, about 64 for every readout and up to 8 MB more.
 
 ## What's proved, and what's tested
 
@@ -245,12 +268,14 @@ Only tested: that the formula for one pulse's energy, and its constant, agree wi
 Nothing is proved about the values themselves. These are only tested:
 - Values are within 1e-9 of a plain simulation's, as a share of the tissue's density. That includes each spot being played once, each block's samples reaching the right tissue's curve in the result, and each sample being taken at the right time. It's tried on random nested sequences and dictionaries, at the edges of each shortcut, and on a million repetitions at 10 kHz off resonance. Rounding can add up to more in runs far beyond that. They also match textbook formulas.
 - With gradients, they're the whole voxel's mean. Why a grid is fine enough is argued in src/winding.stet, and tried against a plain simulation with more magnets than turns, and on cases with up to the most twist.
-- Steady states agree with Ernst's formula and with the plain simulation, with gradients too.
+- Writing out a short repeat leaves the same events at the same times.
+- Steady states agree with Ernst's formula and with the plain simulation, with gradients too. The bounds that let a note be found early are argued in src/lookahead.stet and src/voxel_notes.stet.
+- A repeat that no pulse reaches has a note of 0.
 
 If T2 is more than twice T1, which no real tissue's is, a magnet can grow to √(T2 / (2·T1)) times its size at rest. The rounding in its values and its steady state grows by as much.
 
 **Searches.** Proved for any builder, including yours (proved.stet), for calls that return:
-- A suggestion's timings are among those allowed, its sequence is the one that they build, and that sequence's `length` and `energy`, times its averages, are within the limits. Its contrast comes from playing that sequence in full.
+- A suggestion's timings are among those allowed, its sequence is the one that they build, and that sequence's `length` and `energy`, times its averages, are within the limits. Its contrast comes from playing that sequence, and not from an estimate.
 - It has no more averages than you accept, and no larger number that you accept would fit. Its averaged contrast is its contrast times their square root.
 - Contrast is measured at the goal's readout. With `:strongest`, no other readout of that sequence has more, by however little, and no earlier one has as much (src/goal.stet).
 - The tally counts every combination exactly once, under the first of these that applies to one run: `invalid`, `too_long`, `too_much_energy`, `no_readout` and `compared`.
@@ -263,10 +288,10 @@ A search rules timings out by estimating their contrast, with a margin for round
 
 Only tested:
 - Those two conditions, with gradients and without.
-- That a contrast's signals are right. The proofs take them as the search plays them.
+- That a contrast's signals are right. The proofs take them as the search plays them, with settled repetitions skipped. It's also only tested that a readout has the same contrast, to the last bit, whatever follows it and however the goal names it.
 - That `best.readout` is the number of the readout that was measured.
 - That a search fails whenever its builder makes a bad angle.
 
-A search isn't proved to end or never to panic, and nothing is proved about how long a search or a simulation takes.
+A search isn't proved to end or never to panic, and nothing is proved about how long a search or a simulation takes. test/pairs.sh and slow/pairs.sh time them.
 
-`stet add` reports 84 guards and 4 calls of `panic`, since it doesn't use the claims. The proofs above rule out those that a simulation reaches, with the exceptions given. The rest are in the search, and are checked at run time.
+`stet add` reports 127 guards, 5 calls of `panic` and 3 loops that may not end, since it doesn't use the claims. The proofs above rule out those that a simulation reaches, with the exceptions given. The rest are in the search, and are checked at run time.
