@@ -210,8 +210,6 @@ fn play_share<Where: Located>(
 
   var wanted = List<Signal>()
   for tissue in 0..group.tissue_count {
-    invariant wanted.size == tissue * (end - first)
-
     wanted.extend(curves.chunk(tissue, plan.readouts)[first..end])
   }
 

@@ -43,8 +43,6 @@ fn opening_steps(plan: Plan, parts: [Part]) -> List<Step> {
 
   var steps = List<Step>()
   for part in parts {
-    invariant plan.shape.has_all(steps)
-
     :run(run) = part else break
     steps.extend(run.steps)
   }

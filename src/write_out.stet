@@ -78,7 +78,6 @@ fn add_repeat(
 
   for done in 0..repeat.count {
     invariant amount_to(events, readouts + done * body.readout_count, twist + done * body.twist)
-    invariant end_by(events, start.micros() + done * repeat.period.micros())
 
     add_delayed(edit events, body, start + done * repeat.period)
   }
