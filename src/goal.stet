@@ -82,12 +82,14 @@ fn played_signals(goal: Goal, sequence: Sequence) -> List<Signal> {
   finalist.signals(sequence, tissues, goal.field, 0, sequence.readout_count)
 }
 
-// The contrast at one of those readouts.
+// The contrast at one of a sequence's readouts, which is played alone unless the goal needs them
+// all.
 pub spec fn contrast_at(goal: Goal, sequence: Sequence, at: Int) -> F64 {
-  place = if goal.readout is :strongest { at } else { 0 }
-  if played_signals(goal, sequence) returns signals
-      and signals.get(place) is some(first)
-      and signals.get(signals.size / 2 + place) is some(second) {
+  (start, end) = if goal.readout is :strongest { (0, sequence.readout_count) } else { (at, at + 1) }
+  if not (0 <= start < end <= min(sequence.readout_count, Size.largest())) { return F64.nan() }
+  if finalist.signals(sequence, [goal.first, goal.second], goal.field, start, end) returns signals
+      and signals.get(at - start) is some(first)
+      and signals.get(end - start + at - start) is some(second) {
     return (first.magnitude() - second.magnitude()).abs()
   }
 
