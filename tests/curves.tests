@@ -162,3 +162,10 @@ test "no tissues give no curves, however many readouts there are" {
   scan = mri.simulate(Sequence([Event.repeat(0s, count, 1us, [Event.readout(0s, 1us)])]), [])
   expect scan.tissue_count == 0 and scan.readout_count == count and scan.repeat_count == 1
 }
+
+test "a simulation of no tissues returns at once, with gradients too" {
+  listen = Event.repeat(2ms, 1 << 59, 1us, [Event.readout(0s, 1us)])
+  sequence = Sequence([Event.pulse(0s, 1ms, 90.0), Event.gradient(1ms, 1ms, 5), listen])
+  scan = mri.simulate(sequence, [], steady_tolerance: each(0.001, F64.infinity()))
+  expect scan.tissue_count == 0 and scan.readout_count == 1 << 59 and scan.repeat_count == 1
+}

@@ -1,6 +1,6 @@
 // Many tissues with one shift, in a sequence with no long repeats, are played by their own kernel.
 
-import mri { Event, Field, Sequence, Spot, Tissue }
+import mri { Event, Field, Scan, Sequence, Spot, Tissue }
 import random { Rng }
 import ./made_up
 import ./plain
@@ -234,4 +234,46 @@ test "each of its tissues gets the note that it does alone, wherever its slowest
     alone = mri.simulate(sequence, [tissue], Field(spots), 0.003)
     expect scan.steady_after(index) == alone.steady_after(0)
   }
+}
+
+const white = Tissue(600ms, 80ms, 0.7)
+const gray = Tissue(950ms, 100ms, 0.8)
+const white_and_gray = List.filled_by(128, at => if at % 2 == 0 { white } else { gray })
+
+// A repeat of 32 rising flips, each with a readout and a gradient after it.
+fn rising_train(at: Duration, count: Int, period: Duration) -> Event {
+  var events = List<Event>()
+  for n in 0..32 {
+    events.push(Event.pulse(n * 10ms, 1ms, 10.0 + F64(n)))
+    events += [Event.readout(n * 10ms + 2ms, 1ms), Event.gradient(n * 10ms + 4ms, 1ms, 1)]
+  }
+
+  Event.repeat(at, count, period, events)
+}
+
+// Checks the last value and the notes of every other tissue, from `first` on.
+fn expect_ending(scan: Scan, first: Size, last: F64, notes: [Int?]) {
+  expect scan.tissue_count == 128 and scan.repeat_count == notes.size
+  for tissue in first..128 by 2 {
+    expect scan.curve(tissue)[scan.readout_count - 1].magnitude().is_near(last, 5.0e-11)
+    for repeat, note in notes { expect scan.steady_after(tissue, repeat) == note }
+  }
+}
+
+test "a look ahead through a dictionary's train keeps its spots apart" {
+  field = Field([Spot {}, Spot { pulse_scale: 0.5 }])
+  scan = mri.simulate(Sequence([rising_train(0s, 4, 500ms)]), white_and_gray, field, 0.02)
+  expect_ending(scan, 0, 0.1163775534, [3])
+  expect_ending(scan, 1, 0.1227528319, [4])
+}
+
+test "a dictionary with two repeated trains gets a note on each" {
+  sequence = Sequence([rising_train(0s, 3, 500ms), rising_train(1.5s, 2, 1s)])
+  scan = mri.simulate(sequence, white_and_gray, steady_tolerance: 0.02)
+  expect_ending(scan, 0, 0.1446532347, [3, 2])
+  expect_ending(scan, 1, 0.1536298757, [none, 2])
+
+  unnoted = mri.simulate(sequence, white_and_gray, steady_tolerance: F64.infinity())
+  expect_ending(unnoted, 0, 0.1446532347, [0, 0])
+  expect_ending(unnoted, 1, 0.1536298757, [0, 0])
 }

@@ -30,6 +30,25 @@ test "a search of a turbo spin echo finds the owner's timings" {
   expect best.tally == Tally { invalid: 20, too_long: 108, compared: 72 }
 }
 
+// The timing is the period of 600 pulses with no readout, which come before the one that has one.
+fn prepared_readout(timings: [Duration]) -> Sequence {
+  events = [Event.pulse(0s, 1ms, 30.0), Event.gradient(3ms, 1ms, 1)]
+  preparation = Event.repeat(0s, 600, timings[0], events)
+  end = preparation.end
+  Sequence([preparation, Event.pulse(end, 1ms, 30.0), Event.readout(end + 2ms, 1ms)])
+}
+
+test "a search finds the best period of a repeat that comes before the only readout" {
+  (most, period, averages, contrast, averaged) =
+    each((1, 92ms, 1, 0.0159985310, 0.0159985310), (64, 66ms, 6, 0.0145607473, 0.0356664012))
+  limits = Limits { ..generous, length: 240s, averages: most }
+  best = mri.search(prepared_readout, [mri.steps(3ms, 100ms, 1ms)], brain, limits)
+  expect best.timings == [period] and best.averages == averages
+  expect best.contrast.is_near(contrast, 5.0e-11)
+  expect best.averaged_contrast().is_near(averaged, 5.0e-11)
+  expect best.tally == Tally { invalid: 1, compared: 97 }
+}
+
 // The timings give the turns of a gradient and of a readout, at one for each microsecond.
 fn gradient_echo(timings: [Duration]) -> Sequence {
   Sequence([

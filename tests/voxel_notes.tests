@@ -167,6 +167,21 @@ test "an inner repeat's slowest run may be far from both the first and the last"
   expect notes[0] is none and notes[1] == 0
 }
 
+test "a skipped run's doubt reaches a repeat that's two levels down" {
+  inner = Event.repeat(0s, 2, 1ms, [Event.readout(0s, 1ms)])
+  events = [
+    Event.pulse(0s, 1ms, 5.0),
+    Event.repeat(1ms, 1, 2ms, [inner]),
+    Event.gradient(3ms, 1ms, 1),
+    Event.gradient(4ms, 1ms, -1),
+  ]
+  (tolerance, notes) = each((1.5, [some(0), none, none]), (1.97, [some(0), some(0), some(0)]))
+  sequence = Sequence([Event.repeat(0s, 72, 5ms, events)])
+  scan = mri.simulate(sequence, [fluid], steady_tolerance: tolerance)
+  expect scan.curve(0)[143].magnitude().is_near(0.0016670139, 5.0e-11)
+  for repeat, note in notes { expect scan.steady_after(0, repeat) == note }
+}
+
 test "inner repeats with many runs settle when the plain simulation says" (seed: u64) {
   var rng = random.new(seed), dropped = rng.below(2) * 99
   body = made_up.without_pulses(made_up.echoing_sequence(edit rng, 0, rng.below(2)), edit dropped)
