@@ -11,6 +11,7 @@ import ./src/scan
 import ./src/search as searching
 import ./src/sequence as sequences
 import ./src/signal
+import ./src/steady
 import ./src/timings
 import ./src/tissue
 
@@ -32,7 +33,7 @@ pub type FieldError = fields.FieldError
 
 pub type Scan = scan.Scan
 pub type Signal = signal.Signal
-pub type Tolerance = scan.Tolerance
+pub type Tolerance = steady.Tolerance
 
 // Plays a sequence to each tissue, starting from rest. The result takes 16 bytes for each tissue at
 // each readout.

@@ -4,11 +4,12 @@
 // the events before it, to the last bit. That also means that the later events needn't be played.
 
 import parallel
+import ./block { RowCount }
 import ./field { Field, Spot }
 import ./layout { Group }
 import ./numbers { Count }
 import ./plan { Plan }
-import ./player { Rows }
+import ./player
 import ./rows { lanes }
 import ./sequence { Event, Sequence }
 import ./signal { Signal, add_signals }
@@ -89,7 +90,7 @@ const many_written_events = 128
 const many_played_events = 512
 const many_magnets = 8192
 
-fn Method.rows(self) -> Rows {
+fn Method.row_count(self) -> RowCount {
   if @is_large and not @has_many_events { full_rows } else { small_rows }
 }
 
@@ -121,11 +122,11 @@ fn Finalist.play(self, method: Method, first: Size, end: Size) -> List<Signal> {
   claim result.size == 2 * (end - first)
 
   plan = @plan_up_to(end - 1, method)
-  var grid = method.start, means = @hear(plan, method.rows(), grid, first, end), done = first
+  var grid = method.start, means = @hear(plan, method.row_count(), grid, first, end), done = first
   while grid.size < @grid_for(end - 1).size {
     // The readouts before this have all the magnets that they need.
     done = end.partition_point(at => at < done or @grid_for(at).size <= grid.size)
-    more = @hear(plan, method.rows(), grid.between(), done, end)
+    more = @hear(plan, method.row_count(), grid.between(), done, end)
     for tissue in 0..2 {
       others = more.chunk(tissue, end - done)
       for at, edit mean in means.chunk(tissue, end - first)[done - first..] {
@@ -141,15 +142,22 @@ fn Finalist.play(self, method: Method, first: Size, end: Size) -> List<Signal> {
 }
 
 // Each tissue's mean signals over one grid.
-fn Finalist.hear(self, plan: Plan, rows: Rows, grid: Grid, first: Size, end: Size) -> List<Signal> {
+fn Finalist.hear(
+  self,
+  plan: Plan,
+  row_count: RowCount,
+  grid: Grid,
+  first: Size,
+  end: Size,
+) -> List<Signal> {
   require first < end
   claim result.size == 2 * (end - first)
 
-  if grid.is_at_edge() { return @hear_from(@spots, plan, rows, first, end) }
+  if grid.is_at_edge() { return @hear_from(@spots, plan, row_count, first, end) }
 
-  var means = @hear_from(grid.batch(@spots, 0), plan, rows, first, end)
+  var means = @hear_from(grid.batch(@spots, 0), plan, row_count, first, end)
   for index in 1..grid.batch_count(@spots) {
-    add_signals(edit means, @hear_from(grid.batch(@spots, index), plan, rows, first, end))
+    add_signals(edit means, @hear_from(grid.batch(@spots, index), plan, row_count, first, end))
   }
 
   means
@@ -159,7 +167,7 @@ fn Finalist.hear_from<Where: Located>(
   self,
   spots: [Where],
   plan: Plan,
-  rows: Rows,
+  row_count: RowCount,
   first: Size,
   end: Size,
 ) -> List<Signal> {
@@ -167,8 +175,8 @@ fn Finalist.hear_from<Where: Located>(
   claim result.size == 2 * (end - first)
 
   // A few small blocks aren't worth sharing out.
-  if rows == small_rows and spots.size <= 2 * full_rows * lanes {
-    return play_share(spots, plan, Group(@tissues, 2), rows, first, end)
+  if row_count == small_rows and spots.size <= 2 * full_rows * lanes {
+    return play_share(spots, plan, Group(@tissues, 2), row_count, first, end)
   }
 
   // Apart, each tissue can stop as soon as it has settled.
@@ -179,7 +187,7 @@ fn Finalist.hear_from<Where: Located>(
 
     // They're added in order, so it doesn't matter how many are played at once.
     for some_shares in shares.chunks(max(max_spare_signals / sums.size, 2)) {
-      heard = parallel.map(some_shares, it => play_share(it, plan, group, rows, first, end))
+      heard = parallel.map(some_shares, it => play_share(it, plan, group, row_count, first, end))
       for more in heard { add_signals(edit sums, more) }
     }
   })
@@ -197,7 +205,7 @@ fn play_share<Where: Located>(
   spots: [Where],
   plan: Plan,
   group: Group,
-  rows: Rows,
+  row_count: RowCount,
   first: Size,
   end: Size,
 ) -> List<Signal> {
@@ -205,7 +213,7 @@ fn play_share<Where: Located>(
   claim result.size == group.tissue_count * (end - first)
 
   var curves = List.filled(group.tissue_count * plan.readouts, Signal {})
-  player.play_for_search(plan, group, spots, rows, edit curves)
+  player.play_for_search(plan, group, spots, row_count, edit curves)
   if end - first == plan.readouts { return curves }
 
   var wanted = List<Signal>()

@@ -10,7 +10,7 @@ import ./plan { Gap, Plan }
 import ./player
 import ./sequence { Sequence }
 import ./signal { Signal, add_signals }
-import ./steady { Watch }
+import ./steady { Tolerance, Watch }
 import ./tissue { Tissue }
 import ./voxel { Grid, Located }
 import ./voxel_notes
@@ -38,10 +38,6 @@ pub fn Scan.curve(self, tissue: Int) -> [Signal] {
 
   @signals.chunk(tissue, @readout_count)
 }
-
-// How far from its steady state a spot may be and count as having reached it, as a share of a
-// magnet's size at rest.
-pub type Tolerance = F64 where it > 0.0
 
 // The number of repetitions after which a tissue is within tolerance of the repeat's steady state
 // at every spot. It's none if the repeat ends first. A spot's distance is the root mean square of
@@ -107,15 +103,14 @@ fn play_curves(
     return dictionary.play(it, sequence.length, tissues, spots, grid, edit signals)
   }
 
-  // With this tolerance, each magnet's own notes take no work.
-  (plan, tolerance) = (plan_for_curves(sequence), F64.infinity())
+  plan = plan_for_curves(sequence)
   if sequence.twist == 0 {
-    _ = play_groups(plan, tissues, spots, tolerance, edit signals)
+    _ = play_groups(plan, tissues, spots, none, edit signals)
     return
   }
 
   for index in 0..grid.batch_count(spots) {
-    _ = play_groups(plan, tissues, grid.batch(spots, index), tolerance, edit signals)
+    _ = play_groups(plan, tissues, grid.batch(spots, index), none, edit signals)
   }
 }
 
@@ -206,16 +201,18 @@ fn too_many_values(count: i128) -> never {
   panic("the curves would have {count} values, which no memory could hold")
 }
 
-// Adds to the tissues' curves, and returns a Scan's `settling`.
+// Adds to the tissues' curves. If it's given a tolerance, it returns a Scan's `settling`.
 fn play_groups<Where: Located>(
   plan: Plan,
   tissues: [Tissue],
   spots: [Where],
-  steady_tolerance: Tolerance,
+  tolerance: Tolerance?,
   edit signals: [Signal],
 ) -> List<Int?> {
+  spec noted = if tolerance is none { 0 } else { plan.loops.size }
+
   proved require signals.size == tissues.size * plan.readouts and spots.size > 0
-  claim result.size == tissues.size * plan.loops.size
+  claim result.size == tissues.size * noted
   claim never panics except ["deep recursion"]
 
   if tissues.is_empty() { return [] }
@@ -226,19 +223,19 @@ fn play_groups<Where: Located>(
   notes = parallel.map_parts(edit signals, bounds, (index, edit curves) => {
     group = Group(tissues.chunk_up_to(index, width), width)
     shares = share_out(spots, group, group_count, curves.size)
-    watches = play_shares(plan, group, shares, steady_tolerance, edit curves)
+    watches = play_shares(plan, group, shares, tolerance, edit curves)
     List.filled_by(group.tissue_count * watches.size, at => {
       watches[at % watches.size].steady_after(at / watches.size)
     })
   })
 
   prove every index, more in notes {
-    more.size == min(width, tissues.size - index * width) * plan.loops.size
+    more.size == min(width, tissues.size - index * width) * noted
   }
 
   var settling = List<Int?>()
   for index, more in notes {
-    invariant settling.size == min(index * width, tissues.size) * plan.loops.size
+    invariant settling.size == min(index * width, tissues.size) * noted
 
     settling.extend(more)
   }
@@ -278,23 +275,23 @@ fn play_shares<Where: Located>(
   plan: Plan,
   group: Group,
   shares: [[Where]],
-  steady_tolerance: Tolerance,
+  tolerance: Tolerance?,
   edit curves: [Signal],
 ) -> List<Watch> {
   require curves.size == group.tissue_count * plan.readouts, shares.size > 0
-  claim result.size == plan.loops.size
+  claim result.size == if tolerance is none { 0 } else { plan.loops.size }
   claim never panics except ["deep recursion"]
   decreases shares.size
 
   if shares is [spots] {
-    return player.play(plan, group, spots, steady_tolerance, edit curves)
+    return player.play_for_simulation(plan, group, spots, tolerance, edit curves)
   }
 
   half = shares.size / 2
   var spare = List.filled(curves.size, Signal {})
   (first, second) = parallel.both_complete(
-    () => play_shares(plan, group, shares[..half], steady_tolerance, edit curves),
-    () => play_shares(plan, group, shares[half..], steady_tolerance, edit spare),
+    () => play_shares(plan, group, shares[..half], tolerance, edit curves),
+    () => play_shares(plan, group, shares[half..], tolerance, edit spare),
   )
 
   add_signals(edit curves, spare)

@@ -175,7 +175,7 @@ proof fn averaging_keeps_order(low: F64, high: F64, averages: Averages) {
 // More than rounding can put between an estimate and the played contrast. It adds up with each
 // magnet, with each event, of which there's at most one in a microsecond, and with each radian that
 // a magnet turns. It's in proportion to the largest possible signals, down to the smallest normal
-// float. It also covers the repetitions that a search skips (src/player.stet).
+// float. It also covers the repetitions that a search skips (src/skipping.stet).
 pub fn Screen.margin(self, length: Duration, magnets_per_spot: Int = 1) -> F64 {
   radians = tau * @fastest_hz * length.float_seconds()
   magnets = F64(@goal.field.spots.size) * F64(magnets_per_spot)

@@ -8,6 +8,10 @@ import ./layout { Width }
 import ./numbers { Count, max_count }
 import ./rows { Lane, Row, State, floor, lanes, zeros }
 
+// How far from its steady state a spot may be and count as having reached it, as a share of a
+// magnet's size at rest.
+pub type Tolerance = F64 where it > 0.0
+
 pub type Needed = Int where 0 <= it <= max_count + 1
 
 // Follows a group of tissues through one loop.
