@@ -37,7 +37,7 @@ internal fn Train.bounds(
   claim result.size == tissues.size
   claim never panics except ["deep recursion"]
 
-  var found = List.filled(tissues.size, Bounds { high: @lookahead.count + 1 })
+  var found = List.filled(tissues.size, Bounds { high: too_many(@lookahead.count) })
   for depth in depths {
     indexes = in_doubt(found)
 

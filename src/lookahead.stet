@@ -4,9 +4,10 @@
 // do, and each magnet takes a whole effect. But a long train all but reaches it in a repetition or
 // two. Where the last of those leaves the magnets then stands in for it, give or take a bound.
 
+import ./needed { Needed, too_many }
 import ./numbers { Count }
 import ./plan { Part, Plan, Shape, Step }
-import ./steady { Needed, is_near }
+import ./steady { is_near }
 import ./winding { Memory }
 
 // The numbers of repetitions to play, each time that the one before leaves a note in doubt.
@@ -55,7 +56,7 @@ pub fn Lookahead.may_tell(self, memory: Memory) -> Bool {
   @count <= 16 or memory.kept(F64(most_played) * @period.float_seconds()) < 0.5
 }
 
-// The repetitions that are needed are from `low` to `high`. Above the loop's count, they ran out.
+// The repetitions that are needed are from `low` to `high`.
 pub data Bounds { low: Needed = 0, high: Needed = 0 }
 
 // The indexes of those that aren't exact.
@@ -89,7 +90,8 @@ pub fn Lookahead.bounds(self, squares: [F64], memory: Memory, tolerance: F64) ->
     }
   }
 
-  var low = 0, high = if is_near(to_go * to_go, tolerance) { squares.size } else { @count + 1 }
+  var low = 0
+  var high = if is_near(to_go * to_go, tolerance) { squares.size } else { too_many(@count) }
   for done, share in reverse shares {
     moved = squares[done].sqrt()
     (least, most) = (max(moved - to_go, moved / (1.0 + share)), moved + to_go)
@@ -97,5 +99,5 @@ pub fn Lookahead.bounds(self, squares: [F64], memory: Memory, tolerance: F64) ->
     if not is_near(least * least, tolerance) { low = max(low, done + 1) }
   }
 
-  Bounds { low: min(low, @count + 1), high: min(high, @count + 1) }
+  Bounds { low: min(low, too_many(@count)), high: min(high, too_many(@count)) }
 }

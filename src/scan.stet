@@ -5,6 +5,7 @@ import ./dictionary { Script, Train }
 import ./field { Field, Spot }
 import ./layout { Group, best_width }
 import ./lookahead { in_doubt }
+import ./needed { note_for }
 import ./numbers { Count }
 import ./plan { Gap, Plan }
 import ./player
@@ -171,8 +172,7 @@ fn find_train_notes(
   claim never panics except [too_many_values, "deep recursion"]
 
   bounds = train.bounds(sequence, tissues, spots, tolerance)
-  var notes: List<Int?> =
-    bounds.map(it => if it.low <= plan.loops[0].count { some(Int(it.low)) } else { none })
+  var notes: List<Int?> = bounds.map(it => note_for(it.low, plan.loops[0].count))
   for indexes in in_doubt(bounds).chunks(max_judged_tissues) {
     found = find_notes(sequence, plan, indexes.map(at => tissues[at]), spots, tolerance)
     for at, index in indexes { notes[index] = found[at] }

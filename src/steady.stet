@@ -5,21 +5,20 @@
 
 import ./effect { Effect, apply, no_effect }
 import ./layout { Width }
-import ./numbers { Count, max_count }
+import ./needed { Needed, note_for, runs_out, too_many }
+import ./numbers { Count }
 import ./rows { Lane, Row, State, floor, lanes, zeros }
 
 // How far from its steady state a spot may be and count as having reached it, as a share of a
 // magnet's size at rest.
 pub type Tolerance = F64 where it > 0.0
 
-pub type Needed = Int where 0 <= it <= max_count + 1
-
 // Follows a group of tissues through one loop.
 pub type Watch {
   count: Count,
   tolerance: F64,
   width: Width,
-  // The most repetitions that each tissue has needed. It's above `count` if they ran out.
+  // The most repetitions that each tissue has needed.
   needed: [Needed; lanes] = [0; lanes],
 }
 
@@ -27,9 +26,7 @@ pub fn Watch.new(count: Count, tolerance: F64, width: Width) -> Watch {
   Watch { count, tolerance, width }
 }
 
-pub fn Watch.steady_after(self, tissue: Lane) -> Int? {
-  if @needed[tissue] <= @count { @needed[tissue] } else { none }
-}
+pub fn Watch.steady_after(self, tissue: Lane) -> Int? { note_for(@needed[tissue], @count) }
 
 // Combines what was seen of the same tissues at different spots.
 pub fn Watch.joined(take self, other: Watch) -> Watch {
@@ -42,7 +39,7 @@ pub fn Watch.note(edit self, start: State, repetition: Effect, steady: State) {
   claim never panics
 
   var done = @needed[..@width].min() else 0
-  if done > @count { return }
+  if runs_out(done, @count) { return }
 
   var now = [start]
   apply(repetition, done, edit now)
@@ -52,7 +49,7 @@ pub fn Watch.note(edit self, start: State, repetition: Effect, steady: State) {
   var end = copy now
   apply(repetition, @count - done, edit end)
   never_settle = lanes_away(end[0], steady, @tolerance)
-  @raise(never_settle, @count + 1)
+  @raise(never_settle, too_many(@count))
   away &= ~never_settle
 
   while away != 0 {

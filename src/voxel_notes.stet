@@ -13,12 +13,13 @@ import ./field { Spot }
 import ./kernel
 import ./layout { Group }
 import ./lookahead { Depth, Lookahead, depths, most_played }
+import ./needed { Needed, note_for, runs_out, too_many }
 import ./numbers { Count }
 import ./plan { Loop, Part, Plan, depth_left }
 import ./response { Response }
 import ./rows { Row, State, lanes, zeros }
 import ./sequence { Sequence }
-import ./steady { Needed, is_near, weighted_squares }
+import ./steady { is_near, weighted_squares }
 import ./tissue { Tissue }
 import ./voxel { Grid, Point }
 import ./winding { Memory, Orders }
@@ -95,16 +96,10 @@ fn Judge.notes(self, shares: [[Spot]], lookahead: Lookahead?) -> List<Int?> {
     for at, edit most in needed { most = max(most, more[at]) }
   }
 
-  List.filled_by(needed.size, at => if_it_settles(@plan.loops[at], needed[at], needed[at]))
+  List.filled_by(needed.size, at => note_for(needed[at], @plan.loops[at].count))
 }
 
-// It's none if the loop is known to need more repetitions than it has.
-inline fn if_it_settles(repeat: Loop, needed: Needed, repetitions: Int) -> Count? {
-  if needed <= repeat.count { some(Count(repetitions)) } else { none }
-}
-
-// The most repetitions that any of these spots needs in each loop. It's above the loop's count if
-// they ran out.
+// The most repetitions that any of these spots needs in each loop.
 fn Judge.slowest(self, spots: [Spot], lookahead: Lookahead?) -> List<Needed> {
   require if lookahead is some(it) {
     it.shape == @plan.shape and @plan.loops.size == 1
@@ -135,7 +130,7 @@ fn Judge.look_ahead(self, lookahead: Lookahead, spot: Spot, edit needed: Needed)
   require lookahead.shape == @plan.shape
   claim never panics
 
-  if needed > lookahead.count { return true }
+  if runs_out(needed, lookahead.count) { return true }
   if not lookahead.may_tell(@memory) { return false }
 
   for depth in depths {
@@ -204,7 +199,7 @@ fn Judge.survey(self, spot: Spot, edit needed: [Needed]) -> Grid {
     // A voxel that ends within tolerance can never move by more than twice that.
     ends = List.filled_by(loops.size, at => if_surveyed(loops[at], needed[at], loops[at].count))
     for at, may_settle in @are_within(2.0 * @tolerance, :later(ahead), ends, spot, grid) {
-      if not may_settle { needed[at] = loops[at].count + 1 }
+      if not may_settle { needed[at] = too_many(loops[at].count) }
     }
 
     if not is_cheap { break }
@@ -216,8 +211,8 @@ fn Judge.survey(self, spot: Spot, edit needed: [Needed]) -> Grid {
 }
 
 // A loop with no pulse has rest for its steady state, which takes no finer grid.
-inline fn if_surveyed(repeat: Loop, needed: Needed, repetitions: Int) -> Count? {
-  if repeat.has_pulse { if_it_settles(repeat, needed, repetitions) } else { none }
+inline fn if_surveyed(repeat: Loop, needed: Needed, repetitions: Count) -> Count? {
+  if repeat.has_pulse and not runs_out(needed, repeat.count) { repetitions } else { none }
 }
 
 // For each loop, the first number of repetitions from `least` on that's enough.
@@ -228,7 +223,7 @@ fn Judge.narrow(self, least: [Needed], guesses: [Needed], spot: Spot, grid: Grid
   claim terminates
 
   var brackets = List.filled_by(least.size, at => {
-    Bracket { low: least[at], high: @plan.loops[at].count + 1, guess: guesses[at] }
+    Bracket { low: least[at], high: too_many(@plan.loops[at].count), guess: guesses[at] }
   })
 
   // Each trial narrows all of the brackets, so the later ones seldom need any more.
