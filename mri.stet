@@ -4,6 +4,7 @@
 pub module
 
 import ./src/averages
+import ./src/curves
 import ./src/field as fields
 import ./src/goal as goals
 import ./src/plain_search { contest_of }
@@ -45,7 +46,7 @@ pub fn simulate(
 ) -> Scan {
   claim result.tissue_count == tissues.size
   claim every index in 0..tissues.size { result.curve(index).size == sequence.readout_count }
-  claim never panics except [scan.too_many_values, "deep recursion", plan.Gap.then]
+  claim never panics except [curves.too_many_values, "deep recursion", plan.Gap.then]
   claim terminates
 
   scan.simulate(sequence, tissues, field, steady_tolerance)
