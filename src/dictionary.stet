@@ -9,9 +9,9 @@ import parallel
 import ./factors { Rates, fade }
 import ./field { Spot }
 import ./layout { Group }
-import ./lookahead { Bounds, Depth, Lookahead, depths, in_doubt, most_played }
+import ./lookahead { Depth, Lookahead, depths, most_played }
 import ./mirror { Site, pair_up }
-import ./needed { too_many }
+import ./needed { Bounds, in_doubt, too_many }
 import ./pen { Pen }
 import ./plan { Gap, Plan, Step, samples_in, samples_of }
 import ./rows { Row, Sample, State, flush, lanes, ones, zeros }

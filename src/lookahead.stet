@@ -4,7 +4,7 @@
 // do, and each magnet takes a whole effect. But a long train all but reaches it in a repetition or
 // two. Where the last of those leaves the magnets then stands in for it, give or take a bound.
 
-import ./needed { Needed, too_many }
+import ./needed { Bounds, too_many }
 import ./numbers { Count }
 import ./plan { Part, Plan, Shape, Step }
 import ./steady { is_near }
@@ -54,21 +54,6 @@ fn opening_steps(plan: Plan, parts: [Part]) -> List<Step> {
 // Whether a few repetitions are likely to show that the tissues settle, or that they can't.
 pub fn Lookahead.may_tell(self, memory: Memory) -> Bool {
   @count <= 16 or memory.kept(F64(most_played) * @period.float_seconds()) < 0.5
-}
-
-// The repetitions that are needed are from `low` to `high`.
-pub data Bounds { low: Needed = 0, high: Needed = 0 }
-
-// The indexes of those that aren't exact.
-pub fn in_doubt(bounds: [Bounds]) -> List<Size> {
-  claim result.size <= bounds.size and every at in result { at < bounds.size }
-
-  List.filled_by(bounds.size, at => Size(at)).filter(at => bounds[at].low != bounds[at].high)
-}
-
-// For the slower of two spots.
-pub fn Bounds.joined(self, other: Bounds) -> Bounds {
-  Bounds { low: max(@low, other.low), high: max(@high, other.high) }
 }
 
 // `squares` has a spot's squared distance, after each number of repetitions from 0, from where

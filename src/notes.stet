@@ -5,8 +5,7 @@ import ./curves { blank_curves, too_many_values }
 import ./dictionary { Script, Train, share_a_shift }
 import ./field { Spot }
 import ./groups
-import ./lookahead { in_doubt }
-import ./needed { note_for }
+import ./needed { in_doubt, note_for }
 import ./plan { Gap, Plan }
 import ./sequence { Sequence }
 import ./steady { Tolerance }

@@ -13,7 +13,7 @@ import ./field { Spot }
 import ./kernel
 import ./layout { Group }
 import ./lookahead { Depth, Lookahead, depths, most_played }
-import ./needed { Needed, note_for, runs_out, too_many }
+import ./needed { Bounds, Needed, note_for, runs_out, too_many }
 import ./numbers { Count }
 import ./plan { Loop, Part, Plan, depth_left }
 import ./response { Response }
@@ -222,46 +222,24 @@ fn Judge.narrow(self, least: [Needed], guesses: [Needed], spot: Spot, grid: Grid
   claim never panics except ["deep recursion"]
   claim terminates
 
-  var brackets = List.filled_by(least.size, at => {
-    Bracket { low: least[at], high: too_many(@plan.loops[at].count), guess: guesses[at] }
+  var bounds = List.filled_by(least.size, at => {
+    Bounds { low: least[at], high: too_many(@plan.loops[at].count) }
   })
 
-  // Each trial narrows all of the brackets, so the later ones seldom need any more.
+  // Each trial narrows every loop's bounds, so the later ones seldom need any more.
   for index in 0..least.size {
-    invariant brackets.size == least.size
+    invariant bounds.size == least.size
 
-    while brackets[index].low < brackets[index].high {
-      decreases max(brackets[index].high - brackets[index].low, 0)
+    while bounds[index].low < bounds[index].high {
+      decreases max(bounds[index].high - bounds[index].low, 0)
 
-      verdicts = @are_within(@tolerance, :steady, brackets.map(it => it.next_try()), spot, grid)
-      brackets = List.filled_by(least.size, at => brackets[at].narrowed(verdicts[at]))
+      tries = List.filled_by(least.size, at => bounds[at].next_try(guesses[at]))
+      verdicts = @are_within(@tolerance, :steady, tries, spot, grid)
+      bounds = List.filled_by(least.size, at => bounds[at].narrowed(guesses[at], verdicts[at]))
     }
   }
 
-  brackets.map(it => it.low)
-}
-
-// The answer is from `low` to `high`, and probably near `guess`.
-data Bracket { low: Needed, high: Needed, guess: Needed }
-
-// It takes ever longer strides away from the guess, until halving what's left is quicker.
-fn Bracket.next_try(self) -> Count? {
-  claim (result is none) == (@low >= @high)
-  claim if result is some(count) { @low <= count < @high }
-
-  if @low >= @high { return none }
-
-  middle = (@low + @high) / 2
-  if @guess < @low { return min(@low + (@low - @guess) - 1, middle) }
-  if @guess >= @high { return max(@high - (@guess - @high) - 1, middle) }
-  @guess
-}
-
-fn Bracket.narrowed(self, was_enough: Bool) -> Bracket {
-  claim if @low < @high { result.high - result.low < @high - @low }
-
-  count = @next_try() else return self
-  if was_enough { Bracket { ..self, high: count } } else { Bracket { ..self, low: count + 1 } }
+  bounds.map(it => it.low)
 }
 
 // What a trial measures from. That's the steady state, for each of a loop's runs. Or for just its
