@@ -2,6 +2,7 @@
 // and shares the groups and their spots out among the cores.
 
 import parallel
+import ./jobs { wanted_jobs }
 import ./layout { Group, best_width }
 import ./plan { Plan }
 import ./player
@@ -52,9 +53,6 @@ internal fn play<Where: Located>(
 
   all
 }
-
-// Enough to keep many cores busy. It's fixed, so that sums round alike on every machine.
-const wanted_jobs = 32
 
 // Fewer aren't worth setting up a player for.
 const min_rows_per_share = 16

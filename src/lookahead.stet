@@ -3,11 +3,19 @@
 // A steady state is wound by endless repetitions, so it takes many more magnets than a few of them
 // do, and each magnet takes a whole effect. But a long train all but reaches it in a repetition or
 // two. Where the last of those leaves the magnets then stands in for it, give or take a bound.
+//
+// This plays one tissue's voxel. src/dictionary_notes.stet plays many tissues at once, and uses the
+// same bounds.
 
-import ./needed { Bounds, too_many }
+import ./factors { SpotFactors }
+import ./field { Spot }
+import ./judge { Judge }
+import ./kernel
+import ./needed { Bounds, Needed, runs_out, too_many }
 import ./numbers { Count }
 import ./plan { Part, Plan, Shape, Step }
-import ./steady { is_near }
+import ./rows { State }
+import ./steady { is_near, weighted_squares }
 import ./winding { Memory }
 
 // The numbers of repetitions to play, each time that the one before leaves a note in doubt.
@@ -27,7 +35,7 @@ pub type Lookahead {
 
 // It's none unless the plan has just one loop, and that has a pulse.
 pub fn Lookahead.of(plan: Plan) -> Lookahead? {
-  claim if result is some(it) { it.shape == plan.shape and plan.loops.size == 1 }
+  claim if result is some(it) { it.is_for(plan) }
   claim never panics
 
   [repeat] = plan.loops else return none
@@ -36,6 +44,8 @@ pub fn Lookahead.of(plan: Plan) -> Lookahead? {
   (lead, body) = (opening_steps(plan, plan.parts), opening_steps(plan, repeat.body))
   Lookahead { shape: plan.shape, lead, body, count: repeat.count, period: repeat.period }
 }
+
+pub fn Lookahead.is_for(self, plan: Plan) -> Bool { @shape == plan.shape and plan.loops.size == 1 }
 
 // The steps before any loop.
 fn opening_steps(plan: Plan, parts: [Part]) -> List<Step> {
@@ -51,9 +61,57 @@ fn opening_steps(plan: Plan, parts: [Part]) -> List<Step> {
   steps
 }
 
+// Raises `needed` to what one voxel is sure to need, and returns whether that's sure to be enough.
+pub fn Lookahead.decides(self, judge: Judge, spot: Spot, edit needed: Needed) -> Bool {
+  require @is_for(judge.plan)
+  claim never panics
+
+  if runs_out(needed, @count) { return true }
+  if not @may_tell(judge.memory) { return false }
+
+  for depth in depths {
+    bounds = @bounds(@squares(judge, spot, depth), judge.memory, judge.tolerance)
+    needed = max(needed, bounds.low)
+    if bounds.high <= needed { return true }
+  }
+
+  false
+}
+
 // Whether a few repetitions are likely to show that the tissues settle, or that they can't.
-pub fn Lookahead.may_tell(self, memory: Memory) -> Bool {
+fn Lookahead.may_tell(self, memory: Memory) -> Bool {
   @count <= 16 or memory.kept(F64(most_played) * @period.float_seconds()) < 0.5
+}
+
+// A voxel's squared distances, as `bounds` takes them.
+fn Lookahead.squares(self, judge: Judge, spot: Spot, depth: Depth) -> List<F64> {
+  require @is_for(judge.plan)
+  claim result.size == depth
+  claim never panics
+
+  jobs = judge.share_out(spot, judge.orders.opening_grid(depth, @count), rows => {
+    var factors = SpotFactors(judge.plan)
+    var squares = [0.0; most_played]
+    var earlier = [State {}; most_played]
+    for row in 0..rows.count {
+      magnets = rows.magnets(row)
+      factors.set(judge.plan, judge.tissues, magnets)
+      var states = [State {}]
+      kernel.carry(@lead, judge.tissues, factors, edit states)
+      for done in 0..depth {
+        earlier[done] = states[0]
+        kernel.carry(@body, judge.tissues, factors, edit states)
+      }
+
+      for done in 0..depth {
+        squares[done] += weighted_squares(earlier[done], states[0], magnets.weight)
+      }
+    }
+
+    squares
+  })
+
+  List.filled_by(depth, done => jobs.sum(squares => squares[done]))
 }
 
 // `squares` has a spot's squared distance, after each number of repetitions from 0, from where
