@@ -13,7 +13,7 @@ import ./plan { Plan, Run, Unrolled, max_run_readouts }
 import ./response { Response }
 import ./rows { Sample, State }
 import ./signal { Signal }
-import ./voxel { Located }
+import ./voxel { Points }
 
 // The most rows that a block is to have. More gain nothing.
 pub type RowCount = Int where 1 <= it <= 16
@@ -68,19 +68,19 @@ pub spec fn Block.has_effects(self) -> Bool {
   every response in @responses { response.repetitions.size >= @plan.loops.size }
 }
 
-// Fills the block with magnets at rest at these spots.
-pub fn Block.load<Where: Located>(edit self, spots: [Where]) {
+// Fills the block with magnets at rest at these points.
+pub fn Block.load(edit self, points: Points) {
   claim @has_same_job(old self)
 
-  per_row = @group.spots_per_row()
-  row_count = spots.size.ceil_div(per_row)
+  per_row = @group.points_per_row()
+  row_count = points.chunk_count(per_row)
   @responses.truncate(row_count)
   while @responses.size < row_count { @responses.push(Response(@plan)) }
 
   @states.clear()
   @states.grow_to(row_count, State {})
   for row, edit response in @responses {
-    response.spots.set(@plan, @tissues, @group.magnets(spots.chunk_up_to(row, per_row)))
+    response.spots.set(@plan, @tissues, @group.magnets(points.chunk_up_to(row, per_row)))
   }
 }
 

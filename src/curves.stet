@@ -46,11 +46,6 @@ internal fn play_curves(
   }
 
   plan = plan_for_curves(sequence)
-  if sequence.twist == 0 {
-    _ = groups.play(plan, tissues, spots, none, edit signals)
-    return
-  }
-
   for index in 0..grid.batch_count(spots) {
     _ = groups.play(plan, tissues, grid.batch(spots, index), none, edit signals)
   }

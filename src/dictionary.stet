@@ -100,7 +100,7 @@ internal fn play(
   for sites in sites_for(plan, length, tissues, spots).chunks(spots_at_once) {
     some_spots = sites.map(site => site.spot)
     for batch in 0..grid.batch_count(some_spots, spots_at_once) {
-      points = grid.batch(some_spots, batch, spots_at_once)
+      points = grid.batch(some_spots, batch, spots_at_once).list()
       point_sites = List.filled_by(points.size, at => sites[at % sites.size])
       stretches = stretches_of(plan, steps, points, tissues)
       curves.parallel_chunks(per_job * readout_count, (start, edit job_curves) => {

@@ -85,7 +85,7 @@ fn Train.squares(
   spots = sites.map(site => site.spot)
   at_once = min(points_at_once(@lookahead.lead.size + @lookahead.body.size), max_judged_points)
   for batch in 0..grid.batch_count(spots, at_once) {
-    points = grid.batch(spots, batch, at_once)
+    points = grid.batch(spots, batch, at_once).list()
     lead = stretches_of(@plan, @lookahead.lead, points, tissues)
     body = stretches_of(@plan, @lookahead.body, points, tissues)
     squares.parallel_chunks(1, (index, edit rows) => {

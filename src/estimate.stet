@@ -11,38 +11,32 @@ import ./response { Response }
 import ./rows { Sample, State }
 import ./sequence { Sequence }
 import ./signal { Signal }
-import ./voxel { Located }
+import ./voxel { Points }
 import ./winding { grid_up_to }
 
 pub fn estimate(goal: Goal, sequence: Sequence, readout: Count) -> F64 {
   (plan, group) = (Plan(sequence), Group([goal.first, goal.second], 2))
   var signals = [Signal {}; 2]
-  if sequence.twist == 0 {
-    listen(plan, group, goal.field.spots, readout, edit signals)
-  } else {
-    grid = grid_up_to(readout, sequence, [goal.first, goal.second])
-    for index in 0..grid.batch_count(goal.field.spots) {
-      listen(plan, group, grid.batch(goal.field.spots, index), readout, edit signals)
-    }
+  grid = grid_up_to(readout, sequence, [goal.first, goal.second])
+  for index in 0..grid.batch_count(goal.field.spots) {
+    listen(plan, group, grid.batch(goal.field.spots, index), readout, edit signals)
   }
 
   contrast_between(signals[0], signals[1])
 }
 
 // Adds what the readout hears from these spots to the two tissues' signals.
-fn listen<Where: Located>(
-  plan: Plan,
-  group: Group,
-  all_spots: [Where],
-  readout: Count,
-  edit signals: [Signal; 2],
-) {
+fn listen(plan: Plan, group: Group, points: Points, readout: Count, edit signals: [Signal; 2]) {
   require group.tissue_count == 2
 
   tissues = TissueFactors(plan, group.rates)
   var response = Response(plan)
-  for spots in all_spots.chunks(group.spots_per_row()) {
-    response.spots.set(plan, tissues, group.magnets(spots))
+  for row in 0..points.chunk_count(group.points_per_row()) {
+    response.spots.set(
+      plan,
+      tissues,
+      group.magnets(points.chunk_up_to(row, group.points_per_row())),
+    )
     response.find_repetitions(plan, tissues)
     var states = [State {}]
     response.carry_to(plan, tissues, plan.parts, readout, edit states)

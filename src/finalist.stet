@@ -14,7 +14,7 @@ import ./rows { lanes }
 import ./sequence { Event, Sequence }
 import ./signal { Signal, add_signals }
 import ./tissue { Tissue }
-import ./voxel { Grid, Located }
+import ./voxel { Grid, Points }
 import ./winding { grid_up_to }
 import ./write_out { write_out }
 
@@ -153,8 +153,6 @@ fn Finalist.hear(
   require first < end
   claim result.size == 2 * (end - first)
 
-  if grid.is_at_edge() { return @hear_from(@spots, plan, row_count, first, end) }
-
   var means = @hear_from(grid.batch(@spots, 0), plan, row_count, first, end)
   for index in 1..grid.batch_count(@spots) {
     add_signals(edit means, @hear_from(grid.batch(@spots, index), plan, row_count, first, end))
@@ -163,9 +161,9 @@ fn Finalist.hear(
   means
 }
 
-fn Finalist.hear_from<Where: Located>(
+fn Finalist.hear_from(
   self,
-  spots: [Where],
+  points: Points,
   plan: Plan,
   row_count: RowCount,
   first: Size,
@@ -175,13 +173,13 @@ fn Finalist.hear_from<Where: Located>(
   claim result.size == 2 * (end - first)
 
   // A few small blocks aren't worth sharing out.
-  if row_count == small_rows and spots.size <= 2 * full_rows * lanes {
-    return play_share(spots, plan, Group(@tissues, 2), row_count, first, end)
+  if row_count == small_rows and points.size <= 2 * full_rows * lanes {
+    return play_share(points, plan, Group(@tissues, 2), row_count, first, end)
   }
 
   // Apart, each tissue can stop as soon as it has settled.
   var signals = List.filled(2 * (end - first), Signal {})
-  shares = spots.chunks(spots.size.ceil_div(wanted_shares).round_up(full_rows * lanes)).list()
+  shares = points.chunks(points.size.ceil_div(wanted_shares).round_up(full_rows * lanes))
   signals.parallel_chunks(end - first, (start, edit sums) => {
     group = Group([@tissues[start / sums.size]], 1)
 
@@ -201,8 +199,8 @@ const wanted_shares = 16
 // A tissue's shares keep up to 4 MB of signals between them.
 const max_spare_signals = 1 << 18
 
-fn play_share<Where: Located>(
-  spots: [Where],
+fn play_share(
+  points: Points,
   plan: Plan,
   group: Group,
   row_count: RowCount,
@@ -213,7 +211,7 @@ fn play_share<Where: Located>(
   claim result.size == group.tissue_count * (end - first)
 
   var curves = List.filled(group.tissue_count * plan.readouts, Signal {})
-  player.play_for_search(plan, group, spots, row_count, edit curves)
+  player.play_for_search(plan, group, points, row_count, edit curves)
   if end - first == plan.readouts { return curves }
 
   var wanted = List<Signal>()

@@ -1,13 +1,13 @@
-// Which magnet each lane holds. A row has a group of tissues side by side, at one spot after
-// another. The next row has the same tissues in the same lanes, at the spots that follow, so rows
-// can be added up lane by lane.
+// Which magnet each lane holds. A row has a group of tissues side by side, at one point after
+// another (src/voxel.stet). The next row has the same tissues in the same lanes, at the points that
+// follow, so rows can be added up lane by lane.
 
 import ./factors { Magnets, Rates }
 import ./pen { Pen }
 import ./rows { Row, Sample, flush, lanes, zeros }
 import ./signal { Signal }
 import ./tissue { Tissue }
-import ./voxel { Located }
+import ./voxel { Point, Points }
 
 // The number of tissues that a row has room for.
 pub type Width = Int where it is 1 | 2 | 4 | 8 | 16 | 32
@@ -16,14 +16,14 @@ const widths: [Width; 6] = [1, 2, 4, 8, 16, 32]
 
 // Chooses the width that takes the least work. Setting up a group costs about as much as two rows
 // do, and a wider row has a few more sums to write out.
-pub fn best_width(tissue_count: Size, spot_count: Size) -> Width {
+pub fn best_width(tissue_count: Size, point_count: Size) -> Width {
   widths.min_by(width => {
-    rows = F64(spot_count.ceil_div(lanes / width))
+    rows = F64(point_count.ceil_div(lanes / width))
     F64(tissue_count.ceil_div(width)) * (2.0 + rows * (1.0 + F64(width) / 128.0))
   }) else never
 }
 
-// Spare lanes copy the last tissue or spot, so that they settle no later than the real ones.
+// Spare lanes copy the last tissue or point, so that they settle no later than the real ones.
 pub type Group {
   pub readonly width: Width,
   pub readonly tissue_count: Size,
@@ -49,24 +49,44 @@ pub fn Group.new(tissues: [Tissue], width: Width) -> Group {
   group
 }
 
-pub fn Group.spots_per_row(self) -> Size { lanes / @width }
+pub fn Group.points_per_row(self) -> Size { lanes / @width }
 
-pub fn Group.magnets<Where: Located>(self, spots: [Where]) -> Magnets {
-  require 0 < spots.size <= @spots_per_row()
+pub fn Group.magnets(self, points: Points) -> Magnets {
+  require 0 < points.size <= @points_per_row()
 
-  var magnets = Magnets {}
-  shift = @width.trailing_zeros()
-  for k in 0..lanes {
-    index = k >> shift
-    located = spots[min(index, spots.size - 1)]
-    spot = located.spot()
-    magnets.place[k] = located.place()
-    magnets.frequency_hz[k] = @shift_hz[k] + spot.offset_hz
-    magnets.pulse_scale[k] = spot.pulse_scale
-    magnets.weight[k] = if index < spots.size { spot.weight } else { 0.0 }
+  match @width {
+    1 => @spread<1>(points)
+    2 => @spread<2>(points)
+    4 => @spread<4>(points)
+    8 => @spread<8>(points)
+    16 => @spread<16>(points)
+    else => @spread<32>(points)
   }
+}
 
+// Gives each point `width` lanes. With that as a constant, they're filled as vectors.
+inline fn Group.spread<width>(self, points: Points) -> Magnets {
+  require 0 < points.size <= lanes / width
+
+  var magnets = Magnets {}, last = Point {}
+  points.for_each((index, point) => {
+    @set_lanes<width>(edit magnets, index, point)
+    last = point
+  })
+
+  last.spot.weight = 0.0
+  for index in points.size..lanes / width { @set_lanes<width>(edit magnets, index, last) }
   magnets
+}
+
+inline fn Group.set_lanes<width>(self, edit magnets: Magnets, index: Size, point: Point) {
+  for tissue in 0..width {
+    k = index * width + tissue
+    magnets.place[k] = point.place
+    magnets.frequency_hz[k] = @shift_hz[tissue] + point.spot.offset_hz
+    magnets.pulse_scale[k] = point.spot.pulse_scale
+    magnets.weight[k] = point.spot.weight
+  }
 }
 
 // Adds each tissue's lanes to the next places in its curve, and clears the samples.

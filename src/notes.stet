@@ -8,8 +8,10 @@ import ./groups
 import ./needed { in_doubt, note_for }
 import ./plan { Gap, Plan }
 import ./sequence { Sequence }
+import ./signal { Signal }
 import ./steady { Tolerance }
 import ./tissue { Tissue }
+import ./voxel { one_point_each }
 import ./voxel_notes
 
 pub type Way =
@@ -65,6 +67,21 @@ pub fn all_zero(tissue_count: Size, repeat_count: Size) -> List<Int?> {
   notes
 }
 
+// Adds to the curves of a plan with no gradients, and takes the notes as it goes.
+internal fn watch(
+  plan: Plan,
+  tissues: [Tissue],
+  spots: [Spot],
+  tolerance: Tolerance,
+  edit signals: [Signal],
+) -> List<Int?> {
+  proved require signals.size == tissues.size * plan.readouts and spots.size > 0
+  claim result.size == tissues.size * plan.loops.size
+  claim never panics except ["deep recursion"]
+
+  groups.play(plan, tissues, one_point_each(spots), tolerance, edit signals)
+}
+
 // To watch the tissues that a look ahead leaves in doubt, the player has to play their curves
 // again, which are then thrown away. Taking this many at a time limits the memory that those copies
 // take.
@@ -91,7 +108,7 @@ internal fn by_look_ahead(
     found = match method {
       :watch => {
         var unused = blank_curves(doubtful.size, plan.readouts)
-        groups.play(plan, doubtful, spots, tolerance, edit unused)
+        watch(plan, doubtful, spots, tolerance, edit unused)
       }
       :judge => voxel_notes.find(sequence, plan, doubtful, spots, tolerance)
     }

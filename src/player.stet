@@ -10,14 +10,14 @@ import ./plan { Part, Plan, depth_left, samples_of }
 import ./signal { Signal }
 import ./skipping { SearchSkipper, SimulationSkipper, Skipper }
 import ./steady { Tolerance, Watch }
-import ./voxel { Located }
+import ./voxel { Points }
 
-// Adds what's heard from these spots to the group's curves, which lie one after another. If it's
+// Adds what's heard from these points to the group's curves, which lie one after another. If it's
 // given a tolerance, it takes notes too, and returns a watch for each loop.
-internal fn play_for_simulation<Where: Located>(
+internal fn play_for_simulation(
   plan: Plan,
   group: Group,
-  spots: [Where],
+  points: Points,
   tolerance: Tolerance?,
   edit curves: [Signal],
 ) -> List<Watch> {
@@ -30,39 +30,35 @@ internal fn play_for_simulation<Where: Located>(
     skipper: SimulationSkipper(plan, group, tolerance),
   }
 
-  player.play_blocks(spots, rows_that_fit(plan), edit curves)
+  player.play_blocks(points, rows_that_fit(plan), edit curves)
   take player.skipper.watches
 }
 
 // Adds to the curves in the same way. Each value depends only on the events before it and on
 // `row_count`, to the last bit.
-internal fn play_for_search<Where: Located>(
+internal fn play_for_search(
   plan: Plan,
   group: Group,
-  spots: [Where],
+  points: Points,
   row_count: RowCount,
   edit curves: [Signal],
 ) {
   require curves.size == group.tissue_count * plan.readouts
 
   var player = Player { block: Block(plan, group), skipper: SearchSkipper(plan) }
-  player.play_blocks(spots, row_count, edit curves)
+  player.play_blocks(points, row_count, edit curves)
 }
 
 type Player<S: Skipper> { block: Block, skipper: S }
 
-fn Player.play_blocks<S: Skipper, Where: Located>(
-  edit self,
-  spots: [Where],
-  row_count: RowCount,
-  edit curves: [Signal],
-) {
+fn Player.play_blocks(edit self, points: Points, row_count: RowCount, edit curves: [Signal]) {
   proved require curves.size == @block.group.tissue_count * @block.plan.readouts
   claim never panics except ["deep recursion"]
 
   (plan, group) = (@block.plan, @block.group)
-  for some_spots in spots.chunks(row_count * group.spots_per_row()) {
-    @block.load(some_spots)
+  per_block = row_count * group.points_per_row()
+  for index in 0..points.chunk_count(per_block) {
+    @block.load(points.chunk_up_to(index, per_block))
     @skipper.get_ready(edit @block)
     var pen = Pen(group.tissue_count, plan.readouts)
     @play_parts(plan.parts, edit pen, edit curves)

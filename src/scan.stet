@@ -4,7 +4,6 @@
 import ./curves { blank_curves, play_curves, too_many_values }
 import ./dictionary
 import ./field { Field }
-import ./groups
 import ./notes
 import ./plan { Gap }
 import ./sequence { Sequence }
@@ -66,7 +65,7 @@ pub fn simulate(
 
   settling = match way {
     :all_zero(repeat_count) => notes.all_zero(tissues.size, repeat_count)
-    :direct(plan, :watch) => groups.play(plan, tissues, spots, steady_tolerance, edit signals)
+    :direct(plan, :watch) => notes.watch(plan, tissues, spots, steady_tolerance, edit signals)
     :direct(plan, :judge) => voxel_notes.find(sequence, plan, tissues, spots, steady_tolerance)
     :look_ahead(plan, train, method) =>
       notes.by_look_ahead(train, method, sequence, plan, tissues, spots, steady_tolerance)

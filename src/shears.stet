@@ -123,7 +123,7 @@ inline fn Angle.turn(self, by: F64, place: F64 = 0.0) -> Turn {
 data Course { gap: Turn, flip: Turn, delay: Turn, weight: F64 }
 
 simd fn Course.new(angles: Angles, point: Point) -> Course {
-  (spot, place) = (point.spot(), point.place())
+  (spot, place) = (point.spot, point.place)
   var gap = angles.gap.turn(spot.offset_hz, place), flip = angles.flip.turn(spot.pulse_scale)
   for k in 0..lanes {
     gap.cos[k] = if gap.cos[k].abs() < least_cos { least_cos } else { gap.cos[k] }

@@ -15,7 +15,7 @@ import ./rows { Lane, Row, Sample, State, floor, flush, lanes, ones, zeros }
 import ./sequence { Sequence }
 import ./signal { Signal }
 import ./turns { sin_cos }
-import ./voxel { Located }
+import ./voxel { Points }
 import ./winding { grid_up_to }
 
 // Returns the contrast at a readout with each pause, in seconds, added to the period of the
@@ -39,14 +39,10 @@ pub fn estimate_with_pauses(
     )
   })
 
-  if sequence.twist == 0 {
-    listen(plan, group, goal.field.spots, readout, pauses.size, edit trials)
-  } else {
-    // A pause only makes the magnets forget more, so this grid is fine enough for all of them.
-    grid = grid_up_to(readout, sequence, [goal.first, goal.second])
-    for index in 0..grid.batch_count(goal.field.spots) {
-      listen(plan, group, grid.batch(goal.field.spots, index), readout, pauses.size, edit trials)
-    }
+  // A pause only makes the magnets forget more, so this grid is fine enough for all of them.
+  grid = grid_up_to(readout, sequence, [goal.first, goal.second])
+  for index in 0..grid.batch_count(goal.field.spots) {
+    listen(plan, group, grid.batch(goal.field.spots, index), readout, pauses.size, edit trials)
   }
 
   List.filled_by(pauses.size, at => {
@@ -59,22 +55,23 @@ pub fn estimate_with_pauses(
 }
 
 // Adds what the readout hears from these spots to each trial.
-fn listen<Where: Located>(
+fn listen(
   plan: Plan,
   group: Group,
-  all_spots: [Where],
+  points: Points,
   readout: Count,
   pause_count: Size,
   edit trials: [Trial],
 ) {
   tissues = TissueFactors(plan, group.rates)
   var response = Response(plan)
-  for spots in all_spots.chunks(group.spots_per_row()) {
-    magnets = group.magnets(spots)
+  for row in 0..points.chunk_count(group.points_per_row()) {
+    some_points = points.chunk_up_to(row, group.points_per_row())
+    magnets = group.magnets(some_points)
     response.spots.set(plan, tissues, magnets)
     response.find_repetitions(plan, tissues)
     Route(plan, tissues, response, readout)
-      .follow(magnets.frequency_hz[..2 * spots.size], pause_count, edit trials)
+      .follow(magnets.frequency_hz[..2 * some_points.size], pause_count, edit trials)
   }
 }
 

@@ -4,31 +4,10 @@
 // fit into it a whole number of times. That number is the wave's order, and the voxel's mean is the
 // wave of order 0. In the mean of n evenly spaced magnets, every other wave cancels exactly, unless
 // its order is a multiple of n. So any n above the highest order gives the whole voxel's mean.
+// With no gradients that's 1, so the same code plays each spot as a single magnet.
 
 import ./field { Spot }
 import ./sequence { Twist }
-
-// Where a magnet is.
-pub trait Located {
-  spot(self) -> Spot
-
-  // The fraction of the way across the spot's voxel.
-  place(self) -> F64
-}
-
-// If nothing has turns, one magnet stands for the voxel.
-pub Spot is Located {
-  fn spot(self) -> Spot { self }
-  fn place(self) -> F64 { 0.0 }
-}
-
-// One of a grid's magnets. Its spot has just its own share of the weight.
-pub type Point { share: Spot, across: F64 }
-
-pub Point is Located {
-  fn spot(self) -> Spot { @share }
-  fn place(self) -> F64 { @across }
-}
 
 // The part of a circle that gradients with these turns give a magnet. It's exact on any grid.
 pub inline fn turn_at(place: F64, turns: F64) -> F64 {
@@ -59,9 +38,6 @@ pub fn Grid.new(order: F64, unit: Twist = 1) -> Grid {
 // Has one place in 16.
 pub fn Grid.thinned(self) -> Grid { Grid { size: @size.ceil_div(16), spacing: 16.0 * @spacing } }
 
-// Whether its only place is 0, where a Spot's own magnet is.
-pub fn Grid.is_at_edge(self) -> Bool { @size == 1 and @offset == 0.0 }
-
 // Is halved for as long as that leaves it at least this many places.
 pub fn Grid.coarsened(take self, least: Size) -> Grid {
   while @size / 2 >= max(least, 1) { (@size, @spacing) = (@size / 2, 2.0 * @spacing) }
@@ -73,7 +49,7 @@ pub fn Grid.between(self) -> Grid { Grid { ..self, offset: @spacing / 2.0 } }
 
 pub fn Grid.doubled(self) -> Grid { Grid { size: 2 * @size, spacing: @spacing / 2.0 } }
 
-// A grid may have millions of places, so its magnets are listed a batch at a time.
+// A grid may have millions of places, so its magnets are played a batch at a time.
 const batch_size = 1 << 16
 
 // A batch has all of the spots, at as many places as make `most` magnets, or else at one.
@@ -83,28 +59,106 @@ pub fn Grid.batch_count(self, spots: [Spot], most: Size = batch_size) -> Size {
   @size.ceil_div(places_per_batch(spots.size, most))
 }
 
-// Has each spot at one place, then each at the next, and so on.
-pub fn Grid.batch(self, spots: [Spot], index: Size, most: Size = batch_size) -> List<Point> {
+pub fn Grid.batch(self, spots: [Spot], index: Size, most: Size = batch_size) -> Points {
   require index < @batch_count(spots, most)
   claim spots.size <= result.size <= max(spots.size, most)
 
   per_batch = places_per_batch(spots.size, most)
-  first = index * per_batch
-  List.filled_by(min(per_batch, @size - first) * spots.size, at => {
-    spot = spots[at % spots.size]
-    share = Spot { ..spot, weight: spot.weight / F64(@size) }
-    Point { share, across: @offset + F64(first + at / spots.size) * @spacing }
-  })
+  first_place = index * per_batch
+  Points {
+    spots,
+    share: 1.0 / F64(@size),
+    start: @offset + F64(first_place) * @spacing,
+    spacing: @spacing,
+    size: min(per_batch, @size - first_place) * spots.size,
+  }
+}
+
+// Where one of a grid's magnets is. Its spot has just its own share of the weight, and its place is
+// the fraction of the way across that spot's voxel.
+pub data Point { spot: Spot = Spot {}, place: F64 = 0.0 }
+
+// Each spot at one place, then each at the next, and so on. They're worked out as they're needed,
+// so a field of any size is played with no copy of its spots.
+pub type Points {
+  spots: [Spot],
+  share: F64,
+  // The first place, and the distance to each next one.
+  start: F64,
+  spacing: F64,
+  // How many of the points from there on are left out, and how many follow those.
+  skipped: Size = 0,
+  pub readonly size: Size,
+} where skipped + size <= Size.largest() and (size == 0 or spots.size > 0)
+
+// All of the points that a sequence with no gradients needs.
+pub fn one_point_each(spots: [Spot]) -> Points {
+  claim result.size == spots.size
+
+  Points { spots, share: 1.0, start: 0.0, spacing: 1.0, size: spots.size }
+}
+
+// Calls `visit` with each point and its index. A division for each would slow down short sequences.
+pub inline fn Points.for_each(self, visit: fn(Size, Point)) {
+  if @size == 0 { return }
+
+  var done: Size = 0, first = @skipped % @spots.size
+  var place = @start + F64(@skipped / @spots.size) * @spacing
+  while done < @size {
+    here = @spots[first..].first_items(@size - done)
+    for at, spot in here {
+      visit(done + at, Point { spot: Spot { ..spot, weight: spot.weight * @share }, place })
+    }
+
+    (done, first, place) = (done + here.size, 0, place + @spacing)
+  }
+}
+
+pub fn Points.list(self) -> List<Point> {
+  claim result.size == @size
+
+  var listed = List.filled(@size, Point {})
+  @for_each((index, point) => { listed[index] = point })
+  listed
+}
+
+pub inline fn Points.chunk_count(self, chunk_size: Size) -> Size {
+  require chunk_size > 0
+
+  @size.ceil_div(chunk_size)
+}
+
+// As with a slice, the last chunk may be short.
+pub inline fn Points.chunk_up_to(self, index: Size, chunk_size: Size) -> Points {
+  require index * chunk_size < @size
+  claim result.size == min(chunk_size, @size - index * chunk_size)
+
+  before = index * chunk_size
+  Points { ..self, skipped: @skipped + before, size: min(chunk_size, @size - before) }
+}
+
+pub fn Points.chunks(self, chunk_size: Size) -> List<Points> {
+  require chunk_size > 0
+  claim if @size > 0 { result.size > 0 }
+
+  List.filled_by(@chunk_count(chunk_size), index => @chunk_up_to(index, chunk_size))
 }
 
 test "the batches have each spot at each place once, and share out its weight" {
   spots = List.filled_by(each(1, 3, 7), at => Spot { offset_hz: F64(at), weight: 4.0 })
   (grid, most) = (Grid(3.0), each(1, 3, 9, 100))
   points = List.filled_by(grid.batch_count(spots, most), index => grid.batch(spots, index, most))
-  expect points.flat_map(batch => batch.map(it => (it.place(), it.spot())))
+  expect points.flat_map(batch => batch.list().map(it => (it.place, it.spot)))
     == [0.0, 0.25, 0.5, 0.75].flat_map(
       place => spots.map(it => (place, Spot { ..it, weight: 1.0 }))
     )
+}
+
+test "a batch's chunks have its points in order, and so do theirs" {
+  spots = List.filled_by(each(1, 3, 7), at => Spot { offset_hz: F64(at) })
+  (batch, size) = (Grid(7.0).between().batch(spots, 0), each(1, 5, 100))
+  expect batch.chunks(size).flat_map(it => it.chunks(2).flat_map(pair => pair.list()))
+    == batch.list()
 }
 
 expect [0.0, 1.0, 3.9, 4.0, 1.0e30].map(order => Grid(order).size) == [1, 2, 4, 8, max_grid_size]

@@ -6,6 +6,7 @@ import /src/layout { Group }
 import /src/plan { Plan }
 import /src/response { Response }
 import /src/steady { lanes_away }
+import /src/voxel { one_point_each }
 import ./made_up
 import ./plain
 
@@ -158,7 +159,7 @@ fn first_repetition(sequence: Sequence, tissues: [Tissue]) -> Effect {
   (plan, group) = (Plan(sequence), Group(tissues, 32))
   factors = TissueFactors(plan, group.rates)
   var response = Response(plan)
-  response.spots.set(plan, factors, group.magnets([Spot {}]))
+  response.spots.set(plan, factors, group.magnets(one_point_each([Spot {}])))
   response.find_repetitions(plan, factors)
   response.repetitions[0]
 }
