@@ -33,12 +33,7 @@ pub fn Family.new(
   claim result.members[0].averages == averages
   claim result.length == (old sequence).length
 
-  var event = 0, ahead = readout
-  while ahead >= sequence.events[event].readout_count() {
-    ahead -= sequence.events[event].readout_count()
-    event += 1
-  }
-
+  (event, _) = sequence.find_readout(readout)
   period = if sequence.events[event].action is :repeat(repeat) { repeat.period } else { 0s }
   Family {
     members: [Member { number, period, averages }],

@@ -226,12 +226,7 @@ fn play_share(
 // one.
 // allow(deep-input): it goes only as deep as the sequence's repeats nest.
 fn cut_after(readout: Count, sequence: Sequence) -> Sequence {
-  var at = 0, ahead = readout
-  while ahead >= sequence.events[at].readout_count() {
-    ahead -= sequence.events[at].readout_count()
-    at += 1
-  }
-
+  (at, ahead) = sequence.find_readout(readout)
   var events = copy sequence.events[..at + 1]
   if sequence.events[at].action is :repeat(repeat) {
     count = ahead / repeat.body.readout_count + 1

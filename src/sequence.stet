@@ -1,7 +1,7 @@
 // Pulse sequences. Events and sequences are checked as they're made, so every one that exists can
 // be played.
 
-import ./numbers { is_in_range, max_count }
+import ./numbers { Count, is_in_range, max_count }
 
 // How far a field of 1 µT turns a proton's magnet in 1 ms.
 const degrees_per_microtesla_ms = 360.0 * 0.042577478518
@@ -310,6 +310,20 @@ internal fn Sequence.has_pulse(self) -> Bool {
   @events.any(event => {
     event.action is :pulse(_) or (event.action is :repeat(repeat) and repeat.body.has_pulse())
   })
+}
+
+// The index of the event that is this readout or has it, and how many of that event's readouts come
+// before it.
+internal fn Sequence.find_readout(self, readout: Count) -> (Size, Count) {
+  require readout < @readout_count
+
+  var at = 0, ahead = readout
+  while ahead >= @events[at].readout_count() {
+    ahead -= @events[at].readout_count()
+    at += 1
+  }
+
+  (at, ahead)
 }
 
 // Each event is over by the time that any later one in the list starts.

@@ -58,6 +58,13 @@ test "a repeat counts its time, readouts and energy once for each repetition" {
   expect sequence.energy.is_near(24.0 * Sequence([pulse]).energy, 1.0e-9)
 }
 
+test "a readout is found in its event, past those that have none" {
+  echoes = Event.repeat(2ms, 3, 1ms, [Event.readout(0s, 1ms)])
+  sequence =
+    Sequence([Event.wait(0s, 1ms), Event.readout(1ms, 1ms), echoes, Event.readout(5ms, 1ms)])
+  expect [0, 1, 3, 4].map(at => sequence.find_readout(at)) == [(1, 0), (2, 0), (2, 2), (3, 0)]
+}
+
 test "events may not overlap inside a repeat, across its repetitions, or beside it" {
   readout = Event.readout(1ms, 2ms)
   expect Event.repeat(0s, 2, 9ms, [readout, Event.spoiler(2ms, 2ms)]) fails :overlap(1)

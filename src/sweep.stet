@@ -5,9 +5,9 @@
 
 import ./decay { share_left }
 import ./effect { Effect, Vector, apply, lane, no_effect }
+import ./estimate { Estimator }
 import ./factors { Relaxation, TissueFactors }
 import ./goal { Goal, contrast_between }
-import ./layout { Group }
 import ./numbers { Count }
 import ./plan { Plan }
 import ./response { Response }
@@ -15,8 +15,6 @@ import ./rows { Lane, Row, Sample, State, floor, flush, lanes, ones, zeros }
 import ./sequence { Sequence }
 import ./signal { Signal }
 import ./turns { sin_cos }
-import ./voxel { Points }
-import ./winding { grid_up_to }
 
 // Returns the contrast at a readout with each pause, in seconds, added to the period of the
 // outermost repeat around that readout.
@@ -28,22 +26,19 @@ pub fn estimate_with_pauses(
 ) -> List<F64> {
   claim result.size == pauses.size
 
-  (plan, group) = (Plan(sequence), Group([goal.first, goal.second], 2))
+  // A pause only makes the magnets forget more, so its grid is fine enough for all of them.
+  estimator = Estimator(goal, sequence, readout)
+  rates = estimator.group.rates
 
   // For each row of pauses, there's one for each tissue.
   var trials = List.filled_by(2 * pauses.size.ceil_div(lanes), at => {
-    Trial(
-      pauses.chunk_up_to(at / 2, lanes),
-      group.rates.recovery[at % 2],
-      group.rates.decay[at % 2],
-    )
+    Trial(pauses.chunk_up_to(at / 2, lanes), rates.recovery[at % 2], rates.decay[at % 2])
   })
 
-  // A pause only makes the magnets forget more, so this grid is fine enough for all of them.
-  grid = grid_up_to(readout, sequence, [goal.first, goal.second])
-  for index in 0..grid.batch_count(goal.field.spots) {
-    listen(plan, group, grid.batch(goal.field.spots, index), readout, pauses.size, edit trials)
-  }
+  estimator.for_each_row((response, frequencies_hz) => {
+    route = Route(estimator.plan, estimator.tissues, response, readout)
+    route.follow(frequencies_hz, pauses.size, edit trials)
+  })
 
   List.filled_by(pauses.size, at => {
     (first, second) = (trials[2 * (at / lanes)], trials[2 * (at / lanes) + 1])
@@ -52,27 +47,6 @@ pub fn estimate_with_pauses(
       second.signal(at % lanes, goal.second.density),
     )
   })
-}
-
-// Adds what the readout hears from these spots to each trial.
-fn listen(
-  plan: Plan,
-  group: Group,
-  points: Points,
-  readout: Count,
-  pause_count: Size,
-  edit trials: [Trial],
-) {
-  tissues = TissueFactors(plan, group.rates)
-  var response = Response(plan)
-  for row in 0..points.chunk_count(group.points_per_row()) {
-    some_points = points.chunk_up_to(row, group.points_per_row())
-    magnets = group.magnets(some_points)
-    response.spots.set(plan, tissues, magnets)
-    response.find_repetitions(plan, tissues)
-    Route(plan, tissues, response, readout)
-      .follow(magnets.frequency_hz[..2 * some_points.size], pause_count, edit trials)
-  }
 }
 
 // One tissue with a row of pauses, and what's been heard from its magnets so far.
