@@ -5,7 +5,7 @@
 // of its loops.
 
 import ./factors { TissueFactors }
-import ./kernel { Train }
+import ./kernel { SimpleStep }
 import ./layout { Group }
 import ./numbers { Count }
 import ./pen { Pen }
@@ -37,7 +37,7 @@ pub type Block {
 }
   where tissues.shape == plan.shape
     and states.size == responses.size
-    and responses.all(response => response.spots.shape == plan.shape)
+    and responses.all(response => response.points.shape == plan.shape)
   claim @samples.size == min(max_run_readouts, @plan.readouts)
 
 // It has no rows until it's loaded.
@@ -80,7 +80,7 @@ pub fn Block.load(edit self, points: Points) {
   @states.clear()
   @states.grow_to(row_count, State {})
   for row, edit response in @responses {
-    response.spots.set(@plan, @tissues, @group.magnets(points.chunk_up_to(row, per_row)))
+    response.points.set(@plan, @tissues, @group.magnets(points.chunk_up_to(row, per_row)))
   }
 }
 
@@ -107,7 +107,7 @@ internal fn Block.play_run(edit self, run: Run, edit pen: Pen, edit curves: [Sig
 
   edit samples = @samples[..run.readouts]
   for row, response in @responses {
-    kernel.play(run.steps, @tissues, response.spots, edit @states[row], edit samples)
+    kernel.play(run.steps, @tissues, response.points, edit @states[row], edit samples)
   }
 
   if run.readouts > 0 { @group.move_samples(edit samples, edit pen, edit curves) }
@@ -130,23 +130,23 @@ internal fn Block.play_unrolled(
   claim never panics
 
   steps = unrolled.steps[..count * unrolled.size]
-  train = if count > 1 and steps.size == count and readouts == 1 {
-    Train.of(steps[1])
+  later_step = if count > 1 and steps.size == count and readouts == 1 {
+    SimpleStep.of(steps[1])
   } else {
     none
   }
 
   edit samples = @samples[..count * readouts]
   for row, response in @responses {
-    spots = response.spots
-    if train is some(later) {
-      kernel.play(steps[..1], @tissues, spots, edit @states[row], edit samples[..1])
-      kernel.play_train(later, @tissues, spots, edit @states[row], edit samples[1..])
+    points = response.points
+    if later_step is some(later) {
+      kernel.play(steps[..1], @tissues, points, edit @states[row], edit samples[..1])
+      kernel.play_repeatedly(later, @tissues, points, edit @states[row], edit samples[1..])
     } else {
-      kernel.play(steps, @tissues, spots, edit @states[row], edit samples)
+      kernel.play(steps, @tissues, points, edit @states[row], edit samples)
     }
 
-    kernel.play([unrolled.ending], @tissues, spots, edit @states[row], edit samples[..0])
+    kernel.play([unrolled.ending], @tissues, points, edit @states[row], edit samples[..0])
   }
 
   @group.move_samples(edit samples, edit pen, edit curves)

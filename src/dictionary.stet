@@ -1,7 +1,7 @@
 // Plays a sequence whose steps mostly differ to many tissues, as for a fingerprinting dictionary.
 // The player would spend its time on sines and exponentials that it used once. Here a row has 32
-// tissues at one spot, so a spot's sines serve every tissue, and a tissue's exponentials every
-// spot. With gradients, each of a voxel's magnets is played as a spot of its own.
+// tissues at one point, so a point's sines serve every tissue, and a tissue's exponentials every
+// point. A point is a spot, or with gradients, one place in a spot's voxel (src/voxel.stet).
 
 part dictionary_notes, proofs/dictionary
 
@@ -24,20 +24,20 @@ import ./voxel { Grid, Point }
 import ./winding { Memory, Orders }
 import ./write_out { write_out }
 
-// Fewer don't repay the work on each spot, or keep the cores busy.
+// Fewer don't repay the work on each point, or keep the cores busy.
 const min_tissues = 4 * lanes
 
 // Steps that are played more often than this can't mostly differ.
 const max_plays = 11
 
 // The rows of a job take turns at each stretch, which is then fetched from memory only once. Their
-// magnets at this many spots fit beside it in a core's second cache.
+// magnets at this many points fit beside it in a core's second cache.
 const max_rows_per_job = 4
-const max_spots_at_once = 256
+const max_points_at_once = 256
 
-// A long sequence takes fewer spots at once, to keep their shears to about 20 MB.
+// A long sequence takes fewer points at once, to keep their shears to about 20 MB.
 const wanted_shears = 1 << 18
-const min_spots_at_once = 16
+const min_points_at_once = 16
 
 // A plan with no loops, since any short repeats are written out, and all of its steps in order.
 pub type Script { pub readonly plan: Plan, steps: List<Step> } where plan.shape.has_all(steps)
@@ -96,11 +96,11 @@ internal fn play(
   if tissues.is_empty() or steps.is_empty() or readout_count == 0 { return }
 
   per_job = lanes * (tissues.size / (32 * lanes)).clamp(1, max_rows_per_job)
-  spots_at_once = points_at_once(steps.size)
-  for sites in sites_for(plan, length, tissues, spots).chunks(spots_at_once) {
+  at_once = points_at_once(steps.size)
+  for sites in sites_for(plan, length, tissues, spots).chunks(at_once) {
     some_spots = sites.map(site => site.spot)
-    for batch in 0..grid.batch_count(some_spots, spots_at_once) {
-      points = grid.batch(some_spots, batch, spots_at_once).list()
+    for batch in 0..grid.batch_count(some_spots, at_once) {
+      points = grid.batch(some_spots, batch, at_once).list()
       point_sites = List.filled_by(points.size, at => sites[at % sites.size])
       stretches = stretches_of(plan, steps, points, tissues)
       curves.parallel_chunks(per_job * readout_count, (start, edit job_curves) => {
@@ -113,7 +113,7 @@ internal fn play(
 }
 
 fn points_at_once(step_count: Size) -> Size {
-  (wanted_shears / max(step_count, 1)).clamp(min_spots_at_once, max_spots_at_once)
+  (wanted_shears / max(step_count, 1)).clamp(min_points_at_once, max_points_at_once)
 }
 
 // The spots with the tissues' shift, in pairs where they can be.
@@ -193,14 +193,14 @@ simd fn play_job(
         edit pen = pens[index]
         fading.set(plan, stretch, group.rates)
         edit group_curves = curves.chunk_up_to(index, lanes * readout_count)
-        for spot, edit state in states.chunk(index, sites.size) {
-          // Each curve is fetched while a spot plays, so that it's at hand for the samples.
-          if spot < group.tissue_count {
-            fetch(group_curves[spot * readout_count + pen.at..][..readouts])
+        for point, edit state in states.chunk(index, sites.size) {
+          // Each curve is fetched while a point plays, so that it's at hand for the samples.
+          if point < group.tissue_count {
+            fetch(group_curves[point * readout_count + pen.at..][..readouts])
           }
 
-          heard: Heard = if sites[spot].is_paired { :y } else { :x_and_y }
-          play_stretch(stretch, spot, heard, fading, edit state, edit samples)
+          heard: Heard = if sites[point].is_paired { :y } else { :x_and_y }
+          play_stretch(stretch, point, heard, fading, edit state, edit samples)
         }
 
         kept = fading.keep_readouts(stretch.steps, edit samples)
@@ -287,14 +287,14 @@ type Heard = nothing | y | x_and_y
 // Each lane carries one magnet through every step, and adds to that step's sample.
 inline fn play_stretch(
   stretch: Stretch,
-  spot: Size,
+  point: Size,
   heard: Heard,
   fading: Fading,
   edit state: State,
   edit samples: [Sample],
 ) {
   size = stretch.steps.size
-  (course, relaxations) = (stretch.shears[spot * size..][..size], fading.steps[..size])
+  (course, relaxations) = (stretch.shears[point * size..][..size], fading.steps[..size])
   edit sums = samples[..size]
 
   var x = [0.0; lanes], y = [0.0; lanes], z = [0.0; lanes]
@@ -318,7 +318,7 @@ inline fn play_stretch(
     }
   }
 
-  scale = stretch.scales[spot]
+  scale = stretch.scales[point]
   for k in 0..lanes {
     decay = fading.later_decay[k]
     state.x[k] = flush(x[k] * scale.x * decay)

@@ -113,7 +113,7 @@ simd fn add_squares(edit sums: Row, before: State, after: State, weight: F64) {
   for k in 0..lanes { sums[k] += weight * squares[k] }
 }
 
-// Takes a row of tissues at each of the stretches' spots through them, with no readouts.
+// Takes a row of tissues at each of the stretches' points through them, with no readouts.
 simd fn carry(plan: Plan, stretches: [List<Stretch>], rates: Rates, edit states: [State]) {
   proved require every list in stretches {
     every it in list { it.is_for(plan.shape, states.size) }
@@ -125,8 +125,8 @@ simd fn carry(plan: Plan, stretches: [List<Stretch>], rates: Rates, edit states:
   for list in stretches {
     for stretch in list {
       fading.set(plan, stretch, rates)
-      for spot, edit state in states {
-        play_stretch(stretch, spot, :nothing, fading, edit state, edit unused)
+      for point, edit state in states {
+        play_stretch(stretch, point, :nothing, fading, edit state, edit unused)
       }
     }
   }

@@ -58,7 +58,7 @@ pub fn Estimator.for_each_row(self, hear: fn(Response, [F64])) {
     for row in 0..all_points.chunk_count(per_row) {
       points = all_points.chunk_up_to(row, per_row)
       magnets = @group.magnets(points)
-      response.spots.set(@plan, @tissues, magnets)
+      response.points.set(@plan, @tissues, magnets)
       response.find_repetitions(@plan, @tissues)
       hear(response, magnets.frequency_hz[..2 * points.size])
     }

@@ -49,8 +49,8 @@ pub data Magnets {
   place: Row = zeros,
 }
 
-// The factors that depend on the lanes' spots too. The delays include the spots' weights.
-pub type SpotFactors {
+// The factors that depend on the lanes' points too. The delays include the points' weights.
+pub type PointFactors {
   pub readonly shape: Shape,
   pub readonly gaps: List<Turn>,
   pub readonly delays: List<Turn>,
@@ -59,10 +59,10 @@ pub type SpotFactors {
   pulse_scale: Row? = none,
 } where gaps.size == shape.gaps and delays.size == shape.delays and flips.size == shape.flips
 
-pub fn SpotFactors.new(plan: Plan) -> SpotFactors {
+pub fn PointFactors.new(plan: Plan) -> PointFactors {
   claim result.shape == plan.shape
 
-  SpotFactors {
+  PointFactors {
     shape: plan.shape,
     gaps: List.filled(plan.gaps.size, Turn {}),
     delays: List.filled(plan.delays.size, Turn {}),
@@ -70,7 +70,7 @@ pub fn SpotFactors.new(plan: Plan) -> SpotFactors {
   }
 }
 
-pub simd fn SpotFactors.set(edit self, plan: Plan, tissues: TissueFactors, magnets: Magnets) {
+pub simd fn PointFactors.set(edit self, plan: Plan, tissues: TissueFactors, magnets: Magnets) {
   require @shape == plan.shape, tissues.shape == plan.shape
 
   for index, gap in plan.gaps {
@@ -86,10 +86,10 @@ pub simd fn SpotFactors.set(edit self, plan: Plan, tissues: TissueFactors, magne
 
   if @pulse_scale == magnets.pulse_scale { return }
   @pulse_scale = magnets.pulse_scale
-  for index, turns in plan.flips {
+  for index, circles in plan.flips {
     edit flip = @flips[index]
     for k in 0..lanes {
-      (flip.sin[k], flip.cos[k]) = sin_cos(turns * magnets.pulse_scale[k])
+      (flip.sin[k], flip.cos[k]) = sin_cos(circles * magnets.pulse_scale[k])
     }
   }
 }
@@ -98,9 +98,9 @@ inline fn set_turn(edit turn: Turn, gap: Gap, magnets: Magnets, size: Row) {
   // A spoiled gap's turn stays at 0, as it was made.
   if gap.is_spoiled { return }
 
-  var few = [gap.turns; lanes]
-  if gap.gradient != 0.0 {
-    for k in 0..lanes { few[k] += turn_at(magnets.place[k], gap.gradient) }
+  var few = [gap.phase_shift; lanes]
+  if gap.turns != 0.0 {
+    for k in 0..lanes { few[k] += turn_at(magnets.place[k], gap.turns) }
   }
 
   seconds = gap.seconds()

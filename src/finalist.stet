@@ -184,7 +184,7 @@ fn Finalist.hear_from(
     group = Group([@tissues[start / sums.size]], 1)
 
     // They're added in order, so it doesn't matter how many are played at once.
-    for some_shares in shares.chunks(max(max_spare_signals / sums.size, 2)) {
+    for some_shares in shares.chunks(max(max_signals_in_shares / sums.size, 2)) {
       heard = parallel.map(some_shares, it => play_share(it, plan, group, row_count, first, end))
       for more in heard { add_signals(edit sums, more) }
     }
@@ -197,7 +197,7 @@ fn Finalist.hear_from(
 const wanted_shares = 16
 
 // A tissue's shares keep up to 4 MB of signals between them.
-const max_spare_signals = 1 << 18
+const max_signals_in_shares = 1 << 18
 
 fn play_share(
   points: Points,

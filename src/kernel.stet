@@ -1,6 +1,6 @@
 // The vector code. Each lane carries one magnet's x, y and z through every step of a run.
 
-import ./factors { Relaxation, SpotFactors, TissueFactors }
+import ./factors { PointFactors, Relaxation, TissueFactors }
 import ./plan { Phase, Shape, Step, samples_in }
 import ./rows { Row, Sample, State, floor, lanes }
 import ./turns { Turn }
@@ -9,11 +9,11 @@ import ./turns { Turn }
 internal simd fn play(
   steps: [Step],
   tissues: TissueFactors,
-  spots: SpotFactors,
+  points: PointFactors,
   edit state: State,
   edit samples: [Sample],
 ) {
-  require tissues.shape == spots.shape, spots.shape.has_all(steps)
+  require tissues.shape == points.shape, points.shape.has_all(steps)
   proved require samples.size == samples_in(steps)
   claim never panics
 
@@ -25,11 +25,11 @@ internal simd fn play(
   for at, step in steps {
     invariant taken == samples_in(steps[..at])
 
-    turn(edit x, edit y, spots.gaps[step.gap])
+    turn(edit x, edit y, points.gaps[step.gap])
     recover(edit z, tissues.gaps[step.gap])
-    if step.flip is some(flip) { tip(edit x, edit y, edit z, spots.flips[flip], step.phase) }
+    if step.flip is some(flip) { tip(edit x, edit y, edit z, points.flips[flip], step.phase) }
     if step.delay is some(delay) {
-      listen(x, y, spots.delays[delay], edit samples[taken])
+      listen(x, y, points.delays[delay], edit samples[taken])
       taken += 1
     }
   }
@@ -46,30 +46,30 @@ fn holds(fact: ProofOnly<Bool>) {
 const half = lanes / 2
 
 // A step that has a pulse with no phase and a readout, as most repeats do.
-pub data Train { gap: Size, flip: Size, delay: Size }
+pub data SimpleStep { gap: Size, flip: Size, delay: Size }
 
-pub inline fn Train.of(step: Step) -> Train? {
+pub inline fn SimpleStep.of(step: Step) -> SimpleStep? {
   if step.phase is not none { return none }
-  Train { gap: step.gap, flip: try step.flip, delay: try step.delay }
+  SimpleStep { gap: step.gap, flip: try step.flip, delay: try step.delay }
 }
 
-pub fn Train.fits(self, shape: Shape) -> Bool {
+pub fn SimpleStep.fits(self, shape: Shape) -> Bool {
   shape.has(Step { gap: @gap, flip: @flip, delay: @delay })
 }
 
 // Plays the step once for each of `samples`. With half of a row at a time, all of its factors stay
 // in registers.
-pub simd fn play_train(
-  train: Train,
+pub simd fn play_repeatedly(
+  step: SimpleStep,
   tissues: TissueFactors,
-  spots: SpotFactors,
+  points: PointFactors,
   edit state: State,
   edit samples: [Sample],
 ) {
-  require tissues.shape == spots.shape, train.fits(spots.shape)
+  require tissues.shape == points.shape, step.fits(points.shape)
 
-  (gap, relaxation) = (spots.gaps[train.gap], tissues.gaps[train.gap])
-  (flip, delay) = (spots.flips[train.flip], spots.delays[train.delay])
+  (gap, relaxation) = (points.gaps[step.gap], tissues.gaps[step.gap])
+  (flip, delay) = (points.flips[step.flip], points.delays[step.delay])
   for first in 0..lanes by half {
     (gap_cos, gap_sin) = (half_of(gap.cos, first), half_of(gap.sin, first))
     (flip_cos, flip_sin) = (half_of(flip.cos, first), half_of(flip.sin, first))
@@ -113,15 +113,20 @@ inline fn set_half(edit row: Row, first: Size, part: [F64; half]) {
 }
 
 // Takes an effect's states through the steps, with no readouts.
-pub simd fn carry(steps: [Step], tissues: TissueFactors, spots: SpotFactors, edit states: [State]) {
-  require tissues.shape == spots.shape, spots.shape.has_all(steps)
+pub simd fn carry(
+  steps: [Step],
+  tissues: TissueFactors,
+  points: PointFactors,
+  edit states: [State],
+) {
+  require tissues.shape == points.shape, points.shape.has_all(steps)
 
   for index, edit state in states {
     var x = [0.0; lanes], y = [0.0; lanes], z = [0.0; lanes]
     for k in 0..lanes { (x[k], y[k], z[k]) = (state.x[k], state.y[k], state.z[k]) }
 
     for step in steps {
-      turn(edit x, edit y, spots.gaps[step.gap])
+      turn(edit x, edit y, points.gaps[step.gap])
       relaxation = tissues.gaps[step.gap]
       if index == 0 {
         recover(edit z, relaxation)
@@ -129,7 +134,7 @@ pub simd fn carry(steps: [Step], tissues: TissueFactors, spots: SpotFactors, edi
         for k in 0..lanes { z[k] *= relaxation.kept[k] }
       }
 
-      if step.flip is some(flip) { tip(edit x, edit y, edit z, spots.flips[flip], step.phase) }
+      if step.flip is some(flip) { tip(edit x, edit y, edit z, points.flips[flip], step.phase) }
     }
 
     for k in 0..lanes { (state.x[k], state.y[k], state.z[k]) = (x[k], y[k], z[k]) }
@@ -141,13 +146,13 @@ pub simd fn carry_to(
   steps: [Step],
   delay: Size,
   tissues: TissueFactors,
-  spots: SpotFactors,
+  points: PointFactors,
   edit states: [State],
 ) {
-  require tissues.shape == spots.shape, spots.shape.has_all(steps), delay < spots.delays.size
+  require tissues.shape == points.shape, points.shape.has_all(steps), delay < points.delays.size
 
-  carry(steps, tissues, spots, edit states)
-  for edit state in states { turn(edit state.x, edit state.y, spots.delays[delay]) }
+  carry(steps, tissues, points, edit states)
+  for edit state in states { turn(edit state.x, edit state.y, points.delays[delay]) }
 }
 
 // Turns clockwise, from `b`'s axis toward `a`'s, and adds something to each.

@@ -7,7 +7,7 @@
 // This plays one tissue's voxel. src/dictionary_notes.stet plays many tissues at once, and uses the
 // same bounds.
 
-import ./factors { SpotFactors }
+import ./factors { PointFactors }
 import ./field { Spot }
 import ./judge { Judge }
 import ./kernel
@@ -90,7 +90,7 @@ fn Lookahead.squares(self, judge: Judge, spot: Spot, depth: Depth) -> List<F64> 
   claim never panics
 
   jobs = judge.share_out(spot, judge.orders.opening_grid(depth, @count), rows => {
-    var factors = SpotFactors(judge.plan)
+    var factors = PointFactors(judge.plan)
     var squares = [0.0; most_played]
     var earlier = [State {}; most_played]
     for row in 0..rows.count {

@@ -37,7 +37,7 @@ pub fn pair_up(plan: Plan, length: Duration, growth: F64, take spots: List<Spot>
 
 // Whether the axes only ever move by half turns.
 fn is_symmetric(plan: Plan) -> Bool {
-  (plan.gaps + plan.delays).all(gap => gap.turns == 0.0 or gap.turns == 0.5)
+  (plan.gaps + plan.delays).all(gap => gap.phase_shift == 0.0 or gap.phase_shift == 0.5)
 }
 
 fn are_images(a: Spot, b: Spot, slack: F64, slack_hz: F64) -> Bool {

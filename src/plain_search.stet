@@ -158,7 +158,7 @@ pub spec fn worth(contrast: F64, runs: Averages) -> F64 {
   contrast * F64(runs).sqrt()
 }
 
-// The averaged contrast of a sequence that's played in full, as many times as fit.
+// The averaged contrast of as many runs of a sequence as fit, by its played contrast.
 pub spec fn scan_worth(sequence: Sequence, goal: Goal, limits: Limits) -> F64 {
   worth(played_contrast(goal, sequence), most_runs(sequence, limits))
 }

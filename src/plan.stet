@@ -18,17 +18,17 @@ type Time = Int where -(1 << 61) <= it <= 1 << 61
 
 fn ticks(time: Duration) -> Time { 2 * time.micros() }
 
-// A time with no pulse in it. The axes move on by `turns`, and a spoiler may play. `gradient` is
-// the sum of the turns of the gradients in it, which is a whole number.
-pub data Gap { ticks: Int = 0, turns: F64 = 0.0, gradient: F64 = 0.0, is_spoiled: Bool = false }
+// A time with no pulse in it. The axes move on by `phase_shift` circles, and a spoiler may play.
+// `turns` is the sum of its gradients' and readouts' turns, which is a whole number.
+pub data Gap { ticks: Int = 0, phase_shift: F64 = 0.0, turns: F64 = 0.0, is_spoiled: Bool = false }
 
 pub fn Gap.seconds(self) -> F64 { F64(@ticks) / ticks_per_second }
 
 fn Gap.then(self, next: Gap) -> Gap {
   Gap {
     ticks: @ticks + next.ticks,
+    phase_shift: @phase_shift + next.phase_shift,
     turns: @turns + next.turns,
-    gradient: @gradient + next.gradient,
     is_spoiled: @is_spoiled or next.is_spoiled,
   }
 }
@@ -153,7 +153,7 @@ pub type Plan {
   pub readonly parts: List<Part>,
   pub readonly gaps: List<Gap>,
   pub readonly delays: List<Gap>,
-  // In whole turns.
+  // In circles.
   pub readonly flips: List<F64>,
   // One for each repeat, with an outer one before those inside it.
   pub readonly loops: List<Loop>,
@@ -202,10 +202,10 @@ fn GapTable.index_of(edit self, gap: Gap) -> Size {
   claim result < @items.size and @items.size >= old @items.size
 
   // A spoiler leaves nothing to turn.
-  turns = if gap.is_spoiled { 0.0 } else { gap.turns - gap.turns.floor() }
-  key = (gap.ticks, turns.bits(), gap.gradient.bits(), gap.is_spoiled)
+  phase_shift = if gap.is_spoiled { 0.0 } else { gap.phase_shift - gap.phase_shift.floor() }
+  key = (gap.ticks, phase_shift.bits(), gap.turns.bits(), gap.is_spoiled)
   index = @indexes.get_or_insert(key, @items.size)
-  if index == @items.size { @items.push(Gap { ..gap, turns }) }
+  if index == @items.size { @items.push(Gap { ..gap, phase_shift }) }
   index
 }
 
@@ -213,16 +213,16 @@ fn GapTable.index_of(edit self, gap: Gap) -> Size {
 type Body {
   parts: List<Part> = [],
   run: Run = Run {},
-  // Where the last step left the magnets and the axes, in ticks and in whole turns.
+  // Where the last step left the magnets and the axes, in ticks and in circles.
   now: Time = 0,
   phase: F64 = 0.0,
   // The gradients' turns since then, and whether a spoiler has played.
-  gradient: F64 = 0.0,
+  turns: F64 = 0.0,
   is_spoiled: Bool = false,
 }
 
 fn Body.gap_to(self, time: Time, phase: F64) -> Gap {
-  Gap { ticks: time - @now, turns: phase - @phase, gradient: @gradient, is_spoiled: @is_spoiled }
+  Gap { ticks: time - @now, phase_shift: phase - @phase, turns: @turns, is_spoiled: @is_spoiled }
 }
 
 fn Body.step_to(edit self, edit gaps: GapTable, time: Time, phase: F64 = 0.0, flip: Size? = none) {
@@ -235,7 +235,7 @@ fn Body.step_to(edit self, edit gaps: GapTable, time: Time, phase: F64 = 0.0, fl
     and step.delay is none
 
   @run.steps.push(Step { gap: gaps.index_of(@gap_to(time, phase)), flip })
-  (@now, @phase, @gradient, @is_spoiled) = (time, phase, 0.0, false)
+  (@now, @phase, @turns, @is_spoiled) = (time, phase, 0.0, false)
 }
 
 fn Body.end_run(edit self) {
@@ -287,11 +287,11 @@ fn Planner.lay_out(edit self, sequence: Sequence, starts: Int) -> Body {
     match event.action {
       :pulse(pulse) => @add_pulse(edit body, middle, pulse)
       :readout => {
-        body.gradient += F64(event.turns / 2)
+        body.turns += F64(event.turns / 2)
         @add_readout(edit body, middle)
-        body.gradient += F64(event.turns / 2)
+        body.turns += F64(event.turns / 2)
       }
-      :gradient => body.gradient += F64(event.turns)
+      :gradient => body.turns += F64(event.turns)
       :spoiler => body.is_spoiled = true
       :wait => {}
       :repeat(repeat) => {
@@ -317,12 +317,12 @@ fn Planner.add_pulse(edit self, edit body: Body, time: Time, pulse: Pulse) {
   flip = @flip_indexes.get_or_insert(pulse.flip_degrees.bits(), @flips.size)
   if flip == @flips.size { @flips.push(pulse.flip_degrees / 360.0) }
 
-  turns = pulse.phase_degrees.floor_mod(360.0) / 360.0
-  if @folding is :all or (4.0 * turns).floor() == 4.0 * turns {
-    body.step_to(edit @gaps, time, turns, flip)
+  phase = pulse.phase_degrees.floor_mod(360.0) / 360.0
+  if @folding is :all or (4.0 * phase).floor() == 4.0 * phase {
+    body.step_to(edit @gaps, time, phase, flip)
   } else {
     body.step_to(edit @gaps, time, 0.0, flip)
-    (sin, cos) = sin_cos(turns)
+    (sin, cos) = sin_cos(phase)
     body.run.steps[body.run.steps.size - 1].phase = Phase { sin, cos }
   }
 }

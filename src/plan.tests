@@ -29,9 +29,10 @@ test "equal gaps and flips are listed once" {
 }
 
 test "a gap turns the axes to the next pulse's phase, if that's folded" {
-  expect Plan(three_pulses(-90.0)).gaps == [Gap { ticks: 4000 }, Gap { ticks: 4000, turns: 0.75 }]
+  expect Plan(three_pulses(-90.0)).gaps
+    == [Gap { ticks: 4000 }, Gap { ticks: 4000, phase_shift: 0.75 }]
   expect Plan(three_pulses(45.0), :all).gaps
-    == [Gap { ticks: 4000 }, Gap { ticks: 4000, turns: 0.125 }]
+    == [Gap { ticks: 4000 }, Gap { ticks: 4000, phase_shift: 0.125 }]
 }
 
 test "repeats stay as loops, however many times they run" {

@@ -1,35 +1,35 @@
 // All that's known about how a row of magnets responds to a plan, before the plan is played.
 
 import ./effect { Effect, apply, no_effect, steady_state }
-import ./factors { Magnets, SpotFactors, TissueFactors }
+import ./factors { Magnets, PointFactors, TissueFactors }
 import ./kernel
 import ./numbers { Count }
 import ./plan { Part, Plan }
 import ./rows { State }
 
 pub type Response {
-  pub spots: SpotFactors,
+  pub points: PointFactors,
   // The effect of one repetition of each loop, once `find_repetitions` has been called.
   pub readonly repetitions: List<Effect>,
 }
 
 // Makes room for one row's response after another.
 pub fn Response.new(plan: Plan) -> Response {
-  claim result.spots.shape == plan.shape
+  claim result.points.shape == plan.shape
 
-  Response { spots: SpotFactors(plan), repetitions: [] }
+  Response { points: PointFactors(plan), repetitions: [] }
 }
 
 // Whether it has all of the plan's factors and repetitions.
 pub fn Response.is_for(self, plan: Plan, tissues: TissueFactors) -> Bool {
-  @spots.shape == plan.shape
+  @points.shape == plan.shape
     and tissues.shape == plan.shape
     and @repetitions.size >= plan.loops.size
 }
 
-// This has to follow each change to `spots`.
+// This has to follow each change to `points`.
 pub fn Response.find_repetitions(edit self, plan: Plan, tissues: TissueFactors) {
-  require @spots.shape == plan.shape, tissues.shape == plan.shape
+  require @points.shape == plan.shape, tissues.shape == plan.shape
   claim @is_for(plan, tissues)
 
   @repetitions.grow_to(plan.loops.size, no_effect)
@@ -56,7 +56,7 @@ pub fn Response.carry(self, plan: Plan, tissues: TissueFactors, part: Part, edit
   require @is_for(plan, tissues), part.fits(plan.shape, plan.loops.size)
 
   match part {
-    :run(run) => kernel.carry(run.steps, tissues, @spots, edit states)
+    :run(run) => kernel.carry(run.steps, tissues, @points, edit states)
     :repeat(index) => apply(@repetitions[index], plan.loops[index].count, edit states)
   }
 }
@@ -86,7 +86,7 @@ pub fn Response.carry_to(
     match part {
       :run(run) => {
         (steps, delay) = run.steps_up_to(ahead)
-        kernel.carry_to(steps, delay, tissues, @spots, edit states)
+        kernel.carry_to(steps, delay, tissues, @points, edit states)
       }
       :repeat(index) => {
         repeat = plan.loops[index]

@@ -1,6 +1,6 @@
 // Tries every combination of the allowed timings, and keeps the thriftiest of those that tie for
-// the most averaged contrast. Each is built and screened, and those that might win are played in
-// full.
+// the most averaged contrast. Each is built and screened, and those that might win are played up
+// to the goal's readout (src/finalist.stet).
 
 part proofs/search
 
@@ -279,7 +279,7 @@ fn Cost.is_below(self, other: Cost) -> Bool {
   @number < other.number
 }
 
-// A combination that has been played in full.
+// A combination that has been played, so its contrast is no estimate.
 data Entry { cost: Cost, contrast: F64, readout: Size, averages: Averages, averaged: F64 }
 
 // What's been learned from some of the combinations.

@@ -1,4 +1,4 @@
-// What a spot does to the magnets of every tissue, in a form that halves the arithmetic.
+// What a point does to the magnets of every tissue, in a form that halves the arithmetic.
 //
 // The turn (x, y) -> (c·x + s·y, c·y - s·x) is c times (x + t·y, y - t·x), where t is s / c. The
 // kernel does only that pair of shears. The factors that it leaves out are the same for every
@@ -10,7 +10,7 @@ import ./rows { Lane, Row, lanes, ones, zeros }
 import ./turns { Turn, add_turns, sin_cos }
 import ./voxel { Point, turn_at }
 
-// One step at one spot.
+// One step at one point.
 pub data Shear {
   // The gap adds these multiples of y to x, and of x to y.
   x_from_y: F64,
@@ -32,16 +32,16 @@ pub data Stretch {
   // That of the plan which the steps are from.
   shape: Shape,
   steps: List<Step>,
-  // For each spot in turn, one for each step.
+  // For each point in turn, one for each step.
   shears: List<Shear>,
-  // For each spot, after the last step.
+  // For each point, after the last step.
   scales: List<Pair>,
 } where 0 < steps.size <= max_stretch and shape.has_all(steps)
 
 pub spec fn samples_along(stretches: [Stretch]) -> Int { stretches.sum(it => samples_in(it.steps)) }
 
-pub spec fn Stretch.is_for(self, shape: Shape, spot_count: Int) -> Bool {
-  @shape == shape and @scales.size == spot_count and @shears.size == spot_count * @steps.size
+pub spec fn Stretch.is_for(self, shape: Shape, point_count: Int) -> Bool {
+  @shape == shape and @scales.size == point_count and @shears.size == point_count * @steps.size
 }
 
 // A shear has no room for a phase that isn't folded into the gaps.
@@ -51,22 +51,27 @@ pub spec fn are_folded(steps: [Step]) -> Bool {
 
 pub const max_stretch = lanes
 
-// Neither a spot's scale nor a tissue's decay falls below this in one stretch.
+// Neither a point's scale nor a tissue's decay falls below this in one stretch.
 const least_scale = 1.0e-100
 
 // A smaller cosine is raised to this, which is less than its rounding error.
 const least_cos = 1.0e-17
 
 // Covers the steps with as few stretches as it can. `decay_rate` is the fastest tissue's 1/T2.
-internal fn stretches(plan: Plan, steps: [Step], spots: [Point], decay_rate: F64) -> List<Stretch> {
+internal fn stretches(
+  plan: Plan,
+  steps: [Step],
+  points: [Point],
+  decay_rate: F64,
+) -> List<Stretch> {
   require 0 < steps.size <= max_stretch, plan.shape.has_all(steps)
   proved require are_folded(steps)
-  claim every it in result { it.is_for(plan.shape, spots.size) }
+  claim every it in result { it.is_for(plan.shape, points.size) }
   claim samples_along(result) == samples_in(steps)
   claim never panics
 
   angles = Angles(plan, steps)
-  courses = spots.map(spot => Course(angles, spot))
+  courses = points.map(point => Course(angles, point))
   shrinkage = worst_shrinkage(courses)
 
   var made = List<Stretch>(), start = 0, scale = shrinkage[0], decay = 1.0
@@ -86,9 +91,9 @@ internal fn stretches(plan: Plan, steps: [Step], spots: [Point], decay_rate: F64
   made
 }
 
-// A step turns a magnet by `rate` times its frequency or its pulse scale, by `gradient` times its
+// A step turns a magnet by `rate` times its frequency or its pulse scale, by `turns` times its
 // place, and then by `fixed`. These rows have a step in each lane.
-data Angle { rate: Row = zeros, gradient: Row = zeros, fixed: Row = zeros }
+data Angle { rate: Row = zeros, turns: Row = zeros, fixed: Row = zeros }
 
 data Angles { gap: Angle = Angle {}, flip: Angle = Angle {}, delay: Angle = Angle {} }
 
@@ -106,20 +111,20 @@ fn Angles.new(plan: Plan, steps: [Step]) -> Angles {
 }
 
 fn Angle.set(edit self, at: Lane, gap: Gap) {
-  (@rate[at], @gradient[at], @fixed[at]) = (gap.seconds(), gap.gradient, gap.turns)
+  (@rate[at], @turns[at], @fixed[at]) = (gap.seconds(), gap.turns, gap.phase_shift)
 }
 
 inline fn Angle.turn(self, by: F64, place: F64 = 0.0) -> Turn {
   var turn = Turn {}
   for k in 0..lanes {
-    few = @fixed[k] + turn_at(place, @gradient[k])
+    few = @fixed[k] + turn_at(place, @turns[k])
     (turn.sin[k], turn.cos[k]) = sin_cos(add_turns(@rate[k] * by, few))
   }
 
   turn
 }
 
-// The turns that one spot's magnets take.
+// The turns that one point's magnets take.
 data Course { gap: Turn, flip: Turn, delay: Turn, weight: F64 }
 
 simd fn Course.new(angles: Angles, point: Point) -> Course {
@@ -133,7 +138,7 @@ simd fn Course.new(angles: Angles, point: Point) -> Course {
   Course { gap, flip, delay: angles.delay.turn(spot.offset_hz, place), weight: spot.weight }
 }
 
-// For each step, the least that it multiplies any spot's scale by.
+// For each step, the least that it multiplies any point's scale by.
 simd fn worst_shrinkage(courses: [Course]) -> Row {
   var least = ones
   for course in courses {

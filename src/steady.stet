@@ -28,7 +28,7 @@ pub fn Watch.new(count: Count, tolerance: F64, width: Width) -> Watch {
 
 pub fn Watch.steady_after(self, tissue: Lane) -> Int? { note_for(@needed[tissue], @count) }
 
-// Combines what was seen of the same tissues at different spots.
+// Combines what was seen of the same tissues at different points.
 pub fn Watch.joined(take self, other: Watch) -> Watch {
   for tissue in 0..@width { @needed[tissue] = max(@needed[tissue], other.needed[tissue]) }
   self

@@ -31,17 +31,17 @@ pub fn estimate_with_pauses(
   rates = estimator.group.rates
 
   // For each row of pauses, there's one for each tissue.
-  var trials = List.filled_by(2 * pauses.size.ceil_div(lanes), at => {
-    Trial(pauses.chunk_up_to(at / 2, lanes), rates.recovery[at % 2], rates.decay[at % 2])
+  var pause_rows = List.filled_by(2 * pauses.size.ceil_div(lanes), at => {
+    PauseRow(pauses.chunk_up_to(at / 2, lanes), rates.recovery[at % 2], rates.decay[at % 2])
   })
 
   estimator.for_each_row((response, frequencies_hz) => {
     route = Route(estimator.plan, estimator.tissues, response, readout)
-    route.follow(frequencies_hz, pauses.size, edit trials)
+    route.follow(frequencies_hz, pauses.size, edit pause_rows)
   })
 
   List.filled_by(pauses.size, at => {
-    (first, second) = (trials[2 * (at / lanes)], trials[2 * (at / lanes) + 1])
+    (first, second) = (pause_rows[2 * (at / lanes)], pause_rows[2 * (at / lanes) + 1])
     contrast_between(
       first.signal(at % lanes, goal.first.density),
       second.signal(at % lanes, goal.second.density),
@@ -50,27 +50,27 @@ pub fn estimate_with_pauses(
 }
 
 // One tissue with a row of pauses, and what's been heard from its magnets so far.
-data Trial { seconds: Row = zeros, pause: Relaxation = Relaxation {}, heard: Sample = Sample {} }
+data PauseRow { seconds: Row = zeros, pause: Relaxation = Relaxation {}, heard: Sample = Sample {} }
 
-simd fn Trial.new(pauses: [F64], recovery_rate: F64, decay_rate: F64) -> Trial {
+simd fn PauseRow.new(pauses: [F64], recovery_rate: F64, decay_rate: F64) -> PauseRow {
   require pauses.size <= lanes
 
-  var trial = Trial {}
-  trial.seconds[..pauses.size].copy_from(pauses)
+  var paused = PauseRow {}
+  paused.seconds[..pauses.size].copy_from(pauses)
 
   var kept = [0.0; lanes], decay = [0.0; lanes]
-  for k in 0..lanes { kept[k] = share_left(trial.seconds[k] * recovery_rate) }
-  for k in 0..lanes { decay[k] = share_left(trial.seconds[k] * decay_rate) }
+  for k in 0..lanes { kept[k] = share_left(paused.seconds[k] * recovery_rate) }
+  for k in 0..lanes { decay[k] = share_left(paused.seconds[k] * decay_rate) }
 
-  edit pause = trial.pause
+  edit pause = paused.pause
   for k in 0..lanes {
     (pause.decay[k], pause.kept[k], pause.regained[k]) = (decay[k], kept[k], 1.0 - kept[k])
   }
 
-  trial
+  paused
 }
 
-inline fn Trial.signal(self, k: Size, density: F64) -> Signal {
+inline fn PauseRow.signal(self, k: Size, density: F64) -> Signal {
   Signal { x: density * @heard.x[k], y: density * @heard.y[k] }
 }
 
@@ -100,23 +100,24 @@ fn Route.new(plan: Plan, tissues: TissueFactors, response: Response, readout: Co
   }
 }
 
-// Adds each of the row's magnets to its tissue's trials. The two tissues alternate in both lists.
-fn Route.follow(self, frequencies_hz: [F64], pause_count: Size, edit trials: [Trial]) {
+// Adds each of the row's magnets to its tissue's pause rows. The two tissues alternate in both
+// lists.
+fn Route.follow(self, frequencies_hz: [F64], pause_count: Size, edit pause_rows: [PauseRow]) {
   require frequencies_hz.size <= lanes
 
   if @count > 0 and @repetition.all(state => is_along_z(state)) {
-    return @follow_spoiled(frequencies_hz.size, edit trials)
+    return @follow_spoiled(frequencies_hz.size, edit pause_rows)
   }
 
   // Whichever there are more of fill the lanes.
   if pause_count < frequencies_hz.size {
-    for pause in 0..pause_count { @follow_pause(pause, frequencies_hz, edit trials) }
+    for pause in 0..pause_count { @follow_pause(pause, frequencies_hz, edit pause_rows) }
     return
   }
 
-  for at, edit trial in trials {
+  for at, edit paused in pause_rows {
     for magnet in at % 2..frequencies_hz.size by 2 {
-      @follow_magnet(magnet, frequencies_hz[magnet], edit trial)
+      @follow_magnet(magnet, frequencies_hz[magnet], edit paused)
     }
   }
 }
@@ -130,13 +131,13 @@ simd fn is_along_z(state: State) -> Bool {
   tipped == 0
 }
 
-simd fn Route.follow_magnet(self, magnet: Lane, frequency_hz: F64, edit trial: Trial) {
+simd fn Route.follow_magnet(self, magnet: Lane, frequency_hz: F64, edit paused: PauseRow) {
   var sin = [0.0; lanes], cos = [0.0; lanes]
-  for k in 0..lanes { (sin[k], cos[k]) = sin_cos(frequency_hz * trial.seconds[k]) }
+  for k in 0..lanes { (sin[k], cos[k]) = sin_cos(frequency_hz * paused.seconds[k]) }
 
   var repetition = no_effect
   for index, edit state in repetition {
-    (before, pause) = (lane(@repetition[index], magnet), trial.pause)
+    (before, pause) = (lane(@repetition[index], magnet), paused.pause)
     for k in 0..lanes {
       set_paused(edit state, k, before, pause, cos[k], sin[k], index == 0)
     }
@@ -145,26 +146,26 @@ simd fn Route.follow_magnet(self, magnet: Lane, frequency_hz: F64, edit trial: T
   start = lane(@start, magnet)
   var states = [State { x: [start.x; lanes], y: [start.y; lanes], z: [start.z; lanes] }]
   apply(repetition, @count, edit states)
-  hear(states[0].x, lane(@approach[1], magnet), edit trial.heard.x, edit trial.heard.y)
-  hear(states[0].y, lane(@approach[2], magnet), edit trial.heard.x, edit trial.heard.y)
-  hear(states[0].z, lane(@approach[3], magnet), edit trial.heard.x, edit trial.heard.y)
-  hear(ones, lane(@approach[0], magnet), edit trial.heard.x, edit trial.heard.y)
+  hear(states[0].x, lane(@approach[1], magnet), edit paused.heard.x, edit paused.heard.y)
+  hear(states[0].y, lane(@approach[2], magnet), edit paused.heard.x, edit paused.heard.y)
+  hear(states[0].z, lane(@approach[3], magnet), edit paused.heard.x, edit paused.heard.y)
+  hear(ones, lane(@approach[0], magnet), edit paused.heard.x, edit paused.heard.y)
 }
 
 // Takes all of the row's magnets through the repetitions with one of the first row of pauses.
-simd fn Route.follow_pause(self, at: Lane, frequencies_hz: [F64], edit trials: [Trial]) {
-  require frequencies_hz.size <= lanes, trials.size >= 2
+simd fn Route.follow_pause(self, at: Lane, frequencies_hz: [F64], edit pause_rows: [PauseRow]) {
+  require frequencies_hz.size <= lanes, pause_rows.size >= 2
 
   var hz = zeros, pause = Relaxation {}
   hz[..frequencies_hz.size].copy_from(frequencies_hz)
   for k in 0..lanes {
-    theirs = trials[k % 2].pause
+    theirs = pause_rows[k % 2].pause
     (pause.decay[k], pause.kept[k]) = (theirs.decay[at], theirs.kept[at])
     pause.regained[k] = theirs.regained[at]
   }
 
   var sin = [0.0; lanes], cos = [0.0; lanes]
-  seconds = trials[0].seconds[at]
+  seconds = pause_rows[0].seconds[at]
   for k in 0..lanes { (sin[k], cos[k]) = sin_cos(hz[k] * seconds) }
 
   var repetition = no_effect
@@ -179,7 +180,7 @@ simd fn Route.follow_pause(self, at: Lane, frequencies_hz: [F64], edit trials: [
   apply(repetition, @count, edit states)
   apply(@approach, 1, edit states)
   for magnet in 0..frequencies_hz.size {
-    edit heard = trials[magnet % 2].heard
+    edit heard = pause_rows[magnet % 2].heard
     heard.x[at] += states[0].x[magnet]
     heard.y[at] += states[0].y[magnet]
   }
@@ -201,7 +202,7 @@ inline fn set_paused(
 }
 
 // If each repetition ends with a spoiler, only z is carried from one to the next.
-simd fn Route.follow_spoiled(self, magnet_count: Size, edit trials: [Trial]) {
+simd fn Route.follow_spoiled(self, magnet_count: Size, edit pause_rows: [PauseRow]) {
   require magnet_count <= lanes
 
   var after_one = [@start]
@@ -214,16 +215,16 @@ simd fn Route.follow_spoiled(self, magnet_count: Size, edit trials: [Trial]) {
     fixed[magnet % 2].y += @approach[0].y[magnet]
   }
 
-  for at, edit trial in trials {
+  for at, edit paused in pause_rows {
     var x = [0.0; lanes], y = [0.0; lanes]
     for magnet in at % 2..magnet_count by 2 {
-      z = @last_z(magnet, after_one[0].z[magnet], trial.pause)
+      z = @last_z(magnet, after_one[0].z[magnet], paused.pause)
       hear(z, lane(@approach[3], magnet), edit x, edit y)
     }
 
     rest = fixed[at % 2]
-    for k in 0..lanes { trial.heard.x[k] += x[k] + rest.x }
-    for k in 0..lanes { trial.heard.y[k] += y[k] + rest.y }
+    for k in 0..lanes { paused.heard.x[k] += x[k] + rest.x }
+    for k in 0..lanes { paused.heard.y[k] += y[k] + rest.y }
   }
 }
 

@@ -84,7 +84,7 @@ type Trial {
   weight: Row = zeros,
   has_pulsed: Bool = false,
 }
-  where response.spots.shape == judge.plan.shape
+  where response.points.shape == judge.plan.shape
     and tries.size == judge.plan.loops.size
     and visits.size == tries.size
     and seen.size == tries.size
@@ -103,7 +103,7 @@ fn Trial.add_row(edit self, magnets: Magnets) {
   claim never panics except ["deep recursion"]
 
   (plan, tissues) = (@judge.plan, @judge.tissues)
-  @response.spots.set(plan, tissues, magnets)
+  @response.points.set(plan, tissues, magnets)
   @response.find_repetitions(plan, tissues)
   for index, edit steady in @steady { steady = @response.steady_state(plan, index) }
   (@weight, @has_pulsed) = (magnets.weight, false)

@@ -50,16 +50,16 @@ pub fn Grid.between(self) -> Grid { Grid { ..self, offset: @spacing / 2.0 } }
 pub fn Grid.doubled(self) -> Grid { Grid { size: 2 * @size, spacing: @spacing / 2.0 } }
 
 // A grid may have millions of places, so its magnets are played a batch at a time.
-const batch_size = 1 << 16
+const max_batch_points = 1 << 16
 
 // A batch has all of the spots, at as many places as make `most` magnets, or else at one.
 fn places_per_batch(spot_count: Size, most: Size) -> Size { max(most / max(spot_count, 1), 1) }
 
-pub fn Grid.batch_count(self, spots: [Spot], most: Size = batch_size) -> Size {
+pub fn Grid.batch_count(self, spots: [Spot], most: Size = max_batch_points) -> Size {
   @size.ceil_div(places_per_batch(spots.size, most))
 }
 
-pub fn Grid.batch(self, spots: [Spot], index: Size, most: Size = batch_size) -> Points {
+pub fn Grid.batch(self, spots: [Spot], index: Size, most: Size = max_batch_points) -> Points {
   require index < @batch_count(spots, most)
   claim spots.size <= result.size <= max(spots.size, most)
 

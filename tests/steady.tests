@@ -159,7 +159,7 @@ fn first_repetition(sequence: Sequence, tissues: [Tissue]) -> Effect {
   (plan, group) = (Plan(sequence), Group(tissues, 32))
   factors = TissueFactors(plan, group.rates)
   var response = Response(plan)
-  response.spots.set(plan, factors, group.magnets(one_point_each([Spot {}])))
+  response.points.set(plan, factors, group.magnets(one_point_each([Spot {}])))
   response.find_repetitions(plan, factors)
   response.repetitions[0]
 }
