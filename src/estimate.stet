@@ -42,7 +42,7 @@ pub type Estimator {
   grid: Grid,
 } where group.tissue_count == 2
 
-pub inline fn Estimator.new(goal: Goal, sequence: Sequence, readout: Count) -> Estimator {
+pub fn Estimator.new(goal: Goal, sequence: Sequence, readout: Count) -> Estimator {
   (plan, group) = (Plan(sequence), Group([goal.first, goal.second], 2))
   tissues = TissueFactors(plan, group.rates)
   grid = grid_up_to(readout, sequence, [goal.first, goal.second])
@@ -50,7 +50,8 @@ pub inline fn Estimator.new(goal: Goal, sequence: Sequence, readout: Count) -> E
 }
 
 // Calls `hear` with each row's response, and the frequencies in Hz of its lanes that aren't spare.
-pub fn Estimator.for_each_row(self, hear: fn(Response, [F64])) {
+// Unless it's inline, the prover can't use `estimates_hold` (src/search.stet).
+pub inline fn Estimator.for_each_row(self, hear: fn(Response, [F64])) {
   per_row = @group.points_per_row()
   var response = Response(@plan)
   for batch in 0..@grid.batch_count(@spots) {
