@@ -1,6 +1,5 @@
+import /tests/samples { white }
 import ./sequence { Event }
-
-const white = Tissue(600ms, 80ms)
 
 fn size_for(events: [Event], tissue: Tissue = white) -> Int {
   sequence = Sequence(events)

@@ -2,12 +2,10 @@
 
 import mri { Event, Field, Goal, Limits, Readout, SearchError, Sequence, Suggestion, Tally, Tissue }
 import random
-import /src/goal { measure }
-import ./gradient_search { turbo_spin_echo }
+import ./checks { expect_plain_winner }
 import ./made_up
+import ./samples { brain, turbo_spin_echo, white }
 
-const white = Tissue(600ms, 80ms, 0.7)
-const brain = Goal { first: white, second: Tissue(950ms, 100ms, 0.8) }
 const twins = Goal { first: white, second: white }
 
 fn slot(length: Duration, averages: Int = 64) -> Limits {
@@ -133,45 +131,6 @@ test "timings are ranked by the averages that the energy limit leaves them" {
 test "a number of averages outside 1 to 64 is refused" {
   limits = slot(240s, each(0, -1, 65, Int.min_value(), Int.max_value()))
   expect mri.search(spin_echo, [[10ms], [500ms]], brain, limits) fails SearchError.bad_limits
-}
-
-data PlainScan { index: Int, runs: Int, length: Duration, energy: F64, worth: F64 }
-
-// Plays each sequence, and adds one run after another for as long as they fit.
-fn plain_winner(sequences: [Sequence], goal: Goal, limits: Limits) -> PlainScan? {
-  var scans = List<PlainScan>()
-  for index, sequence in sequences {
-    var runs = 0
-    while runs < limits.averages
-        and (runs + 1) * sequence.length <= limits.length
-        and F64(runs + 1) * sequence.energy <= limits.energy {
-      runs += 1
-    }
-
-    if runs == 0 { continue }
-    (length, energy) = (runs * sequence.length, F64(runs) * sequence.energy)
-    worth = measure(goal, sequence).1 * F64(runs).sqrt()
-    scans.push(PlainScan { index, runs, length, energy, worth })
-  }
-
-  most = try scans.map(scan => scan.worth).max()
-  tie = 1.0e-9 * max(goal.first.density, goal.second.density)
-  scans.retain(scan => most - scan.worth <= tie)
-  scans.min_by(scan => (scan.length, scan.energy, scan.index))
-}
-
-// Empty sequences pad the search, so that more of the others share a screen.
-fn expect_plain_winner(sequences: [Sequence], padding: Int, goal: Goal, limits: Limits) {
-  winner = plain_winner(sequences, goal, limits) else panic("one of the sequences fits")
-  best = mri.search(
-    timings => sequences.get(timings[0].micros()) else Sequence([]),
-    [List.filled_by(sequences.size + padding, at => at * 1us)],
-    goal,
-    limits,
-  )
-  expect best.timings == [winner.index * 1us] and best.sequence == sequences[winner.index]
-  expect best.averages == winner.runs and best.averaged_contrast() == winner.worth
-  expect (best.readout, best.contrast) == measure(goal, best.sequence)
 }
 
 test "a search with averages picks just what playing every scan would" (seed: u64) {

@@ -3,16 +3,9 @@
 import mri { Event, Field, Sequence, Spot, Tissue }
 import random
 import /src/tissue { max_growth }
+import ./checks { expect_plain_curves }
 import ./made_up
 import ./plain
-
-fn expect_plain_curves(sequence: Sequence, tissues: [Tissue], spots: [Spot]) {
-  scan = mri.simulate(sequence, tissues, Field(spots))
-  expect scan.tissue_count == tissues.size
-  for index, tissue in tissues {
-    plain.expect_match(scan.curve(index), plain.curve(sequence, tissue, spots), tissue.density)
-  }
-}
 
 fn pulse_train(count: Int) -> Sequence {
   events = [Event.pulse(0s, 11us, 25.0, 40.0), Event.readout(20us, 10us)]

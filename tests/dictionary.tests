@@ -4,6 +4,7 @@ import mri { Event, Field, Scan, Sequence, Spot, Tissue }
 import random { Rng }
 import ./made_up
 import ./plain
+import ./samples { gray, white }
 
 // Compares every tissue's curve. They're copies of a few kinds, which keeps the plain side quick.
 fn expect_plain_dictionary(sequence: Sequence, kinds: [Tissue], spots: [Spot], count: Size = 131) {
@@ -29,7 +30,7 @@ fn fingerprint(edit rng: Rng, count: Int) -> Sequence {
   Sequence(events)
 }
 
-const brain = [Tissue(300ms, 20ms), Tissue(950ms, 100ms, 0.8), Tissue(3300ms, 320ms, 0.5)]
+const three_kinds = [Tissue(300ms, 20ms), Tissue(950ms, 100ms, 0.8), Tissue(3300ms, 320ms, 0.5)]
 
 test "random sequences match the plain simulation" (seed: u64) {
   var rng = random.new(seed)
@@ -47,7 +48,7 @@ test "a fingerprint matches however its tissues, spots and steps are divided" {
   var rng = random.new(1)
   (tissues, spot_count, pulses) = each((128, 3, 1000), (4100, 1, 33), (129, 257, 3), (160, 2, 0))
   spots = List.filled_by(spot_count, _ => made_up.spot(edit rng))
-  expect_plain_dictionary(fingerprint(edit rng, pulses), brain, spots, tissues)
+  expect_plain_dictionary(fingerprint(edit rng, pulses), three_kinds, spots, tissues)
 }
 
 test "a field with mirror images in it matches, whether or not they can be paired" {
@@ -84,14 +85,14 @@ test "mirror images match after any three pulses and spoilers" {
     )
   }
 
-  expect_plain_dictionary(Sequence(events + [Event.readout(20ms, 1ms)]), brain, images)
+  expect_plain_dictionary(Sequence(events + [Event.readout(20ms, 1ms)]), three_kinds, images)
 }
 
 test "a pair of images isn't paired again with a spot that weighs as much as both" {
   sequence = Sequence([Event.pulse(0s, 1ms, 90.0), Event.readout(5ms, 1ms)])
   expect_plain_dictionary(
     sequence,
-    brain,
+    three_kinds,
     images + [Spot { offset_hz: each(20.0, -20.0), weight: 2.0 }],
   )
 }
@@ -114,7 +115,7 @@ test "they don't even if the magnets have grown a hundredfold" {
 }
 
 test "that holds whichever tissue grows, and however near the spots are" (seed: u64) {
-  var rng = random.new(seed), tissues = List.filled(128, brain[0])
+  var rng = random.new(seed), tissues = List.filled(128, three_kinds[0])
   (count, index) = (2000 + rng.below(3000), rng.below(128))
   tissues[index] = made_up.growing_tissue(edit rng, count)
   var events = List<Event>()
@@ -196,7 +197,7 @@ test "voxels match whether or not they're paired, and however they fall into bat
     Event.gradient(105ms, 1ms, twist / 2 - 1),
     Event.readout(106ms, 1ms, 2),
   ]
-  expect_plain_dictionary(Sequence(events), brain, Field.spread(100.0, spot_count).spots)
+  expect_plain_dictionary(Sequence(events), three_kinds, Field.spread(100.0, spot_count).spots)
 }
 
 test "a repeated train's curves and notes match the plain simulation's" (seed: u64) {
@@ -236,8 +237,6 @@ test "each of its tissues gets the note that it does alone, wherever its slowest
   }
 }
 
-const white = Tissue(600ms, 80ms, 0.7)
-const gray = Tissue(950ms, 100ms, 0.8)
 const white_and_gray = List.filled_by(128, at => if at % 2 == 0 { white } else { gray })
 
 // A repeat of 32 rising flips, each with a readout and a gradient after it.

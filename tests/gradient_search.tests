@@ -3,24 +3,10 @@
 import mri { Event, Field, Goal, Limits, Readout, Sequence, Tally, Tissue }
 import random
 import /src/finalist
+import ./checks { contrast_at }
 import ./made_up
 import ./plain
-
-const generous = Limits { length: 1h, energy: F64.infinity() }
-const brain = Goal { first: Tissue(600ms, 80ms, 0.7), second: Tissue(950ms, 100ms, 0.8) }
-
-pub fn turbo_spin_echo(timings: [Duration]) -> Sequence {
-  (half, period) = (timings[0], timings[1])
-  echoes = Event.repeat(half, 8, 2 * half, [
-    Event.pulse(0s, 2ms, 120.0, 90.0),
-    Event.gradient(2ms, 1ms, 1),
-    Event.readout(half, 2ms),
-    Event.gradient(2 * half - 1ms, 1ms, 1),
-  ])
-
-  events = [Event.pulse(0s, 2ms, 90.0), Event.gradient(2ms, 1ms, 1), echoes]
-  Sequence([Event.repeat(0s, 4, period, events)])
-}
+import ./samples { brain, generous, turbo_spin_echo }
 
 test "a search of a turbo spin echo finds the owner's timings" {
   allowed = [mri.steps(1ms, 20ms, 1ms), mri.steps(500ms, 5s, 500ms)]
@@ -77,20 +63,6 @@ fn spoiled_scan(timings: [Duration]) -> Sequence {
   ])
 }
 
-fn plain_contrast(goal: Goal, sequence: Sequence) -> F64 {
-  first = plain.curve(sequence, goal.first, goal.field.spots)
-  second = plain.curve(sequence, goal.second, goal.field.spots)
-  contrasts = List.filled_by(first.size, at => {
-    (first[at].x.hypot(first[at].y) - second[at].x.hypot(second[at].y)).abs()
-  })
-
-  match goal.readout {
-    :last => contrasts[contrasts.size - 1]
-    :index(index) => contrasts[index]
-    :strongest => contrasts.max() else panic("there's a readout")
-  }
-}
-
 test "with gradients, no allowed timings within the limits beat the suggestion" (seed: u64) {
   var rng = random.new(seed)
 
@@ -112,13 +84,13 @@ test "with gradients, no allowed timings within the limits beat the suggestion" 
   limits = Limits { ..generous, length: 30ms + rng.below(100) * 1ms }
   best = mri.search(spoiled_scan, allowed, goal, limits)
   expect best.sequence.length <= limits.length
-  expect best.contrast.is_near(plain_contrast(goal, best.sequence), 1.0e-12)
+  expect best.contrast.is_near(plain.contrast(goal, best.sequence), 1.0e-12)
 
   most = best.contrast + 1.0e-9 * max(goal.first.density, goal.second.density)
   for echo in allowed[0] {
     for turns in allowed[1] {
       for period in allowed[2].filter(period => 5 * period <= limits.length) {
-        expect plain_contrast(goal, spoiled_scan([echo, turns, period])) <= most
+        expect plain.contrast(goal, spoiled_scan([echo, turns, period])) <= most
       }
     }
   }
@@ -141,11 +113,7 @@ test "no later gradient changes the last bit of a contrast" (seed: u64) {
 
   contrast = mri.search(_ => short, [], goal, generous).contrast
   expect mri.search(_ => long, [], goal, generous).contrast == contrast
-  expect contrast.is_near(plain_contrast(goal, short), 1.0e-12)
-}
-
-fn contrast_at(readout: Size, goal: Goal, sequence: Sequence) -> F64 {
-  mri.search(_ => sequence, [], Goal { ..goal, readout: :index(readout) }, generous).contrast
+  expect contrast.is_near(plain.contrast(goal, short), 1.0e-12)
 }
 
 // Each of the readouts is played alone, and with all the others.

@@ -4,11 +4,11 @@ import mri { Event, Field, Sequence, Spot, Tissue }
 import random
 import /src/winding { grid_up_to }
 import /src/write_out { write_out }
+import ./checks { expect_plain_curves }
 import ./made_up
 import ./plain
+import ./samples { fluid, white }
 
-const white = Tissue(600ms, 80ms, 0.7)
-const fluid = Tissue(4s, 2s)
 const spread = Field.spread(40.0, 16)
 
 fn expect_magnitudes(events: [Event], tissue: Tissue, field: Field, expected: [F64]) {
@@ -79,13 +79,6 @@ test "crushers of any size give an echo only if they match" {
   expect_magnitudes(crushed_echo(180.0, turns, turns), white, Field.ideal(), [0.5451605481])
   second = each(turns - 1, 0, -turns)
   expect_magnitudes(crushed_echo(180.0, turns, second), white, Field.ideal(), [0.0])
-}
-
-fn expect_plain_curves(sequence: Sequence, tissues: [Tissue], spots: [Spot]) {
-  scan = mri.simulate(sequence, tissues, Field(spots))
-  for index, tissue in tissues {
-    plain.expect_match(scan.curve(index), plain.curve(sequence, tissue, spots), tissue.density)
-  }
 }
 
 test "random sequences with gradients match the plain simulation" (seed: u64) {

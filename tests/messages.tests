@@ -1,6 +1,7 @@
 // What a caller reads when the package refuses something.
 
-import mri { Event, Field, Goal, Limits, Sequence, Spot, Tissue }
+import mri { Event, Field, Sequence, Spot, Tissue }
+import ./samples { brain, generous }
 
 fn message_of<T, E: Shown>(attempt: fn() -> T fails E) -> Text {
   _ = attempt() catch problem { return "{problem}" }
@@ -22,8 +23,6 @@ test "a sequence's failure names the event that's out of order" {
 }
 
 test "a search's failure names the timing that has no choices" {
-  goal = Goal { first: Tissue(1s, 50ms), second: Tissue(1s, 100ms) }
-  limits = Limits { length: 1h, energy: F64.infinity() }
-  expect message_of(() => mri.search(_ => Sequence([]), [[5ms], []], goal, limits))
+  expect message_of(() => mri.search(_ => Sequence([]), [[5ms], []], brain, generous))
     == "timing 1 has no allowed values"
 }

@@ -2,7 +2,7 @@
 // package's inputs, and shares none of its arithmetic.
 
 import math { tau }
-import mri { Event, Pulse, Repeat, Sequence, Signal, Spot, Tissue }
+import mri { Event, Goal, Pulse, Repeat, Sequence, Signal, Spot, Tissue }
 
 pub data Magnet {
   tissue: Tissue,
@@ -191,6 +191,24 @@ pub fn curve(sequence: Sequence, tissue: Tissue, spots: [Spot]) -> List<Signal> 
   }
 
   signals
+}
+
+// The contrast between two tissues at each readout.
+pub fn contrasts(sequence: Sequence, first: Tissue, second: Tissue, spots: [Spot]) -> List<F64> {
+  (ours, theirs) = (curve(sequence, first, spots), curve(sequence, second, spots))
+  List.filled_by(ours.size, at => {
+    (ours[at].x.hypot(ours[at].y) - theirs[at].x.hypot(theirs[at].y)).abs()
+  })
+}
+
+// The contrast at the goal's readout.
+pub fn contrast(goal: Goal, sequence: Sequence) -> F64 {
+  all = contrasts(sequence, goal.first, goal.second, goal.field.spots)
+  match goal.readout {
+    :last => all[all.size - 1]
+    :index(index) => all[index]
+    :strongest => all.max() else panic("there's a readout")
+  }
 }
 
 // The tolerance that README.md gives, as a share of a tissue's density.

@@ -8,8 +8,10 @@ import /src/family { Family }
 import /src/goal { measure }
 import /src/screen { Screen }
 import /src/sweep { estimate_with_pauses }
+import ./checks { expect_plain_winner }
 import ./made_up
 import ./plain
+import ./samples { generous }
 
 fn any_goal(edit rng: Rng) -> Goal {
   spots = List.filled_by([1, 3, 17][rng.below(3)], _ => made_up.spot(edit rng))
@@ -20,27 +22,22 @@ fn any_goal(edit rng: Rng) -> Goal {
   }
 }
 
-fn plain_contrast(goal: Goal, sequence: Sequence, readout: Int) -> F64 {
-  first = plain.curve(sequence, goal.first, goal.field.spots)[readout]
-  second = plain.curve(sequence, goal.second, goal.field.spots)[readout]
-  (first.x.hypot(first.y) - second.x.hypot(second.y)).abs()
-}
-
 test "an estimate matches the plain simulation at any readout" (seed: u64) {
   var rng = random.new(seed)
   (goal, sequence) = (any_goal(edit rng), made_up.brisk_sequence(edit rng))
   if sequence.readout_count == 0 { return }
 
   readout = rng.below(sequence.readout_count)
-  expect estimate(goal, sequence, readout).is_near(plain_contrast(goal, sequence, readout), 1.0e-12)
+  expected = plain.contrast(Goal { ..goal, readout: :index(readout) }, sequence)
+  expect estimate(goal, sequence, readout).is_near(expected, 1.0e-12)
 }
 
 test "it does if two rows of spots differ in just one pulse scale" {
   var spots = List.filled(32, Spot {})
   spots[each(16, 17, 31)].pulse_scale = 0.5
   goal = Goal { first: Tissue(1s, 1s), second: Tissue(2s, 5ms), field: Field(spots) }
-  sequence = gradient_echo(10ms)
-  expect estimate(goal, sequence, 8).is_near(plain_contrast(goal, sequence, 8), 1.0e-12)
+  sequence = nine_pulses(10ms)
+  expect estimate(goal, sequence, 8).is_near(plain.contrast(goal, sequence), 1.0e-12)
 }
 
 fn expect_within_margin(goal: Goal, sequence: Sequence) {
@@ -133,7 +130,7 @@ test "and one whose fast magnets are the second tissue's, or at any one spot" {
     field: Field([Spot { offset_hz: 2.0 }, Spot { offset_hz }]),
   }
 
-  expect_sweep_within_margin(goal, [4ms, 3ms, 7001us].map(period => gradient_echo(period)), 8)
+  expect_sweep_within_margin(goal, [4ms, 3ms, 7001us].map(period => nine_pulses(period)), 8)
 }
 
 test "and one of very many repetitions, with no turning" {
@@ -180,7 +177,7 @@ test "a sweep and an estimate agree, even if the magnets grow far past their siz
   expect swept.is_near(estimate(goal, long, count - 1), 2.0 * Screen(goal).margin(long.length))
 }
 
-fn gradient_echo(period: Duration, start: Duration = 0s) -> Sequence {
+fn nine_pulses(period: Duration, start: Duration = 0s) -> Sequence {
   Sequence([Event.repeat(start, 9, period, [Event.pulse(0s, 1ms, 40.0), Event.readout(2ms, 1ms)])])
 }
 
@@ -189,8 +186,7 @@ test "the screen keeps every winner when only rounding separates the contrasts" 
   goal = Goal { ..any_goal(edit rng), second: made_up.brisk_tissue(edit rng) }
 
   // The magnets all but come to rest in each period. A new start makes a new family.
-  sequences =
-    List.filled_by(60, at => gradient_echo(400ms + rng.below(600) * 1ms, at.isqrt() * 1ms))
+  sequences = List.filled_by(60, at => nine_pulses(400ms + rng.below(600) * 1ms, at.isqrt() * 1ms))
 
   var screen = Screen(goal)
   for number, sequence in sequences { screen.add(number, sequence) }
@@ -205,7 +201,7 @@ test "the screen keeps every winner when only rounding separates the contrasts" 
 
 test "the screen drops all but the winner when the contrasts are far apart" {
   goal = Goal { first: Tissue(600ms, 10ms), second: Tissue(950ms, 10ms) }
-  sequences = mri.steps(100ms, 3s, 100ms).map(period => gradient_echo(period))
+  sequences = mri.steps(100ms, 3s, 100ms).map(period => nine_pulses(period))
   var screen = Screen(goal)
   for number, sequence in sequences { screen.add(number, sequence) }
   screen.finish()
@@ -241,7 +237,7 @@ test "the suggestion is the best that the plain simulation finds" (seed: u64, is
     for spacing in allowed[1] {
       for period in allowed[2].filter(period => period < 50ms) {
         sequence = fast_spin_echo([inversion, spacing, period], is_spoiled) catch _ { continue }
-        most = max(most, plain_contrast(goal, sequence, readout))
+        most = max(most, plain.contrast(goal, sequence))
       }
     }
   }
@@ -258,7 +254,7 @@ test "the suggestion is the best that the plain simulation finds" (seed: u64, is
     limits,
   )
   expect best.contrast.is_near(most, 1.0e-12)
-  expect plain_contrast(goal, best.sequence, readout).is_near(most, 1.0e-12)
+  expect plain.contrast(goal, best.sequence).is_near(most, 1.0e-12)
 }
 
 // Three million small pulses, whose flip is in proportion to the one timing.
@@ -293,22 +289,8 @@ test "a search of any sequences picks just what playing each of them would" (see
 
   readouts: List<Readout> = [:last, :strongest, :index(rng.below(30))]
   goal = Goal { ..any_goal(edit rng), readout: readouts[rng.below(3)] }
-  skipped = if goal.readout is :index(index) { index } else { 0 }
-  rivals = sequences.filter(sequence => sequence.readout_count > skipped)
-  most = rivals.map(it => measure(goal, it).1).max() else return
-  tie = 1.0e-9 * max(goal.first.density, goal.second.density)
-  tied = rivals.filter(it => most - measure(goal, it).1 <= tie)
-  winner = tied.min_by(it => (it.length, it.energy)) else never
-
-  // The empty ones make the search so large that the others share a screen.
-  best = mri.search(
-    timings => sequences.get(timings[0].micros()) else Sequence([]),
-    [mri.steps(0s, 3ms, 1us)],
-    goal,
-    Limits { length: (1 << 60) * 1us, energy: F64.infinity() },
-  )
-  expect best.sequence == winner and best.tally.compared == rivals.size
-  expect (best.readout, best.contrast) == measure(goal, winner)
+  limits = Limits { ..generous, length: (1 << 60) * 1us }
+  expect_plain_winner(sequences, 3000, goal, limits)
 }
 
 test "with gradients, estimates and sweeps are within the margin too" (seed: u64) {

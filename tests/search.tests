@@ -1,9 +1,9 @@
 import mri { Event, Field, Goal, Limits, SearchError, Sequence, SequenceError, Tally, Tissue }
 import random
+import ./checks { contrast_at }
 import ./made_up
 import ./plain
-
-const generous = Limits { length: 1h, energy: F64.infinity() }
+import ./samples { brain, generous }
 
 // A pulse, and a readout after the one timing.
 fn decay(timings: [Duration]) -> Sequence {
@@ -61,7 +61,7 @@ test "a tie goes to the shorter scan, then to less energy, and then to the first
 test "the first listed wins a tie, even if the period is the first timing" {
   twins = Goal { first: Tissue(1s, 1s), second: Tissue(1s, 1s) }
   best = mri.search(
-    timings => gradient_echo([1ms, timings[1], timings[0]]),
+    timings => unspoiled_scan([1ms, timings[1], timings[0]]),
     [mri.steps(10ms, 40ms, 1ms).reversed(), mri.steps(1ms, 40ms, 1ms).reversed()],
     twins,
     generous,
@@ -74,7 +74,7 @@ test "timings that differ only after the readout tie exactly" {
   goal = Goal { first: Tissue(100ms, 50ms), second: Tissue(110ms, 60ms, 0.1), readout: :index(0) }
   swapped = Goal { ..goal, first: Tissue(100ms, 50ms, 1.0), second: Tissue(130ms, 60ms, 0.9) }
   periods = mri.steps(1s, 5s, 50ms).reversed()
-  expect mri.search(gradient_echo, [[1ms], [9ms], periods], each(goal, swapped), generous).timings
+  expect mri.search(unspoiled_scan, [[1ms], [9ms], periods], each(goal, swapped), generous).timings
     == [1ms, 9ms, 1s]
 }
 
@@ -155,12 +155,7 @@ fn close_readouts(start: Duration, count: Int, period: Duration) -> Sequence {
 }
 
 test "the strongest readout is found among others that are nearly as strong" {
-  goal = Goal {
-    first: Tissue(600ms, 80ms, 0.7),
-    second: Tissue(950ms, 100ms, 0.8),
-    readout: :strongest,
-  }
-
+  goal = Goal { ..brain, readout: :strongest }
   best = mri.search(_ => close_readouts(2ms, 2000, 100us), [], goal, generous)
   expect best.readout == 348 and best.contrast.is_near(0.1118015225, 5.0e-11)
 }
@@ -240,7 +235,7 @@ test "a mistake in the request is reported" {
 }
 
 // The timings are the pulse's duration, the readout's start and the period.
-fn gradient_echo(timings: [Duration]) -> Sequence {
+fn unspoiled_scan(timings: [Duration]) -> Sequence {
   events = [Event.pulse(0s, timings[0], 40.0), Event.readout(timings[1], 2ms)]
   Sequence([Event.repeat(0s, 4, timings[2], events)])
 }
@@ -258,13 +253,13 @@ test "no allowed timings within the limits beat the suggestion" (seed: u64) {
     field: Field(spots),
   }
 
-  contrasts = plain_contrasts(allowed, goal, spots, limits)
+  contrasts = timings_that_fit(allowed, goal, spots, limits)
   if contrasts.is_empty() {
-    expect mri.search(gradient_echo, allowed, goal, limits) fails SearchError.nothing_fits(_)
+    expect mri.search(unspoiled_scan, allowed, goal, limits) fails SearchError.nothing_fits(_)
     return
   }
 
-  best = mri.search(gradient_echo, allowed, goal, limits)
+  best = mri.search(unspoiled_scan, allowed, goal, limits)
   expect best.tally.compared == contrasts.size
   expect contrasts.any(
     ((timings, contrast)) => timings == best.timings and contrast.is_near(best.contrast, 1.0e-9)
@@ -272,8 +267,8 @@ test "no allowed timings within the limits beat the suggestion" (seed: u64) {
   expect contrasts.all(((_, contrast)) => contrast <= best.contrast + 1.0e-9)
 }
 
-// Lists the timings of `gradient_echo` that are valid and within the limits, with their contrasts.
-fn plain_contrasts(
+// Lists the timings of `unspoiled_scan` that are valid and within the limits, with their contrasts.
+fn timings_that_fit(
   allowed: [List<Duration>],
   goal: Goal,
   spots: [mri.Spot],
@@ -284,14 +279,11 @@ fn plain_contrasts(
     for echo in allowed[1] {
       for period in allowed[2] {
         if pulse > echo or echo + 2ms > period or 4 * period > limits.length { continue }
-        sequence = gradient_echo([pulse, echo, period])
+        sequence = unspoiled_scan([pulse, echo, period])
         if plain.energy(sequence) > limits.energy { continue }
 
-        first = plain.curve(sequence, goal.first, spots)[3]
-        second = plain.curve(sequence, goal.second, spots)[3]
-        found.push(
-          ([pulse, echo, period], (first.x.hypot(first.y) - second.x.hypot(second.y)).abs())
-        )
+        contrast = plain.contrasts(sequence, goal.first, goal.second, spots)[3]
+        found.push(([pulse, echo, period], contrast))
       }
     }
   }
@@ -306,19 +298,14 @@ fn settling_scan(body: Sequence, count: Int) -> Sequence {
   Sequence([Event.repeat(0s, count, body.length + 3ms, events)])
 }
 
-fn contrast_at(readout: Size, goal: Goal, sequence: Sequence) -> F64 {
-  mri.search(_ => sequence, [], Goal { ..goal, readout: :index(readout) }, generous).contrast
-}
-
 test "skipping settled repetitions moves a contrast no more than rounding does" (seed: u64) {
   var rng = random.new(seed)
   sequence = settling_scan(made_up.brisk_sequence(edit rng, rng.below(2)), 1 + rng.below(120))
   spots = List.filled_by(1 + rng.below(3), _ => made_up.spot(edit rng))
   (first, second) = (made_up.brisk_tissue(edit rng), made_up.brisk_tissue(edit rng))
   at = rng.below(sequence.readout_count)
-  (ours, theirs) = (plain.curve(sequence, first, spots), plain.curve(sequence, second, spots))
   expect contrast_at(at, Goal { first, second, field: Field(spots) }, sequence)
-    .is_near((ours[at].magnitude() - theirs[at].magnitude()).abs(), 1.0e-12)
+    .is_near(plain.contrasts(sequence, first, second, spots)[at], 1.0e-12)
 }
 
 test "nor does it matter to the last bit how many follow, or how the readout is named" (seed: u64) {

@@ -9,6 +9,7 @@ import /src/steady { lanes_away }
 import /src/voxel { one_point_each }
 import ./made_up
 import ./plain
+import ./samples { fluid, white }
 
 fn spoiled(at: Duration, count: Int, period: Duration, flip: F64) -> Event {
   Event.repeat(at, count, period, [
@@ -189,8 +190,6 @@ test "a repetition leaves its steady state in place, however slowly a tissue rel
 }
 
 const ages = (1 << 60) * 1us
-const white = Tissue(600ms, 80ms, 0.7)
-const fluid = Tissue(4s, 2s)
 
 // Three periods, which a readout or else a gradient fills.
 fn idle(period: Duration, has_gradient: Bool = false) -> Event {

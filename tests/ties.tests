@@ -2,12 +2,9 @@
 
 import mri { Event, Field, Goal, Limits, Sequence, Tally, Tissue }
 import random { Rng }
-import /src/goal { measure }
+import ./checks { expect_plain_winner }
+import ./samples { brain, generous }
 
-const generous = Limits { length: 1h, energy: F64.infinity() }
-
-const white = Tissue(600ms, 80ms, 0.7)
-const gray = Tissue(950ms, 100ms, 0.8)
 const slow = Tissue(1s, 1s)
 const blank = Tissue(1s, 1s, 0.0)
 
@@ -28,7 +25,7 @@ fn saturation_recovery(delay: Duration, period: Duration) -> Sequence {
 test "a period that can't affect contrast is kept to the shortest" {
   periods = mri.steps(600ms, 6s, 50ms)
   (listed, field) = each((periods, Field.ideal()), (periods.reversed(), Field.spread(40.0, 16)))
-  goal = Goal { first: white, second: gray, field }
+  goal = Goal { ..brain, field }
   best = mri.search(timings => saturation_recovery(170ms, timings[0]), [listed], goal, generous)
   expect best.timings == [600ms] and best.sequence.length == 38.4s
   expect best.tally == Tally { compared: 109 }
@@ -94,20 +91,5 @@ test "the suggestion is the thriftiest of those near the best, however they're l
 
   goal = Goal { first: tissues[0], second: tissues[1] }
   sequences = List.filled_by(1 + rng.below(40), _ => near_recovery(edit rng, unit))
-  contrasts = sequences.map(sequence => measure(goal, sequence).1)
-  most = contrasts.max() else never
-  tied =
-    List.filled_by(sequences.size, at => at).filter(at => most - contrasts[at] <= 1.0e-9 * density)
-  winner = tied.min_by(at => (sequences[at].length, sequences[at].energy, at)) else never
-
-  // Empty sequences make the search larger, so that more of the others are tried together.
-  count = sequences.size + rng.below(1 << rng.below(13))
-  best = mri.search(
-    timings => sequences.get(timings[0].micros()) else Sequence([]),
-    [List.filled_by(count, at => at * 1us)],
-    goal,
-    generous,
-  )
-  expect best.timings == [winner * 1us] and best.sequence == sequences[winner]
-  expect best.contrast == contrasts[winner] and best.tally.compared == sequences.size
+  expect_plain_winner(sequences, rng.below(1 << rng.below(13)), goal, generous)
 }

@@ -5,9 +5,7 @@ import mri { Event, Field, Sequence, Spot, Tissue }
 import random
 import ./made_up
 import ./plain
-
-const white = Tissue(600ms, 80ms, 0.7)
-const fluid = Tissue(4s, 2s)
+import ./samples { fluid, white }
 
 fn spoiled(at: Duration, count: Int, turns: Int = 1, flip: F64 = 30.0) -> Event {
   Event.repeat(at, count, 10ms, [
