@@ -215,7 +215,7 @@ test "a repeated train's curves and notes match the plain simulation's" (seed: u
   scan = mri.simulate(sequence, List.filled_by(130, at => kinds[at % 3]), Field(spots), tolerance)
   for first, tissue in kinds {
     curve = plain.curve(sequence, tissue, spots)
-    note = plain.voxel_notes(sequence, tissue, spots, tolerance, 1 + 30 * twist)[0]
+    note = plain.notes(sequence, tissue, spots, tolerance, 1 + 30 * twist)[0]
     for index in first..130 by 3 {
       plain.expect_match(scan.curve(index), curve, tissue.density)
       expect scan.steady_after(index) == note

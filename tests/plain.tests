@@ -89,84 +89,10 @@ fn Magnet.settled(self, repeat: Repeat) -> Magnet {
   magnet
 }
 
-// The repetitions after which every magnet stays near its steady state, when `before` is followed
-// at once by `repeat`.
-pub fn steady_after(
-  before: Sequence,
-  repeat: Repeat,
-  tissue: Tissue,
-  spots: [Spot],
-  tolerance: F64,
-) -> Int? {
-  var needed = 0
-  for spot in spots {
-    var magnet = Magnet { tissue, spot }
-    _ = magnet.play(before)
-    goal = magnet.settled(repeat)
-    for done in 0..=repeat.count {
-      distance = (magnet.x - goal.x).hypot(magnet.y - goal.y).hypot(magnet.z - goal.z)
-      if distance > tolerance { needed = max(needed, done + 1) }
-      magnet.play_period(repeat)
-    }
-  }
-
-  if needed <= repeat.count { needed } else { none }
-}
-
-// The same for every repeat of a sequence, in the order that they're numbered.
-pub fn steady_notes(
-  sequence: Sequence,
-  tissue: Tissue,
-  spots: [Spot],
-  tolerance: F64,
-) -> List<Int?> {
-  var needed = List.filled(repeats_in(sequence).size, 0)
-  for spot in spots {
-    var magnet = Magnet { tissue, spot }
-    goals = repeats_in(sequence).map(repeat => magnet.settled(repeat))
-    _ = magnet.watch(sequence, goals, tolerance, edit needed)
-  }
-
-  counts = repeats_in(sequence).map(repeat => repeat.count)
-  List.filled_by(needed.size, at => if needed[at] <= counts[at] { some(needed[at]) } else { none })
-}
-
 fn repeats_in(sequence: Sequence) -> List<Repeat> {
   sequence.events.flat_map(event => {
     if event.action is :repeat(repeat) { [repeat] + repeats_in(repeat.body) } else { [] }
   })
-}
-
-// Like `play`, with a goal and a count of the repetitions needed for each of the sequence's
-// repeats.
-fn Magnet.watch(
-  edit self,
-  sequence: Sequence,
-  goals: [Magnet],
-  tolerance: F64,
-  edit needed: [Int],
-) -> Duration {
-  var now = 0s, at = 0
-  for event in sequence.events {
-    @relax((event.start - now).float_seconds())
-    now = event.end
-    :repeat(repeat) = event.action else {
-      @play_event(event)
-      continue
-    }
-
-    for done in 0..=repeat.count {
-      distance = (@x - goals[at].x).hypot(@y - goals[at].y).hypot(@z - goals[at].z)
-      if distance > tolerance { needed[at] = max(needed[at], done + 1) }
-      if done == repeat.count { break }
-      end = @watch(repeat.body, goals[at + 1..], tolerance, edit needed[at + 1..])
-      @relax((repeat.period - end).float_seconds())
-    }
-
-    at += 1 + repeats_in(repeat.body).size
-  }
-
-  now
 }
 
 fn voxel(tissue: Tissue, spot: Spot, count: Int) -> List<Magnet> {
@@ -247,13 +173,15 @@ pub fn energy(sequence: Sequence) -> F64 {
   total
 }
 
-// As `steady_notes`, but a spot's distance is the root mean square of this many magnets'.
-pub fn voxel_notes(
+// For each repeat, in the order that they're numbered, the repetitions after which every spot stays
+// near its steady state. A spot's distance is the root mean square of `count` magnets'. One is
+// enough if there are no gradients.
+pub fn notes(
   sequence: Sequence,
   tissue: Tissue,
   spots: [Spot],
   tolerance: F64,
-  count: Int,
+  count: Int = 1,
 ) -> List<Int?> {
   repeats = repeats_in(sequence)
   var needed = List.filled(repeats.size, 0)
@@ -270,6 +198,8 @@ pub fn voxel_notes(
   })
 }
 
+// Plays the magnets until `end`, with their steady states and a count of the repetitions needed for
+// each of the sequence's repeats.
 fn watch_voxel(
   edit magnets: [Magnet],
   sequence: Sequence,

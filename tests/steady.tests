@@ -104,8 +104,12 @@ test "random repeats settle when the plain simulation says" (seed: u64) {
 
   spots = List.filled_by(1 + rng.below(12), _ => made_up.spot(edit rng))
   scan = mri.simulate(Sequence(before.events + [event]), tissues, Field(spots))
+
+  // The plain simulation would take too long to settle the inner repeats, so it gets their events.
+  outer_only = Event.repeat(event.start, repeat.count, repeat.period, made_up.listed(body))
   for index, tissue in tissues {
-    expect scan.steady_after(index) == plain.steady_after(before, repeat, tissue, spots, 0.001)
+    expect [scan.steady_after(index)]
+      == plain.notes(Sequence(before.events + [outer_only]), tissue, spots, 0.001)
   }
 }
 
@@ -118,7 +122,7 @@ test "nested repeats settle when the plain simulation says" (seed: u64) {
   scan = mri.simulate(sequence, tissues, Field(spots), tolerance)
   for index, tissue in tissues {
     expect List.filled_by(scan.repeat_count, repeat => scan.steady_after(index, repeat))
-      == plain.steady_notes(sequence, tissue, spots, tolerance)
+      == plain.notes(sequence, tissue, spots, tolerance)
   }
 }
 
@@ -153,7 +157,7 @@ fn tipped_and_back(count: Int, period: Duration, flip: F64, phase: F64) -> Seque
 test "a tissue whose T2 is far longer than its T1 settles when the plain simulation says" {
   (sequence, tissue) = (tipped_and_back(100_000, 10ms, 50.0, 45.0), Tissue(10ms, 100s))
   expect mri.simulate(sequence, [tissue], steady_tolerance: 1.0e-7).steady_after(0)
-    == plain.steady_notes(sequence, tissue, [Spot {}], 1.0e-7)[0]
+    == plain.notes(sequence, tissue, [Spot {}], 1.0e-7)[0]
 }
 
 fn first_repetition(sequence: Sequence, tissues: [Tissue]) -> Effect {

@@ -110,7 +110,7 @@ test "random repeats with gradients settle when the plain simulation says" (seed
   scan = mri.simulate(sequence, tissues, Field(spots), tolerance)
   for index, tissue in tissues {
     expect List.filled_by(scan.repeat_count, repeat => scan.steady_after(index, repeat))
-      == plain.voxel_notes(sequence, tissue, spots, tolerance, 101)
+      == plain.notes(sequence, tissue, spots, tolerance, 101)
   }
 }
 
@@ -145,7 +145,7 @@ test "turns that cancel across the ends of repetitions still count in a distance
   sequence = Sequence(opening + [Event.repeat(2ms, 20, 3ms, events)])
   (tissue, tolerance) = (Tissue(6ms, 6ms), each(0.05, 0.5, 0.7))
   expect mri.simulate(sequence, [tissue], steady_tolerance: tolerance).steady_after(0)
-    == plain.voxel_notes(sequence, tissue, [Spot {}], tolerance, 211)[0]
+    == plain.notes(sequence, tissue, [Spot {}], tolerance, 211)[0]
 }
 
 test "an inner repeat's slowest run may be far from both the first and the last" {
@@ -190,7 +190,7 @@ test "inner repeats with many runs settle when the plain simulation says" (seed:
   tolerance = 0.8 * rng.float() + 0.01
   scan = mri.simulate(sequence, [tissue], steady_tolerance: tolerance)
   expect [scan.steady_after(0, 0), scan.steady_after(0, 1)]
-    == plain.voxel_notes(sequence, tissue, [Spot {}], tolerance, 67)
+    == plain.notes(sequence, tissue, [Spot {}], tolerance, 67)
 }
 
 test "a train that's repeated a few times settles when the plain simulation says" (seed: u64) {
@@ -201,5 +201,5 @@ test "a train that's repeated a few times settles when the plain simulation says
   spots = List.filled_by(1 + rng.below(2), _ => made_up.spot(edit rng))
   tolerance = 0.5.pow(1.0 + 20.0 * rng.float().powi(2))
   expect mri.simulate(sequence, [tissue], Field(spots), tolerance).steady_after(0)
-    == plain.voxel_notes(sequence, tissue, spots, tolerance, 101)[0]
+    == plain.notes(sequence, tissue, spots, tolerance, 101)[0]
 }
