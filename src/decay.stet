@@ -33,7 +33,7 @@ pub inline fn share_left(time_constants: F64) -> F64 {
   if power < -max_halvings { 0.0 } else { sum * scale }
 }
 
-test "it agrees with the library's exponential" {
+test "the share that's left agrees with the library's exponential" {
   for step in 0..5000 {
     time = F64(step * step) / 100_000.0
     expect (share_left(time) / (-time).exp()).is_near(1.0, 3.0e-16 * (1.0 + time))

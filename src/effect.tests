@@ -29,7 +29,7 @@ test "doubling an effect gives what applying it again and again does" (seed: u64
   for index, state in slow { expect_near(state, fast[index]) }
 }
 
-test "every one of very many applications counts" {
+test "every one of very many applications of an effect counts" {
   var nudge = no_effect, states = [State {}]
   nudge[0].x = ones
   apply(nudge, 1_000_000_000_007, edit states)

@@ -25,7 +25,7 @@ test "a family takes other periods, and keeps the shortest" {
   expect family.sequence == train(10ms) and family.period == 10ms
 }
 
-test "its length is its longest member's, wherever that comes" {
+test "a family's length is its longest member's, wherever that comes" {
   periods = each([30ms, 10ms, 20ms], [10ms, 30ms, 20ms], [20ms, 10ms, 30ms])
   trains = periods.map(period => Sequence(train(period).events[..3]))
   var family = Family(0, trains[0], 1)
@@ -33,7 +33,7 @@ test "its length is its longest member's, wherever that comes" {
   expect family.length == 125ms
 }
 
-test "it refuses any other difference" {
+test "a family refuses a sequence that differs in anything but its period" {
   var family = Family(0, train(), 3)
   other = each(train(preparation: 90.0), train(start: 6ms), train(count: 2), train(echo: 4ms))
   expect not family.try_add(1, other, 3)

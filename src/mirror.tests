@@ -18,12 +18,12 @@ test "a spot is paired only with its image" {
   expect count_sites(Spot { ..image, weight: 1.000001 }) == 2
 }
 
-test "a rounding error is overlooked only if it has no time to matter" {
+test "pairing overlooks a rounding error only if it has no time to matter" {
   nearly = Spot { offset_hz: -10.0 + 1.0e-14 }
   expect count_sites(nearly) == 1 and count_sites(nearly, length: 1h) == 2
 }
 
-test "nor is one overlooked if the magnets may grow enough for it to matter" {
+test "pairing doesn't overlook a rounding error if the magnets may grow enough for it to matter" {
   nearly = each(Spot { offset_hz: -10.0 + 1.0e-13 }, Spot { ..image, weight: 1.0 + 1.0e-12 })
   expect count_sites(nearly) == 1 and count_sites(nearly, growth: 100.0) == 2
 }

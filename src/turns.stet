@@ -45,7 +45,7 @@ inline fn sum_series(series: [F64; terms], square: F64) -> F64 {
   sum
 }
 
-test "it agrees with the library's sine and cosine all the way around" {
+test "sin_cos agrees with the library's sine and cosine all the way around" {
   for step in -2048..=2048 {
     turns = F64(step) / 4096.0
     (sin, cos) = sin_cos(turns)

@@ -144,7 +144,7 @@ pub fn Points.chunks(self, chunk_size: Size) -> List<Points> {
   List.filled_by(@chunk_count(chunk_size), index => @chunk_up_to(index, chunk_size))
 }
 
-test "the batches have each spot at each place once, and share out its weight" {
+test "a grid's batches have each spot at each place once, and share out its weight" {
   spots = List.filled_by(each(1, 3, 7), at => Spot { offset_hz: F64(at), weight: 4.0 })
   (grid, most) = (Grid(3.0), each(1, 3, 9, 100))
   points = List.filled_by(grid.batch_count(spots, most), index => grid.batch(spots, index, most))

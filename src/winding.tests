@@ -21,13 +21,13 @@ test "turns that cancel at once take no more magnets, and nor does a common fact
   expect size_for([scan(63, [each(3, 1024, 6000)])]) == 64
 }
 
-test "a long scan takes only as many as its tissues can remember" {
+test "a long scan takes magnets for only as many turns as its tissues can remember" {
   expect size_for([scan(each(1000, 1_000_000), [1])]) == 512
   expect size_for([scan(1_000_000, [1])], Tissue(4s, 2s)) == 16_384
   expect size_for([scan(1_000_000, [1])], Tissue(1000h, 1000h)) == 1 << 20
 }
 
-test "a steep gradient is forgotten too" {
+test "a steep gradient takes no more magnets once the tissue has forgotten it" {
   steep = [Event.gradient(0s, 1us, 1), Event.pulse(1us, 1us, 30.0), Event.readout(2us, 1us)]
   expect size_for([Event.repeat(0s, 1_000_000, 10ms, steep)]) == 4096
 }
@@ -37,7 +37,7 @@ test "a readout's grid has nothing from after it" {
   expect [0, 1, 31, 32].map(at => grid_up_to(at, sequence, [white]).size) == [1, 2, 32, 64]
 }
 
-test "turns cancel across the ends of repetitions too" {
+test "turns that cancel across the ends of repetitions take no more magnets" {
   echoes = Event.repeat(2ms, 3, 2ms, [Event.readout(0s, 1ms, 2), Event.gradient(1ms, 1ms, -2)])
   line = [
     Event.pulse(0s, 1ms, 5.0),

@@ -103,7 +103,7 @@ test "a tie goes to the shorter scan, counting every run" {
   expect best.timings == [10ms, period] and best.averages == averages
 }
 
-test "and then to the one with less energy, counting every run" {
+test "a tie of equally long scans goes to the one with less energy, counting every run" {
   // A quick run takes less energy than a slow one, but two of them take more.
   quick = Sequence([Event.pulse(0s, 3ms, 90.0), Event.readout(9ms, 1ms)])
   slow = Sequence([Event.pulse(0s, 2ms, 90.0), Event.readout(19ms, 1ms)])

@@ -69,7 +69,7 @@ test "tiny flips add up, though each leaves the magnet very near a pause's stead
   expect_plain_curves(Sequence([nudges, Event.readout(15ms, 1us)]), [Tissue(1s, 1s)], [Spot {}])
 }
 
-test "they add up through several repeats around the pause too" {
+test "tiny flips add up through several repeats around a pause" {
   nudge = [Event.pulse(0s, 1us, 0.5.powi(each(30..38))), Event.repeat(1us, 2, 1us, [])]
   nudges = Event.repeat(0s, 1000, 15us, [Event.repeat(0s, 5, 3us, nudge)])
   expect_plain_curves(Sequence([nudges, Event.readout(15ms, 1us)]), [Tissue(1s, 1s)], [Spot {}])
@@ -156,7 +156,7 @@ test "no tissues give no curves, however many readouts there are" {
   expect scan.tissue_count == 0 and scan.readout_count == count and scan.repeat_count == 1
 }
 
-test "a simulation of no tissues returns at once, with gradients too" {
+test "a simulation of no tissues with gradients returns at once" {
   listen = Event.repeat(2ms, 1 << 59, 1us, [Event.readout(0s, 1us)])
   sequence = Sequence([Event.pulse(0s, 1ms, 90.0), Event.gradient(1ms, 1ms, 5), listen])
   scan = mri.simulate(sequence, [], steady_tolerance: each(0.001, F64.infinity()))

@@ -32,7 +32,7 @@ fn fingerprint(edit rng: Rng, count: Int) -> Sequence {
 
 const three_kinds = [Tissue(300ms, 20ms), Tissue(950ms, 100ms, 0.8), Tissue(3300ms, 320ms, 0.5)]
 
-test "random sequences match the plain simulation" (seed: u64) {
+test "dictionaries of random sequences match the plain simulation" (seed: u64) {
   var rng = random.new(seed)
   shift_hz = made_up.tissue(edit rng).shift_hz
   kinds = List.filled_by(3, _ => {
@@ -106,7 +106,7 @@ test "spots that are nearly images change a value by no more than reuse may" {
   plain.expect_match(scan.curve(0), plain.curve(sequence, tissue, spots), 1.0, plain.reuse_error)
 }
 
-test "they don't even if the magnets have grown a hundredfold" {
+test "near images change a value by no more than reuse may, if magnets grow a hundredfold" {
   pulses = List.filled_by(20_000, at => Event.pulse(at * 50us, 1us, 0.6 + 1.0e-6 * F64(at)))
   (sequence, tissue) = (Sequence(pulses + [Event.readout(1s, 1us)]), Tissue(1us, 1h))
   spots = [Spot {}, Spot { offset_hz: 1.5e-12 }]
@@ -114,7 +114,7 @@ test "they don't even if the magnets have grown a hundredfold" {
   plain.expect_match(scan.curve(0), plain.curve(sequence, tissue, spots), 1.0, plain.reuse_error)
 }
 
-test "that holds whichever tissue grows, and however near the spots are" (seed: u64) {
+test "near images stay within reuse's error, whichever tissue grows" (seed: u64) {
   var rng = random.new(seed), tissues = List.filled(128, three_kinds[0])
   (count, index) = (2000 + rng.below(3000), rng.below(128))
   tissues[index] = made_up.growing_tissue(edit rng, count)
@@ -131,7 +131,7 @@ test "that holds whichever tissue grows, and however near the spots are" (seed: 
   plain.expect_match(scan.curve(index), expected, tissue.density, plain.reuse_error)
 }
 
-test "quarter turns, whose cosines are 0, match at any T2" {
+test "a dictionary matches at any T2 with quarter turns, whose cosines are 0" {
   var events = List<Event>(), now = 0s
   for index in 0..70 {
     events.push(Event.pulse(now, 2us, 90.0))
@@ -143,7 +143,7 @@ test "quarter turns, whose cosines are 0, match at any T2" {
   expect_plain_dictionary(Sequence(events), kinds, [Spot { offset_hz: 250.0 }, Spot {}])
 }
 
-test "so do any mixtures of whole, half and quarter turns" (seed: u64) {
+test "a dictionary matches for any mixture of whole, half and quarter turns" (seed: u64) {
   var rng = random.new(seed), events = List<Event>(), now = 0s
   phase_step = [90.0, 180.0][rng.below(2)]
   for _ in 0..rng.below(150) {
@@ -164,7 +164,7 @@ test "so do any mixtures of whole, half and quarter turns" (seed: u64) {
   expect_plain_dictionary(Sequence(events), kinds, spots)
 }
 
-test "the most extreme inputs still give finite signals" {
+test "the most extreme inputs still give a dictionary finite signals" {
   var rng = random.new(1)
   longest = (1 << 58) * 1us
   tissue = Tissue(each(1us, longest), each(1us, 2ms, longest), 1.0e100, each(0.0, 1.0e100))
@@ -173,7 +173,7 @@ test "the most extreme inputs still give finite signals" {
   expect scan.curve(127).all(signal => signal.magnitude() <= 1.0e100)
 }
 
-test "random sequences with gradients match the plain simulation" (seed: u64) {
+test "dictionaries with random gradients match the plain simulation" (seed: u64) {
   var rng = random.new(seed)
   shift_hz = F64(rng.below(2)) * made_up.tissue(edit rng).shift_hz
   kinds = List.filled_by(3, _ => {
@@ -223,7 +223,7 @@ test "a repeated train's curves and notes match the plain simulation's" (seed: u
   }
 }
 
-test "each of its tissues gets the note that it does alone, wherever its slowest spot is" {
+test "a dictionary's tissue gets the note that it does alone, wherever its slowest spot is" {
   var rng = random.new(3), spots = List.filled_by(40, at => Spot { offset_hz: F64(at) })
   spots[each(0, 39)] = Spot { pulse_scale: 0.1, weight: 1.0e-9 }
   sequence = made_up.repeated_train(edit rng, 32, each(2, 5), 0)

@@ -8,7 +8,7 @@ import ./made_up
 import ./plain
 import ./samples { brain, generous, turbo_spin_echo }
 
-test "a search of a turbo spin echo finds the owner's timings" {
+test "a search of a turbo spin echo finds its best echo spacing and period within 8 s" {
   allowed = [mri.steps(1ms, 20ms, 1ms), mri.steps(500ms, 5s, 500ms)]
   best = mri.search(turbo_spin_echo, allowed, brain, Limits { ..generous, length: 8s })
   expect best.timings == [5ms, 2s] and best.sequence.twist == 68
@@ -156,7 +156,7 @@ test "with many magnets, a readout has the same value whichever others are playe
   )
 }
 
-test "it does if the turns' common factor changes, or the spots are thousands" {
+test "a readout keeps its value if the turns' common factor changes, or the spots are thousands" {
   var events: List<Event> = [Event.pulse(0s, 1ms, 90.0), Event.readout(1ms, 1ms)]
   for at, turns in [2, 0, 0, 0, 1] {
     events += [
@@ -174,7 +174,7 @@ test "it does if the turns' common factor changes, or the spots are thousands" {
   expect_same_contrasts(goal, sequence, [0, 1, 5, sequence.readout_count - 1])
 }
 
-test "it does all the way through a long scan with inner echoes, and many events after it" {
+test "a readout keeps its value all through a long scan with inner echoes and many later events" {
   set_time_limit(120s)
   (turns, echoes) = (each(0, 1), Event.repeat(1ms, each(3, 70), 10us, [Event.readout(0s, 10us)]))
   line = [Event.pulse(0s, 1ms, 40.0), echoes, Event.gradient(2ms, 1ms, turns)]

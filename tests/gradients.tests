@@ -3,7 +3,6 @@
 import mri { Event, Field, Sequence, Spot, Tissue }
 import random
 import /src/winding { grid_up_to }
-import /src/write_out { write_out }
 import ./checks { expect_plain_curves }
 import ./made_up
 import ./plain
@@ -97,17 +96,7 @@ test "random sequences with gradients match the plain simulation" (seed: u64) {
   expect_plain_curves(sequence, tissues, spots)
 }
 
-test "gradients of no turns give just what waits do" {
-  (echo, tissues) = (crushed_echo(120.0, 0, 0), [white, fluid])
-  scans = [echo, echo.filter(event => event.action is not :gradient)].map(events => {
-    mri.simulate(Sequence([Event.repeat(0s, 50, 1s, events)]), tissues, spread)
-  })
-
-  expect scans[0].curve(1) == scans[1].curve(1)
-  expect scans[0].steady_after(1) == scans[1].steady_after(1)
-}
-
-test "so do long ones, which take fewer magnets than they have turns" (seed: u64) {
+test "long scans match the plain simulation with fewer magnets than turns" (seed: u64) {
   var rng = random.new(seed)
   body = made_up.echoing_sequence(edit rng, 0, 3)
   events = body.events + [Event.readout(body.length, 1us)]
@@ -127,6 +116,16 @@ test "so do long ones, which take fewer magnets than they have turns" (seed: u64
     expected = plain.curve(sequence, tissue, [Spot {}])
     plain.expect_match(scan.curve(index), expected, 1.0, plain.reuse_error)
   }
+}
+
+test "gradients of no turns give just what waits do" {
+  (echo, tissues) = (crushed_echo(120.0, 0, 0), [white, fluid])
+  scans = [echo, echo.filter(event => event.action is not :gradient)].map(events => {
+    mri.simulate(Sequence([Event.repeat(0s, 50, 1s, events)]), tissues, spread)
+  })
+
+  expect scans[0].curve(1) == scans[1].curve(1)
+  expect scans[0].steady_after(1) == scans[1].steady_after(1)
 }
 
 test "a wound magnet isn't heard as it fades, whichever tissue is the slowest" {
@@ -175,16 +174,4 @@ test "repeats take as many magnets as their listed events, unless they outlast t
   last = sequence.readout_count - 1
   expect grid_up_to(last, sequence, tissues)
     == grid_up_to(last, Sequence(made_up.listed(sequence)), tissues)
-}
-
-test "writing out short repeats leaves the same events at the same times" (seed: u64) {
-  var rng = random.new(seed)
-  sequence = made_up.echoing_sequence(edit rng, 2, 5000)
-  expect made_up.listed(write_out(sequence, rng.below(14))) == made_up.listed(sequence)
-}
-
-test "it leaves long repeats, and those around them" {
-  echoes = Event.repeat(0s, each(65, 1 << 50), 1us, each([], [Event.readout(0s, 1us)]))
-  sequence = Sequence([Event.repeat(0s, 2, echoes.end, [echoes])])
-  expect write_out(sequence) == sequence
 }

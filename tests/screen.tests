@@ -32,7 +32,7 @@ test "an estimate matches the plain simulation at any readout" (seed: u64) {
   expect estimate(goal, sequence, readout).is_near(expected, 1.0e-12)
 }
 
-test "it does if two rows of spots differ in just one pulse scale" {
+test "an estimate matches if two rows of spots differ in just one pulse scale" {
   var spots = List.filled(32, Spot {})
   spots[each(16, 17, 31)].pulse_scale = 0.5
   goal = Goal { first: Tissue(1s, 1s), second: Tissue(2s, 5ms), field: Field(spots) }
@@ -51,7 +51,7 @@ test "an estimate is within the screen's margin of the played contrast" (seed: u
   if sequence.readout_count > 0 { expect_within_margin(goal, sequence) }
 }
 
-test "it is even if events are packed tight, and the magnets barely relax or turn very fast" {
+test "an estimate is within the margin for packed events, and magnets that barely relax or spin" {
   events = [Event.pulse(0s, 1us, 25.0, each(0.0, 40.0)), Event.readout(1us, 1us)]
   slow = Tissue(100h, 100h, shift_hz: each(10_000.3, 1.234567e13, 1.0e100))
   goal = Goal { first: slow, second: Tissue(1s, 1s, 0.0) }
@@ -110,7 +110,7 @@ test "a sweep is within the screen's margin of the played contrasts" (seed: u64,
   expect_sweep_within_margin(goal, sequences, readout)
 }
 
-test "so is a sweep of tightly packed events, for any magnets and any density" {
+test "a sweep of tightly packed events is within the margin, for any magnets and any density" {
   var events: List<Event> = [Event.pulse(0s, 1us, 25.0, each(0.0, 40.0)), Event.readout(1us, 1us)]
   if each(false, true) { events.push(Event.spoiler(2us, 1us)) }
 
@@ -121,7 +121,7 @@ test "so is a sweep of tightly packed events, for any magnets and any density" {
   expect_sweep_within_margin(goal, sequences, 4999)
 }
 
-test "and one whose fast magnets are the second tissue's, or at any one spot" {
+test "a sweep is within the margin if its fast magnets are the second tissue's, or at one spot" {
   fast = 1.2345678912345e13
   (shift_hz, offset_hz) = each((-fast, 1.0), (0.0, fast), (0.0, -fast))
   goal = Goal {
@@ -133,14 +133,14 @@ test "and one whose fast magnets are the second tissue's, or at any one spot" {
   expect_sweep_within_margin(goal, [4ms, 3ms, 7001us].map(period => nine_pulses(period)), 8)
 }
 
-test "and one of very many repetitions, with no turning" {
+test "a sweep of very many repetitions with no turning is within the margin" {
   events = [Event.pulse(0s, 1us, each(25.0, 33.0)), Event.readout(1us, 1us)]
   goal = Goal { first: Tissue(100h, 100h), second: Tissue(1s, 1s, 0.0) }
   sequences = [2us, 3us].map(period => Sequence([Event.repeat(0s, 200_000, period, events)]))
   expect_sweep_within_margin(goal, sequences, 199_999)
 }
 
-test "and one whose repetitions are all but spoiled by a short T2" {
+test "a sweep is within the margin if a short T2 all but spoils its repetitions" {
   brief = Tissue(1s, each(1..=10) * 50us)
   goal = Goal { first: brief, second: Tissue(1s, brief.t2, 0.0) }
   events = [Event.pulse(0s, 2us, 40.0), Event.readout(2us, 2us)]
@@ -148,7 +148,7 @@ test "and one whose repetitions are all but spoiled by a short T2" {
   expect_sweep_within_margin(goal, sequences, 8)
 }
 
-test "and a short sweep over so many spots that adding them up is most of the rounding" {
+test "a short sweep is within the margin if adding up its spots is most of the rounding" {
   events = [Event.pulse(0s, 1us, 60.0), Event.readout(1us, 1us)]
   field = Field.spread(0.0, 300_000)
   goal = Goal { first: Tissue(1s, 1s), second: Tissue(1s, 1s, 0.0), field }
@@ -293,7 +293,7 @@ test "a search of any sequences picks just what playing each of them would" (see
   expect_plain_winner(sequences, 3000, goal, limits)
 }
 
-test "with gradients, estimates and sweeps are within the margin too" (seed: u64) {
+test "with gradients, estimates and sweeps are within the margin" (seed: u64) {
   var rng = random.new(seed)
   (goal, unit) = (any_goal(edit rng), 1 + rng.below(4))
   before = made_up.echoing_sequence(edit rng, 1, 20, unit)
@@ -309,7 +309,7 @@ test "with gradients, estimates and sweeps are within the margin too" (seed: u64
   expect_sweep_within_margin(goal, sequences, readout)
 }
 
-test "they are if each period has a grid of its own" {
+test "a sweep is within the margin if each period has a grid of its own" {
   events = [Event.pulse(0s, 1us, 30.0), Event.readout(1us, 1us), Event.gradient(2us, 1us, 1)]
   sequences = [9us, 3us, 40us, 1ms].map(period => Sequence([Event.repeat(0s, 700, period, events)]))
   goal = Goal { first: Tissue(60us, 20us), second: Tissue(5us, each(10us, 1s), 0.1) }

@@ -90,7 +90,7 @@ test "repetitions after the readout don't sway a tie" {
   expect best.timings == [280ms]
 }
 
-test "nor do later pulses, in a field of hundreds of spots" {
+test "pulses after the readout don't sway a tie, in a field of hundreds of spots" {
   // The gaps are 1 ms, 3 ms, 5 ms and so on. The timing is the last gap, which may be a new one.
   events =
     decay([20ms]).events + List.filled_by(30, at => Event.pulse(30ms + at * at * 1ms, 1ms, 30.0))
@@ -308,7 +308,7 @@ test "skipping settled repetitions moves a contrast no more than rounding does" 
     .is_near(plain.contrasts(sequence, first, second, spots)[at], 1.0e-12)
 }
 
-test "nor does it matter to the last bit how many follow, or how the readout is named" (seed: u64) {
+test "neither later repetitions nor how the readout is named change a contrast" (seed: u64) {
   var rng = random.new(seed)
   body = made_up.echoing_sequence(edit rng, rng.below(2), rng.below(3))
   count = 1 + rng.below(1 << rng.below(7))

@@ -207,13 +207,13 @@ test "a tissue that nothing has moved is steady, however slowly it relaxes" {
   expect mri.simulate(sequence, [Tissue(ages, each(ages, 80ms))]).steady_after(0) == 0
 }
 
-test "it is however fine the tolerance" {
+test "a tissue that nothing has moved is steady, however fine the tolerance" {
   sequence = Sequence([idle(1ms, each(false, true))])
   scan = mri.simulate(sequence, [white, fluid], steady_tolerance: 1.0e-16)
   expect scan.steady_after(0) == 0 and scan.steady_after(1) == 0
 }
 
-test "but not if a later run of the repeat follows a pulse" {
+test "a repeat with no pulse isn't steady if a later run of it follows one" {
   events = [idle(1us, each(false, true)), Event.pulse(1ms, 1ms, 90.0)]
   scan = mri.simulate(Sequence([Event.repeat(0s, 2, 10ms, events)]), [white, fluid])
   expect scan.steady_after(each(0, 1), each(0, 1)) is none

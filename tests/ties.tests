@@ -46,7 +46,7 @@ test "a tie's width is in proportion to the larger density" {
   expect mri.search(one_recovery, [mri.steps(15s, 30s, 100ms)], goal, generous).timings == [20.8s]
 }
 
-test "the best contrast is the best within the limits" {
+test "a tie is measured from the best contrast that's within the limits" {
   (goal, limits) = (Goal { first: slow, second: blank }, Limits { ..generous, length: 21.004s })
   best = mri.search(one_recovery, [mri.steps(15s, 30s, 100ms)], goal, limits)
   expect best.timings == [20.2s] and best.tally == Tally { too_long: 90, compared: 61 }

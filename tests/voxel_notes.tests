@@ -15,7 +15,7 @@ fn spoiled(at: Duration, count: Int, turns: Int = 1, flip: F64 = 30.0) -> Event 
   ])
 }
 
-test "a gradient-spoiled scan starts, ends and settles as the owner says" {
+test "a long gradient-spoiled scan has the known first values, last values and notes" {
   set_time_limit(120s)
   scan = mri.simulate(Sequence([spoiled(0s, 65_536)]), [white, fluid])
   expected = [(0.3413584692, 0.0876531764, 215), (0.4995002499, 0.1744821641, 1650)]
@@ -26,7 +26,7 @@ test "a gradient-spoiled scan starts, ends and settles as the owner says" {
   }
 }
 
-test "a scan that ends one repetition too soon hasn't settled" {
+test "a gradient-spoiled scan that ends one repetition too soon hasn't settled" {
   turns = each(1, -3, 4096)
   expect mri.simulate(Sequence([spoiled(0s, 215, turns)]), [white]).steady_after(0) == 215
   expect mri.simulate(Sequence([spoiled(0s, 214, turns)]), [white]).steady_after(0) is none
@@ -64,7 +64,7 @@ test "a voxel that barely relaxes never settles, and that takes little work to s
   expect mri.simulate(Sequence([spoiled(0s, 3)]), tissues).steady_after(99) is none
 }
 
-test "nor does it take much if a spoiler settles the voxel" {
+test "a slow voxel that a spoiler settles takes little work to judge" {
   notes = [0, 2].map(turns => {
     events = [Event.pulse(0s, 1ms, 30.0), Event.readout(1ms, 1ms, turns), Event.spoiler(2ms, 1ms)]
     sequence = Sequence([Event.repeat(0s, 100, 3ms, events)])
