@@ -316,6 +316,7 @@ internal fn Sequence.has_pulse(self) -> Bool {
 // before it.
 internal fn Sequence.find_readout(self, readout: Count) -> (Size, Count) {
   require readout < @readout_count
+  claim result.0 < @events.size
 
   var at = 0, ahead = readout
   while ahead >= @events[at].readout_count() {

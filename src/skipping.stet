@@ -81,7 +81,7 @@ pub SimulationSkipper is Skipper {
     }
   }
 
-  fn enter(edit self, block: Block, index: Size) {
+  inline fn enter(edit self, block: Block, index: Size) {
     edit watch = @watches.get(index) else return
     for row, response in block.responses {
       watch.note(block.states[row], response.repetitions[index], @steady[row][index])
