@@ -122,7 +122,8 @@ internal fn Pen.add_copies(edit self, once: [Signal], count: Int, edit curves: [
   @at = end
 }
 
-fn add_repeatedly(edit curve: [Signal], start: Count, count: Int, once: [Signal]) {
+// As vector code, this needs no call for each copy, which may be a single signal.
+simd fn add_repeatedly(edit curve: [Signal], start: Count, count: Int, once: [Signal]) {
   proved require count >= 0
   claim has_copies(curve, old curve, start, start + count * once.size, once)
 
