@@ -1,4 +1,5 @@
-// Looks ahead through a repeated train for many tissues at once (src/lookahead.stet).
+// Looks ahead through a repeated train for many tissues at once (src/lookahead.stet). That takes up
+// to 2 KB for each tissue.
 
 part of dictionary
 

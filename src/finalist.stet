@@ -81,7 +81,7 @@ data Method {
 }
 
 // A small block is a compromise between short and long plans. A full one is quicker in a long scan,
-// but only fits in the cache if the plan is short.
+// but only fits in the cache if the plan is short. Each row has its own factors (src/block.stet).
 const small_rows = 4
 const full_rows = 16
 const many_written_events = 128

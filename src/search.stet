@@ -207,7 +207,8 @@ fn Task.new(
 
 // Each part has to pick before the most contrast is known. If that leaves its pick out of the tie,
 // the part is tried again. It can't just keep all that might win, since a contrast that creeps up
-// with the scan's length makes that every combination.
+// with the scan's length makes that every combination. Seldom is more than one part tried again,
+// and none is if all the timings tie. The job `search_rise` in bench/jobs.stet is the worst case.
 fn try_all(build: pure fn([Duration]) -> Sequence fails SequenceError, task: Task) -> Findings
     fails SequenceError {
   claim if fails { not has_good_angles(build, task.order.allowed) }

@@ -15,6 +15,9 @@ pub inline fn turn_at(place: F64, turns: F64) -> F64 {
   circles - circles.round_half_even()
 }
 
+// A steady state may be wound too tightly for this many. Magnets that fill less than about 1e-7 of
+// the voxel may then be missed or given too much weight, and evenly spaced ones may share the same
+// angle. That's the reason for README.md's limit on a note's turns.
 pub const max_grid_size = 1 << 24
 
 // Evenly spaced places. Their number is a power of two, so that none of them is rounded.

@@ -11,7 +11,7 @@ pub const effect_repetitions = 4
 // A few echoes after one pulse take less time to play than their loop does to enter.
 const max_echo_events = 64
 
-// A repeat of more isn't worth their memory.
+// A repeat of more isn't worth their memory, which is about 130 bytes each.
 const max_events = 1 << 18
 
 // The same events at the same times. A repeat is written out if that leaves no loop in it, and
