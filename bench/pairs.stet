@@ -1,5 +1,5 @@
 // Times a job side by side with another way to get its answer, and fails if it takes longer than
-// README.md allows, or the answers differ. The arguments are a job's name and, for one that's
+// NOTES.md allows, or the answers differ. The arguments are a job's name and, for one that's
 // drawn at random, how many to draw.
 
 import mri { Event, Field, Goal, Limits, Readout, Scan, Sequence, Spot, Tissue }
