@@ -77,6 +77,7 @@ fn add_repeat(
   }
 
   for done in 0..repeat.count {
+    // Each repetition adds the body's readouts and twist.
     invariant amount_to(events, readouts + done * body.readout_count, twist + done * body.twist)
 
     add_delayed(edit events, body, start + done * repeat.period)
